@@ -1,0 +1,21 @@
+# Notes
+
+## Open questions
+- **Which of two different results for the very same window is right?** Neither is more central, and
+  taking the first would depend on the order of arrival. So the call is refused, unless the caller
+  tells them apart by `run`. An equal repeat counts once.
+- **May one window's stretches overlap or nest?** Not today, since each position has to get exactly
+  one value. The call is refused, and a caller with several layers stitches each by itself.
+- **What if two windows see overlapping stretches with one label, and neither was cut off?** They
+  may not be joined, so one of them is reported. If each reaches past the other's window, dropping
+  either would lose items that no other window saw, so there are two findings, both disputed. A
+  caller whose analysis stops short of its edges can set `edge_slack` to have them joined.
+
+## Rules that must always hold
+1. Every position that a window covers gets exactly one value, and every other is marked uncovered.
+2. The order in which my windows arrive never changes the answer.
+3. Unless I give a rule of my own, an item's value comes from the window where it's most central.
+4. A disagreement is never hidden: the position is marked disputed, whoever wins.
+5. A stretch that two windows saw is reported once, and no item is in two findings.
+6. Fragments are joined only when their labels agree and one was cut off by a window's edge.
+7. If my windows all agree, I get back just what they saw, with the cut stretches made whole.

@@ -1,0 +1,3 @@
+# stitch
+
+Combines the results of running a function over overlapping windows of a long list.
