@@ -4,18 +4,30 @@
 
 pub module
 
-part places, values, rules
+part places, values, rules, stretches, pieces
 
 import ./sweep { Span, Sweep }
 
-// Why the input was refused. Each `window` is an index into the list that the caller passed.
-pub type Problem = window_outside_list(window: Int) | conflicting_windows(window: Int, other: Int)
+// Why the input was refused. Each number is an index into a list that the caller passed.
+pub type Problem =
+  | window_outside_list(window: Int)
+  | conflicting_windows(window: Int, other: Int)
+  | stretch_outside_window(window: Int, stretch: Int)
+  | empty_stretch(window: Int, stretch: Int)
+  | overlapping_stretches(window: Int, stretch: Int, other: Int)
 
 Problem is Shown {
   fn text(self) -> Text {
     match self {
       :window_outside_list(window) => "window {window} isn't inside the list"
-      :conflicting_windows(window, other) => "windows {window} and {other} cover the same items with different results, so each needs its own run"
+      :conflicting_windows(window, other) =>
+        "windows {window} and {other} have the same items and run, but different results"
+      :stretch_outside_window(window, stretch) =>
+        "stretch {stretch} isn't inside window {window}, whose first item counts as 0"
+      :empty_stretch(window, stretch) =>
+        "stretch {stretch} of window {window} doesn't end after it starts"
+      :overlapping_stretches(window, stretch, other) =>
+        "stretches {stretch} and {other} of window {window} overlap"
     }
   }
 }

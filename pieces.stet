@@ -1,0 +1,111 @@
+// Checks windows of stretches, and divides them into pieces.
+
+part of stitch
+
+// One of a window's stretches, or a blank between them, which has no label. Each item of a window
+// is in exactly one of its pieces. Positions count from the start of the list.
+type Piece<L> {
+  start: Size,
+  end: Size,
+  label: L?,
+  window: Place,
+  is_cut_at_start: Bool = false,
+  is_cut_at_end: Bool = false,
+}
+
+// Returns all the windows' pieces, sorted by their starts and then by their windows' places.
+// Nothing after this can depend on the order in which the windows arrived.
+fn pieces_in_order<L: Equal + Copy + Owned>(
+  size: Size,
+  windows: [StretchWindow<L>],
+) -> List<Piece<L>> {
+  var places = List<Place>(), pieces_by_window = List<List<Piece<L>>>()
+  for index, window in windows {
+    place = place_in_list(size, window.start, window.size, window.run)
+      else fail Problem.window_outside_list(index)
+
+    places.push(place)
+    pieces_by_window.push(divide(size, place, checked_stretches(index, window)))
+  }
+
+  order = distinct_in_order(places, (a, b) => pieces_by_window[a] == pieces_by_window[b])
+  var pieces = List<Piece<L>>()
+  for index in order { pieces.append(replace(edit pieces_by_window[index], [])) }
+  pieces.sort_by_int(piece => piece.start)
+  pieces
+}
+
+// Returns a window's stretches in order, without repeats.
+fn checked_stretches<L: Equal + Copy + Owned>(
+  window_index: Int,
+  window: StretchWindow<L>,
+) -> List<Stretch<L>> {
+  var checked = List<Stretch<L>>(), previous_index = 0
+  for index in window.stretches.sorted_indexes((a, b) => a.start < b.start) {
+    stretch = window.stretches[index]
+    if stretch.end <= stretch.start { fail Problem.empty_stretch(window_index, index) }
+    if stretch.start < 0 or stretch.end > window.size {
+      fail Problem.stretch_outside_window(window_index, index)
+    }
+
+    if checked.last() is some(previous) and stretch.start < previous.end {
+      if stretch == previous { continue }
+
+      // The items in both would have two labels.
+      fail Problem.overlapping_stretches(window_index, previous_index, index)
+    }
+
+    checked.push(stretch)
+    previous_index = index
+  }
+
+  checked
+}
+
+fn divide<L: Copy + Owned>(
+  list_size: Size,
+  window: Place,
+  stretches: [Stretch<L>],
+) -> List<Piece<L>> {
+  var pieces = List<Piece<L>>(), done = window.start
+  for stretch in stretches {
+    start = window.start + stretch.start
+    end = window.start + stretch.end
+    if done < start {
+      pieces.push(Piece { start: done, end: start, label: none, window })
+    }
+
+    // Nothing is cut off by an edge that's also the end of the list.
+    is_cut_at_start = start == window.start and window.start > 0
+    is_cut_at_end = end == window.end and window.end < list_size
+    pieces.push(Piece { start, end, label: stretch.label, window, is_cut_at_start, is_cut_at_end })
+    done = end
+  }
+
+  if done < window.end {
+    pieces.push(Piece { start: done, end: window.end, label: none, window })
+  }
+
+  pieces
+}
+
+fn sweep_over<L>(pieces: [Piece<L>]) -> Sweep {
+  Sweep(pieces.map(piece => Span { start: piece.start, end: piece.end }))
+}
+
+// Whether the item before `position`, read from `left`, and the item at it, read from `right`, are
+// in one finding.
+fn are_one_finding<L: Equal>(left: Piece<L>, right: Piece<L>, position: Size) -> Bool {
+  run_together(left, right, position)
+    and (left.is_cut_at_end
+      or right.is_cut_at_start
+      or (left.start, left.end) == (right.start, right.end))
+}
+
+// Whether two stretches have one label, and neither's window saw it stop just before `position`.
+fn run_together<L: Equal>(left: Piece<L>, right: Piece<L>, position: Size) -> Bool {
+  left.label is not none
+    and left.label == right.label
+    and (position < left.end or position == left.window.end)
+    and (right.start < position or position == right.window.start)
+}

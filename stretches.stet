@@ -1,0 +1,49 @@
+// Stitches windows that have labeled stretches.
+
+part of stitch
+
+// Something that an analysis found. Its positions count from the start of its window.
+pub data Stretch<L> { start: Int, end: Int, label: L }
+
+// The `size` items from `start`, and what was found in them. The stretches may be in any order, but
+// mustn't overlap. `run` is as in Window.
+pub data StretchWindow<L> { start: Int, size: Int, stretches: List<Stretch<L>>, run: Int = 0 }
+
+// A stretch of the whole list. Its positions count from the start of the list.
+pub data Finding<L> { start: Size, end: Size, label: L }
+
+// The findings are in order, and never overlap.
+pub data Stitched<L> { findings: List<Finding<L>> }
+
+// Returns the findings in a list of `size` items.
+pub fn stretches<L: Equal + Copy + Owned>(size: Size, windows: [StretchWindow<L>]) -> Stitched<L>
+    fails Problem {
+  pieces = pieces_in_order(size, windows)
+  var sweep = sweep_over(pieces), route = List<Size?>()
+  for position in 0..size {
+    sweep.move_to(position)
+    route.push(sweep.covering.min_by(index => pieces[index].window.rank(position)))
+  }
+
+  Stitched { findings: findings_along(pieces, route) }
+}
+
+// A route has the index of the piece that each position is read from, or none if it's uncovered.
+fn findings_along<L: Equal + Copy + Owned>(pieces: [Piece<L>], route: [Size?]) -> List<Finding<L>> {
+  var findings = List<Finding<L>>()
+  for position, step in route {
+    index = step else continue
+    label = pieces[index].label else continue
+    is_joined = position > 0
+      and route[position - 1] is some(left)
+      and are_one_finding(pieces[left], pieces[index], position)
+
+    if is_joined {
+      findings[findings.size - 1].end = position + 1
+    } else {
+      findings.push(Finding { start: position, end: position + 1, label })
+    }
+  }
+
+  findings
+}

@@ -1,0 +1,69 @@
+import stitch { Stretch, StretchWindow }
+import ./helpers { picture_of, stitched, window_of }
+
+test "a stretch that two windows saw is reported once" {
+  expect stitched([
+    ".Aa..Bbbb.",
+    "    .Bbbb...Cc",
+  ]) == ".Aa..Bbbb...Cc"
+}
+
+test "a stretch is rejoined across several edges" {
+  expect stitched([
+    "..Aaaa",
+    "    Aaaaaa",
+    "        Aaaa..",
+  ]) == "..Aaaaaaaaaa.."
+}
+
+test "windows that only touch are joined if both fragments reach the edge" {
+  expect stitched(["..Aa", "    Aa.."]) == "..Aaaa.."
+  expect stitched([".Aa.", "    Aa.."]) == ".Aa.Aa.."
+}
+
+test "fragments with different labels aren't joined" {
+  expect stitched(["..Aa", "    Bb.."]) == "..AaBb.."
+}
+
+test "fragments aren't joined across items that no window saw" {
+  expect stitched(["..Aa", "     Aa.."]) == "..Aa.Aa.."
+}
+
+test "neighbors with one label stay apart if a window saw where they meet" {
+  expect stitched(["..AaAa.."]) == "..AaAa.."
+  expect stitched(["...Aaa", "    AaAaa..."]) == "...AaaAaa..."
+}
+
+test "a fragment at an edge gives way to a more central window" {
+  expect stitched([
+    "........Aa",
+    "    ..........",
+  ]) == ".............."
+}
+
+test "stretches may come in any order, and a repeat counts once" {
+  window = window_of("Aa.Bb")
+  shuffled = StretchWindow { ..window, stretches: window.stretches.reversed() + window.stretches }
+  expect picture_of(5, stitch.stretches(5, [shuffled, window])) == "Aa.Bb"
+  expect stitch.stretches(5, [window, window_of("Aa.B.")]) fails :conflicting_windows(0, 1)
+}
+
+test "a window of stretches that isn't inside the list is refused" {
+  (start, size) = each((-1, 2), (3, 2), (2, -1), (1, Int.max_value()), (Int.max_value(), 1))
+  window = StretchWindow<Char> { start, size, stretches: [] }
+  expect stitch.stretches(4, [window]) fails :window_outside_list(0)
+}
+
+// Stitches two windows, the second of which has four items, with a stretch at 0..2 and this one.
+fn stitch_with(start: Int, end: Int) {
+  var window = window_of("  Aa..")
+  window.stretches.push(Stretch { start, end, label: 'B' })
+  _ = stitch.stretches(9, [window_of("..."), window])
+}
+
+test "a stretch that's outside its window, empty or overlapping is refused" {
+  expect stitch_with(3, each(5, Int.max_value())) fails :stretch_outside_window(1, 1)
+  expect stitch_with(each(-1, Int.min_value()), 0) fails :stretch_outside_window(1, 1)
+  expect stitch_with(3, each(3, 2)) fails :empty_stretch(1, 1)
+  expect stitch_with(each(0, 1), 2) fails :overlapping_stretches(1, 0, 1)
+}
