@@ -4,7 +4,7 @@
 
 pub module
 
-part places, values, rules, stretches, pieces
+part places, values, rules, stretches, pieces, route
 
 import ./sweep { Span, Sweep }
 

@@ -19,12 +19,7 @@ pub data Stitched<L> { findings: List<Finding<L>> }
 pub fn stretches<L: Equal + Copy + Owned>(size: Size, windows: [StretchWindow<L>]) -> Stitched<L>
     fails Problem {
   pieces = pieces_in_order(size, windows)
-  var sweep = sweep_over(pieces), route = List<Size?>()
-  for position in 0..size {
-    sweep.move_to(position)
-    route.push(sweep.covering.min_by(index => pieces[index].window.rank(position)))
-  }
-
+  route = cheapest_route(size, pieces)
   Stitched { findings: findings_along(pieces, route) }
 }
 

@@ -67,3 +67,51 @@ test "a stretch that's outside its window, empty or overlapping is refused" {
   expect stitch_with(3, each(3, 2)) fails :empty_stretch(1, 1)
   expect stitch_with(each(0, 1), 2) fails :overlapping_stretches(1, 0, 1)
 }
+
+test "a stretch gets one label, even where the most central window changes inside it" {
+  expect stitched([
+    "......Aaa...",
+    "    ..Bbb.......",
+  ]) == "......Aaa......."
+  expect stitched([
+    ".......Aaa..",
+    "    ...Bbb......",
+  ]) == ".......Bbb......"
+}
+
+test "a stretch that another window missed is kept or dropped as a whole" {
+  blank = "    ............"
+  expect stitched(["......Aaa...", blank]) == "......Aaa......."
+  expect stitched([".......Aaa..", blank]) == "................"
+  expect stitched([".......Aaaaa", blank]) == "................"
+}
+
+test "two versions of a stretch are neither joined nor both reported, if no edge cut them" {
+  expect stitched([
+    ".....Aaaa...",
+    "    ..Aaaa......",
+  ]) == ".....Aaaa......."
+}
+
+test "uncut stretches that each reach past the other's window are both kept" {
+  expect stitched([
+    "..Aaaaaaa.",
+    "     .Aaaaaaa..",
+  ]) == "..AaaaaaAaaaa.."
+}
+
+test "long fragments that disagree meet where the most central window changes" {
+  expect stitched([
+    "..Aaaaaaaaaa",
+    "    Bbbbbbbbbb..",
+  ]) == "..AaaaaaBbbbbb.."
+  expect stitched([
+    "..Aaaaaaaaaa",
+    "    .....Bb.....",
+  ]) == "..Aaaaaa.Bb....."
+}
+
+test "a window that saw across an edge decides whether the fragments there are one stretch" {
+  expect stitched(["..Aa", "    Aa..", "   AA"]) == "..AaAa.."
+  expect stitched(["..Aa", "    Aa..", "   Aa"]) == "..Aaaa.."
+}
