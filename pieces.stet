@@ -11,6 +11,8 @@ type Piece<L> {
   window: Place,
   is_cut_at_start: Bool = false,
   is_cut_at_end: Bool = false,
+  // The window has another stretch with this label, which ends where this one starts.
+  follows_same_label: Bool = false,
 }
 
 // Returns all the windows' pieces, sorted by their starts and then by their windows' places.
@@ -62,7 +64,7 @@ fn checked_stretches<L: Equal + Copy + Owned>(
   checked
 }
 
-fn divide<L: Copy + Owned>(
+fn divide<L: Equal + Copy + Owned>(
   list_size: Size,
   window: Place,
   stretches: [Stretch<L>],
@@ -78,7 +80,18 @@ fn divide<L: Copy + Owned>(
     // Nothing is cut off by an edge that's also the end of the list.
     is_cut_at_start = start == window.start and window.start > 0
     is_cut_at_end = end == window.end and window.end < list_size
-    pieces.push(Piece { start, end, label: stretch.label, window, is_cut_at_start, is_cut_at_end })
+    label: L? = stretch.label
+    follows_same_label = pieces.last() is some(previous) and previous.label == label
+    pieces.push(Piece {
+      start,
+      end,
+      label,
+      window,
+      is_cut_at_start,
+      is_cut_at_end,
+      follows_same_label,
+    })
+
     done = end
   }
 

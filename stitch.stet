@@ -4,9 +4,12 @@
 
 pub module
 
-part places, values, rules, stretches, pieces, route
+part places, values, rules, stretches, pieces, route, marks
 
-import ./sweep { Span, Sweep }
+import ./sweep { Sweep }
+
+// The positions from `start` up to `end`.
+pub type Span = sweep.Span
 
 // Why the input was refused. Each number is an index into a list that the caller passed.
 pub type Problem =

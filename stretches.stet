@@ -10,17 +10,36 @@ pub data Stretch<L> { start: Int, end: Int, label: L }
 pub data StretchWindow<L> { start: Int, size: Int, stretches: List<Stretch<L>>, run: Int = 0 }
 
 // A stretch of the whole list. Its positions count from the start of the list.
-pub data Finding<L> { start: Size, end: Size, label: L }
+pub data Finding<L> {
+  start: Size,
+  end: Size,
+  label: L,
+  // Some window saw part of it, and reported that part differently.
+  is_disputed: Bool = false,
+  // No window saw it start here, or none saw it end here, so it may be part of something longer.
+  is_partial: Bool = false,
+}
 
-// The findings are in order, and never overlap.
-pub data Stitched<L> { findings: List<Finding<L>> }
+// Each list is in order, and its items never overlap.
+pub data Stitched<L> {
+  findings: List<Finding<L>>,
+  // Where the windows disagree about an item's label or whether it has one, or about whether two
+  // stretches with one label meet just before it.
+  disputed: List<Span>,
+  // What no window saw. An item that's neither here nor in a finding was settled as having no
+  // label.
+  uncovered: List<Span>,
+}
 
 // Returns the findings in a list of `size` items.
 pub fn stretches<L: Equal + Copy + Owned>(size: Size, windows: [StretchWindow<L>]) -> Stitched<L>
     fails Problem {
   pieces = pieces_in_order(size, windows)
   route = cheapest_route(size, pieces)
-  Stitched { findings: findings_along(pieces, route) }
+  var findings = findings_along(pieces, route)
+  mark_findings(edit findings, pieces)
+  (disputed, uncovered) = marked_positions(size, pieces)
+  Stitched { findings, disputed, uncovered }
 }
 
 // A route has the index of the piece that each position is read from, or none if it's uncovered.

@@ -1,5 +1,5 @@
 import random
-import stitch { Finding, Stretch, StretchWindow }
+import stitch { Finding, Span, Stretch, StretchWindow }
 
 // Stet's own generated lists are short and busy, so these tests draw whole scenes from a seed.
 const scenes_per_seed = 40
@@ -160,6 +160,66 @@ test "a stretch is reported once if every window over it saw it the same way" (s
       }
 
       expect only.start <= stretch.start and stretch.end <= only.end and only.label == stretch.label
+    }
+  }
+}
+
+fn label_at(window: StretchWindow<Char>, position: Int) -> Char? {
+  stretch_at(window, position)?.label
+}
+
+fn is_disputed_at(windows: [StretchWindow<Char>], position: Int) -> Bool {
+  over = windows.filter(window => sees(window, position))
+  over.any(one => over.any(other => {
+    label = label_at(one, position)
+    one_splits = label is not none
+      and label_at(one, position - 1) == label
+      and stretch_at(one, position - 1) != stretch_at(one, position)
+
+    other_goes_on = stretch_at(other, position - 1) == stretch_at(other, position)
+    label != label_at(other, position) or (one_splits and other_goes_on)
+  }))
+}
+
+// The longest runs of positions that pass a test.
+fn spans_where(is_marked: fn(Int) -> Bool) -> List<Span> {
+  runs = List.filled_by(size, position => position).chunks_by(is_marked).map(run => run.list())
+  runs.filter(run => is_marked(run[0])).map(run => Span { start: run[0], end: run[0] + run.size })
+}
+
+test "disputed and uncovered positions match the plain version" (seed: u64) {
+  var rng = random.new(seed)
+  for _ in 0..scenes_per_seed {
+    windows = random_scene(edit rng, 30).windows
+    result = stitch.stretches(size, windows)
+    expect result.disputed == spans_where(at => is_disputed_at(windows, at))
+    expect result.uncovered == spans_where(at => not windows.any(window => sees(window, at)))
+  }
+}
+
+test "each finding's marks match the plain version" (seed: u64) {
+  var rng = random.new(seed)
+  for _ in 0..scenes_per_seed {
+    windows = random_scene(edit rng, 30).windows
+    for finding in stitch.stretches(size, windows).findings {
+      expect finding.is_disputed == windows.any(window => {
+        parts = seen_through([plain(finding)], window.start, window.start + window.size)
+        not parts.all(each => window.stretches.has(each))
+      })
+
+      is_start_seen = windows.any(window => {
+        stretch = stretch_at(window, finding.start) else return false
+        (stretch.start, stretch.label) == (finding.start, finding.label)
+          and (finding.start == 0 or sees(window, finding.start - 1))
+      })
+
+      is_end_seen = windows.any(window => {
+        stretch = stretch_at(window, finding.end - 1) else return false
+        (stretch.end, stretch.label) == (finding.end, finding.label)
+          and (finding.end == size or sees(window, finding.end))
+      })
+
+      expect finding.is_partial == not (is_start_seen and is_end_seen)
     }
   }
 }

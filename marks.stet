@@ -1,0 +1,64 @@
+// Marks what's disputed, partial or uncovered among stitched stretches.
+
+part of stitch
+
+// Returns the disputed positions, and the uncovered ones.
+fn marked_positions<L: Equal>(size: Size, pieces: [Piece<L>]) -> (List<Span>, List<Span>) {
+  var sweep = sweep_over(pieces), disputed = List<Span>(), uncovered = List<Span>()
+  for position in 0..size {
+    sweep.move_to(position)
+    if sweep.covering.is_empty() {
+      add_position(edit uncovered, position)
+    } else if is_disputed_at(position, pieces, sweep.covering) {
+      add_position(edit disputed, position)
+    }
+  }
+
+  (disputed, uncovered)
+}
+
+fn is_disputed_at<L: Equal>(position: Size, pieces: [Piece<L>], covering: [Size]) -> Bool {
+  labels_differ = covering.any(index => pieces[index].label != pieces[covering[0]].label)
+  one_splits =
+    covering.any(index => pieces[index].start == position and pieces[index].follows_same_label)
+  labels_differ or (one_splits and covering.any(index => pieces[index].start < position))
+}
+
+fn add_position(edit spans: List<Span>, position: Size) {
+  if edit spans.last() is some(last) and last.end == position {
+    last.end = position + 1
+  } else {
+    spans.push(Span { start: position, end: position + 1 })
+  }
+}
+
+// Sets each finding's `is_disputed` and `is_partial`.
+fn mark_findings<L: Equal>(edit findings: [Finding<L>], pieces: [Piece<L>]) {
+  var sweep = sweep_over(pieces)
+  for edit finding in findings {
+    var is_start_seen = false, is_end_seen = false
+    for position in finding.start..finding.end {
+      sweep.move_to(position)
+      for index in sweep.covering {
+        piece = pieces[index]
+        if not piece.confirms(finding) { finding.is_disputed = true }
+        if not piece.has_label_of(finding) { continue }
+        if piece.start == finding.start and not piece.is_cut_at_start { is_start_seen = true }
+        if piece.end == finding.end and not piece.is_cut_at_end { is_end_seen = true }
+      }
+    }
+
+    finding.is_partial = not (is_start_seen and is_end_seen)
+  }
+}
+
+// Whether this is just the part of the finding that its window could see.
+fn Piece.confirms<L: Equal>(self, finding: Finding<L>) -> Bool {
+  @has_label_of(finding)
+    and @start == max(finding.start, @window.start)
+    and @end == min(finding.end, @window.end)
+}
+
+fn Piece.has_label_of<L: Equal>(self, finding: Finding<L>) -> Bool {
+  @label is some(label) and label == finding.label
+}
