@@ -32,10 +32,17 @@ pub data Stitched<L> {
 }
 
 // Returns the findings in a list of `size` items.
-pub fn stretches<L: Equal + Copy + Owned>(size: Size, windows: [StretchWindow<L>]) -> Stitched<L>
-    fails Problem {
+//
+// `rule` says which label it prefers for a covered position, or none for no label. Its readings
+// come most central first. It's followed as far as it can be without breaking a stretch, and an
+// item only ever gets a label that some window gave it.
+pub fn stretches<L: Equal + Copy + Owned, E>(
+  size: Size,
+  windows: [StretchWindow<L>],
+  rule: fn([Reading<L?>]) -> L? fails E = most_central,
+) -> Stitched<L> fails Problem | E {
   pieces = pieces_in_order(size, windows)
-  route = cheapest_route(size, pieces)
+  route = cheapest_route(size, pieces, rule)
   var findings = findings_along(pieces, route)
   mark_findings(edit findings, pieces)
   (disputed, uncovered) = marked_positions(size, pieces)

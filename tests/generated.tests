@@ -1,5 +1,5 @@
 import random
-import stitch { Finding, Span, Stretch, StretchWindow }
+import stitch { Finding, Reading, Span, Stretch, StretchWindow, Window }
 
 // Stet's own generated lists are short and busy, so these tests draw whole scenes from a seed.
 const scenes_per_seed = 40
@@ -97,6 +97,8 @@ test "the order of the windows doesn't matter, and nor do repeats" (seed: u64) {
     var shuffled = windows + windows.first_items(2).list()
     rng.shuffle(edit shuffled)
     expect stitch.stretches(size, shuffled) == stitch.stretches(size, windows)
+    voted = stitch.stretches(size, windows, stitch.most_common)
+    expect stitch.stretches(size, shuffled, stitch.most_common) == voted
   }
 }
 
@@ -222,4 +224,31 @@ test "each finding's marks match the plain version" (seed: u64) {
       expect finding.is_partial == not (is_start_seen and is_end_seen)
     }
   }
+}
+
+// A stretch of one item can't be broken, so here nothing keeps the rule from being followed.
+test "stretches of single items get the labels that values would" (seed: u64, is_voted: Bool) {
+  var rng = random.new(seed)
+  for _ in 0..scenes_per_seed {
+    var windows = random_scene(edit rng, 100).windows
+    for edit window in windows {
+      for edit stretch in window.stretches { stretch.end = stretch.start + 1 }
+    }
+
+    by_item = windows.map(window => {
+      values = List.filled_by(window.size, offset => label_at(window, window.start + offset))
+      Window { start: window.start, values, run: window.run }
+    })
+
+    cells = stitch.values(size, by_item, all => label_by(is_voted, all))
+    findings = stitch.stretches(size, windows, all => label_by(is_voted, all)).findings
+    for position, cell in cells {
+      label = findings.first_where(each => each.start <= position < each.end)?.label
+      expect label == (cell.value() else none)
+    }
+  }
+}
+
+fn label_by(is_voted: Bool, readings: [Reading<Char?>]) -> Char? {
+  if is_voted { stitch.most_common(readings) } else { stitch.most_central(readings) }
 }

@@ -1,5 +1,5 @@
 import stitch { Stretch, StretchWindow }
-import ./helpers { picture_of, stitched, window_of }
+import ./helpers { picture_of, stitched, window_of, windows_of }
 
 test "a stretch that two windows saw is reported once" {
   expect stitched([
@@ -114,4 +114,40 @@ test "long fragments that disagree meet where the most central window changes" {
 test "a window that saw across an edge decides whether the fragments there are one stretch" {
   expect stitched(["..Aa", "    Aa..", "   AA"]) == "..AaAa.."
   expect stitched(["..Aa", "    Aa..", "   Aa"]) == "..Aaaa.."
+}
+
+test "windows can outvote the most central one on a stretch" {
+  windows = windows_of([
+    ".....Bb.",
+    "  ...Aa...",
+    "    .Bb.....",
+  ])
+
+  expect picture_of(12, stitch.stretches(12, windows)) == ".....Aa....."
+  expect picture_of(12, stitch.stretches(12, windows, stitch.most_common)) == ".....Bb....."
+}
+
+test "a rule can keep whatever any window found" {
+  windows = windows_of([
+    "........A.",
+    "    .B........",
+  ])
+
+  found = stitch.stretches(14, windows, readings => readings.filter_map(each => each.value).first())
+  expect picture_of(14, found) == ".....B..A....."
+  expect picture_of(14, stitch.stretches(14, windows)) == ".............."
+}
+
+test "a rule can't make up a label" {
+  expect picture_of(4, stitch.stretches(4, [window_of(".Aa.")], _ => 'B')) == ".Aa."
+}
+
+data Undecided {}
+
+test "a rule's failure stops the stitching of stretches" {
+  expect stitch.stretches(1, [window_of("A")], _ => fail Undecided {}) fails Undecided {}
+}
+
+test "a window that saw nothing across an edge doesn't overrule the fragments there" {
+  expect stitched(["...A", "    A...", "   .."]) == "...Aa..."
 }
