@@ -15,7 +15,7 @@ type Piece<L> {
   follows_same_label: Bool = false,
 }
 
-// Returns all the windows' pieces, sorted by their starts and then by their windows' places.
+// Returns all the windows' pieces, sorted by their windows' places and then by their starts.
 // Nothing after this can depend on the order in which the windows arrived.
 fn pieces_in_order<L: Equal + Copy + Owned>(
   size: Size,
@@ -33,7 +33,6 @@ fn pieces_in_order<L: Equal + Copy + Owned>(
   order = distinct_in_order(places, (a, b) => pieces_by_window[a] == pieces_by_window[b])
   var pieces = List<Piece<L>>()
   for index in order { pieces.append(replace(edit pieces_by_window[index], [])) }
-  pieces.sort_by_int(piece => piece.start)
   pieces
 }
 

@@ -63,7 +63,7 @@ fn cheapest_route<L: Equal + Copy + Owned, E>(
 
       var (previous, cost) = cheapest_way_in(candidates, step => {
         left = steps[step].piece else return false
-        breaks_stretch(pieces[left], piece, position, is_seen_across)
+        breaks_stretch(pieces, left, index, position, is_seen_across)
       })
 
       cost.mislabeled += Int(piece.label != preferred)
@@ -101,26 +101,53 @@ fn route_ending_at(steps: [Step], last: Size, size: Size) -> List<Size?> {
   route
 }
 
-// Whether it spoils a stretch to read the item before `position` from `left`, and the item at it
-// from `right`. `is_seen_across` says that `right`'s window starts here, and that another window
-// saw both items and gave this one the same label.
+// Whether it spoils a stretch to read the item before `position` from the left piece, and the item
+// at it from the right one. `is_seen_across` says that the right one's window starts here, and that
+// another window saw both items and gave this one the same label.
 fn breaks_stretch<L: Equal>(
-  left: Piece<L>,
-  right: Piece<L>,
+  pieces: [Piece<L>],
+  left_index: Size,
+  right_index: Size,
   position: Size,
   is_seen_across: Bool,
 ) -> Bool {
+  left = pieces[left_index]
+  right = pieces[right_index]
   if run_together(left, right, position) {
     // Two windows that only touch can't tell one stretch from two, so they defer to one that can.
     is_guess = is_seen_across and left.window.end == right.window.start
     return is_guess or not are_one_finding(left, right, position)
   }
 
-  // The cut end of a fragment is its least reliable part, so it may give way to the other window.
-  // But if that window saw all of the fragment's items, the fragment is kept or dropped as a whole.
-  may_trim_left = left.is_cut_at_end and left.start < right.window.start
-  may_trim_right = right.is_cut_at_start and right.end > left.window.end
-  breaks_left = left.label is not none and position < left.end and not may_trim_left
-  breaks_right = right.label is not none and right.start < position and not may_trim_right
-  breaks_left or breaks_right
+  is_inside_left = left.label is not none and position < left.end
+  is_inside_right = right.label is not none and right.start < position
+  (is_inside_left and not may_trim_end(left, pieces[right_index..]))
+    or (is_inside_right and not may_trim_start(right, pieces[..left_index + 1]))
+}
+
+// The cut end of a fragment is its least reliable part, so it may give way to the window that
+// `later` begins in. But if that window saw all of the fragment's items, the fragment is kept or
+// dropped as a whole. And if it finds the same label in what would be trimmed, the two should be
+// joined.
+fn may_trim_end<L: Equal>(fragment: Piece<L>, later: [Piece<L>]) -> Bool {
+  window = later[0].window
+  if not fragment.is_cut_at_end or window.start <= fragment.start { return false }
+  for piece in later {
+    if piece.window != window or fragment.end <= piece.start { break }
+    if piece.label == fragment.label { return false }
+  }
+
+  true
+}
+
+// The mirror image of may_trim_end.
+fn may_trim_start<L: Equal>(fragment: Piece<L>, earlier: [Piece<L>]) -> Bool {
+  window = earlier[earlier.size - 1].window
+  if not fragment.is_cut_at_start or fragment.end <= window.end { return false }
+  for piece in reverse earlier {
+    if piece.window != window or piece.end <= fragment.start { break }
+    if piece.label == fragment.label { return false }
+  }
+
+  true
 }

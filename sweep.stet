@@ -4,19 +4,23 @@ pub data Span { start: Size, end: Size }
 
 pub type Sweep {
   spans: List<Span>,
-  // The spans before this index have started.
+  // The spans' indexes, in the order of their starts.
+  by_start: List<Int>,
+  // How many of those have been reached.
   started: Size = 0,
-  // The indexes of the spans that cover the latest position, in ascending order.
+  // The indexes of the spans that cover the latest position.
   pub readonly covering: List<Size> = [],
 }
 
-// The spans have to be in the order of their starts.
-pub fn Sweep.new(take spans: List<Span>) -> Sweep { Sweep { spans } }
+pub fn Sweep.new(take spans: List<Span>) -> Sweep {
+  by_start = spans.sorted_indexes((a, b) => a.start < b.start)
+  Sweep { spans, by_start }
+}
 
 // Positions have to be visited in ascending order.
 pub fn Sweep.move_to(edit self, position: Size) {
-  while @started < @spans.size and @spans[@started].start <= position {
-    @covering.push(@started)
+  while @started < @by_start.size and @spans[@by_start[@started]].start <= position {
+    @covering.push(@by_start[@started])
     @started += 1
   }
 

@@ -151,3 +151,14 @@ test "a rule's failure stops the stitching of stretches" {
 test "a window that saw nothing across an edge doesn't overrule the fragments there" {
   expect stitched(["...A", "    A...", "   .."]) == "...Aa..."
 }
+
+test "a fragment is joined to the other window's version of it, however little they share" {
+  expect stitched([
+    "..Aaaaaaaaaa",
+    "    ......Aaaa..",
+  ]) == "..Aaaaaaaaaaaa.."
+  expect stitched([
+    "..Aaaa......",
+    "    Aaaaaaaaaa..",
+  ]) == "..Aaaaaaaaaaaa.."
+}
