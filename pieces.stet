@@ -20,6 +20,7 @@ type Piece<L> {
 fn pieces_in_order<L: Equal + Copy + Owned>(
   size: Size,
   windows: [StretchWindow<L>],
+  edge_slack: Size,
 ) -> List<Piece<L>> {
   var places = List<Place>(), pieces_by_window = List<List<Piece<L>>>()
   for index, window in windows {
@@ -27,7 +28,7 @@ fn pieces_in_order<L: Equal + Copy + Owned>(
       else fail Problem.window_outside_list(index)
 
     places.push(place)
-    pieces_by_window.push(divide(size, place, checked_stretches(index, window)))
+    pieces_by_window.push(divide(size, place, checked_stretches(index, window), edge_slack))
   }
 
   order = distinct_in_order(places, (a, b) => pieces_by_window[a] == pieces_by_window[b])
@@ -67,9 +68,10 @@ fn divide<L: Equal + Copy + Owned>(
   list_size: Size,
   window: Place,
   stretches: [Stretch<L>],
+  edge_slack: Size,
 ) -> List<Piece<L>> {
   var pieces = List<Piece<L>>(), done = window.start
-  for stretch in stretches {
+  for index, stretch in stretches {
     start = window.start + stretch.start
     end = window.start + stretch.end
     if done < start {
@@ -77,8 +79,9 @@ fn divide<L: Equal + Copy + Owned>(
     }
 
     // Nothing is cut off by an edge that's also the end of the list.
-    is_cut_at_start = start == window.start and window.start > 0
-    is_cut_at_end = end == window.end and window.end < list_size
+    is_cut_at_start = index == 0 and start - window.start <= edge_slack and window.start > 0
+    is_cut_at_end =
+      index == stretches.size - 1 and window.end - end <= edge_slack and window.end < list_size
     label: L? = stretch.label
     follows_same_label = pieces.last() is some(previous) and previous.label == label
     pieces.push(Piece {

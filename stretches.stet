@@ -36,12 +36,17 @@ pub data Stitched<L> {
 // `rule` says which label it prefers for a covered position, or none for no label. Its readings
 // come most central first. It's followed as far as it can be without breaking a stretch, and an
 // item only ever gets a label that some window gave it.
+//
+// A stretch counts as cut off if it reaches an edge of its window. For an analysis that tends to
+// stop a little short, set `edge_slack` to the number of unlabeled items that may lie between the
+// two.
 pub fn stretches<L: Equal + Copy + Owned, E>(
   size: Size,
   windows: [StretchWindow<L>],
   rule: fn([Reading<L?>]) -> L? fails E = most_central,
+  edge_slack: Size = 0,
 ) -> Stitched<L> fails Problem | E {
-  pieces = pieces_in_order(size, windows)
+  pieces = pieces_in_order(size, windows, edge_slack)
   route = cheapest_route(size, pieces, rule)
   var findings = findings_along(pieces, route)
   mark_findings(edit findings, pieces)

@@ -1,5 +1,5 @@
 import stitch { Stretch, StretchWindow }
-import ./helpers { picture_of, stitched, window_of, windows_of }
+import ./helpers { picture_of, size_of, stitched, window_of, windows_of }
 
 test "a stretch that two windows saw is reported once" {
   expect stitched([
@@ -161,4 +161,34 @@ test "a fragment is joined to the other window's version of it, however little t
     "..Aaaa......",
     "    Aaaaaaaaaa..",
   ]) == "..Aaaaaaaaaaaa.."
+}
+
+fn with_slack(edge_slack: Size, pictures: [Str]) -> Text {
+  size = size_of(pictures)
+  picture_of(size, stitch.stretches(size, windows_of(pictures), edge_slack: edge_slack))
+}
+
+test "with slack, a stretch that stops just short of an edge counts as cut off" {
+  short_at_end = [
+    "..Aaaaaa..",
+    "   ...Aaaaaaa..",
+  ]
+
+  short_at_start = [
+    "..Aaaaaaa...",
+    "     ..Aaaaaa..",
+  ]
+
+  pictures = each(short_at_end, short_at_start)
+  expect with_slack(2, pictures) == "..Aaaaaaaaaaa.."
+  expect with_slack(1, pictures).count("A") == 2
+}
+
+test "slack never labels an item that no window labeled" {
+  expect with_slack(2, [".Aa.", "    .Aa."]) == ".Aa..Aa."
+}
+
+test "slack doesn't reach past another stretch" {
+  result = stitch.stretches(9, [window_of(" .ABC.")], edge_slack: 4)
+  expect result.findings.map(finding => finding.is_partial) == [true, false, true]
 }
