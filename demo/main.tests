@@ -1,0 +1,13 @@
+import system { FakeLog, FakeStdout }
+
+test "each name is printed once, and whole" {
+  var stdout = FakeStdout.new()
+  code = with Console = edit stdout, Log = FakeLog.new() { main() }
+  expect code == 0
+  expect stdout.out.utf8_lossy().lines().last_items(4) == [
+    "the window at 12 found: Charles Babbage",
+    "name at 2: Ada King Lovelace",
+    "name at 7: Bank Of England",
+    "name at 12: Charles Babbage",
+  ]
+}
