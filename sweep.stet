@@ -3,26 +3,52 @@
 pub data Span { start: Size, end: Size }
 
 pub type Sweep {
-  spans: List<Span>,
+  pub readonly spans: List<Span>,
   // The spans' indexes, in the order of their starts.
   by_start: List<Int>,
   // How many of those have been reached.
   started: Size = 0,
-  // The indexes of the spans that cover the latest position.
+  pub readonly position: Size = 0,
+  // The indexes of the spans that cover `position`, after the first move.
   pub readonly covering: List<Size> = [],
 }
+  claim @started <= @by_start.size and every index in @by_start { 0 <= index < @spans.size }
+  claim every index in 0..@spans.size { @by_start.has(index) }
+  claim every later in 0..@by_start.size {
+    every earlier in 0..later {
+      @by_start[earlier] != @by_start[later] and @spans[@by_start[earlier]].start <= @spans[@by_start[later]].start
+    }
+  }
+  claim every index in @covering { index < @spans.size and @spans[index].start <= @position }
+  claim @covering.all_distinct(index => index)
+  claim every at in 0..@by_start.size {
+    @covering.has(@by_start[at]) == (at < @started and @position < @spans[@by_start[at]].end)
+  }
 
 pub fn Sweep.new(take spans: List<Span>) -> Sweep {
+  claim result.spans == old spans and result.position == 0
+
   by_start = spans.sorted_indexes((a, b) => a.start < b.start)
   Sweep { spans, by_start }
 }
 
-// Positions have to be visited in ascending order.
 pub fn Sweep.move_to(edit self, position: Size) {
+  require @position <= position
+
+  claim @spans == old @spans and @position == position
+  claim every index, span in @spans { @covering.has(index) == (span.start <= position < span.end) }
+
   while @started < @by_start.size and @spans[@by_start[@started]].start <= position {
+    invariant @started <= @by_start.size
+    invariant every index in @covering { index < @spans.size and @spans[index].start <= position }
+    invariant @covering.all_distinct(index => index)
+    invariant every at in @started..@by_start.size { not @covering.has(@by_start[at]) }
+    invariant every at in 0..@started { if position < @spans[@by_start[at]].end { @covering.has(@by_start[at]) } }
+
     @covering.push(@by_start[@started])
     @started += 1
   }
 
   @covering.retain(index => position < @spans[index].end)
+  @position = position
 }
