@@ -24,9 +24,8 @@ fn pieces_in_order<L: Equal + Copy + Owned>(
 ) -> List<Piece<L>> {
   var places = List<Place>(), pieces_by_window = List<List<Piece<L>>>()
   for index, window in windows {
-    place = place_in_list(size, window.start, window.size, window.run)
-      else fail Problem.window_outside_list(index)
-
+    if not is_in_list(size, window.start, window.size) { fail Problem.window_outside_list(index) }
+    place = Place { start: window.start, end: window.start + window.size, run: window.run }
     places.push(place)
     pieces_by_window.push(divide(size, place, checked_stretches(index, window), edge_slack))
   }

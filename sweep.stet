@@ -16,7 +16,8 @@ pub type Sweep {
   claim every index in 0..@spans.size { @by_start.has(index) }
   claim every later in 0..@by_start.size {
     every earlier in 0..later {
-      @by_start[earlier] != @by_start[later] and @spans[@by_start[earlier]].start <= @spans[@by_start[later]].start
+      @by_start[earlier] != @by_start[later]
+        and @spans[@by_start[earlier]].start <= @spans[@by_start[later]].start
     }
   }
   claim every index in @covering { index < @spans.size and @spans[index].start <= @position }
@@ -43,7 +44,9 @@ pub fn Sweep.move_to(edit self, position: Size) {
     invariant every index in @covering { index < @spans.size and @spans[index].start <= position }
     invariant @covering.all_distinct(index => index)
     invariant every at in @started..@by_start.size { not @covering.has(@by_start[at]) }
-    invariant every at in 0..@started { if position < @spans[@by_start[at]].end { @covering.has(@by_start[at]) } }
+    invariant every at in 0..@started {
+      if position < @spans[@by_start[at]].end { @covering.has(@by_start[at]) }
+    }
 
     @covering.push(@by_start[@started])
     @started += 1

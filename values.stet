@@ -27,30 +27,86 @@ pub fn values<T: Equal + Copy + Owned, R: Owned, E>(
   rule: fn([Reading<T>]) -> R fails E = most_central,
   agree: fn(T, T) -> Bool = are_equal,
 ) -> List<Cell<R>> fails Problem | E {
-  var places = List<Place>()
-  for index, window in windows {
-    place = place_in_list(size, window.start, window.values.size, window.run)
-    places.push(place else fail Problem.window_outside_list(index))
+  claim (fails Problem) == not are_valid(size, windows)
+  claim if succeeds { result.size == size }
+
+  // Each cell is settled from the readings of its position, and from nothing else.
+  claim if succeeds {
+    every position, cell in result {
+      any readings: List<Reading<T>> {
+        are_readings_at(position, readings, windows)
+          and settle(readings, rule, agree) returns expected
+          and identical(cell, expected)
+      }
+    }
   }
 
-  order = distinct_in_order(places, (a, b) => windows[a].values == windows[b].values)
-  var sweep = Sweep(order.map(index => Span { start: places[index].start, end: places[index].end }))
+  distinct = distinct_windows(size, windows)
+  var sweep = Sweep(distinct.map(index => windows[index].span()))
   var cells = List<Cell<R>>(), readings = List<Reading<T>>()
   cells.reserve(size)
   for position in 0..size {
-    sweep.move_to(position)
-    readings.clear()
-    for covering in sweep.covering {
-      window = places[order[covering]]
-      value = windows[order[covering]].values[position - window.start]
-      readings.push(Reading { value, position, window })
+    invariant cells.size == position and sweep.position <= position
+    invariant sweep.spans == distinct.map(index => windows[index].span())
+    invariant every done, cell in cells {
+      any earlier: List<Reading<T>> {
+        are_readings_at(done, earlier, windows)
+          and settle(earlier, rule, agree) returns expected
+          and identical(cell, expected)
+      }
     }
 
+    sweep.move_to(position)
+    readings = sweep.covering.map(index => windows[distinct[index]].reading_at(position))
     readings.sort_by(reading => reading.window.rank(position))
+    prove are_readings_at(position, readings, windows)
     cells.push(settle(readings, rule, agree))
   }
 
   cells
+}
+
+// Returns the indexes of the windows, without those that repeat another.
+fn distinct_windows<T: Equal>(size: Size, windows: [Window<T>]) -> List<Int> {
+  claim succeeds == are_valid(size, windows)
+  claim if succeeds {
+    every index in result { 0 <= index < windows.size }
+  }
+
+  claim if succeeds {
+    every window in windows {
+      any index in result { windows[index].place() == window.place() }
+    }
+  }
+
+  claim if succeeds {
+    every later in 0..result.size {
+      every earlier in 0..later {
+        windows[result[earlier]].place() != windows[result[later]].place()
+      }
+    }
+  }
+
+  for index, window in windows {
+    if not is_in_list(size, window.start, window.values.size) {
+      fail Problem.window_outside_list(index)
+    }
+  }
+
+  distinct_in_order(
+    windows.map(window => window.place()),
+    (a, b) => windows[a].values == windows[b].values,
+  )
+}
+
+fn Window.place(self) -> Place {
+  Place { start: @start, end: @start + @values.size, run: @run }
+}
+
+fn Window.span(self) -> Span { Span { start: @start, end: @start + @values.size } }
+
+fn Window.reading_at<T: Copy + Owned>(self, position: Size) -> Reading<T> {
+  Reading { value: @values[position - @start], position, window: @place() }
 }
 
 fn settle<T, R, E>(
@@ -66,3 +122,48 @@ fn settle<T, R, E>(
 
 // The default test of whether two windows agree.
 pub fn are_equal<T: Equal>(a: T, b: T) -> Bool { a == b }
+
+// The claims above are written in terms of these definitions, which are never compiled.
+
+spec fn Window.covers(self, position: Int) -> Bool { @start <= position < @start + @values.size }
+
+spec fn Window.is_at(self, place: Place) -> Bool {
+  place.start == @start and place.end == @start + @values.size and place.run == @run
+}
+
+// There's one reading for each place at which a window covers the position, in order of rank.
+pub spec fn are_readings_at<T>(
+  position: Size,
+  readings: [Reading<T>],
+  windows: [Window<T>],
+) -> Bool {
+  (every reading in readings {
+    reading.position == position and any window in windows {
+      window.covers(position)
+        and window.is_at(reading.window)
+        and identical(reading.value, window.values[position - window.start])
+    }
+  })
+    and (every window in windows {
+      if window.covers(position) {
+        any reading in readings { window.is_at(reading.window) }
+      }
+    })
+    and every later in 0..readings.size {
+      every earlier in 0..later {
+        readings[earlier].window.rank(position) < readings[later].window.rank(position)
+      }
+    }
+}
+
+// Each window is inside the list, and any two of the same items and run have the same values.
+pub spec fn are_valid<T: Equal>(size: Size, windows: [Window<T>]) -> Bool {
+  every index, one in windows {
+    0 <= one.start <= size - one.values.size and every other_index, other in windows {
+      if index != other_index
+          and (one.start, one.values.size, one.run) == (other.start, other.values.size, other.run) {
+        one.values == other.values
+      }
+    }
+  }
+}

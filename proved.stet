@@ -1,0 +1,98 @@
+// The package's rules in a caller's terms. This file is only here for its proofs, and can't be
+// imported.
+import ./stitch { Cell, Reading, Window, are_valid }
+
+spec fn value_at(window: Window<Int>, position: Int) -> Int? {
+  window.values.get(position - window.start)
+}
+
+// How many items the window has on the shorter side of the position. It's negative outside.
+spec fn depth(window: Window<Int>, position: Int) -> Int {
+  min(position - window.start, window.start + window.values.size - position - 1)
+}
+
+pub fn stitch_by_default(size: Size, windows: [Window<Int>]) -> List<Cell<Int>> {
+  claim succeeds == are_valid(size, windows)
+  claim if succeeds { result.size == size }
+
+  // Every covered position gets a value, and no other does.
+  claim if succeeds {
+    every position, cell in result {
+      (cell is :uncovered) == every window in windows { value_at(window, position) is none }
+    }
+  }
+
+  // The value is from a window in which the position is as far from an edge as in any.
+  claim if succeeds {
+    every position, cell in result {
+      if cell is :agreed(value) | :disputed(value) {
+        any best in windows {
+          value_at(best, position) == value
+            and every other in windows { depth(other, position) <= depth(best, position) }
+        }
+      }
+    }
+  }
+
+  // No disagreement is hidden, and none is made up.
+  claim if succeeds {
+    every position, cell in result {
+      if cell is :agreed(value) | :disputed(value) {
+        (cell is :disputed(_))
+          == any window in windows { value_at(window, position) is some(other) and other != value }
+      }
+    }
+  }
+
+  stitch.values(size, windows)
+}
+
+// The lists may have the same windows in any order, and each any number of times.
+spec fn have_same_windows(a: [Window<Int>], b: [Window<Int>]) -> Bool {
+  (every window in a { b.has(window) }) and every window in b { a.has(window) }
+}
+
+// This rule returns all that it's given, so no other could tell the two orders apart either.
+fn all_readings(readings: [Reading<Int>]) -> List<Reading<Int>> { readings.list() }
+
+// The order of the windows never matters, and nor do repeats.
+pub fn order_is_ignored(size: Size, a: [Window<Int>], b: [Window<Int>]) -> Bool {
+  proved require have_same_windows(a, b)
+
+  claim succeeds == are_valid(size, a)
+  claim if succeeds { result }
+
+  from_a = stitch.values(size, a, all_readings)
+  from_b = stitch.values(size, b, all_readings)
+  prove every position in 0..size { from_a[position] == from_b[position] } by {
+    prove every x: List<Reading<Int>> {
+      every y: List<Reading<Int>> {
+        if stitch.are_readings_at(position, x, a) and stitch.are_readings_at(position, y, b) {
+          x == y
+        }
+      }
+    } by {
+      same_readings(size, position, x, a, y, b)
+    }
+  }
+
+  from_a == from_b
+}
+
+proof fn same_readings(
+  size: Size,
+  position: Size,
+  x: [Reading<Int>],
+  a: [Window<Int>],
+  y: [Reading<Int>],
+  b: [Window<Int>],
+) {
+  require are_valid(size, a), have_same_windows(a, b)
+  require stitch.are_readings_at(position, x, a), stitch.are_readings_at(position, y, b)
+  claim x == y
+
+  prove every reading in x { y.has(reading) }
+  prove every reading in y { x.has(reading) }
+
+  same_members_sorted(x, y, (p, q) => p.window.rank(position) < q.window.rank(position))
+}
