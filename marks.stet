@@ -34,6 +34,9 @@ fn add_position(edit spans: List<Span>, position: Size) {
 
 // Sets each finding's `is_disputed` and `is_partial`.
 fn mark_findings<L: Equal>(edit findings: [Finding<L>], pieces: [Piece<L>]) {
+  claim findings.size == old findings.size
+  claim every index, finding in findings { finding.differs_only_in_marks((old findings)[index]) }
+
   var sweep = sweep_over(pieces)
   for edit finding in findings {
     var is_start_seen = false, is_end_seen = false

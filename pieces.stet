@@ -22,8 +22,19 @@ fn pieces_in_order<L: Equal + Copy + Owned>(
   windows: [StretchWindow<L>],
   edge_slack: Size,
 ) -> List<Piece<L>> {
+  claim if succeeds {
+    every piece in result {
+      any window in windows { piece.is_from(window, size, edge_slack) }
+    }
+  }
+
   var places = List<Place>(), pieces_by_window = List<List<Piece<L>>>()
   for index, window in windows {
+    invariant places.size == index and pieces_by_window.size == index
+    invariant every done in 0..index {
+      every piece in pieces_by_window[done] { piece.is_from(windows[done], size, edge_slack) }
+    }
+
     if not is_in_list(size, window.start, window.size) { fail Problem.window_outside_list(index) }
     place = Place { start: window.start, end: window.start + window.size, run: window.run }
     places.push(place)
@@ -32,7 +43,19 @@ fn pieces_in_order<L: Equal + Copy + Owned>(
 
   order = distinct_in_order(places, (a, b) => pieces_by_window[a] == pieces_by_window[b])
   var pieces = List<Piece<L>>()
-  for index in order { pieces.append(replace(edit pieces_by_window[index], [])) }
+  for index in order {
+    invariant pieces_by_window.size == windows.size
+    invariant every at in 0..windows.size {
+      every piece in pieces_by_window[at] { piece.is_from(windows[at], size, edge_slack) }
+    }
+
+    invariant every piece in pieces {
+      any window in windows { piece.is_from(window, size, edge_slack) }
+    }
+
+    pieces.append(replace(edit pieces_by_window[index], []))
+  }
+
   pieces
 }
 
@@ -41,6 +64,10 @@ fn checked_stretches<L: Equal + Copy + Owned>(
   window_index: Int,
   window: StretchWindow<L>,
 ) -> List<Stretch<L>> {
+  claim if succeeds {
+    every stretch in result { window.stretches.has(stretch) }
+  }
+
   var checked = List<Stretch<L>>(), previous_index = 0
   for index in window.stretches.sorted_indexes((a, b) => a.start < b.start) {
     stretch = window.stretches[index]
@@ -69,8 +96,16 @@ fn divide<L: Equal + Copy + Owned>(
   stretches: [Stretch<L>],
   edge_slack: Size,
 ) -> List<Piece<L>> {
+  claim every piece in result {
+    piece.is_made_of(stretches, window.start, window.end, list_size, edge_slack)
+  }
+
   var pieces = List<Piece<L>>(), done = window.start
   for index, stretch in stretches {
+    invariant every piece in pieces {
+      piece.is_made_of(stretches, window.start, window.end, list_size, edge_slack)
+    }
+
     start = window.start + stretch.start
     end = window.start + stretch.end
     if done < start {

@@ -1,6 +1,6 @@
 // The package's rules in a caller's terms. This file is only here for its proofs, and can't be
 // imported.
-import ./stitch { Cell, Reading, Window, are_valid }
+import ./stitch { Cell, Reading, Stitched, StretchWindow, Window, are_valid }
 
 spec fn value_at(window: Window<Int>, position: Int) -> Int? {
   window.values.get(position - window.start)
@@ -95,4 +95,13 @@ proof fn same_readings(
   prove every reading in y { x.has(reading) }
 
   same_members_sorted(x, y, (p, q) => p.window.rank(position) < q.window.rank(position))
+}
+
+// The claims on `stretches` are proved for the calls that the package makes, such as this one.
+pub fn stitch_stretches(
+  size: Size,
+  windows: [StretchWindow<Int>],
+  edge_slack: Size,
+) -> Stitched<Int> {
+  stitch.stretches(size, windows, edge_slack: edge_slack)
 }

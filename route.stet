@@ -21,7 +21,7 @@ Cost is Ordered
 
 // A position of some route. `piece` is none if it's uncovered, and `previous` is the index of the
 // step for the position before it.
-type Step { piece: Size?, previous: Size }
+type Step { piece: Size?, previous: Size, position: ProofOnly<Int> }
 
 // The cheapest route that ends with the step at this index.
 type Candidate { step: Size, cost: Cost }
@@ -32,15 +32,20 @@ fn cheapest_route<L: Equal + Copy + Owned, E>(
   pieces: [Piece<L>],
   rule: fn([Reading<L?>]) -> L? fails E,
 ) -> List<Size?> fails E {
+  claim if succeeds { result.size == size and is_route(result, pieces) }
+
   // The first step stands before the list, so that every other has one before it.
-  var steps: List<Step> = [Step { piece: none, previous: 0 }]
+  var steps: List<Step> = [Step { piece: none, previous: 0, position: proof_only(-1) }]
   var candidates: List<Candidate> = [Candidate { step: 0, cost: Cost {} }]
   var sweep = sweep_over(pieces), next = List<Candidate>()
   var covering = List<Size>(), readings = List<Reading<L?>>()
   for position in 0..size {
+    invariant sweep.spans == pieces.map(piece => Span { start: piece.start, end: piece.end })
+    invariant are_linked(steps, pieces) and are_at(position - 1, candidates, steps)
+
     sweep.move_to(position)
     if sweep.covering.is_empty() {
-      steps.push(Step { piece: none, previous: candidates[0].step })
+      steps.push(Step { piece: none, previous: candidates[0].step, position: proof_only(position) })
       candidates.truncate(1)
       candidates[0].step = steps.size - 1
       continue
@@ -56,7 +61,10 @@ fn cheapest_route<L: Equal + Copy + Owned, E>(
 
     preferred = rule(readings)
     next.clear()
-    for index in covering {
+    for at, index in covering {
+      invariant are_linked(steps, pieces) and are_at(position - 1, candidates, steps)
+      invariant next.size == at and (at == 0 or are_at(position, next, steps))
+
       piece = pieces[index]
       is_seen_across = piece.window.start == position
         and readings.any(other => other.window.start < position and other.value == piece.label)
@@ -69,18 +77,20 @@ fn cheapest_route<L: Equal + Copy + Owned, E>(
       cost.mislabeled += Int(piece.label != preferred)
       cost.margin_lost += readings[0].margin() - piece.window.margin(position)
       next.push(Candidate { step: steps.size, cost })
-      steps.push(Step { piece: index, previous })
+      steps.push(Step { piece: index, previous, position: proof_only(position) })
     }
 
     next.sort_by(candidate => candidate.cost)
     swap(edit candidates, edit next)
   }
 
-  route_ending_at(steps, candidates[0].step, size)
+  route_ending_at<L>(steps, candidates[0].step, size, proof_only(pieces))
 }
 
 // Returns the best step to come from, and the cost so far. The candidates are sorted by cost.
 fn cheapest_way_in(candidates: [Candidate], breaks_from: fn(Size) -> Bool) -> (Size, Cost) {
+  claim any candidate in candidates { candidate.step == result.0 }
+
   cheapest = candidates[0]
   cost_with_break = Cost { ..cheapest.cost, breaks: cheapest.cost.breaks + 1 }
   for candidate in candidates {
@@ -91,9 +101,23 @@ fn cheapest_way_in(candidates: [Candidate], breaks_from: fn(Size) -> Bool) -> (S
   (cheapest.step, cost_with_break)
 }
 
-fn route_ending_at(steps: [Step], last: Size, size: Size) -> List<Size?> {
+fn route_ending_at<L>(
+  steps: [Step],
+  last: Size,
+  size: Size,
+  pieces: ProofOnly<[Piece<L>]>,
+) -> List<Size?> {
+  proved require are_linked(steps, pieces)
+    and last < steps.size
+    and steps[last].position == size - 1
+
+  claim result.size == size and is_route(result, pieces)
+
   var route = List<Size?>.filled(size, none), step = last
   for position in reverse 0..size {
+    invariant route.size == size and is_route(route, pieces)
+    invariant step < steps.size and steps[step].position == position - 1
+
     route[position] = steps[step].piece
     step = steps[step].previous
   }

@@ -4,7 +4,7 @@
 
 pub module
 
-part places, values, rules, stretches, pieces, route, marks
+part places, values, rules, stretches, pieces, route, marks, proofs/stretches
 
 import ./sweep { Sweep }
 

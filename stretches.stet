@@ -46,9 +46,40 @@ pub fn stretches<L: Equal + Copy + Owned, E>(
   rule: fn([Reading<L?>]) -> L? fails E = most_central,
   edge_slack: Size = 0,
 ) -> Stitched<L> fails Problem | E {
+  claim if succeeds { are_apart(result.findings, size) }
+
+  // Each item of a finding was given that label by some window.
+  claim if succeeds {
+    every finding in result.findings {
+      every position in finding.start..finding.end {
+        any window in windows {
+          any stretch in window.stretches {
+            stretch.label == finding.label and window.has_in(stretch, position)
+          }
+        }
+      }
+    }
+  }
+
+  // A finding is no more than one stretch that a window reported, unless it has a fragment in it
+  // that was cut off.
+  claim if succeeds {
+    every finding in result.findings {
+      any window in windows {
+        any stretch in window.stretches { window.accounts_for(stretch, finding, size, edge_slack) }
+      }
+    }
+  }
+
   pieces = pieces_in_order(size, windows, edge_slack)
   route = cheapest_route(size, pieces, rule)
   var findings = findings_along(pieces, route)
+  prove every finding in findings {
+    any piece in pieces { piece.accounts_for(finding) }
+  } by {
+    one_stretch_or_a_cut(pieces, route, finding.start, finding.end - 1)
+  }
+
   mark_findings(edit findings, pieces)
   (disputed, uncovered) = marked_positions(size, pieces)
   Stitched { findings, disputed, uncovered }
@@ -56,8 +87,21 @@ pub fn stretches<L: Equal + Copy + Owned, E>(
 
 // A route has the index of the piece that each position is read from, or none if it's uncovered.
 fn findings_along<L: Equal + Copy + Owned>(pieces: [Piece<L>], route: [Size?]) -> List<Finding<L>> {
+  proved require is_route(route, pieces)
+
+  claim are_apart(result, route.size)
+  claim every finding in result { follows(finding, route, pieces) }
+
   var findings = List<Finding<L>>()
   for position, step in route {
+    invariant are_apart(findings, position)
+    invariant every finding in findings { follows(finding, route, pieces) }
+    invariant if position > 0
+        and route[position - 1] is some(last)
+        and pieces[last].label is not none {
+      findings.size > 0 and findings[findings.size - 1].end == position
+    }
+
     index = step else continue
     label = pieces[index].label else continue
     is_joined = position > 0
