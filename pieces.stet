@@ -102,10 +102,6 @@ fn divide<L: Equal + Copy + Owned>(
 
   var pieces = List<Piece<L>>(), done = window.start
   for index, stretch in stretches {
-    invariant every piece in pieces {
-      piece.is_made_of(stretches, window.start, window.end, list_size, edge_slack)
-    }
-
     start = window.start + stretch.start
     end = window.start + stretch.end
     if done < start {

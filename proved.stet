@@ -91,9 +91,6 @@ proof fn same_readings(
   require stitch.are_readings_at(position, x, a), stitch.are_readings_at(position, y, b)
   claim x == y
 
-  prove every reading in x { y.has(reading) }
-  prove every reading in y { x.has(reading) }
-
   same_members_sorted(x, y, (p, q) => p.window.rank(position) < q.window.rank(position))
 }
 

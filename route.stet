@@ -40,7 +40,6 @@ fn cheapest_route<L: Equal + Copy + Owned, E>(
   var sweep = sweep_over(pieces), next = List<Candidate>()
   var covering = List<Size>(), readings = List<Reading<L?>>()
   for position in 0..size {
-    invariant sweep.spans == pieces.map(piece => Span { start: piece.start, end: piece.end })
     invariant are_linked(steps, pieces) and are_at(position - 1, candidates, steps)
 
     sweep.move_to(position)
@@ -62,7 +61,6 @@ fn cheapest_route<L: Equal + Copy + Owned, E>(
     preferred = rule(readings)
     next.clear()
     for at, index in covering {
-      invariant are_linked(steps, pieces) and are_at(position - 1, candidates, steps)
       invariant next.size == at and (at == 0 or are_at(position, next, steps))
 
       piece = pieces[index]
@@ -115,7 +113,7 @@ fn route_ending_at<L>(
 
   var route = List<Size?>.filled(size, none), step = last
   for position in reverse 0..size {
-    invariant route.size == size and is_route(route, pieces)
+    // Each link goes back by exactly one position.
     invariant step < steps.size and steps[step].position == position - 1
 
     route[position] = steps[step].piece

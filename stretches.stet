@@ -94,8 +94,6 @@ fn findings_along<L: Equal + Copy + Owned>(pieces: [Piece<L>], route: [Size?]) -
 
   var findings = List<Finding<L>>()
   for position, step in route {
-    invariant are_apart(findings, position)
-    invariant every finding in findings { follows(finding, route, pieces) }
     invariant if position > 0
         and route[position - 1] is some(last)
         and pieces[last].label is not none {

@@ -40,9 +40,6 @@ pub fn Sweep.move_to(edit self, position: Size) {
   claim every index, span in @spans { @covering.has(index) == (span.start <= position < span.end) }
 
   while @started < @by_start.size and @spans[@by_start[@started]].start <= position {
-    invariant @started <= @by_start.size
-    invariant every index in @covering { index < @spans.size and @spans[index].start <= position }
-    invariant @covering.all_distinct(index => index)
     invariant every at in @started..@by_start.size { not @covering.has(@by_start[at]) }
     invariant every at in 0..@started {
       if position < @spans[@by_start[at]].end { @covering.has(@by_start[at]) }

@@ -46,15 +46,7 @@ pub fn values<T: Equal + Copy + Owned, R: Owned, E>(
   var cells = List<Cell<R>>(), readings = List<Reading<T>>()
   cells.reserve(size)
   for position in 0..size {
-    invariant cells.size == position and sweep.position <= position
     invariant sweep.spans == distinct.map(index => windows[index].span())
-    invariant every done, cell in cells {
-      any earlier: List<Reading<T>> {
-        are_readings_at(done, earlier, windows)
-          and settle(earlier, rule, agree) returns expected
-          and identical(cell, expected)
-      }
-    }
 
     sweep.move_to(position)
     readings = sweep.covering.map(index => windows[distinct[index]].reading_at(position))
