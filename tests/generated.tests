@@ -252,3 +252,18 @@ test "stretches of single items get the labels that values would" (seed: u64, is
 fn label_by(is_voted: Bool, readings: [Reading<Char?>]) -> Char? {
   if is_voted { stitch.most_common(readings) } else { stitch.most_central(readings) }
 }
+
+test "an item that isn't disputed keeps the label that its windows gave it" (seed: u64) {
+  var rng = random.new(seed)
+  for _ in 0..scenes_per_seed {
+    windows = random_scene(edit rng, 60).windows
+    findings = stitch.stretches(size, windows, edge_slack: rng.below(3)).findings
+    for position in 0..size {
+      if is_disputed_at(windows, position) { continue }
+      label = findings.first_where(each => each.start <= position < each.end)?.label
+      expect windows.all(
+        window => not sees(window, position) or label_at(window, position) == label
+      )
+    }
+  }
+}
