@@ -14,8 +14,24 @@
 ## Rules that must always hold
 1. Every position that a window covers gets exactly one value, and every other is marked uncovered.
 2. The order in which my windows arrive never changes the answer.
-3. Unless I give a rule of my own, an item's value comes from the window where it's most central.
+3. Unless I give a rule of my own, an item's value comes from the window where it's most central,
+   except where that would break a stretch.
 4. A disagreement is never hidden: the position is marked disputed, whoever wins.
 5. A stretch that two windows saw is reported once, and no item is in two findings.
 6. Fragments are joined only when their labels agree and one was cut off by a window's edge.
 7. If my windows all agree, I get back just what they saw, with the cut stretches made whole.
+
+## Other rules
+- A window's edge that's also an end of the list cuts nothing off, but still counts as an edge when
+  margins are compared.
+- Nothing is joined across items that no window saw, or that no window gave the label.
+- Where two windows only touch, fragments with one label that meet there are joined, unless a third
+  window saw across that place and found two stretches.
+- A long fragment may be trimmed where another window becomes more central, if that window couldn't
+  see all of it and doesn't find its label in the part that's trimmed.
+- A rule for stretches chooses labels, and not where stretches with one label divide. That follows
+  the most central window.
+- `agree` compares the most central reading with each of the others, and not every pair.
+- A NaN isn't equal to itself, so by default it's disputed wherever windows overlap, and a repeat of
+  a window that has one is refused as different.
+- An empty window is accepted, and covers nothing.

@@ -1,3 +1,90 @@
 # stitch
+Some analyses can handle only a few hundred items at once, and are least reliable near the ends of what they see. Run one over overlapping windows of a long list, pass the results here in any order, and get back one result for the whole list, with disputed and uncovered positions marked.
 
-Combines the results of running a function over overlapping windows of a long list.
+Add the package to a Stet program with `stet add PATH_TO_THIS_FOLDER local/stitch`. demo/main.stet is a whole program to start from. Positions count from 0, and a range includes its start but not its end.
+
+## One value for each item
+```stet
+import local/stitch { Window }
+
+test "values" {
+  windows = [
+    Window { start: 0, values: [1.0, 1.0, 1.0, 4.0] },
+    Window { start: 2, values: [4.0, 1.0, 2.0] },
+  ]
+
+  // The list has 6 items. Each takes its value from the window where it's furthest from an edge.
+  cells = stitch.values(6, windows)
+  expect cells[1..] == [:agreed(1.0), :disputed(1.0), :disputed(1.0), :agreed(2.0), :uncovered]
+
+  // Or pass a rule, and perhaps say what counts as agreeing.
+  expect stitch.values(6, windows, stitch.blend)[2].value() == 2.0
+  expect stitch.values(6, windows, agree: (a, b) => (a - b).abs() < 5.0)[2] == :agreed(1.0)
+}
+```
+A rule is given a position's readings, most central first. Each has a `value`, a `position`, a `window` and a `margin()`, which counts the items between it and the window's nearer edge.
+
+| Rule | What it gives |
+|-|-|
+| `stitch.most_central` (the default) | The value with the largest margin. A tie goes to the longer window, then the earlier one, then the lower `run`. |
+| `stitch.most_common` | The value that the most windows gave. A tie goes to the most central. |
+| `all => stitch.vote(all, each => each.margin() + 1)` | The same, with weights of your own. |
+| `stitch.blend` | A mean of F64s, in which each weighs its margin plus one. |
+| Any function of yours | Whatever it returns, of any type. If it fails, so does the call. |
+
+## Labeled stretches
+```stet
+import local/stitch { Finding, Span, Stretch, StretchWindow }
+
+type Kind = person | place
+
+test "stretches" {
+  // A stretch's positions count from the start of its window. The first is cut off at item 10.
+  windows: List<StretchWindow<Kind>> = [
+    StretchWindow { start: 0, size: 10, stretches: [Stretch { start: 6, end: 10, label: :place }] },
+    StretchWindow { start: 8, size: 10, stretches: [Stretch { start: 0, end: 4, label: :place }] },
+  ]
+
+  stitched = stitch.stretches(20, windows)
+  expect stitched.findings == [Finding { start: 6, end: 12, label: Kind.place }]
+  expect stitched.disputed.is_empty()
+  expect stitched.uncovered == [Span { start: 18, end: 20 }]
+}
+```
+- **Joining.** Fragments are joined only if they have the same label, they overlap or meet at a window's edge, and one was cut off by an edge. If your analysis tends to stop a little short of an edge, `edge_slack: 2` counts a stretch that ends within two items of it as cut off.
+- **Disagreements.** The most central window is preferred, or pass a rule, as in `stitch.stretches(20, windows, stitch.most_common)`. A reading's value is then a label, or none. Wherever it can be, a stretch is kept or dropped as a whole, by what the rule prefers for most of its items.
+- **Marks.** A finding `is_disputed` if some window reported its part of it differently. It `is_partial` if no window saw one of its ends, so it may be part of something longer.
+
+## What's refused
+Both calls fail with a `stitch.Problem` that names the window:
+- A window isn't inside the list. Take any padding off the last one.
+- A stretch is empty, is outside its window, or overlaps another of that window's. Stitch each layer of nested stretches by itself.
+- Two windows have the same start, size and `run`, but different results. To have several analyses of the same items all count, give each its own `run`. An equal repeat counts once.
+
+## Speed
+Time and memory grow with the size of the list plus the sizes of all the windows. For ten million items in windows of 512 that overlap by half, bench/main.stet took about 0.3 s to blend values and 1.4 s to stitch stretches, in 1 GB with its input. Very deep overlap costs more: with a window of 512 at each of 100,000 items, those were 0.8 s and 5 s, in 2.2 GB.
+
+## What's proved
+For `values` with the default rule (proved.stet):
+- It's refused only for the reasons above, and always for those.
+- Every covered position gets exactly one value, and every other is marked uncovered.
+- That value is from a window in which the position is as far from an edge as in any.
+- A position is marked disputed exactly when some window gave it another value.
+
+Also for `values`, the readings that a rule is given are the same whatever the order of the windows, and however often one is repeated.
+
+For `stretches` with the default rule:
+- Findings are in order and inside the list, and no item is in two of them.
+- Each item of a finding was given that label by some window.
+- A finding lies within one stretch that a window reported, or else it overlaps a fragment with its label that an edge cut off. Wherever it passes from one window's stretch to another's, the two have the same ends, or one was cut off.
+
+The proofs are checked for values and labels of type Int, and cover the calls that return. Indexes and sums that aren't proved safe are checked at run time.
+
+## What's only tested
+The proofs about stretches say what's never reported, and not what is. These are tested, with examples and on generated windows:
+- Windows that agree give back just what they saw, and a stretch that they all saw alike is reported once.
+- The order of the windows doesn't change the stretches.
+- The disputed, uncovered and partial marks on stretches.
+- The votes, the blend, and how ties are broken.
+
+Which stretch wins a disagreement, `edge_slack`, and which stretches are refused are tested mainly by examples.
