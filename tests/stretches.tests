@@ -48,6 +48,13 @@ test "stretches may come in any order, and a repeat counts once" {
   expect stitch.stretches(5, [window, window_of("Aa.B.")]) fails :conflicting_windows(0, 1)
 }
 
+test "two windows at one place are refused, in either order, however little they differ" {
+  one = window_of(".Aaaa.....")
+  other = window_of(each(".Aaa......", "..Aaa.....", "..Aaaa....", ".Bbbb.....", ".AaAa....."))
+  windows = each([one, other], [other, one])
+  expect stitch.stretches(10, windows) fails :conflicting_windows(0, 1)
+}
+
 test "a window of stretches that isn't inside the list is refused" {
   (start, size) = each((-1, 2), (3, 2), (2, -1), (1, Int.max_value()), (Int.max_value(), 1))
   window = StretchWindow<Char> { start, size, stretches: [] }
