@@ -1,0 +1,108 @@
+// Draws windows at random, and answers plain questions about them.
+import random
+import stitch { Reading, Stretch, StretchWindow, Window }
+
+pub data Scene { truth: List<Stretch<Char>>, windows: List<StretchWindow<Char>> }
+
+fn random_stretches(edit rng: random.Rng, items: Size) -> List<Stretch<Char>> {
+  var stretches = List<Stretch<Char>>(), start = rng.below(3)
+  longest = 1 + rng.below(14)
+  while start < items {
+    end = min(start + 1 + rng.below(longest), items)
+    stretches.push(Stretch { start, end, label: if rng.below(3) == 0 { 'B' } else { 'A' } })
+    start = end + rng.below(3)
+  }
+
+  stretches
+}
+
+// What a window sees of some stretches of the whole list.
+pub fn seen_through(truth: [Stretch<Char>], start: Int, end: Int) -> List<Stretch<Char>> {
+  truth.filter(each => max(each.start, start) < min(each.end, end)).map(each => {
+    Stretch { ..each, start: max(each.start, start) - start, end: min(each.end, end) - start }
+  })
+}
+
+// Each window reports the truth, or with the given chance, stretches of its own.
+pub fn random_scene(edit rng: random.Rng, size: Size, percent_wrong: Int) -> Scene {
+  truth = random_stretches(edit rng, size)
+  var windows = List<StretchWindow<Char>>()
+  for run in 0..rng.below(9) {
+    start = max(rng.below(size + 4) - 4, 0)
+    end = min(start + rng.below(16), size)
+    stretches = if rng.below(100) < percent_wrong {
+      random_stretches(edit rng, end - start)
+    } else {
+      seen_through(truth, start, end)
+    }
+
+    windows.push(StretchWindow { start, size: end - start, stretches, run })
+  }
+
+  Scene { truth, windows }
+}
+
+pub fn sees(window: StretchWindow<Char>, position: Int) -> Bool {
+  window.start <= position < window.start + window.size
+}
+
+// The stretch that has this position, with its ends counted from the start of the list.
+pub fn stretch_at(window: StretchWindow<Char>, position: Int) -> Stretch<Char>? {
+  found = try window.stretches.first_where(each => each.start <= position - window.start < each.end)
+  Stretch { ..found, start: window.start + found.start, end: window.start + found.end }
+}
+
+pub fn label_at(window: StretchWindow<Char>, position: Int) -> Char? {
+  stretch_at(window, position)?.label
+}
+
+// These two take a stretch whose ends count from the start of the list.
+pub fn is_cut_at_start(window: StretchWindow<Char>, stretch: Stretch<Char>, slack: Size) -> Bool {
+  before = List.filled_by(stretch.start - window.start, at => label_at(window, window.start + at))
+  window.start > 0 and before.size <= slack and before.all(label => label is none)
+}
+
+pub fn is_cut_at_end(
+  size: Size,
+  window: StretchWindow<Char>,
+  stretch: Stretch<Char>,
+  slack: Size,
+) -> Bool {
+  end = window.start + window.size
+  after = List.filled_by(end - stretch.end, at => label_at(window, stretch.end + at))
+  end < size and after.size <= slack and after.all(label => label is none)
+}
+
+// The same window, with a label or none for each item.
+pub fn by_item(window: StretchWindow<Char>) -> Window<Char?> {
+  values = List.filled_by(window.size, offset => label_at(window, window.start + offset))
+  Window { start: window.start, values, run: window.run }
+}
+
+// Rules that a caller might pass. The last changes its mind at every item, and sometimes asks for a
+// label that no window gave.
+pub type Rule = most_central | most_common | least_central | any_label | no_label | fickle
+
+pub fn Rule.choose(self, readings: [Reading<Char?>]) -> Char? {
+  match self {
+    :most_central => stitch.most_central(readings)
+    :most_common => stitch.most_common(readings)
+    :least_central => readings[readings.size - 1].value
+    :any_label => readings.filter_map(each => each.value).first()
+    :no_label => none
+    :fickle => ['A', 'B'].get(readings[0].position % 3)
+  }
+}
+
+// What a caller can choose about a call.
+pub data Options { rule: Rule, slack: Size }
+
+// A third of the time, these are the defaults.
+pub fn random_options(edit rng: random.Rng) -> Options {
+  if rng.below(3) == 0 { return Options { rule: :most_central, slack: 0 } }
+  Options { rule: Rule.all[rng.below(Rule.all.size)], slack: rng.below(4) }
+}
+
+pub fn Options.stitch(self, size: Size, windows: [StretchWindow<Char>]) -> stitch.Stitched<Char> {
+  stitch.stretches(size, windows, readings => @rule.choose(readings), @slack)
+}
