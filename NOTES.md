@@ -10,6 +10,10 @@
   may not be joined, so one of them is reported. If each reaches past the other's window, dropping
   either would lose items that no other window saw, so there are two findings, both disputed. A
   caller whose analysis stops short of its edges can set `edge_slack` to have them joined.
+- **Should fragments that meet where two windows touch be joined, if a third window saw a stretch
+  with their label start just there, and nothing before it?** Today they come out as two findings,
+  the first of them disputed, since only the third window saw across that place. These notes used to
+  say that it had to find two stretches there, which the code never required.
 
 ## Rules that must always hold
 1. Every position that a window covers gets exactly one value, and every other is marked uncovered.
@@ -26,7 +30,8 @@
   margins are compared.
 - Nothing is joined across items that no window saw, or that no window gave the label.
 - Where two windows only touch, fragments with one label that meet there are joined, unless a third
-  window saw across that place and found two stretches.
+  window saw across that place and disagrees. One that found two stretches there keeps them apart,
+  and one that found the label on just one side may too.
 - A long fragment may be trimmed where another window becomes more central, if that window couldn't
   see all of it and doesn't find its label in the part that's trimmed.
 - A rule for stretches chooses labels, and not where stretches with one label divide. That follows

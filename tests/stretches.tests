@@ -93,6 +93,32 @@ test "a stretch that another window missed is kept or dropped as a whole" {
   expect stitched([".......Aaaaa", blank]) == "................"
 }
 
+test "a stretch that no edge cut off isn't trimmed, at either end" {
+  expect stitched([
+    "Bbb..",
+    " .Aaa.",
+  ]) == "Bbb..."
+  expect stitched([
+    "..Aaaaaaaaa.",
+    "    ..........",
+  ]) == "..Aaaaaaaaa..."
+  expect stitched([
+    "..........",
+    "  .Aaaaaaaaa..",
+  ]) == "...Aaaaaaaaa.."
+}
+
+test "a fragment isn't trimmed, at either end, by a window that saw all of it" {
+  expect stitched([
+    "...Aaaaaaa",
+    "   ..........",
+  ]) == "...Aaaaaaa..."
+  expect stitched([
+    "..........",
+    "   Aaaaaaa...",
+  ]) == "............."
+}
+
 test "two versions of a stretch are neither joined nor both reported, if no edge cut them" {
   expect stitched([
     ".....Aaaa...",
@@ -157,6 +183,10 @@ test "a rule's failure stops the stitching of stretches" {
 
 test "a window that saw nothing across an edge doesn't overrule the fragments there" {
   expect stitched(["...A", "    A...", "   .."]) == "...Aa..."
+}
+
+test "a window that saw a stretch start at an edge keeps the fragments there apart" {
+  expect stitched(["...A", "    A...", "   .A"]) == "...AA..."
 }
 
 test "a fragment is joined to the other window's version of it, however little they share" {
