@@ -51,6 +51,20 @@ test "the caller says what counts as agreement" {
     == [:agreed(10), :disputed(10)]
 }
 
+test "`agree` is given the most central value first, and then each of the others" {
+  windows = List.filled_by(3, run => Window { start: 0, values: [[10, 9, 11][run]], run })
+  expect stitch.values(1, windows, agree: (a, b) => (a - b).abs() <= 1) == [:agreed(10)]
+  expect stitch.values(1, windows, agree: (a, _) => a == 10) == [:agreed(10)]
+  expect stitch.values(1, windows, agree: (_, b) => b != 11) == [:disputed(10)]
+}
+
+test "a NaN is disputed wherever windows overlap, and a repeat of its window is refused" {
+  window = Window { start: 0, values: [0.0 / 0.0, 0.0 / 0.0] }
+  expect stitch.values(3, [window, Window { ..window, start: 1 }]).map(cell => cell is :disputed(_))
+    == [false, true, false]
+  expect stitch.values(3, [window, window]) fails :conflicting_windows(0, 1)
+}
+
 data Undecided { position: Int }
 
 test "a rule's failure reaches the caller" {
