@@ -22,33 +22,66 @@ fn pieces_in_order<L: Equal + Copy + Owned>(
   windows: [StretchWindow<L>],
   edge_slack: Size,
 ) -> List<Piece<L>> {
-  claim if succeeds {
-    every piece in result {
-      any window in windows { piece.is_from(window, size, edge_slack) }
-    }
-  }
+  claim succeeds == are_valid_stretch_windows(size, windows)
+  claim if succeeds { are_pieces_of(result, windows, size, edge_slack) }
 
   var places = List<Place>(), pieces_by_window = List<List<Piece<L>>>()
   for index, window in windows {
     invariant places.size == index and pieces_by_window.size == index
     invariant every done in 0..index {
-      every piece in pieces_by_window[done] { piece.is_from(windows[done], size, edge_slack) }
+      windows[done].is_valid(size) and windows[done].is_at(places[done])
+    }
+
+    invariant every done in 0..index {
+      windows[done].divides_into(pieces_by_window[done], size, edge_slack)
     }
 
     if not is_in_list(size, window.start, window.size) { fail Problem.window_outside_list(index) }
     place = Place { start: window.start, end: window.start + window.size, run: window.run }
     places.push(place)
-    pieces_by_window.push(divide(size, place, checked_stretches(index, window), edge_slack))
+    stretches = checked_stretches(index, window)
+    divided = divide(size, place, stretches, edge_slack)
+    prove every piece in divided { piece.is_from(window, size, edge_slack) } by {
+      stretch_order_is_ignored(piece, stretches, window.stretches, size, edge_slack)
+    }
+
+    prove window.divides_into(divided, size, edge_slack)
+    pieces_by_window.push(divided)
+  }
+
+  prove every a in 0..windows.size {
+    every b in 0..windows.size {
+      if places[a] == places[b] {
+        (pieces_by_window[a] == pieces_by_window[b])
+          == have_same_items(windows[a].stretches, windows[b].stretches)
+      }
+    }
+  } by {
+    pieces_tell_windows_apart(
+      windows[a],
+      pieces_by_window[a],
+      windows[b],
+      pieces_by_window[b],
+      size,
+      edge_slack,
+    )
   }
 
   order = distinct_in_order(places, (a, b) => pieces_by_window[a] == pieces_by_window[b])
+  prove are_valid_stretch_windows(size, windows)
   var pieces = List<Piece<L>>()
-  for index in order {
+  for at, index in order {
     invariant pieces_by_window.size == windows.size
-    invariant every at in 0..windows.size {
-      every piece in pieces_by_window[at] { piece.is_from(windows[at], size, edge_slack) }
+    invariant every later in at..order.size {
+      windows[order[later]].divides_into(pieces_by_window[order[later]], size, edge_slack)
     }
 
+    invariant every piece in pieces {
+      every later in at..order.size { piece.window < places[order[later]] }
+    }
+
+    invariant are_sorted(pieces)
+    invariant every done in 0..at { windows[order[done]].is_filled_by(pieces) }
     invariant every piece in pieces {
       any window in windows { piece.is_from(window, size, edge_slack) }
     }
@@ -64,12 +97,24 @@ fn checked_stretches<L: Equal + Copy + Owned>(
   window_index: Int,
   window: StretchWindow<L>,
 ) -> List<Stretch<L>> {
+  claim succeeds == fit_in(window.size, window.stretches)
   claim if succeeds {
-    every stretch in result { window.stretches.has(stretch) }
+    have_same_items(result, window.stretches) and are_in_order(result)
   }
 
   var checked = List<Stretch<L>>(), previous_index = 0
-  for index in window.stretches.sorted_indexes((a, b) => a.start < b.start) {
+  sorted = window.stretches.sorted_indexes((a, b) => a.start < b.start)
+  for at, index in sorted {
+    invariant are_in_order(checked)
+    invariant every stretch in checked {
+      0 <= stretch.start < stretch.end <= window.size and window.stretches.has(stretch)
+    }
+
+    invariant every done in 0..at { checked.has(window.stretches[sorted[done]]) }
+    invariant every stretch in checked {
+      every later in at..sorted.size { stretch.start <= window.stretches[sorted[later]].start }
+    }
+
     stretch = window.stretches[index]
     if stretch.end <= stretch.start { fail Problem.empty_stretch(window_index, index) }
     if stretch.start < 0 or stretch.end > window.size {
@@ -96,12 +141,35 @@ fn divide<L: Equal + Copy + Owned>(
   stretches: [Stretch<L>],
   edge_slack: Size,
 ) -> List<Piece<L>> {
+  proved require window.start <= window.end and are_in_order(stretches)
+  proved require every stretch in stretches {
+    0 <= stretch.start < stretch.end <= window.end - window.start
+  }
+
+  claim are_sorted(result)
   claim every piece in result {
-    piece.is_made_of(stretches, window.start, window.end, list_size, edge_slack)
+    piece.window == window and piece.is_made_of(stretches, list_size, edge_slack)
+  }
+
+  claim every position in window.start..window.end {
+    any piece in result { piece.has(position) }
   }
 
   var pieces = List<Piece<L>>(), done = window.start
   for index, stretch in stretches {
+    invariant done == window.start + if index == 0 { 0 } else { stretches[index - 1].end }
+    invariant (pieces.size == 0) == (index == 0)
+    invariant if index > 0 {
+      pieces[pieces.size - 1].label == some(stretches[index - 1].label)
+    }
+
+    invariant every piece in pieces { piece.window == window and piece.end <= done }
+    invariant every piece in pieces { piece.is_made_of(stretches, list_size, edge_slack) }
+    invariant are_sorted(pieces)
+    invariant every position in window.start..done {
+      any piece in pieces { piece.has(position) }
+    }
+
     start = window.start + stretch.start
     end = window.start + stretch.end
     if done < start {

@@ -1,6 +1,6 @@
 // The package's rules in a caller's terms. This file is only here for its proofs, and can't be
 // imported.
-import ./stitch { Cell, Reading, Stitched, StretchWindow, Window, are_valid }
+import ./stitch { Cell, Reading, Stitched, StretchWindow, Window, are_valid, have_same_items }
 
 spec fn value_at(window: Window<Int>, position: Int) -> Int? {
   window.values.get(position - window.start)
@@ -47,17 +47,12 @@ pub fn stitch_by_default(size: Size, windows: [Window<Int>]) -> List<Cell<Int>> 
   stitch.values(size, windows)
 }
 
-// The lists may have the same windows in any order, and each any number of times.
-spec fn have_same_windows(a: [Window<Int>], b: [Window<Int>]) -> Bool {
-  (every window in a { b.has(window) }) and every window in b { a.has(window) }
-}
-
 // This rule returns all that it's given, so no other could tell the two orders apart either.
 fn all_readings(readings: [Reading<Int>]) -> List<Reading<Int>> { readings.list() }
 
 // The order of the windows never matters, and nor do repeats.
 pub fn order_is_ignored(size: Size, a: [Window<Int>], b: [Window<Int>]) -> Bool {
-  proved require have_same_windows(a, b)
+  proved require have_same_items(a, b)
 
   claim succeeds == are_valid(size, a)
   claim if succeeds { result }
@@ -87,7 +82,7 @@ proof fn same_readings(
   y: [Reading<Int>],
   b: [Window<Int>],
 ) {
-  require are_valid(size, a), have_same_windows(a, b)
+  require are_valid(size, a), have_same_items(a, b)
   require stitch.are_readings_at(position, x, a), stitch.are_readings_at(position, y, b)
   claim x == y
 

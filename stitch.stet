@@ -4,7 +4,8 @@
 
 pub module
 
-part places, values, rules, stretches, pieces, route, marks, proofs/stretches
+part places, values, rules, stretches, pieces, route, marks, terms
+part proofs/pieces, proofs/stretches
 
 import ./sweep { Sweep }
 

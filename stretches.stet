@@ -46,6 +46,7 @@ pub fn stretches<L: Equal + Copy + Owned, E>(
   rule: fn([Reading<L?>]) -> L? fails E = most_central,
   edge_slack: Size = 0,
 ) -> Stitched<L> fails Problem | E {
+  claim (fails Problem) == not are_valid_stretch_windows(size, windows)
   claim if succeeds { are_apart(result.findings, size) }
 
   // Each item of a finding was given that label by some window.

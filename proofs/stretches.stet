@@ -39,33 +39,6 @@ spec fn Piece.accounts_for<L: Equal>(self, finding: Finding<L>) -> Bool {
 
 spec fn Piece.is_cut(self) -> Bool { @is_cut_at_start or @is_cut_at_end }
 
-// The piece is a blank or one of the stretches, and is only called cut if it's at the window's
-// edge.
-spec fn Piece.is_made_of<L: Equal>(
-  self,
-  stretches: [Stretch<L>],
-  window_start: Int,
-  window_end: Int,
-  size: Int,
-  edge_slack: Int,
-) -> Bool {
-  @label is none or any stretch in stretches {
-    (@start, @end) == (window_start + stretch.start, window_start + stretch.end)
-      and @label == some(stretch.label)
-      and (not @is_cut_at_start or (stretch.start <= edge_slack and window_start > 0))
-      and (not @is_cut_at_end or (window_end - @end <= edge_slack and window_end < size))
-  }
-}
-
-spec fn Piece.is_from<L: Equal>(
-  self,
-  window: StretchWindow<L>,
-  size: Int,
-  edge_slack: Int,
-) -> Bool {
-  @is_made_of(window.stretches, window.start, window.start + window.size, size, edge_slack)
-}
-
 spec fn Finding.differs_only_in_marks<L: Equal>(self, other: Finding<L>) -> Bool {
   @start == other.start and @end == other.end and identical(@label, other.label)
 }
