@@ -4,8 +4,27 @@ part of stitch
 
 // Returns the disputed positions, and the uncovered ones.
 fn marked_positions<L: Equal>(size: Size, pieces: [Piece<L>]) -> (List<Span>, List<Span>) {
+  claim are_runs(result.0, size) and are_runs(result.1, size)
+  claim every position in 0..size {
+    is_marked(position, result.0) == pieces_disagree_at(position, pieces)
+  }
+
+  claim every position in 0..size {
+    is_marked(position, result.1) != is_in_a_piece(position, pieces)
+  }
+
   var sweep = sweep_over(pieces), disputed = List<Span>(), uncovered = List<Span>()
   for position in 0..size {
+    invariant is_over(sweep, pieces)
+    invariant are_runs(disputed, position) and are_runs(uncovered, position)
+    invariant every done in 0..position {
+      is_marked(done, disputed) == pieces_disagree_at(done, pieces)
+    }
+
+    invariant every done in 0..position {
+      is_marked(done, uncovered) != is_in_a_piece(done, pieces)
+    }
+
     sweep.move_to(position)
     if sweep.covering.is_empty() {
       add_position(edit uncovered, position)
@@ -18,6 +37,10 @@ fn marked_positions<L: Equal>(size: Size, pieces: [Piece<L>]) -> (List<Span>, Li
 }
 
 fn is_disputed_at<L: Equal>(position: Size, pieces: [Piece<L>], covering: [Size]) -> Bool {
+  proved require are_covering(covering, position, pieces)
+
+  claim result == pieces_disagree_at(position, pieces)
+
   labels_differ = covering.any(index => pieces[index].label != pieces[covering[0]].label)
   one_splits =
     covering.any(index => pieces[index].start == position and pieces[index].follows_same_label)
@@ -25,6 +48,13 @@ fn is_disputed_at<L: Equal>(position: Size, pieces: [Piece<L>], covering: [Size]
 }
 
 fn add_position(edit spans: List<Span>, position: Size) {
+  proved require are_runs(spans, position)
+
+  claim are_runs(spans, position + 1)
+  claim every other in 0..position + 1 {
+    is_marked(other, spans) == (other == position or is_marked(other, old spans))
+  }
+
   if edit spans.last() is some(last) and last.end == position {
     last.end = position + 1
   } else {

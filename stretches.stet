@@ -72,6 +72,24 @@ pub fn stretches<L: Equal + Copy + Owned, E>(
     }
   }
 
+  // A position is marked uncovered just if no window saw it, and disputed just if two disagree.
+  claim if succeeds {
+    are_runs(result.uncovered, size) and are_runs(result.disputed, size)
+  }
+
+  claim if succeeds {
+    every position in 0..size {
+      is_marked(position, result.uncovered)
+        == every window in windows { not window.covers(position) }
+    }
+  }
+
+  claim if succeeds {
+    every position in 0..size {
+      is_marked(position, result.disputed) == disagree_at(position, windows)
+    }
+  }
+
   pieces = pieces_in_order(size, windows, edge_slack)
   route = cheapest_route(size, pieces, rule)
   var findings = findings_along(pieces, route)
@@ -83,6 +101,12 @@ pub fn stretches<L: Equal + Copy + Owned, E>(
 
   mark_findings(edit findings, pieces)
   (disputed, uncovered) = marked_positions(size, pieces)
+  prove every position in 0..size {
+    pieces_disagree_at(position, pieces) == disagree_at(position, windows)
+  } by {
+    disputes_are_alike(position, pieces, windows, size, edge_slack)
+  }
+
   Stitched { findings, disputed, uncovered }
 }
 

@@ -32,3 +32,58 @@ spec fn fit_in<L: Equal>(items: Int, stretches: [Stretch<L>]) -> Bool {
 pub spec fn have_same_items<T: Equal>(a: [T], b: [T]) -> Bool {
   (every item in a { b.has(item) }) and every item in b { a.has(item) }
 }
+
+spec fn StretchWindow.covers(self, position: Int) -> Bool { @start <= position < @start + @size }
+
+// Whether a position of the list is in one of this window's stretches.
+spec fn StretchWindow.has_in(self, stretch: Stretch<L>, position: Int) -> Bool {
+  @start + stretch.start <= position < @start + stretch.end
+}
+
+spec fn StretchWindow.gives<L: Equal>(self, label: L, position: Int) -> Bool {
+  any stretch in @stretches { stretch.label == label and @has_in(stretch, position) }
+}
+
+// One window gives the item a label that another over it doesn't.
+spec fn differ_on_label<L: Equal>(position: Int, windows: [StretchWindow<L>]) -> Bool {
+  any one in windows {
+    any stretch in one.stretches {
+      one.has_in(stretch, position) and any other in windows {
+        other.covers(position) and not other.gives(stretch.label, position)
+      }
+    }
+  }
+}
+
+// The window has two stretches with one label, which meet just before the item.
+spec fn StretchWindow.splits_at<L: Equal>(self, position: Int) -> Bool {
+  any left in @stretches {
+    any right in @stretches {
+      left.label == right.label and left.end == right.start and @start + right.start == position
+    }
+  }
+}
+
+// The window has one stretch with both the item and the one before it.
+spec fn StretchWindow.goes_on_at(self, position: Int) -> Bool {
+  any stretch in @stretches {
+    @has_in(stretch, position - 1) and @has_in(stretch, position)
+  }
+}
+
+spec fn disagree_at<L: Equal>(position: Int, windows: [StretchWindow<L>]) -> Bool {
+  differ_on_label(position, windows)
+    or ((any one in windows { one.splits_at(position) })
+      and any other in windows { other.goes_on_at(position) })
+}
+
+spec fn is_marked(position: Int, spans: [Span]) -> Bool {
+  any span in spans { span.start <= position < span.end }
+}
+
+// The spans are in order and inside the list, none is empty, and no two overlap or touch.
+spec fn are_runs(spans: [Span], size: Int) -> Bool {
+  (every span in spans { span.start < span.end <= size }) and every later in 0..spans.size {
+    every earlier in 0..later { spans[earlier].end < spans[later].start }
+  }
+}

@@ -207,3 +207,68 @@ proof fn pieces_tell_windows_apart<L: Equal>(
     }
   }
 }
+
+// Windows at one place have the same stretches, so a piece is from any of them.
+proof fn is_from_its_place<L: Equal>(
+  piece: Piece<L>,
+  window: StretchWindow<L>,
+  pieces: [Piece<L>],
+  windows: [StretchWindow<L>],
+  size: Size,
+  edge_slack: Int,
+) {
+  require are_valid_stretch_windows(size, windows), are_pieces_of(pieces, windows, size, edge_slack)
+  require pieces.has(piece), windows.has(window), window.is_at(piece.window)
+  claim piece.is_from(window, size, edge_slack)
+
+  if windows.first_where(source => piece.is_from(source, size, edge_slack)) is some(source) {
+    stretch_order_is_ignored(piece, source.stretches, window.stretches, size, edge_slack)
+  }
+}
+
+spec fn Piece.stands_for<L: Equal>(
+  self,
+  stretch: Stretch<L>,
+  window: StretchWindow<L>,
+  size: Int,
+  edge_slack: Int,
+) -> Bool {
+  @is_from(window, size, edge_slack)
+    and (@start, @end) == (window.start + stretch.start, window.start + stretch.end)
+    and @label is some(label)
+    and label == stretch.label
+}
+
+proof fn stretch_has_a_piece<L: Equal>(
+  stretch: Stretch<L>,
+  window: StretchWindow<L>,
+  pieces: [Piece<L>],
+  windows: [StretchWindow<L>],
+  size: Size,
+  edge_slack: Int,
+) {
+  require are_valid_stretch_windows(size, windows), are_pieces_of(pieces, windows, size, edge_slack)
+  require windows.has(window), window.stretches.has(stretch)
+  claim any piece in pieces { piece.stands_for(stretch, window, size, edge_slack) }
+
+  start = window.start + stretch.start
+  prove any piece in pieces { window.is_at(piece.window) and piece.has(start) }
+  if pieces.first_where(piece => window.is_at(piece.window) and piece.has(start)) is some(piece) {
+    is_from_its_place(piece, window, pieces, windows, size, edge_slack)
+    prove piece.stands_for(stretch, window, size, edge_slack)
+  }
+}
+
+spec fn is_over<L>(sweep: Sweep, pieces: [Piece<L>]) -> Bool {
+  sweep.spans.size == pieces.size and every index, piece in pieces {
+    sweep.spans[index].start == piece.start and sweep.spans[index].end == piece.end
+  }
+}
+
+// These are the indexes of just the pieces that have the position.
+spec fn are_covering<L>(indexes: [Size], position: Int, pieces: [Piece<L>]) -> Bool {
+  (every index in indexes { index < pieces.size and pieces[index].has(position) })
+    and every index, piece in pieces {
+      if piece.has(position) { indexes.has(index) }
+    }
+}

@@ -10,11 +10,6 @@ spec fn are_apart<L>(findings: [Finding<L>], size: Int) -> Bool {
     }
 }
 
-// Whether a position of the list is in one of this window's stretches.
-spec fn StretchWindow.has_in(self, stretch: Stretch<L>, position: Int) -> Bool {
-  @start + stretch.start <= position < @start + stretch.end
-}
-
 // The stretch has the finding's label, and either has all of its items or has some and was cut off.
 spec fn StretchWindow.accounts_for<L: Equal>(
   self,
