@@ -64,15 +64,48 @@ fn add_position(edit spans: List<Span>, position: Size) {
 
 // Sets each finding's `is_disputed` and `is_partial`.
 fn mark_findings<L: Equal>(edit findings: [Finding<L>], pieces: [Piece<L>]) {
+  proved require every finding in findings { not finding.is_disputed }
+
   claim findings.size == old findings.size
+  claim every finding in findings { finding.is_marked_by(pieces) }
   claim every index, finding in findings { finding.differs_only_in_marks((old findings)[index]) }
 
   var sweep = sweep_over(pieces)
-  for edit finding in findings {
+  for at, edit finding in findings {
+    invariant is_over(sweep, pieces)
+    invariant every done in 0..at { findings[done].is_marked_by(pieces) }
+    invariant every later in at..findings.size { not findings[later].is_disputed }
+
+    spec start = finding.start
+    spec end = finding.end
     var is_start_seen = false, is_end_seen = false
     for position in finding.start..finding.end {
+      invariant is_over(sweep, pieces)
+      invariant finding.is_disputed
+        == is_disputed_before(position, start, end, finding.label, pieces)
+      invariant is_start_seen == is_start_seen_before(position, start, finding.label, pieces)
+      invariant is_end_seen == is_end_seen_before(position, start, end, finding.label, pieces)
+
       sweep.move_to(position)
-      for index in sweep.covering {
+      prove are_covering(sweep.covering, position, pieces)
+      spec was_disputed = finding.is_disputed
+      spec was_start_seen = is_start_seen
+      spec was_end_seen = is_end_seen
+      for count, index in sweep.covering {
+        invariant finding.is_disputed
+          == (was_disputed or any done in 0..count {
+            not pieces[sweep.covering[done]].is_clip_of(start, end, finding.label)
+          })
+
+        invariant is_start_seen
+          == (was_start_seen or any done in 0..count {
+            pieces[sweep.covering[done]].sees_start(start, finding.label)
+          })
+
+        invariant is_end_seen
+          == (was_end_seen
+            or any done in 0..count { pieces[sweep.covering[done]].sees_end(end, finding.label) })
+
         piece = pieces[index]
         if not piece.confirms(finding) { finding.is_disputed = true }
         if not piece.has_label_of(finding) { continue }

@@ -90,6 +90,10 @@ pub fn stretches<L: Equal + Copy + Owned, E>(
     }
   }
 
+  claim if succeeds {
+    every finding in result.findings { finding.is_marked_right(windows, size, edge_slack) }
+  }
+
   pieces = pieces_in_order(size, windows, edge_slack)
   route = cheapest_route(size, pieces, rule)
   var findings = findings_along(pieces, route)
@@ -100,6 +104,10 @@ pub fn stretches<L: Equal + Copy + Owned, E>(
   }
 
   mark_findings(edit findings, pieces)
+  prove every finding in findings { finding.is_marked_right(windows, size, edge_slack) } by {
+    findings_are_marked_alike(finding, pieces, windows, size, edge_slack)
+  }
+
   (disputed, uncovered) = marked_positions(size, pieces)
   prove every position in 0..size {
     pieces_disagree_at(position, pieces) == disagree_at(position, windows)
@@ -114,7 +122,7 @@ pub fn stretches<L: Equal + Copy + Owned, E>(
 fn findings_along<L: Equal + Copy + Owned>(pieces: [Piece<L>], route: [Size?]) -> List<Finding<L>> {
   proved require is_route(route, pieces)
 
-  claim are_apart(result, route.size)
+  claim are_apart(result, route.size) and every finding in result { not finding.is_disputed }
   claim every finding in result { follows(finding, route, pieces) }
 
   var findings = List<Finding<L>>()

@@ -87,3 +87,61 @@ spec fn are_runs(spans: [Span], size: Int) -> Bool {
     every earlier in 0..later { spans[earlier].end < spans[later].start }
   }
 }
+
+// The stretch is the window's first, and is within the slack of an edge that the list goes on past.
+spec fn StretchWindow.cuts_start_of(self, stretch: Stretch<L>, edge_slack: Int) -> Bool {
+  @start > 0
+    and stretch.start <= edge_slack
+    and every other in @stretches { stretch.start <= other.start }
+}
+
+spec fn StretchWindow.cuts_end_of(self, stretch: Stretch<L>, size: Int, edge_slack: Int) -> Bool {
+  @start + @size < size
+    and @size - stretch.end <= edge_slack
+    and every other in @stretches { other.end <= stretch.end }
+}
+
+// If the window saw any of the items from `start` up to `end`, it reported just those as one
+// stretch with this label.
+spec fn StretchWindow.confirms<L: Equal>(self, start: Int, end: Int, label: L) -> Bool {
+  seen_start = max(start - @start, 0)
+  seen_end = min(end - @start, @size)
+  seen_end <= seen_start or any stretch in @stretches {
+    stretch.start == seen_start and stretch.end == seen_end and stretch.label == label
+  }
+}
+
+spec fn StretchWindow.saw_start_of<L: Equal>(self, finding: Finding<L>, edge_slack: Int) -> Bool {
+  any stretch in @stretches {
+    stretch.label == finding.label
+      and @start + stretch.start == finding.start
+      and not @cuts_start_of(stretch, edge_slack)
+  }
+}
+
+spec fn StretchWindow.saw_end_of<L: Equal>(
+  self,
+  finding: Finding<L>,
+  size: Int,
+  edge_slack: Int,
+) -> Bool {
+  any stretch in @stretches {
+    stretch.label == finding.label
+      and @start + stretch.end == finding.end
+      and not @cuts_end_of(stretch, size, edge_slack)
+  }
+}
+
+// A finding is disputed just if some window reported its part of it differently, and partial just
+// if no window saw one of its ends.
+spec fn Finding.is_marked_right<L: Equal>(
+  self,
+  windows: [StretchWindow<L>],
+  size: Int,
+  edge_slack: Int,
+) -> Bool {
+  is_start_seen = any window in windows { window.saw_start_of(self, edge_slack) }
+  is_end_seen = any window in windows { window.saw_end_of(self, size, edge_slack) }
+  @is_disputed == (any window in windows { not window.confirms(@start, @end, @label) })
+    and @is_partial != (is_start_seen and is_end_seen)
+}
