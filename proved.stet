@@ -1,6 +1,9 @@
 // The package's rules in a caller's terms. This file is only here for its proofs, and can't be
 // imported.
-import ./stitch { Cell, Reading, Stitched, StretchWindow, Window, are_valid, have_same_items }
+import ./stitch {
+  Cell, Reading, Stitched, StretchWindow, Window, are_all_in, are_valid, are_valid_stretch_windows,
+  have_same_items,
+}
 
 spec fn value_at(window: Window<Int>, position: Int) -> Int? {
   window.values.get(position - window.start)
@@ -96,4 +99,22 @@ pub fn stitch_stretches(
   edge_slack: Size,
 ) -> Stitched<Int> {
   stitch.stretches(size, windows, edge_slack: edge_slack)
+}
+
+// The order of the windows never matters to stretches either, and nor does the order of a window's
+// own stretches, or any repeat.
+pub fn order_of_stretches_is_ignored(
+  size: Size,
+  a: [StretchWindow<Int>],
+  b: [StretchWindow<Int>],
+  rule: pure fn([Reading<Int?>]) -> Int?,
+  edge_slack: Size,
+) -> Bool {
+  proved require are_all_in(a, b) and are_all_in(b, a)
+
+  claim succeeds == are_valid_stretch_windows(size, a)
+  claim if succeeds { result }
+
+  proof stitch.pieces_ignore_order(size, a, b, edge_slack)
+  stitch.stretches(size, a, rule, edge_slack) == stitch.stretches(size, b, rule, edge_slack)
 }

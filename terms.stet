@@ -145,3 +145,13 @@ spec fn Finding.is_marked_right<L: Equal>(
   @is_disputed == (any window in windows { not window.confirms(@start, @end, @label) })
     and @is_partial != (is_start_seen and is_end_seen)
 }
+
+// Each of `a`'s windows is in `b`, perhaps with its stretches in another order, or some repeated.
+pub spec fn are_all_in<L: Equal>(a: [StretchWindow<L>], b: [StretchWindow<L>]) -> Bool {
+  every one in a {
+    any other in b {
+      (one.start, one.size, one.run) == (other.start, other.size, other.run)
+        and have_same_items(one.stretches, other.stretches)
+    }
+  }
+}

@@ -272,3 +272,57 @@ spec fn are_covering<L>(indexes: [Size], position: Int, pieces: [Piece<L>]) -> B
       if piece.has(position) { indexes.has(index) }
     }
 }
+
+proof fn piece_is_in_both<L: Equal>(
+  piece: Piece<L>,
+  x: [Piece<L>],
+  a: [StretchWindow<L>],
+  y: [Piece<L>],
+  b: [StretchWindow<L>],
+  size: Size,
+  edge_slack: Int,
+) {
+  require are_valid_stretch_windows(size, b), are_all_in(a, b), x.has(piece)
+  require are_pieces_of(x, a, size, edge_slack), are_pieces_of(y, b, size, edge_slack)
+  claim y.has(piece)
+
+  prove any twin in b { piece.is_from(twin, size, edge_slack) }
+
+  if b.first_where(twin => piece.is_from(twin, size, edge_slack)) is some(twin) {
+    prove every other in y {
+      if twin.is_at(other.window) { other.is_from(twin, size, edge_slack) }
+    } by {
+      is_from_its_place(other, twin, y, b, size, edge_slack)
+    }
+
+    no_piece_is_missing(piece, y, twin, size, edge_slack)
+  }
+}
+
+// The same windows have the same pieces, however they're ordered or repeated.
+internal proof fn pieces_ignore_order<L: Equal + Copy + Owned>(
+  size: Size,
+  a: [StretchWindow<L>],
+  b: [StretchWindow<L>],
+  edge_slack: Size,
+) {
+  require are_all_in(a, b), are_all_in(b, a)
+  claim are_valid_stretch_windows(size, a) == are_valid_stretch_windows(size, b)
+  claim if pieces_in_order(size, a, edge_slack) returns x
+      and pieces_in_order(size, b, edge_slack) returns y {
+    identical(x, y)
+  }
+
+  if pieces_in_order(size, a, edge_slack) returns x
+      and pieces_in_order(size, b, edge_slack) returns y {
+    prove every piece in x { y.has(piece) } by {
+      piece_is_in_both(piece, x, a, y, b, size, edge_slack)
+    }
+
+    prove every piece in y { x.has(piece) } by {
+      piece_is_in_both(piece, y, b, x, a, size, edge_slack)
+    }
+
+    sorted_pieces_are_equal(x, y)
+  }
+}
