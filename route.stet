@@ -40,6 +40,7 @@ fn cheapest_route<L: Equal + Copy + Owned, E>(
   var sweep = sweep_over(pieces), next = List<Candidate>()
   var covering = List<Size>(), readings = List<Reading<L?>>()
   for position in 0..size {
+    invariant is_over(sweep, pieces)
     invariant are_linked(steps, pieces) and are_at(position - 1, candidates, steps)
 
     sweep.move_to(position)

@@ -53,11 +53,16 @@ pub fn stretches<L: Equal + Copy + Owned, E>(
   claim if succeeds {
     every finding in result.findings {
       every position in finding.start..finding.end {
-        any window in windows {
-          any stretch in window.stretches {
-            stretch.label == finding.label and window.has_in(stretch, position)
-          }
-        }
+        any window in windows { window.gives(finding.label, position) }
+      }
+    }
+  }
+
+  // An item keeps a label that every window over it gave it.
+  claim if succeeds {
+    every position in 0..size {
+      every label: L {
+        if all_give(label, position, windows) { is_reported(label, position, result.findings) }
       }
     }
   }
@@ -97,13 +102,9 @@ pub fn stretches<L: Equal + Copy + Owned, E>(
   pieces = pieces_in_order(size, windows, edge_slack)
   route = cheapest_route(size, pieces, rule)
   var findings = findings_along(pieces, route)
-  prove every finding in findings {
-    any piece in pieces { piece.accounts_for(finding) }
-  } by {
-    one_stretch_or_a_cut(pieces, route, finding.start, finding.end - 1)
-  }
-
   mark_findings(edit findings, pieces)
+  prove are_along(findings, route, pieces)
+  proof findings_are_reported(findings, route, pieces, windows, size, edge_slack)
   prove every finding in findings { finding.is_marked_right(windows, size, edge_slack) } by {
     findings_are_marked_alike(finding, pieces, windows, size, edge_slack)
   }
@@ -122,11 +123,17 @@ pub fn stretches<L: Equal + Copy + Owned, E>(
 fn findings_along<L: Equal + Copy + Owned>(pieces: [Piece<L>], route: [Size?]) -> List<Finding<L>> {
   proved require is_route(route, pieces)
 
-  claim are_apart(result, route.size) and every finding in result { not finding.is_disputed }
-  claim every finding in result { follows(finding, route, pieces) }
+  claim are_along(result, route, pieces)
+  claim every finding in result { not finding.is_disputed }
 
   var findings = List<Finding<L>>()
   for position, step in route {
+    invariant are_apart(findings, position)
+    invariant every finding in findings { follows(finding, route, pieces) }
+    invariant every done in 0..position {
+      if piece_at(done, route, pieces)?.label is not none { is_found(done, findings) }
+    }
+
     invariant if position > 0
         and route[position - 1] is some(last)
         and pieces[last].label is not none {

@@ -155,3 +155,16 @@ pub spec fn are_all_in<L: Equal>(a: [StretchWindow<L>], b: [StretchWindow<L>]) -
     }
   }
 }
+
+// Some window saw the item, and each one that did gave it this label.
+spec fn all_give<L: Equal>(label: L, position: Int, windows: [StretchWindow<L>]) -> Bool {
+  (any window in windows { window.covers(position) }) and every window in windows {
+    if window.covers(position) { window.gives(label, position) }
+  }
+}
+
+spec fn is_reported<L: Equal>(label: L, position: Int, findings: [Finding<L>]) -> Bool {
+  any finding in findings {
+    finding.start <= position < finding.end and finding.label == label
+  }
+}
