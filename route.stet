@@ -134,6 +134,15 @@ fn breaks_stretch<L: Equal>(
   position: Size,
   is_seen_across: Bool,
 ) -> Bool {
+  claim if are_tidy(pieces)
+      and pieces[left_index].has(position - 1)
+      and pieces[right_index].has(position)
+      and is_seen_across
+        == (pieces[right_index].window.start == position
+          and is_seen_across_at(position, pieces[right_index].label, pieces)) {
+    result == pieces[left_index].breaks_into(pieces[right_index], position, pieces)
+  }
+
   left = pieces[left_index]
   right = pieces[right_index]
   if run_together(left, right, position) {

@@ -5,7 +5,7 @@
 pub module
 
 part places, values, rules, stretches, pieces, route, marks, terms
-part proofs/pieces, proofs/marks, proofs/stretches
+part proofs/pieces, proofs/marks, proofs/route, proofs/stretches
 
 import ./sweep { Sweep }
 
