@@ -20,8 +20,8 @@ data Cost {
 Cost is Ordered
 
 // A position of some route. `piece` is none if it's uncovered, and `previous` is the index of the
-// step for the position before it.
-type Step { piece: Size?, previous: Size, position: ProofOnly<Int> }
+// step for the position before it. `breaks` counts those of the route so far.
+type Step { piece: Size?, previous: Size, position: ProofOnly<Int>, breaks: ProofOnly<Int> }
 
 // The cheapest route that ends with the step at this index.
 type Candidate { step: Size, cost: Cost }
@@ -32,20 +32,32 @@ fn cheapest_route<L: Equal + Copy + Owned, E>(
   pieces: [Piece<L>],
   rule: fn([Reading<L?>]) -> L? fails E,
 ) -> List<Size?> fails E {
+  proved require are_tidy(pieces)
+
   claim if succeeds { result.size == size and is_route(result, pieces) }
+  claim if succeeds { has_fewest_breaks(result, pieces) }
 
   // The first step stands before the list, so that every other has one before it.
-  var steps: List<Step> = [Step { piece: none, previous: 0, position: proof_only(-1) }]
+  var steps: List<Step> = [
+    Step { piece: none, previous: 0, position: proof_only(-1), breaks: proof_only(0) },
+  ]
   var candidates: List<Candidate> = [Candidate { step: 0, cost: Cost {} }]
   var sweep = sweep_over(pieces), next = List<Candidate>()
   var covering = List<Size>(), readings = List<Reading<L?>>()
   for position in 0..size {
     invariant is_over(sweep, pieces)
-    invariant are_linked(steps, pieces) and are_at(position - 1, candidates, steps)
+    invariant are_ends_at(position - 1, candidates, steps, pieces) and are_by_cost(candidates)
+    invariant are_unbeaten(position, size, candidates, steps, pieces)
 
     sweep.move_to(position)
     if sweep.covering.is_empty() {
-      steps.push(Step { piece: none, previous: candidates[0].step, position: proof_only(position) })
+      steps.push(Step {
+        piece: none,
+        previous: candidates[0].step,
+        position: proof_only(position),
+        breaks: proof_only(candidates[0].cost.breaks),
+      })
+
       candidates.truncate(1)
       candidates[0].step = steps.size - 1
       continue
@@ -54,31 +66,53 @@ fn cheapest_route<L: Equal + Copy + Owned, E>(
     covering.clear()
     covering.extend(sweep.covering)
     covering.sort_by(index => pieces[index].window.rank(position))
+    prove are_covering(covering, position, pieces)
     readings.clear()
-    for index in covering {
+    for at, index in covering {
+      invariant readings.size == at and every done in 0..at {
+        readings[done].window == pieces[covering[done]].window
+          and readings[done].value == pieces[covering[done]].label
+      }
+
       readings.push(Reading { value: pieces[index].label, position, window: pieces[index].window })
     }
 
     preferred = rule(readings)
     next.clear()
     for at, index in covering {
-      invariant next.size == at and (at == 0 or are_at(position, next, steps))
+      invariant next.size == at and (at == 0 or are_ends_at(position, next, steps, pieces))
+      invariant are_ends_at(position - 1, candidates, steps, pieces)
+      invariant are_unbeaten(position, size, candidates, steps, pieces)
+      invariant every done in 0..at {
+        steps[next[done].step].piece == some(covering[done])
+          and is_least_way_in(
+            next[done].cost.breaks,
+            covering[done],
+            position,
+            candidates,
+            steps,
+            pieces,
+          )
+      }
 
       piece = pieces[index]
       is_seen_across = piece.window.start == position
         and readings.any(other => other.window.start < position and other.value == piece.label)
 
-      var (previous, cost) = cheapest_way_in(candidates, step => {
-        left = steps[step].piece else return false
-        breaks_stretch(pieces, left, index, position, is_seen_across)
-      })
-
+      var (previous, cost) =
+        cheapest_way_in(candidates, steps, pieces, index, position, is_seen_across)
       cost.mislabeled += Int(piece.label != preferred)
       cost.margin_lost += readings[0].margin() - piece.window.margin(position)
       next.push(Candidate { step: steps.size, cost })
-      steps.push(Step { piece: index, previous, position: proof_only(position) })
+      steps.push(Step {
+        piece: index,
+        previous,
+        position: proof_only(position),
+        breaks: proof_only(cost.breaks),
+      })
     }
 
+    prove are_unbeaten(position + 1, size, next, steps, pieces)
     next.sort_by(candidate => candidate.cost)
     swap(edit candidates, edit next)
   }
@@ -86,41 +120,72 @@ fn cheapest_route<L: Equal + Copy + Owned, E>(
   route_ending_at<L>(steps, candidates[0].step, size, proof_only(pieces))
 }
 
-// Returns the best step to come from, and the cost so far. The candidates are sorted by cost.
-fn cheapest_way_in(candidates: [Candidate], breaks_from: fn(Size) -> Bool) -> (Size, Cost) {
-  claim any candidate in candidates { candidate.step == result.0 }
+// Returns the best step from which to go on to the piece at `index`, and the cost so far.
+fn cheapest_way_in<L: Equal + Copy>(
+  candidates: [Candidate],
+  steps: [Step],
+  pieces: [Piece<L>],
+  index: Size,
+  position: Size,
+  is_seen_across: Bool,
+) -> (Size, Cost) {
+  proved require are_tidy(pieces) and may_read(index, position, pieces)
+  proved require are_ends_at(position - 1, candidates, steps, pieces) and are_by_cost(candidates)
+  proved require is_seen_across
+    == (pieces[index].window.start == position
+      and is_seen_across_at(position, pieces[index].label, pieces))
+
+  claim any candidate in candidates {
+    candidate.step == result.0
+      and result.1.breaks == candidate.breaks_on_to(index, position, steps, pieces)
+  }
+
+  claim is_least_way_in(result.1.breaks, index, position, candidates, steps, pieces)
 
   cheapest = candidates[0]
   cost_with_break = Cost { ..cheapest.cost, breaks: cheapest.cost.breaks + 1 }
-  for candidate in candidates {
+  for at, candidate in candidates {
+    invariant every done in 0..at {
+      candidates[done].breaks_on_to(index, position, steps, pieces)
+        == candidates[done].cost.breaks + 1
+    }
+
     if candidate.cost >= cost_with_break { break }
-    if not breaks_from(candidate.step) { return (candidate.step, candidate.cost) }
+    is_break = steps[candidate.step].piece is some(left)
+      and breaks_stretch(pieces, left, index, position, is_seen_across)
+    if not is_break { return (candidate.step, candidate.cost) }
   }
 
   (cheapest.step, cost_with_break)
 }
 
-fn route_ending_at<L>(
+fn route_ending_at<L: Equal + Copy>(
   steps: [Step],
   last: Size,
   size: Size,
   pieces: ProofOnly<[Piece<L>]>,
 ) -> List<Size?> {
   proved require are_linked(steps, pieces)
+    and are_counted(steps, pieces)
     and last < steps.size
     and steps[last].position == size - 1
 
   claim result.size == size and is_route(result, pieces)
+  claim breaks_before(size, result, pieces) == steps[last].breaks
 
   var route = List<Size?>.filled(size, none), step = last
   for position in reverse 0..size {
     // Each link goes back by exactly one position.
     invariant step < steps.size and steps[step].position == position - 1
+    invariant route.size == size
+      and step == step_back(size - position, last, steps)
+      and is_read_from(position, route, last, steps)
 
     route[position] = steps[step].piece
     step = steps[step].previous
   }
 
+  proof breaks_are_as_counted(size, route, last, steps, pieces)
   route
 }
 
@@ -134,14 +199,14 @@ fn breaks_stretch<L: Equal>(
   position: Size,
   is_seen_across: Bool,
 ) -> Bool {
-  claim if are_tidy(pieces)
-      and pieces[left_index].has(position - 1)
-      and pieces[right_index].has(position)
-      and is_seen_across
-        == (pieces[right_index].window.start == position
-          and is_seen_across_at(position, pieces[right_index].label, pieces)) {
-    result == pieces[left_index].breaks_into(pieces[right_index], position, pieces)
-  }
+  proved require are_tidy(pieces)
+  proved require may_read(left_index, position - 1, pieces)
+    and may_read(right_index, position, pieces)
+  proved require is_seen_across
+    == (pieces[right_index].window.start == position
+      and is_seen_across_at(position, pieces[right_index].label, pieces))
+
+  claim result == pieces[left_index].breaks_into(pieces[right_index], position, pieces)
 
   left = pieces[left_index]
   right = pieces[right_index]

@@ -77,6 +77,9 @@ pub fn stretches<L: Equal + Copy + Owned, E>(
     }
   }
 
+  // Wherever it can be, a stretch is kept or dropped as a whole.
+  claim if succeeds { break_the_fewest(result.findings, windows, size, edge_slack) }
+
   // A position is marked uncovered just if no window saw it, and disputed just if two disagree.
   claim if succeeds {
     are_runs(result.uncovered, size) and are_runs(result.disputed, size)
