@@ -1,8 +1,8 @@
 // The package's rules in a caller's terms. This file is only here for its proofs, and can't be
 // imported.
 import ./stitch {
-  Cell, Reading, Stitched, StretchWindow, Window, are_all_in, are_valid, are_valid_stretch_windows,
-  have_same_items,
+  Cell, Reading, Stitched, Stretch, StretchWindow, Window, are_all_in, are_valid,
+  are_valid_stretch_windows, have_same_items,
 }
 
 spec fn value_at(window: Window<Int>, position: Int) -> Int? {
@@ -92,13 +92,47 @@ proof fn same_readings(
   same_members_sorted(x, y, (p, q) => p.window.rank(position) < q.window.rank(position))
 }
 
-// The claims on `stretches` are proved for the calls that the package makes, such as this one.
+// The claims on `stretches` are proved for the calls that the package makes. This one stands for
+// every rule that has no effects and can't fail.
 pub fn stitch_stretches(
   size: Size,
   windows: [StretchWindow<Int>],
+  rule: pure fn([Reading<Int?>]) -> Int?,
   edge_slack: Size,
 ) -> Stitched<Int> {
-  stitch.stretches(size, windows, edge_slack: edge_slack)
+  stitch.stretches(size, windows, rule, edge_slack)
+}
+
+// The stretch's positions count from the start of the list.
+spec fn saw(window: StretchWindow<Int>, stretch: Stretch<Int>) -> Bool {
+  any own in window.stretches {
+    (window.start + own.start, window.start + own.end, own.label)
+      == (stretch.start, stretch.end, stretch.label)
+  }
+}
+
+// The simplest case of "reported once", with none of the package's own terms. If two windows both
+// saw a stretch, it's a finding, and no other finding has any of its items.
+pub fn stitch_two(
+  size: Size,
+  windows: [StretchWindow<Int>],
+  stretch: ProofOnly<Stretch<Int>>,
+  edge_slack: Size,
+) -> Stitched<Int> {
+  proved require windows.size == 2 and saw(windows[0], stretch) and saw(windows[1], stretch)
+
+  claim if succeeds {
+    any index, finding in result.findings {
+      (finding.start, finding.end, finding.label) == (stretch.start, stretch.end, stretch.label)
+        and every other_index, other in result.findings {
+          other_index == index or other.end <= stretch.start or stretch.end <= other.start
+        }
+    }
+  }
+
+  stitched = stitch.stretches(size, windows, edge_slack: edge_slack)
+  prove stitch.all_confirm(stretch, windows)
+  stitched
 }
 
 // The order of the windows never matters to stretches either, and nor does the order of a window's

@@ -5,7 +5,7 @@
 pub module
 
 part places, values, rules, stretches, pieces, route, marks, terms
-part proofs/pieces, proofs/marks, proofs/route, proofs/stretches
+part proofs/pieces, proofs/marks, proofs/route, proofs/stretches, proofs/once
 
 import ./sweep { Sweep }
 

@@ -77,6 +77,16 @@ pub fn stretches<L: Equal + Copy + Owned, E>(
     }
   }
 
+  // A stretch that every window over it saw alike is reported whole, however their edges cut it. No
+  // item is in two findings, so it's reported only once.
+  claim if succeeds {
+    every stretch: Stretch<L> {
+      if all_confirm(stretch, windows) {
+        any finding in result.findings { finding.reports(stretch, windows) }
+      }
+    }
+  }
+
   // Wherever it can be, a stretch is kept or dropped as a whole.
   claim if succeeds { break_the_fewest(result.findings, windows, size, edge_slack) }
 

@@ -168,3 +168,26 @@ spec fn is_reported<L: Equal>(label: L, position: Int, findings: [Finding<L>]) -
     finding.start <= position < finding.end and finding.label == label
   }
 }
+
+// Each item of this stretch of the whole list was seen, and each window that saw any of them
+// reported just its part of the stretch.
+pub spec fn all_confirm<L: Equal>(stretch: Stretch<L>, windows: [StretchWindow<L>]) -> Bool {
+  stretch.start < stretch.end
+    and (every position in stretch.start..stretch.end {
+      any window in windows { window.covers(position) }
+    })
+    and every window in windows { window.confirms(stretch.start, stretch.end, stretch.label) }
+}
+
+// One window ends just where another starts.
+spec fn touch_at<L>(position: Int, windows: [StretchWindow<L>]) -> Bool {
+  (any left in windows { left.start + left.size == position })
+    and any right in windows { right.start == position }
+}
+
+// The finding is the stretch. Where two windows only touch, it may go on into a neighbor.
+spec fn Finding.reports<L: Equal>(self, stretch: Stretch<L>, windows: [StretchWindow<L>]) -> Bool {
+  @label == stretch.label
+    and (@start == stretch.start or (@start < stretch.start and touch_at(stretch.start, windows)))
+    and (@end == stretch.end or (stretch.end < @end and touch_at(stretch.end, windows)))
+}

@@ -182,10 +182,11 @@ proof fn findings_are_reported<L: Equal + Copy>(
   pieces: [Piece<L>],
   windows: [StretchWindow<L>],
   size: Size,
-  edge_slack: Int,
+  edge_slack: Size,
 ) {
   require are_valid_stretch_windows(size, windows), are_pieces_of(pieces, windows, size, edge_slack)
   require route.size == size, is_route(route, pieces), are_along(findings, route, pieces)
+  require has_fewest_breaks(route, pieces)
   claim every finding in findings {
     every position in finding.start..finding.end {
       any window in windows { window.gives(finding.label, position) }
@@ -208,5 +209,13 @@ proof fn findings_are_reported<L: Equal + Copy>(
     }
   } by {
     label_is_kept(label, position, findings, route, pieces, windows, size, edge_slack)
+  }
+
+  claim every stretch: Stretch<L> {
+    if all_confirm(stretch, windows) {
+      any finding in findings { finding.reports(stretch, windows) }
+    }
+  } by {
+    is_reported_once(stretch, findings, route, pieces, windows, size, edge_slack)
   }
 }
