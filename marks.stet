@@ -15,7 +15,6 @@ fn marked_positions<L: Equal>(size: Size, pieces: [Piece<L>]) -> (List<Span>, Li
 
   var sweep = sweep_over(pieces), disputed = List<Span>(), uncovered = List<Span>()
   for position in 0..size {
-    invariant is_over(sweep, pieces)
     invariant are_runs(disputed, position) and are_runs(uncovered, position)
     invariant every done in 0..position {
       is_marked(done, disputed) == pieces_disagree_at(done, pieces)
@@ -72,7 +71,6 @@ fn mark_findings<L: Equal>(edit findings: [Finding<L>], pieces: [Piece<L>]) {
 
   var sweep = sweep_over(pieces)
   for at, edit finding in findings {
-    invariant is_over(sweep, pieces)
     invariant every done in 0..at { findings[done].is_marked_by(pieces) }
     invariant every later in at..findings.size { not findings[later].is_disputed }
 
@@ -80,7 +78,6 @@ fn mark_findings<L: Equal>(edit findings: [Finding<L>], pieces: [Piece<L>]) {
     spec end = finding.end
     var is_start_seen = false, is_end_seen = false
     for position in finding.start..finding.end {
-      invariant is_over(sweep, pieces)
       invariant finding.is_disputed
         == is_disputed_before(position, start, end, finding.label, pieces)
       invariant is_start_seen == is_start_seen_before(position, start, finding.label, pieces)

@@ -164,7 +164,6 @@ fn divide<L: Equal + Copy + Owned>(
     }
 
     invariant every piece in pieces { piece.window == window and piece.end <= done }
-    invariant every piece in pieces { piece.is_made_of(stretches, list_size, edge_slack) }
     invariant are_sorted(pieces)
     invariant every position in window.start..done {
       any piece in pieces { piece.has(position) }

@@ -121,6 +121,7 @@ pub fn stitch_two(
 ) -> Stitched<Int> {
   proved require windows.size == 2 and saw(windows[0], stretch) and saw(windows[1], stretch)
 
+  claim succeeds == are_valid_stretch_windows(size, windows)
   claim if succeeds {
     any index, finding in result.findings {
       (finding.start, finding.end, finding.label) == (stretch.start, stretch.end, stretch.label)
@@ -130,9 +131,7 @@ pub fn stitch_two(
     }
   }
 
-  stitched = stitch.stretches(size, windows, edge_slack: edge_slack)
-  prove stitch.all_confirm(stretch, windows)
-  stitched
+  stitch.stretches(size, windows, edge_slack: edge_slack)
 }
 
 // The order of the windows never matters to stretches either, and nor does the order of a window's

@@ -45,7 +45,6 @@ fn cheapest_route<L: Equal + Copy + Owned, E>(
   var sweep = sweep_over(pieces), next = List<Candidate>()
   var covering = List<Size>(), readings = List<Reading<L?>>()
   for position in 0..size {
-    invariant is_over(sweep, pieces)
     invariant are_ends_at(position - 1, candidates, steps, pieces) and are_by_cost(candidates)
     invariant are_unbeaten(position, size, candidates, steps, pieces)
 
@@ -144,12 +143,7 @@ fn cheapest_way_in<L: Equal + Copy>(
 
   cheapest = candidates[0]
   cost_with_break = Cost { ..cheapest.cost, breaks: cheapest.cost.breaks + 1 }
-  for at, candidate in candidates {
-    invariant every done in 0..at {
-      candidates[done].breaks_on_to(index, position, steps, pieces)
-        == candidates[done].cost.breaks + 1
-    }
-
+  for candidate in candidates {
     if candidate.cost >= cost_with_break { break }
     is_break = steps[candidate.step].piece is some(left)
       and breaks_stretch(pieces, left, index, position, is_seen_across)

@@ -116,7 +116,6 @@ pub fn stretches<L: Equal + Copy + Owned, E>(
   route = cheapest_route(size, pieces, rule)
   var findings = findings_along(pieces, route)
   mark_findings(edit findings, pieces)
-  prove are_along(findings, route, pieces)
   proof findings_are_reported(findings, route, pieces, windows, size, edge_slack)
   prove every finding in findings { finding.is_marked_right(windows, size, edge_slack) } by {
     findings_are_marked_alike(finding, pieces, windows, size, edge_slack)

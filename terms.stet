@@ -171,7 +171,7 @@ spec fn is_reported<L: Equal>(label: L, position: Int, findings: [Finding<L>]) -
 
 // Each item of this stretch of the whole list was seen, and each window that saw any of them
 // reported just its part of the stretch.
-pub spec fn all_confirm<L: Equal>(stretch: Stretch<L>, windows: [StretchWindow<L>]) -> Bool {
+spec fn all_confirm<L: Equal>(stretch: Stretch<L>, windows: [StretchWindow<L>]) -> Bool {
   stretch.start < stretch.end
     and (every position in stretch.start..stretch.end {
       any window in windows { window.covers(position) }

@@ -162,22 +162,6 @@ proof fn confirm_alike<L: Equal>(
     == any window in windows { not window.confirms(start, end, label) }
 
   prove every window in windows {
-    every piece in pieces {
-      if window.is_at(piece.window) { piece.is_from(window, size, edge_slack) }
-    }
-  } by {
-    is_from_its_place(piece, window, pieces, windows, size, edge_slack)
-  }
-
-  prove every window in windows {
-    every piece in pieces {
-      if piece.is_from(window, size, edge_slack) and piece.overlaps(start, end) {
-        piece.is_clip_of(start, end, label) == window.confirms(start, end, label)
-      }
-    }
-  }
-
-  prove every window in windows {
     if not window.confirms(start, end, label) {
       any piece in pieces {
         window.is_at(piece.window) and piece.has(max(start, window.start))

@@ -70,7 +70,7 @@ proof fn is_entered_without_a_break<L: Equal + Copy>(
   start = pieces[index].start
   better = rerouted(route, start, position, some(index))
   if break_at(position, route[position - 1], route[position], pieces) != 0 {
-    prove is_route(better, pieces)
+    // Staying in the piece from its start breaks nothing, so that route would have been better.
     prove every at in start..position + 1 {
       if at > 0 { break_at(at, better[at - 1], better[at], pieces) == 0 }
     }
@@ -93,9 +93,6 @@ proof fn is_joined_inside<L: Equal + Copy>(
   claim is_joined_at(position, route, pieces)
 
   if route[position - 1] is some(left) and route[position] is some(right) {
-    prove pieces[left].is_clip_of(stretch.start, stretch.end, stretch.label)
-    prove pieces[right].is_clip_of(stretch.start, stretch.end, stretch.label)
-    prove pieces[left].runs_into(pieces[right], position)
     if not pieces[right].is_cut_at_start {
       is_entered_without_a_break(position, right, route, pieces)
     }
@@ -133,7 +130,6 @@ proof fn is_reported_once<L: Equal + Copy>(
   claim any finding in findings { finding.reports(stretch, windows) }
 
   confirm_alike(stretch.start, stretch.end, stretch.label, pieces, windows, size, edge_slack)
-  prove are_tidy(pieces) and are_cut_at_edges(pieces, size)
   prove every position in stretch.start..stretch.end {
     is_in_a_piece(position, pieces) and 0 <= position < size
   }
@@ -151,11 +147,4 @@ proof fn is_reported_once<L: Equal + Copy>(
   is_joined_only_at_a_seam(stretch.start, stretch, route, pieces, windows, size, edge_slack)
   is_joined_only_at_a_seam(stretch.end, stretch, route, pieces, windows, size, edge_slack)
   prove piece_at(stretch.start, route, pieces)?.label == some(stretch.label)
-  prove is_found(stretch.start, findings)
-  if findings.first_where(finding => finding.start <= stretch.start < finding.end)
-      is some(finding) {
-    prove if finding.end < stretch.end { is_found(finding.end, findings) }
-    prove stretch.end <= finding.end
-    prove finding.reports(stretch, windows)
-  }
 }

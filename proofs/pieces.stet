@@ -164,12 +164,6 @@ proof fn sorted_pieces_are_equal<L: Equal>(x: [Piece<L>], y: [Piece<L>]) {
   require every piece in x { piece.start < piece.end }
   require every piece in y { piece.start < piece.end }
   claim x == y
-
-  same_members_sorted(
-    x,
-    y,
-    (p, q) => p.window < q.window or (p.window == q.window and p.start < q.start),
-  )
 }
 
 // Two windows at one place have equal pieces just if they have the same stretches.
@@ -187,12 +181,10 @@ proof fn pieces_tell_windows_apart<L: Equal>(
 
   if have_same_items(a.stretches, b.stretches) {
     prove every piece in x { y.has(piece) } by {
-      stretch_order_is_ignored(piece, a.stretches, b.stretches, size, edge_slack)
       no_piece_is_missing(piece, y, b, size, edge_slack)
     }
 
     prove every piece in y { x.has(piece) } by {
-      stretch_order_is_ignored(piece, b.stretches, a.stretches, size, edge_slack)
       no_piece_is_missing(piece, x, a, size, edge_slack)
     }
 
@@ -252,16 +244,8 @@ proof fn stretch_has_a_piece<L: Equal>(
   claim any piece in pieces { piece.stands_for(stretch, window, size, edge_slack) }
 
   start = window.start + stretch.start
-  prove any piece in pieces { window.is_at(piece.window) and piece.has(start) }
   if pieces.first_where(piece => window.is_at(piece.window) and piece.has(start)) is some(piece) {
     is_from_its_place(piece, window, pieces, windows, size, edge_slack)
-    prove piece.stands_for(stretch, window, size, edge_slack)
-  }
-}
-
-spec fn is_over<L>(sweep: Sweep, pieces: [Piece<L>]) -> Bool {
-  sweep.spans.size == pieces.size and every index, piece in pieces {
-    sweep.spans[index].start == piece.start and sweep.spans[index].end == piece.end
   }
 }
 
@@ -285,8 +269,6 @@ proof fn piece_is_in_both<L: Equal>(
   require are_valid_stretch_windows(size, b), are_all_in(a, b), x.has(piece)
   require are_pieces_of(x, a, size, edge_slack), are_pieces_of(y, b, size, edge_slack)
   claim y.has(piece)
-
-  prove any twin in b { piece.is_from(twin, size, edge_slack) }
 
   if b.first_where(twin => piece.is_from(twin, size, edge_slack)) is some(twin) {
     prove every other in y {

@@ -25,13 +25,6 @@ spec fn StretchWindow.accounts_for<L: Equal>(
   stretch.label == finding.label and (has_all or (has_some and is_cut))
 }
 
-// The same, for a piece.
-spec fn Piece.accounts_for<L: Equal>(self, finding: Finding<L>) -> Bool {
-  has_all = @start <= finding.start and finding.end <= @end
-  has_some = @start < finding.end and finding.start < @end
-  @label == some(finding.label) and (has_all or (has_some and @is_cut()))
-}
-
 spec fn Piece.is_cut(self) -> Bool { @is_cut_at_start or @is_cut_at_end }
 
 spec fn Finding.differs_only_in_marks<L: Equal>(self, other: Finding<L>) -> Bool {
@@ -149,7 +142,6 @@ proof fn label_is_kept<L: Equal + Copy>(
   require all_give(label, position, windows)
   claim is_reported(label, position, findings)
 
-  prove is_in_a_piece(position, pieces) and 0 <= position < size
   prove piece_at(position, route, pieces)?.label == some(label)
 }
 
@@ -172,7 +164,6 @@ proof fn finding_is_not_made_up<L: Equal + Copy>(
   }
 
   one_stretch_or_a_cut(pieces, route, finding.start, finding.end - 1)
-  prove any piece in pieces { piece.accounts_for(finding) }
 }
 
 // Puts what's known of the findings in the caller's terms.
@@ -191,8 +182,6 @@ proof fn findings_are_reported<L: Equal + Copy>(
     every position in finding.start..finding.end {
       any window in windows { window.gives(finding.label, position) }
     }
-  } by {
-    finding_is_not_made_up(finding, route, pieces, windows, size, edge_slack)
   }
 
   claim every finding in findings {
