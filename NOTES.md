@@ -39,4 +39,7 @@
 - `agree` compares the most central reading with each of the others, and not every pair.
 - A NaN isn't equal to itself, so by default it's disputed wherever windows overlap, and a repeat of
   a window that has one is refused as different.
+- A repeat is told by `==`. So windows at one place that differ only as 0.0 and -0.0 do count as a
+  repeat, and the first is used. The answers in either order are still `==`, unless a rule tells the
+  two zeros apart.
 - An empty window is accepted, and covers nothing.

@@ -62,7 +62,7 @@ Both calls fail with a `stitch.Problem` that names the window:
 - Two windows have the same start, size and `run`, but different results. To have several analyses of the same items all count, give each its own `run`. An equal repeat counts once.
 
 ## Speed
-Time and memory grow with the size of the list plus the sizes of all the windows. For ten million items in windows of 512 that overlap by half, bench/main.stet took about 0.3 s to blend values and 1.4 s to stitch stretches, in 1 GB with its input. Very deep overlap costs more: with a window of 512 at each of 100,000 items, those were 0.8 s and 5 s, in 2.2 GB.
+Time and memory grow with the size of the list plus the sizes of all the windows. For ten million items in windows of 512 that overlap by half, bench/main.stet took about 0.3 s to blend values and 1.4 s to stitch stretches, in 1 GB with its input. Very deep overlap costs more: with a window of 512 at each of 100,000 items, those were 0.8 s and 5 s, in 2.2 GB. So do very long windows, if a long fragment in one lies over many short stretches in another: two windows of 40,000 items can take over a second, and twice the length takes four times as long.
 
 ## What's proved
 For `values` with the default rule (proved.stet):
@@ -73,18 +73,26 @@ For `values` with the default rule (proved.stet):
 
 Also for `values`, the readings that a rule is given are the same whatever the order of the windows, and however often one is repeated.
 
-For `stretches` with the default rule:
+For `stretches`, with any `edge_slack` and any rule that has no effects and can't fail (stretches.stet and proved.stet, in the terms of terms.stet):
+- It's refused only for the reasons above, and always for those.
+- The answer is the same whatever the order of the windows or of a window's stretches, and however often either is repeated.
 - Findings are in order and inside the list, and no item is in two of them.
-- Each item of a finding was given that label by some window.
+- Each item of a finding was given that label by some window, and an item keeps a label that every window over it gave it.
+- If all of a stretch was seen, and every window over it reported just its part of it, then exactly one finding has all of its items. That finding has the stretch's own ends, except that it may go on into a neighbor where one window ends just as another starts.
 - A finding lies within one stretch that a window reported, or else it overlaps a fragment with its label that an edge cut off. Wherever it passes from one window's stretch to another's, the two have the same ends, or one was cut off.
+- Each item is read from one window, and no other choice of windows would break fewer stretches. A break is one of these (proofs/route.stet):
+  - Stopping or starting inside a stretch. A fragment may lose its cut end, though, to a window that couldn't see its other end and doesn't find its label in what's lost.
+  - Passing between two versions of a stretch that may not be joined.
+  - Joining fragments where two windows only touch, if a third saw across that place and has their label just after it.
+- A position is marked uncovered exactly when no window saw it. It's marked disputed exactly when two windows differ on its label, or one has two stretches with a label meet just before it and another has one go on.
+- A finding is marked disputed exactly when some window reported its part differently, and partial exactly when no window saw one of its ends.
 
-The proofs are checked for values and labels of type Int, and cover the calls that return. Indexes and sums that aren't proved safe are checked at run time.
+The proofs are checked for values and labels of type Int, and those in stretches.stet for Text too, with the default rule. They cover the calls that return. Indexes and sums that aren't proved safe are checked at run time.
 
 ## What's only tested
-The proofs about stretches say what's never reported, and not what is. These are tested, with examples and on generated windows:
-- Windows that agree give back just what they saw, and a stretch that they all saw alike is reported once.
-- The order of the windows doesn't change the stretches.
-- The disputed, uncovered and partial marks on stretches.
-- The votes, the blend, and how ties are broken.
+These are tested with examples, and on generated windows with several rules and amounts of slack:
+- Which stretch wins a disagreement. Of the choices that break the fewest stretches, it's one that follows the rule for the most items, and then keeps most central. That's compared with trying every choice, for up to three windows on nine items.
+- Windows that agree give back just what they saw. What isn't proved of that is where findings end when two windows only touch.
+- Which problem a refusal of stretches names, and its indexes.
 
-Which stretch wins a disagreement, `edge_slack`, and which stretches are refused are tested mainly by examples.
+The votes, the blend and how ties are broken are tested with examples and on generated values. An `agree` of your own, a rule that fails, the indexes in a refusal of values, and NaNs are tested only by examples. Speed is measured by hand.

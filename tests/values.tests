@@ -65,6 +65,12 @@ test "a NaN is disputed wherever windows overlap, and a repeat of its window is 
   expect stitch.values(3, [window, window]) fails :conflicting_windows(0, 1)
 }
 
+test "windows that differ only in the sign of a zero count as a repeat" {
+  windows = [Window { start: 0, values: [-0.0] }, Window { start: 0, values: [0.0] }]
+  expect stitch.values(1, windows, all => all.map(each => 1.0 / each.value < 0.0))
+    == [:agreed([true])]
+}
+
 data Undecided { position: Int }
 
 test "a rule's failure reaches the caller" {
