@@ -90,7 +90,7 @@ For `stretches`, with any `edge_slack` and any rule that has no effects and can'
 The proofs are checked for values and labels of type Int, and those in stretches.stet for Text too, with the default rule. They cover the calls that return. Indexes and sums that aren't proved safe are checked at run time.
 
 ## What's only tested
-These are tested with examples, and on generated windows with several rules and amounts of slack:
+These are tested with examples and on generated windows, the first two with several rules and amounts of slack:
 - Which stretch wins a disagreement. Of the choices that break the fewest stretches, it's one that follows the rule for the most items, and then keeps most central. That's compared with trying every choice, for up to three windows on nine items.
 - Windows that agree give back just what they saw. What isn't proved of that is where findings end when two windows only touch.
 - Which problem a refusal of stretches names, and its indexes.

@@ -129,6 +129,10 @@ proof fn is_reported_once<L: Equal + Copy>(
   require are_along(findings, route, pieces), all_confirm(stretch, windows)
   claim any finding in findings { finding.reports(stretch, windows) }
 
+  // All that's needed of the windows is how their pieces lie, and that each one over the stretch is
+  // just its part of it.
+  prove are_tidy(pieces) and are_cut_at_edges(pieces, size)
+
   confirm_alike(stretch.start, stretch.end, stretch.label, pieces, windows, size, edge_slack)
   prove every position in stretch.start..stretch.end {
     is_in_a_piece(position, pieces) and 0 <= position < size
