@@ -93,6 +93,42 @@ test "a stretch that another window missed is kept or dropped as a whole" {
   expect stitched([".......Aaaaa", blank]) == "................"
 }
 
+test "a stretch that two windows saw isn't reported twice, when windows between them missed it" {
+  expect stitched([
+    "....A",
+    " .....",
+    "  ..Aaa",
+    "   .....",
+    "    Aaa..",
+  ]) == "....Aaa.."
+}
+
+test "a stretch that two windows saw doesn't lose an end, though one of them had it at an edge" {
+  expect stitched([
+    "......",
+    " .Aaaaa",
+    "  Aaaaa.",
+  ]) == "..Aaaaa."
+  expect stitched([
+    ".Aaaaa",
+    " Aaaaa.",
+    "  ......",
+  ]) == ".Aaaaa.."
+}
+
+test "a fragment isn't reported in place of a stretch that another window saw whole" {
+  expect stitched([
+    "......Aa",
+    "  ....Aaaaa.",
+    "    ..........",
+  ]) == ".............."
+  expect stitched([
+    "....Aaaa",
+    "  ..Aaaaaaa.",
+    "    ..........",
+  ]) == "....Aaaaaaa..."
+}
+
 test "a stretch that no edge cut off isn't trimmed, at either end" {
   expect stitched([
     "Bbb..",
