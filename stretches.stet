@@ -87,7 +87,19 @@ pub fn stretches<L: Equal + Copy + Owned, E>(
     }
   }
 
-  // Wherever it can be, a stretch is kept or dropped as a whole.
+  // Nor is a stretch reported twice or in part because some windows missed it, or gave it another
+  // label. If a window reported all of it and saw an end, any finding of it reaches that end.
+  claim if succeeds {
+    every stretch: Stretch<L> {
+      if every window in windows { window.keeps_to_ends_of(stretch) } {
+        every finding in result.findings {
+          finding.reaches_seen_ends_of(stretch, windows, size, edge_slack)
+        }
+      }
+    }
+  }
+
+  // No other choice of windows breaks fewer stretches.
   claim if succeeds { break_the_fewest(result.findings, windows, size, edge_slack) }
 
   // A position is marked uncovered just if no window saw it, and disputed just if two disagree.

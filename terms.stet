@@ -191,3 +191,46 @@ spec fn Finding.reports<L: Equal>(self, stretch: Stretch<L>, windows: [StretchWi
     and (@start == stretch.start or (@start < stretch.start and touch_at(stretch.start, windows)))
     and (@end == stretch.end or (stretch.end < @end and touch_at(stretch.end, windows)))
 }
+
+// The first is one of the window's own stretches, and the second is a stretch of the whole list.
+spec fn StretchWindow.places<L: Equal>(self, own: Stretch<L>, stretch: Stretch<L>) -> Bool {
+  (@start + own.start, @start + own.end) == (stretch.start, stretch.end)
+    and own.label == stretch.label
+}
+
+// Whatever the window found among the stretch's items is either just its part of the stretch, or
+// has another label and lies inside it.
+spec fn StretchWindow.keeps_to_ends_of<L: Equal>(self, stretch: Stretch<L>) -> Bool {
+  every own in @stretches {
+    start = @start + own.start
+    end = @start + own.end
+    if start < stretch.end and stretch.start < end {
+      if own.label == stretch.label {
+        start == max(stretch.start, @start) and end == min(stretch.end, @start + @size)
+      } else {
+        stretch.start <= start and end <= stretch.end
+      }
+    }
+  }
+}
+
+// If the finding has the stretch's label and some of its items, it doesn't stop short of an end
+// that was seen by a window that reported the whole stretch.
+spec fn Finding.reaches_seen_ends_of<L: Equal>(
+  self,
+  stretch: Stretch<L>,
+  windows: [StretchWindow<L>],
+  size: Int,
+  edge_slack: Int,
+) -> Bool {
+  if @label == stretch.label and @start < stretch.end and stretch.start < @end {
+    every window in windows {
+      every own in window.stretches {
+        if window.places(own, stretch) {
+          (@start <= stretch.start or window.cuts_start_of(own, edge_slack))
+            and (stretch.end <= @end or window.cuts_end_of(own, size, edge_slack))
+        }
+      }
+    }
+  }
+}

@@ -128,6 +128,50 @@ test "a stretch is reported once if every window over it saw it the same way" (s
   }
 }
 
+// Evenly spaced windows, each of which may miss a stretch or give it another label.
+fn forgetful_windows(edit rng: random.Rng, truth: [Stretch<Char>]) -> List<StretchWindow<Char>> {
+  var windows = List<StretchWindow<Char>>()
+  length = 3 + rng.below(12)
+  stride = 1 + rng.below(4)
+  for start in 0..size by stride {
+    end = min(start + length, size)
+    var stretches = List<Stretch<Char>>()
+    for stretch in seen_through(truth, start, end) {
+      match rng.below(5) {
+        0 => {}
+        1 => stretches.push(Stretch { ..stretch, label: 'C' })
+        else => stretches.push(stretch)
+      }
+    }
+
+    windows.push(StretchWindow { start, size: end - start, stretches })
+  }
+
+  windows
+}
+
+test "a stretch is never reported twice or in part, because some windows missed it" (seed: u64) {
+  var rng = random.new(seed)
+  for _ in 0..scenes_per_seed {
+    truth = random_scene(edit rng, size, 0).truth
+    windows = forgetful_windows(edit rng, truth)
+    options = random_options(edit rng)
+    findings = options.stitch(size, windows).findings
+    for stretch in truth {
+      finders = windows.filter(window => stretch_at(window, stretch.start) == stretch)
+      is_start_seen = finders.any(window => not is_cut_at_start(window, stretch, options.slack))
+      is_end_seen = finders.any(window => not is_cut_at_end(size, window, stretch, options.slack))
+      reports = findings.filter(each => {
+        each.label == stretch.label and each.start < stretch.end and stretch.start < each.end
+      })
+
+      if is_start_seen or is_end_seen { expect reports.size <= 1 }
+      if is_start_seen { expect reports.all(each => each.start <= stretch.start) }
+      if is_end_seen { expect reports.all(each => stretch.end <= each.end) }
+    }
+  }
+}
+
 fn is_disputed_at(windows: [StretchWindow<Char>], position: Int) -> Bool {
   over = windows.filter(window => sees(window, position))
   over.any(one => over.any(other => {
