@@ -34,6 +34,8 @@
   and one that found the label on just one side may too.
 - A long fragment may be trimmed where another window becomes more central, if that window couldn't
   see all of it and doesn't find its label in the part that's trimmed.
+- A fragment, trimmed or not, doesn't stop inside a stretch with its label whose end another window
+  saw, or start inside one whose start another window saw. It's joined to that stretch, or dropped.
 - A rule for stretches chooses labels, and not where stretches with one label divide. That follows
   the most central window.
 - `agree` compares the most central reading with each of the others, and not every pair.

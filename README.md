@@ -79,9 +79,11 @@ For `stretches`, with any `edge_slack` and any rule that has no effects and can'
 - Findings are in order and inside the list, and no item is in two of them.
 - Each item of a finding was given that label by some window, and an item keeps a label that every window over it gave it.
 - If all of a stretch was seen, and every window over it reported just its part of it, then exactly one finding has all of its items. That finding has the stretch's own ends, except that it may go on into a neighbor where one window ends just as another starts.
+- Say that a window reported a stretch, and any other reported just its part of it, missed it, or gave other labels to items inside it. Then any finding with its label and some of its items reaches each end of it that the first window saw. So if either end was seen, it's never reported twice, and if both were, it's reported whole or not at all.
 - A finding lies within one stretch that a window reported, or else it overlaps a fragment with its label that an edge cut off. Wherever it passes from one window's stretch to another's, the two have the same ends, or one was cut off.
 - Each item is read from one window, and no other choice of windows would break fewer stretches. A break is one of these (proofs/route.stet):
   - Stopping or starting inside a stretch. A fragment may lose its cut end, though, to a window that couldn't see its other end and doesn't find its label in what's lost.
+  - Stopping a fragment inside a stretch with its label whose end was seen, or starting one inside a stretch whose start was seen.
   - Passing between two versions of a stretch that may not be joined.
   - Joining fragments where two windows only touch, if a third saw across that place and has their label just after it.
 - A position is marked uncovered exactly when no window saw it. It's marked disputed exactly when two windows differ on its label, or one has two stretches with a label meet just before it and another has one go on.

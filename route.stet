@@ -26,6 +26,10 @@ type Step { piece: Size?, previous: Size, position: ProofOnly<Int>, breaks: Proo
 // The cheapest route that ends with the step at this index.
 type Candidate { step: Size, cost: Cost }
 
+// The labels of the stretches that have both the item at some position and the one before it, and
+// whose windows saw them start, or saw them end.
+type Crossing<L> { from_seen_start: List<L?> = [], to_seen_end: List<L?> = [] }
+
 // Returns the index of the piece to read each position from, or none where it's uncovered.
 fn cheapest_route<L: Equal + Copy + Owned, E>(
   size: Size,
@@ -43,7 +47,7 @@ fn cheapest_route<L: Equal + Copy + Owned, E>(
   ]
   var candidates: List<Candidate> = [Candidate { step: 0, cost: Cost {} }]
   var sweep = sweep_over(pieces), next = List<Candidate>()
-  var covering = List<Size>(), readings = List<Reading<L?>>()
+  var covering = List<Size>(), readings = List<Reading<L?>>(), crossing = Crossing<L> {}
   for position in 0..size {
     invariant are_ends_at(position - 1, candidates, steps, pieces) and are_by_cost(candidates)
     invariant are_unbeaten(position, size, candidates, steps, pieces)
@@ -77,6 +81,7 @@ fn cheapest_route<L: Equal + Copy + Owned, E>(
     }
 
     preferred = rule(readings)
+    crossing.move_to(position, pieces, covering)
     next.clear()
     for at, index in covering {
       invariant next.size == at and (at == 0 or are_ends_at(position, next, steps, pieces))
@@ -99,7 +104,7 @@ fn cheapest_route<L: Equal + Copy + Owned, E>(
         and readings.any(other => other.window.start < position and other.value == piece.label)
 
       var (previous, cost) =
-        cheapest_way_in(candidates, steps, pieces, index, position, is_seen_across)
+        cheapest_way_in(candidates, steps, pieces, index, position, crossing, is_seen_across)
       cost.mislabeled += Int(piece.label != preferred)
       cost.margin_lost += readings[0].margin() - piece.window.margin(position)
       next.push(Candidate { step: steps.size, cost })
@@ -119,6 +124,37 @@ fn cheapest_route<L: Equal + Copy + Owned, E>(
   route_ending_at<L>(steps, candidates[0].step, size, proof_only(pieces))
 }
 
+fn Crossing.move_to<L: Equal + Copy + Owned>(
+  edit self,
+  position: Size,
+  pieces: [Piece<L>],
+  covering: [Size],
+) {
+  proved require are_covering(covering, position, pieces)
+
+  claim @is_at(position, pieces)
+
+  @from_seen_start.clear()
+  @to_seen_end.clear()
+  for at, index in covering {
+    invariant every label: L? {
+      @from_seen_start.has(label) == any done in 0..at {
+        pieces[covering[done]].crosses_from_seen_start(position, label)
+      }
+    }
+
+    invariant every label: L? {
+      @to_seen_end.has(label)
+        == any done in 0..at { pieces[covering[done]].crosses_to_seen_end(position, label) }
+    }
+
+    piece = pieces[index]
+    if piece.label is none or piece.start == position { continue }
+    if not piece.is_cut_at_start { @from_seen_start.push_unique(piece.label) }
+    if not piece.is_cut_at_end { @to_seen_end.push_unique(piece.label) }
+  }
+}
+
 // Returns the best step from which to go on to the piece at `index`, and the cost so far.
 fn cheapest_way_in<L: Equal + Copy>(
   candidates: [Candidate],
@@ -126,10 +162,12 @@ fn cheapest_way_in<L: Equal + Copy>(
   pieces: [Piece<L>],
   index: Size,
   position: Size,
+  crossing: Crossing<L>,
   is_seen_across: Bool,
 ) -> (Size, Cost) {
   proved require are_tidy(pieces) and may_read(index, position, pieces)
   proved require are_ends_at(position - 1, candidates, steps, pieces) and are_by_cost(candidates)
+  proved require crossing.is_at(position, pieces)
   proved require is_seen_across
     == (pieces[index].window.start == position
       and is_seen_across_at(position, pieces[index].label, pieces))
@@ -146,7 +184,7 @@ fn cheapest_way_in<L: Equal + Copy>(
   for candidate in candidates {
     if candidate.cost >= cost_with_break { break }
     is_break = steps[candidate.step].piece is some(left)
-      and breaks_stretch(pieces, left, index, position, is_seen_across)
+      and breaks_stretch(pieces, left, index, position, crossing, is_seen_across)
     if not is_break { return (candidate.step, candidate.cost) }
   }
 
@@ -191,11 +229,13 @@ fn breaks_stretch<L: Equal>(
   left_index: Size,
   right_index: Size,
   position: Size,
+  crossing: Crossing<L>,
   is_seen_across: Bool,
 ) -> Bool {
   proved require are_tidy(pieces)
   proved require may_read(left_index, position - 1, pieces)
     and may_read(right_index, position, pieces)
+  proved require crossing.is_at(position, pieces)
   proved require is_seen_across
     == (pieces[right_index].window.start == position
       and is_seen_across_at(position, pieces[right_index].label, pieces))
@@ -209,6 +249,10 @@ fn breaks_stretch<L: Equal>(
     is_guess = is_seen_across and left.window.end == right.window.start
     return is_guess or not are_one_finding(left, right, position)
   }
+
+  // A fragment can't stand in for a stretch that another window followed to its real end.
+  if left.is_cut_at_end and crossing.to_seen_end.has(left.label) { return true }
+  if right.is_cut_at_start and crossing.from_seen_start.has(right.label) { return true }
 
   is_inside_left = left.label is not none and position < left.end
   is_inside_right = right.label is not none and right.start < position

@@ -27,6 +27,28 @@ spec fn is_seen_across_at<L: Equal>(position: Int, label: L?, pieces: [Piece<L>]
   }
 }
 
+// The piece is a stretch that has both this item and the one before it.
+spec fn Piece.crosses(self, position: Int) -> Bool {
+  @label is not none and @start < position < @end
+}
+
+spec fn Piece.crosses_from_seen_start<L: Equal>(self, position: Int, label: L?) -> Bool {
+  @crosses(position) and @label == label and not @is_cut_at_start
+}
+
+spec fn Piece.crosses_to_seen_end<L: Equal>(self, position: Int, label: L?) -> Bool {
+  @crosses(position) and @label == label and not @is_cut_at_end
+}
+
+spec fn Crossing.is_at<L: Equal>(self, position: Int, pieces: [Piece<L>]) -> Bool {
+  every label: L? {
+    @from_seen_start.has(label)
+        == (any piece in pieces { piece.crosses_from_seen_start(position, label) })
+      and @to_seen_end.has(label)
+        == any piece in pieces { piece.crosses_to_seen_end(position, label) }
+  }
+}
+
 // Whether it breaks a stretch to read the item before the position from this piece, and the item at
 // it from `right`.
 spec fn Piece.breaks_into<L: Equal>(
@@ -41,7 +63,10 @@ spec fn Piece.breaks_into<L: Equal>(
     return is_guess or not @may_join(right)
   }
 
-  (@label is not none and @has(position) and not @may_lose_end(position, right.window, pieces))
+  (@is_cut_at_end and any other in pieces { other.crosses_to_seen_end(position, @label) })
+    or (right.is_cut_at_start
+      and any other in pieces { other.crosses_from_seen_start(position, right.label) })
+    or (@label is not none and @has(position) and not @may_lose_end(position, right.window, pieces))
     or (right.label is not none
       and right.has(position - 1)
       and not right.may_lose_start(position, @window, pieces))

@@ -207,4 +207,14 @@ proof fn findings_are_reported<L: Equal + Copy>(
   } by {
     is_reported_once(stretch, findings, route, pieces, windows, size, edge_slack)
   }
+
+  claim every stretch: Stretch<L> {
+    every finding in findings {
+      if every window in windows { window.keeps_to_ends_of(stretch) } {
+        finding.reaches_seen_ends_of(stretch, windows, size, edge_slack)
+      }
+    }
+  } by {
+    reaches_seen_ends(finding, stretch, findings, route, pieces, windows, size, edge_slack)
+  }
 }

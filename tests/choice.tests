@@ -44,6 +44,16 @@ fn Choices.change(
     return if end_of(from) == to.start and is_seen_across { :joined_by_a_guess } else { :joined }
   }
 
+  // No fragment may stop or start inside a stretch with its label, short of an end that was seen.
+  for other in @windows {
+    across = stretch_at(other, position) else continue
+    if across.start == position { continue }
+    is_end_seen = not is_cut_at_end(size, other, across, @options.slack)
+    is_start_seen = not is_cut_at_start(other, across, @options.slack)
+    if was_cut and is_end_seen and before?.label == across.label { return :broken }
+    if is_cut and is_start_seen and after?.label == across.label { return :broken }
+  }
+
   if goes_on and before is some(left) {
     may_trim =
       was_cut and not sees(to, left.start) and not finds(to, left.label, position, left.end)
