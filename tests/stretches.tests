@@ -257,6 +257,25 @@ test "with slack, a stretch that stops just short of an edge counts as cut off" 
   expect with_slack(1, pictures).count("A") == 2
 }
 
+test "with slack, fragments are joined even if they share only one item" {
+  short_at_end = [
+    "..Aaaaaa..",
+    "    ...Aaaaaa..",
+  ]
+
+  short_at_start = [
+    "..Aaaaaa...",
+    "     ..Aaaaaa..",
+  ]
+
+  short_at_both = [
+    "..Aaaaaa..",
+    "     ..Aaaaaa..",
+  ]
+
+  expect with_slack(2, each(short_at_end, short_at_start, short_at_both)) == "..Aaaaaaaaaaa.."
+}
+
 test "slack never labels an item that no window labeled" {
   expect with_slack(2, [".Aa.", "    .Aa."]) == ".Aa..Aa."
 }
