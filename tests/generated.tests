@@ -45,6 +45,41 @@ test "windows that agree give back just what they saw" (seed: u64) {
   }
 }
 
+// Each window finds nothing in up to `slack` items at each edge that the list goes on past. They
+// overlap by enough that what's left of each shares an item with what's left of the next.
+fn shortsighted_windows(
+  edit rng: random.Rng,
+  truth: [Stretch<Char>],
+  slack: Size,
+) -> List<StretchWindow<Char>> {
+  var windows = List<StretchWindow<Char>>()
+  stride = 1 + rng.below(8)
+  length = stride + 2 * slack + 1 + rng.below(2)
+  for start in 0..size by stride {
+    end = min(start + length, size)
+    skipped = if start == 0 { 0 } else { rng.below(slack + 1) }
+    last = if end == size { end } else { end - rng.below(slack + 1) }
+    stretches = seen_through(truth, start + skipped, last).map(each => {
+      Stretch { ..each, start: each.start + skipped, end: each.end + skipped }
+    })
+
+    windows.push(StretchWindow { start, size: end - start, stretches })
+    if end == size { break }
+  }
+
+  windows
+}
+
+test "with slack, an analysis that stops short of its edges still gives the truth" (seed: u64) {
+  var rng = random.new(seed)
+  for _ in 0..scenes_per_seed {
+    truth = random_scene(edit rng, size, 0).truth
+    slack = rng.below(4)
+    windows = shortsighted_windows(edit rng, truth, slack)
+    expect stitch.stretches(size, windows, edge_slack: slack).findings.map(plain) == truth
+  }
+}
+
 test "the order of the windows doesn't matter, and nor do repeats" (seed: u64) {
   var rng = random.new(seed)
   for _ in 0..scenes_per_seed {
