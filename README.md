@@ -51,7 +51,7 @@ test "stretches" {
   expect stitched.uncovered == [Span { start: 18, end: 20 }]
 }
 ```
-- **Joining.** Fragments are joined only if they have the same label, they overlap or meet at a window's edge, and one was cut off by an edge. If your analysis tends to stop a little short of an edge, `edge_slack: 2` counts a stretch that ends within two items of it as cut off.
+- **Joining.** Fragments are joined only if they have the same label, they overlap or meet where two windows touch, and one was cut off by an edge. If your analysis tends to stop a little short of an edge, `edge_slack: 2` counts a stretch that ends within two items of it as cut off.
 - **Disagreements.** The most central window is preferred, or pass a rule, as in `stitch.stretches(20, windows, stitch.most_common)`. A reading's value is then a label, or none. Wherever it can be, a stretch is kept or dropped as a whole, by what the rule prefers for most of its items.
 - **Marks.** A finding `is_disputed` if some window reported its part of it differently. It `is_partial` if no window saw one of its ends, so it may be part of something longer.
 

@@ -214,10 +214,14 @@ fn are_one_finding<L: Equal>(left: Piece<L>, right: Piece<L>, position: Size) ->
       or (left.start, left.end) == (right.start, right.end))
 }
 
-// Whether two stretches have one label, and neither's window saw it stop just before `position`.
+// Whether two stretches have one label, and neither's window saw it stop just before `position`. If
+// they share no item, their windows have to touch there.
 fn run_together<L: Equal>(left: Piece<L>, right: Piece<L>, position: Size) -> Bool {
-  left.label is not none
-    and left.label == right.label
-    and (position < left.end or position == left.window.end)
-    and (right.start < position or position == right.window.start)
+  if left.label is none or left.label != right.label { return false }
+  match (position < left.end, right.start < position) {
+    (true, true) => true
+    (true, false) => right.is_cut_at_start
+    (false, true) => left.is_cut_at_end
+    (false, false) => left.window.end == right.window.start
+  }
 }

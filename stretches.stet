@@ -145,7 +145,7 @@ pub fn stretches<L: Equal + Copy + Owned, E>(
 
 // A route has the index of the piece that each position is read from, or none if it's uncovered.
 fn findings_along<L: Equal + Copy + Owned>(pieces: [Piece<L>], route: [Size?]) -> List<Finding<L>> {
-  proved require is_route(route, pieces)
+  proved require are_tidy(pieces) and is_route(route, pieces)
 
   claim are_along(result, route, pieces)
   claim every finding in result { not finding.is_disputed }

@@ -62,12 +62,13 @@ spec fn piece_at<L: Copy>(position: Int, route: [Size?], pieces: [Piece<L>]) -> 
   try pieces.get(try try route.get(position))
 }
 
-// The two have one label, and neither's window saw its stretch stop just before the position.
+// The two have one label, and neither's window saw its stretch stop just before the position. They
+// share an item, or else their windows touch.
 spec fn Piece.runs_into<L: Equal>(self, right: Piece<L>, position: Int) -> Bool {
-  @label is not none
-    and @label == right.label
-    and (@has(position) or @window.end == position)
-    and (right.has(position - 1) or right.window.start == position)
+  is_shared_before = right.has(position - 1) and (@has(position) or @is_cut_at_end)
+  is_shared_after = @has(position) and right.is_cut_at_start
+  is_seam = @window.end == position and right.window.start == position
+  @label is not none and @label == right.label and (is_shared_before or is_shared_after or is_seam)
 }
 
 // They're the same stretch, or one of them was cut off on the side that faces the other.

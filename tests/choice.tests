@@ -36,8 +36,9 @@ fn Choices.change(
   if before is some(left)
       and after is some(right)
       and left.label == right.label
-      and (goes_on or not sees(from, position))
-      and (came_before or not sees(to, position - 1)) {
+      and (goes_on or was_cut)
+      and (came_before or is_cut)
+      and (goes_on or came_before or end_of(from) == to.start) {
     if left != right and not was_cut and not is_cut { return :broken }
     is_seen_across =
       @windows.any(other => sees(other, position - 1) and label_at(other, position) == right.label)
