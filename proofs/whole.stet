@@ -42,12 +42,11 @@ proof fn is_joined_to_the_next<L: Equal + Copy>(
   rest = if pieces[left].is_cut_at_end { whole } else { left }
   better = rerouted(route, position, stretch.end, some(rest))
   if not is_joined_at(position, route, pieces) {
-    prove pieces[whole].crosses_to_seen_end(position, pieces[left].label)
+    // Stopping here is a break, since the whole piece goes on to an end that was seen.
     prove break_at(position, route[position - 1], route[position], pieces) == 1
+
+    // Going on to that end breaks nothing, so that route would have been better.
     prove pieces[rest].end == stretch.end and not pieces[rest].is_cut_at_end
-    prove is_route(better, pieces)
-    prove break_at(position, better[position - 1], better[position], pieces) == 0
-    prove every piece in pieces { not piece.crosses(stretch.end) }
     prove every at in position..stretch.end + 1 {
       if at < route.size { break_at(at, better[at - 1], better[at], pieces) == 0 }
     }
@@ -76,16 +75,6 @@ proof fn is_joined_to_the_last<L: Equal + Copy>(
   rest = if pieces[right].is_cut_at_start { whole } else { right }
   better = rerouted(route, stretch.start, position, some(rest))
   if not is_joined_at(position, route, pieces) {
-    prove pieces[whole].crosses_from_seen_start(position, pieces[right].label)
-    prove break_at(position, route[position - 1], route[position], pieces) == 1
-    prove pieces[rest].start == stretch.start and not pieces[rest].is_cut_at_start
-    prove is_route(better, pieces)
-    prove break_at(position, better[position - 1], better[position], pieces) == 0
-    prove every piece in pieces { not piece.crosses(stretch.start) }
-    prove every at in stretch.start..position + 1 {
-      if at > 0 { break_at(at, better[at - 1], better[at], pieces) == 0 }
-    }
-
     has_fewer_breaks(route.size, better, route, position, pieces)
   }
 }
@@ -106,9 +95,6 @@ proof fn reaches_the_ends_of_a_piece<L: Equal + Copy>(
   claim finding.start <= stretch.start or pieces[whole].is_cut_at_start
   claim stretch.end <= finding.end or pieces[whole].is_cut_at_end
 
-  prove piece_at(finding.start, route, pieces)?.label == some(stretch.label)
-  prove piece_at(finding.end - 1, route, pieces)?.label == some(stretch.label)
-
   if stretch.start < finding.start
       and not pieces[whole].is_cut_at_start
       and route[finding.start] is some(right) {
@@ -119,7 +105,6 @@ proof fn reaches_the_ends_of_a_piece<L: Equal + Copy>(
       and not pieces[whole].is_cut_at_end
       and route[finding.end - 1] is some(left) {
     is_joined_to_the_next(finding.end, whole, left, stretch, route, pieces)
-    prove is_found(finding.end, findings)
   }
 }
 
@@ -139,7 +124,6 @@ proof fn reaches_seen_ends<L: Equal + Copy>(
   require every window in windows { window.keeps_to_ends_of(stretch) }
   claim finding.reaches_seen_ends_of(stretch, windows, size, edge_slack)
 
-  prove are_tidy(pieces) and are_cut_at_edges(pieces, size)
   prove keep_to_ends_of(stretch, pieces)
 
   if finding.label == stretch.label
