@@ -51,8 +51,8 @@ test "stretches" {
   expect stitched.uncovered == [Span { start: 18, end: 20 }]
 }
 ```
-- **Joining.** Fragments are joined only if they have the same label, they overlap or meet where two windows touch, and one was cut off by an edge. If your analysis tends to stop a little short of an edge, `edge_slack: 2` counts a stretch that ends within two items of it as cut off.
-- **Disagreements.** The most central window is preferred, or pass a rule, as in `stitch.stretches(20, windows, stitch.most_common)`. A reading's value is then a label, or none. Wherever it can be, a stretch is kept or dropped as a whole, by what the rule prefers for most of its items.
+- **Joining.** Fragments are joined only if they have the same label, they overlap or meet where two windows touch, and one was cut off by an edge. If your analysis tends to stop a little short of an edge, `edge_slack: 2` counts a stretch that ends within two items of it as cut off. Then overlap your windows by more than twice that, so that fragments still share an item.
+- **Disagreements.** The most central window is preferred, or pass a rule, as in `stitch.stretches(20, windows, stitch.most_common)`. A reading's value is then a label, or none. Wherever it can be, a stretch is kept or dropped as a whole, by what the rule prefers for most of its items. One that no window saw whole may be trimmed, or lose its middle, where the rule prefers a window that disagrees.
 - **Marks.** A finding `is_disputed` if some window reported its part of it differently. It `is_partial` if no window saw one of its ends, so it may be part of something longer.
 
 ## What's refused
@@ -62,7 +62,7 @@ Both calls fail with a `stitch.Problem` that names the window:
 - Two windows have the same start, size and `run`, but different results. To have several analyses of the same items all count, give each its own `run`. An equal repeat counts once.
 
 ## Speed
-Time and memory grow with the size of the list plus the sizes of all the windows. For ten million items in windows of 512 that overlap by half, bench/main.stet took about 0.3 s to blend values and 1.4 s to stitch stretches, in 1 GB with its input. Very deep overlap costs more: with a window of 512 at each of 100,000 items, those were 0.8 s and 5 s, in 2.2 GB. So do very long windows, if a long fragment in one lies over many short stretches in another: two windows of 40,000 items can take over a second, and twice the length takes four times as long.
+Time and memory grow with the size of the list, uncovered items included, plus the sizes of all the windows. For ten million items in windows of 512 that overlap by half, bench/main.stet took about 0.3 s to blend values and 1.4 s to stitch stretches, in 1 GB with its input. Very deep overlap costs more: with a window of 512 at each of 100,000 items, those were 0.8 s and 5 s, in 2.2 GB. Where such windows mostly disagree, twice the depth takes four times as long, for stretches and for votes. Very long windows cost more too, if a long fragment in one lies over many short stretches in another: two windows of 40,000 items can take over a second, and twice the length takes four times as long.
 
 ## What's proved
 For `values` with the default rule (proved.stet):
@@ -79,7 +79,7 @@ For `stretches`, with any `edge_slack` and any rule that has no effects and can'
 - Findings are in order and inside the list, and no item is in two of them.
 - Each item of a finding was given that label by some window, and an item keeps a label that every window over it gave it.
 - If all of a stretch was seen, and every window over it reported just its part of it, then exactly one finding has all of its items. That finding has the stretch's own ends, except that it may go on into a neighbor where one window ends just as another starts.
-- Say that a window reported a stretch, and any other reported just its part of it, missed it, or gave other labels to items inside it. Then any finding with its label and some of its items reaches each end of it that the first window saw. So if either end was seen, it's never reported twice, and if both were, it's reported whole or not at all.
+- Say that a window reported a stretch, and that whatever any other found among its items is either just that window's part of it, or has another label and lies inside it. Windows that missed it are allowed. Then any finding with its label and some of its items reaches each end of it that the first window saw. So if either end was seen, it's never reported twice, and if both were, it's reported whole or not at all.
 - A finding lies within one stretch that a window reported, or else it overlaps a fragment with its label that an edge cut off. Wherever it passes from one window's stretch to another's, the two have the same ends, or one was cut off.
 - Each item is read from one window, and no other choice of windows would break fewer stretches. A break is one of these (proofs/route.stet):
   - Stopping or starting inside a stretch. A fragment may lose its cut end, though, to a window that couldn't see its other end and doesn't find its label in what's lost.
@@ -94,7 +94,8 @@ The proofs are checked for values and labels of type Int, and those in stretches
 ## What's only tested
 These are tested with examples and on generated windows, the first two with several rules and amounts of slack:
 - Which stretch wins a disagreement. Of the choices that break the fewest stretches, it's one that follows the rule for the most items, and then keeps most central. That's compared with trying every choice, for up to three windows on nine items.
-- Windows that agree give back just what they saw. What isn't proved of that is where findings end when two windows only touch.
+- Windows that agree give back just what they saw. What isn't proved of that is where findings end at a place where one window ends and another starts. If windows overlap by half, that's nearly every edge.
+- With enough slack and overlap, an analysis that stops short of its edges gives back the true stretches. The proofs say when fragments may be joined, but only show that they are joined when no window disagrees, or one saw the whole stretch.
 - Which problem a refusal of stretches names, and its indexes.
 
 The votes, the blend and how ties are broken are tested with examples and on generated values. An `agree` of your own, a rule that fails, the indexes in a refusal of values, and NaNs are tested only by examples. Speed is measured by hand.

@@ -180,6 +180,13 @@ test "long fragments that disagree meet where the most central window changes" {
   ]) == "..Aaaaaa.Bb....."
 }
 
+test "a stretch that no window saw whole is divided, if a more central window disagrees" {
+  first = "..Aaaaaaaaaa"
+  last = "        Aaaaaaaaaa.."
+  expect stitched([first, "    ............", last]) == "..Aaaaaa....Aaaaaa.."
+  expect stitched([first, "    Bbbbbbbbbbbb", last]) == "..AaaaaaBbbbAaaaaa.."
+}
+
 test "a window that saw across an edge decides whether the fragments there are one stretch" {
   expect stitched(["..Aa", "    Aa..", "   AA"]) == "..AaAa.."
   expect stitched(["..Aa", "    Aa..", "   Aa"]) == "..Aaaa.."
@@ -211,6 +218,12 @@ test "a rule can't make up a label" {
   expect picture_of(4, stitch.stretches(4, [window_of(".Aa.")], _ => 'B')) == ".Aa."
 }
 
+test "a stretch whose label is a NaN comes back as a disputed finding for each item" {
+  stretch = Stretch { start: 1, end: 3, label: 0.0 / 0.0 }
+  result = stitch.stretches(4, [StretchWindow { start: 0, size: 4, stretches: [stretch] }])
+  expect result.findings.map(each => (each.start, each.is_disputed)) == [(1, true), (2, true)]
+}
+
 data Undecided {}
 
 test "a rule's failure stops the stitching of stretches" {
@@ -223,6 +236,10 @@ test "a window that saw nothing across an edge doesn't overrule the fragments th
 
 test "a window that saw a stretch start at an edge keeps the fragments there apart" {
   expect stitched(["...A", "    A...", "   .A"]) == "...AA..."
+}
+
+test "a window that saw only the last item of a stretch at an edge doesn't keep fragments apart" {
+  expect stitched(["...A", "    A...", "   A."]) == "...Aa..."
 }
 
 test "a fragment is joined to the other window's version of it, however little they share" {
@@ -274,6 +291,10 @@ test "with slack, fragments are joined even if they share only one item" {
   ]
 
   expect with_slack(2, each(short_at_end, short_at_start, short_at_both)) == "..Aaaaaaaaaaa.."
+}
+
+test "slack doesn't join fragments that meet without sharing an item" {
+  expect with_slack(2, ["..Aaaaaa..", "      ..Aaaaaa.."]) == "..AaaaaaAaaaaa.."
 }
 
 test "slack never labels an item that no window labeled" {
