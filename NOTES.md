@@ -1,55 +1,54 @@
 # Notes
 
 ## Open questions
-- **Is a stretch that no window saw whole still one stretch, if a more central window disagrees about
-  its middle?** Say that two overlapping windows each saw one end of it, and a third between them
-  found no label, or another. Today the third can win where it's most central, giving two findings,
-  both disputed and partial. That could be read as reporting one stretch twice. The alternative is to
-  join them, which would drop all that the most central window said there.
-- **Which of two different results for the very same window is right?** Neither is more central, and
-  taking the first would depend on the order of arrival. So the call is refused, unless the caller
-  tells them apart by `run`. An equal repeat counts once.
-- **May one window's stretches overlap or nest?** Not today, since each position has to get exactly
-  one value. The call is refused, and a caller with several layers stitches each by itself.
-- **What if two windows see overlapping stretches with one label, and neither was cut off?** They
-  may not be joined, so one of them is reported. If each reaches past the other's window, dropping
-  either would lose items that no other window saw, so there are two findings, both disputed. A
-  caller whose analysis stops short of its edges can set `edge_slack` to have them joined.
-- **Should fragments that meet where two windows touch be joined, if a third window found their label
-  on just one side?** Today that's lopsided. If the third saw a stretch start there, they come out as
-  two findings. If it saw just the last item of one that ends there, they may be joined. The
-  alternative is to keep them apart in both cases.
-- **May slack join fragments that meet but share no item?** Today it doesn't, so windows have to
-  overlap by more than twice `edge_slack`, or a long stretch may come back as two partial findings.
-  Joining them would be a guess, like the one that's made where two windows only touch.
-- **What if results aren't equal to themselves, or are equal but can be told apart?** Only `==` can
-  compare a caller's type. So a repeat of a window with a NaN is refused, a stretch with a NaN in its
-  label comes back as one disputed finding for each item, and of two windows at one place that differ
-  only as 0.0 and -0.0, the first to arrive is used. The alternative is a further parameter, by which
-  the caller says when two results are the same.
-- **Do very long windows, very deep overlap or a huge list with few windows have to be fast?** The spec
-  speaks of a few hundred items at once, so today they aren't. README.md has the costs. The first would
-  take a cache, and the last a walk that skips what's uncovered.
+- **Should fragments be joined where what remains of two windows only touches?** With counts 2 and 2,
+  windows 0..10 and 6..16 trust 0..8 and 8..16. If both report A at 5..8 and A at 8..11, as far as
+  they saw them, that comes back as one finding with no mark, where today's call gives two. Only items
+  that are set aside show that there are two, and those may change nothing. So the fragments are
+  joined, as where windows only touch. The layout never leaves such a place. The alternative is to
+  mark the finding, or to refuse windows that lie so.
 
 ## Rules that must always hold
-1. Every position that a window covers gets exactly one value, and every other is marked uncovered.
+In rules 3 and 5 to 7, a window hasn't seen the items that are set aside, and has an edge beside them.
+
+1. Every position that a window covers gets exactly one value, whatever I distrust, and every other is
+   marked uncovered.
 2. The order in which my windows arrive never changes the answer.
 3. Unless I give a rule of my own, an item's value comes from the window where it's most central,
-   except where that would break a stretch.
-4. A disagreement is never hidden: the position is marked disputed, whoever wins.
+   except where that would break a stretch. That's counted from the real edges.
+4. A disagreement is never hidden: the position is marked disputed, whoever wins, or overruled if
+   setting readings aside ended the dispute.
 5. A stretch that two windows saw is reported once, and no item is in two findings. Windows that
-   missed it may have it dropped, but not split, if a window reported all of it and saw an end.
+   missed it may have it dropped, but not split, if a window reported all of it and saw an end. If no
+   window saw it whole, a more central one may divide it, and both parts are marked disputed.
 6. Fragments are joined only when their labels agree and one was cut off by a window's edge.
 7. If my windows all agree, I get back just what they saw, with the cut stretches made whole.
+8. In a call that's accepted, what a window said about items that are set aside changes nothing but
+   the overruled marks. Distrust never changes which windows are refused.
+9. If I use the layout, and my analysis is wrong only in distrusted items, the default rule without
+   slack gives me back exactly the truth, with nothing disputed, partial, doubtful or uncovered.
+10. With both counts 0, the answers are those without distrust, and nothing is doubtful or overruled.
+11. Programs written for an earlier version still compile, answer as before, and are as fast. So a
+    public record gets no new field, and a public variant no new case: either would break a pattern.
 
 ## Other rules
+- A distrusted reading is set aside if some window has a trusted reading of that item. Where there's
+  none, they all remain, and the position is doubtful, as is any finding that has it.
+- A count doesn't apply at an edge that's also an end of the list. A count may be larger than a
+  window. Both are Sizes, like `edge_slack`, so a negative one doesn't compile, or panics.
+- Items that are set aside may lie between two parts of a window that remain. Each part then counts as
+  a window of its own, for slack, joins and trimming.
+- A rule never gets a reading that's set aside, but `agree` does, to find what's overruled.
+- A layout is refused if its step is below 1, or if neighbors are to share less than 1 item.
+- Two windows that see overlapping stretches with one label, neither cut off, give one of them. If
+  each reaches past the other's window, there are two findings, both disputed.
 - A window's edge that's also an end of the list cuts nothing off, but still counts as an edge when
   margins are compared.
 - Nothing is joined across items that no window saw, or that no window gave the label.
 - Where two windows only touch, fragments with one label that meet there are joined, unless a third
   window saw across that place and disagrees. One that found two stretches there keeps them apart,
-  and one that found the label on just one side may too.
-- With slack, fragments are joined if they share even one item.
+  and so does one that saw a stretch start there. One that saw only a stretch's last item may not.
+- With slack, fragments are joined if they share even one item, but not if they only meet.
 - A long fragment may be trimmed where another window becomes more central, if that window couldn't
   see all of it and doesn't find its label in the part that's trimmed.
 - A fragment, trimmed or not, doesn't stop inside a stretch with its label whose end another window

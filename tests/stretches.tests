@@ -185,6 +185,10 @@ test "a stretch that no window saw whole is divided, if a more central window di
   last = "        Aaaaaaaaaa.."
   expect stitched([first, "    ............", last]) == "..Aaaaaa....Aaaaaa.."
   expect stitched([first, "    Bbbbbbbbbbbb", last]) == "..AaaaaaBbbbAaaaaa.."
+
+  windows = windows_of([first, each("    ............", "    Bbbbbbbbbbbb"), last])
+  halves = stitch.stretches(20, windows).findings.filter(finding => finding.label == 'A')
+  expect halves.map(finding => finding.is_disputed) == [true, true]
 }
 
 test "a window that saw across an edge decides whether the fragments there are one stretch" {
