@@ -1,0 +1,13 @@
+// Which of a window's items to trust.
+
+part of stitch
+
+// How many of each window's first items are distrusted, and how many of its last. A count doesn't
+// apply at an edge that's also an end of the list.
+pub data Distrust { first: Size = 0, last: Size = 0 }
+
+// The position is in a window from `start` up to `end`, and isn't among its distrusted items.
+pub spec fn Distrust.spares(self, position: Int, start: Int, end: Int, size: Int) -> Bool {
+  (if start == 0 { 0 } else { start + @first }) <= position
+    and position < if end == size { size } else { end - @last }
+}

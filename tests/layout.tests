@@ -1,0 +1,35 @@
+import stitch { Distrust }
+
+const two_and_two = Distrust { first: 2, last: 2 }
+
+fn ranges(size: Size, width: Int, distrust: Distrust, shared_items: Int = 1) -> Text {
+  spans = stitch.layout(size, width, distrust, shared_items)
+  spans.map(span => "{span.start}..{span.end}").join(" ")
+}
+
+test "windows are a step apart, and the last is moved back to end with the list" {
+  expect ranges(20, 10, two_and_two) == "0..10 5..15 10..20"
+  expect ranges(21, 10, two_and_two) == "0..10 5..15 10..20 11..21"
+  expect ranges(22, 10, Distrust { first: 3 }) == "0..10 6..16 12..22"
+}
+
+test "neighbors share one trusted item, unless more are asked for" {
+  expect stitch.layout(20, 10, two_and_two) == stitch.layout(20, 10, two_and_two, 1)
+  expect ranges(20, 10, two_and_two, 3) == "0..10 3..13 6..16 9..19 10..20"
+}
+
+test "a short list gets one window, and an empty one gets none" {
+  expect ranges(7, each(7, 10, Int.max_value()), two_and_two) == "0..7"
+  expect ranges(0, 10, two_and_two) == ""
+}
+
+test "a step below 1 is refused, whatever the list's size" {
+  size = each(20, 3, 0)
+  expect stitch.layout(size, each(5, 0, Int.min_value()), two_and_two) fails :step_below_one
+  expect stitch.layout(size, 10, two_and_two, each(6, Int.max_value())) fails :step_below_one
+  expect ranges(8, 6, two_and_two) == "0..6 1..7 2..8"
+}
+
+test "neighbors have to share an item" {
+  expect stitch.layout(20, 10, two_and_two, each(0, -1, Int.min_value())) fails :nothing_shared
+}
