@@ -108,8 +108,11 @@ fn settle<T, R, E>(
 ) -> Cell<R> fails E {
   if readings.is_empty() { return :uncovered }
   value = rule(readings)
-  is_agreed = readings[1..].all(other => agree(readings[0].value, other.value))
-  if is_agreed { :agreed(value) } else { :disputed(value) }
+  if are_agreed(readings, agree) { :agreed(value) } else { :disputed(value) }
+}
+
+fn are_agreed<T>(readings: [Reading<T>], agree: fn(T, T) -> Bool) -> Bool {
+  readings[1..].all(other => agree(readings[0].value, other.value))
 }
 
 // The default test of whether two windows agree.

@@ -1,5 +1,6 @@
 import random
-import stitch { Finding, Span, Stretch, StretchWindow }
+import stitch { Finding, Stretch, StretchWindow }
+import ./plain_distrust { spans_where }
 import ./scenes {
   Rule, Scene, by_item, is_cut_at_end, is_cut_at_start, label_at, random_options, random_scene,
   seen_through, sees, stretch_at,
@@ -220,19 +221,13 @@ fn is_disputed_at(windows: [StretchWindow<Char>], position: Int) -> Bool {
   }))
 }
 
-// The longest runs of positions that pass a test.
-fn spans_where(is_marked: fn(Int) -> Bool) -> List<Span> {
-  runs = List.filled_by(size, position => position).chunks_by(is_marked).map(run => run.list())
-  runs.filter(run => is_marked(run[0])).map(run => Span { start: run[0], end: run[0] + run.size })
-}
-
 test "disputed and uncovered positions match the plain version" (seed: u64) {
   var rng = random.new(seed)
   for _ in 0..scenes_per_seed {
     windows = random_scene(edit rng, size, 30).windows
     result = random_options(edit rng).stitch(size, windows)
-    expect result.disputed == spans_where(at => is_disputed_at(windows, at))
-    expect result.uncovered == spans_where(at => not windows.any(window => sees(window, at)))
+    expect result.disputed == spans_where(size, at => is_disputed_at(windows, at))
+    expect result.uncovered == spans_where(size, at => not windows.any(window => sees(window, at)))
   }
 }
 

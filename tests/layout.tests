@@ -1,10 +1,10 @@
 import stitch { Distrust }
+import ./plain_distrust { text_of }
 
 const two_and_two = Distrust { first: 2, last: 2 }
 
 fn ranges(size: Size, width: Int, distrust: Distrust, shared_items: Int = 1) -> Text {
-  spans = stitch.layout(size, width, distrust, shared_items)
-  spans.map(span => "{span.start}..{span.end}").join(" ")
+  text_of(stitch.layout(size, width, distrust, shared_items))
 }
 
 test "windows are a step apart, and the last is moved back to end with the list" {
