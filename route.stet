@@ -31,10 +31,14 @@ type Candidate { step: Size, cost: Cost }
 type Crossing<L> { from_seen_start: List<L?> = [], to_seen_end: List<L?> = [] }
 
 // Returns the index of the piece to read each position from, or none where it's uncovered.
+//
+// A piece's window may be just part of one of the caller's, which `whole_of` returns. Stretches are
+// cut by the part's edges, but readings and margins go by the whole's.
 fn cheapest_route<L: Equal + Copy + Owned, E>(
   size: Size,
   pieces: [Piece<L>],
   rule: fn([Reading<L?>]) -> L? fails E,
+  whole_of: fn(Place) -> Place,
 ) -> List<Size?> fails E {
   proved require are_tidy(pieces)
 
@@ -68,16 +72,12 @@ fn cheapest_route<L: Equal + Copy + Owned, E>(
 
     covering.clear()
     covering.extend(sweep.covering)
-    covering.sort_by(index => pieces[index].window.rank(position))
+    covering.sort_by(index => whole_of(pieces[index].window).rank(position))
     prove are_covering(covering, position, pieces)
     readings.clear()
-    for at, index in covering {
-      invariant readings.size == at and every done in 0..at {
-        readings[done].window == pieces[covering[done]].window
-          and readings[done].value == pieces[covering[done]].label
-      }
-
-      readings.push(Reading { value: pieces[index].label, position, window: pieces[index].window })
+    for index in covering {
+      window = whole_of(pieces[index].window)
+      readings.push(Reading { value: pieces[index].label, position, window })
     }
 
     preferred = rule(readings)
@@ -101,12 +101,14 @@ fn cheapest_route<L: Equal + Copy + Owned, E>(
 
       piece = pieces[index]
       is_seen_across = piece.window.start == position
-        and readings.any(other => other.window.start < position and other.value == piece.label)
+        and covering.any(
+          other => pieces[other].window.start < position and pieces[other].label == piece.label
+        )
 
       var (previous, cost) =
         cheapest_way_in(candidates, steps, pieces, index, position, crossing, is_seen_across)
       cost.mislabeled += Int(piece.label != preferred)
-      cost.margin_lost += readings[0].margin() - piece.window.margin(position)
+      cost.margin_lost += readings[0].margin() - readings[at].margin()
       next.push(Candidate { step: steps.size, cost })
       steps.push(Step {
         piece: index,

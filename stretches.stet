@@ -124,8 +124,22 @@ pub fn stretches<L: Equal + Copy + Owned, E>(
     every finding in result.findings { finding.is_marked_right(windows, size, edge_slack) }
   }
 
+  stitch_parts(size, windows, rule, edge_slack, window => window)
+}
+
+// Each window may be just part of one of the caller's, which `whole_of` returns.
+fn stitch_parts<L: Equal + Copy + Owned, E>(
+  size: Size,
+  windows: [StretchWindow<L>],
+  rule: fn([Reading<L?>]) -> L? fails E,
+  edge_slack: Size,
+  whole_of: fn(Place) -> Place,
+) -> Stitched<L> fails Problem | E {
+  claim (fails Problem) == not are_valid_stretch_windows(size, windows)
+  claim if succeeds { result.is_right_for(windows, size, edge_slack) }
+
   pieces = pieces_in_order(size, windows, edge_slack)
-  route = cheapest_route(size, pieces, rule)
+  route = cheapest_route(size, pieces, rule, whole_of)
   var findings = findings_along(pieces, route)
   mark_findings(edit findings, pieces)
   proof findings_are_reported(findings, route, pieces, windows, size, edge_slack)

@@ -234,3 +234,50 @@ spec fn Finding.reaches_seen_ends_of<L: Equal>(
     }
   }
 }
+
+// All that `stretches` claims of its result, in the same order.
+spec fn Stitched.is_right_for<L: Equal + Copy>(
+  self,
+  windows: [StretchWindow<L>],
+  size: Int,
+  edge_slack: Int,
+) -> Bool {
+  are_apart(@findings, size)
+    and (every finding in @findings {
+      every position in finding.start..finding.end {
+        any window in windows { window.gives(finding.label, position) }
+      }
+    })
+    and (every position in 0..size {
+      every label: L {
+        if all_give(label, position, windows) { is_reported(label, position, @findings) }
+      }
+    })
+    and (every finding in @findings {
+      any window in windows {
+        any stretch in window.stretches { window.accounts_for(stretch, finding, size, edge_slack) }
+      }
+    })
+    and (every stretch: Stretch<L> {
+      if all_confirm(stretch, windows) {
+        any finding in @findings { finding.reports(stretch, windows) }
+      }
+    })
+    and (every stretch: Stretch<L> {
+      if every window in windows { window.keeps_to_ends_of(stretch) } {
+        every finding in @findings {
+          finding.reaches_seen_ends_of(stretch, windows, size, edge_slack)
+        }
+      }
+    })
+    and break_the_fewest(@findings, windows, size, edge_slack)
+    and are_runs(@uncovered, size)
+    and are_runs(@disputed, size)
+    and (every position in 0..size {
+      is_marked(position, @uncovered) == every window in windows { not window.covers(position) }
+    })
+    and (every position in 0..size {
+      is_marked(position, @disputed) == disagree_at(position, windows)
+    })
+    and every finding in @findings { finding.is_marked_right(windows, size, edge_slack) }
+}
