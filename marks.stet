@@ -61,6 +61,30 @@ fn add_position(edit spans: List<Span>, position: Size) {
   }
 }
 
+// Returns the longest runs of positions that pass a test, from `start` up to `end`.
+fn spans_where(start: Size, end: Size, passes: fn(Size) -> Bool) -> List<Span> {
+  var spans = List<Span>()
+  for position in start..end {
+    if passes(position) { add_position(edit spans, position) }
+  }
+
+  spans
+}
+
+// Returns the positions that are in one of `spans`, and in none of `removed`.
+fn spans_without(size: Size, spans: [Span], removed: [Span]) -> List<Span> {
+  var kept = Sweep(spans.list()), dropped = Sweep(removed.list()), rest = List<Span>()
+  for position in 0..size {
+    kept.move_to(position)
+    dropped.move_to(position)
+    if not kept.covering.is_empty() and dropped.covering.is_empty() {
+      add_position(edit rest, position)
+    }
+  }
+
+  rest
+}
+
 // Sets each finding's `is_disputed` and `is_partial`.
 fn mark_findings<L: Equal>(edit findings: [Finding<L>], pieces: [Piece<L>]) {
   proved require every finding in findings { not finding.is_disputed }

@@ -5,7 +5,7 @@
 pub module
 
 part places, values, rules, stretches, pieces, route, marks, terms
-part distrust, layout, judged_values
+part distrust, layout, judged_values, judged_stretches, remains
 part proofs/pieces, proofs/marks, proofs/route, proofs/stretches, proofs/once, proofs/whole
 
 import ./sweep { Sweep }
