@@ -1,16 +1,24 @@
 // Checks which stretch wins a disagreement, against a plain version that tries every way to choose
 // a window for each item.
 import random
-import stitch { StretchWindow }
-import ./helpers { picture_of }
+import stitch { Cell, StretchWindow }
+import ./helpers { picture_of, without_doubts }
+import ./plain_distrust { random_distrust }
 import ./scenes {
-  Options, by_item, is_cut_at_end, is_cut_at_start, label_at, random_options, random_scene, sees,
-  stretch_at,
+  Options, by_item, is_cut_at_end, is_cut_at_start, label_at, random_options, random_scene,
+  remaining_parts, sees, stretch_at,
 }
 
 const size = 9
 
-data Choices { windows: List<StretchWindow<Char>>, options: Options }
+// `windows` are what remains of `wholes`, and each one's run is the index of its whole. `preferred`
+// is what the rule makes of each position.
+data Choices {
+  windows: List<StretchWindow<Char>>,
+  wholes: List<StretchWindow<Char>>,
+  preferred: List<Cell<Char?>>,
+  options: Options,
+}
 
 // What comes of reading one item from one window, and the next item from the same or another.
 type Change = apart | joined | joined_by_a_guess | broken
@@ -84,6 +92,7 @@ fn Way.faults(self) -> (Int, Int, Int) { (@breaks, @mislabeled, -@margins) }
 
 fn Choices.extended(self, way: Way, index: Int, preferred: Char?) -> Way {
   window = @windows[index]
+  whole = @wholes[window.run]
   position = way.picture.size
   change: Change = if way.last is some(last) {
     @change(@windows[last], window, position)
@@ -99,18 +108,14 @@ fn Choices.extended(self, way: Way, index: Int, preferred: Char?) -> Way {
     picture: "{way.picture}{if is_joined { letter.lower_ascii() } else { letter }}",
     breaks: way.breaks + Int(change is :broken | :joined_by_a_guess),
     mislabeled: way.mislabeled + Int(label != preferred),
-    margins: way.margins + min(position - window.start, end_of(window) - 1 - position),
+    margins: way.margins + min(position - whole.start, end_of(whole) - 1 - position),
   }
 }
 
 // The findings of all the ways that tie for best.
 fn Choices.best_pictures(self) -> List<Text> {
   var ways: List<Way> = [Way {}]
-  for position, cell in stitch.values(
-    size,
-    @windows.map(by_item),
-    all => @options.rule.choose(all),
-  ) {
+  for position, cell in @preferred {
     var next = List<Way>()
     for way in ways {
       if cell is :uncovered {
@@ -137,7 +142,24 @@ test "the findings break the fewest stretches, then follow the rule, then keep m
   for _ in 0..100 {
     windows = random_scene(edit rng, size, 80).windows.first_items(3).list()
     options = random_options(edit rng)
-    expect Choices { windows, options }.best_pictures()
+    preferred = stitch.values(size, windows.map(by_item), all => options.rule.choose(all))
+    expect Choices { windows, wholes: windows, preferred, options }.best_pictures()
       .has(picture_of(size, options.stitch(size, windows)))
+  }
+}
+
+test "with distrust, the same choice is made among what remains, by the real margins" (seed: u64) {
+  set_time_limit(120s)
+  var rng = random.new(seed)
+  for _ in 0..100 {
+    wholes = random_scene(edit rng, size, 80).windows.first_items(3).list()
+    options = random_options(edit rng)
+    distrust = random_distrust(edit rng)
+    windows = remaining_parts(size, wholes, distrust)
+    by_items = wholes.map(by_item)
+    preferred =
+      stitch.values_with_distrust(size, by_items, distrust, all => options.rule.choose(all)).cells
+    expect Choices { windows, wholes, preferred, options }.best_pictures()
+      .has(picture_of(size, without_doubts(options.judge(size, wholes, distrust))))
   }
 }

@@ -1,9 +1,10 @@
 import random
 import stitch { Finding, Stretch, StretchWindow }
-import ./plain_distrust { spans_where }
+import ./helpers { without_doubts }
+import ./plain_distrust { Trust, random_distrust, spans_where }
 import ./scenes {
   Rule, Scene, by_item, is_cut_at_end, is_cut_at_start, label_at, random_options, random_scene,
-  seen_through, sees, stretch_at,
+  remaining_parts, seen_through, sees, span_of, stretch_at,
 }
 
 // Stet's own generated lists are short and busy, so these tests draw whole scenes from a seed.
@@ -231,30 +232,58 @@ test "disputed and uncovered positions match the plain version" (seed: u64) {
   }
 }
 
+fn expect_plain_marks(finding: Finding<Char>, windows: [StretchWindow<Char>], slack: Size) {
+  expect finding.is_disputed == windows.any(window => {
+    parts = seen_through([plain(finding)], window.start, window.start + window.size)
+    not parts.all(each => window.stretches.has(each))
+  })
+
+  is_start_seen = windows.any(window => {
+    stretch = stretch_at(window, finding.start) else return false
+    (stretch.start, stretch.label) == (finding.start, finding.label)
+      and not is_cut_at_start(window, stretch, slack)
+  })
+
+  is_end_seen = windows.any(window => {
+    stretch = stretch_at(window, finding.end - 1) else return false
+    (stretch.end, stretch.label) == (finding.end, finding.label)
+      and not is_cut_at_end(size, window, stretch, slack)
+  })
+
+  expect finding.is_partial == not (is_start_seen and is_end_seen)
+}
+
 test "each finding's marks match the plain version" (seed: u64) {
   var rng = random.new(seed)
   for _ in 0..scenes_per_seed {
     windows = random_scene(edit rng, size, 30).windows
     options = random_options(edit rng)
     for finding in options.stitch(size, windows).findings {
-      expect finding.is_disputed == windows.any(window => {
-        parts = seen_through([plain(finding)], window.start, window.start + window.size)
-        not parts.all(each => window.stretches.has(each))
-      })
+      expect_plain_marks(finding, windows, options.slack)
+    }
+  }
+}
 
-      is_start_seen = windows.any(window => {
-        stretch = stretch_at(window, finding.start) else return false
-        (stretch.start, stretch.label) == (finding.start, finding.label)
-          and not is_cut_at_start(window, stretch, options.slack)
-      })
+test "with distrust, the joins and marks are those of what remains" (seed: u64) {
+  var rng = random.new(seed)
+  for _ in 0..scenes_per_seed / 4 {
+    windows = random_scene(edit rng, size, 40).windows
+    options = random_options(edit rng)
+    distrust = random_distrust(edit rng)
+    trust = Trust { size, windows: windows.map(span_of), distrust }
+    parts = remaining_parts(size, windows, distrust)
+    judged = options.judge(size, windows, distrust)
+    expect judged.disputed == spans_where(size, at => is_disputed_at(parts, at))
+    expect judged.uncovered == spans_where(size, at => not windows.any(each => sees(each, at)))
+    expect judged.doubtful == spans_where(size, at => trust.is_doubtful(at))
+    expect judged.overruled
+      == spans_where(size, at => is_disputed_at(windows, at) and not is_disputed_at(parts, at))
 
-      is_end_seen = windows.any(window => {
-        stretch = stretch_at(window, finding.end - 1) else return false
-        (stretch.end, stretch.label) == (finding.end, finding.label)
-          and not is_cut_at_end(size, window, stretch, options.slack)
-      })
-
-      expect finding.is_partial == not (is_start_seen and is_end_seen)
+    for index, finding in without_doubts(judged).findings {
+      expect is_made_by_allowed_joins(finding, parts, options.slack)
+      expect_plain_marks(finding, parts, options.slack)
+      expect judged.findings[index].is_doubtful
+        == judged.doubtful.any(span => span.start < finding.end and finding.start < span.end)
     }
   }
 }

@@ -1,4 +1,4 @@
-import stitch { Stitched, Stretch, StretchWindow }
+import stitch { Finding, JudgedStretches, Stitched, Stretch, StretchWindow }
 
 // Reads a picture of a window, such as "  ..Aaa.B". Spaces are the items before the window, a dot
 // is an item with no label, a capital starts a stretch, and small letters continue it.
@@ -39,4 +39,17 @@ pub fn size_of(pictures: [Str]) -> Size { pictures.map(picture => picture.size).
 // Stitches pictures of windows, and draws the findings.
 pub fn stitched(pictures: [Str]) -> Text {
   picture_of(size_of(pictures), stitch.stretches(size_of(pictures), windows_of(pictures)))
+}
+
+// The same result, without the marks that only distrust gives.
+pub fn without_doubts(judged: JudgedStretches<Char>) -> Stitched<Char> {
+  findings = judged.findings.map(each => Finding {
+    start: each.start,
+    end: each.end,
+    label: each.label,
+    is_disputed: each.is_disputed,
+    is_partial: each.is_partial,
+  })
+
+  Stitched { findings, disputed: judged.disputed, uncovered: judged.uncovered }
 }

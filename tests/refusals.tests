@@ -1,5 +1,6 @@
 import random
-import stitch { Problem, Stretch, StretchWindow }
+import stitch { Distrust, Problem, Stretch, StretchWindow }
+import ./plain_distrust { random_distrust }
 
 const size = 5
 
@@ -75,5 +76,18 @@ test "stretches are refused just when there's a problem, and it's named" (seed: 
     } else {
       problems.is_empty()
     }
+  }
+}
+
+fn refusal_with(distrust: Distrust, windows: [StretchWindow<Int>]) -> Problem? {
+  _ = stitch.stretches_with_distrust(size, windows, distrust) catch problem { return problem }
+  none
+}
+
+test "distrust doesn't change what's refused, or why" (seed: u64) {
+  var rng = random.new(seed)
+  for _ in 0..100 {
+    windows = random_windows(edit rng)
+    expect refusal_with(random_distrust(edit rng), windows) == refusal_of(windows)
   }
 }

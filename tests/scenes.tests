@@ -1,10 +1,11 @@
 // Draws windows at random, and answers plain questions about them.
 import random
-import stitch { Reading, Stretch, StretchWindow, Window }
+import stitch { Distrust, JudgedStretches, Reading, Span, Stretch, StretchWindow, Window }
+import ./plain_distrust { Trust, spans_where }
 
 pub data Scene { truth: List<Stretch<Char>>, windows: List<StretchWindow<Char>> }
 
-fn random_stretches(edit rng: random.Rng, items: Size) -> List<Stretch<Char>> {
+pub fn random_stretches(edit rng: random.Rng, items: Size) -> List<Stretch<Char>> {
   var stretches = List<Stretch<Char>>(), start = rng.below(3)
   longest = 1 + rng.below(14)
   while start < items {
@@ -105,4 +106,34 @@ pub fn random_options(edit rng: random.Rng) -> Options {
 
 pub fn Options.stitch(self, size: Size, windows: [StretchWindow<Char>]) -> stitch.Stitched<Char> {
   stitch.stretches(size, windows, readings => @rule.choose(readings), @slack)
+}
+
+pub fn Options.judge(
+  self,
+  size: Size,
+  windows: [StretchWindow<Char>],
+  distrust: Distrust,
+) -> JudgedStretches<Char> {
+  stitch.stretches_with_distrust(size, windows, distrust, all => @rule.choose(all), @slack)
+}
+
+pub fn span_of(window: StretchWindow<Char>) -> Span {
+  Span { start: window.start, end: window.start + window.size }
+}
+
+// Each run of a window's items that aren't set aside, as a window of its own with the same `run`.
+pub fn remaining_parts(
+  size: Size,
+  windows: [StretchWindow<Char>],
+  distrust: Distrust,
+) -> List<StretchWindow<Char>> {
+  trust = Trust { size, windows: windows.map(span_of), distrust }
+  windows.flat_map(window => {
+    spans_where(size, at => trust.remains(span_of(window), at)).map(span => StretchWindow {
+      start: span.start,
+      size: span.end - span.start,
+      stretches: seen_through(window.stretches, span.start - window.start, span.end - window.start),
+      run: window.run,
+    })
+  })
 }

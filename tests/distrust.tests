@@ -1,0 +1,103 @@
+// What must hold of stretches with distrust, on generated windows.
+import random
+import stitch { Distrust, JudgedFinding, JudgedStretches, Stretch, StretchWindow }
+import ./helpers { without_doubts }
+import ./plain_distrust { Trust, random_distrust, spans_where }
+import ./scenes { random_options, random_scene, random_stretches, seen_through, span_of }
+
+const scenes_per_seed = 30
+const size = 24
+
+// The window with made-up stretches in place of what it said of the items that aren't kept. Where
+// they meet a kept stretch with their label, the two may become one.
+fn garbled(
+  edit rng: random.Rng,
+  window: StretchWindow<Char>,
+  is_kept: fn(Int) -> Bool,
+) -> StretchWindow<Char> {
+  noise = random_stretches(edit rng, window.size)
+  var stretches = List<Stretch<Char>>()
+  for at in 0..window.size {
+    is_real = is_kept(window.start + at)
+    source = if is_real { window.stretches } else { noise }
+    stretch = source.first_where(each => each.start <= at < each.end) else continue
+    goes_on = if is_real == is_kept(window.start + at - 1) {
+      stretch.start < at
+    } else {
+      rng.below(2) == 0
+    }
+
+    if goes_on
+        and edit stretches.last() is some(last)
+        and (last.end, last.label) == (at, stretch.label) {
+      last.end += 1
+    } else {
+      stretches.push(Stretch { start: at, end: at + 1, label: stretch.label })
+    }
+  }
+
+  StretchWindow { ..window, stretches }
+}
+
+test "what was said of items that are set aside only changes what's overruled" (seed: u64) {
+  var rng = random.new(seed)
+  for _ in 0..scenes_per_seed {
+    windows = random_scene(edit rng, size, 40).windows
+    options = random_options(edit rng)
+    trust = Trust { size, windows: windows.map(span_of), distrust: random_distrust(edit rng) }
+    others = windows.map(each => garbled(edit rng, each, at => trust.remains(span_of(each), at)))
+    judged = options.judge(size, windows, trust.distrust)
+    expect judged == JudgedStretches {
+      ..options.judge(size, others, trust.distrust),
+      overruled: judged.overruled,
+    }
+  }
+}
+
+test "the layout gives back the true stretches, whatever the distrusted items say" (seed: u64) {
+  var rng = random.new(seed)
+  for _ in 0..scenes_per_seed {
+    items = rng.below(40)
+    truth = random_stretches(edit rng, items)
+    distrust = random_distrust(edit rng)
+    shared_items = 1 + rng.below(3)
+    width = distrust.first + distrust.last + shared_items + 1 + rng.below(6)
+    spans = stitch.layout(items, width, distrust, shared_items)
+    trust = Trust { size: items, windows: spans, distrust }
+    windows = spans.map(span => {
+      stretches = seen_through(truth, span.start, span.end)
+      exact = StretchWindow { start: span.start, size: span.end - span.start, stretches }
+      garbled(edit rng, exact, at => trust.is_trusted(span, at))
+    })
+
+    judged = stitch.stretches_with_distrust(items, windows, distrust)
+    expect judged.findings
+      == truth.map(each => JudgedFinding { start: each.start, end: each.end, label: each.label })
+    expect judged.disputed.is_empty() and judged.doubtful.is_empty() and judged.uncovered.is_empty()
+  }
+}
+
+test "with both counts 0, the stretches are those without distrust" (seed: u64) {
+  var rng = random.new(seed)
+  for _ in 0..scenes_per_seed {
+    windows = random_scene(edit rng, size, 60).windows
+    options = random_options(edit rng)
+    judged = options.judge(size, windows, Distrust {})
+    expect without_doubts(judged) == options.stitch(size, windows)
+    expect judged.doubtful.is_empty() and judged.overruled.is_empty()
+    expect not judged.findings.any(finding => finding.is_doubtful)
+  }
+}
+
+test "with distrust, the order of the windows doesn't matter, and nor do repeats" (seed: u64) {
+  var rng = random.new(seed)
+  for _ in 0..scenes_per_seed {
+    windows = random_scene(edit rng, size, 60).windows
+    var shuffled = windows + windows.first_items(2).list()
+    rng.shuffle(edit shuffled)
+    for edit window in shuffled { rng.shuffle(edit window.stretches) }
+    options = random_options(edit rng)
+    distrust = random_distrust(edit rng)
+    expect options.judge(size, shuffled, distrust) == options.judge(size, windows, distrust)
+  }
+}
