@@ -8,6 +8,10 @@ pub data Distrust { first: Size = 0, last: Size = 0 }
 
 // Whether the window is trusted on this item of its own, in a list of `size` items.
 fn Distrust.trusts(self, window: Place, position: Size, size: Size) -> Bool {
+  claim if window.start <= position < window.end {
+    result == @spares(position, window.start, window.end, size)
+  }
+
   (window.start == 0 or position - window.start >= @first)
     and (window.end == size or window.end - position > @last)
 }

@@ -22,14 +22,66 @@ pub fn values_with_distrust<T: Equal + Copy + Owned, R: Owned, E>(
   rule: fn([Reading<T>]) -> R fails E = most_central,
   agree: fn(T, T) -> Bool = are_equal,
 ) -> JudgedValues<R> fails Problem | E {
+  claim (fails Problem) == not are_valid(size, windows)
+  claim if succeeds { result.cells.size == size }
+  claim if succeeds {
+    are_runs(result.doubtful, size) and are_runs(result.overruled, size)
+  }
+
+  // Each cell is settled from the readings of its position that remain, and from nothing else.
+  claim if succeeds {
+    every position, cell in result.cells {
+      any readings: List<Reading<T>> {
+        are_remaining_at(position, readings, windows, distrust, size)
+          and settle(readings, rule, agree) returns expected
+          and identical(cell, expected)
+      }
+    }
+  }
+
+  claim if succeeds {
+    every position in 0..size {
+      is_marked(position, result.doubtful) == is_value_doubtful(position, windows, distrust, size)
+    }
+  }
+
+  // A position is overruled just if its cell is agreed, and all of its readings together aren't.
+  claim if succeeds {
+    every position, cell in result.cells {
+      any all: List<Reading<T>> {
+        are_readings_at(position, all, windows)
+          and is_marked(position, result.overruled)
+            == (cell is :agreed(_)
+              and any at in 1..all.size { not agree(all[0].value, all[at].value) })
+      }
+    }
+  }
+
   distinct = distinct_windows(size, windows)
   var sweep = Sweep(distinct.map(index => windows[index].span()))
   var cells = List<Cell<R>>(), doubtful = List<Span>(), overruled = List<Span>()
   cells.reserve(size)
   for position in 0..size {
+    invariant sweep.spans == distinct.map(index => windows[index].span())
+    invariant cells.size == position
+    invariant are_runs(doubtful, position) and are_runs(overruled, position)
+    invariant every done in 0..position {
+      is_marked(done, doubtful) == is_value_doubtful(done, windows, distrust, size)
+    }
+
+    invariant every done, cell in cells {
+      any all: List<Reading<T>> {
+        are_readings_at(done, all, windows)
+          and is_marked(done, overruled)
+            == (cell is :agreed(_)
+              and any at in 1..all.size { not agree(all[0].value, all[at].value) })
+      }
+    }
+
     sweep.move_to(position)
     var readings = sweep.covering.map(index => windows[distinct[index]].reading_at(position))
     readings.sort_by(reading => reading.window.rank(position))
+    prove are_readings_at(position, readings, windows)
     var was_disputed = false
     if readings.any(reading => not distrust.trusts(reading.window, position, size)) {
       if readings.any(reading => distrust.trusts(reading.window, position, size)) {
@@ -40,10 +92,68 @@ pub fn values_with_distrust<T: Equal + Copy + Owned, R: Owned, E>(
       }
     }
 
+    prove are_remaining_at(position, readings, windows, distrust, size)
     cell = settle(readings, rule, agree)
     if was_disputed and cell is :agreed(_) { add_position(edit overruled, position) }
     cells.push(cell)
   }
 
   JudgedValues { cells, doubtful, overruled }
+}
+
+// The claims above are written in terms of these definitions, which are never compiled.
+
+spec fn Window.is_trusted_on(self, position: Int, distrust: Distrust, size: Int) -> Bool {
+  distrust.spares(position, @start, @start + @values.size, size)
+}
+
+// Some window covers the position, and none is trusted on it.
+pub spec fn is_value_doubtful<T>(
+  position: Int,
+  windows: [Window<T>],
+  distrust: Distrust,
+  size: Int,
+) -> Bool {
+  (any window in windows { window.covers(position) })
+    and every window in windows { not window.is_trusted_on(position, distrust, size) }
+}
+
+// The window has a reading of this position, and it isn't set aside.
+pub spec fn Window.keeps(
+  self,
+  position: Int,
+  windows: [Window<T>],
+  distrust: Distrust,
+  size: Int,
+) -> Bool {
+  @covers(position)
+    and (@is_trusted_on(position, distrust, size)
+      or is_value_doubtful(position, windows, distrust, size))
+}
+
+// There's one reading for each place at which a window keeps the position, in order of rank.
+pub spec fn are_remaining_at<T>(
+  position: Size,
+  readings: [Reading<T>],
+  windows: [Window<T>],
+  distrust: Distrust,
+  size: Int,
+) -> Bool {
+  (every reading in readings {
+    reading.position == position and any window in windows {
+      window.keeps(position, windows, distrust, size)
+        and window.is_at(reading.window)
+        and identical(reading.value, window.values[position - window.start])
+    }
+  })
+    and (every window in windows {
+      if window.keeps(position, windows, distrust, size) {
+        any reading in readings { window.is_at(reading.window) }
+      }
+    })
+    and every later in 0..readings.size {
+      every earlier in 0..later {
+        readings[earlier].window.rank(position) < readings[later].window.rank(position)
+      }
+    }
 }

@@ -1,8 +1,8 @@
 // The package's rules in a caller's terms. This file is only here for its proofs, and can't be
 // imported.
 import ./stitch {
-  Cell, Reading, Stitched, Stretch, StretchWindow, Window, are_all_in, are_valid,
-  are_valid_stretch_windows, have_same_items,
+  Cell, Distrust, JudgedValues, Reading, Stitched, Stretch, StretchWindow, Window, are_all_in,
+  are_valid, are_valid_stretch_windows, have_same_items,
 }
 
 spec fn value_at(window: Window<Int>, position: Int) -> Int? {
@@ -150,4 +150,184 @@ pub fn order_of_stretches_is_ignored(
 
   proof stitch.pieces_ignore_order(size, a, b, edge_slack)
   stitch.stretches(size, a, rule, edge_slack) == stitch.stretches(size, b, rule, edge_slack)
+}
+
+// The window gave the position a value, and either is trusted on it, or no window is.
+spec fn counts(
+  window: Window<Int>,
+  position: Int,
+  windows: [Window<Int>],
+  distrust: Distrust,
+  size: Int,
+) -> Bool {
+  value_at(window, position) is not none
+    and (is_trusted(window, position, distrust, size)
+      or every other in windows { not is_trusted(other, position, distrust, size) })
+}
+
+spec fn is_trusted(window: Window<Int>, position: Int, distrust: Distrust, size: Int) -> Bool {
+  distrust.spares(position, window.start, window.start + window.values.size, size)
+}
+
+pub fn distrust_by_default(
+  size: Size,
+  windows: [Window<Int>],
+  distrust: Distrust,
+) -> JudgedValues<Int> {
+  claim succeeds == are_valid(size, windows)
+  claim if succeeds { result.cells.size == size }
+
+  // Every covered position gets a value, whatever is distrusted, and no other does.
+  claim if succeeds {
+    every position, cell in result.cells {
+      (cell is :uncovered) == every window in windows { value_at(window, position) is none }
+    }
+  }
+
+  // The value is from the most central of the windows that count, by their real edges.
+  claim if succeeds {
+    every position, cell in result.cells {
+      if cell is :agreed(value) | :disputed(value) {
+        any best in windows {
+          counts(best, position, windows, distrust, size)
+            and value_at(best, position) == value
+            and every other in windows {
+              if counts(other, position, windows, distrust, size) {
+                depth(other, position) <= depth(best, position)
+              }
+            }
+        }
+      }
+    }
+  }
+
+  // It's disputed just if a window that counts gave another value.
+  claim if succeeds {
+    every position, cell in result.cells {
+      if cell is :agreed(value) | :disputed(value) {
+        (cell is :disputed(_)) == any window in windows {
+          counts(window, position, windows, distrust, size) and value_at(window, position) != value
+        }
+      }
+    }
+  }
+
+  // No disagreement is hidden: it's overruled just if only the other windows did.
+  claim if succeeds {
+    every position, cell in result.cells {
+      stitch.is_marked(position, result.overruled)
+        == (cell is :agreed(value) and any window in windows {
+          value_at(window, position) is some(other) and other != value
+        })
+    }
+  }
+
+  stitch.values_with_distrust(size, windows, distrust)
+}
+
+// Each of `a`'s windows is in `b`, though perhaps with other values for the items that are set
+// aside.
+spec fn are_all_kept_in(a: [Window<Int>], b: [Window<Int>], distrust: Distrust, size: Int) -> Bool {
+  every one in a {
+    any other in b {
+      (one.start, one.values.size, one.run) == (other.start, other.values.size, other.run)
+        and every position in 0..size {
+          if counts(one, position, a, distrust, size) {
+            value_at(one, position) == value_at(other, position)
+          }
+        }
+    }
+  }
+}
+
+// Neither the order of the windows, nor repeats, nor what's set aside changes what a rule is given.
+pub fn set_aside_values_are_ignored(
+  size: Size,
+  a: [Window<Int>],
+  b: [Window<Int>],
+  distrust: Distrust,
+) -> Bool {
+  proved require are_all_kept_in(a, b, distrust, size) and are_all_kept_in(b, a, distrust, size)
+
+  claim succeeds == (are_valid(size, a) and are_valid(size, b))
+  claim if succeeds { result }
+
+  from_a = stitch.values_with_distrust(size, a, distrust, all_readings)
+  from_b = stitch.values_with_distrust(size, b, distrust, all_readings)
+  prove every position in 0..size { from_a.cells[position] == from_b.cells[position] } by {
+    prove every x: List<Reading<Int>> {
+      every y: List<Reading<Int>> {
+        if stitch.are_remaining_at(position, x, a, distrust, size)
+            and stitch.are_remaining_at(position, y, b, distrust, size) {
+          x == y
+        }
+      }
+    } by {
+      same_remaining(size, position, x, a, y, b, distrust)
+    }
+  }
+
+  proof stitch.runs_are_equal(from_a.doubtful, from_b.doubtful, size)
+  from_a.cells == from_b.cells and from_a.doubtful == from_b.doubtful
+}
+
+proof fn same_remaining(
+  size: Size,
+  position: Size,
+  x: [Reading<Int>],
+  a: [Window<Int>],
+  y: [Reading<Int>],
+  b: [Window<Int>],
+  distrust: Distrust,
+) {
+  require are_valid(size, a), are_valid(size, b), position < size
+  require are_all_kept_in(a, b, distrust, size), are_all_kept_in(b, a, distrust, size)
+  require stitch.are_remaining_at(position, x, a, distrust, size),
+    stitch.are_remaining_at(position, y, b, distrust, size)
+  claim x == y
+
+  same_members_sorted(x, y, (p, q) => p.window.rank(position) < q.window.rank(position))
+}
+
+// With the layout, an analysis that's right about every trusted item gives back the truth.
+pub fn layout_gives_true_values(
+  truth: [Int],
+  width: Int,
+  shared_items: Int,
+  windows: [Window<Int>],
+  distrust: Distrust,
+) -> (List<stitch.Span>, JudgedValues<Int>) {
+  proved require every window in windows {
+    every position in 0..truth.size {
+      if is_trusted(window, position, distrust, truth.size) {
+        value_at(window, position) == truth[position]
+      }
+    }
+  }
+
+  claim (fails stitch.LayoutProblem) or succeeds == are_valid(truth.size, windows)
+  claim if succeeds and are_laid_out(windows, result.0) {
+    result.1.cells.size == truth.size
+      and result.1.doubtful.is_empty()
+      and every position, cell in result.1.cells { cell == :agreed(truth[position]) }
+  }
+
+  spans = stitch.layout(truth.size, width, distrust, shared_items)
+  judged = stitch.values_with_distrust(truth.size, windows, distrust)
+  prove if are_laid_out(windows, spans) {
+    every position in 0..truth.size {
+      any window in windows { is_trusted(window, position, distrust, truth.size) }
+    }
+  }
+
+  prove if judged.doubtful.first() is some(span) { stitch.is_marked(span.start, judged.doubtful) }
+  (spans, judged)
+}
+
+spec fn are_laid_out(windows: [Window<Int>], spans: [stitch.Span]) -> Bool {
+  every span in spans {
+    any window in windows {
+      (window.start, window.start + window.values.size) == (span.start, span.end)
+    }
+  }
 }

@@ -118,7 +118,7 @@ fn cheapest_route<L: Equal + Copy + Owned, E>(
       })
     }
 
-    prove are_unbeaten(position + 1, size, next, steps, pieces)
+    proof next_are_unbeaten(position, size, candidates, next, covering, steps, pieces)
     next.sort_by(candidate => candidate.cost)
     swap(edit candidates, edit next)
   }

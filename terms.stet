@@ -77,7 +77,7 @@ spec fn disagree_at<L: Equal>(position: Int, windows: [StretchWindow<L>]) -> Boo
       and any other in windows { other.goes_on_at(position) })
 }
 
-spec fn is_marked(position: Int, spans: [Span]) -> Bool {
+pub spec fn is_marked(position: Int, spans: [Span]) -> Bool {
   any span in spans { span.start <= position < span.end }
 }
 

@@ -195,3 +195,29 @@ proof fn findings_are_marked_alike<L: Equal>(
   prove is_end_seen_before(finding.end, finding.start, finding.end, finding.label, pieces)
     == any window in windows { window.saw_end_of(finding, size, edge_slack) }
 }
+
+// Some positions can be written as runs in only one way.
+internal proof fn runs_are_equal(a: [Span], b: [Span], size: Int) {
+  require are_runs(a, size), are_runs(b, size)
+  require every position in 0..size { is_marked(position, a) == is_marked(position, b) }
+  claim a == b
+
+  prove every span in a { b.has(span) } by { run_is_in_both(span, a, b, size) }
+  prove every span in b { a.has(span) } by { run_is_in_both(span, b, a, size) }
+
+  same_members_sorted(a, b, (one, other) => one.start < other.start)
+}
+
+proof fn run_is_in_both(span: Span, a: [Span], b: [Span], size: Int) {
+  require are_runs(a, size), are_runs(b, size), a.has(span)
+  require every position in 0..size { is_marked(position, a) == is_marked(position, b) }
+  claim b.has(span)
+
+  prove is_marked(span.start, a)
+  prove not is_marked(span.start - 1, a) and not is_marked(span.end, a)
+
+  if b.first_where(each => each.start <= span.start < each.end) is some(twin) {
+    prove not is_marked(twin.end, b)
+    prove twin.start == span.start and twin.end == span.end
+  }
+}

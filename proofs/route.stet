@@ -185,6 +185,41 @@ spec fn are_unbeaten<L: Equal + Copy>(
   }
 }
 
+// Taking the least way into each piece at a position leaves the candidates unbeaten there too.
+proof fn next_are_unbeaten<L: Equal + Copy>(
+  position: Int,
+  size: Int,
+  candidates: [Candidate],
+  next: [Candidate],
+  covering: [Size],
+  steps: [Step],
+  pieces: [Piece<L>],
+) {
+  require 0 <= position < size, are_unbeaten(position, size, candidates, steps, pieces)
+  require are_covering(covering, position, pieces), next.size == covering.size, covering.size > 0
+  require every at, each in next {
+    each.step < steps.size
+      and steps[each.step].piece == some(covering[at])
+      and is_least_way_in(each.cost.breaks, covering[at], position, candidates, steps, pieces)
+  }
+
+  claim are_unbeaten(position + 1, size, next, steps, pieces)
+
+  prove every route: List<Size?> {
+    if route.size == size and is_route(route, pieces) {
+      any each in next {
+        steps[each.step].piece == route[position]
+          and each.cost.breaks <= breaks_before(position + 1, route, pieces)
+      }
+    }
+  } by {
+    prove may_read(route[position], position, pieces)
+    if route[position] is some(index) and covering.find(index) is some(at) {
+      prove next[at].cost.breaks <= breaks_before(position + 1, route, pieces)
+    }
+  }
+}
+
 // The step that's this many before the last one.
 spec fn step_back(count: Int, last: Int, steps: [Step]) -> Int {
   if count <= 0 {
