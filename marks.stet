@@ -62,9 +62,15 @@ fn add_position(edit spans: List<Span>, position: Size) {
 }
 
 // Returns the longest runs of positions that pass a test, from `start` up to `end`.
-fn spans_where(start: Size, end: Size, passes: fn(Size) -> Bool) -> List<Span> {
+fn spans_where(start: Size, end: Size, passes: pure fn(Size) -> Bool) -> List<Span> {
+  claim are_runs(result, end) and every span in result { start <= span.start }
+  claim every position in start..end { is_marked(position, result) == passes(position) }
+
   var spans = List<Span>()
   for position in start..end {
+    invariant are_runs(spans, position) and every span in spans { start <= span.start }
+    invariant every done in start..position { is_marked(done, spans) == passes(done) }
+
     if passes(position) { add_position(edit spans, position) }
   }
 
@@ -73,8 +79,18 @@ fn spans_where(start: Size, end: Size, passes: fn(Size) -> Bool) -> List<Span> {
 
 // Returns the positions that are in one of `spans`, and in none of `removed`.
 fn spans_without(size: Size, spans: [Span], removed: [Span]) -> List<Span> {
+  claim are_runs(result, size)
+  claim every position in 0..size {
+    is_marked(position, result) == (is_marked(position, spans) and not is_marked(position, removed))
+  }
+
   var kept = Sweep(spans.list()), dropped = Sweep(removed.list()), rest = List<Span>()
   for position in 0..size {
+    invariant kept.spans == spans and dropped.spans == removed and are_runs(rest, position)
+    invariant every done in 0..position {
+      is_marked(done, rest) == (is_marked(done, spans) and not is_marked(done, removed))
+    }
+
     kept.move_to(position)
     dropped.move_to(position)
     if not kept.covering.is_empty() and dropped.covering.is_empty() {

@@ -1,8 +1,8 @@
 // The package's rules in a caller's terms. This file is only here for its proofs, and can't be
 // imported.
 import ./stitch {
-  Cell, Distrust, JudgedValues, Reading, Stitched, Stretch, StretchWindow, Window, are_all_in,
-  are_valid, are_valid_stretch_windows, have_same_items,
+  Cell, Distrust, JudgedStretches, JudgedValues, Reading, Stitched, Stretch, StretchWindow, Window,
+  are_all_in, are_valid, are_valid_stretch_windows, have_same_items,
 }
 
 spec fn value_at(window: Window<Int>, position: Int) -> Int? {
@@ -330,4 +330,15 @@ spec fn are_laid_out(windows: [Window<Int>], spans: [stitch.Span]) -> Bool {
       (window.start, window.start + window.values.size) == (span.start, span.end)
     }
   }
+}
+
+// Like `stitch_stretches`, this stands for every rule that has no effects and can't fail.
+pub fn distrust_stretches(
+  size: Size,
+  windows: [StretchWindow<Int>],
+  distrust: Distrust,
+  rule: pure fn([Reading<Int?>]) -> Int?,
+  edge_slack: Size,
+) -> JudgedStretches<Int> {
+  stitch.stretches_with_distrust(size, windows, distrust, rule, edge_slack)
 }
