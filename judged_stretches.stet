@@ -82,7 +82,8 @@ pub fn stretches_with_distrust<L: Equal + Copy + Owned, E>(
   (once_disputed, uncovered) = marked_without_distrust(size, windows)
   remains = remains_of(size, windows, distrust)
   proof parts_are_valid(remains.parts, remains.wholes, windows, distrust, size)
-  stitched = stitch_parts(size, remains.parts, rule, edge_slack, place => remains.wholes[place.run])
+  wholes = remains.wholes
+  stitched = stitch_parts(size, remains.parts, rule, edge_slack, place => wholes[place.run])
   findings = stitched.findings.map(finding => JudgedFinding {
     start: finding.start,
     end: finding.end,

@@ -142,3 +142,29 @@ spec fn JudgedStretches.adds_marks_to<L: Equal>(self, stitched: Stitched<L>) -> 
         and judged.label == plain.label
     }
 }
+
+// Each of `a`'s windows is in `b`, though it may say anything there of items that are set aside.
+pub spec fn are_all_alike_in<L: Equal>(
+  a: [StretchWindow<L>],
+  b: [StretchWindow<L>],
+  distrust: Distrust,
+  size: Int,
+) -> Bool {
+  every one in a {
+    any other in b {
+      (one.start, one.size, one.run) == (other.start, other.size, other.run)
+        and every position in 0..size {
+          if one.keeps(position, a, distrust, size) {
+            one.labels_like(other, position)
+              and (not one.keeps(position - 1, a, distrust, size)
+                or one.goes_on_at(position) == other.goes_on_at(position))
+          }
+        }
+    }
+  }
+}
+
+// The two windows give the item the same label, or both give it none.
+spec fn StretchWindow.labels_like<L: Equal>(self, other: StretchWindow<L>, position: Int) -> Bool {
+  every label: L { @gives(label, position) == other.gives(label, position) }
+}

@@ -246,11 +246,16 @@ pub fn set_aside_values_are_ignored(
   a: [Window<Int>],
   b: [Window<Int>],
   distrust: Distrust,
-) -> Bool {
+) -> (JudgedValues<List<Reading<Int>>>, JudgedValues<List<Reading<Int>>>) {
   proved require are_all_kept_in(a, b, distrust, size) and are_all_kept_in(b, a, distrust, size)
 
   claim succeeds == (are_valid(size, a) and are_valid(size, b))
-  claim if succeeds { result }
+  claim if succeeds {
+    result.0.cells == result.1.cells and result.0.doubtful == result.1.doubtful
+  }
+
+  // Only what's set aside can change what's overruled.
+  claim if succeeds and have_same_items(a, b) { result.0.overruled == result.1.overruled }
 
   from_a = stitch.values_with_distrust(size, a, distrust, all_readings)
   from_b = stitch.values_with_distrust(size, b, distrust, all_readings)
@@ -268,7 +273,11 @@ pub fn set_aside_values_are_ignored(
   }
 
   proof stitch.runs_are_equal(from_a.doubtful, from_b.doubtful, size)
-  from_a.cells == from_b.cells and from_a.doubtful == from_b.doubtful
+  prove if have_same_items(a, b) { from_a.overruled == from_b.overruled } by {
+    stitch.runs_are_equal(from_a.overruled, from_b.overruled, size)
+  }
+
+  (from_a, from_b)
 }
 
 proof fn same_remaining(
@@ -332,13 +341,49 @@ spec fn are_laid_out(windows: [Window<Int>], spans: [stitch.Span]) -> Bool {
   }
 }
 
-// Like `stitch_stretches`, this stands for every rule that has no effects and can't fail.
-pub fn distrust_stretches(
+// What's set aside only changes what's overruled. Like `stitch_stretches`, this stands for every
+// rule that has no effects and can't fail.
+pub fn set_aside_stretches_are_ignored(
   size: Size,
-  windows: [StretchWindow<Int>],
+  a: [StretchWindow<Int>],
+  b: [StretchWindow<Int>],
   distrust: Distrust,
   rule: pure fn([Reading<Int?>]) -> Int?,
   edge_slack: Size,
-) -> JudgedStretches<Int> {
-  stitch.stretches_with_distrust(size, windows, distrust, rule, edge_slack)
+) -> (JudgedStretches<Int>, JudgedStretches<Int>) {
+  proved require stitch.are_all_alike_in(a, b, distrust, size)
+  proved require stitch.are_all_alike_in(b, a, distrust, size)
+
+  claim succeeds == (are_valid_stretch_windows(size, a) and are_valid_stretch_windows(size, b))
+  claim if succeeds { result.0.findings == result.1.findings }
+  claim if succeeds { result.0.disputed == result.1.disputed }
+  claim if succeeds { result.0.doubtful == result.1.doubtful }
+  claim if succeeds { result.0.uncovered == result.1.uncovered }
+
+  from_a = stitch.stretches_with_distrust(size, a, distrust, rule, edge_slack)
+  from_b = stitch.stretches_with_distrust(size, b, distrust, rule, edge_slack)
+  proof stitch.remains_are_alike(size, a, b, distrust, edge_slack)
+  proof stitch.runs_are_equal(from_a.uncovered, from_b.uncovered, size)
+  proof stitch.runs_are_equal(from_a.doubtful, from_b.doubtful, size)
+  (from_a, from_b)
+}
+
+// The order of the windows doesn't even change that, and nor do repeats.
+pub fn order_is_ignored_with_distrust(
+  size: Size,
+  a: [StretchWindow<Int>],
+  b: [StretchWindow<Int>],
+  distrust: Distrust,
+  rule: pure fn([Reading<Int?>]) -> Int?,
+  edge_slack: Size,
+) -> Bool {
+  proved require are_all_in(a, b) and are_all_in(b, a)
+
+  claim succeeds == are_valid_stretch_windows(size, a)
+  claim if succeeds { result }
+
+  proof stitch.pieces_ignore_order(size, a, b, 0)
+  (from_a, from_b) = set_aside_stretches_are_ignored(size, a, b, distrust, rule, edge_slack)
+  proof stitch.runs_are_equal(from_a.overruled, from_b.overruled, size)
+  from_a == from_b
 }

@@ -12,7 +12,7 @@ part proofs/route
 part proofs/stretches
 part proofs/once
 part proofs/whole
-part proofs/remains
+part proofs/remains, proofs/set_aside
 
 import ./sweep { Sweep }
 
