@@ -1,7 +1,7 @@
 // Times the package on a long list. The arguments are the list's size, a window's size, and the
 // distance between the starts of windows.
 import random
-import stitch { Stretch, StretchWindow, Window }
+import stitch { Distrust, Stretch, StretchWindow, Window }
 
 // Stretches of up to eight items, as in a text full of names.
 fn true_stretches(edit rng: random.Rng, size: Size) -> List<Stretch<Text>> {
@@ -71,5 +71,18 @@ fn time_stitching(size: Int, window_size: Int, stride: Int) {
   findings = stitch.stretches(size, names).findings
   Console.print(
     "found {findings.size} of {truth.size} stretches in {Clock.monotonic() - before_stretches}"
+  )
+
+  distrust = Distrust { first: 4, last: 4 }
+  before_judged_values = Clock.monotonic()
+  overruled = stitch.values_with_distrust(size, scores, distrust, stitch.blend).overruled
+  Console.print(
+    "with distrust, blended and overruled {overruled.size} spans in {Clock.monotonic() - before_judged_values}"
+  )
+
+  before_judged_stretches = Clock.monotonic()
+  judged = stitch.stretches_with_distrust(size, names, distrust).findings
+  Console.print(
+    "with distrust, found {judged.size} stretches in {Clock.monotonic() - before_judged_stretches}"
   )
 }

@@ -101,3 +101,20 @@ test "with distrust, the order of the windows doesn't matter, and nor do repeats
     expect options.judge(size, shuffled, distrust) == options.judge(size, windows, distrust)
   }
 }
+
+test "long stretches come back right from windows of 128 every 64, with four bad items at each edge" {
+  var rng = random.new(1)
+  items = 20 * 64
+  truth = List.filled_by(6, at => Stretch { start: at * 210 + 3, end: at * 210 + 200, label: 'A' })
+  windows = List.filled_by(19, at => {
+    start = at * 64
+    exact = StretchWindow { start, size: 128, stretches: seen_through(truth, start, start + 128) }
+    garbled(edit rng, exact, position => {
+      (start == 0 or start + 4 <= position) and (start + 128 == items or position < start + 124)
+    })
+  })
+
+  expect stitch.stretches(items, windows).findings.any(finding => finding.is_disputed)
+  expect stitch.stretches_with_distrust(items, windows, Distrust { first: 4, last: 4 }).findings
+    == truth.map(each => JudgedFinding { start: each.start, end: each.end, label: each.label })
+}
