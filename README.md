@@ -55,14 +55,64 @@ test "stretches" {
 - **Disagreements.** The most central window is preferred, or pass a rule, as in `stitch.stretches(20, windows, stitch.most_common)`. A reading's value is then a label, or none. Wherever it can be, a stretch is kept or dropped as a whole, by what the rule prefers for most of its items. One that no window saw whole may be trimmed, or lose its middle, where the rule prefers a window that disagrees.
 - **Marks.** A finding `is_disputed` if some window reported its part of it differently. It `is_partial` if no window saw one of its ends, so it may be part of something longer.
 
+## Distrusting the ends of each window
+If your analysis is often wrong in its outer few items, say how many. This is the whole job, from layout to stitched result:
+```stet
+import local/stitch { Distrust, JudgedFinding, Stretch, StretchWindow }
+
+// Stands in for your analysis. It finds runs of a letter, but always takes its last item for a "?".
+fn analyze(items: Str) -> List<Stretch<Char>> {
+  var found = List<Stretch<Char>>()
+  for at, item in items.char_list() {
+    label = if at == items.size - 1 { '?' } else { item }
+    if edit found.last() is some(last) and (last.end, last.label) == (at, label) {
+      last.end += 1
+    } else if label != '.' {
+      found.push(Stretch { start: at, end: at + 1, label })
+    }
+  }
+
+  found
+}
+
+test "from layout to result" {
+  text = "..aaaaaaaaaaaaa.bb.."
+  distrust = Distrust { first: 2, last: 2 }
+
+  // Windows of 10 go at 0..10, 5..15 and 10..20.
+  windows = stitch.layout(text.size, 10, distrust).map(span => {
+    stretches = analyze(text[span.start..span.end])
+    StretchWindow { start: span.start, size: span.end - span.start, stretches }
+  })
+
+  judged = stitch.stretches_with_distrust(text.size, windows, distrust)
+  expect judged.findings == [
+    JudgedFinding { start: 2, end: 15, label: 'a' },
+    JudgedFinding { start: 16, end: 18, label: 'b' },
+    // A count doesn't apply at an end of the list, so this mistake is trusted.
+    JudgedFinding { start: 19, end: 20, label: '?' },
+  ]
+
+  expect judged.overruled.map(span => span.start) == [9, 14]
+  expect judged.disputed.is_empty() and judged.doubtful.is_empty() and judged.uncovered.is_empty()
+}
+```
+For values, `stitch.values_with_distrust(size, windows, distrust)` returns `cells`, `doubtful` and `overruled`. After `distrust`, the two calls take what `values` and `stretches` take after the windows, such as a rule.
+- **Set aside.** A distrusted reading is set aside if some window has a trusted reading of that item. Values, findings and their disputed and partial marks are settled as if its window hadn't seen the item. A stretch that reaches such items is cut off there, and slack counts from there. A rule is given only the readings that remain, with the windows, margins and order of the real edges.
+- **Doubtful.** Where a position has only distrusted readings, they all remain, and it's `doubtful`. A finding that has such a position `is_doubtful`. Either may be disputed too.
+- **Overruled.** A position is `overruled` if it would be disputed with nothing distrusted, and now isn't.
+- **Layout.** Neighbors share one trusted item, or more with `shared_items: 3`. The step is the width less that and the two counts. The last window is moved back to end with the list. A list that's no longer than the width gets one window, and an empty one gets none. If you place windows yourself, have them share a trusted item too: where their trusted items only touch, two stretches with one label that meet there come back as one.
+
 ## What's refused
-Both calls fail with a `stitch.Problem` that names the window:
+`layout` fails with a `stitch.LayoutProblem` if its step or `shared_items` is below 1. The other calls fail with a `stitch.Problem` that names the window, even if the trouble is only in items that would be set aside:
 - A window isn't inside the list. Take any padding off the last one.
 - A stretch is empty, is outside its window, or overlaps another of that window's. Stitch each layer of nested stretches by itself.
 - Two windows have the same start, size and `run`, but different results. To have several analyses of the same items all count, give each its own `run`. An equal repeat counts once.
 
 ## Speed
 Time and memory grow with the size of the list, uncovered items included, plus the sizes of all the windows. For ten million items in windows of 512 that overlap by half, bench/main.stet took about 0.3 s to blend values and 1.4 s to stitch stretches, in 1 GB with its input. Very deep overlap costs more: with a window of 512 at each of 100,000 items, those were 0.8 s and 5 s, in 2.2 GB. Where such windows mostly disagree, twice the depth takes four times as long, for stretches and for votes. Very long windows cost more too, if a long fragment in one lies over many short stretches in another: two windows of 40,000 items can take over a second, and twice the length takes four times as long.
+
+With distrust, time and memory grow in the same way. In those two runs, values took about as long as without it, and stretches up to half as long again, in about a tenth more memory.
 
 ## What's proved
 For `values` with the default rule (proved.stet):
@@ -89,6 +139,26 @@ For `stretches`, with any `edge_slack` and any rule that has no effects and can'
 - A position is marked uncovered exactly when no window saw it. It's marked disputed exactly when two windows differ on its label, or one has two stretches with a label meet just before it and another has one go on.
 - A finding is marked disputed exactly when some window reported its part differently, and partial exactly when no window saw one of its ends.
 
+For `layout` (layout.stet):
+- It's refused only for the reasons above, and always for those. Otherwise each window is where this page says.
+- Every item is trusted in some window, and so are any two neighboring items, in one window.
+
+For `values_with_distrust` with the default rule (judged_values.stet and proved.stet):
+- It refuses just the windows that `values` does.
+- Every covered position gets exactly one value, and every other is marked uncovered.
+- That value is from a reading that remains, and is as far from a real edge as any that does.
+- A position is marked disputed exactly when a reading that remains has another value, and overruled exactly when only one that's set aside does. It's marked doubtful exactly when it's covered and no window is trusted on it.
+- If there's a window at each place of a layout, and every trusted reading is right, then every value is right, and none is disputed, doubtful or uncovered.
+
+Also, the readings that a rule is given, and the marks, are the same whatever the order of the windows or their repeats. What's set aside can only change what's overruled.
+
+For `stretches_with_distrust`, with any `edge_slack` and any rule that has no effects and can't fail (judged_stretches.stet and proved.stet, in the terms of judged_terms.stet):
+- It refuses just the windows that `stretches` does.
+- Take each unbroken run of a window's items that remain as a window of its own. Then all that's proved above of findings and of disputed positions holds for those windows.
+- The doubtful, overruled and uncovered positions, and the doubtful findings, are exactly as this page says.
+- The answer is the same whatever the order of the windows or of a window's stretches, and however often either is repeated.
+- If two calls are accepted, and differ only in what was said of items that are set aside, their answers differ only in what's overruled.
+
 The proofs are checked for values and labels of type Int, and those in stretches.stet for Text too, with the default rule. They cover the calls that return. Indexes and sums that aren't proved safe are checked at run time.
 
 ## What's only tested
@@ -97,5 +167,8 @@ These are tested with examples and on generated windows, the first two with seve
 - Windows that agree give back just what they saw. What isn't proved of that is where findings end at a place where one window ends and another starts. If windows overlap by half, that's nearly every edge.
 - With enough slack and overlap, an analysis that stops short of its edges gives back the true stretches. The proofs say when fragments may be joined, but only show that they are joined when no window disagrees, or one saw the whole stretch.
 - Which problem a refusal of stretches names, and its indexes.
+- With distrust, that a rule for stretches is given the real windows, and that the most central window is judged by its real edges.
+- With the layout, an analysis that's wrong only in distrusted items gives back exactly the true stretches, with nothing disputed, partial, doubtful or uncovered.
+- With both counts 0, the answers are just those without distrust.
 
 The votes, the blend and how ties are broken are tested with examples and on generated values. An `agree` of your own, a rule that fails, the indexes in a refusal of values, and NaNs are tested only by examples. Speed is measured by hand.
