@@ -51,8 +51,7 @@ pub fn values_with_distrust<T: Equal + Copy + Owned, R: Owned, E>(
       any all: List<Reading<T>> {
         are_readings_at(position, all, windows)
           and is_marked(position, result.overruled)
-            == (cell is :agreed(_)
-              and any at in 1..all.size { not agree(all[0].value, all[at].value) })
+            == (cell is :agreed(_) and not are_agreed(all, agree))
       }
     }
   }
@@ -72,9 +71,7 @@ pub fn values_with_distrust<T: Equal + Copy + Owned, R: Owned, E>(
     invariant every done, cell in cells {
       any all: List<Reading<T>> {
         are_readings_at(done, all, windows)
-          and is_marked(done, overruled)
-            == (cell is :agreed(_)
-              and any at in 1..all.size { not agree(all[0].value, all[at].value) })
+          and is_marked(done, overruled) == (cell is :agreed(_) and not are_agreed(all, agree))
       }
     }
 
@@ -82,6 +79,7 @@ pub fn values_with_distrust<T: Equal + Copy + Owned, R: Owned, E>(
     var readings = sweep.covering.map(index => windows[distinct[index]].reading_at(position))
     readings.sort_by(reading => reading.window.rank(position))
     prove are_readings_at(position, readings, windows)
+    spec before = readings
     var was_disputed = false
     if readings.any(reading => not distrust.trusts(reading.window, position, size)) {
       if readings.any(reading => distrust.trusts(reading.window, position, size)) {
@@ -92,7 +90,7 @@ pub fn values_with_distrust<T: Equal + Copy + Owned, R: Owned, E>(
       }
     }
 
-    prove are_remaining_at(position, readings, windows, distrust, size)
+    proof trusted_readings_remain(position, readings, before, windows, distrust, size)
     cell = settle(readings, rule, agree)
     if was_disputed and cell is :agreed(_) { add_position(edit overruled, position) }
     cells.push(cell)

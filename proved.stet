@@ -274,6 +274,20 @@ pub fn set_aside_values_are_ignored(
 
   proof stitch.runs_are_equal(from_a.doubtful, from_b.doubtful, size)
   prove if have_same_items(a, b) { from_a.overruled == from_b.overruled } by {
+    prove every position in 0..size {
+      stitch.is_marked(position, from_a.overruled) == stitch.is_marked(position, from_b.overruled)
+    } by {
+      prove every x: List<Reading<Int>> {
+        every y: List<Reading<Int>> {
+          if stitch.are_readings_at(position, x, a) and stitch.are_readings_at(position, y, b) {
+            x == y
+          }
+        }
+      } by {
+        same_readings(size, position, x, a, y, b)
+      }
+    }
+
     stitch.runs_are_equal(from_a.overruled, from_b.overruled, size)
   }
 

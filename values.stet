@@ -112,7 +112,7 @@ fn settle<T, R, E>(
 }
 
 fn are_agreed<T>(readings: [Reading<T>], agree: fn(T, T) -> Bool) -> Bool {
-  readings[1..].all(other => agree(readings[0].value, other.value))
+  readings.is_empty() or readings[1..].all(other => agree(readings[0].value, other.value))
 }
 
 // The default test of whether two windows agree.
