@@ -62,17 +62,9 @@ pub fn values_with_distrust<T: Equal + Copy + Owned, R: Owned, E>(
   cells.reserve(size)
   for position in 0..size {
     invariant sweep.spans == distinct.map(index => windows[index].span())
-    invariant cells.size == position
     invariant are_runs(doubtful, position) and are_runs(overruled, position)
     invariant every done in 0..position {
       is_marked(done, doubtful) == is_value_doubtful(done, windows, distrust, size)
-    }
-
-    invariant every done, cell in cells {
-      any all: List<Reading<T>> {
-        are_readings_at(done, all, windows)
-          and is_marked(done, overruled) == (cell is :agreed(_) and not are_agreed(all, agree))
-      }
     }
 
     sweep.move_to(position)

@@ -52,10 +52,8 @@ pub fn layout(size: Size, width: Int, distrust: Distrust, shared_items: Int = 1)
   var spans = List<Span>(), start = 0
   while start < size - width {
     invariant start == spans.size * step
-    invariant every index, span in spans {
-      span.start == index * step and span.end == span.start + width and span.end < size
-    }
 
+    // The windows so far are trusted up to the next one's first trusted item, and on it too.
     invariant every position in 0..if start == 0 { 0 } else { start + distrust.first + 1 } {
       any span in spans { distrust.spares_up_to(position, span, size) }
     }

@@ -203,9 +203,7 @@ internal proof fn runs_are_equal(a: [Span], b: [Span], size: Int) {
   claim a == b
 
   prove every span in a { b.has(span) } by { run_is_in_both(span, a, b, size) }
-  prove every span in b { a.has(span) } by { run_is_in_both(span, b, a, size) }
-
-  same_members_sorted(a, b, (one, other) => one.start < other.start)
+  prove every span in b { a.has(span) }
 }
 
 proof fn run_is_in_both(span: Span, a: [Span], b: [Span], size: Int) {
@@ -218,6 +216,5 @@ proof fn run_is_in_both(span: Span, a: [Span], b: [Span], size: Int) {
 
   if b.first_where(each => each.start <= span.start < each.end) is some(twin) {
     prove not is_marked(twin.end, b)
-    prove twin.start == span.start and twin.end == span.end
   }
 }

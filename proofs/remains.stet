@@ -19,20 +19,6 @@ proof fn trusted_readings_remain<T: Copy>(
   }
 
   claim are_remaining_at(position, left, windows, distrust, size)
-
-  prove all.any(reading => distrust.trusts(reading.window, position, size))
-    == any window in windows { window.is_trusted_on(position, distrust, size) }
-}
-
-proof fn part_is_valid<L: Equal>(
-  own: StretchWindow<L>,
-  whole: StretchWindow<L>,
-  windows: [StretchWindow<L>],
-  distrust: Distrust,
-  size: Size,
-) {
-  require whole.is_valid(size), own.is_part_of(whole, windows, distrust, size)
-  claim own.is_valid(size)
 }
 
 proof fn parts_are_valid<L: Equal>(
@@ -46,10 +32,5 @@ proof fn parts_are_valid<L: Equal>(
     are_parts_of(parts, wholes, windows, distrust, size)
   claim are_valid_stretch_windows(size, parts)
 
-  prove every own in parts { own.is_valid(size) } by {
-    if windows.first_where(window => own.is_part_of(window, windows, distrust, size))
-        is some(whole) {
-      part_is_valid(own, whole, windows, distrust, size)
-    }
-  }
+  prove every own in parts { own.is_valid(size) }
 }

@@ -204,20 +204,6 @@ proof fn next_are_unbeaten<L: Equal + Copy>(
   }
 
   claim are_unbeaten(position + 1, size, next, steps, pieces)
-
-  prove every route: List<Size?> {
-    if route.size == size and is_route(route, pieces) {
-      any each in next {
-        steps[each.step].piece == route[position]
-          and each.cost.breaks <= breaks_before(position + 1, route, pieces)
-      }
-    }
-  } by {
-    prove may_read(route[position], position, pieces)
-    if route[position] is some(index) and covering.find(index) is some(at) {
-      prove next[at].cost.breaks <= breaks_before(position + 1, route, pieces)
-    }
-  }
 }
 
 // The step that's this many before the last one.

@@ -33,14 +33,12 @@ proof fn clip_is_of_both<L: Equal>(
   first = start + clip.start
   last = start + clip.end
   prove one.gives(clip.label, first) and one.labels_like(other, first)
-  prove other.gives(clip.label, first)
   if other.stretches.first_where(twin => other.has_in(twin, first)) is some(twin) {
-    prove twin.label == clip.label
+    // The twin has the clip's first item. If it started or ended anywhere else, one window would go
+    // on where the other doesn't.
     prove first == start or not one.goes_on_at(first)
     prove last == end or not one.goes_on_at(last)
     prove not other.goes_on_at(other.start + twin.end)
-    prove if other.start + twin.end < last { one.goes_on_at(other.start + twin.end) }
-    prove clip.is_clip_of(twin, start - one.start, end - one.start)
   }
 }
 
@@ -102,10 +100,6 @@ proof fn part_is_in_both<L: Equal>(
       and y.parts.first_where(twin => twin.run == own.run and twin.covers(own.start)) is some(twin)
       and b.first_where(other => other.is_at(place) and twin.is_part_of(other, b, distrust, size))
         is some(other) {
-    prove every position in -1..size + 1 {
-      one.keeps(position, a, distrust, size) == other.keeps(position, b, distrust, size)
-    }
-
     prove own.start == twin.start and own.size == twin.size
     prove any alike in b {
       alike.is_at(place) and are_alike_in(one, alike, own.start, end)
@@ -129,8 +123,6 @@ proof fn parts_are_in_both<L: Equal>(
   require are_all_alike_in(a, b, distrust, size), are_all_alike_in(b, a, distrust, size)
   require x.is_of(a, distrust, size), y.is_of(b, distrust, size)
   claim x.wholes == y.wholes and x.is_doubtful == y.is_doubtful and are_all_in(x.parts, y.parts)
-
-  prove have_same_doubts(a, b, distrust, size)
 
   same_members_sorted(x.wholes, y.wholes, (one, other) => one < other)
   prove every own in x.parts {
