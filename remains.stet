@@ -8,7 +8,7 @@ data Remains<L> {
   // Each run of a window's items that remain, as a window of its own. A window has several if items
   // between them are set aside. A part's `run` is the index of its whole.
   parts: List<StretchWindow<L>>,
-  // For own position, whether it has readings and they're all distrusted.
+  // For each position, whether it has readings and they're all distrusted.
   is_doubtful: List<Bool>,
 }
 

@@ -6,12 +6,7 @@ pub module
 
 part places, values, rules, stretches, pieces, route, marks, terms
 part distrust, layout, judged_values, judged_stretches, remains, judged_terms
-part proofs/pieces
-part proofs/marks
-part proofs/route
-part proofs/stretches
-part proofs/once
-part proofs/whole
+part proofs/pieces, proofs/marks, proofs/route, proofs/stretches, proofs/once, proofs/whole
 part proofs/remains, proofs/set_aside
 
 import ./sweep { Sweep }
