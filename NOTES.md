@@ -1,15 +1,16 @@
 # Notes
 
 ## Open questions
-- **Should fragments be joined where what remains of two windows only touches?** With counts 2 and 2,
-  windows 0..10 and 6..16 trust 0..8 and 8..16. If both report A at 5..8 and A at 8..11, as far as
-  they saw them, that comes back as one finding with no mark, where today's call gives two. Only items
-  that are set aside show that there are two, and those may change nothing. So the fragments are
-  joined, as where windows only touch. The layout never leaves such a place. The alternative is to
-  mark the finding, or to refuse windows that lie so.
+- **May widened findings overlap?** With A at 2..5 and B at 8..10, widening by 2 and 2 would put item
+  6 in both. The ticket doesn't mention that, rule 5 forbids it, and rule 12 forbids merging them. So
+  the two share out the items between them, and come back as 0..7 and 7..12. A clip that's close to
+  another thus gets less than was asked for, with no mark. The alternative is to relax rule 5 for
+  widened findings, and let the clips overlap.
 
 ## Rules that must always hold
 In rules 3 and 5 to 7, a window hasn't seen the items that are set aside, and has an edge beside them.
+Rules 3 to 9 are about the stitching, which comes before any widening. But even after it, a stretch is
+reported once, no item is in two findings, and no disagreement is hidden.
 
 1. Every position that a window covers gets exactly one value, whatever I distrust, and every other is
    marked uncovered.
@@ -30,6 +31,9 @@ In rules 3 and 5 to 7, a window hasn't seen the items that are set aside, and ha
 10. With both counts 0, the answers are those without distrust, and nothing is doubtful or overruled.
 11. Programs written for an earlier version still compile, answer as before, and are as fast. So a
     public record gets no new field, and a public variant no new case: either would break a pattern.
+12. Widening never loses a finding or any of its items, and never changes its label or its marks. Nor
+    does it change the marked positions, or which windows are refused.
+13. If I don't ask for widening, or both numbers are 0, every answer is as it is without it.
 
 ## Other rules
 - A distrusted reading is set aside if some window has a trusted reading of that item. Where there's
@@ -39,6 +43,11 @@ In rules 3 and 5 to 7, a window hasn't seen the items that are set aside, and ha
 - Items that are set aside may lie between two parts of a window that remain. Each part then counts as
   a window of its own, for slack, joins and trimming.
 - A rule never gets a reading that's set aside, but `agree` does, to find what's overruled.
+- Where what remains of two windows only touches, fragments with one label that meet there are
+  joined, with no mark, even if items that are set aside show two stretches.
+- Widening stops at an end of the list, at a position that no window saw, and at another finding. An
+  item that two neighbors both reach goes to the one that was nearer, or in a tie to the earlier.
+- The numbers for widening are Sizes too. Larger ones take no more time or memory.
 - A layout is refused if its step is below 1, or if neighbors are to share less than 1 item.
 - Two windows that see overlapping stretches with one label, neither cut off, give one of them. If
   each reaches past the other's window, there are two findings, both disputed.

@@ -79,7 +79,7 @@ test "a split that only a distrusted reading made is overruled" {
   expect marks_of(judged) == ["", "", "7..8", ""]
 }
 
-// NOTES.md has this as an open question.
+// README.md gives this as a limit.
 test "neighbors with one label are joined, where what remains of their windows only touches" {
   judged = judge([".....AaaAa", "      AaAaa....."])
   expect judged.findings == [JudgedFinding { start: 5, end: 11, label: 'A' }]
