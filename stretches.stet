@@ -40,11 +40,15 @@ pub data Stitched<L> {
 // A stretch counts as cut off if it reaches an edge of its window. For an analysis that tends to
 // stop a little short, set `edge_slack` to the number of unlabeled items that may lie between the
 // two.
+//
+// `widening` adds items to the findings once they've been settled and marked. A finding stops at an
+// end of the list, at a position that no window saw, and where it meets another.
 pub fn stretches<L: Equal + Copy + Owned, E>(
   size: Size,
   windows: [StretchWindow<L>],
   rule: fn([Reading<L?>]) -> L? fails E = most_central,
   edge_slack: Size = 0,
+  widening: Widening = Widening {},
 ) -> Stitched<L> fails Problem | E {
   claim (fails Problem) == not are_valid_stretch_windows(size, windows)
   claim if succeeds { are_apart(result.findings, size) }
@@ -124,7 +128,9 @@ pub fn stretches<L: Equal + Copy + Owned, E>(
     every finding in result.findings { finding.is_marked_right(windows, size, edge_slack) }
   }
 
-  stitch_parts(size, windows, rule, edge_slack, window => window)
+  var stitched = stitch_parts(size, windows, rule, edge_slack, window => window)
+  widen(edit stitched.findings, widening, stitched.uncovered, size)
+  stitched
 }
 
 // Each window may be just part of one of the caller's, which `whole_of` returns.
