@@ -32,6 +32,7 @@ pub fn stretches_with_distrust<L: Equal + Copy + Owned, E>(
   distrust: Distrust,
   rule: fn([Reading<L?>]) -> L? fails E = most_central,
   edge_slack: Size = 0,
+  widening: Widening = Widening {},
 ) -> JudgedStretches<L> fails Problem | E {
   claim (fails Problem) == not are_valid_stretch_windows(size, windows)
 
@@ -83,14 +84,21 @@ pub fn stretches_with_distrust<L: Equal + Copy + Owned, E>(
   remains = remains_of(size, windows, distrust)
   proof parts_are_valid(remains.parts, remains.wholes, windows, distrust, size)
   wholes = remains.wholes
-  stitched = stitch_parts(size, remains.parts, rule, edge_slack, place => wholes[place.run])
-  findings = stitched.findings.map(finding => JudgedFinding {
-    start: finding.start,
-    end: finding.end,
-    label: finding.label,
-    is_disputed: finding.is_disputed,
-    is_partial: finding.is_partial,
-    is_doubtful: remains.is_doubtful[finding.start..finding.end].has(true),
+  var stitched = stitch_parts(size, remains.parts, rule, edge_slack, place => wholes[place.run])
+
+  // This comes first, since a finding isn't doubtful for growing over a doubtful position.
+  are_doubtful = stitched.findings.map(each => remains.is_doubtful[each.start..each.end].has(true))
+  widen(edit stitched.findings, widening, uncovered, size)
+  findings = List.filled_by(stitched.findings.size, index => {
+    finding = stitched.findings[index]
+    JudgedFinding {
+      start: finding.start,
+      end: finding.end,
+      label: finding.label,
+      is_disputed: finding.is_disputed,
+      is_partial: finding.is_partial,
+      is_doubtful: are_doubtful[index],
+    }
   })
 
   JudgedStretches {

@@ -1,4 +1,4 @@
-import stitch { Finding, Stitched, Widening }
+import stitch { Distrust, Finding, JudgedFinding, JudgedStretches, Stitched, Widening }
 import ./helpers { picture_of, size_of, windows_of }
 import ./plain_distrust { text_of }
 
@@ -63,4 +63,28 @@ test "an item that only one finding reaches goes to it, even if another is neare
 
 test "findings that meet keep their own items, and stay apart even if they have one label" {
   expect drawn(["..AaBA..A.."], 9, 9) == "AaaaBAaAaaa"
+}
+
+// Two items are distrusted at each end of a window.
+fn judged(size: Size, pictures: [Str], before: Size, after: Size) -> JudgedStretches<Char> {
+  stitch.stretches_with_distrust(
+    size,
+    windows_of(pictures),
+    Distrust { first: 2, last: 2 },
+    widening: Widening { before, after },
+  )
+}
+
+test "a finding isn't doubtful for growing over a doubtful position" {
+  found = judged(20, ["....Bbb...", "         ........."], 1, 3)
+  expect found.findings == [JudgedFinding { start: 3, end: 10, label: 'B' }]
+  expect (text_of(found.doubtful), text_of(found.uncovered)) == ("8..11 16..18", "18..20")
+  expect found.disputed.is_empty() and found.overruled.is_empty()
+}
+
+test "widening leaves what's overruled alone" {
+  found = judged(24, ["..AaaaaaaaaaaaaB", "        BAaaaaaaaaaaaa.."], 1, 1)
+  expect found.findings == [JudgedFinding { start: 1, end: 23, label: 'A' }]
+  expect text_of(found.overruled) == "8..9 15..16"
+  expect found.disputed.is_empty() and found.doubtful.is_empty() and found.uncovered.is_empty()
 }
