@@ -1,6 +1,6 @@
 // Draws windows at random, and answers plain questions about them.
 import random
-import stitch { Distrust, JudgedStretches, Reading, Span, Stretch, StretchWindow, Window }
+import stitch { Distrust, JudgedStretches, Reading, Span, Stretch, StretchWindow, Widening, Window }
 import ./plain_distrust { Trust, spans_where }
 
 pub data Scene { truth: List<Stretch<Char>>, windows: List<StretchWindow<Char>> }
@@ -104,8 +104,13 @@ pub fn random_options(edit rng: random.Rng) -> Options {
   Options { rule: Rule.all[rng.below(Rule.all.size)], slack: rng.below(4) }
 }
 
-pub fn Options.stitch(self, size: Size, windows: [StretchWindow<Char>]) -> stitch.Stitched<Char> {
-  stitch.stretches(size, windows, readings => @rule.choose(readings), @slack)
+pub fn Options.stitch(
+  self,
+  size: Size,
+  windows: [StretchWindow<Char>],
+  widening: Widening = Widening {},
+) -> stitch.Stitched<Char> {
+  stitch.stretches(size, windows, readings => @rule.choose(readings), @slack, widening)
 }
 
 pub fn Options.judge(
@@ -113,8 +118,16 @@ pub fn Options.judge(
   size: Size,
   windows: [StretchWindow<Char>],
   distrust: Distrust,
+  widening: Widening = Widening {},
 ) -> JudgedStretches<Char> {
-  stitch.stretches_with_distrust(size, windows, distrust, all => @rule.choose(all), @slack)
+  stitch.stretches_with_distrust(
+    size,
+    windows,
+    distrust,
+    all => @rule.choose(all),
+    @slack,
+    widening,
+  )
 }
 
 pub fn span_of(window: StretchWindow<Char>) -> Span {
