@@ -34,10 +34,16 @@ pub fn stretches_with_distrust<L: Equal + Copy + Owned, E>(
   edge_slack: Size = 0,
   widening: Widening = Widening {},
 ) -> JudgedStretches<L> fails Problem | E {
+  // proved.stet says how a widened answer differs from one that isn't.
+  spec is_unwidened = widening == Widening {}
+
   claim (fails Problem) == not are_valid_stretch_windows(size, windows)
 
+  // No item is in two findings, however far they're widened.
+  claim if succeeds { are_spans_apart(result.spans()) }
+
   // All that `stretches` claims is true of what remains of the windows.
-  claim if succeeds {
+  claim if succeeds and is_unwidened {
     any remains: Remains<L> {
       remains.is_of(windows, distrust, size) and any stitched: Stitched<L> {
         stitched.is_right_for(remains.parts, size, edge_slack) and result.adds_marks_to(stitched)
@@ -64,7 +70,7 @@ pub fn stretches_with_distrust<L: Equal + Copy + Owned, E>(
     }
   }
 
-  claim if succeeds {
+  claim if succeeds and is_unwidened {
     every finding in result.findings {
       finding.is_doubtful == any position in finding.start..finding.end {
         is_label_doubtful(position, windows, distrust, size)
@@ -80,25 +86,42 @@ pub fn stretches_with_distrust<L: Equal + Copy + Owned, E>(
     }
   }
 
+  var judged = judge_stretches(size, windows, distrust, rule, edge_slack)
+  judged.widen(widening, size)
+  judged
+}
+
+fn judge_stretches<L: Equal + Copy + Owned, E>(
+  size: Size,
+  windows: [StretchWindow<L>],
+  distrust: Distrust,
+  rule: fn([Reading<L?>]) -> L? fails E,
+  edge_slack: Size,
+) -> JudgedStretches<L> fails Problem | E {
+  claim (fails Problem) == not are_valid_stretch_windows(size, windows)
+  claim if succeeds { result.is_right_for(windows, distrust, size, edge_slack) }
+  claim if succeeds { can_be_widened(result.spans(), result.uncovered, size) }
+
   (once_disputed, uncovered) = marked_without_distrust(size, windows)
   remains = remains_of(size, windows, distrust)
   proof parts_are_valid(remains.parts, remains.wholes, windows, distrust, size)
   wholes = remains.wholes
-  var stitched = stitch_parts(size, remains.parts, rule, edge_slack, place => wholes[place.run])
+  stitched = stitch_parts(size, remains.parts, rule, edge_slack, place => wholes[place.run])
+  prove every own in remains.parts {
+    every position in own.start..own.start + own.size { not is_marked(position, uncovered) }
+  }
 
-  // This comes first, since a finding isn't doubtful for growing over a doubtful position.
-  are_doubtful = stitched.findings.map(each => remains.is_doubtful[each.start..each.end].has(true))
-  widen(edit stitched.findings, widening, uncovered, size)
-  findings = List.filled_by(stitched.findings.size, index => {
-    finding = stitched.findings[index]
-    JudgedFinding {
-      start: finding.start,
-      end: finding.end,
-      label: finding.label,
-      is_disputed: finding.is_disputed,
-      is_partial: finding.is_partial,
-      is_doubtful: are_doubtful[index],
-    }
+  prove every finding in stitched.findings {
+    every position in finding.start..finding.end { not is_marked(position, uncovered) }
+  }
+
+  findings = stitched.findings.map(finding => JudgedFinding {
+    start: finding.start,
+    end: finding.end,
+    label: finding.label,
+    is_disputed: finding.is_disputed,
+    is_partial: finding.is_partial,
+    is_doubtful: remains.is_doubtful[finding.start..finding.end].has(true),
   })
 
   JudgedStretches {

@@ -1,8 +1,8 @@
 // The package's rules in a caller's terms. This file is only here for its proofs, and can't be
 // imported.
 import ./stitch {
-  Cell, Distrust, JudgedStretches, JudgedValues, Reading, Stitched, Stretch, StretchWindow, Window,
-  are_all_in, are_valid, are_valid_stretch_windows, have_same_items,
+  Cell, Distrust, JudgedStretches, JudgedValues, Reading, Stitched, Stretch, StretchWindow,
+  Widening, Window, are_all_in, are_valid, are_valid_stretch_windows, have_same_items,
 }
 
 spec fn value_at(window: Window<Int>, position: Int) -> Int? {
@@ -99,8 +99,9 @@ pub fn stitch_stretches(
   windows: [StretchWindow<Int>],
   rule: pure fn([Reading<Int?>]) -> Int?,
   edge_slack: Size,
+  widening: Widening,
 ) -> Stitched<Int> {
-  stitch.stretches(size, windows, rule, edge_slack)
+  stitch.stretches(size, windows, rule, edge_slack, widening)
 }
 
 // The stretch's positions count from the start of the list.
@@ -142,6 +143,7 @@ pub fn order_of_stretches_is_ignored(
   b: [StretchWindow<Int>],
   rule: pure fn([Reading<Int?>]) -> Int?,
   edge_slack: Size,
+  widening: Widening,
 ) -> Bool {
   proved require are_all_in(a, b) and are_all_in(b, a)
 
@@ -149,7 +151,8 @@ pub fn order_of_stretches_is_ignored(
   claim if succeeds { result }
 
   proof stitch.pieces_ignore_order(size, a, b, edge_slack)
-  stitch.stretches(size, a, rule, edge_slack) == stitch.stretches(size, b, rule, edge_slack)
+  stitch.stretches(size, a, rule, edge_slack, widening)
+    == stitch.stretches(size, b, rule, edge_slack, widening)
 }
 
 // The window gave the position a value, and either is trusted on it, or no window is.
@@ -364,6 +367,7 @@ pub fn set_aside_stretches_are_ignored(
   distrust: Distrust,
   rule: pure fn([Reading<Int?>]) -> Int?,
   edge_slack: Size,
+  widening: Widening,
 ) -> (JudgedStretches<Int>, JudgedStretches<Int>) {
   proved require stitch.are_all_alike_in(a, b, distrust, size)
   proved require stitch.are_all_alike_in(b, a, distrust, size)
@@ -374,11 +378,16 @@ pub fn set_aside_stretches_are_ignored(
   claim if succeeds { result.0.doubtful == result.1.doubtful }
   claim if succeeds { result.0.uncovered == result.1.uncovered }
 
-  from_a = stitch.stretches_with_distrust(size, a, distrust, rule, edge_slack)
-  from_b = stitch.stretches_with_distrust(size, b, distrust, rule, edge_slack)
+  narrow_a = stitch.stretches_with_distrust(size, a, distrust, rule, edge_slack)
+  narrow_b = stitch.stretches_with_distrust(size, b, distrust, rule, edge_slack)
   proof stitch.remains_are_alike(size, a, b, distrust, edge_slack)
-  proof stitch.runs_are_equal(from_a.uncovered, from_b.uncovered, size)
-  proof stitch.runs_are_equal(from_a.doubtful, from_b.doubtful, size)
+  proof stitch.runs_are_equal(narrow_a.uncovered, narrow_b.uncovered, size)
+  proof stitch.runs_are_equal(narrow_a.doubtful, narrow_b.doubtful, size)
+  prove narrow_a.findings == narrow_b.findings
+
+  from_a = stitch.stretches_with_distrust(size, a, distrust, rule, edge_slack, widening)
+  from_b = stitch.stretches_with_distrust(size, b, distrust, rule, edge_slack, widening)
+  proof stitch.are_widened_alike(from_a, narrow_a, from_b, narrow_b, widening, size)
   (from_a, from_b)
 }
 
@@ -390,6 +399,7 @@ pub fn order_is_ignored_with_distrust(
   distrust: Distrust,
   rule: pure fn([Reading<Int?>]) -> Int?,
   edge_slack: Size,
+  widening: Widening,
 ) -> Bool {
   proved require are_all_in(a, b) and are_all_in(b, a)
 
@@ -397,7 +407,41 @@ pub fn order_is_ignored_with_distrust(
   claim if succeeds { result }
 
   proof stitch.pieces_ignore_order(size, a, b, 0)
-  (from_a, from_b) = set_aside_stretches_are_ignored(size, a, b, distrust, rule, edge_slack)
+  (from_a, from_b) =
+    set_aside_stretches_are_ignored(size, a, b, distrust, rule, edge_slack, widening)
   proof stitch.runs_are_equal(from_a.overruled, from_b.overruled, size)
   from_a == from_b
+}
+
+// Returns the answer without widening, and then with it. Like `stitch_stretches`, this and the next
+// stand for every rule that has no effects and can't fail.
+pub fn widening_only_moves_ends(
+  size: Size,
+  windows: [StretchWindow<Int>],
+  rule: pure fn([Reading<Int?>]) -> Int?,
+  edge_slack: Size,
+  widening: Widening,
+) -> (Stitched<Int>, Stitched<Int>) {
+  claim succeeds == are_valid_stretch_windows(size, windows)
+  claim if succeeds { result.1.is_widened_from(result.0, widening, size) }
+  claim if succeeds and (widening.before, widening.after) == (0, 0) { result.0 == result.1 }
+
+  narrow = stitch.stretches(size, windows, rule, edge_slack)
+  (narrow, stitch.stretches(size, windows, rule, edge_slack, widening))
+}
+
+pub fn widening_only_moves_ends_with_distrust(
+  size: Size,
+  windows: [StretchWindow<Int>],
+  distrust: Distrust,
+  rule: pure fn([Reading<Int?>]) -> Int?,
+  edge_slack: Size,
+  widening: Widening,
+) -> (JudgedStretches<Int>, JudgedStretches<Int>) {
+  claim succeeds == are_valid_stretch_windows(size, windows)
+  claim if succeeds { result.1.is_widened_from(result.0, widening, size) }
+  claim if succeeds and (widening.before, widening.after) == (0, 0) { result.0 == result.1 }
+
+  narrow = stitch.stretches_with_distrust(size, windows, distrust, rule, edge_slack)
+  (narrow, stitch.stretches_with_distrust(size, windows, distrust, rule, edge_slack, widening))
 }

@@ -4,10 +4,11 @@
 
 pub module
 
-part places, values, rules, stretches, pieces, route, marks, widening, terms
+part places, values, rules, stretches, pieces, route, marks, terms
 part distrust, layout, judged_values, judged_stretches, remains, judged_terms
+part widening, widening_terms
 part proofs/pieces, proofs/marks, proofs/route, proofs/stretches, proofs/once, proofs/whole
-part proofs/remains, proofs/set_aside
+part proofs/remains, proofs/set_aside, proofs/widening
 
 import ./sweep { Sweep }
 

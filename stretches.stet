@@ -50,11 +50,14 @@ pub fn stretches<L: Equal + Copy + Owned, E>(
   edge_slack: Size = 0,
   widening: Widening = Widening {},
 ) -> Stitched<L> fails Problem | E {
+  // proved.stet says how a widened answer differs from one that isn't.
+  spec is_unwidened = widening == Widening {}
+
   claim (fails Problem) == not are_valid_stretch_windows(size, windows)
   claim if succeeds { are_apart(result.findings, size) }
 
   // Each item of a finding was given that label by some window.
-  claim if succeeds {
+  claim if succeeds and is_unwidened {
     every finding in result.findings {
       every position in finding.start..finding.end {
         any window in windows { window.gives(finding.label, position) }
@@ -73,7 +76,7 @@ pub fn stretches<L: Equal + Copy + Owned, E>(
 
   // A finding is no more than one stretch that a window reported, unless it has a fragment in it
   // that was cut off.
-  claim if succeeds {
+  claim if succeeds and is_unwidened {
     every finding in result.findings {
       any window in windows {
         any stretch in window.stretches { window.accounts_for(stretch, finding, size, edge_slack) }
@@ -83,7 +86,7 @@ pub fn stretches<L: Equal + Copy + Owned, E>(
 
   // A stretch that every window over it saw alike is reported whole, however their edges cut it. No
   // item is in two findings, so it's reported only once.
-  claim if succeeds {
+  claim if succeeds and is_unwidened {
     every stretch: Stretch<L> {
       if all_confirm(stretch, windows) {
         any finding in result.findings { finding.reports(stretch, windows) }
@@ -93,7 +96,7 @@ pub fn stretches<L: Equal + Copy + Owned, E>(
 
   // Nor is a stretch reported twice or in part because some windows missed it, or gave it another
   // label. If a window reported all of it and saw an end, any finding of it reaches that end.
-  claim if succeeds {
+  claim if succeeds and is_unwidened {
     every stretch: Stretch<L> {
       if every window in windows { window.keeps_to_ends_of(stretch) } {
         every finding in result.findings {
@@ -104,7 +107,9 @@ pub fn stretches<L: Equal + Copy + Owned, E>(
   }
 
   // No other choice of windows breaks fewer stretches.
-  claim if succeeds { break_the_fewest(result.findings, windows, size, edge_slack) }
+  claim if succeeds and is_unwidened {
+    break_the_fewest(result.findings, windows, size, edge_slack)
+  }
 
   // A position is marked uncovered just if no window saw it, and disputed just if two disagree.
   claim if succeeds {
@@ -124,12 +129,12 @@ pub fn stretches<L: Equal + Copy + Owned, E>(
     }
   }
 
-  claim if succeeds {
+  claim if succeeds and is_unwidened {
     every finding in result.findings { finding.is_marked_right(windows, size, edge_slack) }
   }
 
   var stitched = stitch_parts(size, windows, rule, edge_slack, window => window)
-  widen(edit stitched.findings, widening, stitched.uncovered, size)
+  stitched.widen(widening, size)
   stitched
 }
 
