@@ -91,6 +91,7 @@ pub fn stretches_with_distrust<L: Equal + Copy + Owned, E>(
   judged
 }
 
+// Returns the answer before any widening.
 fn judge_stretches<L: Equal + Copy + Owned, E>(
   size: Size,
   windows: [StretchWindow<L>],
@@ -107,6 +108,8 @@ fn judge_stretches<L: Equal + Copy + Owned, E>(
   proof parts_are_valid(remains.parts, remains.wholes, windows, distrust, size)
   wholes = remains.wholes
   stitched = stitch_parts(size, remains.parts, rule, edge_slack, place => wholes[place.run])
+
+  // A finding's items were seen by a part, and so by its whole window.
   prove every own in remains.parts {
     every position in own.start..own.start + own.size { not is_marked(position, uncovered) }
   }

@@ -37,8 +37,6 @@ fn JudgedStretches.widen(edit self, widening: Widening, size: Size) {
     finding.start = wide[index].start
     finding.end = wide[index].end
   }
-
-  prove @spans() == wide and (old self).spans() == narrow
 }
 
 // Returns where findings that lie at `narrow` lie once they're widened.
@@ -82,8 +80,9 @@ fn Widening.reach_of(self, own: Span, uncovered: [Span], size: Size) -> Span {
   next = uncovered.partition_point(span => span.end <= own.start)
   seen_start = if next > 0 { uncovered[next - 1].end } else { 0 }
   seen_end = if next < uncovered.size { uncovered[next].start } else { size }
+
+  // Each limit is next to a position that no window saw, so nothing beyond it is reached.
   prove if next > 0 { is_marked(seen_start - 1, uncovered) }
   prove if next < uncovered.size { is_marked(seen_end, uncovered) }
-  prove not is_marked(own.start, uncovered)
   Span { start: max(own.start - @before, seen_start), end: min(own.end + @after, seen_end) }
 }

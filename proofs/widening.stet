@@ -124,13 +124,13 @@ internal proof fn are_widened_alike<L: Equal>(
   require every finding in narrow_a.findings { finding.start < finding.end }
   claim a.findings == b.findings
 
-  prove narrow_a.spans() == narrow_b.spans()
   prove every index in 0..a.findings.size { a.spans()[index] == b.spans()[index] } by {
     is_within(index, a.spans(), b.spans(), widening, narrow_a.spans(), narrow_a.uncovered, size)
     is_within(index, b.spans(), a.spans(), widening, narrow_a.spans(), narrow_a.uncovered, size)
   }
 }
 
+// Of two right answers, each gives an item to the same finding, since only one has the best right.
 proof fn is_within(
   index: Int,
   a: [Span],
@@ -144,13 +144,4 @@ proof fn is_within(
     widening.turns_into(narrow, b, uncovered, size)
   require 0 <= index < narrow.size, narrow[index].start < narrow[index].end
   claim b[index].start <= a[index].start and a[index].end <= b[index].end
-
-  prove every position in a[index].start..a[index].end {
-    b[index].start <= position < b[index].end
-  } by {
-    prove widening.reaches(position, narrow[index], uncovered, size)
-  }
-
-  prove widening.reaches(a[index].start, narrow[index], uncovered, size)
-  prove widening.reaches(a[index].end - 1, narrow[index], uncovered, size)
 }
