@@ -1,7 +1,7 @@
 // Times the package on a long list. The arguments are the list's size, a window's size, and the
 // distance between the starts of windows.
 import random
-import stitch { Distrust, Stretch, StretchWindow, Window }
+import stitch { Distrust, Stretch, StretchWindow, Widening, Window }
 
 // Stretches of up to eight items, as in a text full of names.
 fn true_stretches(edit rng: random.Rng, size: Size) -> List<Stretch<Text>> {
@@ -85,4 +85,13 @@ fn time_stitching(size: Int, window_size: Int, stride: Int) {
   Console.print(
     "with distrust, found {judged.size} stretches in {Clock.monotonic() - before_judged_stretches}"
   )
+
+  for count in [2, 1_000_000_000] {
+    widening = Widening { before: count, after: count }
+    before_widening = Clock.monotonic()
+    widened = stitch.stretches(size, names, widening: widening).findings
+    Console.print(
+      "widened {widened.size} findings by {count} in {Clock.monotonic() - before_widening}"
+    )
+  }
 }

@@ -1,6 +1,6 @@
 // A pattern has to list every field, and a match every case. So this stops compiling if a type that
 // callers already take apart is given another.
-import stitch { Cell, Finding, Place, Problem, Reading, Stitched, Window }
+import stitch { Cell, Finding, Place, Problem, Reading, Stitched, StretchWindow, Window }
 import ./helpers { window_of }
 
 fn window_at_fault(problem: Problem) -> Int {
@@ -30,4 +30,14 @@ test "a program from before distrust can still take results apart" {
   })
 
   expect is_settled(cells[0]) and window_at_fault(:window_outside_list(2)) == 2
+}
+
+fn count_findings(
+  stitcher: fn(Size, [StretchWindow<Char>]) -> Stitched<Char> fails Problem,
+) -> Int {
+  stitcher(3, [window_of("A.B")]).findings.size
+}
+
+test "a program from before widening can still pass `stretches` by its name" {
+  expect count_findings(stitch.stretches) == 2
 }
