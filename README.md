@@ -103,6 +103,27 @@ For values, `stitch.values_with_distrust(size, windows, distrust)` returns `cell
 - **Overruled.** A position is `overruled` if it would be disputed with nothing distrusted, and now isn't.
 - **Layout.** Neighbors share one trusted item, or more with `shared_items: 3`. The step is the width less that and the two counts. The last window is moved back to end with the list. A list that's no longer than the width gets one window, and an empty one gets none. If you place windows yourself, have them share a trusted item too: where their trusted items only touch, two stretches with one label that meet there come back as one.
 
+## Widening findings
+To give each finding a few more items, such as the soft start and the tail of a clip, pass `widening` to `stretches` or `stretches_with_distrust`:
+```stet
+import local/stitch { Stretch, StretchWindow, Widening }
+
+test "widening" {
+  stretches = [Stretch { start: 4, end: 7, label: 'A' }, Stretch { start: 13, end: 15, label: 'B' }]
+  windows = [StretchWindow { start: 0, size: 20, stretches: stretches.list() }]
+
+  clips = stitch.stretches(20, windows, widening: Widening { before: 2, after: 1 }).findings
+  expect clips.map(clip => (clip.start, clip.end)) == [(2, 8), (11, 16)]
+
+  // Findings never overlap, so these two share out the items between them.
+  wider = stitch.stretches(20, windows, widening: Widening { before: 5, after: 5 }).findings
+  expect wider.map(clip => (clip.start, clip.end)) == [(0, 10), (10, 20)]
+}
+```
+- **Where it stops.** A finding stops at an end of the list, at the first position that no window saw, and where it meets another finding. An item that two findings both reach goes to the one that was nearer, or in a tie to the earlier. They stay two findings, even if they have one label.
+- **What it leaves alone.** Widening comes after the stitching. Each finding keeps its items, its label and its marks, even if it grows over disputed or doubtful positions. The marked positions are the same as without it.
+- **The numbers** are 0 unless you give them. A negative one doesn't compile, or panics.
+
 ## What's refused
 `layout` fails with a `stitch.LayoutProblem` if its step or `shared_items` is below 1. The other calls fail with a `stitch.Problem` that names the window, even if the trouble is only in items that would be set aside:
 - A window isn't inside the list. Take any padding off the last one.
@@ -114,6 +135,8 @@ Time and memory grow with the size of the list, uncovered items included, plus t
 
 With distrust, time and memory grow in the same way. In those two runs, values took about as long as without it, and stretches up to half as long again, in about a tenth more memory.
 
+Widening adds a few percent to the time for stretches, and next to nothing to the peak memory. It costs the same whatever its numbers are.
+
 ## What's proved
 For `values` with the default rule (proved.stet):
 - It's refused only for the reasons above, and always for those.
@@ -123,7 +146,7 @@ For `values` with the default rule (proved.stet):
 
 Also for `values`, the readings that a rule is given are the same whatever the order of the windows, and however often one is repeated.
 
-For `stretches`, with any `edge_slack` and any rule that has no effects and can't fail (stretches.stet and proved.stet, in the terms of terms.stet):
+For `stretches` without widening, with any `edge_slack` and any rule that has no effects and can't fail (stretches.stet and proved.stet, in the terms of terms.stet):
 - It's refused only for the reasons above, and always for those.
 - The answer is the same whatever the order of the windows or of a window's stretches, and however often either is repeated.
 - Findings are in order and inside the list, and no item is in two of them.
@@ -152,12 +175,18 @@ For `values_with_distrust` with the default rule (judged_values.stet and proved.
 
 Also, the readings that a rule is given, and the marks, are the same whatever the order of the windows or their repeats. What's set aside can only change what's overruled.
 
-For `stretches_with_distrust`, with any `edge_slack` and any rule that has no effects and can't fail (judged_stretches.stet and proved.stet, in the terms of judged_terms.stet):
+For `stretches_with_distrust` without widening, with any `edge_slack` and any rule that has no effects and can't fail (judged_stretches.stet and proved.stet, in the terms of judged_terms.stet):
 - It refuses just the windows that `stretches` does.
 - Take each unbroken run of a window's items that remain as a window of its own. Then all that's proved above of findings and of disputed positions holds for those windows.
 - The doubtful, overruled and uncovered positions, and the doubtful findings, are exactly as this page says.
 - The answer is the same whatever the order of the windows or of a window's stretches, and however often either is repeated.
 - If two calls are accepted, and differ only in what was said of items that are set aside, their answers differ only in what's overruled.
+
+For widening, in either call, with any numbers, any `edge_slack` and any such rule (proved.stet, in the terms of widening_terms.stet):
+- The same windows are refused. The answer differs from the one without widening only in where findings start and end, and not at all if both numbers are 0.
+- No finding is lost, and each keeps all of its items, its label and its marks. Findings are still in order and inside the list, and no item is in two of them.
+- A finding gains only items that it reaches: those within the two numbers of it, with no uncovered position on the way. Every item that some finding reaches is in the nearest one that does, or in a tie the earliest.
+- The order of the windows and repeats still don't matter, and what's set aside still only changes what's overruled.
 
 The proofs are checked for values and labels of type Int, and those in stretches.stet for Text too, with the default rule. They cover the calls that return. Indexes and sums that aren't proved safe are checked at run time.
 
