@@ -138,63 +138,57 @@ With distrust, time and memory grow in the same way. In those two runs, values t
 Widening adds a few percent to the time for stretches, and next to nothing to the peak memory. It costs the same whatever its numbers are.
 
 ## What's proved
-For `values` with the default rule (proved.stet):
-- It's refused only for the reasons above, and always for those.
+The proofs are checked for values and labels of type Int, and those in stretches.stet for Text too, with the default rule. They don't carry over to NaNs: a stretch with one in its label is split into single items, and a repeat of a window with one is refused. They cover the calls that return. Indexes and sums that aren't proved safe are checked at run time.
+
+**Every call** is refused only for the reasons above, and always for those. Distrust and widening don't change which windows are refused.
+
+**Values,** with the default rule and the default `agree` (proved.stet):
 - Every covered position gets exactly one value, and every other is marked uncovered.
 - That value is from a window in which the position is as far from an edge as in any.
 - A position is marked disputed exactly when some window gave it another value.
+- Whatever the rule, it's given the same readings however the windows are ordered or repeated.
 
-Also for `values`, the readings that a rule is given are the same whatever the order of the windows, and however often one is repeated.
-
-For `stretches` without widening, with any `edge_slack` and any rule that has no effects and can't fail (stretches.stet and proved.stet, in the terms of terms.stet):
-- It's refused only for the reasons above, and always for those.
-- The answer is the same whatever the order of the windows or of a window's stretches, and however often either is repeated.
+**Stretches,** before widening (stretches.stet and proved.stet, in the terms of terms.stet). Here and below, that's with any `edge_slack`, and any rule that has no effects and can't fail.
+- The answer is the same however the windows, or a window's stretches, are ordered or repeated.
 - Findings are in order and inside the list, and no item is in two of them.
-- Each item of a finding was given that label by some window, and an item keeps a label that every window over it gave it.
-- If all of a stretch was seen, and every window over it reported just its part of it, then exactly one finding has all of its items. That finding has the stretch's own ends, except that it may go on into a neighbor where one window ends just as another starts.
-- Say that a window reported a stretch, and that whatever any other found among its items is either just that window's part of it, or has another label and lies inside it. Windows that missed it are allowed. Then any finding with its label and some of its items reaches each end of it that the first window saw. So if either end was seen, it's never reported twice, and if both were, it's reported whole or not at all.
-- A finding lies within one stretch that a window reported, or else it overlaps a fragment with its label that an edge cut off. Wherever it passes from one window's stretch to another's, the two have the same ends, or one was cut off.
-- Each item is read from one window, and no other choice of windows would break fewer stretches. A break is one of these (proofs/route.stet):
+- Each item of a finding was given that label by some window. An item keeps a label that every window over it gave it.
+- Different stretches are joined only if they have one label, and an edge cut one of them off.
+- A stretch that two windows saw is reported once. That's proved in just two cases:
+  - All of the stretch was seen, and each window over it reported exactly its part. Then one finding has all of it, and no more, except that it may run on into a neighbor where one window ends just as another starts.
+  - One window reported all of the stretch, and saw at least one of its ends. Each other window over it reported exactly its part, or missed it, or found only other labels that stay inside it. Then it may be dropped, but it's never reported twice, or cut short at an end that the first window saw.
+
+  It isn't proved where windows differ on where a stretch starts or ends. There, one stretch can come back as two findings, even if two windows saw it whole. REVIEWS.md has examples.
+- Each item is read from one window, and no other choice of windows would break fewer stretches. That your rule or the most central window decides among those choices is only tested. These count as breaks (proofs/route.stet):
   - Stopping or starting inside a stretch. A fragment may lose its cut end, though, to a window that couldn't see its other end and doesn't find its label in what's lost.
   - Stopping a fragment inside a stretch with its label whose end was seen, or starting one inside a stretch whose start was seen.
-  - Passing between two versions of a stretch that may not be joined.
+  - Passing between two overlapping versions of a stretch that may not be joined.
   - Joining fragments where two windows only touch, if a third saw across that place and has their label just after it.
-- A position is marked uncovered exactly when no window saw it. It's marked disputed exactly when two windows differ on its label, or one has two stretches with a label meet just before it and another has one go on.
-- A finding is marked disputed exactly when some window reported its part differently, and partial exactly when no window saw one of its ends.
+- A position is marked uncovered exactly when no window saw it. It's marked disputed exactly when two windows differ on its label, or on whether a new stretch with the same label starts there.
+- A finding is marked disputed exactly when some window reported its part differently. It's marked partial exactly when no window saw it start, or none saw it end.
 
-For `layout` (layout.stet):
-- It's refused only for the reasons above, and always for those. Otherwise each window is where this page says.
+**The layout** (layout.stet):
+- Each window is where this page says.
 - Every item is trusted in some window, and so are any two neighboring items, in one window.
 
-For `values_with_distrust` with the default rule (judged_values.stet and proved.stet):
-- It refuses just the windows that `values` does.
-- Every covered position gets exactly one value, and every other is marked uncovered.
-- That value is from a reading that remains, and is as far from a real edge as any that does.
-- A position is marked disputed exactly when a reading that remains has another value, and overruled exactly when only one that's set aside does. It's marked doubtful exactly when it's covered and no window is trusted on it.
-- If there's a window at each place of a layout, and every trusted reading is right, then every value is right, and none is disputed, doubtful or uncovered.
+**Distrust,** for both values and stretches (judged_values.stet, judged_stretches.stet and proved.stet):
+- The doubtful, overruled and uncovered marks are exactly as this page says, before any widening.
+- The order of the windows and repeats still don't matter.
+- In a call that's accepted, what was said of items that are set aside changes only what's overruled.
+- For values with the default rule, every covered position still gets exactly one value. It's from the most central reading that remains, by the real edges. It's disputed exactly when another that remains differs.
+- If there's a window at each place of a layout, and every trusted reading is right, then the default rule gets every value right, and none is disputed, doubtful or uncovered. For stretches, that's only tested.
+- For stretches, all that's proved above of findings and disputed positions holds for what remains of the windows. Each unbroken run of a window's remaining items counts as a window of its own.
 
-Also, the readings that a rule is given, and the marks, are the same whatever the order of the windows or their repeats. What's set aside can only change what's overruled.
-
-For `stretches_with_distrust` without widening, with any `edge_slack` and any rule that has no effects and can't fail (judged_stretches.stet and proved.stet, in the terms of judged_terms.stet):
-- It refuses just the windows that `stretches` does.
-- Take each unbroken run of a window's items that remain as a window of its own. Then all that's proved above of findings and of disputed positions holds for those windows.
-- The doubtful, overruled and uncovered positions, and the doubtful findings, are exactly as this page says.
-- The answer is the same whatever the order of the windows or of a window's stretches, and however often either is repeated.
-- If two calls are accepted, and differ only in what was said of items that are set aside, their answers differ only in what's overruled.
-
-For widening, in either call, with any numbers, any `edge_slack` and any such rule (proved.stet, in the terms of widening_terms.stet):
-- The same windows are refused. The answer differs from the one without widening only in where findings start and end, and not at all if both numbers are 0.
+**Widening,** in either call and with any numbers (proved.stet, in the terms of widening_terms.stet):
+- It changes only where findings start and end, and nothing at all if both numbers are 0.
 - No finding is lost, and each keeps all of its items, its label and its marks. Findings are still in order and inside the list, and no item is in two of them.
-- A finding gains only items that it reaches: those within the two numbers of it, with no uncovered position on the way. Every item that some finding reaches is in the nearest one that does, or in a tie the earliest.
-- The order of the windows and repeats still don't matter, and what's set aside still only changes what's overruled.
-
-The proofs are checked for values and labels of type Int, and those in stretches.stet for Text too, with the default rule. They cover the calls that return. Indexes and sums that aren't proved safe are checked at run time.
+- A finding gains just the items that are within your two numbers of it, with no uncovered position on the way. If several findings reach an item, it goes to the nearest, or in a tie the earliest. So a finding that's close to another may gain less than you asked for.
+- The order of the windows and repeats still don't matter, and what's set aside still changes only what's overruled.
 
 ## What's only tested
 These are tested with examples and on generated windows, the first two with several rules and amounts of slack:
 - Which stretch wins a disagreement. Of the choices that break the fewest stretches, it's one that follows the rule for the most items, and then keeps most central. That's compared with trying every choice, for up to three windows on nine items.
 - Windows that agree give back just what they saw. What isn't proved of that is where findings end at a place where one window ends and another starts. If windows overlap by half, that's nearly every edge.
-- With enough slack and overlap, an analysis that stops short of its edges gives back the true stretches. The proofs say when fragments may be joined, but only show that they are joined when no window disagrees, or one saw the whole stretch.
+- With enough slack and overlap, an analysis that stops short of its edges gives back the true stretches, with the default rule. In a vote, windows that stopped short can outvote one that didn't. The proofs say when fragments may be joined, but only show that they are joined when no window disagrees, or one saw the whole stretch.
 - Which problem a refusal of stretches names, and its indexes.
 - With distrust, that a rule for stretches is given the real windows, and that the most central window is judged by its real edges.
 - With the layout, an analysis that's wrong only in distrusted items gives back exactly the true stretches, with nothing disputed, partial, doubtful or uncovered.
