@@ -62,3 +62,87 @@ All of it was through a separate program that added the package. These showed no
   numbers up to 2^56. Widening by 2 and by 2^56 took the same time. Counts of 0 changed no answer.
 - Labels that are `none`, `false` or empty; infinities and NaNs in blends and votes; extreme numbers
   for a layout; 300,000 repeats of a window; and README.md's examples.
+
+## 2027-01-09, a second review, at 22f9943
+This one looked at lists where nearly every item has a label, such as who is speaking, and at
+analyses that are wrong at their edges. Two bugs were found. Both break the same rule as the one
+above, which is still open, but they arise differently and aren't rare. Positions and defaults are as
+above.
+
+The counts come from a list of 512,512 items, filled by 8,516 stretches of 20 to 100 items with three
+labels. Each window of 512 moves each boundary by at most one item, and gives the one item at each of
+its edges a wrong label. Either fault alone did no harm in windows that overlap by half.
+
+### Bug 1: with just two windows, a stretch that both saw whole is cut in two
+On a list of 40:
+
+| Window | Its stretches |
+|-|-|
+| 0..30 | B 0..17, **A 17..23**, B 23..29, X 29..30 |
+| 10..40 | X 10..11, B 11..18, **A 18..24**, B 24..40 |
+| Findings | B 0..17, **A 17..20**, **A 20..24**, B 24..40 |
+
+The right answer has one A, at 17..23 or 18..24. SPEC.md says "A stretch seen by two windows is
+reported once", and NOTES.md says "Two windows that see overlapping stretches with one label, neither
+cut off, give one of them".
+
+The program divides A at 20, where neither window has a boundary, and where both are nine or more
+items from an edge. Both halves are marked disputed and partial. The disputed mark is little help,
+since every finding here has it. If the two X items are B instead, A comes back once.
+
+With windows every 384 items, **550 stretches were reported more than once, in 1,334 overlaps.** In the
+small case, a vote or a slack of 2 changes nothing, and distrusting the wrong items mends it.
+
+### Bug 2: two windows' edge items split a stretch in the middle of a window that saw it whole
+On a list of 40:
+
+| Window | Its stretches |
+|-|-|
+| 0..20 | B 0..15, A 15..19, **X 19..20** |
+| 10..30 | X 10..11, B 11..14, **A 14..26**, B 26..29, X 29..30 |
+| 20..40 | **X 20..21**, A 21..25, B 25..40 |
+| Findings | B 0..15, **A 15..19**, **X 19..21**, **A 21..25**, B 25..40 |
+
+The right answer has one A and no X. Items 19 and 20 are the very middle of the second window, and the
+outermost items of the others. SPEC.md prefers the most central window, and rule 5 in NOTES.md lets a
+stretch be divided only by a more central window, and only if no window saw it whole.
+
+The program reports A twice, and joins the two edge mistakes into a finding. All are marked disputed,
+and none partial. If the outer windows put A's ends at 14 and 26 too, the answer is right.
+
+With windows that overlap by half, **293 stretches were reported more than once, and 313 findings had
+the wrong label from an edge, in 2,001 windows.** With a third of the stretches left unlabeled, those
+were 22 and 26. On the full list, `most_common` gave the same 293 and 313, and distrusting one item at
+each end brought both to 0. A slack of 2 doesn't mend the small case.
+
+### For the owner to decide
+These follow the rules as they're written, but could hurt a user. Each was tried.
+1. **A boundary that's off by one can hand a whole overlap to the less central window.** On a list of
+   40, window 0..30 has A 0..16, B 16..22, A 22..26, X 26..28 and A 28..30. Window 10..40 has X 10..11,
+   A 11..17, B 17..23 and A 23..40. X at 26..28 is reported, marked disputed, though it's two items from
+   its window's edge and twelve from the other's. If the second window has B end and A start at 22, X
+   is dropped. Should keeping stretches whole outweigh centrality at any distance?
+2. **A window's last item can become an extra finding beside the real one.** On a list of 40, window
+   0..20 has B 0..19 and A 19..20. Window 10..30 has C 10..11, B 11..20, A 20..26 and B 26..30, and
+   20..40 has A 20..26 and B 26..40. The findings include A 19..20, disputed and partial, and A 20..26,
+   with no mark. This is like item 1 of the first review, but with no distrust and a wide overlap.
+3. **A vote doesn't decide where stretches divide.** Of three runs over a list of 3, run 0 has A 0..3,
+   and runs 1 and 2 both have A 0..2 and A 2..3. `most_common` gives A 0..3, marked disputed. NOTES.md
+   says so, but someone who votes among several models would expect the majority's two.
+4. **Only Stet programs can call the package.** It has no `export fn`. SPEC.md says only that "other
+   programs" import it.
+
+### What was tried
+All of it was through separate programs that added the package. 300,000 random pairs of windows gave
+81 cases like bug 1, and never changed a stretch that both had alike, away from their edges. These
+showed nothing wrong:
+- 50,000 scenes each of: ties among runs, a window inside a longer one, and the labels that a vote
+  among runs gives.
+- 50,000 scenes that were moved along the list, relabeled and shuffled, with distrust and slack up to
+  2^56. The findings moved with them.
+- Half a million windows in order, reversed and shuffled, and one window of two million items over
+  many short ones. Each took about a second or less. So did 800 runs of one window that all disagree.
+- A caller with records as labels, lists and optionals as values, rules that count, print or fail, an
+  empty list, and results written as JSON. `stet release` of that caller passed.
+
+README.md's account of what's proved wasn't checked again.
