@@ -43,8 +43,89 @@ pub fn random_scene(edit rng: random.Rng, size: Size, percent_wrong: Int) -> Sce
   Scene { truth, windows }
 }
 
+// What an analysis makes of the items from `start` up to `end`, if it moves each end of a stretch
+// by up to `error` items, and now and then misses a stretch or gets its label wrong.
+fn sloppy_stretches(
+  edit rng: random.Rng,
+  truth: [Stretch<Char>],
+  start: Int,
+  end: Int,
+  error: Size,
+) -> List<Stretch<Char>> {
+  var moved = List<Stretch<Char>>(), done = 0
+  for index, stretch in truth {
+    is_adjacent = index > 0 and truth[index - 1].end == stretch.start
+    first = if is_adjacent {
+      done
+    } else {
+      max(done, stretch.start + rng.below(2 * error + 1) - error)
+    }
+
+    done = max(first, stretch.end + rng.below(2 * error + 1) - error)
+    match rng.below(12) {
+      0 => {}
+      1 => moved.push(Stretch { start: first, end: done, label: 'C' })
+      else => moved.push(Stretch { start: first, end: done, label: stretch.label })
+    }
+  }
+
+  seen_through(moved, start, end)
+}
+
+// The window, with a label of its own for one item.
+pub fn relabeled(window: StretchWindow<Char>, offset: Int, label: Char) -> StretchWindow<Char> {
+  after = seen_through(window.stretches, offset + 1, window.size).map(each => {
+    Stretch { ..each, start: each.start + offset + 1, end: each.end + offset + 1 }
+  })
+
+  own: List<Stretch<Char>> = [Stretch { start: offset, end: offset + 1, label }]
+  StretchWindow { ..window, stretches: seen_through(window.stretches, 0, offset) + own + after }
+}
+
+// Evenly spaced windows that mostly see the same stretches, but differ on their ends, and are often
+// wrong in their outermost items. In half of the scenes, every item is in a stretch.
+pub fn sloppy_windows(edit rng: random.Rng, size: Size) -> List<StretchWindow<Char>> {
+  var truth = random_stretches(edit rng, size), windows = List<StretchWindow<Char>>()
+  if rng.below(2) == 0 {
+    for index in 1..truth.size { truth[index - 1].end = truth[index].start }
+  }
+
+  stride = 2 + rng.below(size / 3)
+  length = stride + rng.below(size / 2)
+  error = 1 + rng.below(2)
+  for start in 0..size by stride {
+    end = min(start + length, size)
+    stretches = sloppy_stretches(edit rng, truth, start, end, error)
+    var window = StretchWindow { start, size: end - start, stretches, run: windows.size }
+    for offset in [0, end - start - 1] {
+      if rng.below(3) == 0 {
+        window = relabeled(window, offset, ['A', 'B', 'C'][rng.below(3)])
+      }
+    }
+
+    windows.push(window)
+    if end == size { break }
+  }
+
+  windows
+}
+
 pub fn sees(window: StretchWindow<Char>, position: Int) -> Bool {
   window.start <= position < window.start + window.size
+}
+
+// The window's stretches, with their ends counted from the start of the list.
+pub fn stretches_of(window: StretchWindow<Char>) -> List<Stretch<Char>> {
+  window.stretches.map(each => {
+    Stretch { ..each, start: window.start + each.start, end: window.start + each.end }
+  })
+}
+
+// Those that overlap a stretch of the whole list, and have its label.
+pub fn versions_in(window: StretchWindow<Char>, stretch: Stretch<Char>) -> List<Stretch<Char>> {
+  stretches_of(window).filter(each => {
+    each.label == stretch.label and each.start < stretch.end and stretch.start < each.end
+  })
 }
 
 // The stretch that has this position, with its ends counted from the start of the list.

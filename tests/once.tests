@@ -1,0 +1,71 @@
+// Nothing is counted twice. These say so in a caller's words, and know nothing of how the findings
+// are chosen.
+import random
+import stitch { Finding, Stretch, StretchWindow }
+import ./helpers { without_doubts }
+import ./plain_distrust { random_distrust }
+import ./scenes {
+  is_cut_at_end, is_cut_at_start, random_options, random_scene, remaining_parts, sees,
+  sloppy_windows, stretches_of, versions_in,
+}
+
+const scenes_per_seed = 60
+const size = 24
+
+// What came of a call. With distrust, `windows` are what remained of them.
+data Outcome { windows: List<StretchWindow<Char>>, slack: Size, findings: List<Finding<Char>> }
+
+fn random_outcome(edit rng: random.Rng) -> Outcome {
+  windows = if rng.below(3) == 0 {
+    random_scene(edit rng, size, 60).windows
+  } else {
+    sloppy_windows(edit rng, size)
+  }
+
+  options = random_options(edit rng)
+  if rng.below(4) > 0 {
+    return Outcome {
+      windows,
+      slack: options.slack,
+      findings: options.stitch(size, windows).findings,
+    }
+  }
+
+  distrust = random_distrust(edit rng)
+  Outcome {
+    windows: remaining_parts(size, windows, distrust),
+    slack: options.slack,
+    findings: without_doubts(options.judge(size, windows, distrust)).findings,
+  }
+}
+
+// The findings that overlap the stretch and have its label.
+fn Outcome.reports_of(self, stretch: Stretch<Char>) -> List<Finding<Char>> {
+  @findings.filter(each => {
+    each.label == stretch.label and each.start < stretch.end and stretch.start < each.end
+  })
+}
+
+// The window saw the stretch whole, and saw all of its versions, and no window has two of those.
+fn Outcome.settles(self, window: StretchWindow<Char>, stretch: Stretch<Char>) -> Bool {
+  not is_cut_at_start(window, stretch, @slack)
+    and not is_cut_at_end(size, window, stretch, @slack)
+    and @windows.all(other => {
+      versions = versions_in(other, stretch)
+      versions.size <= 1
+        and versions.all(each => sees(window, each.start) and sees(window, each.end - 1))
+    })
+}
+
+test "a stretch that a window saw whole is reported at most once" (seed: u64) {
+  set_time_limit(120s)
+  var rng = random.new(seed)
+  for _ in 0..scenes_per_seed {
+    outcome = random_outcome(edit rng)
+    for window in outcome.windows {
+      for stretch in stretches_of(window) {
+        if outcome.settles(window, stretch) { expect outcome.reports_of(stretch).size <= 1 }
+      }
+    }
+  }
+}
