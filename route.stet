@@ -13,8 +13,8 @@ data Cost {
   breaks: Int = 0,
   // The items that don't get the label that the rule prefers.
   mislabeled: Int = 0,
-  // How much nearer to an edge the items are than in their most central windows.
-  margin_lost: Int = 0,
+  // The items' margins in all, but negative, since more is better.
+  minus_margins: Int = 0,
 }
 
 Cost is Ordered
@@ -30,20 +30,54 @@ type Candidate { step: Size, cost: Cost }
 // whose windows saw them start, or saw them end.
 type Crossing<L> { from_seen_start: List<L?> = [], to_seen_end: List<L?> = [] }
 
-// Returns the index of the piece to read each position from, or none where it's uncovered.
+// Asks the rule about each covered position, once and in order. Returns the index of a piece there
+// with the label that it prefers, or none if there's no such piece.
 //
 // A piece's window may be just part of one of the caller's, which `whole_of` returns. Stretches are
 // cut by the part's edges, but readings and margins go by the whole's.
-fn cheapest_route<L: Equal + Copy + Owned, E>(
+fn preferred_pieces<L: Equal + Copy + Owned, E>(
   size: Size,
   pieces: [Piece<L>],
   rule: fn([Reading<L?>]) -> L? fails E,
   whole_of: fn(Place) -> Place,
 ) -> List<Size?> fails E {
+  var preferred = List<Size?>.filled(size, none), sweep = sweep_over(pieces)
+  var covering = List<Size>(), readings = List<Reading<L?>>()
+  for position in 0..size {
+    sweep.move_to(position)
+    if sweep.covering.is_empty() { continue }
+
+    covering.clear()
+    covering.extend(sweep.covering)
+    covering.sort_by(index => whole_of(pieces[index].window).rank(position))
+    readings.clear()
+    for index in covering {
+      window = whole_of(pieces[index].window)
+      readings.push(Reading { value: pieces[index].label, position, window })
+    }
+
+    label = rule(readings)
+    preferred[position] = covering.first_where(index => pieces[index].label == label)
+  }
+
+  preferred
+}
+
+fn is_preferred<L: Equal>(label: L?, preferred: Size?, pieces: [Piece<L>]) -> Bool {
+  preferred is some(index) and pieces[index].label == label
+}
+
+// Returns the index of the piece to read each position from, or none where it's uncovered.
+fn cheapest_route<L: Equal + Copy + Owned>(
+  size: Size,
+  pieces: [Piece<L>],
+  preferred: [Size?],
+  whole_of: fn(Place) -> Place,
+) -> List<Size?> {
   proved require are_tidy(pieces)
 
-  claim if succeeds { result.size == size and is_route(result, pieces) }
-  claim if succeeds { has_fewest_breaks(result, pieces) }
+  claim result.size == size and is_route(result, pieces)
+  claim has_fewest_breaks(result, pieces)
 
   // The first step stands before the list, so that every other has one before it.
   var steps: List<Step> = [
@@ -51,7 +85,7 @@ fn cheapest_route<L: Equal + Copy + Owned, E>(
   ]
   var candidates: List<Candidate> = [Candidate { step: 0, cost: Cost {} }]
   var sweep = sweep_over(pieces), next = List<Candidate>()
-  var covering = List<Size>(), readings = List<Reading<L?>>(), crossing = Crossing<L> {}
+  var crossing = Crossing<L> {}
   for position in 0..size {
     invariant are_ends_at(position - 1, candidates, steps, pieces) and are_by_cost(candidates)
     invariant are_unbeaten(position, size, candidates, steps, pieces)
@@ -70,17 +104,8 @@ fn cheapest_route<L: Equal + Copy + Owned, E>(
       continue
     }
 
-    covering.clear()
-    covering.extend(sweep.covering)
-    covering.sort_by(index => whole_of(pieces[index].window).rank(position))
+    covering = sweep.covering[..]
     prove are_covering(covering, position, pieces)
-    readings.clear()
-    for index in covering {
-      window = whole_of(pieces[index].window)
-      readings.push(Reading { value: pieces[index].label, position, window })
-    }
-
-    preferred = rule(readings)
     crossing.move_to(position, pieces, covering)
     next.clear()
     for at, index in covering {
@@ -107,8 +132,8 @@ fn cheapest_route<L: Equal + Copy + Owned, E>(
 
       var (previous, cost) =
         cheapest_way_in(candidates, steps, pieces, index, position, crossing, is_seen_across)
-      cost.mislabeled += Int(piece.label != preferred)
-      cost.margin_lost += readings[0].margin() - readings[at].margin()
+      cost.mislabeled += Int(not is_preferred(piece.label, preferred[position], pieces))
+      cost.minus_margins -= whole_of(piece.window).margin(position)
       next.push(Candidate { step: steps.size, cost })
       steps.push(Step {
         piece: index,
@@ -119,11 +144,28 @@ fn cheapest_route<L: Equal + Copy + Owned, E>(
     }
 
     proof next_are_unbeaten(position, size, candidates, next, covering, steps, pieces)
-    next.sort_by(candidate => candidate.cost)
+
+    next.sort_with((a, b) => {
+      if a.cost != b.cost { return a.cost < b.cost }
+      steps[a.step].rank(position, pieces, whole_of)
+        < steps[b.step].rank(position, pieces, whole_of)
+    })
+
     swap(edit candidates, edit next)
   }
 
   route_ending_at<L>(steps, candidates[0].step, size, proof_only(pieces))
+}
+
+// Sorts the step in the more central window first, and one with no piece last.
+fn Step.rank<L>(
+  self,
+  position: Size,
+  pieces: [Piece<L>],
+  whole_of: fn(Place) -> Place,
+) -> (Int, Int, Int, Int) {
+  index = @piece else return (1, 0, 0, 0)
+  whole_of(pieces[index].window).rank(position)
 }
 
 fn Crossing.move_to<L: Equal + Copy + Owned>(

@@ -150,7 +150,8 @@ fn stitch_parts<L: Equal + Copy + Owned, E>(
   claim if succeeds { result.is_right_for(windows, size, edge_slack) }
 
   pieces = pieces_in_order(size, windows, edge_slack)
-  route = cheapest_route(size, pieces, rule, whole_of)
+  preferred = preferred_pieces(size, pieces, rule, whole_of)
+  route = cheapest_route(size, pieces, preferred, whole_of)
   var findings = findings_along(pieces, route)
   mark_findings(edit findings, pieces)
   proof findings_are_reported(findings, route, pieces, windows, size, edge_slack)
