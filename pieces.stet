@@ -205,6 +205,27 @@ fn sweep_over<L>(pieces: [Piece<L>]) -> Sweep {
   Sweep(pieces.map(piece => Span { start: piece.start, end: piece.end }))
 }
 
+// Whether the window gives the label to an item before `end`, among those of its pieces that
+// `later` begins with.
+fn Place.finds_before<L: Equal>(self, end: Size, label: L?, later: [Piece<L>]) -> Bool {
+  for piece in later {
+    if piece.window != self or end <= piece.start { break }
+    if piece.label == label { return true }
+  }
+
+  false
+}
+
+// The mirror image of finds_before.
+fn Place.finds_from<L: Equal>(self, start: Size, label: L?, earlier: [Piece<L>]) -> Bool {
+  for piece in reverse earlier {
+    if piece.window != self or piece.end <= start { break }
+    if piece.label == label { return true }
+  }
+
+  false
+}
+
 // Whether the item before `position`, read from `left`, and the item at it, read from `right`, are
 // in one finding.
 fn are_one_finding<L: Equal>(left: Piece<L>, right: Piece<L>, position: Size) -> Bool {

@@ -9,26 +9,37 @@ part of stitch
 
 // What's wrong with a route. Each field outweighs those after it.
 data Cost {
-  // The changes of window that break a stretch.
+  // The changes of window that break a stretch, or leave out an item without need.
   breaks: Int = 0,
   // The items that don't get the label that the rule prefers.
   mislabeled: Int = 0,
+  left_out: Int = 0,
   // The items' margins in all, but negative, since more is better.
   minus_margins: Int = 0,
 }
 
 Cost is Ordered
 
-// A position of some route. `piece` is none if it's uncovered, and `previous` is the index of the
-// step for the position before it. `breaks` counts those of the route so far.
+// What could count one thing twice is forbidden, and so costs more breaks than a whole list could
+// have. Some route always avoids it: the one that reports no more than it has to.
+const forbidden = 1 << 60
+
+// A position of some route. `piece` is none if it's uncovered or left out, and `previous` is the
+// index of the step for the position before it. `breaks` counts those of the route so far.
 type Step { piece: Size?, previous: Size, position: ProofOnly<Int>, breaks: ProofOnly<Int> }
 
 // The cheapest route that ends with the step at this index.
 type Candidate { step: Size, cost: Cost }
 
-// The labels of the stretches that have both the item at some position and the one before it, and
-// whose windows saw them start, or saw them end.
-type Crossing<L> { from_seen_start: List<L?> = [], to_seen_end: List<L?> = [] }
+// The labels of the stretches that have both the item at some position and the one before it.
+type Crossing<L> {
+  // Those whose windows saw them start, and those whose windows saw them end.
+  from_seen_start: List<L?> = [],
+  to_seen_end: List<L?> = [],
+  // Those with an anchor before the position, and those with one at it or after it.
+  from_anchor: List<L?> = [],
+  to_anchor: List<L?> = [],
+}
 
 // Asks the rule about each covered position, once and in order. Returns the index of a piece there
 // with the label that it prefers, or none if there's no such piece.
@@ -67,10 +78,12 @@ fn is_preferred<L: Equal>(label: L?, preferred: Size?, pieces: [Piece<L>]) -> Bo
   preferred is some(index) and pieces[index].label == label
 }
 
-// Returns the index of the piece to read each position from, or none where it's uncovered.
+// Returns the index of the piece to read each position from, or none where it's uncovered or left
+// out.
 fn cheapest_route<L: Equal + Copy + Owned>(
   size: Size,
   pieces: [Piece<L>],
+  leeways: [Leeway],
   preferred: [Size?],
   whole_of: fn(Place) -> Place,
 ) -> List<Size?> {
@@ -106,7 +119,7 @@ fn cheapest_route<L: Equal + Copy + Owned>(
 
     covering = sweep.covering[..]
     prove are_covering(covering, position, pieces)
-    crossing.move_to(position, pieces, covering)
+    crossing.move_to(position, pieces, leeways, covering)
     next.clear()
     for at, index in covering {
       invariant next.size == at and (at == 0 or are_ends_at(position, next, steps, pieces))
@@ -130,13 +143,31 @@ fn cheapest_route<L: Equal + Copy + Owned>(
           other => pieces[other].window.start < position and pieces[other].label == piece.label
         )
 
-      var (previous, cost) =
-        cheapest_way_in(candidates, steps, pieces, index, position, crossing, is_seen_across)
+      var (previous, cost) = cheapest_way_in(
+        candidates, steps, pieces, leeways, index, position, crossing, is_seen_across,
+      )
       cost.mislabeled += Int(not is_preferred(piece.label, preferred[position], pieces))
       cost.minus_margins -= whole_of(piece.window).margin(position)
       next.push(Candidate { step: steps.size, cost })
       steps.push(Step {
         piece: index,
+        previous,
+        position: proof_only(position),
+        breaks: proof_only(cost.breaks),
+      })
+    }
+
+    // An item may only be left out if windows differ on it, and needn't be if one gave it no label.
+    if covering.all(index => pieces[index].label is not none)
+        and covering.any(index => pieces[index].label != pieces[covering[0]].label) {
+      var (previous, cost) =
+        cheapest_way_in(candidates, steps, pieces, leeways, none, position, crossing, false)
+      cost.breaks += Int(not is_between_versions(position, pieces, leeways, covering))
+      cost.mislabeled += 1
+      cost.left_out += 1
+      next.push(Candidate { step: steps.size, cost })
+      steps.push(Step {
+        piece: none,
         previous,
         position: proof_only(position),
         breaks: proof_only(cost.breaks),
@@ -157,6 +188,27 @@ fn cheapest_route<L: Equal + Copy + Owned>(
   route_ending_at<L>(steps, candidates[0].step, size, proof_only(pieces))
 }
 
+// Whether windows differ on the item only because they differ on a boundary. Then the earlier
+// version of one stretch, and the later version of the next, may both be reported without it. If
+// just one of the two has versions, that goes only for its outermost item.
+fn is_between_versions<L: Equal + Copy>(
+  position: Size,
+  pieces: [Piece<L>],
+  leeways: [Leeway],
+  covering: [Size],
+) -> Bool {
+  var previous: Size? = none
+  for index in covering {
+    piece = pieces[index]
+    if not piece.has_in_fringe(position, leeways[index]) { continue }
+    if position == piece.start or position == piece.end - 1 { return true }
+    if previous is some(other) and pieces[other].label != piece.label { return true }
+    previous = index
+  }
+
+  false
+}
+
 // Sorts the step in the more central window first, and one with no piece last.
 fn Step.rank<L>(
   self,
@@ -172,6 +224,7 @@ fn Crossing.move_to<L: Equal + Copy + Owned>(
   edit self,
   position: Size,
   pieces: [Piece<L>],
+  leeways: [Leeway],
   covering: [Size],
 ) {
   proved require are_covering(covering, position, pieces)
@@ -180,6 +233,8 @@ fn Crossing.move_to<L: Equal + Copy + Owned>(
 
   @from_seen_start.clear()
   @to_seen_end.clear()
+  @from_anchor.clear()
+  @to_anchor.clear()
   for at, index in covering {
     invariant every label: L? {
       @from_seen_start.has(label) == any done in 0..at {
@@ -196,43 +251,37 @@ fn Crossing.move_to<L: Equal + Copy + Owned>(
     if piece.label is none or piece.start == position { continue }
     if not piece.is_cut_at_start { @from_seen_start.push_unique(piece.label) }
     if not piece.is_cut_at_end { @to_seen_end.push_unique(piece.label) }
+    anchor = leeways[index].anchor else continue
+    if anchor < position {
+      @from_anchor.push_unique(piece.label)
+    } else {
+      @to_anchor.push_unique(piece.label)
+    }
   }
 }
 
-// Returns the best step from which to go on to the piece at `index`, and the cost so far.
+// Returns the best step from which to go on to the piece at `index`, or to leaving the item out,
+// and the cost so far.
 fn cheapest_way_in<L: Equal + Copy>(
   candidates: [Candidate],
   steps: [Step],
   pieces: [Piece<L>],
-  index: Size,
+  leeways: [Leeway],
+  index: Size?,
   position: Size,
   crossing: Crossing<L>,
   is_seen_across: Bool,
 ) -> (Size, Cost) {
-  proved require are_tidy(pieces) and may_read(index, position, pieces)
-  proved require are_ends_at(position - 1, candidates, steps, pieces) and are_by_cost(candidates)
-  proved require crossing.is_at(position, pieces)
-  proved require is_seen_across
-    == (pieces[index].window.start == position
-      and is_seen_across_at(position, pieces[index].label, pieces))
-
-  claim any candidate in candidates {
-    candidate.step == result.0
-      and result.1.breaks == candidate.breaks_on_to(index, position, steps, pieces)
+  var best = candidates[0]
+  for at, candidate in candidates {
+    if at > 0 and candidate.cost >= best.cost { break }
+    left = steps[candidate.step].piece
+    breaks = breaks_between(pieces, leeways, left, index, position, crossing, is_seen_across)
+    cost = Cost { ..candidate.cost, breaks: candidate.cost.breaks + breaks }
+    if at == 0 or cost < best.cost { best = Candidate { step: candidate.step, cost } }
   }
 
-  claim is_least_way_in(result.1.breaks, index, position, candidates, steps, pieces)
-
-  cheapest = candidates[0]
-  cost_with_break = Cost { ..cheapest.cost, breaks: cheapest.cost.breaks + 1 }
-  for candidate in candidates {
-    if candidate.cost >= cost_with_break { break }
-    is_break = steps[candidate.step].piece is some(left)
-      and breaks_stretch(pieces, left, index, position, crossing, is_seen_across)
-    if not is_break { return (candidate.step, candidate.cost) }
-  }
-
-  (cheapest.step, cost_with_break)
+  (best.step, best.cost)
 }
 
 fn route_ending_at<L: Equal + Copy>(
@@ -265,68 +314,86 @@ fn route_ending_at<L: Equal + Copy>(
   route
 }
 
-// Whether it spoils a stretch to read the item before `position` from the left piece, and the item
-// at it from the right one. `is_seen_across` says that the right one's window starts here, and that
+// How many breaks it costs to read the item before `position` from the left piece, and the item at
+// it from the right one. `is_seen_across` says that the right one's window starts here, and that
 // another window saw both items and gave this one the same label.
-fn breaks_stretch<L: Equal>(
+fn breaks_between<L: Equal>(
   pieces: [Piece<L>],
-  left_index: Size,
-  right_index: Size,
+  leeways: [Leeway],
+  left_index: Size?,
+  right_index: Size?,
   position: Size,
   crossing: Crossing<L>,
   is_seen_across: Bool,
-) -> Bool {
-  proved require are_tidy(pieces)
-  proved require may_read(left_index, position - 1, pieces)
-    and may_read(right_index, position, pieces)
-  proved require crossing.is_at(position, pieces)
-  proved require is_seen_across
-    == (pieces[right_index].window.start == position
-      and is_seen_across_at(position, pieces[right_index].label, pieces))
+) -> Int {
+  var is_split = false
+  if left_index is some(left) and right_index is some(right) {
+    if are_one_finding(pieces[left], pieces[right], position) {
+      // Two windows that only touch can't tell one stretch from two, so they defer to one that can.
+      return Int(is_seen_across and pieces[left].window.end == pieces[right].window.start)
+    }
 
-  claim result == pieces[left_index].breaks_into(pieces[right_index], position, pieces)
-
-  left = pieces[left_index]
-  right = pieces[right_index]
-  if run_together(left, right, position) {
-    // Two windows that only touch can't tell one stretch from two, so they defer to one that can.
-    is_guess = is_seen_across and left.window.end == right.window.start
-    return is_guess or not are_one_finding(left, right, position)
+    is_split = run_together(pieces[left], pieces[right], position)
   }
+
+  if left_index is some(left) and crossing.to_anchor.has(pieces[left].label) { return forbidden }
+  if right_index is some(right) and crossing.from_anchor.has(pieces[right].label) {
+    return forbidden
+  }
+
+  is_break = is_split
+    or (left_index is some(left)
+      and stops_badly(pieces, leeways, left, right_index, position, crossing))
+    or (right_index is some(right)
+      and starts_badly(pieces, leeways, left_index, right, position, crossing))
+  Int(is_break)
+}
+
+// Whether it spoils a stretch to stop reading the piece at `index` just before `position`.
+fn stops_badly<L: Equal>(
+  pieces: [Piece<L>],
+  leeways: [Leeway],
+  index: Size,
+  next: Size?,
+  position: Size,
+  crossing: Crossing<L>,
+) -> Bool {
+  piece = pieces[index]
+  if piece.label is none { return false }
 
   // A fragment can't stand in for a stretch that another window followed to its real end.
-  if left.is_cut_at_end and crossing.to_seen_end.has(left.label) { return true }
-  if right.is_cut_at_start and crossing.from_seen_start.has(right.label) { return true }
+  if piece.is_cut_at_end and crossing.to_seen_end.has(piece.label) { return true }
+  if position == piece.end { return next is none and leeways[index].could_end_later }
 
-  is_inside_left = left.label is not none and position < left.end
-  is_inside_right = right.label is not none and right.start < position
-  (is_inside_left and not may_trim_end(left, pieces[right_index..]))
-    or (is_inside_right and not may_trim_start(right, pieces[..left_index + 1]))
+  // The cut end of a fragment is its least reliable part, so it may give way to the next window.
+  // But if that window saw all of the fragment's items, the fragment is kept or dropped as a whole.
+  // And if it finds the same label in what would be trimmed, the two should be joined.
+  right = next else return true
+  window = pieces[right].window
+  not piece.is_cut_at_end
+    or window.start <= piece.start
+    or window.finds_before(piece.end, piece.label, pieces[right..])
 }
 
-// The cut end of a fragment is its least reliable part, so it may give way to the window that
-// `later` begins in. But if that window saw all of the fragment's items, the fragment is kept or
-// dropped as a whole. And if it finds the same label in what would be trimmed, the two should be
-// joined.
-fn may_trim_end<L: Equal>(fragment: Piece<L>, later: [Piece<L>]) -> Bool {
-  window = later[0].window
-  if not fragment.is_cut_at_end or window.start <= fragment.start { return false }
-  for piece in later {
-    if piece.window != window or fragment.end <= piece.start { break }
-    if piece.label == fragment.label { return false }
+// The mirror image of stops_badly.
+fn starts_badly<L: Equal>(
+  pieces: [Piece<L>],
+  leeways: [Leeway],
+  previous: Size?,
+  index: Size,
+  position: Size,
+  crossing: Crossing<L>,
+) -> Bool {
+  piece = pieces[index]
+  if piece.label is none { return false }
+  if piece.is_cut_at_start and crossing.from_seen_start.has(piece.label) { return true }
+  if position == piece.start {
+    return previous is none and leeways[index].could_start_sooner
   }
 
-  true
-}
-
-// The mirror image of may_trim_end.
-fn may_trim_start<L: Equal>(fragment: Piece<L>, earlier: [Piece<L>]) -> Bool {
-  window = earlier[earlier.size - 1].window
-  if not fragment.is_cut_at_start or fragment.end <= window.end { return false }
-  for piece in reverse earlier {
-    if piece.window != window or piece.end <= fragment.start { break }
-    if piece.label == fragment.label { return false }
-  }
-
-  true
+  left = previous else return true
+  window = pieces[left].window
+  not piece.is_cut_at_start
+    or piece.end <= window.end
+    or window.finds_from(piece.start, piece.label, pieces[..left + 1])
 }

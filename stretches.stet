@@ -151,7 +151,8 @@ fn stitch_parts<L: Equal + Copy + Owned, E>(
 
   pieces = pieces_in_order(size, windows, edge_slack)
   preferred = preferred_pieces(size, pieces, rule, whole_of)
-  route = cheapest_route(size, pieces, preferred, whole_of)
+  leeways = leeways_of(pieces, preferred)
+  route = cheapest_route(size, pieces, leeways, preferred, whole_of)
   var findings = findings_along(pieces, route)
   mark_findings(edit findings, pieces)
   proof findings_are_reported(findings, route, pieces, windows, size, edge_slack)
@@ -169,7 +170,8 @@ fn stitch_parts<L: Equal + Copy + Owned, E>(
   Stitched { findings, disputed, uncovered }
 }
 
-// A route has the index of the piece that each position is read from, or none if it's uncovered.
+// A route has the index of the piece that each position is read from, or none if it's uncovered or
+// left out.
 fn findings_along<L: Equal + Copy + Owned>(pieces: [Piece<L>], route: [Size?]) -> List<Finding<L>> {
   proved require are_tidy(pieces) and is_route(route, pieces)
 

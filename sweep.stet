@@ -5,7 +5,7 @@ pub data Span { start: Size, end: Size }
 pub type Sweep {
   pub readonly spans: List<Span>,
   // The spans' indexes, in the order of their starts.
-  by_start: List<Int>,
+  pub readonly by_start: List<Int>,
   // How many of those have been reached.
   started: Size = 0,
   pub readonly position: Size = 0,
@@ -51,4 +51,18 @@ pub fn Sweep.move_to(edit self, position: Size) {
 
   @covering.retain(index => position < @spans[index].end)
   @position = position
+}
+
+// Moves to `start`, and fills `found` with the indexes of the spans that have any position from
+// there up to `end`, in the order of their starts.
+pub fn Sweep.gather(edit self, start: Size, end: Size, edit found: List<Size>) {
+  require @position <= start < end
+
+  @move_to(start)
+  found.clear()
+  found.extend(@covering)
+  for index in @by_start[@started..] {
+    if end <= @spans[index].start { break }
+    found.push(index)
+  }
 }

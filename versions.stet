@@ -1,0 +1,143 @@
+// Compares each stretch with its versions, which are the stretches that overlap it and have its
+// label. Here a stretch counts as one of its own versions.
+
+part of stitch
+
+// What a piece's versions say about where findings with its label may start and stop.
+type Leeway {
+  // If the stretch may only be reported once, an item that any finding of it has to have. No item
+  // is in two findings, so there's then just one.
+  anchor: Size? = none,
+  // How many of its first items, and of its last, are its fringe. They lie beyond an end that
+  // another version's window saw, and are no more than half of the stretch. An end that's cut off
+  // has none.
+  first_fringe: Size = 0,
+  last_fringe: Size = 0,
+  // A version has all of the stretch, and also the item before it, or the item after it.
+  could_start_sooner: Bool = false,
+  could_end_later: Bool = false,
+}
+
+// What's true of the versions of the piece at index `of`, and so of any with its ends and label.
+// `reach` goes from the first item of any of them to the last. The leeway's anchor only applies if
+// a window saw the stretch whole, and saw all of that.
+type Versions { of: Size, reach: Span, leeway: Leeway }
+
+// Returns each piece's leeway. `preferred` is from preferred_pieces.
+fn leeways_of<L: Equal + Copy>(pieces: [Piece<L>], preferred: [Size?]) -> List<Leeway> {
+  var leeways = List.filled(pieces.size, Leeway {}), sweep = sweep_over(pieces)
+  var near = List<Size>(), known = List<Versions>()
+  favors = pieces.map(piece => favor_of(piece, pieces, preferred))
+  for index in copy sweep.by_start {
+    piece = pieces[index]
+    if piece.label is none { continue }
+
+    // Where windows overlap deeply, hundreds may have the very same stretch.
+    known.retain(each => pieces[each.of].start == piece.start)
+    if not known.any(each => pieces[each.of].is_like(piece)) {
+      sweep.gather(piece.start, piece.end, edit near)
+      known.push(versions_of(index, near, pieces, preferred, favors))
+    }
+
+    versions = known.first_where(each => pieces[each.of].is_like(piece)) else continue
+    is_whole = not piece.is_cut_at_start and not piece.is_cut_at_end
+    saw_all = piece.window.start <= versions.reach.start and versions.reach.end <= piece.window.end
+    leeways[index] = versions.leeway
+    if not (is_whole and saw_all) { leeways[index].anchor = none }
+    if piece.is_cut_at_start { leeways[index].first_fringe = 0 }
+    if piece.is_cut_at_end { leeways[index].last_fringe = 0 }
+  }
+
+  leeways
+}
+
+fn Piece.has_in_fringe(self, position: Size, leeway: Leeway) -> Bool {
+  position < @start + leeway.first_fringe or @end - leeway.last_fringe <= position
+}
+
+fn Piece.is_like<L: Equal>(self, other: Piece<L>) -> Bool {
+  (@start, @end) == (other.start, other.end) and @label == other.label
+}
+
+// How many more of a stretch's items the rule prefers its label for than not.
+fn favor_of<L: Equal>(piece: Piece<L>, pieces: [Piece<L>], preferred: [Size?]) -> Int {
+  if piece.label is none { return 0 }
+  preferred[piece.start..piece.end].sum(choice => if is_preferred(piece.label, choice, pieces) {
+    1
+  } else {
+    -1
+  })
+}
+
+// `near` has the indexes of the pieces that overlap the stretch, in the order of their starts.
+fn versions_of<L: Equal + Copy>(
+  index: Size,
+  near: [Size],
+  pieces: [Piece<L>],
+  preferred: [Size?],
+  favors: [Int],
+) -> Versions {
+  stretch = pieces[index]
+  var reach = Span { start: stretch.start, end: stretch.end }, common = reach
+  var first_unanimous = stretch.start, has_two = false, leeway = Leeway {}
+  for at in near {
+    other = pieces[at]
+    if other.label != stretch.label {
+      if other.start <= first_unanimous { first_unanimous = max(first_unanimous, other.end) }
+      continue
+    }
+
+    reach = Span { start: min(reach.start, other.start), end: max(reach.end, other.end) }
+    common = Span { start: max(common.start, other.start), end: min(common.end, other.end) }
+    has_two = has_two or other.window.finds_before(stretch.end, stretch.label, pieces[at + 1..])
+    leeway.allow_for(other, stretch)
+  }
+
+  // Versions that all have the same ends need no anchor, since reading on through a gap between two
+  // findings would always break fewer stretches.
+  if has_two or reach == common { return Versions { of: index, reach, leeway } }
+
+  // An item that every window gave the label has to be in a finding anyway, and one that's in every
+  // version rules none of them out. Only if there's neither does the anchor have to take sides.
+  leeway.anchor = if first_unanimous < stretch.end {
+    first_unanimous
+  } else if common.start < common.end {
+    (common.start + common.end) / 2
+  } else {
+    favored_item(stretch, near, pieces, preferred, favors)
+  }
+
+  Versions { of: index, reach, leeway }
+}
+
+fn Leeway.allow_for<L>(edit self, version: Piece<L>, stretch: Piece<L>) {
+  (before, after) = (version.start - stretch.start, stretch.end - version.end)
+  half = (stretch.end - stretch.start) / 2
+  if not version.is_cut_at_start and before <= half { @first_fringe = max(@first_fringe, before) }
+  if not version.is_cut_at_end and after <= half { @last_fringe = max(@last_fringe, after) }
+  if before < 0 and after <= 0 { @could_start_sooner = true }
+  if after < 0 and before <= 0 { @could_end_later = true }
+}
+
+// Returns an item of the stretch that's in the version that the rule favors most. If it can be,
+// it's one for which the rule prefers the label. It's near the middle, since ends may be trimmed.
+fn favored_item<L: Equal + Copy>(
+  stretch: Piece<L>,
+  near: [Size],
+  pieces: [Piece<L>],
+  preferred: [Size?],
+  favors: [Int],
+) -> Size {
+  best = near.filter(at => pieces[at].label == stretch.label).max_by(at => {
+    version = pieces[at]
+    shared = preferred[max(stretch.start, version.start)..min(stretch.end, version.end)]
+    is_wanted = shared.any(choice => is_preferred(stretch.label, choice, pieces))
+    (is_wanted, favors[at], -version.start, -version.end)
+  }) else panic("a stretch is one of its own versions")
+
+  start = max(stretch.start, pieces[best].start)
+  end = min(stretch.end, pieces[best].end)
+  List.filled_by(end - start, offset => start + offset).min_by(item => {
+    (not is_preferred(stretch.label, preferred[item], pieces), (item - (start + end) / 2).abs())
+  }) else panic("a version overlaps its stretch")
+}
