@@ -66,6 +66,34 @@ test "a stretch that both windows saw whole isn't cut in two" {
   expect text_of(result.disputed) == "10..11 17..18 23..24 29..30"
 }
 
+test "a boundary that's later in the second window doesn't hand the overlap to the first" {
+  result = result_of(40, [
+    "0..30: A 0..16, B 16..22, A 22..26, X 26..28, A 28..30",
+    "10..40: X 10..11, A 11..17, B 17..23, A 23..40",
+  ])
+
+  expect findings_of(result) is "A 0..16, B 16..22, A 23..40" | "A 0..16, B 17..23, A 23..40"
+  expect text_of(result.disputed) == "10..11 16..17 22..23 26..28"
+}
+
+test "nor does one that's earlier, and then no item is left out" {
+  result = result_of(40, [
+    "0..30: A 0..17, B 17..23, A 23..26, X 26..28, A 28..30",
+    "10..40: X 10..11, A 11..16, B 16..22, A 22..40",
+  ])
+
+  expect findings_of(result) == "A 0..17, B 17..22, A 22..40"
+}
+
+test "nor does one that's off by more items than the first window's mistake has" {
+  result = result_of(40, [
+    "0..30: A 0..15, B 15..27, X 27..28, B 28..30",
+    "10..40: X 10..11, A 11..18, B 18..40",
+  ])
+
+  expect findings_of(result) == "A 0..15, B 18..40"
+}
+
 test "a stretch that two windows saw whole is reported once, though two others saw less of it" {
   result = result_of(21, ["0..12: A 5..10", "3..15: A 7..14", "6..18: A 7..14", "9..21: A 11..14"])
   expect findings_of(result) == "A 7..14" and result.findings[0].is_disputed
