@@ -5,8 +5,8 @@ import stitch { Finding, Stretch, StretchWindow }
 import ./helpers { without_doubts }
 import ./plain_distrust { random_distrust }
 import ./scenes {
-  is_cut_at_end, is_cut_at_start, random_options, random_scene, remaining_parts, sees,
-  sloppy_windows, stretches_of, versions_in,
+  is_cut_at_end, is_cut_at_start, random_options, random_scene, relabeled, remaining_parts,
+  seen_through, sees, sloppy_windows, stretches_of, versions_in,
 }
 
 const scenes_per_seed = 60
@@ -66,6 +66,69 @@ test "a stretch that a window saw whole is reported at most once" (seed: u64) {
       for stretch in stretches_of(window) {
         if outcome.settles(window, stretch) { expect outcome.reports_of(stretch).size <= 1 }
       }
+    }
+  }
+}
+
+// Stretches of 8 to 15 items that fill the list. Neighbors have different labels.
+fn random_turns(edit rng: random.Rng, items: Size) -> List<Stretch<Char>> {
+  var turns = List<Stretch<Char>>(), start = 0, speaker = 0
+  while start < items {
+    end = if items - start < 23 { items } else { start + 8 + rng.below(8) }
+    speaker = (speaker + 1 + rng.below(2)) % 3
+    turns.push(Stretch { start, end, label: ['A', 'B', 'C'][speaker] })
+    start = end
+  }
+
+  turns
+}
+
+// The window moves each boundary by up to `error` items. It takes one of the three items at each
+// edge for an X, unless the list ends there.
+fn shaky_window(
+  edit rng: random.Rng,
+  truth: [Stretch<Char>],
+  start: Int,
+  end: Int,
+  error: Size,
+) -> StretchWindow<Char> {
+  var moved = copy truth
+  for index in 1..moved.size {
+    moved[index].start += rng.below(2 * error + 1) - error
+    moved[index - 1].end = moved[index].start
+  }
+
+  var window = StretchWindow {
+    start,
+    size: end - start,
+    stretches: seen_through(moved, start, end),
+  }
+
+  if start > 0 { window = relabeled(window, rng.below(3), 'X') }
+  if end < truth[truth.size - 1].end {
+    window = relabeled(window, end - start - 1 - rng.below(3), 'X')
+  }
+
+  window
+}
+
+test "windows that differ on every boundary, and err near their edges, give the true stretches" (
+  seed: u64,
+) {
+  set_time_limit(120s)
+  var rng = random.new(seed)
+  for _ in 0..scenes_per_seed / 4 {
+    (width, stride, error) = (96, [32, 48, 56][rng.below(3)], 1 + rng.below(2))
+    truth = random_turns(edit rng, width + 3 * stride)
+    windows = List.filled_by(4, at => {
+      shaky_window(edit rng, truth, at * stride, at * stride + width, error)
+    })
+
+    findings = stitch.stretches(width + 3 * stride, windows).findings
+    expect findings.map(each => each.label) == truth.map(each => each.label)
+    for index, finding in findings {
+      expect (finding.start - truth[index].start).abs() <= error
+      expect (finding.end - truth[index].end).abs() <= error
     }
   }
 }
