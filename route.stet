@@ -11,9 +11,13 @@ part of stitch
 data Cost {
   // The changes of window that break a stretch, or leave out an item without need.
   breaks: Int = 0,
-  // The items that don't get the label that the rule prefers.
+  // The items with each kind of Mistake. They're counted apart, so that a boundary never decides
+  // about anything else.
   mislabeled: Int = 0,
+  // Trimmed items count here too, or ends would be trimmed where a whole version does as well.
+  misplaced: Int = 0,
   left_out: Int = 0,
+  trimmed: Int = 0,
   // The items' margins in all, but negative, since more is better.
   minus_margins: Int = 0,
 }
@@ -39,6 +43,18 @@ type Crossing<L> {
   // Those with an anchor before the position, and those with one at it or after it.
   from_anchor: List<L?> = [],
   to_anchor: List<L?> = [],
+}
+
+// How the windows differ on some item.
+type Dispute<L> {
+  // They each gave it a label, but not all the same one. Only then may it be left out.
+  is_between_labels: Bool = false,
+  // If so, these are the labels of the stretches that have it in their fringe.
+  fringes: List<L?> = [],
+  // They only differ on a boundary. So the earlier version of one stretch, and the later version of
+  // the next, may both be reported without it. If just one of the two has versions, that goes only
+  // for its outermost item.
+  is_over_boundary: Bool = false,
 }
 
 // Asks the rule about each covered position, once and in order. Returns the index of a piece there
@@ -98,7 +114,7 @@ fn cheapest_route<L: Equal + Copy + Owned>(
   ]
   var candidates: List<Candidate> = [Candidate { step: 0, cost: Cost {} }]
   var sweep = sweep_over(pieces), next = List<Candidate>()
-  var crossing = Crossing<L> {}
+  var crossing = Crossing<L> {}, dispute = Dispute<L> {}
   for position in 0..size {
     invariant are_ends_at(position - 1, candidates, steps, pieces) and are_by_cost(candidates)
     invariant are_unbeaten(position, size, candidates, steps, pieces)
@@ -120,6 +136,7 @@ fn cheapest_route<L: Equal + Copy + Owned>(
     covering = sweep.covering[..]
     prove are_covering(covering, position, pieces)
     crossing.move_to(position, pieces, leeways, covering)
+    dispute.move_to(position, pieces, leeways, covering)
     next.clear()
     for at, index in covering {
       invariant next.size == at and (at == 0 or are_ends_at(position, next, steps, pieces))
@@ -146,7 +163,7 @@ fn cheapest_route<L: Equal + Copy + Owned>(
       var (previous, cost) = cheapest_way_in(
         candidates, steps, pieces, leeways, index, position, crossing, is_seen_across,
       )
-      cost.mislabeled += Int(not is_preferred(piece.label, preferred[position], pieces))
+      cost.add(dispute.mistake_of(index, position, preferred[position], pieces, leeways))
       cost.minus_margins -= whole_of(piece.window).margin(position)
       next.push(Candidate { step: steps.size, cost })
       steps.push(Step {
@@ -157,13 +174,11 @@ fn cheapest_route<L: Equal + Copy + Owned>(
       })
     }
 
-    // An item may only be left out if windows differ on it, and needn't be if one gave it no label.
-    if covering.all(index => pieces[index].label is not none)
-        and covering.any(index => pieces[index].label != pieces[covering[0]].label) {
+    if dispute.is_between_labels {
       var (previous, cost) =
         cheapest_way_in(candidates, steps, pieces, leeways, none, position, crossing, false)
-      cost.breaks += Int(not is_between_versions(position, pieces, leeways, covering))
-      cost.mislabeled += 1
+      cost.breaks += Int(not dispute.is_over_boundary)
+      cost.add(dispute.mistake_of(none, position, preferred[position], pieces, leeways))
       cost.left_out += 1
       next.push(Candidate { step: steps.size, cost })
       steps.push(Step {
@@ -188,25 +203,64 @@ fn cheapest_route<L: Equal + Copy + Owned>(
   route_ending_at<L>(steps, candidates[0].step, size, proof_only(pieces))
 }
 
-// Whether windows differ on the item only because they differ on a boundary. Then the earlier
-// version of one stretch, and the later version of the next, may both be reported without it. If
-// just one of the two has versions, that goes only for its outermost item.
-fn is_between_versions<L: Equal + Copy>(
+// How an item's reading differs from what the rule prefers. It's only misplaced if it lies on the
+// wrong side of a boundary that windows differ on.
+type Mistake = mislabeled | misplaced
+
+fn Cost.add(edit self, mistake: Mistake?) {
+  if mistake == :mislabeled { @mislabeled += 1 }
+  if mistake == :misplaced { @misplaced += 1 }
+}
+
+// Judges reading the item from the piece at `index`, or leaving it out.
+fn Dispute.mistake_of<L: Equal>(
+  self,
+  index: Size?,
+  position: Size,
+  preferred: Size?,
+  pieces: [Piece<L>],
+  leeways: [Leeway],
+) -> Mistake? {
+  at = preferred else return :mislabeled
+  wish = pieces[at]
+  own = index else return if @fringes.has(wish.label) { :misplaced } else { :mislabeled }
+  piece = pieces[own]
+  if piece.label != wish.label {
+    is_at_boundary = @fringes.has(wish.label) and @fringes.has(piece.label)
+    return if is_at_boundary { :misplaced } else { :mislabeled }
+  }
+
+  // It's as wrong to split a fragment off a stretch that a more central window goes on with, unless
+  // that window has much the same boundary.
+  is_split_off = piece.start == position
+    and piece.follows_same_label
+    and (piece.is_cut_at_end or pieces[own - 1].is_cut_at_start)
+  is_wished_whole = wish.start + leeways[at].first_fringe < position
+    and position < wish.end - leeways[at].last_fringe
+  if is_split_off and is_wished_whole { :mislabeled } else { none }
+}
+
+fn Dispute.move_to<L: Equal + Copy + Owned>(
+  edit self,
   position: Size,
   pieces: [Piece<L>],
   leeways: [Leeway],
   covering: [Size],
-) -> Bool {
-  var previous: Size? = none
+) {
+  @fringes.clear()
+  @is_over_boundary = false
+  @is_between_labels = covering.all(index => pieces[index].label is not none)
+    and covering[1..].any(index => pieces[index].label != pieces[covering[0]].label)
+  if not @is_between_labels { return }
+
   for index in covering {
     piece = pieces[index]
     if not piece.has_in_fringe(position, leeways[index]) { continue }
-    if position == piece.start or position == piece.end - 1 { return true }
-    if previous is some(other) and pieces[other].label != piece.label { return true }
-    previous = index
+    @fringes.push_unique(piece.label)
+    if @fringes.size > 1 or position == piece.start or position == piece.end - 1 {
+      @is_over_boundary = true
+    }
   }
-
-  false
 }
 
 // Sorts the step in the more central window first, and one with no piece last.
@@ -277,7 +331,11 @@ fn cheapest_way_in<L: Equal + Copy>(
     if at > 0 and candidate.cost >= best.cost { break }
     left = steps[candidate.step].piece
     breaks = breaks_between(pieces, leeways, left, index, position, crossing, is_seen_across)
-    cost = Cost { ..candidate.cost, breaks: candidate.cost.breaks + breaks }
+    trimmed = if breaks == 0 { trimmed_between(pieces, leeways, left, index, position) } else { 0 }
+    var cost = candidate.cost
+    cost.breaks += breaks
+    cost.misplaced += trimmed
+    cost.trimmed += trimmed
     if at == 0 or cost < best.cost { best = Candidate { step: candidate.step, cost } }
   }
 
@@ -349,6 +407,22 @@ fn breaks_between<L: Equal>(
   Int(is_break)
 }
 
+// How many items of their fringes two stretches lose, if they meet here.
+fn trimmed_between<L: Equal>(
+  pieces: [Piece<L>],
+  leeways: [Leeway],
+  left_index: Size?,
+  right_index: Size?,
+  position: Size,
+) -> Int {
+  left = left_index else return 0
+  right = right_index else return 0
+  if are_one_finding(pieces[left], pieces[right], position) { return 0 }
+  (after, before) = (pieces[left].end - position, position - pieces[right].start)
+  (if after <= leeways[left].last_fringe { after } else { 0 })
+    + (if before <= leeways[right].first_fringe { before } else { 0 })
+}
+
 // Whether it spoils a stretch to stop reading the piece at `index` just before `position`.
 fn stops_badly<L: Equal>(
   pieces: [Piece<L>],
@@ -365,10 +439,19 @@ fn stops_badly<L: Equal>(
   if piece.is_cut_at_end and crossing.to_seen_end.has(piece.label) { return true }
   if position == piece.end { return next is none and leeways[index].could_end_later }
 
+  // It may lose some of its fringe to the next stretch, since windows differ on where the two meet.
+  // If that has the same label, its own window has to have seen two stretches as well.
+  right = next else return true
+  if piece.end - position <= leeways[index].last_fringe
+      and pieces[right].label is not none
+      and (pieces[right].label != piece.label
+        or pieces.get(index + 1)?.follows_same_label == true) {
+    return false
+  }
+
   // The cut end of a fragment is its least reliable part, so it may give way to the next window.
   // But if that window saw all of the fragment's items, the fragment is kept or dropped as a whole.
   // And if it finds the same label in what would be trimmed, the two should be joined.
-  right = next else return true
   window = pieces[right].window
   not piece.is_cut_at_end
     or window.start <= piece.start
@@ -392,6 +475,12 @@ fn starts_badly<L: Equal>(
   }
 
   left = previous else return true
+  if position - piece.start <= leeways[index].first_fringe
+      and pieces[left].label is not none
+      and (pieces[left].label != piece.label or piece.follows_same_label) {
+    return false
+  }
+
   window = pieces[left].window
   not piece.is_cut_at_start
     or piece.end <= window.end

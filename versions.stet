@@ -8,9 +8,9 @@ type Leeway {
   // If the stretch may only be reported once, an item that any finding of it has to have. No item
   // is in two findings, so there's then just one.
   anchor: Size? = none,
-  // How many of its first items, and of its last, are its fringe. They lie beyond an end that
-  // another version's window saw, and are no more than half of the stretch. An end that's cut off
-  // has none.
+  // How many of its first items, and of its last, are its fringe. They lie beyond an end of another
+  // version, where that version's window has no more of the stretch, and are at most half of it. An
+  // end that's cut off neither has a fringe nor makes one.
   first_fringe: Size = 0,
   last_fringe: Size = 0,
   // A version has all of the stretch, and also the item before it, or the item after it.
@@ -90,7 +90,7 @@ fn versions_of<L: Equal + Copy>(
     reach = Span { start: min(reach.start, other.start), end: max(reach.end, other.end) }
     common = Span { start: max(common.start, other.start), end: min(common.end, other.end) }
     has_two = has_two or other.window.finds_before(stretch.end, stretch.label, pieces[at + 1..])
-    leeway.allow_for(other, stretch)
+    leeway.allow_for(at, stretch, pieces)
   }
 
   // Versions that all have the same ends need no anchor, since reading on through a gap between two
@@ -110,11 +110,28 @@ fn versions_of<L: Equal + Copy>(
   Versions { of: index, reach, leeway }
 }
 
-fn Leeway.allow_for<L>(edit self, version: Piece<L>, stretch: Piece<L>) {
+// Takes account of the stretch's version at `index`.
+fn Leeway.allow_for<L: Equal>(edit self, index: Size, stretch: Piece<L>, pieces: [Piece<L>]) {
+  version = pieces[index]
   (before, after) = (version.start - stretch.start, stretch.end - version.end)
   half = (stretch.end - stretch.start) / 2
-  if not version.is_cut_at_start and before <= half { @first_fringe = max(@first_fringe, before) }
-  if not version.is_cut_at_end and after <= half { @last_fringe = max(@last_fringe, after) }
+
+  // A neighbor with the same label that only reaches a little way into the stretch isn't more of
+  // it.
+  if @first_fringe < before <= half
+      and not version.is_cut_at_start
+      and (not version.window.finds_from(stretch.start, stretch.label, pieces[..index])
+        or (before < half and pieces[index - 1].start < stretch.start)) {
+    @first_fringe = before
+  }
+
+  if @last_fringe < after <= half
+      and not version.is_cut_at_end
+      and (not version.window.finds_before(stretch.end, stretch.label, pieces[index + 1..])
+        or (after < half and stretch.end < pieces[index + 1].end)) {
+    @last_fringe = after
+  }
+
   if before < 0 and after <= 0 { @could_start_sooner = true }
   if after < 0 and before <= 0 { @could_end_later = true }
 }

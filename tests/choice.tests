@@ -25,8 +25,19 @@ type Change = apart | joined | joined_by_a_guess | broken | forbidden
 
 fn end_of(window: StretchWindow<Char>) -> Int { window.start + window.size }
 
+fn margin_of(window: StretchWindow<Char>, position: Int) -> Int {
+  min(position - window.start, end_of(window) - 1 - position)
+}
+
 fn finds(window: StretchWindow<Char>, label: Char, start: Int, end: Int) -> Bool {
   List.filled_by(end - start, offset => label_at(window, start + offset)).has(label)
+}
+
+// The window has two stretches with one label, which meet just before the item.
+fn splits_at(window: StretchWindow<Char>, position: Int) -> Bool {
+  stretch_at(window, position) is some(own)
+    and own.start == position
+    and label_at(window, position - 1) == own.label
 }
 
 fn items_of(stretch: Stretch<Char>) -> List<Int> {
@@ -78,25 +89,71 @@ fn Choices.is_in_a_version(self, stretch: Stretch<Char>, position: Int) -> Bool 
   })
 }
 
-// The stretches that have the item in their fringe. It's then beyond a version's end, both ends
-// were seen, and the version doesn't lack more than half of the stretch there.
+// How many of the stretch's first items are its fringe, and how many of its last. They're beyond a
+// version's end, where both ends were seen, and are no more than half of the stretch.
+// The version's window has no more of the stretch there, unless it's a neighbor that reaches in.
+fn Choices.fringe(self, window: StretchWindow<Char>, own: Stretch<Char>) -> (Int, Int) {
+  var first = 0, last = 0
+  half = items_of(own).size / 2
+  for other in @windows {
+    for each in versions_in(other, own) {
+      if each.start - own.start <= half
+          and (not finds(other, own.label, own.start, max(own.start, each.start))
+            or (each.start - own.start < half
+              and stretch_at(other, each.start - 1) is some(previous)
+              and previous.start < own.start))
+          and not is_cut_at_start(window, own, @options.slack)
+          and not is_cut_at_start(other, each, @options.slack) {
+        first = max(first, each.start - own.start)
+      }
+
+      if own.end - each.end <= half
+          and (not finds(other, own.label, min(each.end, own.end), own.end)
+            or (own.end - each.end < half
+              and stretch_at(other, each.end) is some(next)
+              and own.end < next.end))
+          and not is_cut_at_end(size, window, own, @options.slack)
+          and not is_cut_at_end(size, other, each, @options.slack) {
+        last = max(last, own.end - each.end)
+      }
+    }
+  }
+
+  (first, last)
+}
+
+fn Choices.is_between_labels(self, position: Int) -> Bool {
+  labels = @labels_at(position)
+  not labels.has(none) and labels.any(label => label != labels[0])
+}
+
+// The stretches that have the item in their fringe, if it's between labels.
 fn Choices.fringes_at(self, position: Int) -> List<Stretch<Char>> {
+  if not @is_between_labels(position) { return [] }
   @windows.filter_map(window => {
     own = try stretch_at(window, position)
-    is_fringe = @windows.any(other => versions_in(other, own).any(each => {
-      is_before = position < each.start
-        and each.start - own.start <= own.end - each.start
-        and not is_cut_at_start(window, own, @options.slack)
-        and not is_cut_at_start(other, each, @options.slack)
-      is_after = each.end <= position
-        and own.end - each.end <= each.end - own.start
-        and not is_cut_at_end(size, window, own, @options.slack)
-        and not is_cut_at_end(size, other, each, @options.slack)
-      is_before or is_after
-    }))
-
-    if is_fringe { own } else { none }
+    (first, last) = @fringe(window, own)
+    if own.start + first <= position < own.end - last { none } else { own }
   })
+}
+
+// How many items the stretch before the position would lose of its fringe, if it stopped there for
+// another stretch, and how many that one would lose.
+fn Choices.fringes_lost(
+  self,
+  from: StretchWindow<Char>,
+  to: StretchWindow<Char>,
+  position: Int,
+) -> (Int, Int) {
+  left = stretch_at(from, position - 1) else return (0, 0)
+  right = stretch_at(to, position) else return (0, 0)
+  (after, before) = (left.end - position, position - right.start)
+  may_trim_left = left.label != right.label or splits_at(from, left.end)
+  may_trim_right = left.label != right.label or splits_at(to, right.start)
+  (
+    if may_trim_left and after <= @fringe(from, left).1 { after } else { 0 },
+    if may_trim_right and before <= @fringe(to, right).0 { before } else { 0 },
+  )
 }
 
 fn Choices.is_between_versions(self, position: Int) -> Bool {
@@ -157,7 +214,8 @@ fn Choices.change(
     if is_cut and is_start_seen and after?.label == across.label { return :broken }
   }
 
-  if goes_on and before is some(left) {
+  (lost_end, lost_start) = @fringes_lost(from, to, position)
+  if goes_on and lost_end == 0 and before is some(left) {
     may_trim = was_cut
       and to != nowhere
       and not sees(to, left.start)
@@ -165,7 +223,7 @@ fn Choices.change(
     if not may_trim { return :broken }
   }
 
-  if came_before and after is some(right) {
+  if came_before and lost_start == 0 and after is some(right) {
     may_trim = is_cut
       and from != nowhere
       and not sees(from, right.end - 1)
@@ -182,21 +240,47 @@ data Way {
   picture: Text = "",
   breaks: Int = 0,
   mislabeled: Int = 0,
+  misplaced: Int = 0,
   left_out: Int = 0,
+  trimmed: Int = 0,
   margins: Int = 0,
 }
 
-fn Way.faults(self) -> (Int, Int, Int, Int) { (@breaks, @mislabeled, @left_out, -@margins) }
+fn Way.faults(self) -> List<Int> {
+  [@breaks, @mislabeled, @misplaced, @left_out, @trimmed, -@margins]
+}
 
 // The windows that an item may be read from.
 fn Choices.options_at(self, position: Int) -> List<StretchWindow<Char>> {
   var options = @windows.filter(window => sees(window, position))
-  labels = @labels_at(position)
-  if labels.is_empty() or (not labels.has(none) and labels.any(label => label != labels[0])) {
-    options.push(nowhere)
+  if options.is_empty() or @is_between_labels(position) { options.push(nowhere) }
+  options
+}
+
+// Whether reading the item from the window mislabels it, and whether it only misplaces a boundary.
+fn Choices.mistakes(self, window: StretchWindow<Char>, position: Int) -> (Int, Int) {
+  label = label_at(window, position)
+  if window == nowhere or not @prefers(label, position) {
+    fringes = @fringes_at(position)
+    is_at_boundary = fringes.any(each => @prefers(each.label, position))
+      and (window == nowhere or fringes.any(each => each.label == label))
+    return (Int(not is_at_boundary), Int(is_at_boundary))
   }
 
-  options
+  // It's also a mistake to split off a fragment, if the most central window with its label doesn't.
+  central = @windows.filter(other => label_at(other, position) == label).min_by(other => {
+    whole = @wholes[other.run]
+    (-margin_of(whole, position), -whole.size, whole.start, whole.run)
+  }) else return (0, 0)
+
+  across = stretch_at(central, position) else return (0, 0)
+  (first, last) = @fringe(central, across)
+  is_split_off = splits_at(window, position)
+    and (stretch_at(window, position) is some(own)
+        and is_cut_at_end(size, window, own, @options.slack)
+      or stretch_at(window, position - 1) is some(own)
+        and is_cut_at_start(window, own, @options.slack))
+  (Int(is_split_off and across.start + first < position < across.end - last), 0)
 }
 
 // What it adds to a way, to read an item from one window after the one before from another.
@@ -208,17 +292,18 @@ fn Choices.step(self, from: StretchWindow<Char>, to: StretchWindow<Char>, positi
   letter = label else '.'
   is_left_out = to == nowhere and @preferred[position] is not :uncovered
   whole = @wholes.get(to.run) else nowhere
+  breaks = Int(change is :broken | :joined_by_a_guess)
+  (lost_end, lost_start) = @fringes_lost(from, to, position)
+  trimmed = if change is :apart { lost_end + lost_start } else { 0 }
+  (mislabeled, misplaced) = @mistakes(to, position)
   Way {
     picture: "{if change is :joined | :joined_by_a_guess { letter.lower_ascii() } else { letter }}",
-    breaks: Int(change is :broken | :joined_by_a_guess)
-      + Int(is_left_out and not @is_between_versions(position)),
+    breaks: breaks + Int(is_left_out and not @is_between_versions(position)),
     left_out: Int(is_left_out),
-    mislabeled: Int(to == nowhere or not @prefers(label, position)),
-    margins: if to == nowhere {
-      0
-    } else {
-      min(position - whole.start, end_of(whole) - 1 - position)
-    },
+    mislabeled,
+    misplaced: misplaced + trimmed,
+    trimmed,
+    margins: if to == nowhere { 0 } else { margin_of(whole, position) },
   }
 }
 
@@ -238,7 +323,9 @@ fn Choices.best_pictures(self) -> List<Text> {
           picture: way.picture + step.picture,
           breaks: way.breaks + step.breaks,
           mislabeled: way.mislabeled + step.mislabeled,
+          misplaced: way.misplaced + step.misplaced,
           left_out: way.left_out + step.left_out,
+          trimmed: way.trimmed + step.trimmed,
           margins: way.margins + step.margins,
         })
       }

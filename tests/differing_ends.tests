@@ -94,6 +94,30 @@ test "nor does one that's off by more items than the first window's mistake has"
   expect findings_of(result) == "A 0..15, B 18..40"
 }
 
+test "nor does one between two stretches with one label" {
+  result = result_of(40, [
+    "0..30: A 0..17, A 17..26, X 26..28, A 28..30",
+    "10..40: X 10..11, A 11..16, A 16..40",
+  ])
+
+  expect findings_of(result) == "A 0..17, A 17..40"
+}
+
+test "nor is a window's last item reported, to save trimming a boundary, if it has the label before it" {
+  result = result_of(40, [
+    "0..30: B 0..15, A 15..29, A 29..30",
+    "10..40: X 10..11, B 11..14, A 14..30, B 30..40",
+  ])
+
+  expect findings_of(result) == "B 0..15, A 15..30, B 30..40"
+}
+
+test "no end is trimmed where a whole version does as well" {
+  result =
+    result_of(40, ["0..30: B 0..16, A 16..24, C 24..30", "10..40: B 10..15, A 15..23, C 23..40"])
+  expect findings_of(result) is "B 0..16, A 16..24, C 24..40" | "B 0..15, A 15..23, C 23..40"
+}
+
 test "a stretch that two windows saw whole is reported once, though two others saw less of it" {
   result = result_of(21, ["0..12: A 5..10", "3..15: A 7..14", "6..18: A 7..14", "9..21: A 11..14"])
   expect findings_of(result) == "A 7..14" and result.findings[0].is_disputed

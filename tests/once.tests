@@ -127,8 +127,9 @@ test "windows that differ on every boundary, and err near their edges, give the 
     findings = stitch.stretches(width + 3 * stride, windows).findings
     expect findings.map(each => each.label) == truth.map(each => each.label)
     for index, finding in findings {
-      expect (finding.start - truth[index].start).abs() <= error
-      expect (finding.end - truth[index].end).abs() <= error
+      // A version that starts or ends beside an X is one item short, and may still win.
+      expect -error <= finding.start - truth[index].start <= error + 1
+      expect -error <= truth[index].end - finding.end <= error + 1
     }
   }
 }
