@@ -142,3 +142,20 @@ test "two versions of a stretch aren't both reported, even far from any edge" {
   expect findings_of(result) is "A 446..449" | "A 447..451" and result.findings[0].is_disputed
   expect text_of(result.disputed) == "446..451"
 }
+
+test "the last item that remains of a window isn't an extra finding beside the real one" {
+  result = result_of(15, ["0..10: A 7..10", "5..15: A 8..13"], Distrust { first: 2, last: 2 })
+  expect findings_of(result) is "A 7..13" | "A 8..13"
+  expect text_of(result.disputed) == "7..8"
+}
+
+test "nor is a window's last item, where the next window starts" {
+  result = result_of(40, [
+    "0..20: B 0..19, A 19..20",
+    "10..30: C 10..11, B 11..20, A 20..26, B 26..30",
+    "20..40: A 20..26, B 26..40",
+  ])
+
+  expect findings_of(result) is "B 0..19, A 19..26, B 26..40" | "B 0..19, A 20..26, B 26..40"
+  expect text_of(result.disputed) == "10..11 19..20"
+}

@@ -238,8 +238,8 @@ test "a window that saw nothing across an edge doesn't overrule the fragments th
   expect stitched(["...A", "    A...", "   .."]) == "...Aa..."
 }
 
-test "a window that saw a stretch start at an edge keeps the fragments there apart" {
-  expect stitched(["...A", "    A...", "   .A"]) == "...AA..."
+test "a window that saw a stretch start at an edge doesn't keep the fragment before it apart" {
+  expect stitched(["...A", "    A...", "   .A"]) is "...Aa..." | "....A..."
 }
 
 test "a window that saw only the last item of a stretch at an edge doesn't keep fragments apart" {
