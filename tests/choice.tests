@@ -6,7 +6,7 @@ import ./helpers { picture_of, without_doubts }
 import ./plain_distrust { random_distrust }
 import ./scenes {
   Options, by_item, is_cut_at_end, is_cut_at_start, label_at, random_options, random_scene,
-  remaining_parts, sees, sloppy_windows, stretch_at, versions_in,
+  remaining_parts, sees, sloppy_windows, splits_at, stretch_at, versions_in,
 }
 
 const size = 9
@@ -31,13 +31,6 @@ fn margin_of(window: StretchWindow<Char>, position: Int) -> Int {
 
 fn finds(window: StretchWindow<Char>, label: Char, start: Int, end: Int) -> Bool {
   List.filled_by(end - start, offset => label_at(window, start + offset)).has(label)
-}
-
-// The window has two stretches with one label, which meet just before the item.
-fn splits_at(window: StretchWindow<Char>, position: Int) -> Bool {
-  stretch_at(window, position) is some(own)
-    and own.start == position
-    and label_at(window, position - 1) == own.label
 }
 
 fn items_of(stretch: Stretch<Char>) -> List<Int> {

@@ -5,7 +5,7 @@ import stitch { Finding, Stretch, StretchWindow }
 import ./helpers { without_doubts }
 import ./plain_distrust { random_distrust }
 import ./scenes {
-  is_cut_at_end, is_cut_at_start, random_options, random_scene, relabeled, remaining_parts,
+  is_cut_at_end, is_cut_at_start, is_seam, random_options, random_scene, relabeled, remaining_parts,
   seen_through, sees, sloppy_windows, stretches_of, versions_in,
 }
 
@@ -65,6 +65,22 @@ test "a stretch that a window saw whole is reported at most once" (seed: u64) {
     for window in outcome.windows {
       for stretch in stretches_of(window) {
         if outcome.settles(window, stretch) { expect outcome.reports_of(stretch).size <= 1 }
+      }
+    }
+  }
+}
+
+test "a fragment isn't reported beside the stretch that it meets, if that one's window missed it" (
+  seed: u64,
+) {
+  set_time_limit(120s)
+  var rng = random.new(seed)
+  for _ in 0..scenes_per_seed {
+    outcome = random_outcome(edit rng)
+    for index in 1..outcome.findings.size {
+      (left, right) = (outcome.findings[index - 1], outcome.findings[index])
+      if (left.end, left.label) == (right.start, right.label) {
+        expect not is_seam(size, outcome.windows, outcome.slack, right.start, right.label)
       }
     }
   }

@@ -155,6 +155,39 @@ pub fn is_cut_at_end(
   end < size and after.size <= slack and after.all(label => label is none)
 }
 
+// The window has two stretches with one label, which meet just before the item.
+pub fn splits_at(window: StretchWindow<Char>, position: Int) -> Bool {
+  stretch_at(window, position) is some(own)
+    and own.start == position
+    and label_at(window, position - 1) == own.label
+}
+
+// A fragment with the label is cut off just before the item, where it meets another window's
+// stretch with that label. That window saw all of the fragment, and gave none of it the label. And
+// no window found two such stretches meeting there.
+pub fn is_seam(
+  size: Size,
+  windows: [StretchWindow<Char>],
+  slack: Size,
+  position: Int,
+  label: Char,
+) -> Bool {
+  is_split = windows.any(each => splits_at(each, position) and label_at(each, position) == label)
+  not is_split and windows.any(one => windows.any(other => {
+    left = stretch_at(one, position - 1) else return false
+    right = stretch_at(other, position) else return false
+    (left.end, left.label, right.start, right.label) == (position, label, position, label)
+      and ((is_cut_at_end(size, one, left, slack) and missed_all_of(other, left))
+        or (is_cut_at_start(other, right, slack) and missed_all_of(one, right)))
+  }))
+}
+
+fn missed_all_of(window: StretchWindow<Char>, stretch: Stretch<Char>) -> Bool {
+  sees(window, stretch.start)
+    and sees(window, stretch.end - 1)
+    and versions_in(window, stretch).is_empty()
+}
+
 // The same window, with a label or none for each item.
 pub fn by_item(window: StretchWindow<Char>) -> Window<Char?> {
   values = List.filled_by(window.size, offset => label_at(window, window.start + offset))
