@@ -205,6 +205,10 @@ fn sweep_over<L>(pieces: [Piece<L>]) -> Sweep {
   Sweep(pieces.map(piece => Span { start: piece.start, end: piece.end }))
 }
 
+fn is_followed_by_same_label<L>(pieces: [Piece<L>], index: Size) -> Bool {
+  pieces.get(index + 1) is some(next) and next.follows_same_label
+}
+
 // Whether the window gives the label to an item before `end`, among those of its pieces that
 // `later` begins with.
 fn Place.finds_before<L: Equal>(self, end: Size, label: L?, later: [Piece<L>]) -> Bool {
@@ -227,7 +231,7 @@ fn Place.finds_from<L: Equal>(self, start: Size, label: L?, earlier: [Piece<L>])
 }
 
 // Whether the item before `position`, read from `left`, and the item at it, read from `right`, are
-// in one finding.
+// in one finding, whatever other windows say.
 fn are_one_finding<L: Equal>(left: Piece<L>, right: Piece<L>, position: Size) -> Bool {
   run_together(left, right, position)
     and (left.is_cut_at_end

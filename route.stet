@@ -43,6 +43,8 @@ type Crossing<L> {
   // Those with an anchor before the position, and those with one at it or after it.
   from_anchor: List<L?> = [],
   to_anchor: List<L?> = [],
+  // These labels have a seam at the position, so no two findings with one of them may meet there.
+  seams: List<L?> = [],
 }
 
 // How the windows differ on some item.
@@ -289,6 +291,7 @@ fn Crossing.move_to<L: Equal + Copy + Owned>(
   @to_seen_end.clear()
   @from_anchor.clear()
   @to_anchor.clear()
+  @seams.clear()
   for at, index in covering {
     invariant every label: L? {
       @from_seen_start.has(label) == any done in 0..at {
@@ -302,6 +305,7 @@ fn Crossing.move_to<L: Equal + Copy + Owned>(
     }
 
     piece = pieces[index]
+    if piece.start == position and leeways[index].starts_at_seam { @seams.push_unique(piece.label) }
     if piece.label is none or piece.start == position { continue }
     if not piece.is_cut_at_start { @from_seen_start.push_unique(piece.label) }
     if not piece.is_cut_at_end { @to_seen_end.push_unique(piece.label) }
@@ -372,6 +376,23 @@ fn route_ending_at<L: Equal + Copy>(
   route
 }
 
+// Whether the item before `position`, read from the left piece, and the item at it, read from the
+// right one, are in one finding.
+fn are_joined<L: Equal>(
+  pieces: [Piece<L>],
+  leeways: [Leeway],
+  left: Size,
+  right: Size,
+  position: Size,
+) -> Bool {
+  (before, after) = (pieces[left], pieces[right])
+  are_one_finding(before, after, position)
+    or (leeways[right].starts_at_seam
+      and (before.end, after.start) == (position, position)
+      and (before.is_cut_at_end or after.is_cut_at_start)
+      and before.label == after.label)
+}
+
 // How many breaks it costs to read the item before `position` from the left piece, and the item at
 // it from the right one. `is_seen_across` says that the right one's window starts here, and that
 // another window saw both items and gave this one the same label.
@@ -386,12 +407,21 @@ fn breaks_between<L: Equal>(
 ) -> Int {
   var is_split = false
   if left_index is some(left) and right_index is some(right) {
-    if are_one_finding(pieces[left], pieces[right], position) {
+    if are_joined(pieces, leeways, left, right, position) {
       // Two windows that only touch can't tell one stretch from two, so they defer to one that can.
       return Int(is_seen_across and pieces[left].window.end == pieces[right].window.start)
     }
 
-    is_split = run_together(pieces[left], pieces[right], position)
+    label = pieces[left].label
+    if label is not none and label == pieces[right].label {
+      if crossing.seams.has(label) { return forbidden }
+
+      // Two findings shouldn't meet inside one stretch, if neither's window saw them meet.
+      is_split = run_together(pieces[left], pieces[right], position)
+        or ((crossing.from_seen_start.has(label) or crossing.to_seen_end.has(label))
+          and not pieces[right].follows_same_label
+          and not is_followed_by_same_label(pieces, left))
+    }
   }
 
   if left_index is some(left) and crossing.to_anchor.has(pieces[left].label) { return forbidden }
@@ -417,7 +447,8 @@ fn trimmed_between<L: Equal>(
 ) -> Int {
   left = left_index else return 0
   right = right_index else return 0
-  if are_one_finding(pieces[left], pieces[right], position) { return 0 }
+  if are_joined(pieces, leeways, left, right, position) { return 0 }
+
   (after, before) = (pieces[left].end - position, position - pieces[right].start)
   (if after <= leeways[left].last_fringe { after } else { 0 })
     + (if before <= leeways[right].first_fringe { before } else { 0 })
@@ -444,16 +475,17 @@ fn stops_badly<L: Equal>(
   right = next else return true
   if piece.end - position <= leeways[index].last_fringe
       and pieces[right].label is not none
-      and (pieces[right].label != piece.label
-        or pieces.get(index + 1)?.follows_same_label == true) {
+      and (pieces[right].label != piece.label or is_followed_by_same_label(pieces, index)) {
     return false
   }
 
   // The cut end of a fragment is its least reliable part, so it may give way to the next window.
   // But if that window saw all of the fragment's items, the fragment is kept or dropped as a whole.
-  // And if it finds the same label in what would be trimmed, the two should be joined.
+  // And if it finds the same label in what would be trimmed, the two should be joined, as they
+  // should at a seam.
   window = pieces[right].window
   not piece.is_cut_at_end
+    or leeways[index].ends_at_seam
     or window.start <= piece.start
     or window.finds_before(piece.end, piece.label, pieces[right..])
 }
@@ -483,6 +515,7 @@ fn starts_badly<L: Equal>(
 
   window = pieces[left].window
   not piece.is_cut_at_start
+    or leeways[index].starts_at_seam
     or piece.end <= window.end
     or window.finds_from(piece.start, piece.label, pieces[..left + 1])
 }

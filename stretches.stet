@@ -153,7 +153,7 @@ fn stitch_parts<L: Equal + Copy + Owned, E>(
   preferred = preferred_pieces(size, pieces, rule, whole_of)
   leeways = leeways_of(pieces, preferred)
   route = cheapest_route(size, pieces, leeways, preferred, whole_of)
-  var findings = findings_along(pieces, route)
+  var findings = findings_along(pieces, leeways, route)
   mark_findings(edit findings, pieces)
   proof findings_are_reported(findings, route, pieces, windows, size, edge_slack)
   prove every finding in findings { finding.is_marked_right(windows, size, edge_slack) } by {
@@ -172,7 +172,11 @@ fn stitch_parts<L: Equal + Copy + Owned, E>(
 
 // A route has the index of the piece that each position is read from, or none if it's uncovered or
 // left out.
-fn findings_along<L: Equal + Copy + Owned>(pieces: [Piece<L>], route: [Size?]) -> List<Finding<L>> {
+fn findings_along<L: Equal + Copy + Owned>(
+  pieces: [Piece<L>],
+  leeways: [Leeway],
+  route: [Size?],
+) -> List<Finding<L>> {
   proved require are_tidy(pieces) and is_route(route, pieces)
 
   claim are_along(result, route, pieces)
@@ -196,7 +200,7 @@ fn findings_along<L: Equal + Copy + Owned>(pieces: [Piece<L>], route: [Size?]) -
     label = pieces[index].label else continue
     is_joined = position > 0
       and route[position - 1] is some(left)
-      and are_one_finding(pieces[left], pieces[index], position)
+      and are_joined(pieces, leeways, left, index, position)
 
     if is_joined {
       findings[findings.size - 1].end = position + 1

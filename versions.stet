@@ -13,9 +13,13 @@ type Leeway {
   // end that's cut off neither has a fringe nor makes one.
   first_fringe: Size = 0,
   last_fringe: Size = 0,
-  // A version has all of the stretch, and also the item before it, or the item after it.
+  // A version has the item before the stretch, or the item after it, and could stand in for it: it
+  // has all of the stretch, or most of it lies beyond.
   could_start_sooner: Bool = false,
   could_end_later: Bool = false,
+  // It has a seam for its label at that end, as is_seam explains.
+  starts_at_seam: Bool = false,
+  ends_at_seam: Bool = false,
 }
 
 // What's true of the versions of the piece at index `of`, and so of any with its ends and label.
@@ -35,7 +39,7 @@ fn leeways_of<L: Equal + Copy>(pieces: [Piece<L>], preferred: [Size?]) -> List<L
     // Where windows overlap deeply, hundreds may have the very same stretch.
     known.retain(each => pieces[each.of].start == piece.start)
     if not known.any(each => pieces[each.of].is_like(piece)) {
-      sweep.gather(piece.start, piece.end, edit near)
+      sweep.gather(max(piece.start - 1, 0), piece.end + 1, edit near)
       known.push(versions_of(index, near, pieces, preferred, favors))
     }
 
@@ -44,8 +48,17 @@ fn leeways_of<L: Equal + Copy>(pieces: [Piece<L>], preferred: [Size?]) -> List<L
     saw_all = piece.window.start <= versions.reach.start and versions.reach.end <= piece.window.end
     leeways[index] = versions.leeway
     if not (is_whole and saw_all) { leeways[index].anchor = none }
-    if piece.is_cut_at_start { leeways[index].first_fringe = 0 }
-    if piece.is_cut_at_end { leeways[index].last_fringe = 0 }
+
+    // A finding that has a fragment may begin anywhere in it, and so inside any of its versions.
+    if piece.is_cut_at_start {
+      leeways[index].first_fringe = 0
+      leeways[index].could_end_later = piece.end < versions.reach.end
+    }
+
+    if piece.is_cut_at_end {
+      leeways[index].last_fringe = 0
+      leeways[index].could_start_sooner = versions.reach.start < piece.start
+    }
   }
 
   leeways
@@ -54,6 +67,8 @@ fn leeways_of<L: Equal + Copy>(pieces: [Piece<L>], preferred: [Size?]) -> List<L
 fn Piece.has_in_fringe(self, position: Size, leeway: Leeway) -> Bool {
   position < @start + leeway.first_fringe or @end - leeway.last_fringe <= position
 }
+
+fn Piece.overlaps_with(self, other: Piece<L>) -> Bool { @start < other.end and other.start < @end }
 
 fn Piece.is_like<L: Equal>(self, other: Piece<L>) -> Bool {
   (@start, @end) == (other.start, other.end) and @label == other.label
@@ -69,7 +84,8 @@ fn favor_of<L: Equal>(piece: Piece<L>, pieces: [Piece<L>], preferred: [Size?]) -
   })
 }
 
-// `near` has the indexes of the pieces that overlap the stretch, in the order of their starts.
+// `near` has the indexes of the pieces that overlap or meet the stretch, in the order of their
+// starts.
 fn versions_of<L: Equal + Copy>(
   index: Size,
   near: [Size],
@@ -79,9 +95,15 @@ fn versions_of<L: Equal + Copy>(
 ) -> Versions {
   stretch = pieces[index]
   var reach = Span { start: stretch.start, end: stretch.end }, common = reach
-  var first_unanimous = stretch.start, has_two = false, leeway = Leeway {}
+  var first_unanimous = stretch.start, has_two = false
+  var leeway = Leeway {
+    starts_at_seam: is_seam(stretch.start, stretch.label, near, pieces),
+    ends_at_seam: is_seam(stretch.end, stretch.label, near, pieces),
+  }
+
   for at in near {
     other = pieces[at]
+    if not other.overlaps_with(stretch) { continue }
     if other.label != stretch.label {
       if other.start <= first_unanimous { first_unanimous = max(first_unanimous, other.end) }
       continue
@@ -110,6 +132,44 @@ fn versions_of<L: Equal + Copy>(
   Versions { of: index, reach, leeway }
 }
 
+// A seam is where a fragment is cut off just as it meets a stretch with its label, whose window saw
+// all of the fragment and gave none of it that label. The two are then taken for one thing, unless
+// some window found two stretches meeting there. `near` has the pieces on both sides of the
+// position.
+fn is_seam<L: Equal>(position: Size, label: L?, near: [Size], pieces: [Piece<L>]) -> Bool {
+  is_missed_on_the_left = near.any(at => {
+    fragment = pieces[at]
+    fragment.is_cut_at_end
+      and fragment.end == position
+      and fragment.label == label
+      and near.any(other => {
+        met = pieces[other]
+        met.start == position
+          and met.window.start <= fragment.start
+          and met.label == label
+          and not met.window.finds_from(fragment.start, label, pieces[..other])
+      })
+  })
+
+  is_missed_on_the_right = near.any(at => {
+    fragment = pieces[at]
+    fragment.is_cut_at_start
+      and fragment.start == position
+      and fragment.label == label
+      and near.any(other => {
+        met = pieces[other]
+        met.end == position
+          and fragment.end <= met.window.end
+          and met.label == label
+          and not met.window.finds_before(fragment.end, label, pieces[other + 1..])
+      })
+  })
+
+  (is_missed_on_the_left or is_missed_on_the_right) and not near.any(at => {
+    pieces[at].start == position and pieces[at].follows_same_label and pieces[at].label == label
+  })
+}
+
 // Takes account of the stretch's version at `index`.
 fn Leeway.allow_for<L: Equal>(edit self, index: Size, stretch: Piece<L>, pieces: [Piece<L>]) {
   version = pieces[index]
@@ -132,8 +192,9 @@ fn Leeway.allow_for<L: Equal>(edit self, index: Size, stretch: Piece<L>, pieces:
     @last_fringe = after
   }
 
-  if before < 0 and after <= 0 { @could_start_sooner = true }
-  if after < 0 and before <= 0 { @could_end_later = true }
+  version_half = (version.end - version.start) / 2
+  if before < 0 and (after <= 0 or -before > version_half) { @could_start_sooner = true }
+  if after < 0 and (before <= 0 or -after > version_half) { @could_end_later = true }
 }
 
 // Returns an item of the stretch that's in the version that the rule favors most. If it can be,
@@ -145,12 +206,15 @@ fn favored_item<L: Equal + Copy>(
   preferred: [Size?],
   favors: [Int],
 ) -> Size {
-  best = near.filter(at => pieces[at].label == stretch.label).max_by(at => {
-    version = pieces[at]
-    shared = preferred[max(stretch.start, version.start)..min(stretch.end, version.end)]
-    is_wanted = shared.any(choice => is_preferred(stretch.label, choice, pieces))
-    (is_wanted, favors[at], -version.start, -version.end)
-  }) else panic("a stretch is one of its own versions")
+  best = near
+      .filter(at => pieces[at].overlaps_with(stretch) and pieces[at].label == stretch.label)
+      .max_by(at => {
+        version = pieces[at]
+        shared = preferred[max(stretch.start, version.start)..min(stretch.end, version.end)]
+        is_wanted = shared.any(choice => is_preferred(stretch.label, choice, pieces))
+        (is_wanted, favors[at], -version.start, -version.end)
+      })
+    else panic("a stretch is one of its own versions")
 
   start = max(stretch.start, pieces[best].start)
   end = min(stretch.end, pieces[best].end)

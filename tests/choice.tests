@@ -5,7 +5,7 @@ import stitch { Cell, Stretch, StretchWindow }
 import ./helpers { picture_of, without_doubts }
 import ./plain_distrust { random_distrust }
 import ./scenes {
-  Options, by_item, is_cut_at_end, is_cut_at_start, label_at, random_options, random_scene,
+  Options, by_item, is_cut_at_end, is_cut_at_start, is_seam, label_at, random_options, random_scene,
   remaining_parts, sees, sloppy_windows, splits_at, stretch_at, versions_in,
 }
 
@@ -42,6 +42,10 @@ fn Choices.labels_at(self, position: Int) -> List<Char?> {
   @windows.filter(window => sees(window, position)).map(window => label_at(window, position))
 }
 
+fn Choices.is_seam(self, position: Int, label: Char) -> Bool {
+  is_seam(size, @windows, @options.slack, position, label)
+}
+
 fn Choices.prefers(self, label: Char?, position: Int) -> Bool {
   @preferred[position].value() is some(wish) and wish == label
 }
@@ -75,10 +79,19 @@ fn Choices.anchor(self, window: StretchWindow<Char>, stretch: Stretch<Char>) -> 
   shared.min_by(at => (not @prefers(stretch.label, at), (at - shared[shared.size / 2]).abs()))
 }
 
-// Whether a stretch with the same label has all of this one, and the item too.
-fn Choices.is_in_a_version(self, stretch: Stretch<Char>, position: Int) -> Bool {
-  @windows.flat_map(other => versions_in(other, stretch)).any(each => {
-    each.start <= min(stretch.start, position) and max(stretch.end, position + 1) <= each.end
+// Whether a stretch with the same label has the item beside this one, and all of it too, but for a
+// far end that's cut off. It also counts if most of it lies beyond this one.
+fn Choices.is_in_a_version(
+  self,
+  window: StretchWindow<Char>,
+  own: Stretch<Char>,
+  position: Int,
+) -> Bool {
+  @windows.flat_map(other => versions_in(other, own)).any(each => {
+    has_all = (each.start <= own.start or is_cut_at_start(window, own, @options.slack))
+      and (own.end <= each.end or is_cut_at_end(size, window, own, @options.slack))
+    beyond = if position < own.start { own.start - each.start } else { each.end - own.end }
+    each.start <= position < each.end and (has_all or 2 * beyond > each.end - each.start)
   })
 }
 
@@ -169,17 +182,22 @@ fn Choices.change(
   came_before = after is some(right) and stretch_at(to, position - 1) == right
   was_cut = before is some(left) and is_cut_at_end(size, from, left, @options.slack)
   is_cut = after is some(right) and is_cut_at_start(to, right, @options.slack)
+  is_at_seam =
+    after is some(right) and before?.label == right.label and @is_seam(position, right.label)
   is_one_run = before is some(left)
     and after is some(right)
     and left.label == right.label
     and (goes_on or was_cut)
     and (came_before or is_cut)
     and (goes_on or came_before or end_of(from) == to.start)
-  if is_one_run and (before == after or was_cut or is_cut) {
+  is_joined_at_seam = is_at_seam and not goes_on and not came_before and (was_cut or is_cut)
+  if is_joined_at_seam or (is_one_run and (before == after or was_cut or is_cut)) {
     is_seen_across =
       @windows.any(other => sees(other, position - 1) and label_at(other, position) == after?.label)
     return if end_of(from) == to.start and is_seen_across { :joined_by_a_guess } else { :joined }
   }
+
+  if is_at_seam { return :forbidden }
 
   // No finding may stop or start inside a stretch with its label, and so miss its anchor.
   for other in @windows {
@@ -191,9 +209,28 @@ fn Choices.change(
 
   if is_one_run { return :broken }
 
+  // Two findings don't meet inside a stretch with their label, unless one's window saw two there.
+  if before is some(left)
+      and after is some(right)
+      and left.label == right.label
+      and not splits_at(from, left.end)
+      and not splits_at(to, right.start)
+      and @windows.any(other => {
+        across = stretch_at(other, position) else return false
+        across.start < position
+          and across.label == left.label
+          and not (is_cut_at_start(other, across, @options.slack)
+            and is_cut_at_end(size, other, across, @options.slack))
+      }) {
+    return :broken
+  }
+
   // An item isn't left out beside a stretch, if a version has both.
-  if to == nowhere and before is some(left) and @is_in_a_version(left, position) { return :broken }
-  if from == nowhere and after is some(right) and @is_in_a_version(right, position - 1) {
+  if to == nowhere and before is some(left) and @is_in_a_version(from, left, position) {
+    return :broken
+  }
+
+  if from == nowhere and after is some(right) and @is_in_a_version(to, right, position - 1) {
     return :broken
   }
 
@@ -211,6 +248,7 @@ fn Choices.change(
   if goes_on and lost_end == 0 and before is some(left) {
     may_trim = was_cut
       and to != nowhere
+      and not @is_seam(left.end, left.label)
       and not sees(to, left.start)
       and not finds(to, left.label, position, left.end)
     if not may_trim { return :broken }
@@ -219,6 +257,7 @@ fn Choices.change(
   if came_before and lost_start == 0 and after is some(right) {
     may_trim = is_cut
       and from != nowhere
+      and not @is_seam(right.start, right.label)
       and not sees(from, right.end - 1)
       and not finds(from, right.label, right.start, position)
     if not may_trim { return :broken }

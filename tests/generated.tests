@@ -3,8 +3,8 @@ import stitch { Finding, Stretch, StretchWindow }
 import ./helpers { without_doubts }
 import ./plain_distrust { Trust, random_distrust, spans_where }
 import ./scenes {
-  Rule, Scene, by_item, is_cut_at_end, is_cut_at_start, label_at, random_options, random_scene,
-  remaining_parts, seen_through, sees, span_of, stretch_at,
+  Rule, Scene, by_item, is_cut_at_end, is_cut_at_start, is_seam, label_at, random_options,
+  random_scene, remaining_parts, seen_through, sees, span_of, stretch_at,
 }
 
 // Stet's own generated lists are short and busy, so these tests draw whole scenes from a seed.
@@ -288,7 +288,7 @@ test "with distrust, the joins and marks are those of what remains" (seed: u64) 
   }
 }
 
-// A stretch of one item can't be broken, so here nothing keeps the rule from being followed.
+// A stretch of one item can't be broken, so here only a seam keeps the rule from being followed.
 test "stretches of single items get the labels that values would" (seed: u64) {
   var rng = random.new(seed)
   for _ in 0..scenes_per_seed {
@@ -303,7 +303,11 @@ test "stretches of single items get the labels that values would" (seed: u64) {
     findings = stitch.stretches(size, windows, all => rule.choose(all)).findings
     for position, cell in cells {
       label = findings.first_where(each => each.start <= position < each.end)?.label
-      expect label == (cell.value() else none)
+      if label == (cell.value() else none) { continue }
+
+      // An item can't always be joined on both sides, so at a seam it or a neighbor may be dropped.
+      wish = (cell.value() else none) else panic("{position} has a label that the rule didn't want")
+      expect [-1, 0, 1, 2].any(offset => is_seam(size, windows, 0, position + offset, wish))
     }
   }
 }
