@@ -157,5 +157,6 @@ fn marked_without_distrust<L: Equal + Copy + Owned>(
     disputes_are_alike(position, pieces, windows, size, 0)
   }
 
-  marked_positions(size, pieces)
+  var sweep = sweep_over(pieces)
+  marked_positions(size, pieces, edit sweep)
 }

@@ -3,7 +3,13 @@
 part of stitch
 
 // Returns the disputed positions, and the uncovered ones.
-fn marked_positions<L: Equal>(size: Size, pieces: [Piece<L>]) -> (List<Span>, List<Span>) {
+fn marked_positions<L: Equal>(
+  size: Size,
+  pieces: [Piece<L>],
+  edit sweep: Sweep,
+) -> (List<Span>, List<Span>) {
+  proved require is_over(pieces, sweep)
+
   claim are_runs(result.0, size) and are_runs(result.1, size)
   claim every position in 0..size {
     is_marked(position, result.0) == pieces_disagree_at(position, pieces)
@@ -13,7 +19,8 @@ fn marked_positions<L: Equal>(size: Size, pieces: [Piece<L>]) -> (List<Span>, Li
     is_marked(position, result.1) != is_in_a_piece(position, pieces)
   }
 
-  var sweep = sweep_over(pieces), disputed = List<Span>(), uncovered = List<Span>()
+  sweep.rewind()
+  var disputed = List<Span>(), uncovered = List<Span>()
   for position in 0..size {
     invariant are_runs(disputed, position) and are_runs(uncovered, position)
     invariant every done in 0..position {
@@ -102,14 +109,15 @@ fn spans_without(size: Size, spans: [Span], removed: [Span]) -> List<Span> {
 }
 
 // Sets each finding's `is_disputed` and `is_partial`.
-fn mark_findings<L: Equal>(edit findings: [Finding<L>], pieces: [Piece<L>]) {
+fn mark_findings<L: Equal>(edit findings: [Finding<L>], pieces: [Piece<L>], edit sweep: Sweep) {
+  proved require is_over(pieces, sweep)
   proved require every finding in findings { not finding.is_disputed }
 
-  claim findings.size == old findings.size
+  claim findings.size == old findings.size and is_over(pieces, sweep)
   claim every finding in findings { finding.is_marked_by(pieces) }
   claim every index, finding in findings { finding.differs_only_in_marks((old findings)[index]) }
 
-  var sweep = sweep_over(pieces)
+  sweep.rewind()
   for at, edit finding in findings {
     invariant every done in 0..at { findings[done].is_marked_by(pieces) }
     invariant every later in at..findings.size { not findings[later].is_disputed }

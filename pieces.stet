@@ -15,6 +15,20 @@ type Piece<L> {
   follows_same_label: Bool = false,
 }
 
+// A set of labels. It holds the index of a piece with each, since a label may be slow to copy.
+type Labels { examples: List<Size> = [] }
+
+fn Labels.has<L: Equal>(self, label: L?, pieces: [Piece<L>]) -> Bool {
+  @examples.any(index => pieces[index].label == label)
+}
+
+// Adds the label of the piece at `index`.
+fn Labels.add<L: Equal>(edit self, index: Size, pieces: [Piece<L>]) {
+  if not @has(pieces[index].label, pieces) { @examples.push(index) }
+}
+
+fn Labels.clear(edit self) { @examples.clear() }
+
 // Returns all the windows' pieces, sorted by their windows' places and then by their starts.
 // Nothing after this can depend on the order in which the windows arrived.
 fn pieces_in_order<L: Equal + Copy + Owned>(
@@ -230,13 +244,10 @@ fn Place.finds_from<L: Equal>(self, start: Size, label: L?, earlier: [Piece<L>])
   false
 }
 
-// Whether the item before `position`, read from `left`, and the item at it, read from `right`, are
-// in one finding, whatever other windows say.
-fn are_one_finding<L: Equal>(left: Piece<L>, right: Piece<L>, position: Size) -> Bool {
-  run_together(left, right, position)
-    and (left.is_cut_at_end
-      or right.is_cut_at_start
-      or (left.start, left.end) == (right.start, right.end))
+// Pieces are only ever joined if they have the same ends, or one was cut off on the side that faces
+// the other.
+fn may_be_one<L>(left: Piece<L>, right: Piece<L>) -> Bool {
+  left.is_cut_at_end or right.is_cut_at_start or (left.start, left.end) == (right.start, right.end)
 }
 
 // Whether two stretches have one label, and neither's window saw it stop just before `position`. If

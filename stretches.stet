@@ -150,17 +150,18 @@ fn stitch_parts<L: Equal + Copy + Owned, E>(
   claim if succeeds { result.is_right_for(windows, size, edge_slack) }
 
   pieces = pieces_in_order(size, windows, edge_slack)
-  preferred = preferred_pieces(size, pieces, rule, whole_of)
-  leeways = leeways_of(pieces, preferred)
-  route = cheapest_route(size, pieces, leeways, preferred, whole_of)
+  var sweep = sweep_over(pieces)
+  preferred = preferred_pieces(size, pieces, edit sweep, rule, whole_of)
+  leeways = leeways_of(pieces, edit sweep, preferred)
+  route = cheapest_route(size, pieces, edit sweep, leeways, preferred, whole_of)
   var findings = findings_along(pieces, leeways, route)
-  mark_findings(edit findings, pieces)
+  mark_findings(edit findings, pieces, edit sweep)
   proof findings_are_reported(findings, route, pieces, windows, size, edge_slack)
   prove every finding in findings { finding.is_marked_right(windows, size, edge_slack) } by {
     findings_are_marked_alike(finding, pieces, windows, size, edge_slack)
   }
 
-  (disputed, uncovered) = marked_positions(size, pieces)
+  (disputed, uncovered) = marked_positions(size, pieces, edit sweep)
   prove every position in 0..size {
     pieces_disagree_at(position, pieces) == disagree_at(position, windows)
   } by {

@@ -29,7 +29,8 @@ pub type Sweep {
 pub fn Sweep.new(take spans: List<Span>) -> Sweep {
   claim result.spans == old spans and result.position == 0
 
-  by_start = spans.sorted_indexes((a, b) => a.start < b.start)
+  var by_start = List.filled_by(spans.size, index => index)
+  by_start.sort_by_int(index => spans[index].start)
   Sweep { spans, by_start }
 }
 
@@ -65,4 +66,13 @@ pub fn Sweep.gather(edit self, start: Size, end: Size, edit found: List<Size>) {
     if end <= @spans[index].start { break }
     found.push(index)
   }
+}
+
+// Goes back to before the first move. That's much quicker than making a new sweep.
+pub fn Sweep.rewind(edit self) {
+  claim @spans == old @spans and @position == 0
+
+  @started = 0
+  @position = 0
+  @covering.clear()
 }

@@ -28,8 +28,13 @@ type Leeway {
 type Versions { of: Size, reach: Span, leeway: Leeway }
 
 // Returns each piece's leeway. `preferred` is from preferred_pieces.
-fn leeways_of<L: Equal + Copy>(pieces: [Piece<L>], preferred: [Size?]) -> List<Leeway> {
-  var leeways = List.filled(pieces.size, Leeway {}), sweep = sweep_over(pieces)
+fn leeways_of<L: Equal + Copy>(
+  pieces: [Piece<L>],
+  edit sweep: Sweep,
+  preferred: [Size?],
+) -> List<Leeway> {
+  sweep.rewind()
+  var leeways = List.filled(pieces.size, Leeway {})
   var near = List<Size>(), known = List<Versions>()
   favors = pieces.map(piece => favor_of(piece, pieces, preferred))
   for index in copy sweep.by_start {

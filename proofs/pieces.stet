@@ -249,6 +249,13 @@ proof fn stretch_has_a_piece<L: Equal>(
   }
 }
 
+// The sweep's spans are the pieces'.
+spec fn is_over<L>(pieces: [Piece<L>], sweep: Sweep) -> Bool {
+  sweep.spans.size == pieces.size and every index, piece in pieces {
+    (sweep.spans[index].start, sweep.spans[index].end) == (piece.start, piece.end)
+  }
+}
+
 // These are the indexes of just the pieces that have the position.
 spec fn are_covering<L>(indexes: [Size], position: Int, pieces: [Piece<L>]) -> Bool {
   (every index in indexes { index < pieces.size and pieces[index].has(position) })

@@ -40,15 +40,6 @@ spec fn Piece.crosses_to_seen_end<L: Equal>(self, position: Int, label: L?) -> B
   @crosses(position) and @label == label and not @is_cut_at_end
 }
 
-spec fn Crossing.is_at<L: Equal>(self, position: Int, pieces: [Piece<L>]) -> Bool {
-  every label: L? {
-    @from_seen_start.has(label)
-        == (any piece in pieces { piece.crosses_from_seen_start(position, label) })
-      and @to_seen_end.has(label)
-        == any piece in pieces { piece.crosses_to_seen_end(position, label) }
-  }
-}
-
 // Whether it breaks a stretch to read the item before the position from this piece, and the item at
 // it from `right`.
 spec fn Piece.breaks_into<L: Equal>(

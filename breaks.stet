@@ -1,0 +1,220 @@
+// Says what it costs to read one item from one piece, and the next item from another.
+
+part of stitch
+
+// What could count one thing twice is forbidden, and so costs more breaks than a whole list could
+// have. Some route always avoids it: the one that reports no more than it has to.
+const forbidden = 1 << 60
+
+// What lies across some position.
+type Crossing {
+  // The labels of the stretches that have both the item there and the one before it, and whose
+  // windows saw them start, or saw them end.
+  from_seen_start: Labels = Labels {},
+  to_seen_end: Labels = Labels {},
+  // The labels of those with an anchor before the position, and with one at it or after it.
+  from_anchor: Labels = Labels {},
+  to_anchor: Labels = Labels {},
+  // The labels that have a seam there.
+  seams: Labels = Labels {},
+}
+
+fn Crossing.move_to<L: Equal>(
+  edit self,
+  position: Size,
+  pieces: [Piece<L>],
+  leeways: [Leeway],
+  covering: [Size],
+) {
+  @from_seen_start.clear()
+  @to_seen_end.clear()
+  @from_anchor.clear()
+  @to_anchor.clear()
+  @seams.clear()
+  for index in covering {
+    piece = pieces[index]
+    if piece.label is none { continue }
+    if piece.start == position {
+      if leeways[index].starts_at_seam { @seams.add(index, pieces) }
+      continue
+    }
+
+    if not piece.is_cut_at_start { @from_seen_start.add(index, pieces) }
+    if not piece.is_cut_at_end { @to_seen_end.add(index, pieces) }
+    anchor = leeways[index].anchor else continue
+    if anchor < position { @from_anchor.add(index, pieces) } else { @to_anchor.add(index, pieces) }
+  }
+}
+
+// Whether the item before `position`, read from the left piece, and the item at it, read from the
+// right one, are in one finding.
+fn are_joined<L: Equal>(
+  pieces: [Piece<L>],
+  leeways: [Leeway],
+  left: Size,
+  right: Size,
+  position: Size,
+) -> Bool {
+  (before, after) = (pieces[left], pieces[right])
+  may_be_one(before, after)
+    and (run_together(before, after, position)
+      or (leeways[right].starts_at_seam
+        and (before.end, after.start) == (position, position)
+        and before.label == after.label))
+}
+
+// How many breaks it costs to read the item before `position` from the left piece, and the item at
+// it from the right one. `is_seen_across` says that the right one's window starts here, and that
+// another window saw both items and gave this one the same label.
+fn breaks_between<L: Equal>(
+  pieces: [Piece<L>],
+  leeways: [Leeway],
+  left_index: Size?,
+  right_index: Size?,
+  position: Size,
+  crossing: Crossing,
+  is_seen_across: Bool,
+) -> Int {
+  if left_index is some(left)
+      and right_index is some(right)
+      and are_joined(pieces, leeways, left, right, position) {
+    // Two windows that only touch can't tell one stretch from two, so they defer to one that can.
+    return Int(is_seen_across and pieces[left].window.end == pieces[right].window.start)
+  }
+
+  if (right_index is some(right) and crossing.from_anchor.has(pieces[right].label, pieces))
+      or (left_index is some(left) and crossing.to_anchor.has(pieces[left].label, pieces))
+      or (left_index is some(left)
+        and right_index is some(right)
+        and crossing.seams.has(pieces[left].label, pieces)
+        and pieces[left].label == pieces[right].label) {
+    return forbidden
+  }
+
+  Int(
+    (right_index is some(right)
+        and starts_badly(pieces, leeways, left_index, right, position, crossing))
+      or (left_index is some(left)
+        and stops_badly(pieces, leeways, left, right_index, position, crossing))
+      or (left_index is some(left)
+        and right_index is some(right)
+        and meet_badly(pieces, left, right, position, crossing))
+  )
+}
+
+// How many breaks it costs at least, to start a finding here with the piece at `index`.
+fn least_breaks_to_start<L: Equal>(
+  pieces: [Piece<L>],
+  leeways: [Leeway],
+  index: Size,
+  position: Size,
+  crossing: Crossing,
+) -> Int {
+  piece = pieces[index]
+  if crossing.from_anchor.has(piece.label, pieces) { return forbidden }
+  Int(
+    piece.label is not none
+      and not piece.is_cut_at_start
+      and position - piece.start > leeways[index].first_fringe
+  )
+}
+
+// Whether it splits a stretch in two, if findings from these pieces meet. It does if they're
+// versions of each other, or if they meet inside a third and neither's window saw two stretches.
+fn meet_badly<L: Equal>(
+  pieces: [Piece<L>],
+  left: Size,
+  right: Size,
+  position: Size,
+  crossing: Crossing,
+) -> Bool {
+  label = pieces[left].label
+  run_together(pieces[left], pieces[right], position)
+    or (label == pieces[right].label
+      and (crossing.from_seen_start.has(label, pieces) or crossing.to_seen_end.has(label, pieces))
+      and not pieces[right].follows_same_label
+      and not is_followed_by_same_label(pieces, left))
+}
+
+// How many items of their fringes two stretches lose, if they meet here.
+fn trimmed_between<L: Equal>(
+  pieces: [Piece<L>],
+  leeways: [Leeway],
+  left_index: Size?,
+  right_index: Size?,
+  position: Size,
+) -> Int {
+  left = left_index else return 0
+  right = right_index else return 0
+  if are_joined(pieces, leeways, left, right, position) { return 0 }
+
+  (after, before) = (pieces[left].end - position, position - pieces[right].start)
+  (if after <= leeways[left].last_fringe { after } else { 0 })
+    + (if before <= leeways[right].first_fringe { before } else { 0 })
+}
+
+// Whether it spoils a stretch to stop reading the piece at `index` just before `position`.
+fn stops_badly<L: Equal>(
+  pieces: [Piece<L>],
+  leeways: [Leeway],
+  index: Size,
+  next: Size?,
+  position: Size,
+  crossing: Crossing,
+) -> Bool {
+  piece = pieces[index]
+  if piece.label is none { return false }
+
+  // A fragment can't stand in for a stretch that another window followed to its real end.
+  if piece.is_cut_at_end and crossing.to_seen_end.has(piece.label, pieces) { return true }
+  if position == piece.end { return next is none and leeways[index].could_end_later }
+
+  // It may lose some of its fringe to the next stretch, since windows differ on where the two meet.
+  // If that has the same label, its own window has to have seen two stretches as well.
+  right = next else return true
+  if piece.end - position <= leeways[index].last_fringe
+      and pieces[right].label is not none
+      and (pieces[right].label != piece.label or is_followed_by_same_label(pieces, index)) {
+    return false
+  }
+
+  // The cut end of a fragment is its least reliable part, so it may give way to the next window.
+  // But if that window saw all of the fragment's items, the fragment is kept or dropped as a whole.
+  // And if it finds the same label in what would be trimmed, the two should be joined, as they
+  // should at a seam.
+  window = pieces[right].window
+  not piece.is_cut_at_end
+    or leeways[index].ends_at_seam
+    or window.start <= piece.start
+    or window.finds_before(piece.end, piece.label, pieces[right..])
+}
+
+// The mirror image of stops_badly.
+fn starts_badly<L: Equal>(
+  pieces: [Piece<L>],
+  leeways: [Leeway],
+  previous: Size?,
+  index: Size,
+  position: Size,
+  crossing: Crossing,
+) -> Bool {
+  piece = pieces[index]
+  if piece.label is none { return false }
+  if piece.is_cut_at_start and crossing.from_seen_start.has(piece.label, pieces) { return true }
+  if position == piece.start {
+    return previous is none and leeways[index].could_start_sooner
+  }
+
+  left = previous else return true
+  if position - piece.start <= leeways[index].first_fringe
+      and pieces[left].label is not none
+      and (pieces[left].label != piece.label or piece.follows_same_label) {
+    return false
+  }
+
+  window = pieces[left].window
+  not piece.is_cut_at_start
+    or leeways[index].starts_at_seam
+    or piece.end <= window.end
+    or window.finds_from(piece.start, piece.label, pieces[..left + 1])
+}
