@@ -26,12 +26,47 @@ fn Crossing.move_to<L: Equal>(
   leeways: [Leeway],
   covering: [Size],
 ) {
+  proved require are_tidy(pieces) and are_leeways_of(leeways, pieces)
+  proved require are_covering(covering, position, pieces)
+
+  claim @is_at(position, pieces, leeways)
+
   @from_seen_start.clear()
   @to_seen_end.clear()
   @from_anchor.clear()
   @to_anchor.clear()
   @seams.clear()
-  for index in covering {
+  for at, index in covering {
+    invariant every label: L? {
+      @from_seen_start.holds(label, pieces) == any done in 0..at {
+        pieces[covering[done]].crosses_from_seen_start(position, label)
+      }
+    }
+
+    invariant every label: L? {
+      @to_seen_end.holds(label, pieces)
+        == any done in 0..at { pieces[covering[done]].crosses_to_seen_end(position, label) }
+    }
+
+    invariant every label: L? {
+      @from_anchor.holds(label, pieces) == any done in 0..at {
+        pieces[covering[done]].crosses_from_anchor(position, label, leeways[covering[done]])
+      }
+    }
+
+    invariant every label: L? {
+      @to_anchor.holds(label, pieces) == any done in 0..at {
+        pieces[covering[done]].crosses_to_anchor(position, label, leeways[covering[done]])
+      }
+    }
+
+    invariant every label: L? {
+      @seams.holds(label, pieces)
+        == (is_seam_at(position, label, pieces) and any done in 0..at {
+          pieces[covering[done]].start == position and pieces[covering[done]].label == label
+        })
+    }
+
     piece = pieces[index]
     if piece.label is none { continue }
     if piece.start == position {
@@ -55,6 +90,11 @@ fn are_joined<L: Equal>(
   right: Size,
   position: Size,
 ) -> Bool {
+  proved require are_tidy(pieces) and are_leeways_of(leeways, pieces)
+  proved require may_read(left, position - 1, pieces) and may_read(right, position, pieces)
+
+  claim result == pieces[left].joins(pieces[right], position, pieces)
+
   (before, after) = (pieces[left], pieces[right])
   may_be_one(before, after)
     and (run_together(before, after, position)
@@ -66,7 +106,7 @@ fn are_joined<L: Equal>(
 // How many breaks it costs to read the item before `position` from the left piece, and the item at
 // it from the right one. `is_seen_across` says that the right one's window starts here, and that
 // another window saw both items and gave this one the same label.
-fn breaks_between<L: Equal>(
+fn breaks_between<L: Equal + Copy>(
   pieces: [Piece<L>],
   leeways: [Leeway],
   left_index: Size?,
@@ -75,6 +115,14 @@ fn breaks_between<L: Equal>(
   crossing: Crossing,
   is_seen_across: Bool,
 ) -> Int {
+  proved require are_tidy(pieces) and are_leeways_of(leeways, pieces)
+  proved require crossing.is_at(position, pieces, leeways)
+  proved require left_index is none or may_read(left_index, position - 1, pieces)
+  proved require may_read(right_index, position, pieces)
+  proved require is_seen_across == is_a_guess_to_join(position, right_index, pieces)
+
+  claim result == breaks_of_change(position, left_index, right_index, pieces, leeways)
+
   if left_index is some(left)
       and right_index is some(right)
       and are_joined(pieces, leeways, left, right, position) {
@@ -98,18 +146,28 @@ fn breaks_between<L: Equal>(
         and stops_badly(pieces, leeways, left, right_index, position, crossing))
       or (left_index is some(left)
         and right_index is some(right)
-        and meet_badly(pieces, left, right, position, crossing))
+        and meet_badly(pieces, proof_only(leeways), left, right, position, crossing))
   )
 }
 
 // How many breaks it costs at least, to start a finding here with the piece at `index`.
-fn least_breaks_to_start<L: Equal>(
+fn least_breaks_to_start<L: Equal + Copy>(
   pieces: [Piece<L>],
   leeways: [Leeway],
   index: Size,
   position: Size,
   crossing: Crossing,
 ) -> Int {
+  proved require are_tidy(pieces) and are_leeways_of(leeways, pieces)
+  proved require crossing.is_at(position, pieces, leeways)
+  proved require may_read(index, position, pieces)
+
+  claim every left: Size {
+    if left < pieces.size and not pieces[left].may_join(pieces[index]) {
+      result <= breaks_of_change(position, left, index, pieces, leeways)
+    }
+  }
+
   piece = pieces[index]
   if crossing.from_anchor.has(piece.label, pieces) { return forbidden }
   Int(
@@ -121,13 +179,19 @@ fn least_breaks_to_start<L: Equal>(
 
 // Whether it splits a stretch in two, if findings from these pieces meet. It does if they're
 // versions of each other, or if they meet inside a third and neither's window saw two stretches.
-fn meet_badly<L: Equal>(
+fn meet_badly<L: Equal + Copy>(
   pieces: [Piece<L>],
+  leeways: ProofOnly<[Leeway]>,
   left: Size,
   right: Size,
   position: Size,
   crossing: Crossing,
 ) -> Bool {
+  proved require are_tidy(pieces) and crossing.is_at(position, pieces, leeways)
+  proved require may_read(left, position - 1, pieces) and may_read(right, position, pieces)
+
+  claim result == breaks_by_meeting(position, left, right, pieces)
+
   label = pieces[left].label
   run_together(pieces[left], pieces[right], position)
     or (label == pieces[right].label
@@ -144,6 +208,10 @@ fn trimmed_between<L: Equal>(
   right_index: Size?,
   position: Size,
 ) -> Int {
+  proved require are_tidy(pieces) and are_leeways_of(leeways, pieces)
+  proved require left_index is none or may_read(left_index, position - 1, pieces)
+  proved require may_read(right_index, position, pieces)
+
   left = left_index else return 0
   right = right_index else return 0
   if are_joined(pieces, leeways, left, right, position) { return 0 }
@@ -154,7 +222,7 @@ fn trimmed_between<L: Equal>(
 }
 
 // Whether it spoils a stretch to stop reading the piece at `index` just before `position`.
-fn stops_badly<L: Equal>(
+fn stops_badly<L: Equal + Copy>(
   pieces: [Piece<L>],
   leeways: [Leeway],
   index: Size,
@@ -162,6 +230,12 @@ fn stops_badly<L: Equal>(
   position: Size,
   crossing: Crossing,
 ) -> Bool {
+  proved require are_tidy(pieces) and are_leeways_of(leeways, pieces)
+  proved require crossing.is_at(position, pieces, leeways)
+  proved require may_read(index, position - 1, pieces) and may_read(next, position, pieces)
+
+  claim result == breaks_by_stopping(position, index, next, pieces, leeways)
+
   piece = pieces[index]
   if piece.label is none { return false }
 
@@ -190,7 +264,7 @@ fn stops_badly<L: Equal>(
 }
 
 // The mirror image of stops_badly.
-fn starts_badly<L: Equal>(
+fn starts_badly<L: Equal + Copy>(
   pieces: [Piece<L>],
   leeways: [Leeway],
   previous: Size?,
@@ -198,6 +272,13 @@ fn starts_badly<L: Equal>(
   position: Size,
   crossing: Crossing,
 ) -> Bool {
+  proved require are_tidy(pieces) and are_leeways_of(leeways, pieces)
+  proved require crossing.is_at(position, pieces, leeways)
+  proved require previous is none or may_read(previous, position - 1, pieces)
+  proved require may_read(index, position, pieces)
+
+  claim result == breaks_by_starting(position, previous, index, pieces, leeways)
+
   piece = pieces[index]
   if piece.label is none { return false }
   if piece.is_cut_at_start and crossing.from_seen_start.has(piece.label, pieces) { return true }

@@ -19,11 +19,17 @@ type Piece<L> {
 type Labels { examples: List<Size> = [] }
 
 fn Labels.has<L: Equal>(self, label: L?, pieces: [Piece<L>]) -> Bool {
+  claim result == @holds(label, pieces)
+
   @examples.any(index => pieces[index].label == label)
 }
 
 // Adds the label of the piece at `index`.
 fn Labels.add<L: Equal>(edit self, index: Size, pieces: [Piece<L>]) {
+  claim every label: L? {
+    @holds(label, pieces) == ((old self).holds(label, pieces) or label == pieces[index].label)
+  }
+
   if not @has(pieces[index].label, pieces) { @examples.push(index) }
 }
 

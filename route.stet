@@ -41,10 +41,10 @@ fn cheapest_route<L: Equal + Copy + Owned>(
   take preferred: List<Size?>,
   whole_of: fn(Place) -> Place,
 ) -> List<Size?> {
-  proved require are_tidy(pieces)
+  proved require are_tidy(pieces) and is_over(pieces, sweep) and are_leeways_of(leeways, pieces)
 
   claim result.size == size and is_route(result, pieces)
-  claim has_fewest_breaks(result, pieces)
+  claim has_fewest_breaks(result, pieces, leeways) and sweep.spans == old sweep.spans
 
   // The first step stands before the list, so that every other has one before it.
   var steps: List<Step> = [
@@ -55,11 +55,18 @@ fn cheapest_route<L: Equal + Copy + Owned>(
   var next = List<Candidate>()
   var crossing = Crossing {}, dispute = Dispute {}
   for position in 0..size {
-    invariant are_ends_at(position - 1, candidates, steps, pieces) and are_by_cost(candidates)
-    invariant are_unbeaten(position, size, candidates, steps, pieces)
+    invariant are_ends_at(position - 1, candidates, steps, pieces, leeways)
+      and are_by_cost(candidates)
+    invariant are_unbeaten(position, size, candidates, steps, pieces, leeways)
 
     sweep.move_to(position)
     if sweep.covering.is_empty() {
+      prove every candidate in candidates {
+        break_at(position, steps[candidate.step].piece, none, pieces, leeways) == 0
+      } by {
+        nothing_is_broken_by_a_gap(position, steps[candidate.step].piece, pieces, leeways)
+      }
+
       steps.push(Step {
         piece: none,
         previous: candidates[0].step,
@@ -78,9 +85,9 @@ fn cheapest_route<L: Equal + Copy + Owned>(
     dispute.move_to(position, pieces, leeways, covering)
     next.clear()
     for at, index in covering {
-      invariant next.size == at and (at == 0 or are_ends_at(position, next, steps, pieces))
-      invariant are_ends_at(position - 1, candidates, steps, pieces)
-      invariant are_unbeaten(position, size, candidates, steps, pieces)
+      invariant next.size == at and (at == 0 or are_ends_at(position, next, steps, pieces, leeways))
+      invariant are_ends_at(position - 1, candidates, steps, pieces, leeways)
+      invariant are_unbeaten(position, size, candidates, steps, pieces, leeways)
       invariant every done in 0..at {
         steps[next[done].step].piece == some(covering[done])
           and is_least_way_in(
@@ -90,6 +97,7 @@ fn cheapest_route<L: Equal + Copy + Owned>(
             candidates,
             steps,
             pieces,
+            leeways,
           )
       }
 
@@ -113,6 +121,10 @@ fn cheapest_route<L: Equal + Copy + Owned>(
       })
     }
 
+    prove every index in covering {
+      is_reached(index, position, next, candidates, steps, pieces, leeways)
+    }
+
     if dispute.is_between_labels {
       var (previous, cost) =
         cheapest_way_in(candidates, steps, pieces, leeways, none, position, crossing, false)
@@ -126,9 +138,16 @@ fn cheapest_route<L: Equal + Copy + Owned>(
         position: proof_only(position),
         breaks: proof_only(cost.breaks),
       })
+
+      prove is_reached(none, position, next, candidates, steps, pieces, leeways)
     }
 
-    proof next_are_unbeaten(position, size, candidates, next, covering, steps, pieces)
+    prove every index in covering {
+      is_reached(index, position, next, candidates, steps, pieces, leeways)
+    }
+
+    prove are_unbeaten(position, size, candidates, steps, pieces, leeways)
+    proof next_are_unbeaten(position, size, candidates, next, steps, pieces, leeways)
 
     next.sort_with((a, b) => {
       if a.cost != b.cost { return a.cost < b.cost }
@@ -140,7 +159,7 @@ fn cheapest_route<L: Equal + Copy + Owned>(
   }
 
   drop(preferred)
-  route_ending_at<L>(steps, candidates[0].step, size, proof_only(pieces))
+  route_ending_at<L>(steps, candidates[0].step, size, proof_only(pieces), proof_only(leeways))
 }
 
 fn Cost.add(edit self, mistake: Mistake?) {
@@ -171,6 +190,32 @@ fn cheapest_way_in<L: Equal + Copy>(
   crossing: Crossing,
   is_seen_across: Bool,
 ) -> (Size, Cost) {
+  proved require are_tidy(pieces)
+    and are_leeways_of(leeways, pieces)
+    and may_read(index, position, pieces)
+  proved require are_ends_at(position - 1, candidates, steps, pieces, leeways)
+    and are_by_cost(candidates)
+  proved require crossing.is_at(position, pieces, leeways)
+  proved require is_seen_across == is_a_guess_to_join(position, index, pieces)
+
+  spec for_item = breaks_of_item(position, index, pieces, leeways)
+
+  claim any candidate in candidates {
+    candidate.step == result.0
+      and result.1.breaks + for_item
+        == candidate.breaks_on_to(index, position, steps, pieces, leeways)
+  }
+
+  claim is_least_way_in(
+    result.1.breaks + for_item,
+    index,
+    position,
+    candidates,
+    steps,
+    pieces,
+    leeways,
+  )
+
   // Where windows overlap deeply, this lets most candidates be passed over at a glance.
   least_unjoined = if index is some(right) {
     least_breaks_to_start(pieces, leeways, right, position, crossing)
@@ -180,6 +225,17 @@ fn cheapest_way_in<L: Equal + Copy>(
 
   var best = candidates[0]
   for at, candidate in candidates {
+    invariant at == 0 or any done in 0..at {
+      candidates[done].step == best.step
+        and best.cost.breaks + for_item
+          == candidates[done].breaks_on_to(index, position, steps, pieces, leeways)
+    }
+
+    invariant every done in 0..at {
+      best.cost.breaks + for_item
+        <= candidates[done].breaks_on_to(index, position, steps, pieces, leeways)
+    }
+
     if at > 0 and candidate.cost >= best.cost { break }
     left = steps[candidate.step].piece
     if at > 0
@@ -208,14 +264,15 @@ fn route_ending_at<L: Equal + Copy>(
   last: Size,
   size: Size,
   pieces: ProofOnly<[Piece<L>]>,
+  leeways: ProofOnly<[Leeway]>,
 ) -> List<Size?> {
   proved require are_linked(steps, pieces)
-    and are_counted(steps, pieces)
+    and are_counted(steps, pieces, leeways)
     and last < steps.size
     and steps[last].position == size - 1
 
   claim result.size == size and is_route(result, pieces)
-  claim breaks_before(size, result, pieces) == steps[last].breaks
+  claim breaks_before(size, result, pieces, leeways) == steps[last].breaks
 
   var route = List<Size?>.filled(size, none), step = last
   for position in reverse 0..size {
@@ -229,6 +286,6 @@ fn route_ending_at<L: Equal + Copy>(
     step = steps[step].previous
   }
 
-  proof breaks_are_as_counted(size, route, last, steps, pieces)
+  proof breaks_are_as_counted(size, route, last, steps, pieces, leeways)
   route
 }

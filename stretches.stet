@@ -89,7 +89,7 @@ pub fn stretches<L: Equal + Copy + Owned, E>(
   claim if succeeds and is_unwidened {
     every stretch: Stretch<L> {
       if all_confirm(stretch, windows) {
-        any finding in result.findings { finding.reports(stretch, windows) }
+        any finding in result.findings { finding.reports(stretch, windows, size, edge_slack) }
       }
     }
   }
@@ -156,7 +156,7 @@ fn stitch_parts<L: Equal + Copy + Owned, E>(
   route = cheapest_route(size, pieces, edit sweep, leeways, preferred, whole_of)
   var findings = findings_along(pieces, leeways, route)
   mark_findings(edit findings, pieces, edit sweep)
-  proof findings_are_reported(findings, route, pieces, windows, size, edge_slack)
+  proof findings_are_reported(findings, route, pieces, leeways, windows, size, edge_slack)
   prove every finding in findings { finding.is_marked_right(windows, size, edge_slack) } by {
     findings_are_marked_alike(finding, pieces, windows, size, edge_slack)
   }
@@ -178,7 +178,7 @@ fn findings_along<L: Equal + Copy + Owned>(
   leeways: [Leeway],
   route: [Size?],
 ) -> List<Finding<L>> {
-  proved require are_tidy(pieces) and is_route(route, pieces)
+  proved require are_tidy(pieces) and are_leeways_of(leeways, pieces) and is_route(route, pieces)
 
   claim are_along(result, route, pieces)
   claim every finding in result { not finding.is_disputed }

@@ -22,6 +22,14 @@ pub type Sweep {
   }
   claim every index in @covering { index < @spans.size and @spans[index].start <= @position }
   claim @covering.all_distinct(index => index)
+  claim every later in 0..@covering.size {
+    every earlier in 0..later {
+      @spans[@covering[earlier]].start <= @spans[@covering[later]].start
+    }
+  }
+  claim every index in @covering {
+    every at in @started..@by_start.size { @spans[index].start <= @spans[@by_start[at]].start }
+  }
   claim every at in 0..@by_start.size {
     @covering.has(@by_start[at]) == (at < @started and @position < @spans[@by_start[at]].end)
   }
@@ -46,6 +54,16 @@ pub fn Sweep.move_to(edit self, position: Size) {
       if position < @spans[@by_start[at]].end { @covering.has(@by_start[at]) }
     }
 
+    invariant every later in 0..@covering.size {
+      every earlier in 0..later {
+        @spans[@covering[earlier]].start <= @spans[@covering[later]].start
+      }
+    }
+
+    invariant every index in @covering {
+      every at in @started..@by_start.size { @spans[index].start <= @spans[@by_start[at]].start }
+    }
+
     @covering.push(@by_start[@started])
     @started += 1
   }
@@ -58,6 +76,16 @@ pub fn Sweep.move_to(edit self, position: Size) {
 // there up to `end`, in the order of their starts.
 pub fn Sweep.gather(edit self, start: Size, end: Size, edit found: List<Size>) {
   require @position <= start < end
+
+  claim @spans == old @spans
+  claim every index in found { index < @spans.size }
+  claim every index, span in @spans {
+    if span.start < end and start < span.end { found.has(index) }
+  }
+
+  claim every later in 0..found.size {
+    every earlier in 0..later { @spans[found[earlier]].start <= @spans[found[later]].start }
+  }
 
   @move_to(start)
   found.clear()

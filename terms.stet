@@ -185,11 +185,71 @@ spec fn touch_at<L>(position: Int, windows: [StretchWindow<L>]) -> Bool {
     and any right in windows { right.start == position }
 }
 
-// The finding is the stretch. Where two windows only touch, it may go on into a neighbor.
-spec fn Finding.reports<L: Equal>(self, stretch: Stretch<L>, windows: [StretchWindow<L>]) -> Bool {
+// The window saw all of these items, and gave none of them the label.
+spec fn StretchWindow.missed<L: Equal>(self, start: Int, end: Int, label: L) -> Bool {
+  @start <= start and end <= @start + @size and every own in @stretches {
+    own.label != label or @start + own.end <= start or end <= @start + own.start
+  }
+}
+
+// The window has a stretch with the label that ends just before the position, and the other window
+// has one that starts there. One of the two was cut off there, and the window that doesn't have it
+// missed it.
+spec fn StretchWindow.meets_at_cut<L: Equal>(
+  self,
+  other: StretchWindow<L>,
+  position: Int,
+  label: L,
+  size: Int,
+  edge_slack: Int,
+) -> Bool {
+  any left in @stretches {
+    any right in other.stretches {
+      left.label == label
+        and right.label == label
+        and @start + left.end == position
+        and other.start + right.start == position
+        and ((@cuts_end_of(left, size, edge_slack)
+            and other.missed(@start + left.start, position, label))
+          or (other.cuts_start_of(right, edge_slack)
+            and @missed(position, other.start + right.end, label)))
+    }
+  }
+}
+
+// A fragment is cut off just where it meets a stretch with its label, whose window missed all of
+// it. And no window found two such stretches meeting there.
+spec fn has_seam<L: Equal>(
+  position: Int,
+  label: L,
+  windows: [StretchWindow<L>],
+  size: Int,
+  edge_slack: Int,
+) -> Bool {
+  (any one in windows {
+    any other in windows { one.meets_at_cut(other, position, label, size, edge_slack) }
+  })
+    and every window in windows {
+      not (window.splits_at(position) and window.gives(label, position))
+    }
+}
+
+// The finding is the stretch. Where two windows only touch, or at a seam, it may go on into a
+// neighbor.
+spec fn Finding.reports<L: Equal>(
+  self,
+  stretch: Stretch<L>,
+  windows: [StretchWindow<L>],
+  size: Int,
+  edge_slack: Int,
+) -> Bool {
+  may_start_sooner =
+    touch_at(stretch.start, windows) or has_seam(stretch.start, @label, windows, size, edge_slack)
+  may_end_later =
+    touch_at(stretch.end, windows) or has_seam(stretch.end, @label, windows, size, edge_slack)
   @label == stretch.label
-    and (@start == stretch.start or (@start < stretch.start and touch_at(stretch.start, windows)))
-    and (@end == stretch.end or (stretch.end < @end and touch_at(stretch.end, windows)))
+    and (@start == stretch.start or (@start < stretch.start and may_start_sooner))
+    and (@end == stretch.end or (stretch.end < @end and may_end_later))
 }
 
 // The first is one of the window's own stretches, and the second is a stretch of the whole list.
@@ -215,7 +275,7 @@ spec fn StretchWindow.keeps_to_ends_of<L: Equal>(self, stretch: Stretch<L>) -> B
 }
 
 // If the finding has the stretch's label and some of its items, it doesn't stop short of an end
-// that was seen by a window that reported the whole stretch.
+// that was seen by a window that reported the whole stretch, unless there's a seam at that end.
 spec fn Finding.reaches_seen_ends_of<L: Equal>(
   self,
   stretch: Stretch<L>,
@@ -227,8 +287,12 @@ spec fn Finding.reaches_seen_ends_of<L: Equal>(
     every window in windows {
       every own in window.stretches {
         if window.places(own, stretch) {
-          (@start <= stretch.start or window.cuts_start_of(own, edge_slack))
-            and (stretch.end <= @end or window.cuts_end_of(own, size, edge_slack))
+          (@start <= stretch.start
+              or window.cuts_start_of(own, edge_slack)
+              or has_seam(stretch.start, @label, windows, size, edge_slack))
+            and (stretch.end <= @end
+              or window.cuts_end_of(own, size, edge_slack)
+              or has_seam(stretch.end, @label, windows, size, edge_slack))
         }
       }
     }
@@ -260,7 +324,7 @@ spec fn Stitched.is_right_for<L: Equal + Copy>(
     })
     and (every stretch: Stretch<L> {
       if all_confirm(stretch, windows) {
-        any finding in @findings { finding.reports(stretch, windows) }
+        any finding in @findings { finding.reports(stretch, windows, size, edge_slack) }
       }
     })
     and (every stretch: Stretch<L> {

@@ -33,11 +33,31 @@ fn leeways_of<L: Equal + Copy>(
   edit sweep: Sweep,
   preferred: [Size?],
 ) -> List<Leeway> {
+  proved require are_tidy(pieces) and is_over(pieces, sweep)
+
+  claim are_leeways_of(result, pieces) and sweep.spans == old sweep.spans
+
   sweep.rewind()
   var leeways = List.filled(pieces.size, Leeway {})
   var near = List<Size>(), known = List<Versions>()
   favors = pieces.map(piece => favor_of(piece, pieces, preferred))
-  for index in copy sweep.by_start {
+  order = copy sweep.by_start
+  for at, index in order {
+    invariant is_over(pieces, sweep) and leeways.size == pieces.size
+    invariant every each in known {
+      each.of < pieces.size and each.are_of(pieces[each.of], pieces)
+    }
+
+    invariant every other, piece in pieces {
+      if piece.label is none { leeways[other] == Leeway {} }
+    }
+
+    invariant every done in 0..at {
+      if pieces[order[done]].label is not none {
+        leeways[order[done]].is_of(pieces[order[done]], pieces)
+      }
+    }
+
     piece = pieces[index]
     if piece.label is none { continue }
 
@@ -48,32 +68,43 @@ fn leeways_of<L: Equal + Copy>(
       known.push(versions_of(index, near, pieces, preferred, favors))
     }
 
+    // A NaN isn't even like itself.
     versions = known.first_where(each => pieces[each.of].is_like(piece)) else continue
-    is_whole = not piece.is_cut_at_start and not piece.is_cut_at_end
-    saw_all = piece.window.start <= versions.reach.start and versions.reach.end <= piece.window.end
-    leeways[index] = versions.leeway
-    if not (is_whole and saw_all) { leeways[index].anchor = none }
-
-    // A finding that has a fragment may begin anywhere in it, and so inside any of its versions.
-    if piece.is_cut_at_start {
-      leeways[index].first_fringe = 0
-      leeways[index].could_end_later = piece.end < versions.reach.end
-    }
-
-    if piece.is_cut_at_end {
-      leeways[index].last_fringe = 0
-      leeways[index].could_start_sooner = versions.reach.start < piece.start
-    }
+    proof versions_are_shared(versions, pieces[versions.of], piece, pieces)
+    leeways[index] = versions.leeway_for(piece, proof_only(pieces))
   }
 
   leeways
 }
 
+// Takes account of where the piece's own window ends.
+fn Versions.leeway_for<L: Equal>(self, piece: Piece<L>, pieces: ProofOnly<[Piece<L>]>) -> Leeway {
+  proved require @are_of(piece, pieces) and piece.label is not none
+
+  claim result.is_of(piece, pieces)
+
+  var leeway = @leeway
+  is_whole = not piece.is_cut_at_start and not piece.is_cut_at_end
+  saw_all = piece.window.start <= @reach.start and @reach.end <= piece.window.end
+  if not (is_whole and saw_all) { leeway.anchor = none }
+
+  // A finding that has a fragment may begin anywhere in it, and so inside any of its versions.
+  if piece.is_cut_at_start {
+    leeway.first_fringe = 0
+    leeway.could_end_later = piece.end < @reach.end
+  }
+
+  if piece.is_cut_at_end {
+    leeway.last_fringe = 0
+    leeway.could_start_sooner = @reach.start < piece.start
+  }
+
+  leeway
+}
+
 fn Piece.has_in_fringe(self, position: Size, leeway: Leeway) -> Bool {
   position < @start + leeway.first_fringe or @end - leeway.last_fringe <= position
 }
-
-fn Piece.overlaps_with(self, other: Piece<L>) -> Bool { @start < other.end and other.start < @end }
 
 fn Piece.is_like<L: Equal>(self, other: Piece<L>) -> Bool {
   (@start, @end) == (other.start, other.end) and @label == other.label
@@ -82,11 +113,9 @@ fn Piece.is_like<L: Equal>(self, other: Piece<L>) -> Bool {
 // How many more of a stretch's items the rule prefers its label for than not.
 fn favor_of<L: Equal>(piece: Piece<L>, pieces: [Piece<L>], preferred: [Size?]) -> Int {
   if piece.label is none { return 0 }
-  preferred[piece.start..piece.end].sum(choice => if is_preferred(piece.label, choice, pieces) {
-    1
-  } else {
-    -1
-  })
+  wanted =
+    preferred[piece.start..piece.end].count(choice => is_preferred(piece.label, choice, pieces))
+  2 * wanted - (piece.end - piece.start)
 }
 
 // `near` has the indexes of the pieces that overlap or meet the stretch, in the order of their
@@ -98,43 +127,105 @@ fn versions_of<L: Equal + Copy>(
   preferred: [Size?],
   favors: [Int],
 ) -> Versions {
+  proved require are_tidy(pieces) and index < pieces.size and pieces[index].label is not none
+  proved require are_near(near, pieces[index].start, pieces[index].end, pieces)
+
+  claim result.of == index and result.are_of(pieces[index], pieces)
+
   stretch = pieces[index]
-  var reach = Span { start: stretch.start, end: stretch.end }, common = reach
-  var first_unanimous = stretch.start, has_two = false
+  versions = near.filter(at => {
+    pieces[at].start < stretch.end
+      and stretch.start < pieces[at].end
+      and pieces[at].label == stretch.label
+  })
+
+  prove are_versions_of(versions, stretch, pieces)
   var leeway = Leeway {
     starts_at_seam: is_seam(stretch.start, stretch.label, near, pieces),
     ends_at_seam: is_seam(stretch.end, stretch.label, near, pieces),
   }
 
-  for at in near {
-    other = pieces[at]
-    if not other.overlaps_with(stretch) { continue }
-    if other.label != stretch.label {
-      if other.start <= first_unanimous { first_unanimous = max(first_unanimous, other.end) }
-      continue
+  var reach = Span { start: stretch.start, end: stretch.end }, common = reach
+  for count, at in versions {
+    invariant leeway.is_borne_out(stretch, pieces)
+      and leeway.has_seams_of(stretch, pieces)
+      and leeway.anchor is none
+    invariant reach.start <= stretch.start <= common.start
+      and common.end <= stretch.end <= reach.end
+    invariant every done in 0..count {
+      reach.start <= pieces[versions[done]].start <= common.start
+        and common.end <= pieces[versions[done]].end <= reach.end
     }
 
-    reach = Span { start: min(reach.start, other.start), end: max(reach.end, other.end) }
-    common = Span { start: max(common.start, other.start), end: min(common.end, other.end) }
-    has_two = has_two or other.window.finds_before(stretch.end, stretch.label, pieces[at + 1..])
+    invariant any other in pieces { other.is_version_of(stretch) and other.start == reach.start }
+    invariant any other in pieces { other.is_version_of(stretch) and other.end == reach.end }
+    invariant any other in pieces { other.is_version_of(stretch) and other.start == common.start }
+    invariant any other in pieces { other.is_version_of(stretch) and other.end == common.end }
+
+    version = pieces[at]
+    reach = Span { start: min(reach.start, version.start), end: max(reach.end, version.end) }
+    common = Span { start: max(common.start, version.start), end: min(common.end, version.end) }
     leeway.allow_for(at, stretch, pieces)
   }
 
   // Versions that all have the same ends need no anchor, since reading on through a gap between two
   // findings would always break fewer stretches.
-  if has_two or reach == common { return Versions { of: index, reach, leeway } }
+  if reach == common or has_two_in_a_window(stretch, versions, pieces) {
+    return Versions { of: index, reach, leeway }
+  }
 
   // An item that every window gave the label has to be in a finding anyway, and one that's in every
   // version rules none of them out. Only if there's neither does the anchor have to take sides.
-  leeway.anchor = if first_unanimous < stretch.end {
-    first_unanimous
+  leeway.anchor = if first_unanimous(stretch, near, pieces) is some(item) {
+    item
   } else if common.start < common.end {
     (common.start + common.end) / 2
   } else {
-    favored_item(stretch, near, pieces, preferred, favors)
+    favored_item(stretch, versions, pieces, preferred, favors)
   }
 
   Versions { of: index, reach, leeway }
+}
+
+fn has_two_in_a_window<L: Equal>(stretch: Piece<L>, versions: [Size], pieces: [Piece<L>]) -> Bool {
+  proved require are_tidy(pieces) and are_versions_of(versions, stretch, pieces)
+
+  claim result == stretch.has_two_versions_in_a_window(pieces)
+
+  versions.any(at => pieces[at].window.finds_before(stretch.end, stretch.label, pieces[at + 1..]))
+}
+
+// Returns the stretch's first item that every window over it gave its label.
+fn first_unanimous<L: Equal>(stretch: Piece<L>, near: [Size], pieces: [Piece<L>]) -> Size? {
+  proved require are_near(near, stretch.start, stretch.end, pieces)
+
+  claim if result is some(item) {
+    stretch.has(item) and is_unanimous(item, stretch.label, pieces)
+  }
+
+  claim if result is none {
+    every position in stretch.start..stretch.end {
+      not is_unanimous(position, stretch.label, pieces)
+    }
+  }
+
+  var item = stretch.start
+  for count, at in near {
+    invariant stretch.start <= item
+    invariant every position in stretch.start..item {
+      not is_unanimous(position, stretch.label, pieces)
+    }
+
+    invariant every done in 0..count {
+      pieces[near[done]].label == stretch.label or pieces[near[done]].end <= item
+    }
+
+    other = pieces[at]
+    if item < other.start { break }
+    if other.label != stretch.label { item = max(item, other.end) }
+  }
+
+  if item < stretch.end { item } else { none }
 }
 
 // A seam is where a fragment is cut off just as it meets a stretch with its label, whose window saw
@@ -142,41 +233,71 @@ fn versions_of<L: Equal + Copy>(
 // some window found two stretches meeting there. `near` has the pieces on both sides of the
 // position.
 fn is_seam<L: Equal>(position: Size, label: L?, near: [Size], pieces: [Piece<L>]) -> Bool {
-  is_missed_on_the_left = near.any(at => {
+  proved require are_tidy(pieces)
+    and are_near(near, position, position, pieces)
+    and label is not none
+
+  claim result == is_seam_at(position, label, pieces)
+
+  is_cut_before = near.any(at => {
     fragment = pieces[at]
     fragment.is_cut_at_end
       and fragment.end == position
       and fragment.label == label
-      and near.any(other => {
-        met = pieces[other]
-        met.start == position
-          and met.window.start <= fragment.start
-          and met.label == label
-          and not met.window.finds_from(fragment.start, label, pieces[..other])
-      })
+      and near.any(other => follows_and_missed(other, fragment, pieces))
   })
 
-  is_missed_on_the_right = near.any(at => {
+  prove is_cut_before == is_cut_just_before(position, label, pieces)
+  is_cut_after = near.any(at => {
     fragment = pieces[at]
     fragment.is_cut_at_start
       and fragment.start == position
       and fragment.label == label
-      and near.any(other => {
-        met = pieces[other]
-        met.end == position
-          and fragment.end <= met.window.end
-          and met.label == label
-          and not met.window.finds_before(fragment.end, label, pieces[other + 1..])
-      })
+      and near.any(other => precedes_and_missed(other, fragment, pieces))
   })
 
-  (is_missed_on_the_left or is_missed_on_the_right) and not near.any(at => {
+  prove is_cut_after == is_cut_just_after(position, label, pieces)
+  (is_cut_before or is_cut_after) and not near.any(at => {
     pieces[at].start == position and pieces[at].follows_same_label and pieces[at].label == label
   })
 }
 
+// The piece at `index` has the fragment's label and starts where it ends, and its window missed it.
+fn follows_and_missed<L: Equal>(index: Size, fragment: Piece<L>, pieces: [Piece<L>]) -> Bool {
+  claim if are_tidy(pieces) and fragment.start < fragment.end {
+    result == fragment.is_missed_before(pieces[index], pieces)
+  }
+
+  met = pieces[index]
+  met.start == fragment.end
+    and met.window.start <= fragment.start
+    and met.label == fragment.label
+    and not met.window.finds_from(fragment.start, fragment.label, pieces[..index])
+}
+
+// The mirror image of follows_and_missed.
+fn precedes_and_missed<L: Equal>(index: Size, fragment: Piece<L>, pieces: [Piece<L>]) -> Bool {
+  claim if are_tidy(pieces) and fragment.start < fragment.end {
+    result == fragment.is_missed_after(pieces[index], pieces)
+  }
+
+  met = pieces[index]
+  met.end == fragment.start
+    and fragment.end <= met.window.end
+    and met.label == fragment.label
+    and not met.window.finds_before(fragment.end, fragment.label, pieces[index + 1..])
+}
+
 // Takes account of the stretch's version at `index`.
 fn Leeway.allow_for<L: Equal>(edit self, index: Size, stretch: Piece<L>, pieces: [Piece<L>]) {
+  proved require index < pieces.size
+    and pieces[index].is_version_of(stretch)
+    and @is_borne_out(stretch, pieces)
+
+  claim @is_borne_out(stretch, pieces)
+  claim (@anchor, @starts_at_seam, @ends_at_seam)
+    == (old @anchor, old @starts_at_seam, old @ends_at_seam)
+
   version = pieces[index]
   (before, after) = (version.start - stretch.start, stretch.end - version.end)
   half = (stretch.end - stretch.start) / 2
@@ -206,20 +327,19 @@ fn Leeway.allow_for<L: Equal>(edit self, index: Size, stretch: Piece<L>, pieces:
 // it's one for which the rule prefers the label. It's near the middle, since ends may be trimmed.
 fn favored_item<L: Equal + Copy>(
   stretch: Piece<L>,
-  near: [Size],
+  versions: [Size],
   pieces: [Piece<L>],
   preferred: [Size?],
   favors: [Int],
 ) -> Size {
-  best = near
-      .filter(at => pieces[at].overlaps_with(stretch) and pieces[at].label == stretch.label)
-      .max_by(at => {
-        version = pieces[at]
-        shared = preferred[max(stretch.start, version.start)..min(stretch.end, version.end)]
-        is_wanted = shared.any(choice => is_preferred(stretch.label, choice, pieces))
-        (is_wanted, favors[at], -version.start, -version.end)
-      })
-    else panic("a stretch is one of its own versions")
+  claim stretch.has(result)
+
+  best = versions.max_by(at => {
+    version = pieces[at]
+    shared = preferred[max(stretch.start, version.start)..min(stretch.end, version.end)]
+    is_wanted = shared.any(choice => is_preferred(stretch.label, choice, pieces))
+    (is_wanted, favors[at], -version.start, -version.end)
+  }) else panic("a stretch is one of its own versions")
 
   start = max(stretch.start, pieces[best].start)
   end = min(stretch.end, pieces[best].end)

@@ -66,13 +66,32 @@ fn Dispute.move_to<L: Equal>(
   leeways: [Leeway],
   covering: [Size],
 ) {
+  proved require are_covering(covering, position, pieces) and leeways.size == pieces.size
+
+  claim @is_between_labels == is_between_labels(position, pieces)
+  claim if @is_between_labels {
+    @is_over_boundary == is_over_boundary(position, pieces, leeways)
+  }
+
   @fringes.clear()
   @is_over_boundary = false
   @is_between_labels = covering.all(index => pieces[index].label is not none)
     and covering[1..].any(index => pieces[index].label != pieces[covering[0]].label)
   if not @is_between_labels { return }
 
-  for index in covering {
+  for at, index in covering {
+    invariant every each in @fringes.examples { is_in_fringe(position, each, pieces, leeways) }
+    invariant @fringes.examples.size <= 1
+      or (@is_over_boundary
+        and pieces[@fringes.examples[0]].label != pieces[@fringes.examples[1]].label)
+    invariant if @is_over_boundary { is_over_boundary(position, pieces, leeways) }
+    invariant @is_over_boundary or every done in 0..at {
+      if is_in_fringe(position, covering[done], pieces, leeways) {
+        @fringes.holds(pieces[covering[done]].label, pieces)
+          and pieces[covering[done]].start < position < pieces[covering[done]].end - 1
+      }
+    }
+
     piece = pieces[index]
     if not piece.has_in_fringe(position, leeways[index]) { continue }
     @fringes.add(index, pieces)

@@ -35,48 +35,86 @@ proof fn has_fewer_breaks<L: Equal + Copy>(
   route: [Size?],
   avoided: Int,
   pieces: [Piece<L>],
+  leeways: [Leeway],
 ) {
-  require better.size == route.size, 0 <= end <= route.size, 0 < avoided
-  require every position in 1..route.size {
-    break_at(position, better[position - 1], better[position], pieces) + Int(position == avoided)
-      <= break_at(position, route[position - 1], route[position], pieces)
+  require better.size == route.size, 0 <= end <= route.size, 0 <= avoided
+  require every position in 0..route.size {
+    breaks_on(position, better, pieces, leeways) + Int(position == avoided)
+      <= breaks_on(position, route, pieces, leeways)
   }
 
-  claim breaks_before(end, better, pieces) + Int(avoided < end) <= breaks_before(end, route, pieces)
+  claim breaks_before(end, better, pieces, leeways) + Int(avoided < end)
+    <= breaks_before(end, route, pieces, leeways)
 
   decreases end
 
-  if end > 1 { has_fewer_breaks(end - 1, better, route, avoided, pieces) }
+  if end > 0 {
+    has_fewer_breaks(end - 1, better, route, avoided, pieces, leeways)
+  }
 }
 
-// If nothing lies across the start of a piece that isn't cut off there, the best route never breaks
-// a stretch to get into it.
-proof fn is_entered_without_a_break<L: Equal + Copy>(
+// The route is the best there is, for these pieces.
+spec fn is_best<L: Equal + Copy>(route: [Size?], pieces: [Piece<L>], leeways: [Leeway]) -> Bool {
+  are_tidy(pieces)
+    and are_leeways_of(leeways, pieces)
+    and is_route(route, pieces)
+    and has_fewest_breaks(route, pieces, leeways)
+}
+
+// If it costs no more to get into a stretch at `start` and out of it at `end`, the best route has
+// no break in between, or reading that part of the stretch would have been better.
+proof fn has_no_break_within<L: Equal + Copy>(
   position: Int,
+  start: Int,
+  end: Int,
   index: Size,
   route: [Size?],
   pieces: [Piece<L>],
+  leeways: [Leeway],
 ) {
-  require are_tidy(pieces), is_route(route, pieces), has_fewest_breaks(route, pieces)
-  require 0 < position < route.size, route[position] == some(index), index < pieces.size
-  require pieces[index].label is not none
-  require pieces[index].start == 0 or pieces[index].window.start < pieces[index].start
-  require every other in pieces {
-    not (other.has(pieces[index].start - 1) and other.has(pieces[index].start))
-  }
+  require is_best(route, pieces, leeways), index < pieces.size, pieces[index].label is not none
+  require 0 <= start <= position <= end <= route.size, start < end, position < route.size
+  require pieces[index].start <= start, end <= pieces[index].end
 
-  claim break_at(position, route[position - 1], route[position], pieces) == 0
+  spec way_in = break_at(start, route.get(start - 1) else none, some(index), pieces, leeways)
+  spec way_out = break_at(end, some(index), route.get(end) else none, pieces, leeways)
 
-  start = pieces[index].start
-  better = rerouted(route, start, position, some(index))
-  if break_at(position, route[position - 1], route[position], pieces) != 0 {
-    // Staying in the piece from its start breaks nothing, so that route would have been better.
-    prove every at in start..position + 1 {
-      if at > 0 { break_at(at, better[at - 1], better[at], pieces) == 0 }
+  require way_in <= breaks_on(start, route, pieces, leeways)
+  require end == route.size or way_out <= breaks_on(end, route, pieces, leeways)
+
+  claim breaks_on(position, route, pieces, leeways)
+    == if position == start { way_in } else if position == end { way_out } else { 0 }
+
+  better = rerouted(route, start, end, some(index))
+  prove every at in start + 1..end { breaks_on(at, better, pieces, leeways) == 0 }
+  prove breaks_on(start, better, pieces, leeways) == way_in
+  prove end == route.size or breaks_on(end, better, pieces, leeways) == way_out
+  prove every at in 0..route.size {
+    if at < start or end < at {
+      breaks_on(at, better, pieces, leeways) == breaks_on(at, route, pieces, leeways)
     }
-
-    has_fewer_breaks(route.size, better, route, position, pieces)
   }
+
+  prove is_route(better, pieces)
+  if breaks_on(position, better, pieces, leeways) < breaks_on(position, route, pieces, leeways) {
+    has_fewer_breaks(route.size, better, route, position, pieces, leeways)
+  }
+}
+
+// Two stretches that share an item are joined for free, if they may be joined at all.
+proof fn is_joined_for_free<L: Equal + Copy>(
+  position: Int,
+  left: Size,
+  right: Size,
+  pieces: [Piece<L>],
+  leeways: [Leeway],
+) {
+  require are_tidy(pieces), left < pieces.size, right < pieces.size
+  require pieces[left].runs_into(pieces[right], position), pieces[left].may_join(pieces[right])
+  require pieces[left].has(position - 1),
+    pieces[right].has(position),
+    pieces[left].has(position) or pieces[right].has(position - 1)
+  claim break_at(position, some(left), some(right), pieces, leeways) == 0
 }
 
 proof fn is_joined_inside<L: Equal + Copy>(
@@ -84,23 +122,40 @@ proof fn is_joined_inside<L: Equal + Copy>(
   stretch: Stretch<L>,
   route: [Size?],
   pieces: [Piece<L>],
+  leeways: [Leeway],
 ) {
-  require are_tidy(pieces), are_cut_at_edges(pieces, route.size)
-  require is_route(route, pieces), has_fewest_breaks(route, pieces)
+  require is_best(route, pieces, leeways), are_cut_at_edges(pieces, route.size)
   require not is_disputed_before(stretch.end, stretch.start, stretch.end, stretch.label, pieces)
   require 0 <= stretch.start < position < stretch.end <= route.size
-  require is_in_a_piece(position - 1, pieces), is_in_a_piece(position, pieces)
+  require every at in stretch.start..stretch.end { is_in_a_piece(at, pieces) }
   claim is_joined_at(position, route, pieces)
 
-  if route[position - 1] is some(left) and route[position] is some(right) {
-    if not pieces[right].is_cut_at_start {
-      is_entered_without_a_break(position, right, route, pieces)
+  prove every at in stretch.start..stretch.end {
+    route[at] is some(index) and pieces[index].is_clip_of(stretch.start, stretch.end, stretch.label)
+  }
+
+  if not is_joined_at(position, route, pieces)
+      and route[position] is some(right)
+      and route[stretch.start] is some(first)
+      and route[stretch.end - 1] is some(last) {
+    prove breaks_on(position, route, pieces, leeways) > 0
+    prove pieces[right].start == stretch.start and stretch.start + 1 < stretch.end
+    if pieces[first].may_join(pieces[right]) {
+      // The route could have passed to the right piece after the stretch's first item.
+      is_joined_for_free(stretch.start + 1, first, right, pieces, leeways)
+      is_joined_for_free(position, right, right, pieces, leeways)
+      has_no_break_within(position, stretch.start + 1, position, right, route, pieces, leeways)
+    } else {
+      // The first piece has all of the stretch, so the route could have kept to it until the last
+      // item.
+      is_joined_for_free(stretch.end - 1, first, last, pieces, leeways)
+      has_no_break_within(position, stretch.start, stretch.end - 1, first, route, pieces, leeways)
     }
   }
 }
 
-// A finding only runs on past an end of the stretch where two windows touch.
-proof fn is_joined_only_at_a_seam<L: Equal + Copy>(
+// A finding only runs on past an end of the stretch where two windows touch, or at a seam.
+proof fn runs_on_only_if_cut<L: Equal + Copy>(
   position: Int,
   stretch: Stretch<L>,
   route: [Size?],
@@ -109,10 +164,15 @@ proof fn is_joined_only_at_a_seam<L: Equal + Copy>(
   size: Size,
   edge_slack: Int,
 ) {
-  require are_pieces_of(pieces, windows, size, edge_slack), is_route(route, pieces)
+  require are_valid_stretch_windows(size, windows), are_pieces_of(pieces, windows, size, edge_slack)
+  require is_route(route, pieces)
   require not is_disputed_before(stretch.end, stretch.start, stretch.end, stretch.label, pieces)
   require stretch.start < stretch.end, position == stretch.start or position == stretch.end
-  claim if is_joined_at(position, route, pieces) { touch_at(position, windows) }
+  claim if is_joined_at(position, route, pieces) {
+    touch_at(position, windows) or has_seam(position, stretch.label, windows, size, edge_slack)
+  }
+
+  seams_are_alike(position, stretch.label, pieces, windows, size, edge_slack)
 }
 
 proof fn is_reported_once<L: Equal + Copy>(
@@ -120,14 +180,18 @@ proof fn is_reported_once<L: Equal + Copy>(
   findings: [Finding<L>],
   route: [Size?],
   pieces: [Piece<L>],
+  leeways: [Leeway],
   windows: [StretchWindow<L>],
   size: Size,
   edge_slack: Size,
 ) {
   require are_valid_stretch_windows(size, windows), are_pieces_of(pieces, windows, size, edge_slack)
-  require route.size == size, is_route(route, pieces), has_fewest_breaks(route, pieces)
+  require route.size == size,
+    is_route(route, pieces),
+    has_fewest_breaks(route, pieces, leeways),
+    are_leeways_of(leeways, pieces)
   require are_along(findings, route, pieces), all_confirm(stretch, windows)
-  claim any finding in findings { finding.reports(stretch, windows) }
+  claim any finding in findings { finding.reports(stretch, windows, size, edge_slack) }
 
   // All that's needed of the windows is how their pieces lie, and that each one over the stretch is
   // just its part of it.
@@ -145,10 +209,10 @@ proof fn is_reported_once<L: Equal + Copy>(
   prove every position in stretch.start + 1..stretch.end {
     is_joined_at(position, route, pieces)
   } by {
-    is_joined_inside(position, stretch, route, pieces)
+    is_joined_inside(position, stretch, route, pieces, leeways)
   }
 
-  is_joined_only_at_a_seam(stretch.start, stretch, route, pieces, windows, size, edge_slack)
-  is_joined_only_at_a_seam(stretch.end, stretch, route, pieces, windows, size, edge_slack)
+  runs_on_only_if_cut(stretch.start, stretch, route, pieces, windows, size, edge_slack)
+  runs_on_only_if_cut(stretch.end, stretch, route, pieces, windows, size, edge_slack)
   prove piece_at(stretch.start, route, pieces)?.label == some(stretch.label)
 }

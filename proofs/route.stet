@@ -10,14 +10,45 @@ spec fn Place.finds<L: Equal>(self, label: L?, start: Int, end: Int, pieces: [Pi
   }
 }
 
-// Only an end that was cut off may be trimmed, and only for a window that couldn't see the
-// fragment's other end, and doesn't find its label in what's lost.
-spec fn Piece.may_lose_end<L: Equal>(self, position: Int, to: Place, pieces: [Piece<L>]) -> Bool {
-  @is_cut_at_end and @start < to.start and not to.finds(@label, position, @end, pieces)
+// The piece's window has another stretch with its label, which starts where it ends.
+spec fn is_followed<L>(index: Int, pieces: [Piece<L>]) -> Bool {
+  pieces.get(index + 1) is some(next) and next.follows_same_label
 }
 
-spec fn Piece.may_lose_start<L: Equal>(self, position: Int, to: Place, pieces: [Piece<L>]) -> Bool {
-  @is_cut_at_start and to.end < @end and not to.finds(@label, @start, position, pieces)
+// A stretch may lose some of its fringe to the next one. Otherwise only an end that was cut off may
+// be trimmed, and not at a seam. That's only for a window that couldn't see the fragment's other
+// end, and doesn't find its label in what's lost.
+spec fn Piece.may_lose_end<L: Equal>(
+  self,
+  position: Int,
+  to: Piece<L>,
+  leeway: Leeway,
+  has_neighbor: Bool,
+  pieces: [Piece<L>],
+) -> Bool {
+  (@end - position <= leeway.last_fringe
+      and to.label is not none
+      and (to.label != @label or has_neighbor))
+    or (@is_cut_at_end
+      and not leeway.ends_at_seam
+      and @start < to.window.start
+      and not to.window.finds(@label, position, @end, pieces))
+}
+
+spec fn Piece.may_lose_start<L: Equal>(
+  self,
+  position: Int,
+  to: Piece<L>,
+  leeway: Leeway,
+  pieces: [Piece<L>],
+) -> Bool {
+  (position - @start <= leeway.first_fringe
+      and to.label is not none
+      and (to.label != @label or @follows_same_label))
+    or (@is_cut_at_start
+      and not leeway.starts_at_seam
+      and to.window.end < @end
+      and not to.window.finds(@label, @start, position, pieces))
 }
 
 // Some window saw both this item and the one before it, and gave this one the label.
@@ -25,6 +56,19 @@ spec fn is_seen_across_at<L: Equal>(position: Int, label: L?, pieces: [Piece<L>]
   any piece in pieces {
     piece.has(position) and piece.window.start < position and piece.label == label
   }
+}
+
+// The step's window starts here, and another saw across that place and has the step's label after
+// it.
+spec fn is_a_guess_to_join<L: Equal + Copy>(
+  position: Int,
+  step: Size?,
+  pieces: [Piece<L>],
+) -> Bool {
+  step is some(index)
+    and pieces.get(index) is some(piece)
+    and piece.window.start == position
+    and is_seen_across_at(position, piece.label, pieces)
 }
 
 // The piece is a stretch that has both this item and the one before it.
@@ -40,27 +84,209 @@ spec fn Piece.crosses_to_seen_end<L: Equal>(self, position: Int, label: L?) -> B
   @crosses(position) and @label == label and not @is_cut_at_end
 }
 
-// Whether it breaks a stretch to read the item before the position from this piece, and the item at
-// it from `right`.
-spec fn Piece.breaks_into<L: Equal>(
+spec fn is_crossed_from_seen_start<L: Equal>(position: Int, label: L?, pieces: [Piece<L>]) -> Bool {
+  any piece in pieces { piece.crosses_from_seen_start(position, label) }
+}
+
+spec fn is_crossed_to_seen_end<L: Equal>(position: Int, label: L?, pieces: [Piece<L>]) -> Bool {
+  any piece in pieces { piece.crosses_to_seen_end(position, label) }
+}
+
+spec fn Piece.crosses_from_anchor<L: Equal>(
   self,
-  right: Piece<L>,
+  position: Int,
+  label: L?,
+  leeway: Leeway,
+) -> Bool {
+  @crosses(position) and @label == label and leeway.anchor is some(anchor) and anchor < position
+}
+
+spec fn Piece.crosses_to_anchor<L: Equal>(self, position: Int, label: L?, leeway: Leeway) -> Bool {
+  @crosses(position) and @label == label and leeway.anchor is some(anchor) and position <= anchor
+}
+
+spec fn is_past_an_anchor<L: Equal>(
+  position: Int,
+  label: L?,
+  pieces: [Piece<L>],
+  leeways: [Leeway],
+) -> Bool {
+  any index, piece in pieces {
+    index < leeways.size and piece.crosses_from_anchor(position, label, leeways[index])
+  }
+}
+
+spec fn is_short_of_an_anchor<L: Equal>(
+  position: Int,
+  label: L?,
+  pieces: [Piece<L>],
+  leeways: [Leeway],
+) -> Bool {
+  any index, piece in pieces {
+    index < leeways.size and piece.crosses_to_anchor(position, label, leeways[index])
+  }
+}
+
+spec fn Labels.holds<L: Equal>(self, label: L?, pieces: [Piece<L>]) -> Bool {
+  any index in @examples { index < pieces.size and pieces[index].label == label }
+}
+
+spec fn Crossing.is_at<L: Equal>(
+  self,
   position: Int,
   pieces: [Piece<L>],
+  leeways: [Leeway],
 ) -> Bool {
-  if @runs_into(right, position) {
-    is_guess =
-      @window.end == right.window.start and is_seen_across_at(position, right.label, pieces)
-    return is_guess or not @may_join(right)
+  every label: L? {
+    @from_seen_start.holds(label, pieces) == is_crossed_from_seen_start(position, label, pieces)
+      and @to_seen_end.holds(label, pieces) == is_crossed_to_seen_end(position, label, pieces)
+      and @from_anchor.holds(label, pieces) == is_past_an_anchor(position, label, pieces, leeways)
+      and @to_anchor.holds(label, pieces) == is_short_of_an_anchor(position, label, pieces, leeways)
+      and @seams.holds(label, pieces) == is_seam_at(position, label, pieces)
+  }
+}
+
+spec fn piece_of<L: Copy>(step: Size?, pieces: [Piece<L>]) -> Piece<L>? { pieces.get(try step) }
+
+// The label that a step of a route gives its item.
+spec fn label_of<L: Copy>(step: Size?, pieces: [Piece<L>]) -> L? { piece_of(step, pieces)?.label }
+
+// Findings from these two steps would miss an anchor, or meet at a seam.
+spec fn is_forbidden<L: Equal + Copy>(
+  position: Int,
+  left: Size?,
+  right: Size?,
+  pieces: [Piece<L>],
+  leeways: [Leeway],
+) -> Bool {
+  (before, after) = (label_of(left, pieces), label_of(right, pieces))
+  is_short_of_an_anchor(position, before, pieces, leeways)
+    or is_past_an_anchor(position, after, pieces, leeways)
+    or (before == after and is_seam_at(position, before, pieces))
+}
+
+// It breaks a stretch for a finding that's read from the left piece to stop here.
+spec fn breaks_by_stopping<L: Equal + Copy>(
+  position: Int,
+  left: Size?,
+  right: Size?,
+  pieces: [Piece<L>],
+  leeways: [Leeway],
+) -> Bool {
+  index = left else return false
+  piece = pieces.get(index) else return false
+  leeway = leeways.get(index) else return false
+  if piece.label is none { return false }
+  if piece.is_cut_at_end and is_crossed_to_seen_end(position, piece.label, pieces) { return true }
+  if position == piece.end { return right is none and leeway.could_end_later }
+  next = piece_of(right, pieces) else return true
+  not piece.may_lose_end(position, next, leeway, is_followed(index, pieces), pieces)
+}
+
+spec fn breaks_by_starting<L: Equal + Copy>(
+  position: Int,
+  left: Size?,
+  right: Size?,
+  pieces: [Piece<L>],
+  leeways: [Leeway],
+) -> Bool {
+  index = right else return false
+  piece = pieces.get(index) else return false
+  leeway = leeways.get(index) else return false
+  if piece.label is none { return false }
+  if piece.is_cut_at_start and is_crossed_from_seen_start(position, piece.label, pieces) {
+    return true
   }
 
-  (@is_cut_at_end and any other in pieces { other.crosses_to_seen_end(position, @label) })
-    or (right.is_cut_at_start
-      and any other in pieces { other.crosses_from_seen_start(position, right.label) })
-    or (@label is not none and @has(position) and not @may_lose_end(position, right.window, pieces))
-    or (right.label is not none
-      and right.has(position - 1)
-      and not right.may_lose_start(position, @window, pieces))
+  if position == piece.start { return left is none and leeway.could_start_sooner }
+  previous = piece_of(left, pieces) else return true
+  not piece.may_lose_start(position, previous, leeway, pieces)
+}
+
+// Findings from the two pieces would be halves of one stretch.
+spec fn breaks_by_meeting<L: Equal + Copy>(
+  position: Int,
+  left: Size?,
+  right: Size?,
+  pieces: [Piece<L>],
+) -> Bool {
+  index = left else return false
+  before = pieces.get(index) else return false
+  after = piece_of(right, pieces) else return false
+  before.runs_into(after, position)
+    or (before.label == after.label
+      and (is_crossed_from_seen_start(position, before.label, pieces)
+        or is_crossed_to_seen_end(position, before.label, pieces))
+      and not after.follows_same_label
+      and not is_followed(index, pieces))
+}
+
+// How many breaks it costs to read the item before the position from the left step, and the item at
+// it from the right one.
+spec fn breaks_of_change<L: Equal + Copy>(
+  position: Int,
+  left: Size?,
+  right: Size?,
+  pieces: [Piece<L>],
+  leeways: [Leeway],
+) -> Int {
+  claim result == 0 or result == 1 or result == forbidden
+
+  if left is some(one)
+      and pieces.get(one) is some(before)
+      and right is some(other)
+      and pieces.get(other) is some(after)
+      and before.joins(after, position, pieces) {
+    return Int(
+      before.window.end == after.window.start and is_seen_across_at(position, after.label, pieces)
+    )
+  }
+
+  if is_forbidden(position, left, right, pieces, leeways) { return forbidden }
+  Int(
+    breaks_by_stopping(position, left, right, pieces, leeways)
+      or breaks_by_starting(position, left, right, pieces, leeways)
+      or breaks_by_meeting(position, left, right, pieces)
+  )
+}
+
+// Each window over the item gave it a label, but not all the same one.
+spec fn is_between_labels<L: Equal>(position: Int, pieces: [Piece<L>]) -> Bool {
+  pieces_differ_on_label(position, pieces) and every piece in pieces {
+    if piece.has(position) { piece.label is not none }
+  }
+}
+
+spec fn is_in_fringe<L>(position: Int, index: Int, pieces: [Piece<L>], leeways: [Leeway]) -> Bool {
+  piece = pieces.get(index) else return false
+  leeway = leeways.get(index) else return false
+  piece.has(position)
+    and (position < piece.start + leeway.first_fringe or piece.end - leeway.last_fringe <= position)
+}
+
+// The item is the outermost of some fringe, or is in the fringes of stretches with different
+// labels.
+spec fn is_over_boundary<L: Equal>(position: Int, pieces: [Piece<L>], leeways: [Leeway]) -> Bool {
+  any index, piece in pieces {
+    is_in_fringe(position, index, pieces, leeways)
+      and (position == piece.start or position == piece.end - 1 or any at, other in pieces {
+        is_in_fringe(position, at, pieces, leeways) and other.label != piece.label
+      })
+  }
+}
+
+// It's a break to leave out any other item.
+spec fn breaks_of_item<L: Equal>(
+  position: Int,
+  step: Size?,
+  pieces: [Piece<L>],
+  leeways: [Leeway],
+) -> Int {
+  Int(
+    step is none
+      and is_between_labels(position, pieces)
+      and not is_over_boundary(position, pieces, leeways)
+  )
 }
 
 // The pieces are in order, and each is inside its window and isn't empty.
@@ -70,37 +296,71 @@ spec fn are_tidy<L>(pieces: [Piece<L>]) -> Bool {
   }
 }
 
-// The same, for two steps of a route. It's 1 for a break, and otherwise 0.
+// The breaks that a route adds at the position, if these are its steps there and just before.
 spec fn break_at<L: Equal + Copy>(
   position: Int,
   left: Size?,
   right: Size?,
   pieces: [Piece<L>],
+  leeways: [Leeway],
 ) -> Int {
-  left_index = left else return 0
-  right_index = right else return 0
-  before = pieces.get(left_index) else return 0
-  after = pieces.get(right_index) else return 0
-  if before.breaks_into(after, position, pieces) { 1 } else { 0 }
+  breaks_of_change(position, left, right, pieces, leeways)
+    + breaks_of_item(position, right, pieces, leeways)
+}
+
+spec fn breaks_on<L: Equal + Copy>(
+  position: Int,
+  route: [Size?],
+  pieces: [Piece<L>],
+  leeways: [Leeway],
+) -> Int {
+  break_at(
+    position,
+    route.get(position - 1) else none,
+    route.get(position) else none,
+    pieces,
+    leeways,
+  )
 }
 
 // How many breaks the route has among the items before `end`.
-spec fn breaks_before<L: Equal + Copy>(end: Int, route: [Size?], pieces: [Piece<L>]) -> Int {
-  if end <= 1 or end > route.size { return 0 }
-  breaks_before(end - 1, route, pieces) + break_at(end - 1, route[end - 2], route[end - 1], pieces)
+spec fn breaks_before<L: Equal + Copy>(
+  end: Int,
+  route: [Size?],
+  pieces: [Piece<L>],
+  leeways: [Leeway],
+) -> Int {
+  if end <= 0 or end > route.size { return 0 }
+  breaks_before(end - 1, route, pieces, leeways) + breaks_on(end - 1, route, pieces, leeways)
 }
 
 // No other route breaks fewer stretches.
-spec fn has_fewest_breaks<L: Equal + Copy>(route: [Size?], pieces: [Piece<L>]) -> Bool {
+spec fn has_fewest_breaks<L: Equal + Copy>(
+  route: [Size?],
+  pieces: [Piece<L>],
+  leeways: [Leeway],
+) -> Bool {
   every other: List<Size?> {
     if other.size == route.size and is_route(other, pieces) {
-      breaks_before(route.size, route, pieces) <= breaks_before(route.size, other, pieces)
+      breaks_before(route.size, route, pieces, leeways)
+        <= breaks_before(route.size, other, pieces, leeways)
     }
   }
 }
 
+proof fn nothing_is_broken_by_a_gap<L: Equal + Copy>(
+  position: Int,
+  left: Size?,
+  pieces: [Piece<L>],
+  leeways: [Leeway],
+) {
+  require are_tidy(pieces), are_leeways_of(leeways, pieces), not is_in_a_piece(position, pieces)
+  require left is none or may_read(left, position - 1, pieces)
+  claim break_at(position, left, none, pieces, leeways) == 0
+}
+
 // Each step has the breaks of the one before it, and any that it adds.
-spec fn are_counted<L: Equal + Copy>(steps: [Step], pieces: [Piece<L>]) -> Bool {
+spec fn are_counted<L: Equal + Copy>(steps: [Step], pieces: [Piece<L>], leeways: [Leeway]) -> Bool {
   every step in steps {
     if step.position < 0 {
       step.breaks == 0 and step.piece is none
@@ -108,7 +368,7 @@ spec fn are_counted<L: Equal + Copy>(steps: [Step], pieces: [Piece<L>]) -> Bool 
       step.previous < steps.size
         and step.breaks
           == steps[step.previous].breaks
-            + break_at(step.position, steps[step.previous].piece, step.piece, pieces)
+            + break_at(step.position, steps[step.previous].piece, step.piece, pieces, leeways)
     }
   }
 }
@@ -119,9 +379,10 @@ spec fn are_ends_at<L: Equal + Copy>(
   candidates: [Candidate],
   steps: [Step],
   pieces: [Piece<L>],
+  leeways: [Leeway],
 ) -> Bool {
   are_linked(steps, pieces)
-    and are_counted(steps, pieces)
+    and are_counted(steps, pieces, leeways)
     and are_at(position, candidates, steps)
     and every candidate in candidates { candidate.cost.breaks == steps[candidate.step].breaks }
 }
@@ -135,25 +396,27 @@ spec fn are_by_cost(candidates: [Candidate]) -> Bool {
 // The breaks that the candidate would have, if it went on to the piece at `index`.
 spec fn Candidate.breaks_on_to<L: Equal + Copy>(
   self,
-  index: Size,
+  index: Size?,
   position: Int,
   steps: [Step],
   pieces: [Piece<L>],
+  leeways: [Leeway],
 ) -> Int {
   step = steps.get(@step) else return 0
-  @cost.breaks + break_at(position, step.piece, some(index), pieces)
+  @cost.breaks + break_at(position, step.piece, index, pieces, leeways)
 }
 
 spec fn is_least_way_in<L: Equal + Copy>(
   breaks: Int,
-  index: Size,
+  index: Size?,
   position: Int,
   candidates: [Candidate],
   steps: [Step],
   pieces: [Piece<L>],
+  leeways: [Leeway],
 ) -> Bool {
   every candidate in candidates {
-    breaks <= candidate.breaks_on_to(index, position, steps, pieces)
+    breaks <= candidate.breaks_on_to(index, position, steps, pieces, leeways)
   }
 }
 
@@ -164,15 +427,33 @@ spec fn are_unbeaten<L: Equal + Copy>(
   candidates: [Candidate],
   steps: [Step],
   pieces: [Piece<L>],
+  leeways: [Leeway],
 ) -> Bool {
   every route: List<Size?> {
     if route.size == size and is_route(route, pieces) {
       any candidate in candidates {
         candidate.step < steps.size
           and steps[candidate.step].piece == (route.get(end - 1) else none)
-          and candidate.cost.breaks <= breaks_before(end, route, pieces)
+          and candidate.cost.breaks <= breaks_before(end, route, pieces, leeways)
       }
     }
+  }
+}
+
+// One of `next` gets to the step in the least way.
+spec fn is_reached<L: Equal + Copy>(
+  step: Size?,
+  position: Int,
+  next: [Candidate],
+  candidates: [Candidate],
+  steps: [Step],
+  pieces: [Piece<L>],
+  leeways: [Leeway],
+) -> Bool {
+  any each in next {
+    each.step < steps.size
+      and steps[each.step].piece == step
+      and is_least_way_in(each.cost.breaks, step, position, candidates, steps, pieces, leeways)
   }
 }
 
@@ -182,19 +463,18 @@ proof fn next_are_unbeaten<L: Equal + Copy>(
   size: Int,
   candidates: [Candidate],
   next: [Candidate],
-  covering: [Size],
   steps: [Step],
   pieces: [Piece<L>],
+  leeways: [Leeway],
 ) {
-  require 0 <= position < size, are_unbeaten(position, size, candidates, steps, pieces)
-  require are_covering(covering, position, pieces), next.size == covering.size, covering.size > 0
-  require every at, each in next {
-    each.step < steps.size
-      and steps[each.step].piece == some(covering[at])
-      and is_least_way_in(each.cost.breaks, covering[at], position, candidates, steps, pieces)
+  require 0 <= position < size, are_unbeaten(position, size, candidates, steps, pieces, leeways)
+  require every step: Size? {
+    if may_read(step, position, pieces) {
+      is_reached(step, position, next, candidates, steps, pieces, leeways)
+    }
   }
 
-  claim are_unbeaten(position + 1, size, next, steps, pieces)
+  claim are_unbeaten(position + 1, size, next, steps, pieces, leeways)
 }
 
 // The step that's this many before the last one.
@@ -213,14 +493,19 @@ proof fn breaks_are_as_counted<L: Equal + Copy>(
   last: Int,
   steps: [Step],
   pieces: [Piece<L>],
+  leeways: [Leeway],
 ) {
-  require are_counted(steps, pieces), 0 <= end <= route.size, is_read_from(0, route, last, steps)
+  require are_counted(steps, pieces, leeways),
+    0 <= end <= route.size,
+    is_read_from(0, route, last, steps)
   claim steps.get(step_back(route.size - end, last, steps)) is some(step)
-    and breaks_before(end, route, pieces) == step.breaks
+    and breaks_before(end, route, pieces, leeways) == step.breaks
 
   decreases end
 
-  if end > 0 { breaks_are_as_counted(end - 1, route, last, steps, pieces) }
+  if end > 0 {
+    breaks_are_as_counted(end - 1, route, last, steps, pieces, leeways)
+  }
 }
 
 // From `start` on, the route has the pieces of the steps that lead to `last`.
@@ -232,8 +517,8 @@ spec fn is_read_from(start: Int, route: [Size?], last: Int, steps: [Step]) -> Bo
   }
 }
 
-// The findings come of reading each item from one window over it, and no other choice of windows
-// would break fewer stretches.
+// The findings come of reading each item from one window over it, or leaving it out, and no other
+// choice would break fewer stretches.
 spec fn break_the_fewest<L: Equal + Copy>(
   findings: [Finding<L>],
   windows: [StretchWindow<L>],
@@ -241,11 +526,13 @@ spec fn break_the_fewest<L: Equal + Copy>(
   edge_slack: Int,
 ) -> Bool {
   any pieces: List<Piece<L>> {
-    are_pieces_of(pieces, windows, size, edge_slack) and any route: List<Size?> {
-      route.size == size
-        and is_route(route, pieces)
-        and has_fewest_breaks(route, pieces)
-        and are_along(findings, route, pieces)
+    are_pieces_of(pieces, windows, size, edge_slack) and any leeways: List<Leeway> {
+      are_leeways_of(leeways, pieces) and any route: List<Size?> {
+        route.size == size
+          and is_route(route, pieces)
+          and has_fewest_breaks(route, pieces, leeways)
+          and are_along(findings, route, pieces)
+      }
     }
   }
 }

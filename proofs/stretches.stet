@@ -31,18 +31,19 @@ spec fn Finding.differs_only_in_marks<L: Equal>(self, other: Finding<L>) -> Bool
   @start == other.start and @end == other.end and identical(@label, other.label)
 }
 
-spec fn may_read<L>(piece: Size?, position: Int, pieces: [Piece<L>]) -> Bool {
-  index = piece else return not is_in_a_piece(position, pieces)
+spec fn may_read<L: Equal>(piece: Size?, position: Int, pieces: [Piece<L>]) -> Bool {
+  index =
+    piece else return not is_in_a_piece(position, pieces) or is_between_labels(position, pieces)
   index < pieces.size and pieces[index].start <= position < pieces[index].end
 }
 
-// Each position is read from a piece that has it, if there is one.
-spec fn is_route<L>(route: [Size?], pieces: [Piece<L>]) -> Bool {
+// Each position is read from a piece that has it, if there is one, unless it's between labels.
+spec fn is_route<L: Equal>(route: [Size?], pieces: [Piece<L>]) -> Bool {
   every position, piece in route { may_read(piece, position, pieces) }
 }
 
 // Each step is in a piece that has its position, and leads back to the position before.
-spec fn are_linked<L>(steps: [Step], pieces: [Piece<L>]) -> Bool {
+spec fn are_linked<L: Equal>(steps: [Step], pieces: [Piece<L>]) -> Bool {
   every step in steps {
     step.position < 0
       or (may_read(step.piece, step.position, pieces)
@@ -67,8 +68,8 @@ spec fn piece_at<L: Copy>(position: Int, route: [Size?], pieces: [Piece<L>]) -> 
 spec fn Piece.runs_into<L: Equal>(self, right: Piece<L>, position: Int) -> Bool {
   is_shared_before = right.has(position - 1) and (@has(position) or @is_cut_at_end)
   is_shared_after = @has(position) and right.is_cut_at_start
-  is_seam = @window.end == position and right.window.start == position
-  @label is not none and @label == right.label and (is_shared_before or is_shared_after or is_seam)
+  is_touch = @window.end == position and right.window.start == position
+  @label is not none and @label == right.label and (is_shared_before or is_shared_after or is_touch)
 }
 
 // They're the same stretch, or one of them was cut off on the side that faces the other.
@@ -76,11 +77,20 @@ spec fn Piece.may_join(self, right: Piece<L>) -> Bool {
   (@start, @end) == (right.start, right.end) or @is_cut_at_end or right.is_cut_at_start
 }
 
+// One runs into the other or they meet at a seam, and they may be joined.
+spec fn Piece.joins<L: Equal>(self, right: Piece<L>, position: Int, pieces: [Piece<L>]) -> Bool {
+  meet_at_seam = @end == position
+    and right.start == position
+    and @label == right.label
+    and is_seam_at(position, @label, pieces)
+  @may_join(right) and (@runs_into(right, position) or meet_at_seam)
+}
+
 // Whether the item at this position belongs in one finding with the item before it.
 spec fn is_joined_at<L: Equal + Copy>(position: Int, route: [Size?], pieces: [Piece<L>]) -> Bool {
   left = piece_at(position - 1, route, pieces) else return false
   right = piece_at(position, route, pieces) else return false
-  left.runs_into(right, position) and left.may_join(right)
+  left.joins(right, position, pieces)
 }
 
 // Each item of the finding is read from a stretch with its label, and all but the first are joined
@@ -172,13 +182,14 @@ proof fn findings_are_reported<L: Equal + Copy>(
   findings: [Finding<L>],
   route: [Size?],
   pieces: [Piece<L>],
+  leeways: [Leeway],
   windows: [StretchWindow<L>],
   size: Size,
   edge_slack: Size,
 ) {
   require are_valid_stretch_windows(size, windows), are_pieces_of(pieces, windows, size, edge_slack)
   require route.size == size, is_route(route, pieces), are_along(findings, route, pieces)
-  require has_fewest_breaks(route, pieces)
+  require are_leeways_of(leeways, pieces), has_fewest_breaks(route, pieces, leeways)
   claim every finding in findings {
     every position in finding.start..finding.end {
       any window in windows { window.gives(finding.label, position) }
@@ -203,10 +214,10 @@ proof fn findings_are_reported<L: Equal + Copy>(
 
   claim every stretch: Stretch<L> {
     if all_confirm(stretch, windows) {
-      any finding in findings { finding.reports(stretch, windows) }
+      any finding in findings { finding.reports(stretch, windows, size, edge_slack) }
     }
   } by {
-    is_reported_once(stretch, findings, route, pieces, windows, size, edge_slack)
+    is_reported_once(stretch, findings, route, pieces, leeways, windows, size, edge_slack)
   }
 
   claim every stretch: Stretch<L> {
@@ -216,6 +227,6 @@ proof fn findings_are_reported<L: Equal + Copy>(
       }
     }
   } by {
-    reaches_seen_ends(finding, stretch, findings, route, pieces, windows, size, edge_slack)
+    reaches_seen_ends(finding, stretch, findings, route, pieces, leeways, windows, size, edge_slack)
   }
 }

@@ -22,6 +22,53 @@ spec fn Piece.is_all_of<L: Equal>(self, stretch: Stretch<L>) -> Bool {
     and (@start, @end) == (stretch.start, stretch.end)
 }
 
+// Each version of the stretch that isn't cut off at an end has that end in common with the others.
+// So none has a fringe, and none could be longer.
+proof fn has_no_leeway<L: Equal + Copy>(
+  index: Size,
+  stretch: Stretch<L>,
+  size: Int,
+  pieces: [Piece<L>],
+  leeways: [Leeway],
+) {
+  require are_tidy(pieces),
+    are_leeways_of(leeways, pieces),
+    are_cut_at_edges(pieces, size),
+    keep_to_ends_of(stretch, pieces)
+  require 0 <= stretch.start, stretch.end <= size, index < pieces.size
+  require pieces[index].label == some(stretch.label),
+    pieces[index].overlaps(stretch.start, stretch.end)
+  claim leeways[index].first_fringe == 0 and leeways[index].last_fringe == 0
+  claim if pieces[index].start == stretch.start { not leeways[index].could_start_sooner }
+  claim if pieces[index].end == stretch.end { not leeways[index].could_end_later }
+
+  prove leeways[index].is_borne_out(pieces[index], pieces)
+}
+
+// No stretch lies across an end of this one, so a change there only breaks one by leaving out an
+// item that it could have had, or by meeting at a seam.
+proof fn is_free_to_change<L: Equal + Copy>(
+  position: Int,
+  left: Size?,
+  right: Size?,
+  pieces: [Piece<L>],
+  leeways: [Leeway],
+) {
+  require are_tidy(pieces),
+    are_leeways_of(leeways, pieces),
+    every piece in pieces { not piece.crosses(position) }
+  require left is none or may_read(left, position - 1, pieces), may_read(right, position, pieces)
+  require not (label_of(left, pieces) == label_of(right, pieces)
+    and is_seam_at(position, label_of(left, pieces), pieces))
+  require not (left is some(one)
+    and right is some(other)
+    and pieces[one].window.end == pieces[other].window.start)
+  claim breaks_of_change(position, left, right, pieces, leeways) == 0
+
+  if left is some(one) { prove leeways[one].is_borne_out(pieces[one], pieces) }
+  if right is some(other) { prove leeways[other].is_borne_out(pieces[other], pieces) }
+}
+
 // The best route goes on with the stretch, once it has read one of its items.
 proof fn is_joined_to_the_next<L: Equal + Copy>(
   position: Int,
@@ -30,28 +77,32 @@ proof fn is_joined_to_the_next<L: Equal + Copy>(
   stretch: Stretch<L>,
   route: [Size?],
   pieces: [Piece<L>],
+  leeways: [Leeway],
 ) {
-  require are_tidy(pieces), are_cut_at_edges(pieces, route.size), keep_to_ends_of(stretch, pieces)
-  require is_route(route, pieces), has_fewest_breaks(route, pieces)
+  require is_best(route, pieces, leeways),
+    are_cut_at_edges(pieces, route.size),
+    keep_to_ends_of(stretch, pieces)
   require 0 <= stretch.start < position < stretch.end <= route.size
   require whole < pieces.size, pieces[whole].is_all_of(stretch), not pieces[whole].is_cut_at_end
   require route[position - 1] == some(left), left < pieces.size
-  require pieces[left].label == some(stretch.label)
+  require pieces[left].label == some(stretch.label),
+    not is_seam_at(stretch.end, some(stretch.label), pieces)
   claim is_joined_at(position, route, pieces)
 
   rest = if pieces[left].is_cut_at_end { whole } else { left }
-  better = rerouted(route, position, stretch.end, some(rest))
   if not is_joined_at(position, route, pieces) {
     // Stopping here is a break, since the whole piece goes on to an end that was seen.
-    prove break_at(position, route[position - 1], route[position], pieces) == 1
+    has_no_leeway(left, stretch, route.size, pieces, leeways)
+    prove breaks_by_stopping(position, some(left), route[position], pieces, leeways)
 
     // Going on to that end breaks nothing, so that route would have been better.
     prove pieces[rest].end == stretch.end and not pieces[rest].is_cut_at_end
-    prove every at in position..stretch.end + 1 {
-      if at < route.size { break_at(at, better[at - 1], better[at], pieces) == 0 }
+    is_joined_for_free(position, left, rest, pieces, leeways)
+    if stretch.end < route.size {
+      is_free_to_change(stretch.end, some(rest), route[stretch.end], pieces, leeways)
     }
 
-    has_fewer_breaks(route.size, better, route, position, pieces)
+    has_no_break_within(position, position, stretch.end, rest, route, pieces, leeways)
   }
 }
 
@@ -63,19 +114,32 @@ proof fn is_joined_to_the_last<L: Equal + Copy>(
   stretch: Stretch<L>,
   route: [Size?],
   pieces: [Piece<L>],
+  leeways: [Leeway],
 ) {
-  require are_tidy(pieces), are_cut_at_edges(pieces, route.size), keep_to_ends_of(stretch, pieces)
-  require is_route(route, pieces), has_fewest_breaks(route, pieces)
+  require is_best(route, pieces, leeways),
+    are_cut_at_edges(pieces, route.size),
+    keep_to_ends_of(stretch, pieces)
   require 0 <= stretch.start < position < stretch.end <= route.size
   require whole < pieces.size, pieces[whole].is_all_of(stretch), not pieces[whole].is_cut_at_start
   require route[position] == some(right), right < pieces.size
-  require pieces[right].label == some(stretch.label)
+  require pieces[right].label == some(stretch.label),
+    not is_seam_at(stretch.start, some(stretch.label), pieces)
   claim is_joined_at(position, route, pieces)
 
   rest = if pieces[right].is_cut_at_start { whole } else { right }
-  better = rerouted(route, stretch.start, position, some(rest))
   if not is_joined_at(position, route, pieces) {
-    has_fewer_breaks(route.size, better, route, position, pieces)
+    has_no_leeway(right, stretch, route.size, pieces, leeways)
+    prove breaks_by_starting(position, route[position - 1], some(right), pieces, leeways)
+    prove pieces[rest].start == stretch.start and not pieces[rest].is_cut_at_start
+    is_joined_for_free(position, rest, right, pieces, leeways)
+    is_free_to_change(
+      stretch.start,
+      route.get(stretch.start - 1) else none,
+      some(rest),
+      pieces,
+      leeways,
+    )
+    has_no_break_within(position, stretch.start, position, rest, route, pieces, leeways)
   }
 }
 
@@ -86,25 +150,34 @@ proof fn reaches_the_ends_of_a_piece<L: Equal + Copy>(
   findings: [Finding<L>],
   route: [Size?],
   pieces: [Piece<L>],
+  leeways: [Leeway],
 ) {
   require are_tidy(pieces), are_cut_at_edges(pieces, route.size), keep_to_ends_of(stretch, pieces)
-  require is_route(route, pieces), has_fewest_breaks(route, pieces)
+  require is_route(route, pieces),
+    has_fewest_breaks(route, pieces, leeways),
+    are_leeways_of(leeways, pieces)
   require are_along(findings, route, pieces), findings.has(finding)
   require whole < pieces.size, pieces[whole].is_all_of(stretch), stretch.end <= route.size
   require finding.label == stretch.label, finding.start < stretch.end, stretch.start < finding.end
-  claim finding.start <= stretch.start or pieces[whole].is_cut_at_start
-  claim stretch.end <= finding.end or pieces[whole].is_cut_at_end
+  claim finding.start <= stretch.start
+    or pieces[whole].is_cut_at_start
+    or is_seam_at(stretch.start, some(stretch.label), pieces)
+  claim stretch.end <= finding.end
+    or pieces[whole].is_cut_at_end
+    or is_seam_at(stretch.end, some(stretch.label), pieces)
 
   if stretch.start < finding.start
       and not pieces[whole].is_cut_at_start
+      and not is_seam_at(stretch.start, some(stretch.label), pieces)
       and route[finding.start] is some(right) {
-    is_joined_to_the_last(finding.start, whole, right, stretch, route, pieces)
+    is_joined_to_the_last(finding.start, whole, right, stretch, route, pieces, leeways)
   }
 
   if finding.end < stretch.end
       and not pieces[whole].is_cut_at_end
+      and not is_seam_at(stretch.end, some(stretch.label), pieces)
       and route[finding.end - 1] is some(left) {
-    is_joined_to_the_next(finding.end, whole, left, stretch, route, pieces)
+    is_joined_to_the_next(finding.end, whole, left, stretch, route, pieces, leeways)
   }
 }
 
@@ -114,17 +187,24 @@ proof fn reaches_seen_ends<L: Equal + Copy>(
   findings: [Finding<L>],
   route: [Size?],
   pieces: [Piece<L>],
+  leeways: [Leeway],
   windows: [StretchWindow<L>],
   size: Size,
   edge_slack: Size,
 ) {
   require are_valid_stretch_windows(size, windows), are_pieces_of(pieces, windows, size, edge_slack)
-  require route.size == size, is_route(route, pieces), has_fewest_breaks(route, pieces)
+  require route.size == size,
+    is_route(route, pieces),
+    has_fewest_breaks(route, pieces, leeways),
+    are_leeways_of(leeways, pieces)
   require are_along(findings, route, pieces), findings.has(finding)
   require every window in windows { window.keeps_to_ends_of(stretch) }
   claim finding.reaches_seen_ends_of(stretch, windows, size, edge_slack)
 
   prove keep_to_ends_of(stretch, pieces)
+
+  seams_are_alike(stretch.start, stretch.label, pieces, windows, size, edge_slack)
+  seams_are_alike(stretch.end, stretch.label, pieces, windows, size, edge_slack)
 
   if finding.label == stretch.label
       and finding.start < stretch.end
@@ -132,15 +212,19 @@ proof fn reaches_seen_ends<L: Equal + Copy>(
     prove every window in windows {
       every own in window.stretches {
         if window.places(own, stretch) {
-          (finding.start <= stretch.start or window.cuts_start_of(own, edge_slack))
-            and (stretch.end <= finding.end or window.cuts_end_of(own, size, edge_slack))
+          (finding.start <= stretch.start
+              or window.cuts_start_of(own, edge_slack)
+              or is_seam_at(stretch.start, some(stretch.label), pieces))
+            and (stretch.end <= finding.end
+              or window.cuts_end_of(own, size, edge_slack)
+              or is_seam_at(stretch.end, some(stretch.label), pieces))
         }
       }
     } by {
       stretch_has_a_piece(own, window, pieces, windows, size, edge_slack)
       if pieces.find_where(piece => piece.stands_for(own, window, size, edge_slack))
           is some(whole) {
-        reaches_the_ends_of_a_piece(finding, whole, stretch, findings, route, pieces)
+        reaches_the_ends_of_a_piece(finding, whole, stretch, findings, route, pieces, leeways)
       }
     }
   }
