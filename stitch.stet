@@ -8,7 +8,7 @@ part places, values, rules, stretches, pieces, wishes, versions, breaks, route, 
 part distrust, layout, judged_values, judged_stretches, remains, judged_terms
 part widening, widening_terms
 part proofs/pieces, proofs/marks, proofs/route, proofs/stretches, proofs/once, proofs/whole
-part proofs/versions, proofs/remains, proofs/set_aside, proofs/widening
+part proofs/versions, proofs/anchors, proofs/remains, proofs/set_aside, proofs/widening
 
 import ./sweep { Sweep }
 

@@ -106,6 +106,17 @@ pub fn stretches<L: Equal + Copy + Owned, E>(
     }
   }
 
+  // However windows differ on its ends, a stretch that one saw whole is reported at most once, if
+  // that window also saw all of the others' versions, and none has two.
+  claim if succeeds and is_unwidened {
+    report_settled_stretches_once(result.findings, windows, size, edge_slack)
+  }
+
+  // A fragment isn't reported beside a stretch with its label whose window missed it.
+  claim if succeeds and is_unwidened {
+    never_meet_at_a_seam(result.findings, windows, size, edge_slack)
+  }
+
   // No other choice of windows breaks fewer stretches.
   claim if succeeds and is_unwidened {
     break_the_fewest(result.findings, windows, size, edge_slack)
@@ -157,6 +168,7 @@ fn stitch_parts<L: Equal + Copy + Owned, E>(
   var findings = findings_along(pieces, leeways, route)
   mark_findings(edit findings, pieces, edit sweep)
   proof findings_are_reported(findings, route, pieces, leeways, windows, size, edge_slack)
+  proof nothing_is_counted_twice(findings, route, pieces, leeways, windows, size, edge_slack)
   prove every finding in findings { finding.is_marked_right(windows, size, edge_slack) } by {
     findings_are_marked_alike(finding, pieces, windows, size, edge_slack)
   }

@@ -252,6 +252,95 @@ spec fn Finding.reports<L: Equal>(
     and (@end == stretch.end or (stretch.end < @end and may_end_later))
 }
 
+// No two findings with the label have any of the items from `start` up to `end`.
+spec fn is_reported_at_most_once<L: Equal>(
+  start: Int,
+  end: Int,
+  label: L,
+  findings: [Finding<L>],
+) -> Bool {
+  every later, one in findings {
+    every other in findings[..later] {
+      not (one.is_of(start, end, label) and other.is_of(start, end, label))
+    }
+  }
+}
+
+spec fn Finding.is_of<L: Equal>(self, start: Int, end: Int, label: L) -> Bool {
+  @label == label and @start < end and start < @end
+}
+
+// One of the window's own stretches has the label, and some of the items from `start` up to `end`.
+spec fn StretchWindow.has_as_version<L: Equal>(
+  self,
+  own: Stretch<L>,
+  start: Int,
+  end: Int,
+  label: L,
+) -> Bool {
+  own.label == label and @start + own.start < end and start < @start + own.end
+}
+
+// The window saw this stretch of its own whole, and saw every item of its versions. No window has
+// two.
+spec fn StretchWindow.settles<L: Equal>(
+  self,
+  own: Stretch<L>,
+  windows: [StretchWindow<L>],
+  size: Int,
+  edge_slack: Int,
+) -> Bool {
+  (start, end) = (@start + own.start, @start + own.end)
+  not @cuts_start_of(own, edge_slack)
+    and not @cuts_end_of(own, size, edge_slack)
+    and every other in windows {
+      every version in other.stretches {
+        if other.has_as_version(version, start, end, own.label) {
+          @covers(other.start + version.start)
+            and @covers(other.start + version.end - 1)
+            and every second in other.stretches {
+              if other.has_as_version(second, start, end, own.label) { second == version }
+            }
+        }
+      }
+    }
+}
+
+spec fn report_settled_stretches_once<L: Equal>(
+  findings: [Finding<L>],
+  windows: [StretchWindow<L>],
+  size: Int,
+  edge_slack: Int,
+) -> Bool {
+  every window in windows {
+    every own in window.stretches {
+      if window.settles(own, windows, size, edge_slack) {
+        is_reported_at_most_once(
+          window.start + own.start,
+          window.start + own.end,
+          own.label,
+          findings,
+        )
+      }
+    }
+  }
+}
+
+spec fn never_meet_at_a_seam<L: Equal>(
+  findings: [Finding<L>],
+  windows: [StretchWindow<L>],
+  size: Int,
+  edge_slack: Int,
+) -> Bool {
+  every one in findings {
+    every other in findings {
+      if one.end == other.start and one.label == other.label {
+        not has_seam(one.end, one.label, windows, size, edge_slack)
+      }
+    }
+  }
+}
+
 // The first is one of the window's own stretches, and the second is a stretch of the whole list.
 spec fn StretchWindow.places<L: Equal>(self, own: Stretch<L>, stretch: Stretch<L>) -> Bool {
   (@start + own.start, @start + own.end) == (stretch.start, stretch.end)
@@ -334,6 +423,8 @@ spec fn Stitched.is_right_for<L: Equal + Copy>(
         }
       }
     })
+    and report_settled_stretches_once(@findings, windows, size, edge_slack)
+    and never_meet_at_a_seam(@findings, windows, size, edge_slack)
     and break_the_fewest(@findings, windows, size, edge_slack)
     and are_runs(@uncovered, size)
     and are_runs(@disputed, size)
