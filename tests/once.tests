@@ -5,8 +5,8 @@ import stitch { Finding, Stretch, StretchWindow }
 import ./helpers { without_doubts }
 import ./plain_distrust { random_distrust }
 import ./scenes {
-  is_cut_at_end, is_cut_at_start, is_seam, random_options, random_scene, relabeled, remaining_parts,
-  seen_through, sees, sloppy_windows, stretches_of, versions_in,
+  is_cut_at_end, is_cut_at_start, is_seam, random_options, random_scene, random_stretches,
+  relabeled, remaining_parts, seen_through, sees, sloppy_windows, stretches_of, versions_in,
 }
 
 const scenes_per_seed = 60
@@ -86,11 +86,17 @@ test "a fragment isn't reported beside the stretch that it meets, if that one's 
   }
 }
 
-// Stretches of 8 to 15 items that fill the list. Neighbors have different labels.
-fn random_turns(edit rng: random.Rng, items: Size) -> List<Stretch<Char>> {
+// Stretches of about these lengths that fill the list. Neighbors have different labels.
+fn random_turns(
+  edit rng: random.Rng,
+  items: Size,
+  shortest: Size,
+  longest: Size,
+) -> List<Stretch<Char>> {
   var turns = List<Stretch<Char>>(), start = 0, speaker = 0
   while start < items {
-    end = if items - start < 23 { items } else { start + 8 + rng.below(8) }
+    length = shortest + rng.below(longest - shortest + 1)
+    end = if items - start < shortest + longest { items } else { start + length }
     speaker = (speaker + 1 + rng.below(2)) % 3
     turns.push(Stretch { start, end, label: ['A', 'B', 'C'][speaker] })
     start = end
@@ -128,24 +134,56 @@ fn shaky_window(
   window
 }
 
+fn expect_true_turns(
+  edit rng: random.Rng,
+  truth: [Stretch<Char>],
+  width: Size,
+  stride: Size,
+  error: Size,
+) {
+  items = truth[truth.size - 1].end
+  windows = List.filled_by((items - width) / stride + 1, at => {
+    shaky_window(edit rng, truth, at * stride, at * stride + width, error)
+  })
+
+  findings = stitch.stretches(items, windows).findings
+  expect findings.map(each => each.label) == truth.map(each => each.label)
+  for index, finding in findings {
+    // A version that starts or ends beside an X is one item short, and may still win.
+    expect -error <= finding.start - truth[index].start <= error + 1
+    expect -error <= truth[index].end - finding.end <= error + 1
+  }
+}
+
 test "windows that differ on every boundary, and err near their edges, give the true stretches" (
   seed: u64,
 ) {
   set_time_limit(120s)
   var rng = random.new(seed)
   for _ in 0..scenes_per_seed / 4 {
-    (width, stride, error) = (96, [32, 48, 56][rng.below(3)], 1 + rng.below(2))
-    truth = random_turns(edit rng, width + 3 * stride)
-    windows = List.filled_by(4, at => {
-      shaky_window(edit rng, truth, at * stride, at * stride + width, error)
+    (stride, error) = ([32, 48, 56][rng.below(3)], 1 + rng.below(2))
+    truth = random_turns(edit rng, 96 + 3 * stride, 8, 15)
+    expect_true_turns(edit rng, truth, 96, stride, error)
+  }
+}
+
+test "so do hundreds of windows of 512, every 256 items or every 384" {
+  set_time_limit(120s)
+  var rng = random.new(1)
+  stride = each(256, 384)
+  truth = random_turns(edit rng, 512 + 300 * stride, 20, 100)
+  expect_true_turns(edit rng, truth, 512, stride, 1)
+}
+
+test "a rule that always prefers one run gets just that run's stretches" (seed: u64) {
+  var rng = random.new(seed)
+  for _ in 0..scenes_per_seed {
+    windows = List.filled_by(2 + rng.below(4), run => {
+      StretchWindow { start: 0, size, stretches: random_stretches(edit rng, size), run }
     })
 
-    findings = stitch.stretches(width + 3 * stride, windows).findings
-    expect findings.map(each => each.label) == truth.map(each => each.label)
-    for index, finding in findings {
-      // A version that starts or ends beside an X is one item short, and may still win.
-      expect -error <= finding.start - truth[index].start <= error + 1
-      expect -error <= truth[index].end - finding.end <= error + 1
-    }
+    findings = stitch.stretches(size, windows).findings
+    expect findings.map(each => Stretch { start: each.start, end: each.end, label: each.label })
+      == windows[0].stretches
   }
 }
