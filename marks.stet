@@ -100,6 +100,10 @@ fn spans_without(size: Size, spans: [Span], removed: [Span]) -> List<Span> {
 
     kept.move_to(position)
     dropped.move_to(position)
+
+    // Without these, the invariant is only proved by the longer search.
+    prove kept.covering.is_empty() != is_marked(position, spans)
+    prove dropped.covering.is_empty() != is_marked(position, removed)
     if not kept.covering.is_empty() and dropped.covering.is_empty() {
       add_position(edit rest, position)
     }

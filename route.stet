@@ -80,14 +80,12 @@ fn cheapest_route<L: Equal + Copy + Owned>(
     }
 
     covering = sweep.covering[..]
-    prove are_covering(covering, position, pieces)
     crossing.move_to(position, pieces, leeways, covering)
     dispute.move_to(position, pieces, leeways, covering)
     next.clear()
     for at, index in covering {
       invariant next.size == at and (at == 0 or are_ends_at(position, next, steps, pieces, leeways))
       invariant are_ends_at(position - 1, candidates, steps, pieces, leeways)
-      invariant are_unbeaten(position, size, candidates, steps, pieces, leeways)
       invariant every done in 0..at {
         steps[next[done].step].piece == some(covering[done])
           and is_least_way_in(
@@ -146,7 +144,6 @@ fn cheapest_route<L: Equal + Copy + Owned>(
       is_reached(index, position, next, candidates, steps, pieces, leeways)
     }
 
-    prove are_unbeaten(position, size, candidates, steps, pieces, leeways)
     proof next_are_unbeaten(position, size, candidates, next, steps, pieces, leeways)
 
     next.sort_with((a, b) => {

@@ -210,16 +210,7 @@ fn first_unanimous<L: Equal>(stretch: Piece<L>, near: [Size], pieces: [Piece<L>]
   }
 
   var item = stretch.start
-  for count, at in near {
-    invariant stretch.start <= item
-    invariant every position in stretch.start..item {
-      not is_unanimous(position, stretch.label, pieces)
-    }
-
-    invariant every done in 0..count {
-      pieces[near[done]].label == stretch.label or pieces[near[done]].end <= item
-    }
-
+  for at in near {
     other = pieces[at]
     if item < other.start { break }
     if other.label != stretch.label { item = max(item, other.end) }

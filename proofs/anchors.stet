@@ -25,13 +25,6 @@ proof fn share_unanimous_items<L: Equal>(
   require one.is_settled(pieces), other.is_settled(pieces), one.is_version_of(other)
   require one.has(position), is_unanimous(position, one.label, pieces)
   claim other.has(position)
-
-  prove other.window.start <= position < other.window.end
-
-  if pieces.first_where(each => each.window == other.window and each.has(position)) is some(own) {
-    prove own.is_version_of(one) and other.is_version_of(one)
-    prove own == other or own.end <= other.start or other.end <= own.start
-  }
 }
 
 // The stretch is settled, and the windows agree on its items at `first` and `last`.
@@ -84,14 +77,6 @@ spec fn is_cautious<L: Equal + Copy>(step: Size?, position: Int, pieces: [Piece<
     }
 }
 
-proof fn step_is_cautious<L: Equal + Copy>(position: Int, pieces: [Piece<L>]) {
-  claim is_cautious(cautious_step(position, pieces), position, pieces)
-
-  prove every piece in pieces {
-    if piece.needs(position, pieces) { piece.has(position) }
-  }
-}
-
 // If a stretch needs two neighboring items, the cautious route reads both from one piece.
 proof fn needed_items_are_joined<L: Equal + Copy>(
   position: Int,
@@ -113,31 +98,11 @@ proof fn needed_items_are_joined<L: Equal + Copy>(
       other.needs(position - 1, pieces) and other.needs(position, pieces)
     }
   } by {
-    at = if other.needs(position, pieces) { position } else { position - 1 }
-    have_one_label(at, first, last, stretch, other, pieces)
     share_unanimous_items(first, stretch, other, pieces)
-    share_unanimous_items(last, stretch, other, pieces)
-    prove other.spans(first, last, pieces)
   }
 
-  prove stretch.needs(position - 1, pieces) and stretch.needs(position, pieces)
+  // The same stretches need both items, and the route takes the first of them each time.
   prove left == right
-
-  if left is some(index) { is_joined_for_free(position, index, index, pieces, leeways) }
-}
-
-// Two stretches that need one item have one label, since one has an item that all give the other's.
-proof fn have_one_label<L: Equal>(
-  position: Int,
-  first: Int,
-  last: Int,
-  one: Piece<L>,
-  other: Piece<L>,
-  pieces: [Piece<L>],
-) {
-  require pieces.has(one), pieces.has(other), first <= position <= last
-  require one.spans(first, last, pieces), other.needs(position, pieces)
-  claim one.label == other.label
 }
 
 // An item that the cautious route labels is one that the windows agree on, or lies between two such
@@ -156,19 +121,6 @@ proof fn is_needed_by_any<L: Equal + Copy>(
     stretch.has(position),
     label_of(step, pieces) == stretch.label
   claim stretch.needs(position, pieces)
-
-  if step is some(index) and pieces[index].needs(position, pieces) {
-    prove every first in pieces[index].start..position + 1 {
-      every last in position..pieces[index].end {
-        if pieces[index].spans(first, last, pieces) { stretch.spans(first, last, pieces) }
-      }
-    } by {
-      share_unanimous_items(first, pieces[index], stretch, pieces)
-      share_unanimous_items(last, pieces[index], stretch, pieces)
-    }
-  } else {
-    prove stretch.spans(position, position, pieces)
-  }
 }
 
 // Some stretch needs both the item and the one before it.
@@ -195,21 +147,13 @@ proof fn is_forbidden_only_if_bridged<L: Equal + Copy>(
   prove every index, stretch in pieces {
     if stretch.crosses_to_anchor(position, before, leeways[index]) { is_bridged(position, pieces) }
   } by {
-    prove leeways[index].has_anchor_of(stretch, pieces)
     is_needed_by_any(position - 1, left, stretch, pieces)
-    if leeways[index].anchor is some(anchor) {
-      prove any first in stretch.start..position { stretch.spans(first, anchor, pieces) }
-    }
   }
 
   prove every index, stretch in pieces {
     if stretch.crosses_from_anchor(position, after, leeways[index]) { is_bridged(position, pieces) }
   } by {
     prove leeways[index].has_anchor_of(stretch, pieces)
-    is_needed_by_any(position, right, stretch, pieces)
-    if leeways[index].anchor is some(anchor) {
-      prove any last in position..stretch.end { stretch.spans(anchor, last, pieces) }
-    }
   }
 
   // A window missed the fragment at a seam, so only a stretch that goes on past it can need its
@@ -236,8 +180,6 @@ proof fn seam_is_disputed<L: Equal>(position: Int, label: L?, pieces: [Piece<L>]
         if fragment.is_missed_by(met, pieces) { not is_unanimous(at, fragment.label, pieces) }
       }
     }
-  } by {
-    prove any other in pieces { other.window == met.window and other.has(at) }
   }
 }
 
@@ -314,10 +256,6 @@ proof fn nothing_is_forbidden<L: Equal + Copy>(
     or not is_forbidden(position, route[position - 1], route[position], pieces, leeways)
 
   cautious = cautious_route(size, pieces)
-  prove is_cautious(none, -1, pieces)
-  prove every at in 0..size { is_cautious(cautious[at], at, pieces) } by {
-    step_is_cautious(at, pieces)
-  }
 
   prove every at in 0..size { breaks_on(at, cautious, pieces, leeways) <= 2 } by {
     cautious_steps_are_allowed(at, cautious.get(at - 1) else none, cautious[at], pieces, leeways)
@@ -326,6 +264,8 @@ proof fn nothing_is_forbidden<L: Equal + Copy>(
   prove is_route(cautious, pieces)
   breaks_are_few(size, cautious, pieces, leeways)
   each_break_counts(position, size, route, pieces, leeways)
+
+  // Two breaks for each item of the longest list still cost less than one forbidden step.
   prove breaks_on(position, route, pieces, leeways) < forbidden
 }
 
@@ -378,11 +318,6 @@ proof fn has_the_anchor<L: Equal + Copy>(
 
   if anchor < finding.start {
     nothing_is_forbidden(finding.start, size, route, pieces, leeways)
-    prove pieces[index].crosses_from_anchor(
-      finding.start,
-      label_of(route[finding.start], pieces),
-      leeways[index],
-    )
   } else if finding.end <= anchor {
     nothing_is_forbidden(finding.end, size, route, pieces, leeways)
     stops_at_its_end(finding, findings, route, pieces)
@@ -415,11 +350,7 @@ proof fn has_no_gap<L: Equal + Copy>(
   prove pieces[left].is_version_of(whole) and pieces[right].is_version_of(whole)
 
   if end < start and not is_joined_at(end, route, pieces) {
-    prove leeways[left].is_borne_out(pieces[left], pieces)
-    prove leeways[left].last_fringe == 0
     prove breaks_by_stopping(end, some(left), route[end], pieces, leeways)
-    is_joined_for_free(end, left, left, pieces, leeways)
-    is_joined_for_free(start, left, right, pieces, leeways)
     has_no_break_within(end, end, start, left, route, pieces, leeways)
   }
 }
@@ -438,9 +369,6 @@ proof fn settled_piece_is_reported_once<L: Equal + Copy>(
   require index < pieces.size, pieces[index].is_settled(pieces)
   require one.is_of_piece(pieces[index]), other.is_of_piece(pieces[index])
   claim other.start < one.end
-
-  prove leeways[index].has_anchor_of(pieces[index], pieces)
-  prove follows(one, route, pieces) and follows(other, route, pieces)
 
   if leeways[index].anchor is some(anchor) {
     has_the_anchor(one, index, anchor, findings, size, route, pieces, leeways)
@@ -468,19 +396,6 @@ proof fn settled_alike<L: Equal>(
     piece.stands_for(own, window, size, edge_slack)
   require window.settles(own, windows, size, edge_slack)
   claim piece.is_settled(pieces)
-
-  prove piece.has_versions_within(piece.window.start, piece.window.end, pieces)
-  prove every one in pieces {
-    every other in pieces {
-      if one.is_version_of(piece) and other.is_version_of(piece) and one.window == other.window {
-        other.start < one.end
-      }
-    }
-  } by {
-    if windows.first_where(each => one.is_from(each, size, edge_slack)) is some(source) {
-      is_from_its_place(other, source, pieces, windows, size, edge_slack)
-    }
-  }
 }
 
 // Puts both rules in the caller's terms.
@@ -499,7 +414,6 @@ proof fn nothing_is_counted_twice<L: Equal + Copy>(
   claim never_meet_at_a_seam(findings, windows, size, edge_slack)
 
   prove fill_their_windows(pieces) and every piece in pieces { piece.end <= size }
-  prove are_best(findings, size, route, pieces, leeways)
   prove every window in windows {
     every own in window.stretches {
       if window.settles(own, windows, size, edge_slack) {
@@ -534,7 +448,6 @@ proof fn nothing_is_counted_twice<L: Equal + Copy>(
       }
     }
   } by {
-    prove follows(one, route, pieces) and follows(other, route, pieces)
     nothing_is_forbidden(one.end, size, route, pieces, leeways)
     seams_are_alike(one.end, one.label, pieces, windows, size, edge_slack)
   }

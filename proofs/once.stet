@@ -86,14 +86,6 @@ proof fn has_no_break_within<L: Equal + Copy>(
     == if position == start { way_in } else if position == end { way_out } else { 0 }
 
   better = rerouted(route, start, end, some(index))
-  prove every at in start + 1..end { breaks_on(at, better, pieces, leeways) == 0 }
-  prove breaks_on(start, better, pieces, leeways) == way_in
-  prove end == route.size or breaks_on(end, better, pieces, leeways) == way_out
-  prove every at in 0..route.size {
-    if at < start or end < at {
-      breaks_on(at, better, pieces, leeways) == breaks_on(at, route, pieces, leeways)
-    }
-  }
 
   prove is_route(better, pieces)
   if breaks_on(position, better, pieces, leeways) < breaks_on(position, route, pieces, leeways) {
@@ -143,7 +135,6 @@ proof fn is_joined_inside<L: Equal + Copy>(
     if pieces[first].may_join(pieces[right]) {
       // The route could have passed to the right piece after the stretch's first item.
       is_joined_for_free(stretch.start + 1, first, right, pieces, leeways)
-      is_joined_for_free(position, right, right, pieces, leeways)
       has_no_break_within(position, stretch.start + 1, position, right, route, pieces, leeways)
     } else {
       // The first piece has all of the stretch, so the route could have kept to it until the last

@@ -166,13 +166,6 @@ proof fn versions_are_shared<L: Equal>(
 ) {
   require versions.are_of(one, pieces), one.is_like(other)
   claim versions.are_of(other, pieces)
-
-  prove every piece in pieces { piece.is_version_of(one) == piece.is_version_of(other) }
-  prove is_reach_of(versions.reach, other, pieces)
-  prove versions.leeway.is_borne_out(other, pieces)
-  prove versions.leeway.has_seams_of(other, pieces)
-  prove one.has_two_versions_in_a_window(pieces) == other.has_two_versions_in_a_window(pieces)
-  prove one.has_like_versions(pieces) == other.has_like_versions(pieces)
 }
 
 // These are the indexes of pieces, in the order of their starts. Each that overlaps or meets the
@@ -215,12 +208,6 @@ proof fn misses_are_alike<L: Equal>(
     == (piece.window.start <= start
       and end <= piece.window.end
       and not piece.window.finds(some(label), start, end, pieces))
-
-  prove every other in pieces {
-    if window.is_at(other.window) { other.is_from(window, size, edge_slack) }
-  } by {
-    is_from_its_place(other, window, pieces, windows, size, edge_slack)
-  }
 
   prove every own in window.stretches {
     any other in pieces { other.stands_for(own, window, size, edge_slack) }
@@ -299,7 +286,6 @@ proof fn seams_are_alike<L: Equal>(
           is some(right) {
       misses_are_alike(left.start, position, label, right, other, pieces, windows, size, edge_slack)
       misses_are_alike(position, right.end, label, left, one, pieces, windows, size, edge_slack)
-      prove left.meets_at_cut(right, position, some(label), pieces)
     }
   }
 }

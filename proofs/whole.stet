@@ -41,8 +41,6 @@ proof fn has_no_leeway<L: Equal + Copy>(
   claim leeways[index].first_fringe == 0 and leeways[index].last_fringe == 0
   claim if pieces[index].start == stretch.start { not leeways[index].could_start_sooner }
   claim if pieces[index].end == stretch.end { not leeways[index].could_end_later }
-
-  prove leeways[index].is_borne_out(pieces[index], pieces)
 }
 
 // No stretch lies across an end of this one, so a change there only breaks one by leaving out an
@@ -64,9 +62,6 @@ proof fn is_free_to_change<L: Equal + Copy>(
     and right is some(other)
     and pieces[one].window.end == pieces[other].window.start)
   claim breaks_of_change(position, left, right, pieces, leeways) == 0
-
-  if left is some(one) { prove leeways[one].is_borne_out(pieces[one], pieces) }
-  if right is some(other) { prove leeways[other].is_borne_out(pieces[other], pieces) }
 }
 
 // The best route goes on with the stretch, once it has read one of its items.
@@ -128,9 +123,7 @@ proof fn is_joined_to_the_last<L: Equal + Copy>(
 
   rest = if pieces[right].is_cut_at_start { whole } else { right }
   if not is_joined_at(position, route, pieces) {
-    has_no_leeway(right, stretch, route.size, pieces, leeways)
     prove breaks_by_starting(position, route[position - 1], some(right), pieces, leeways)
-    prove pieces[rest].start == stretch.start and not pieces[rest].is_cut_at_start
     is_joined_for_free(position, rest, right, pieces, leeways)
     is_free_to_change(
       stretch.start,
