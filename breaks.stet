@@ -170,11 +170,13 @@ fn least_breaks_to_start<L: Equal + Copy>(
 
   piece = pieces[index]
   if crossing.from_anchor.has(piece.label, pieces) { return forbidden }
-  Int(
-    piece.label is not none
-      and not piece.is_cut_at_start
-      and position - piece.start > leeways[index].first_fringe
-  )
+  Int(piece.is_under_way(position, leeways[index]))
+}
+
+// The position is past the stretch's start and its fringe, so a finding that starts with it here
+// would break it.
+fn Piece.is_under_way(self, position: Size, leeway: Leeway) -> Bool {
+  @label is not none and not @is_cut_at_start and position - @start > leeway.first_fringe
 }
 
 // Whether it splits a stretch in two, if findings from these pieces meet. It does if they're

@@ -52,7 +52,7 @@ fn cheapest_route<L: Equal + Copy + Owned>(
   ]
   var candidates: List<Candidate> = [Candidate { step: 0, cost: Cost {} }]
   sweep.rewind()
-  var next = List<Candidate>()
+  var next = List<Candidate>(), ways = List<(Size, Cost)>()
   var crossing = Crossing {}, dispute = Dispute {}
   for position in 0..size {
     invariant are_ends_at(position - 1, candidates, steps, pieces, leeways)
@@ -82,10 +82,24 @@ fn cheapest_route<L: Equal + Copy + Owned>(
     covering = sweep.covering[..]
     crossing.move_to(position, pieces, leeways, covering)
     dispute.move_to(position, pieces, leeways, covering)
+    find_ways_in(edit ways, candidates, steps, pieces, leeways, covering, position, crossing)
     next.clear()
     for at, index in covering {
       invariant next.size == at and (at == 0 or are_ends_at(position, next, steps, pieces, leeways))
       invariant are_ends_at(position - 1, candidates, steps, pieces, leeways)
+      invariant every later in at..covering.size {
+        is_way_in(
+          ways[later].0,
+          ways[later].1.breaks,
+          covering[later],
+          position,
+          candidates,
+          steps,
+          pieces,
+          leeways,
+        )
+      }
+
       invariant every done in 0..at {
         steps[next[done].step].piece == some(covering[done])
           and is_least_way_in(
@@ -99,17 +113,9 @@ fn cheapest_route<L: Equal + Copy + Owned>(
           )
       }
 
-      piece = pieces[index]
-      is_seen_across = piece.window.start == position
-        and covering.any(
-          other => pieces[other].window.start < position and pieces[other].label == piece.label
-        )
-
-      var (previous, cost) = cheapest_way_in(
-        candidates, steps, pieces, leeways, index, position, crossing, is_seen_across,
-      )
+      var (previous, cost) = ways[at]
       cost.add(dispute.mistake_of(index, position, preferred[position], pieces, leeways))
-      cost.minus_margins -= whole_of(piece.window).margin(position)
+      cost.minus_margins -= whole_of(pieces[index].window).margin(position)
       next.push(Candidate { step: steps.size, cost })
       steps.push(Step {
         piece: index,
@@ -175,6 +181,78 @@ fn Step.rank<L>(
   whole_of(pieces[index].window).rank(position)
 }
 
+// Fills `ways` with what cheapest_way_in returns for each of the covering pieces.
+fn find_ways_in<L: Equal + Copy>(
+  edit ways: List<(Size, Cost)>,
+  candidates: [Candidate],
+  steps: [Step],
+  pieces: [Piece<L>],
+  leeways: [Leeway],
+  covering: [Size],
+  position: Size,
+  crossing: Crossing,
+) {
+  proved require are_tidy(pieces)
+    and are_leeways_of(leeways, pieces)
+    and are_covering(covering, position, pieces)
+  proved require are_ends_at(position - 1, candidates, steps, pieces, leeways)
+    and are_by_cost(candidates)
+  proved require crossing.is_at(position, pieces, leeways)
+
+  claim ways.size == covering.size
+  claim every at, way in ways {
+    is_way_in(way.0, way.1.breaks, covering[at], position, candidates, steps, pieces, leeways)
+  }
+
+  ways.clear()
+  for at, index in covering {
+    invariant ways.size == at and every done, way in ways {
+      is_way_in(way.0, way.1.breaks, covering[done], position, candidates, steps, pieces, leeways)
+    }
+
+    // Where windows overlap deeply, hundreds may have the very same stretch.
+    if find_twin(index, covering[..at], position, pieces, leeways) is some(twin) {
+      proof twins_cost_the_same(position, index, covering[twin], pieces, leeways)
+      ways.push(ways[twin])
+      continue
+    }
+
+    piece = pieces[index]
+    is_seen_across = piece.window.start == position
+      and covering.any(
+        other => pieces[other].window.start < position and pieces[other].label == piece.label
+      )
+
+    ways.push(
+      cheapest_way_in(candidates, steps, pieces, leeways, index, position, crossing, is_seen_across)
+    )
+  }
+}
+
+// Finds a piece among `earlier` that costs the same to get into as the one at `index`.
+fn find_twin<L: Equal>(
+  index: Size,
+  earlier: [Size],
+  position: Size,
+  pieces: [Piece<L>],
+  leeways: [Leeway],
+) -> Size? {
+  claim if result is some(at) {
+    at < earlier.size and are_twins(position, index, earlier[at], pieces, leeways)
+  }
+
+  piece = pieces[index]
+  if not piece.is_under_way(position, leeways[index]) { return none }
+  for at, other in reverse earlier {
+    if pieces[other].start != piece.start { break }
+    if pieces[other].is_like(piece) and pieces[other].is_under_way(position, leeways[other]) {
+      return at
+    }
+  }
+
+  none
+}
+
 // Returns the best step from which to go on to the piece at `index`, or to leaving the item out,
 // and the cost so far.
 fn cheapest_way_in<L: Equal + Copy>(
@@ -197,13 +275,8 @@ fn cheapest_way_in<L: Equal + Copy>(
 
   spec for_item = breaks_of_item(position, index, pieces, leeways)
 
-  claim any candidate in candidates {
-    candidate.step == result.0
-      and result.1.breaks + for_item
-        == candidate.breaks_on_to(index, position, steps, pieces, leeways)
-  }
-
-  claim is_least_way_in(
+  claim is_way_in(
+    result.0,
     result.1.breaks + for_item,
     index,
     position,

@@ -420,6 +420,57 @@ spec fn is_least_way_in<L: Equal + Copy>(
   }
 }
 
+// Going on from the step at `previous` comes to this many breaks, and no other way comes to fewer.
+spec fn is_way_in<L: Equal + Copy>(
+  previous: Size,
+  breaks: Int,
+  index: Size?,
+  position: Int,
+  candidates: [Candidate],
+  steps: [Step],
+  pieces: [Piece<L>],
+  leeways: [Leeway],
+) -> Bool {
+  is_least_way_in(breaks, index, position, candidates, steps, pieces, leeways)
+    and any candidate in candidates {
+      candidate.step == previous
+        and breaks == candidate.breaks_on_to(index, position, steps, pieces, leeways)
+    }
+}
+
+// Two windows have the same stretch, and it's under way in both.
+spec fn are_twins<L: Equal>(
+  position: Size,
+  one: Size,
+  other: Size,
+  pieces: [Piece<L>],
+  leeways: [Leeway],
+) -> Bool {
+  one < pieces.size
+    and other < pieces.size
+    and one < leeways.size
+    and other < leeways.size
+    and pieces[one].is_like(pieces[other])
+    and pieces[one].is_under_way(position, leeways[one])
+    and pieces[other].is_under_way(position, leeways[other])
+}
+
+proof fn twins_cost_the_same<L: Equal + Copy>(
+  position: Size,
+  one: Size,
+  other: Size,
+  pieces: [Piece<L>],
+  leeways: [Leeway],
+) {
+  require are_tidy(pieces), are_twins(position, one, other, pieces, leeways)
+  claim every left: Size? {
+    if left is none or may_read(left, position - 1, pieces) {
+      break_at(position, left, some(one), pieces, leeways)
+        == break_at(position, left, some(other), pieces, leeways)
+    }
+  }
+}
+
 // Whichever piece a route reads just before `end`, some candidate gets there with no more breaks.
 spec fn are_unbeaten<L: Equal + Copy>(
   end: Int,
