@@ -1,12 +1,5 @@
 # Notes
 
-## Open questions
-- **May widened findings overlap?** With A at 2..5 and B at 8..10, widening by 2 and 2 would put item
-  6 in both. The ticket doesn't mention that, rule 5 forbids it, and rule 12 forbids merging them. So
-  the two share out the items between them, and come back as 0..7 and 7..12. A clip that's close to
-  another thus gets less than was asked for, with no mark. The alternative is to relax rule 5 for
-  widened findings, and let the clips overlap.
-
 ## Rules that must always hold
 In rules 3 and 5 to 7, a window hasn't seen the items that are set aside, and has an edge beside them.
 Rules 3 to 9 are about the stitching, which comes before any widening. But even after it, a stretch is
@@ -16,21 +9,27 @@ reported once, no item is in two findings, and no disagreement is hidden.
    marked uncovered.
 2. The order in which my windows arrive never changes the answer.
 3. Unless I give a rule of my own, an item's value comes from the window where it's most central,
-   except where that would break a stretch. That's counted from the real edges.
+   except where that would break a stretch. That's counted from the real edges. A difference over
+   one boundary doesn't decide the rest of an overlap.
 4. A disagreement is never hidden: the position is marked disputed, whoever wins, or overruled if
-   setting readings aside ended the dispute.
-5. A stretch that two windows saw is reported once, and no item is in two findings. Windows that
-   missed it may have it dropped, but not split, if a window reported all of it and saw an end. If no
-   window saw it whole, a more central one may divide it, and both parts are marked disputed.
-6. Fragments are joined only when their labels agree and one was cut off by a window's edge.
+   setting readings aside ended the dispute. An item keeps a label that every window over it gave
+   it, and never gets one that none did. Only a disputed item is ever left out.
+5. A stretch that two windows saw is reported once, and no item is in two findings. That always
+   holds if a window saw it whole, and saw every item of the others' versions, and no window has two
+   of those. Windows that missed it may have it dropped, but not split, if a window reported all of
+   it and saw an end. Where the windows can't settle it, there may be two findings, both disputed.
+6. Fragments are joined only when their labels agree and one was cut off by a window's edge. At a
+   seam (README.md), the two are joined or one is dropped, so no two findings with that label meet
+   there.
 7. If my windows all agree, I get back just what they saw, with the cut stretches made whole.
 8. In a call that's accepted, what a window said about items that are set aside changes nothing but
    the overruled marks. Distrust never changes which windows are refused.
 9. If I use the layout, and my analysis is wrong only in distrusted items, the default rule without
    slack gives me back exactly the truth, with nothing disputed, partial, doubtful or uncovered.
 10. With both counts 0, the answers are those without distrust, and nothing is doubtful or overruled.
-11. Programs written for an earlier version still compile, answer as before, and are as fast. So a
-    public record gets no new field, and a public variant no new case: either would break a pattern.
+11. Programs written for an earlier version still compile, answer as before but for fixes that I
+    asked for, and are about as fast. So a public record gets no new field, and a public variant no
+    new case: either would break a pattern.
 12. Widening never loses a finding or any of its items, and never changes its label or its marks. Nor
     does it change the marked positions, or which windows are refused.
 13. If I don't ask for widening, or both numbers are 0, every answer is as it is without it.
@@ -49,15 +48,28 @@ reported once, no item is in two findings, and no disagreement is hidden.
   item that two neighbors both reach goes to the one that was nearer, or in a tie to the earlier.
 - The numbers for widening are Sizes too. Larger ones take no more time or memory.
 - A layout is refused if its step is below 1, or if neighbors are to share less than 1 item.
-- Two windows that see overlapping stretches with one label, neither cut off, give one of them. If
-  each reaches past the other's window, there are two findings, both disputed.
+- Two windows that see overlapping stretches with one label, neither cut off, give one of them. It's
+  only trimmed to meet a neighbor, or where nothing else would do.
+- Two versions' ends count as one boundary if they differ by at most half of the longer stretch
+  there. A whole version is preferred to a trimmed one that follows the rule no better, counting
+  each item that's trimmed as one that doesn't.
+- If versions have no item in common, and none that every window gave the label, a finding has to
+  have an item of the version that the rule favors most. That can rule out one that would have fit
+  better.
+- Where only one of two neighbors has versions, just one item may be left out between them without a
+  break. Where neither has, a difference over their boundary can still decide both.
+- A fragment that its window splits off from a stretch with the same label counts against the rule,
+  if a more central window goes on with that stretch.
 - A window's edge that's also an end of the list cuts nothing off, but still counts as an edge when
   margins are compared.
 - Nothing is joined across items that no window saw, or that no window gave the label.
 - Where two windows only touch, fragments with one label that meet there are joined, unless a third
-  window saw across that place and disagrees. One that found two stretches there keeps them apart,
-  and so does one that saw a stretch start there. One that saw only a stretch's last item may not.
-- With slack, fragments are joined if they share even one item, but not if they only meet.
+  window saw across that place and disagrees. One that found two stretches there keeps them apart.
+  One that saw a stretch start there may too, unless it's a seam.
+- With slack, fragments are joined if they share even one item. If they only meet, it takes a seam.
+- At a seam, a fragment may be dropped though the rule prefers it, if it can't be joined. And if
+  another version of it ends there uncut, that or its neighbor may be trimmed to keep them from
+  meeting.
 - A long fragment may be trimmed where another window becomes more central, if that window couldn't
   see all of it and doesn't find its label in the part that's trimmed.
 - A fragment, trimmed or not, doesn't stop inside a stretch with its label whose end another window

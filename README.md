@@ -51,9 +51,39 @@ test "stretches" {
   expect stitched.uncovered == [Span { start: 18, end: 20 }]
 }
 ```
-- **Joining.** Fragments are joined only if they have the same label, they overlap or meet where two windows touch, and one was cut off by an edge. If your analysis tends to stop a little short of an edge, `edge_slack: 2` counts a stretch that ends within two items of it as cut off. Then overlap your windows by more than twice that, so that fragments still share an item.
+- **Joining.** Fragments are joined only if they have the same label, they overlap or meet where two windows touch or at a seam, and one was cut off by an edge. If your analysis tends to stop a little short of an edge, `edge_slack: 2` counts a stretch that ends within two items of it as cut off. Then overlap your windows by more than twice that, so that fragments still share an item.
+- **Seams.** A fragment may be cut off just where it meets another window's stretch with its label. If that window saw all of the fragment and gave none of it that label, the place is a *seam*, and the two are joined or one is dropped. It isn't a seam if some window found two stretches with that label meeting there.
 - **Disagreements.** The most central window is preferred, or pass a rule, as in `stitch.stretches(20, windows, stitch.most_common)`. A reading's value is then a label, or none. Wherever it can be, a stretch is kept or dropped as a whole, by what the rule prefers for most of its items. One that no window saw whole may be trimmed, or lose its middle, where the rule prefers a window that disagrees.
 - **Marks.** A finding `is_disputed` if some window reported its part of it differently. It `is_partial` if no window saw one of its ends, so it may be part of something longer.
+
+### Where windows differ on a stretch's ends
+```stet
+import local/stitch { Span, Stretch, StretchWindow }
+
+fn window(start: Int, ends: [Int], labels: Str) -> StretchWindow<Char> {
+  stretches = List.filled_by(ends.size, at => {
+    Stretch { start: ends.get(at - 1) else 0, end: ends[at], label: Char(labels[at]) }
+  })
+
+  StretchWindow { start, size: ends[ends.size - 1], stretches }
+}
+
+test "reported once" {
+  // One window has A at 17..23, and the other at 18..24. Each takes an item at its edge for an X.
+  windows = [window(0, [17, 23, 29, 30], "BABX"), window(10, [1, 8, 14, 30], "XBAB")]
+
+  stitched = stitch.stretches(40, windows)
+  expect stitched.findings.map(each => (each.label, each.start, each.end))
+    == [('B', 0, 17), ('A', 18, 24), ('B', 24, 40)]
+
+  // No finding can take item 17, so it's left out.
+  expect stitched.disputed.has(Span { start: 17, end: 18 })
+}
+```
+- **Reported once.** A window saw a stretch whole if neither end is cut off. Its *versions* are the other windows' stretches that overlap it and have its label. If that window also saw every item of those versions, and no window has two of them, at most one finding with that label overlaps the stretch. Your rule decides which version wins, and a difference over one boundary doesn't decide the rest of the overlap.
+- **When an item is trimmed.** Where one stretch ends and the next begins, the two may come from windows that differ on that boundary. If they overlap, one loses the items that they share. A finding may also be trimmed if there's no other way to report a stretch once.
+- **When an item is left out.** If the two fall short of each other, neither can take the items between them, as versions that no edge cut off are never joined. Those items are then in no finding, even though every window gave them some label, and they're marked disputed. The same can happen to an item that only a dropped stretch could have taken, such as an edge's mistake. An item always keeps a label that every window over it gave it, and never gets one that none did.
+- **The limit.** Sometimes the windows can't settle it, and you get two findings, both disputed. That happens if two uncut versions each reach past the other's window, as with A at 2..9 in window 0..10 and A at 6..13 in window 5..15. It can also happen if some window has two versions of the stretch, as when neighbors have one label and windows differ on where they meet.
 
 ## Distrusting the ends of each window
 If your analysis is often wrong in its outer few items, say how many. This is the whole job, from layout to stitched result:
@@ -131,7 +161,7 @@ test "widening" {
 - Two windows have the same start, size and `run`, but different results. To have several analyses of the same items all count, give each its own `run`. An equal repeat counts once.
 
 ## Speed
-Time and memory grow with the size of the list, uncovered items included, plus the sizes of all the windows. For ten million items in windows of 512 that overlap by half, bench/main.stet took about 0.3 s to blend values and 1.4 s to stitch stretches, in 1 GB with its input. Very deep overlap costs more: with a window of 512 at each of 100,000 items, those were 0.8 s and 5 s, in 2.2 GB. Where such windows mostly disagree, twice the depth takes four times as long, for stretches and for votes. Very long windows cost more too, if a long fragment in one lies over many short stretches in another: two windows of 40,000 items can take over a second, and twice the length takes four times as long.
+Time and memory grow with the size of the list, uncovered items included, plus the sizes of all the windows. For ten million items in windows of 512 that overlap by half, bench/main.stet took about 0.4 s to blend values and 2 s to stitch stretches, in 1.2 GB with its input. Very deep overlap costs more: with a window of 512 at each of 100,000 items, those were 1.3 s and 7.5 s, in 2.7 GB. Where such windows mostly disagree, twice the depth takes four times as long, for stretches and for votes. Very long windows cost more too, if a long fragment in one lies over many short stretches in another: two windows of 40,000 items can take over a second, and twice the length takes four times as long.
 
 With distrust, time and memory grow in the same way. In those two runs, values took about as long as without it, and stretches up to half as long again, in about a tenth more memory.
 
@@ -153,16 +183,19 @@ The proofs are checked for values and labels of type Int, and those in stretches
 - Findings are in order and inside the list, and no item is in two of them.
 - Each item of a finding was given that label by some window. An item keeps a label that every window over it gave it.
 - Different stretches are joined only if they have one label, and an edge cut one of them off.
-- A stretch that two windows saw is reported once. That's proved in just two cases:
-  - All of the stretch was seen, and each window over it reported exactly its part. Then one finding has all of it, and no more, except that it may run on into a neighbor where one window ends just as another starts.
-  - One window reported all of the stretch, and saw at least one of its ends. Each other window over it reported exactly its part, or missed it, or found only other labels that stay inside it. Then it may be dropped, but it's never reported twice, or cut short at an end that the first window saw.
-
-  It isn't proved where windows differ on where a stretch starts or ends. There, one stretch can come back as two findings, even if two windows saw it whole. REVIEWS.md has examples.
-- Each item is read from one window, and no other choice of windows would break fewer stretches. That your rule or the most central window decides among those choices is only tested. These count as breaks (proofs/route.stet):
-  - Stopping or starting inside a stretch. A fragment may lose its cut end, though, to a window that couldn't see its other end and doesn't find its label in what's lost.
+- A stretch that two windows saw is reported once. That's proved in these three cases:
+  - A window saw it whole, and saw every item of its versions, and no window has two of them. Then at most one finding with its label overlaps it, however the windows differ on its ends.
+  - All of the stretch was seen, and each window over it reported exactly its part. Then one finding has all of it, and no more, except that it may run on into a neighbor where one window ends just as another starts, or at a seam.
+  - One window reported all of the stretch, and saw at least one of its ends. Each other window over it reported exactly its part, or missed it, or found only other labels that stay inside it. Then it may be dropped, but it's never reported twice, or cut short at an end that the first window saw. That isn't proved for an end that's at a seam, where it may be trimmed.
+- No two findings with one label meet at a seam.
+- Each item is read from one window, or is left out if every window over it gave it a label and they differ. Some choices are forbidden, since they could count a stretch twice (breaks.stet). Of the rest, none would break fewer stretches. That your rule or the most central window decides among those choices is only tested. These count as breaks (proofs/route.stet):
+  - Stopping or starting inside a stretch. A stretch may lose items to its neighbor, though, up to an end that another version has. And away from a seam, a fragment may lose its cut end to a window that couldn't see its other end and doesn't find its label in what's lost.
   - Stopping a fragment inside a stretch with its label whose end was seen, or starting one inside a stretch whose start was seen.
-  - Passing between two overlapping versions of a stretch that may not be joined.
+  - Passing between two overlapping versions of a stretch that may not be joined. So does having two findings meet inside a stretch with their label and a seen end, if neither's window saw two stretches.
   - Joining fragments where two windows only touch, if a third saw across that place and has their label just after it.
+  - Leaving out an item, unless it lies between two windows' versions of a boundary. It's a break even then if a version could stand in for the finding beside it, and take the item too.
+
+  Which ends are near enough to count as versions of one boundary, and which versions could stand in, is only tested.
 - A position is marked uncovered exactly when no window saw it. It's marked disputed exactly when two windows differ on its label, or on whether a new stretch with the same label starts there.
 - A finding is marked disputed exactly when some window reported its part differently. It's marked partial exactly when no window saw it start, or none saw it end.
 
@@ -185,9 +218,11 @@ The proofs are checked for values and labels of type Int, and those in stretches
 - The order of the windows and repeats still don't matter, and what's set aside still changes only what's overruled.
 
 ## What's only tested
-These are tested with examples and on generated windows, the first two with several rules and amounts of slack:
-- Which stretch wins a disagreement. Of the choices that break the fewest stretches, it's one that follows the rule for the most items, and then keeps most central. That's compared with trying every choice, for up to three windows on nine items.
+These are tested with examples and on generated windows, the first two and the fourth with several rules and amounts of slack:
+- Which stretch wins a disagreement. Of the choices that break the fewest stretches, it's one that follows the rule for the most items. Items that are only on the wrong side of a boundary, or are trimmed there, count after all others. Then it leaves out the fewest, trims the fewest, and keeps most central. That's compared with trying every choice, for up to three windows on nine items.
 - Windows that agree give back just what they saw. What isn't proved of that is where findings end at a place where one window ends and another starts. If windows overlap by half, that's nearly every edge.
+- A difference over one boundary doesn't decide the rest of an overlap. Windows that move every boundary by an item or two, and mislabel an item near each edge, give back each true stretch once and nothing else. That's tested with the default rule, where neighbors have different labels and an overlap holds a boundary or more.
+- A stretch that some windows missed isn't reported twice if a window reported all of it and saw one end, even if that end is at a seam.
 - With enough slack and overlap, an analysis that stops short of its edges gives back the true stretches, with the default rule. In a vote, windows that stopped short can outvote one that didn't. The proofs say when fragments may be joined, but only show that they are joined when no window disagrees, or one saw the whole stretch.
 - Which problem a refusal of stretches names, and its indexes.
 - With distrust, that a rule for stretches is given the real windows, and that the most central window is judged by its real edges.

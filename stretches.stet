@@ -27,7 +27,7 @@ pub data Stitched<L> {
   // stretches with one label meet just before it.
   disputed: List<Span>,
   // What no window saw. An item that's neither here nor in a finding was settled as having no
-  // label.
+  // label, or is disputed and was left out.
   uncovered: List<Span>,
 }
 
@@ -35,7 +35,8 @@ pub data Stitched<L> {
 //
 // `rule` says which label it prefers for a covered position, or none for no label. Its readings
 // come most central first. It's followed as far as it can be without breaking a stretch, and an
-// item only ever gets a label that some window gave it.
+// item only ever gets a label that some window gave it. So that a stretch isn't reported twice, an
+// item on which windows differ may be trimmed from a finding's end, or left out.
 //
 // A stretch counts as cut off if it reaches an edge of its window. For an analysis that tends to
 // stop a little short, set `edge_slack` to the number of unlabeled items that may lie between the
