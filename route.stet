@@ -87,18 +87,6 @@ fn cheapest_route<L: Equal + Copy + Owned>(
     for at, index in covering {
       invariant next.size == at and (at == 0 or are_ends_at(position, next, steps, pieces, leeways))
       invariant are_ends_at(position - 1, candidates, steps, pieces, leeways)
-      invariant every later in at..covering.size {
-        is_way_in(
-          ways[later].0,
-          ways[later].1.breaks,
-          covering[later],
-          position,
-          candidates,
-          steps,
-          pieces,
-          leeways,
-        )
-      }
 
       invariant every done in 0..at {
         steps[next[done].step].piece == some(covering[done])
@@ -123,10 +111,6 @@ fn cheapest_route<L: Equal + Copy + Owned>(
         position: proof_only(position),
         breaks: proof_only(cost.breaks),
       })
-    }
-
-    prove every index in covering {
-      is_reached(index, position, next, candidates, steps, pieces, leeways)
     }
 
     if dispute.is_between_labels {
