@@ -1,16 +1,15 @@
 # Notes
 
 ## Rules that must always hold
-In rules 3 and 5 to 7, a window hasn't seen the items that are set aside, and has an edge beside them.
-Rules 3 to 9 are about the stitching, which comes before any widening. But even after it, a stretch is
-reported once, no item is in two findings, and no disagreement is hidden.
+A window hasn't seen the items that are set aside, and has an edge beside them. Rules 3 to 9 are about
+the stitching, which comes before any widening.
 
 1. Every position that a window covers gets exactly one value, whatever I distrust, and every other is
    marked uncovered.
 2. The order in which my windows arrive never changes the answer.
 3. Unless I give a rule of my own, an item's value comes from the window where it's most central,
    except where that would break a stretch. That's counted from the real edges. A difference over
-   one boundary doesn't decide the rest of an overlap.
+   one boundary doesn't decide the rest of an overlap, within the limits in README.md.
 4. A disagreement is never hidden: the position is marked disputed, whoever wins, or overruled if
    setting readings aside ended the dispute. An item keeps a label that every window over it gave
    it, and never gets one that none did. Only a disputed item is ever left out.
@@ -23,65 +22,57 @@ reported once, no item is in two findings, and no disagreement is hidden.
    there.
 7. If my windows all agree, I get back just what they saw, with the cut stretches made whole.
 8. In a call that's accepted, what a window said about items that are set aside changes nothing but
-   the overruled marks. Distrust never changes which windows are refused.
+   the overruled marks.
 9. If I use the layout, and my analysis is wrong only in distrusted items, the default rule without
    slack gives me back exactly the truth, with nothing disputed, partial, doubtful or uncovered.
-10. With both counts 0, the answers are those without distrust, and nothing is doubtful or overruled.
-11. Programs written for an earlier version still compile, answer as before but for fixes that I
-    asked for, and are about as fast. So a public record gets no new field, and a public variant no
-    new case: either would break a pattern.
-12. Widening never loses a finding or any of its items, and never changes its label or its marks. Nor
-    does it change the marked positions, or which windows are refused.
-13. If I don't ask for widening, or both numbers are 0, every answer is as it is without it.
+10. Widening only moves the findings' ends outward. It never loses a finding, puts an item in two, or
+    changes a label or a mark.
+11. Neither distrust nor widening changes which windows are refused.
+12. A public record never gets a new field, or a public variant a new case, since either would break
+    a pattern in my programs.
 
 ## Other rules
-- A distrusted reading is set aside if some window has a trusted reading of that item. Where there's
-  none, they all remain, and the position is doubtful, as is any finding that has it.
-- A count doesn't apply at an edge that's also an end of the list. A count may be larger than a
-  window. Both are Sizes, like `edge_slack`, so a negative one doesn't compile, or panics.
-- Items that are set aside may lie between two parts of a window that remain. Each part then counts as
-  a window of its own, for slack, joins and trimming.
-- A rule never gets a reading that's set aside, but `agree` does, to find what's overruled.
-- Where what remains of two windows only touches, fragments with one label that meet there are
-  joined, with no mark, even if items that are set aside show two stretches.
-- Widening stops at an end of the list, at a position that no window saw, and at another finding. An
-  item that two neighbors both reach goes to the one that was nearer, or in a tie to the earlier.
-- The numbers for widening are Sizes too. Larger ones take no more time or memory.
-- A layout is refused if its step is below 1, or if neighbors are to share less than 1 item.
-- Two windows that see overlapping stretches with one label, neither cut off, give one of them. It's
-  only trimmed to meet a neighbor, or where nothing else would do.
-- Two versions' ends count as one boundary if they differ by at most half of the longer stretch
-  there. A whole version is preferred to a trimmed one that follows the rule no better, counting
-  each item that's trimmed as one that doesn't.
-- If versions have no item in common, and none that every window gave the label, a finding has to
-  have an item of the version that the rule favors most. That can rule out one that would have fit
-  better.
-- Where only one of two neighbors has versions, just one item may be left out between them without a
-  break. Where neither has, a difference over their boundary can still decide both.
-- A fragment that its window splits off from a stretch with the same label counts against the rule,
-  if a more central window goes on with that stretch.
+### Joining
+- Nothing is joined across items that no window saw, or that no window gave the label.
 - A window's edge that's also an end of the list cuts nothing off, but still counts as an edge when
   margins are compared.
-- Nothing is joined across items that no window saw, or that no window gave the label.
 - Where two windows only touch, fragments with one label that meet there are joined, unless a third
   window saw across that place and disagrees. One that found two stretches there keeps them apart.
-  One that saw a stretch start there may too, unless it's a seam.
+  One that saw a stretch start there may too, unless it's a seam. Items that are set aside don't.
 - With slack, fragments are joined if they share even one item. If they only meet, it takes a seam.
 - At a seam, a fragment may be dropped though the rule prefers it, if it can't be joined. And if
   another version of it ends there uncut, that or its neighbor may be trimmed to keep them from
   meeting.
-- A long fragment may be trimmed where another window becomes more central, if that window couldn't
-  see all of it and doesn't find its label in the part that's trimmed.
 - A fragment, trimmed or not, doesn't stop inside a stretch with its label whose end another window
   saw, or start inside one whose start another window saw. It's joined to that stretch, or dropped.
+
+### Choosing among stretches
 - A rule for stretches chooses labels, and not where stretches with one label divide. That follows
-  the most central window.
-- `agree` compares the most central reading with each of the others, and not every pair.
-- A NaN isn't equal to itself, so by default it's disputed wherever windows overlap, and a repeat of
-  a window that has one is refused as different. A stretch with one in its label is split into items.
+  the most central window. So a fragment that its window splits off from a stretch with the same
+  label counts against the rule, if a more central window goes on with that stretch.
+- Two versions' ends count as one boundary if they differ by at most half of the longer stretch
+  there. A whole version is preferred to a trimmed one that follows the rule no better, counting
+  each item that's trimmed as one that doesn't.
+- If versions have no item in common, and none that every window gave the label, a finding has to
+  have an item of the version that the rule prefers most. That can rule out one that would have fit
+  better.
+- Where only one of two neighbors has versions, one item may be left out between them, and more only
+  as a last resort. Where neither has, a difference over their boundary can still decide both.
+- A long fragment may be trimmed where another window becomes more central, if that window couldn't
+  see all of it and doesn't find its label in the part that's trimmed.
+
+### Distrust
+- A count may be larger than a window. Like `edge_slack`, a negative one doesn't compile, or panics.
+- Items that are set aside may lie between two parts of a window that remain. Each part then counts as
+  a window of its own, for slack, joins and trimming.
+
+### Values and odd input
+- `agree` compares the most central reading with each of the others, and not every pair. Unlike a
+  rule, it's also given readings that are set aside, to find what's overruled.
 - A repeat is told by `==`. So windows at one place that differ only as 0.0 and -0.0 do count as a
   repeat, and the first is used. The answers in either order are still `==`, unless a rule tells the
   two zeros apart.
+- A NaN isn't equal to itself, so by default it's disputed wherever windows overlap.
 - A vote adds up its weights in their own type, and panics if an integer total overflows. A value with
   a NaN among its weights loses to any value without one.
 - An empty window is accepted, and covers nothing.

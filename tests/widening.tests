@@ -49,7 +49,6 @@ test "a finding isn't disputed for growing over a disputed position" {
   expect text_of(stitched.disputed) == "7..8"
 }
 
-// NOTES.md has this as an open question.
 test "an item that two findings reach goes to the nearer, or in a tie to the earlier" {
   expect drawn(["..Aaa...Bb..."], 2, 2) == "AaaaaaaBbbbb."
   expect drawn(["A....B"], 3, 3) == "AaaBbb"
