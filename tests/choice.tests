@@ -2,9 +2,9 @@
 // a window for each item.
 import random
 import stitch { Cell, Stretch, StretchWindow }
-import ./helpers { picture_of, without_doubts }
-import ./plain_distrust { random_distrust }
-import ./scenes {
+import ./helpers/pictures { picture_of, without_doubts }
+import ./helpers/plain_distrust { random_distrust }
+import ./helpers/scenes {
   Options, by_item, is_cut_at_end, is_cut_at_start, is_seam, label_at, random_options, random_scene,
   remaining_parts, sees, sloppy_windows, splits_at, stretch_at, versions_in,
 }

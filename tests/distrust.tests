@@ -1,9 +1,9 @@
 // What must hold of stretches with distrust, on generated windows.
 import random
 import stitch { Distrust, JudgedFinding, JudgedStretches, Stretch, StretchWindow }
-import ./helpers { without_doubts }
-import ./plain_distrust { Trust, random_distrust, spans_where }
-import ./scenes { random_options, random_scene, random_stretches, seen_through, span_of }
+import ./helpers/pictures { without_doubts }
+import ./helpers/plain_distrust { Trust, random_distrust }
+import ./helpers/scenes { random_options, random_scene, random_stretches, seen_through, span_of }
 
 const scenes_per_seed = 30
 const size = 24

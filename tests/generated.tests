@@ -1,8 +1,8 @@
 import random
 import stitch { Finding, Stretch, StretchWindow }
-import ./helpers { without_doubts }
-import ./plain_distrust { Trust, random_distrust, spans_where }
-import ./scenes {
+import ./helpers/pictures { without_doubts }
+import ./helpers/plain_distrust { Trust, random_distrust, spans_where }
+import ./helpers/scenes {
   Rule, Scene, by_item, is_cut_at_end, is_cut_at_start, is_seam, label_at, random_options,
   random_scene, remaining_parts, seen_through, sees, span_of, stretch_at,
 }

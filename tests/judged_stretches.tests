@@ -1,89 +1,70 @@
 import stitch { Distrust, JudgedFinding, JudgedStretches, Place, Stretch }
-import ./helpers { size_of, window_of, windows_of }
-import ./plain_distrust { text_of }
-
-const two_and_two = Distrust { first: 2, last: 2 }
-
-fn judge(
-  pictures: [Str],
-  distrust: Distrust = two_and_two,
-  slack: Size = 0,
-) -> JudgedStretches<Char> {
-  stitch.stretches_with_distrust(
-    size_of(pictures),
-    windows_of(pictures),
-    distrust,
-    edge_slack: slack,
-  )
-}
+import ./helpers/pictures { judged, stitched, text_of, two_and_two, window_of }
 
 // The disputed, doubtful, overruled and uncovered positions.
-fn marks_of(judged: JudgedStretches<Char>) -> [Text; 4] {
+fn marks_of(result: JudgedStretches<Char>) -> [Text; 4] {
   [
-    text_of(judged.disputed),
-    text_of(judged.doubtful),
-    text_of(judged.overruled),
-    text_of(judged.uncovered),
+    text_of(result.disputed),
+    text_of(result.doubtful),
+    text_of(result.overruled),
+    text_of(result.uncovered),
   ]
 }
 
 test "a long stretch comes back whole, though each window mislabeled an item at its edge" {
   pictures = ["..AaaaaaaaaaaaaB", "        BAaaaaaaaaaaaa.."]
 
-  expect judge(pictures).findings == [JudgedFinding { start: 2, end: 22, label: 'A' }]
-  expect marks_of(judge(pictures)) == ["", "", "8..9 15..16", ""]
-  expect stitch.stretches(24, windows_of(pictures)).findings.map(each => (each.start, each.end))
-    == [(2, 12), (12, 22)]
+  expect judged(pictures).findings == [JudgedFinding { start: 2, end: 22, label: 'A' }]
+  expect marks_of(judged(pictures)) == ["", "", "8..9 15..16", ""]
+  expect stitched(pictures).findings.map(each => (each.start, each.end)) == [(2, 12), (12, 22)]
 }
 
 test "a finding is doubtful if one of its positions is" {
-  windows = windows_of(["..Bb..Aaaa", "         Aaa......"])
-  judged = stitch.stretches_with_distrust(20, windows, two_and_two)
-  expect judged.findings == [
+  result = judged(["..Bb..Aaaa", "         Aaa......"], size: 20)
+  expect result.findings == [
     JudgedFinding { start: 2, end: 4, label: 'B' },
     JudgedFinding { start: 6, end: 12, label: 'A', is_doubtful: true },
   ]
 
-  expect marks_of(judged) == ["", "8..11 16..18", "", "18..20"]
+  expect marks_of(result) == ["", "8..11 16..18", "", "18..20"]
 }
 
 test "slack counts from the items that are set aside" {
   pictures = ["..Aaaaaaaaaaa...", "        ...Aaaaaaaaaaa.."]
 
-  judged = judge(pictures, slack: 1)
-  expect judged.findings == [JudgedFinding { start: 2, end: 22, label: 'A', is_disputed: true }]
-  expect marks_of(judged) == ["10..11 13..14", "", "8..10 14..16", ""]
+  result = judged(pictures, slack: 1)
+  expect result.findings == [JudgedFinding { start: 2, end: 22, label: 'A', is_disputed: true }]
+  expect marks_of(result) == ["10..11 13..14", "", "8..10 14..16", ""]
 }
 
 test "a finding may be both disputed and doubtful" {
-  judged = judge(["...Aaa", "     ......"])
-  expect judged.findings.map(each => (each.is_disputed, each.is_doubtful)) == [(true, true)]
+  result = judged(["...Aaa", "     ......"])
+  expect result.findings.map(each => (each.is_disputed, each.is_doubtful)) == [(true, true)]
 }
 
 test "a stretch that reaches items that are set aside is cut off, even if it ends there" {
-  judged = judge(["..Aaaa..", "    ........"])
-  expect judged.findings == [JudgedFinding { start: 2, end: 6, label: 'A', is_partial: true }]
-  expect marks_of(judged) == ["", "", "4..6", ""]
+  result = judged(["..Aaaa..", "    ........"])
+  expect result.findings == [JudgedFinding { start: 2, end: 6, label: 'A', is_partial: true }]
+  expect marks_of(result) == ["", "", "4..6", ""]
 }
 
 test "a window keeps its doubtful items, beyond some that are set aside" {
-  windows = windows_of([".AaaaBAa", "    AaaaBb"])
-  judged = stitch.stretches_with_distrust(11, windows, Distrust { last: 4 })
-  expect marks_of(judged) == ["", "6..10", "5..6", "10..11"]
-  expect judged.findings[0] == JudgedFinding { start: 1, end: 8, label: 'A', is_doubtful: true }
+  result = judged([".AaaaBAa", "    AaaaBb"], size: 11, distrust: Distrust { last: 4 })
+  expect marks_of(result) == ["", "6..10", "5..6", "10..11"]
+  expect result.findings[0] == JudgedFinding { start: 1, end: 8, label: 'A', is_doubtful: true }
 }
 
 test "a split that only a distrusted reading made is overruled" {
-  judged = judge(["..AaaaaA", "   Aaaaaaa.."])
-  expect judged.findings == [JudgedFinding { start: 2, end: 10, label: 'A' }]
-  expect marks_of(judged) == ["", "", "7..8", ""]
+  result = judged(["..AaaaaA", "   Aaaaaaa.."])
+  expect result.findings == [JudgedFinding { start: 2, end: 10, label: 'A' }]
+  expect marks_of(result) == ["", "", "7..8", ""]
 }
 
 // README.md gives this as a limit.
 test "neighbors with one label are joined, where what remains of their windows only touches" {
-  judged = judge([".....AaaAa", "      AaAaa....."])
-  expect judged.findings == [JudgedFinding { start: 5, end: 11, label: 'A' }]
-  expect marks_of(judged) == ["", "", "", ""]
+  result = judged([".....AaaAa", "      AaAaa....."])
+  expect result.findings == [JudgedFinding { start: 5, end: 11, label: 'A' }]
+  expect marks_of(result) == ["", "", "", ""]
 }
 
 data Given { readings: List<(Place, Int)> }

@@ -1,6 +1,7 @@
 import random
-import stitch { Cell, Distrust, JudgedValues, Place, Reading, Span, Window }
-import ./plain_distrust { Trust, random_distrust, spans_where, text_of }
+import stitch { Cell, Distrust, JudgedValues, Reading, Span, Window }
+import ./helpers/pictures { text_of }
+import ./helpers/plain_distrust { Trust, random_distrust, spans_where }
 
 const one_and_one = Distrust { first: 1, last: 1 }
 

@@ -1,7 +1,5 @@
 import stitch { Distrust }
-import ./plain_distrust { text_of }
-
-const two_and_two = Distrust { first: 2, last: 2 }
+import ./helpers/pictures { text_of, two_and_two }
 
 fn ranges(size: Size, width: Int, distrust: Distrust, shared_items: Int = 1) -> Text {
   text_of(stitch.layout(size, width, distrust, shared_items))

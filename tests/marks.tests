@@ -1,12 +1,8 @@
 import stitch { Finding, Span, Stitched, StretchWindow }
-import ./helpers { size_of, windows_of }
-
-fn result_of(pictures: [Str]) -> Stitched<Char> {
-  stitch.stretches(size_of(pictures), windows_of(pictures))
-}
+import ./helpers/pictures { stitched }
 
 test "windows that agree leave nothing marked" {
-  expect result_of(["Aa.Bbb", "    BbbB"]) == Stitched<Char> {
+  expect stitched(["Aa.Bbb", "    BbbB"]) == Stitched<Char> {
     findings: [
       Finding { start: 0, end: 2, label: 'A' },
       Finding { start: 3, end: 7, label: 'B' },
@@ -18,7 +14,7 @@ test "windows that agree leave nothing marked" {
 }
 
 test "a finding beside a gap is partial, and the gap is uncovered" {
-  result = result_of([" .Aa", "      Aa.B."])
+  result = stitched([" .Aa", "      Aa.B."])
   expect result.uncovered == [Span { start: 0, end: 1 }, Span { start: 4, end: 6 }]
   expect result.findings.map(finding => finding.is_partial) == [true, true, false]
   expect result.disputed.is_empty()
@@ -30,7 +26,7 @@ test "with no windows the whole list is uncovered" {
 }
 
 test "a stretch that lost leaves its positions disputed" {
-  result = result_of([
+  result = stitched([
     "........Aa",
     "    ..........",
   ])
@@ -39,7 +35,7 @@ test "a stretch that lost leaves its positions disputed" {
 }
 
 test "a finding is disputed if another window saw it as longer" {
-  result = result_of([
+  result = stitched([
     ".....Aa.....",
     "    .Aaa........",
   ])
@@ -49,5 +45,5 @@ test "a finding is disputed if another window saw it as longer" {
 }
 
 test "a position is disputed if only one window splits a stretch there" {
-  expect result_of([".AaAa.", ".Aaaa."]).disputed == [Span { start: 3, end: 4 }]
+  expect stitched([".AaAa.", ".Aaaa."]).disputed == [Span { start: 3, end: 4 }]
 }

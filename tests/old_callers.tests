@@ -1,7 +1,7 @@
 // A pattern has to list every field, and a match every case. So this stops compiling if a type that
 // callers already take apart is given another.
 import stitch { Cell, Finding, Place, Problem, Reading, Stitched, StretchWindow, Window }
-import ./helpers { window_of }
+import ./helpers/pictures { window_of }
 
 fn window_at_fault(problem: Problem) -> Int {
   match problem {

@@ -2,9 +2,9 @@
 // are chosen.
 import random
 import stitch { Finding, Stretch, StretchWindow }
-import ./helpers { without_doubts }
-import ./plain_distrust { random_distrust }
-import ./scenes {
+import ./helpers/pictures { without_doubts }
+import ./helpers/plain_distrust { random_distrust }
+import ./helpers/scenes {
   is_cut_at_end, is_cut_at_start, is_seam, random_options, random_scene, random_stretches,
   relabeled, remaining_parts, seen_through, sees, sloppy_windows, stretches_of, versions_in,
 }

@@ -1,15 +1,15 @@
 import stitch { Stretch, StretchWindow }
-import ./helpers { picture_of, size_of, stitched, window_of, windows_of }
+import ./helpers/pictures { drawn, picture_of, window_of, windows_of }
 
 test "a stretch that two windows saw is reported once" {
-  expect stitched([
+  expect drawn([
     ".Aa..Bbbb.",
     "    .Bbbb...Cc",
   ]) == ".Aa..Bbbb...Cc"
 }
 
 test "a stretch is rejoined across several edges" {
-  expect stitched([
+  expect drawn([
     "..Aaaa",
     "    Aaaaaa",
     "        Aaaa..",
@@ -17,25 +17,25 @@ test "a stretch is rejoined across several edges" {
 }
 
 test "windows that only touch are joined if both fragments reach the edge" {
-  expect stitched(["..Aa", "    Aa.."]) == "..Aaaa.."
-  expect stitched([".Aa.", "    Aa.."]) == ".Aa.Aa.."
+  expect drawn(["..Aa", "    Aa.."]) == "..Aaaa.."
+  expect drawn([".Aa.", "    Aa.."]) == ".Aa.Aa.."
 }
 
 test "fragments with different labels aren't joined" {
-  expect stitched(["..Aa", "    Bb.."]) == "..AaBb.."
+  expect drawn(["..Aa", "    Bb.."]) == "..AaBb.."
 }
 
 test "fragments aren't joined across items that no window saw" {
-  expect stitched(["..Aa", "     Aa.."]) == "..Aa.Aa.."
+  expect drawn(["..Aa", "     Aa.."]) == "..Aa.Aa.."
 }
 
 test "neighbors with one label stay apart if a window saw where they meet" {
-  expect stitched(["..AaAa.."]) == "..AaAa.."
-  expect stitched(["...Aaa", "    AaAaa..."]) == "...AaaAaa..."
+  expect drawn(["..AaAa.."]) == "..AaAa.."
+  expect drawn(["...Aaa", "    AaAaa..."]) == "...AaaAaa..."
 }
 
 test "a fragment at an edge gives way to a more central window" {
-  expect stitched([
+  expect drawn([
     "........Aa",
     "    ..........",
   ]) == ".............."
@@ -76,11 +76,11 @@ test "a stretch that's outside its window, empty or overlapping is refused" {
 }
 
 test "a stretch gets one label, even where the most central window changes inside it" {
-  expect stitched([
+  expect drawn([
     "......Aaa...",
     "    ..Bbb.......",
   ]) == "......Aaa......."
-  expect stitched([
+  expect drawn([
     ".......Aaa..",
     "    ...Bbb......",
   ]) == ".......Bbb......"
@@ -88,13 +88,13 @@ test "a stretch gets one label, even where the most central window changes insid
 
 test "a stretch that another window missed is kept or dropped as a whole" {
   blank = "    ............"
-  expect stitched(["......Aaa...", blank]) == "......Aaa......."
-  expect stitched([".......Aaa..", blank]) == "................"
-  expect stitched([".......Aaaaa", blank]) == "................"
+  expect drawn(["......Aaa...", blank]) == "......Aaa......."
+  expect drawn([".......Aaa..", blank]) == "................"
+  expect drawn([".......Aaaaa", blank]) == "................"
 }
 
 test "a stretch that two windows saw isn't reported twice, when windows between them missed it" {
-  expect stitched([
+  expect drawn([
     "....A",
     " .....",
     "  ..Aaa",
@@ -104,12 +104,12 @@ test "a stretch that two windows saw isn't reported twice, when windows between 
 }
 
 test "a stretch that two windows saw doesn't lose an end, though one of them had it at an edge" {
-  expect stitched([
+  expect drawn([
     "......",
     " .Aaaaa",
     "  Aaaaa.",
   ]) == "..Aaaaa."
-  expect stitched([
+  expect drawn([
     ".Aaaaa",
     " Aaaaa.",
     "  ......",
@@ -117,12 +117,12 @@ test "a stretch that two windows saw doesn't lose an end, though one of them had
 }
 
 test "a fragment isn't reported in place of a stretch that another window saw whole" {
-  expect stitched([
+  expect drawn([
     "......Aa",
     "  ....Aaaaa.",
     "    ..........",
   ]) == ".............."
-  expect stitched([
+  expect drawn([
     "....Aaaa",
     "  ..Aaaaaaa.",
     "    ..........",
@@ -130,51 +130,51 @@ test "a fragment isn't reported in place of a stretch that another window saw wh
 }
 
 test "a stretch that no edge cut off isn't trimmed, at either end" {
-  expect stitched([
+  expect drawn([
     "Bbb..",
     " .Aaa.",
   ]) == "Bbb..."
-  expect stitched([
+  expect drawn([
     "..Aaaaaaaaa.",
     "    ..........",
   ]) == "..Aaaaaaaaa..."
-  expect stitched([
+  expect drawn([
     "..........",
     "  .Aaaaaaaaa..",
   ]) == "...Aaaaaaaaa.."
 }
 
 test "a fragment isn't trimmed, at either end, by a window that saw all of it" {
-  expect stitched([
+  expect drawn([
     "...Aaaaaaa",
     "   ..........",
   ]) == "...Aaaaaaa..."
-  expect stitched([
+  expect drawn([
     "..........",
     "   Aaaaaaa...",
   ]) == "............."
 }
 
 test "two versions of a stretch are neither joined nor both reported, if no edge cut them" {
-  expect stitched([
+  expect drawn([
     ".....Aaaa...",
     "    ..Aaaa......",
   ]) == ".....Aaaa......."
 }
 
 test "uncut stretches that each reach past the other's window are both kept" {
-  expect stitched([
+  expect drawn([
     "..Aaaaaaa.",
     "     .Aaaaaaa..",
   ]) == "..AaaaaaAaaaa.."
 }
 
 test "long fragments that disagree meet where the most central window changes" {
-  expect stitched([
+  expect drawn([
     "..Aaaaaaaaaa",
     "    Bbbbbbbbbb..",
   ]) == "..AaaaaaBbbbbb.."
-  expect stitched([
+  expect drawn([
     "..Aaaaaaaaaa",
     "    .....Bb.....",
   ]) == "..Aaaaaa.Bb....."
@@ -183,8 +183,8 @@ test "long fragments that disagree meet where the most central window changes" {
 test "a stretch that no window saw whole is divided, if a more central window disagrees" {
   first = "..Aaaaaaaaaa"
   last = "        Aaaaaaaaaa.."
-  expect stitched([first, "    ............", last]) == "..Aaaaaa....Aaaaaa.."
-  expect stitched([first, "    Bbbbbbbbbbbb", last]) == "..AaaaaaBbbbAaaaaa.."
+  expect drawn([first, "    ............", last]) == "..Aaaaaa....Aaaaaa.."
+  expect drawn([first, "    Bbbbbbbbbbbb", last]) == "..AaaaaaBbbbAaaaaa.."
 
   windows = windows_of([first, each("    ............", "    Bbbbbbbbbbbb"), last])
   halves = stitch.stretches(20, windows).findings.filter(finding => finding.label == 'A')
@@ -192,8 +192,8 @@ test "a stretch that no window saw whole is divided, if a more central window di
 }
 
 test "a window that saw across an edge decides whether the fragments there are one stretch" {
-  expect stitched(["..Aa", "    Aa..", "   AA"]) == "..AaAa.."
-  expect stitched(["..Aa", "    Aa..", "   Aa"]) == "..Aaaa.."
+  expect drawn(["..Aa", "    Aa..", "   AA"]) == "..AaAa.."
+  expect drawn(["..Aa", "    Aa..", "   Aa"]) == "..Aaaa.."
 }
 
 test "windows can outvote the most central one on a stretch" {
@@ -235,31 +235,26 @@ test "a rule's failure stops the stitching of stretches" {
 }
 
 test "a window that saw nothing across an edge doesn't overrule the fragments there" {
-  expect stitched(["...A", "    A...", "   .."]) == "...Aa..."
+  expect drawn(["...A", "    A...", "   .."]) == "...Aa..."
 }
 
 test "a window that saw a stretch start at an edge doesn't keep the fragment before it apart" {
-  expect stitched(["...A", "    A...", "   .A"]) is "...Aa..." | "....A..."
+  expect drawn(["...A", "    A...", "   .A"]) is "...Aa..." | "....A..."
 }
 
 test "a window that saw only the last item of a stretch at an edge doesn't keep fragments apart" {
-  expect stitched(["...A", "    A...", "   A."]) == "...Aa..."
+  expect drawn(["...A", "    A...", "   A."]) == "...Aa..."
 }
 
 test "a fragment is joined to the other window's version of it, however little they share" {
-  expect stitched([
+  expect drawn([
     "..Aaaaaaaaaa",
     "    ......Aaaa..",
   ]) == "..Aaaaaaaaaaaa.."
-  expect stitched([
+  expect drawn([
     "..Aaaa......",
     "    Aaaaaaaaaa..",
   ]) == "..Aaaaaaaaaaaa.."
-}
-
-fn with_slack(edge_slack: Size, pictures: [Str]) -> Text {
-  size = size_of(pictures)
-  picture_of(size, stitch.stretches(size, windows_of(pictures), edge_slack: edge_slack))
 }
 
 test "with slack, a stretch that stops just short of an edge counts as cut off" {
@@ -274,8 +269,8 @@ test "with slack, a stretch that stops just short of an edge counts as cut off" 
   ]
 
   pictures = each(short_at_end, short_at_start)
-  expect with_slack(2, pictures) == "..Aaaaaaaaaaa.."
-  expect with_slack(1, pictures).count("A") == 2
+  expect drawn(pictures, slack: 2) == "..Aaaaaaaaaaa.."
+  expect drawn(pictures, slack: 1).count("A") == 2
 }
 
 test "with slack, fragments are joined even if they share only one item" {
@@ -294,15 +289,15 @@ test "with slack, fragments are joined even if they share only one item" {
     "     ..Aaaaaa..",
   ]
 
-  expect with_slack(2, each(short_at_end, short_at_start, short_at_both)) == "..Aaaaaaaaaaa.."
+  expect drawn(each(short_at_end, short_at_start, short_at_both), slack: 2) == "..Aaaaaaaaaaa.."
 }
 
 test "slack doesn't join fragments that meet without sharing an item" {
-  expect with_slack(2, ["..Aaaaaa..", "      ..Aaaaaa.."]) == "..AaaaaaAaaaaa.."
+  expect drawn(["..Aaaaaa..", "      ..Aaaaaa.."], slack: 2) == "..AaaaaaAaaaaa.."
 }
 
 test "slack never labels an item that no window labeled" {
-  expect with_slack(2, [".Aa.", "    .Aa."]) == ".Aa..Aa."
+  expect drawn([".Aa.", "    .Aa."], slack: 2) == ".Aa..Aa."
 }
 
 test "slack doesn't reach past another stretch" {

@@ -32,5 +32,3 @@ pub fn spans_where(size: Size, is_marked: fn(Int) -> Bool) -> List<Span> {
   runs = List.filled_by(size, position => position).chunks_by(is_marked).map(run => run.list())
   runs.filter(run => is_marked(run[0])).map(run => Span { start: run[0], end: run[0] + run.size })
 }
-
-pub fn text_of(spans: [Span]) -> Text { spans.map(span => "{span.start}..{span.end}").join(" ") }
