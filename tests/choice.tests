@@ -2,12 +2,14 @@
 // a window for each item.
 import random
 import stitch { Cell, Stretch, StretchWindow }
+import ./helpers/options { Options, random_distrust, random_options }
 import ./helpers/pictures { picture_of, without_doubts }
-import ./helpers/plain_distrust { random_distrust }
-import ./helpers/scenes {
-  Options, by_item, is_cut_at_end, is_cut_at_start, is_seam, label_at, random_options, random_scene,
-  remaining_parts, sees, sloppy_windows, splits_at, stretch_at, versions_in,
+import ./helpers/plain_distrust { remaining_parts }
+import ./helpers/plain_windows {
+  by_item, is_cut_at_end, is_cut_at_start, is_seam, label_at, sees, splits_at, stretch_at,
+  versions_in,
 }
+import ./helpers/scenes { random_scene, sloppy_windows }
 
 const size = 9
 

@@ -1,9 +1,11 @@
 // What must hold of stretches with distrust, on generated windows.
 import random
 import stitch { Distrust, JudgedFinding, JudgedStretches, Stretch, StretchWindow }
+import ./helpers/options { random_distrust, random_options }
 import ./helpers/pictures { without_doubts }
-import ./helpers/plain_distrust { Trust, random_distrust }
-import ./helpers/scenes { random_options, random_scene, random_stretches, seen_through, span_of }
+import ./helpers/plain_distrust { Trust }
+import ./helpers/plain_windows { span_of, window_onto }
+import ./helpers/scenes { evenly_spaced, random_scene, random_stretches, shuffled_with_repeats }
 
 const scenes_per_seed = 30
 const size = 24
@@ -65,9 +67,7 @@ test "the layout gives back the true stretches, whatever the distrusted items sa
     spans = stitch.layout(items, width, distrust, shared_items)
     trust = Trust { size: items, windows: spans, distrust }
     windows = spans.map(span => {
-      stretches = seen_through(truth, span.start, span.end)
-      exact = StretchWindow { start: span.start, size: span.end - span.start, stretches }
-      garbled(edit rng, exact, at => trust.is_trusted(span, at))
+      garbled(edit rng, window_onto(truth, span), at => trust.is_trusted(span, at))
     })
 
     judged = stitch.stretches_with_distrust(items, windows, distrust)
@@ -93,8 +93,7 @@ test "with distrust, the order of the windows doesn't matter, and nor do repeats
   var rng = random.new(seed)
   for _ in 0..scenes_per_seed {
     windows = random_scene(edit rng, size, 60).windows
-    var shuffled = windows + windows.first_items(2).list()
-    rng.shuffle(edit shuffled)
+    var shuffled = shuffled_with_repeats(edit rng, windows)
     for edit window in shuffled { rng.shuffle(edit window.stretches) }
     options = random_options(edit rng)
     distrust = random_distrust(edit rng)
@@ -106,11 +105,9 @@ test "long stretches come back right from windows of 128 every 64, with four bad
   var rng = random.new(1)
   items = 20 * 64
   truth = List.filled_by(6, at => Stretch { start: at * 210 + 3, end: at * 210 + 200, label: 'A' })
-  windows = List.filled_by(19, at => {
-    start = at * 64
-    exact = StretchWindow { start, size: 128, stretches: seen_through(truth, start, start + 128) }
-    garbled(edit rng, exact, position => {
-      (start == 0 or start + 4 <= position) and (start + 128 == items or position < start + 124)
+  windows = evenly_spaced(items, 128, 64).map(span => {
+    garbled(edit rng, window_onto(truth, span), at => {
+      (span.start == 0 or span.start + 4 <= at) and (span.end == items or at < span.end - 4)
     })
   })
 

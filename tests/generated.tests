@@ -1,19 +1,16 @@
 import random
-import stitch { Finding, Stretch, StretchWindow }
+import stitch { Finding, Span, Stretch, StretchWindow }
+import ./helpers/options { Rule, random_distrust, random_options }
 import ./helpers/pictures { without_doubts }
-import ./helpers/plain_distrust { Trust, random_distrust, spans_where }
-import ./helpers/scenes {
-  Rule, Scene, by_item, is_cut_at_end, is_cut_at_start, is_seam, label_at, random_options,
-  random_scene, remaining_parts, seen_through, sees, span_of, stretch_at,
+import ./helpers/plain_distrust { Trust, remaining_parts }
+import ./helpers/plain_windows {
+  by_item, is_cut_at_end, is_cut_at_start, is_seam, label_at, reports_of, seen_through, sees,
+  span_of, spans_where, stretch_at, without_marks,
 }
+import ./helpers/scenes { Scene, evenly_spaced, random_scene, shuffled_with_repeats }
 
-// Stet's own generated lists are short and busy, so these tests draw whole scenes from a seed.
 const scenes_per_seed = 120
 const size = 24
-
-fn plain(finding: Finding<Char>) -> Stretch<Char> {
-  Stretch { start: finding.start, end: finding.end, label: finding.label }
-}
 
 // The truth without the items that no window saw. Neighbors with one label can only be told apart
 // by a window that saw where they meet.
@@ -43,7 +40,7 @@ test "windows that agree give back just what they saw" (seed: u64) {
   for _ in 0..scenes_per_seed {
     scene = random_scene(edit rng, size, 0)
     options = random_options(edit rng)
-    expect options.stitch(size, scene.windows).findings.map(plain) == visible_truth(scene)
+    expect options.stitch(size, scene.windows).findings.map(without_marks) == visible_truth(scene)
   }
 }
 
@@ -57,8 +54,7 @@ fn shortsighted_windows(
   var windows = List<StretchWindow<Char>>()
   stride = 1 + rng.below(8)
   length = stride + 2 * slack + 1 + rng.below(2)
-  for start in 0..size by stride {
-    end = min(start + length, size)
+  for Span { start, end } in evenly_spaced(size, length, stride) {
     skipped = if start == 0 { 0 } else { rng.below(slack + 1) }
     last = if end == size { end } else { end - rng.below(slack + 1) }
     stretches = seen_through(truth, start + skipped, last).map(each => {
@@ -66,7 +62,6 @@ fn shortsighted_windows(
     })
 
     windows.push(StretchWindow { start, size: end - start, stretches })
-    if end == size { break }
   }
 
   windows
@@ -78,7 +73,7 @@ test "with slack, an analysis that stops short of its edges still gives the trut
     truth = random_scene(edit rng, size, 0).truth
     slack = rng.below(4)
     windows = shortsighted_windows(edit rng, truth, slack)
-    expect stitch.stretches(size, windows, edge_slack: slack).findings.map(plain) == truth
+    expect stitch.stretches(size, windows, edge_slack: slack).findings.map(without_marks) == truth
   }
 }
 
@@ -86,8 +81,7 @@ test "the order of the windows doesn't matter, and nor do repeats" (seed: u64) {
   var rng = random.new(seed)
   for _ in 0..scenes_per_seed {
     windows = random_scene(edit rng, size, 60).windows
-    var shuffled = windows + windows.first_items(2).list()
-    rng.shuffle(edit shuffled)
+    shuffled = shuffled_with_repeats(edit rng, windows)
     expect stitch.stretches(size, shuffled) == stitch.stretches(size, windows)
     voted = stitch.stretches(size, windows, stitch.most_common)
     expect stitch.stretches(size, shuffled, stitch.most_common) == voted
@@ -170,8 +164,7 @@ fn forgetful_windows(edit rng: random.Rng, truth: [Stretch<Char>]) -> List<Stret
   var windows = List<StretchWindow<Char>>()
   length = 3 + rng.below(12)
   stride = 1 + rng.below(4)
-  for start in 0..size by stride {
-    end = min(start + length, size)
+  for Span { start, end } in evenly_spaced(size, length, stride, has_tail: true) {
     var stretches = List<Stretch<Char>>()
     for stretch in seen_through(truth, start, end) {
       match rng.below(5) {
@@ -198,10 +191,7 @@ test "a stretch is never reported twice or in part, because some windows missed 
       finders = windows.filter(window => stretch_at(window, stretch.start) == stretch)
       is_start_seen = finders.any(window => not is_cut_at_start(window, stretch, options.slack))
       is_end_seen = finders.any(window => not is_cut_at_end(size, window, stretch, options.slack))
-      reports = findings.filter(each => {
-        each.label == stretch.label and each.start < stretch.end and stretch.start < each.end
-      })
-
+      reports = reports_of(stretch, findings)
       if is_start_seen or is_end_seen { expect reports.size <= 1 }
       if is_start_seen { expect reports.all(each => each.start <= stretch.start) }
       if is_end_seen { expect reports.all(each => stretch.end <= each.end) }
@@ -234,7 +224,7 @@ test "disputed and uncovered positions match the plain version" (seed: u64) {
 
 fn expect_plain_marks(finding: Finding<Char>, windows: [StretchWindow<Char>], slack: Size) {
   expect finding.is_disputed == windows.any(window => {
-    parts = seen_through([plain(finding)], window.start, window.start + window.size)
+    parts = seen_through([without_marks(finding)], window.start, window.start + window.size)
     not parts.all(each => window.stretches.has(each))
   })
 

@@ -1,7 +1,10 @@
 import random
 import stitch { Cell, Distrust, JudgedValues, Reading, Span, Window }
+import ./helpers/options { random_distrust }
 import ./helpers/pictures { text_of }
-import ./helpers/plain_distrust { Trust, random_distrust, spans_where }
+import ./helpers/plain_distrust { Trust }
+import ./helpers/plain_windows { spans_where }
+import ./helpers/scenes { shuffled_with_repeats }
 
 const one_and_one = Distrust { first: 1, last: 1 }
 
@@ -128,8 +131,7 @@ test "readings and marks match the plain version, in any order and with repeats"
   for _ in 0..40 {
     windows = random_windows(edit rng)
     distrust = random_distrust(edit rng)
-    var shuffled = windows + windows.first_items(2).list()
-    rng.shuffle(edit shuffled)
+    shuffled = shuffled_with_repeats(edit rng, windows)
     expect stitch.values_with_distrust(size, shuffled, distrust, all => all.list())
       == plain_version(windows, distrust)
   }

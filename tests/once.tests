@@ -1,13 +1,15 @@
 // Nothing is counted twice. These say so in a caller's words, and know nothing of how the findings
 // are chosen.
 import random
-import stitch { Finding, Stretch, StretchWindow }
+import stitch { Finding, Span, Stretch, StretchWindow }
+import ./helpers/options { random_distrust, random_options }
 import ./helpers/pictures { without_doubts }
-import ./helpers/plain_distrust { random_distrust }
-import ./helpers/scenes {
-  is_cut_at_end, is_cut_at_start, is_seam, random_options, random_scene, random_stretches,
-  relabeled, remaining_parts, seen_through, sees, sloppy_windows, stretches_of, versions_in,
+import ./helpers/plain_distrust { remaining_parts }
+import ./helpers/plain_windows {
+  is_cut_at_end, is_cut_at_start, is_seam, reports_of, sees, stretches_of, versions_in, window_onto,
+  without_marks,
 }
+import ./helpers/scenes { evenly_spaced, random_scene, random_stretches, relabeled, sloppy_windows }
 
 const scenes_per_seed = 60
 const size = 24
@@ -39,13 +41,6 @@ fn random_outcome(edit rng: random.Rng) -> Outcome {
   }
 }
 
-// The findings that overlap the stretch and have its label.
-fn Outcome.reports_of(self, stretch: Stretch<Char>) -> List<Finding<Char>> {
-  @findings.filter(each => {
-    each.label == stretch.label and each.start < stretch.end and stretch.start < each.end
-  })
-}
-
 // The window saw the stretch whole, and saw all of its versions, and no window has two of those.
 fn Outcome.settles(self, window: StretchWindow<Char>, stretch: Stretch<Char>) -> Bool {
   not is_cut_at_start(window, stretch, @slack)
@@ -64,7 +59,9 @@ test "a stretch that a window saw whole is reported at most once" (seed: u64) {
     outcome = random_outcome(edit rng)
     for window in outcome.windows {
       for stretch in stretches_of(window) {
-        if outcome.settles(window, stretch) { expect outcome.reports_of(stretch).size <= 1 }
+        if outcome.settles(window, stretch) {
+          expect reports_of(stretch, outcome.findings).size <= 1
+        }
       }
     }
   }
@@ -110,8 +107,7 @@ fn random_turns(
 fn shaky_window(
   edit rng: random.Rng,
   truth: [Stretch<Char>],
-  start: Int,
-  end: Int,
+  place: Span,
   error: Size,
 ) -> StretchWindow<Char> {
   var moved = copy truth
@@ -120,15 +116,10 @@ fn shaky_window(
     moved[index - 1].end = moved[index].start
   }
 
-  var window = StretchWindow {
-    start,
-    size: end - start,
-    stretches: seen_through(moved, start, end),
-  }
-
-  if start > 0 { window = relabeled(window, rng.below(3), 'X') }
-  if end < truth[truth.size - 1].end {
-    window = relabeled(window, end - start - 1 - rng.below(3), 'X')
+  var window = window_onto(moved, place)
+  if place.start > 0 { window = relabeled(window, rng.below(3), 'X') }
+  if place.end < truth[truth.size - 1].end {
+    window = relabeled(window, window.size - 1 - rng.below(3), 'X')
   }
 
   window
@@ -142,10 +133,8 @@ fn expect_true_turns(
   error: Size,
 ) {
   items = truth[truth.size - 1].end
-  windows = List.filled_by((items - width) / stride + 1, at => {
-    shaky_window(edit rng, truth, at * stride, at * stride + width, error)
-  })
-
+  windows =
+    evenly_spaced(items, width, stride).map(place => shaky_window(edit rng, truth, place, error))
   findings = stitch.stretches(items, windows).findings
   expect findings.map(each => each.label) == truth.map(each => each.label)
   for index, finding in findings {
@@ -183,7 +172,6 @@ test "a rule that always prefers one run gets just that run's stretches" (seed: 
     })
 
     findings = stitch.stretches(size, windows).findings
-    expect findings.map(each => Stretch { start: each.start, end: each.end, label: each.label })
-      == windows[0].stretches
+    expect findings.map(without_marks) == windows[0].stretches
   }
 }

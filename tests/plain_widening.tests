@@ -1,8 +1,9 @@
 // Compares widening with a plain version that settles one item at a time, on generated windows.
 import random
 import stitch { Finding, JudgedFinding, JudgedStretches, Span, Stitched, StretchWindow, Widening }
-import ./helpers/plain_distrust { random_distrust, spans_where }
-import ./helpers/scenes { random_options, random_scene, sees }
+import ./helpers/options { random_distrust, random_options }
+import ./helpers/plain_windows { sees, spans_where }
+import ./helpers/scenes { random_scene }
 
 const scenes_per_seed = 30
 const size = 24

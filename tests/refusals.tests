@@ -1,6 +1,6 @@
 import random
 import stitch { Distrust, Problem, Stretch, StretchWindow }
-import ./helpers/plain_distrust { random_distrust }
+import ./helpers/options { random_distrust }
 
 const size = 5
 

@@ -1,5 +1,6 @@
 import random
 import stitch { Cell, Window }
+import ./helpers/scenes { shuffled_with_repeats }
 
 test "each item comes from the window where it's most central" {
   windows = [
@@ -86,7 +87,7 @@ type Color = red | green | blue
 type Start = Int where 0 <= it <= 8
 
 // Gives each window its own run, so that none conflict.
-fn windows_of(drawn: [(Start, List<Color>)]) -> List<Window<Color>> {
+fn in_own_runs(drawn: [(Start, List<Color>)]) -> List<Window<Color>> {
   List.filled_by(drawn.size, run => Window { start: drawn[run].0, values: drawn[run].1, run })
 }
 
@@ -110,15 +111,14 @@ fn plain_cell(windows: [Window<Color>], position: Int) -> Cell<Color> {
 }
 
 test "it matches the plain version, in any order" (drawn: List<(Start, List<Color>)>, seed: u64) {
-  var windows = windows_of(drawn)
+  windows = in_own_runs(drawn)
   size = size_that_fits(windows)
   expected = List.filled_by(size, position => plain_cell(windows, position))
   expect stitch.values(size, windows) == expected
 
   readings = stitch.values(size, windows, all => all.list())
-  windows += windows.first_items(2).list()
   var rng = random.new(seed)
-  rng.shuffle(edit windows)
-  expect stitch.values(size, windows) == expected
-  expect stitch.values(size, windows, all => all.list()) == readings
+  shuffled = shuffled_with_repeats(edit rng, windows)
+  expect stitch.values(size, shuffled) == expected
+  expect stitch.values(size, shuffled, all => all.list()) == readings
 }

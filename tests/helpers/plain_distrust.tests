@@ -1,13 +1,9 @@
 // Says which readings are set aside, in the plainest way, for tests to compare against.
-import random
-import stitch { Distrust, Span }
+import stitch { Distrust, Span, StretchWindow }
+import ./plain_windows { seen_through, span_of, spans_where }
 
 // Where some windows lie on a list, and what's distrusted of them.
 pub data Trust { size: Size, windows: List<Span>, distrust: Distrust }
-
-pub fn random_distrust(edit rng: random.Rng) -> Distrust {
-  Distrust { first: rng.below(5), last: rng.below(5) }
-}
 
 pub fn Trust.is_trusted(self, window: Span, position: Int) -> Bool {
   items = List.filled_by(window.end - window.start, offset => window.start + offset)
@@ -27,8 +23,19 @@ pub fn Trust.remains(self, window: Span, position: Int) -> Bool {
     and (@is_trusted(window, position) or @is_doubtful(position))
 }
 
-// The longest runs of positions that pass a test.
-pub fn spans_where(size: Size, is_marked: fn(Int) -> Bool) -> List<Span> {
-  runs = List.filled_by(size, position => position).chunks_by(is_marked).map(run => run.list())
-  runs.filter(run => is_marked(run[0])).map(run => Span { start: run[0], end: run[0] + run.size })
+// Each run of a window's items that aren't set aside, as a window of its own with the same `run`.
+pub fn remaining_parts(
+  size: Size,
+  windows: [StretchWindow<Char>],
+  distrust: Distrust,
+) -> List<StretchWindow<Char>> {
+  trust = Trust { size, windows: windows.map(span_of), distrust }
+  windows.flat_map(window => {
+    spans_where(size, at => trust.remains(span_of(window), at)).map(span => StretchWindow {
+      start: span.start,
+      size: span.end - span.start,
+      stretches: seen_through(window.stretches, span.start - window.start, span.end - window.start),
+      run: window.run,
+    })
+  })
 }
