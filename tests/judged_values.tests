@@ -1,3 +1,4 @@
+// Values with distrust.
 import random
 import stitch { Cell, Distrust, JudgedValues, Reading, Span, Window }
 import ./helpers/options { random_distrust }
@@ -34,13 +35,6 @@ test "a distrusted reading that disagrees is overruled, and isn't blended in" {
   expect values_of(blended).map(value => value.to_fixed(9))
     == [1.0, 1.0, 1.0, 1.0, 2.2, 3.0, 3.0, 3.0].map(value => value.to_fixed(9))
   expect marks_of(blended) == marks_of(central)
-}
-
-test "a window is refused even if the trouble is in items that would be set aside" {
-  var windows = wrong_at_their_ends()
-  windows.push(Window { start: 0, values: [1.0, 1.0, 1.0, 1.0, 1.0, 8.0] })
-  expect stitch.values_with_distrust(8, windows, one_and_one) fails :conflicting_windows(0, 2)
-  expect stitch.values_with_distrust(7, windows, one_and_one) fails :window_outside_list(1)
 }
 
 test "a position with only distrusted readings keeps them all, and is doubtful" {

@@ -1,3 +1,4 @@
+// Where the layout puts windows.
 import stitch { Distrust }
 import ./helpers/pictures { text_of, two_and_two }
 
@@ -21,13 +22,4 @@ test "a short list gets one window, and an empty one gets none" {
   expect ranges(0, 10, two_and_two) == ""
 }
 
-test "a step below 1 is refused, whatever the list's size" {
-  size = each(20, 3, 0)
-  expect stitch.layout(size, each(5, 0, Int.min_value()), two_and_two) fails :step_below_one
-  expect stitch.layout(size, 10, two_and_two, each(6, Int.max_value())) fails :step_below_one
-  expect ranges(8, 6, two_and_two) == "0..6 1..7 2..8"
-}
-
-test "neighbors have to share an item" {
-  expect stitch.layout(20, 10, two_and_two, each(0, -1, Int.min_value())) fails :nothing_shared
-}
+test "the step may be a single item" { expect ranges(8, 6, two_and_two) == "0..6 1..7 2..8" }

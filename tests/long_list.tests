@@ -1,3 +1,4 @@
+// Lists that are long enough to show a slow path.
 import stitch { Finding, Stretch, StretchWindow, Widening }
 
 test "one stretch is rejoined through a thousand windows, which arrive last first" {

@@ -1,6 +1,91 @@
+// What each call refuses, and how it says so.
 import random
-import stitch { Distrust, Problem, Stretch, StretchWindow }
+import stitch { Distrust, Problem, Stretch, StretchWindow, Window }
 import ./helpers/options { random_distrust }
+import ./helpers/pictures { two_and_two, window_of }
+
+test "a window that isn't inside the list is refused" {
+  inside = Window { start: 0, values: [1, 2] }
+  outside = Window { start: each(-1, 3, Int.max_value(), Int.min_value()), values: [1, 2] }
+  expect stitch.values(4, [inside, outside]) fails :window_outside_list(1)
+}
+
+test "a window that arrives twice counts once, and is refused if it has changed" {
+  window = Window { start: 0, values: [1, 2] }
+  changed = Window { start: 0, values: [1, 3] }
+  expect stitch.values(2, [window, window], readings => readings.size) == [:agreed(1), :agreed(1)]
+  expect stitch.values(2, [window, window, changed]) fails :conflicting_windows(0, 2)
+}
+
+test "a window of stretches that isn't inside the list is refused" {
+  (start, items) = each((-1, 2), (3, 2), (2, -1), (1, Int.max_value()), (Int.max_value(), 1))
+  window = StretchWindow<Char> { start, size: items, stretches: [] }
+  expect stitch.stretches(4, [window]) fails :window_outside_list(0)
+}
+
+test "two windows at one place are refused if their stretches differ" {
+  window = window_of("Aa.Bb")
+  expect stitch.stretches(5, [window, window_of("Aa.B.")]) fails :conflicting_windows(0, 1)
+}
+
+test "two windows at one place are refused, in either order, however little they differ" {
+  one = window_of(".Aaaa.....")
+  other = window_of(each(".Aaa......", "..Aaa.....", "..Aaaa....", ".Bbbb.....", ".AaAa....."))
+  windows = each([one, other], [other, one])
+  expect stitch.stretches(10, windows) fails :conflicting_windows(0, 1)
+}
+
+// Stitches two windows, the second of which has four items, with a stretch at 0..2 and this one.
+fn stitch_with(start: Int, end: Int) {
+  var window = window_of("  Aa..")
+  window.stretches.push(Stretch { start, end, label: 'B' })
+  _ = stitch.stretches(9, [window_of("..."), window])
+}
+
+test "a stretch that's outside its window, empty or overlapping is refused" {
+  expect stitch_with(3, each(5, Int.max_value())) fails :stretch_outside_window(1, 1)
+  expect stitch_with(each(-1, Int.min_value()), 0) fails :stretch_outside_window(1, 1)
+  expect stitch_with(3, each(3, 2)) fails :empty_stretch(1, 1)
+  expect stitch_with(each(0, 1), 2) fails :overlapping_stretches(1, 0, 1)
+}
+
+test "a window of values is refused even if the trouble is in items that would be set aside" {
+  one_and_one = Distrust { first: 1, last: 1 }
+  var windows: List<Window<F64>> = [
+    Window { start: 0, values: [1.0, 1.0, 1.0, 1.0, 1.0, 9.0] },
+    Window { start: 2, values: [9.0, 1.0, 3.0, 3.0, 3.0, 3.0] },
+  ]
+
+  windows.push(Window { start: 0, values: [1.0, 1.0, 1.0, 1.0, 1.0, 8.0] })
+  expect stitch.values_with_distrust(8, windows, one_and_one) fails :conflicting_windows(0, 2)
+  expect stitch.values_with_distrust(7, windows, one_and_one) fails :window_outside_list(1)
+}
+
+test "a window of stretches is refused even if the trouble is in items that would be set aside" {
+  var windows = [window_of("..AaaaaB"), window_of("   Aaaaaaa..")].list()
+  expect stitch.stretches_with_distrust(
+    12,
+    windows + [window_of("..AaaaaC")],
+    two_and_two,
+  ) fails :conflicting_windows(0, 2)
+
+  windows[0].stretches.push(Stretch { start: 7, end: 8, label: 'C' })
+  expect stitch.stretches_with_distrust(12, windows, two_and_two) fails :overlapping_stretches(
+    0,
+    1,
+    2,
+  )
+}
+
+test "a layout with a step below 1 is refused, whatever the list's size" {
+  items = each(20, 3, 0)
+  expect stitch.layout(items, each(5, 0, Int.min_value()), two_and_two) fails :step_below_one
+  expect stitch.layout(items, 10, two_and_two, each(6, Int.max_value())) fails :step_below_one
+}
+
+test "a layout is refused unless neighbors share an item" {
+  expect stitch.layout(20, 10, two_and_two, each(0, -1, Int.min_value())) fails :nothing_shared
+}
 
 const size = 5
 

@@ -1,4 +1,11 @@
-import stitch { Place, Reading, Window }
+// The rules that come with the package, and what any rule can and can't do to stretches.
+import random
+import stitch { Place, Reading, StretchWindow, Window }
+import ./helpers/options { Rule }
+import ./helpers/pictures { picture_of, window_of, windows_of }
+import ./helpers/plain_findings { without_marks }
+import ./helpers/plain_windows { by_item, is_seam }
+import ./helpers/scenes { random_scene, random_stretches }
 
 // Readings of position 100, each from a window with this margin on both sides.
 fn readings_of<T: Copy + Owned>(margins_and_values: [(Size, T)]) -> List<Reading<T>> {
@@ -62,4 +69,76 @@ test "a blend doesn't overflow, or hide a NaN" {
   huge = F64.max_value()
   expect stitch.blend(readings_of([(9, huge), (9, -huge)])) == 0.0
   expect stitch.blend(readings_of([(9, 1.0), (0, 0.0 / 0.0)])).is_nan()
+}
+
+test "windows can outvote the most central one on a stretch" {
+  windows = windows_of([
+    ".....Bb.",
+    "  ...Aa...",
+    "    .Bb.....",
+  ])
+
+  expect picture_of(12, stitch.stretches(12, windows)) == ".....Aa....."
+  expect picture_of(12, stitch.stretches(12, windows, stitch.most_common)) == ".....Bb....."
+}
+
+test "a rule can keep whatever any window found" {
+  windows = windows_of([
+    "........A.",
+    "    .B........",
+  ])
+
+  found = stitch.stretches(14, windows, readings => readings.filter_map(each => each.value).first())
+  expect picture_of(14, found) == ".....B..A....."
+  expect picture_of(14, stitch.stretches(14, windows)) == ".............."
+}
+
+test "a rule can't make up a label" {
+  expect picture_of(4, stitch.stretches(4, [window_of(".Aa.")], _ => 'B')) == ".Aa."
+}
+
+data Undecided {}
+
+test "a rule's failure stops the stitching of stretches" {
+  expect stitch.stretches(1, [window_of("A")], _ => fail Undecided {}) fails Undecided {}
+}
+
+const scenes_per_seed = 120
+const size = 24
+
+// A stretch of one item can't be broken, so here only a seam keeps the rule from being followed.
+test "stretches of single items get the labels that values would" (seed: u64) {
+  var rng = random.new(seed)
+  for _ in 0..scenes_per_seed {
+    var windows = random_scene(edit rng, size, 100).windows
+    for edit window in windows {
+      for edit stretch in window.stretches { stretch.end = stretch.start + 1 }
+    }
+
+    // A rule can only be followed if it picks a label that some window gave.
+    rule = [Rule.most_central, :most_common, :least_central, :any_label][rng.below(4)]
+    cells = stitch.values(size, windows.map(by_item), all => rule.choose(all))
+    findings = stitch.stretches(size, windows, all => rule.choose(all)).findings
+    for position, cell in cells {
+      label = findings.first_where(each => each.start <= position < each.end)?.label
+      if label == (cell.value() else none) { continue }
+
+      // An item can't always be joined on both sides, so at a seam it or a neighbor may be dropped.
+      preferred =
+        (cell.value() else none) else panic("{position} has a label that the rule didn't prefer")
+      expect [-1, 0, 1, 2].any(offset => is_seam(size, windows, 0, position + offset, preferred))
+    }
+  }
+}
+
+test "a rule that always prefers one run gets just that run's stretches" (seed: u64) {
+  var rng = random.new(seed)
+  for _ in 0..scenes_per_seed / 2 {
+    windows = List.filled_by(2 + rng.below(4), run => {
+      StretchWindow { start: 0, size, stretches: random_stretches(edit rng, size), run }
+    })
+
+    findings = stitch.stretches(size, windows).findings
+    expect findings.map(without_marks) == windows[0].stretches
+  }
 }

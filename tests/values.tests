@@ -1,3 +1,4 @@
+// Values without distrust.
 import random
 import stitch { Cell, Window }
 import ./helpers/scenes { shuffled_with_repeats }
@@ -31,19 +32,6 @@ test "an empty list, no windows and empty windows are all fine" {
   expect stitch.values(0, List<Window<Int>>()).is_empty()
   expect stitch.values(2, List<Window<Int>>()) == [:uncovered, :uncovered]
   expect stitch.values(1, [Window<Int> { start: each(0, 1), values: [] }]) == [:uncovered]
-}
-
-test "a window that isn't inside the list is refused" {
-  inside = Window { start: 0, values: [1, 2] }
-  outside = Window { start: each(-1, 3, Int.max_value(), Int.min_value()), values: [1, 2] }
-  expect stitch.values(4, [inside, outside]) fails :window_outside_list(1)
-}
-
-test "a window that arrives twice counts once, and is refused if it has changed" {
-  window = Window { start: 0, values: [1, 2] }
-  changed = Window { start: 0, values: [1, 3] }
-  expect stitch.values(2, [window, window], readings => readings.size) == [:agreed(1), :agreed(1)]
-  expect stitch.values(2, [window, window, changed]) fails :conflicting_windows(0, 2)
 }
 
 test "the caller says what counts as agreement" {

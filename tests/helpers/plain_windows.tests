@@ -1,5 +1,5 @@
 // Answers questions about windows in the plainest way, for tests to compare against.
-import stitch { Finding, Span, Stretch, StretchWindow, Window }
+import stitch { Span, Stretch, StretchWindow, Window }
 
 pub fn span_of(window: StretchWindow<Char>) -> Span {
   Span { start: window.start, end: window.start + window.size }
@@ -106,15 +106,4 @@ pub fn by_item(window: StretchWindow<Char>) -> Window<Char?> {
 pub fn spans_where(size: Size, is_marked: fn(Int) -> Bool) -> List<Span> {
   runs = List.filled_by(size, position => position).chunks_by(is_marked).map(run => run.list())
   runs.filter(run => is_marked(run[0])).map(run => Span { start: run[0], end: run[0] + run.size })
-}
-
-pub fn without_marks(finding: Finding<Char>) -> Stretch<Char> {
-  Stretch { start: finding.start, end: finding.end, label: finding.label }
-}
-
-// The findings that overlap a stretch of the whole list, and have its label.
-pub fn reports_of(stretch: Stretch<Char>, findings: [Finding<Char>]) -> List<Finding<Char>> {
-  findings.filter(each => {
-    each.label == stretch.label and each.start < stretch.end and stretch.start < each.end
-  })
 }

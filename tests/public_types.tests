@@ -11,14 +11,14 @@ fn window_at_fault(problem: Problem) -> Int {
   }
 }
 
-fn is_settled(cell: Cell<Int>) -> Bool {
+fn is_agreed(cell: Cell<Int>) -> Bool {
   match cell {
     :agreed(_) => true
     :disputed(_) | :uncovered => false
   }
 }
 
-test "a program from before distrust can still take results apart" {
+test "a caller can take results apart by all of their fields and cases" {
   Stitched { findings, disputed, uncovered } = stitch.stretches(3, [window_of(".Aa")])
   Finding { start, end, label, is_disputed, is_partial } = findings[0]
   expect (start, end, label, is_disputed, is_partial) == (1, 3, 'A', false, false)
@@ -29,7 +29,7 @@ test "a program from before distrust can still take results apart" {
     value + run
   })
 
-  expect is_settled(cells[0]) and window_at_fault(:window_outside_list(2)) == 2
+  expect is_agreed(cells[0]) and window_at_fault(:window_outside_list(2)) == 2
 }
 
 fn count_findings(
@@ -38,6 +38,6 @@ fn count_findings(
   stitcher(3, [window_of("A.B")]).findings.size
 }
 
-test "a program from before widening can still pass `stretches` by its name" {
+test "a caller can pass `stretches` by its name, as a function of a size and windows" {
   expect count_findings(stitch.stretches) == 2
 }
