@@ -1,8 +1,8 @@
 // When fragments are joined, and when they stay apart.
 import random
-import stitch { Span, Stretch, StretchWindow }
+import stitch { Finding, Span, Stretch, StretchWindow }
 import ./helpers/options { random_options }
-import ./helpers/pictures { drawn, window_of }
+import ./helpers/pictures { drawn, stitched, text_of, window_of }
 import ./helpers/plain_findings { is_made_by_allowed_joins, without_marks }
 import ./helpers/plain_windows { seen_through, sees }
 import ./helpers/scenes { Scene, evenly_spaced, random_scene }
@@ -21,6 +21,12 @@ test "a stretch is rejoined across several edges" {
 test "windows that only touch are joined if both fragments reach the edge" {
   expect drawn(["..Aa", "    Aa.."]) == "..Aaaa.."
   expect drawn([".Aa.", "    Aa.."]) == ".Aa.Aa.."
+}
+
+test "an empty window doesn't keep fragments apart" {
+  result = stitched(["..Aa", "    ", "    Aa.."], size: 10)
+  expect result.findings == [Finding { start: 2, end: 6, label: 'A' }]
+  expect result.disputed.is_empty() and text_of(result.uncovered) == "8..10"
 }
 
 test "fragments with different labels aren't joined" {

@@ -74,6 +74,31 @@ test "neighbors with one label are joined, where what remains of their windows o
   expect marks_of(result) == ["", "", "", ""]
 }
 
+// README.md gives this as a limit too.
+test "a fragment stays beside its stretch, if the other window didn't see all of it" {
+  result = judged([
+    "......Aaaa",       // 0..10
+    "     ...Aaaaa..",  // 5..15
+  ])
+
+  expect result.findings == [
+    JudgedFinding { start: 6, end: 8, label: 'A', is_disputed: true, is_partial: true },
+    JudgedFinding { start: 8, end: 13, label: 'A' },
+  ]
+
+  expect marks_of(result) == ["7..8", "", "6..7", ""]
+}
+
+test "a fragment is joined to its stretch, if a wider overlap lets the other window see all of it" {
+  result = judged([
+    "......Aaaaaa",     // 0..12
+    "   .....Aaaaa..",  // 3..15
+  ])
+
+  expect result.findings == [JudgedFinding { start: 6, end: 13, label: 'A', is_disputed: true }]
+  expect marks_of(result) == ["6..8", "", "", ""]
+}
+
 data Given { readings: List<(Place, Int)> }
 
 test "a rule's readings have the windows, margins and order of the real edges" {

@@ -2,7 +2,7 @@
 import random
 import stitch { Distrust, Problem, Stretch, StretchWindow, Window }
 import ./helpers/options { random_distrust }
-import ./helpers/pictures { two_and_two, window_of }
+import ./helpers/pictures { two_and_two, window_of, windows_of }
 
 test "a window that isn't inside the list is refused" {
   inside = Window { start: 0, values: [1, 2] }
@@ -175,4 +175,17 @@ test "distrust doesn't change what's refused, or why" (seed: u64) {
     windows = random_windows(edit rng)
     expect refusal_with(random_distrust(edit rng), windows) == refusal_of(windows)
   }
+}
+
+test "a refusal's text names the trouble" {
+  expect stitch.stretches(10, windows_of(["....", "      ......"])) fails outside
+    and "{outside}" == "window 1 isn't inside the list"
+
+  var windows = windows_of(["....", "    Aaa..."])
+  windows[1].stretches.push(Stretch { start: 2, end: 5, label: 'B' })
+  expect stitch.stretches(10, windows) fails overlap
+    and "{overlap}" == "stretches 0 and 1 of window 1 overlap"
+
+  expect stitch.layout(20, 5, two_and_two) fails narrow
+    and "{narrow}" == "a window has to be wider than its distrusted and shared items together"
 }

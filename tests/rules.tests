@@ -1,8 +1,8 @@
 // The rules that come with the package, and what any rule can and can't do to stretches.
 import random
-import stitch { Place, Reading, StretchWindow, Window }
+import stitch { Finding, Place, Reading, Stitched, StretchWindow, Window }
 import ./helpers/options { Rule }
-import ./helpers/pictures { picture_of, window_of, windows_of }
+import ./helpers/pictures { picture_of, text_of, window_of, windows_of }
 import ./helpers/plain_findings { without_marks }
 import ./helpers/plain_windows { by_item, is_seam }
 import ./helpers/scenes { random_scene, random_stretches }
@@ -80,6 +80,26 @@ test "windows can outvote the most central one on a stretch" {
 
   expect picture_of(12, stitch.stretches(12, windows)) == ".....Aa....."
   expect picture_of(12, stitch.stretches(12, windows, stitch.most_common)) == ".....Bb....."
+}
+
+test "a vote decides which version of a stretch wins" {
+  windows = windows_of([
+    "........Aaaa........",  // 0..20
+    "  .......Aaaa.",        // 2..14
+    "       ..Aaaa.......",  // 7..20
+  ])
+
+  central = stitch.stretches(20, windows)
+  expect central.findings == [Finding { start: 8, end: 12, label: 'A', is_disputed: true }]
+  expect text_of(central.disputed) == "8..9 12..13" and central.uncovered.is_empty()
+  expect stitch.stretches(20, windows, stitch.most_common)
+    == Stitched { ..central, findings: [Finding { ..central.findings[0], start: 9, end: 13 }] }
+}
+
+test "a vote doesn't decide where stretches divide" {
+  result = stitch.stretches(3, windows_of(["Aaa", "AaA", "AaA"]), stitch.most_common)
+  expect result.findings == [Finding { start: 0, end: 3, label: 'A', is_disputed: true }]
+  expect text_of(result.disputed) == "2..3" and result.uncovered.is_empty()
 }
 
 test "a rule can keep whatever any window found" {

@@ -2,7 +2,7 @@
 import random
 import stitch { Finding, JudgedFinding, JudgedStretches, Span, Stitched, StretchWindow, Widening }
 import ./helpers/options { random_distrust, random_options }
-import ./helpers/pictures { drawn, judged, stitched, text_of }
+import ./helpers/pictures { drawn, findings_of, judged, stitched, text_of }
 import ./helpers/plain_windows { sees, spans_where }
 import ./helpers/scenes { random_scene }
 
@@ -61,6 +61,18 @@ test "an item that only one finding reaches goes to it, even if another is neare
 
 test "findings that meet keep their own items, and stay apart even if they have one label" {
   expect drawn(["..AaBA..A.."], widening: Widening { before: 9, after: 9 }) == "AaaaBAaAaaa"
+}
+
+test "widening takes an item that was left out" {
+  pictures = [
+    "BbbbbbbbbbbbbbbbbAaaaaaBbbbbbX",            // 0..30
+    "          XBbbbbbbAaaaaaBbbbbbbbbbbbbbbb",  // 10..40
+  ]
+
+  (after, expected) = each((0, "B 0..17, A 17..24, B 24..40"), (1, "B 0..18, A 18..24, B 24..40"))
+  result = stitched(pictures, widening: Widening { before: 1, after })
+  expect findings_of(result) == expected and result.findings.all(finding => finding.is_disputed)
+  expect text_of(result.disputed) == "10..11 17..18 23..24 29..30" and result.uncovered.is_empty()
 }
 
 test "a finding isn't doubtful for growing over a doubtful position" {
