@@ -23,13 +23,13 @@ fn Crossing.move_to<L: Equal>(
   edit self,
   position: Size,
   pieces: [Piece<L>],
-  leeways: [Leeway],
+  comparisons: [Comparison],
   covering: [Size],
 ) {
-  proved require are_tidy(pieces) and are_leeways_of(leeways, pieces)
+  proved require are_tidy(pieces) and are_comparisons_of(comparisons, pieces)
   proved require are_covering(covering, position, pieces)
 
-  claim @is_at(position, pieces, leeways)
+  claim @is_at(position, pieces, comparisons)
 
   @from_seen_start.clear()
   @to_seen_end.clear()
@@ -50,13 +50,13 @@ fn Crossing.move_to<L: Equal>(
 
     invariant every label: L? {
       @from_anchor.holds(label, pieces) == any done in 0..at {
-        pieces[covering[done]].crosses_from_anchor(position, label, leeways[covering[done]])
+        pieces[covering[done]].crosses_from_anchor(position, label, comparisons[covering[done]])
       }
     }
 
     invariant every label: L? {
       @to_anchor.holds(label, pieces) == any done in 0..at {
-        pieces[covering[done]].crosses_to_anchor(position, label, leeways[covering[done]])
+        pieces[covering[done]].crosses_to_anchor(position, label, comparisons[covering[done]])
       }
     }
 
@@ -70,13 +70,13 @@ fn Crossing.move_to<L: Equal>(
     piece = pieces[index]
     if piece.label is none { continue }
     if piece.start == position {
-      if leeways[index].starts_at_seam { @seams.add(index, pieces) }
+      if comparisons[index].starts_at_seam { @seams.add(index, pieces) }
       continue
     }
 
     if not piece.is_cut_at_start { @from_seen_start.add(index, pieces) }
     if not piece.is_cut_at_end { @to_seen_end.add(index, pieces) }
-    anchor = leeways[index].anchor else continue
+    anchor = comparisons[index].anchor else continue
     if anchor < position { @from_anchor.add(index, pieces) } else { @to_anchor.add(index, pieces) }
   }
 }
@@ -85,12 +85,12 @@ fn Crossing.move_to<L: Equal>(
 // right one, are in one finding.
 fn are_joined<L: Equal>(
   pieces: [Piece<L>],
-  leeways: [Leeway],
+  comparisons: [Comparison],
   left: Size,
   right: Size,
   position: Size,
 ) -> Bool {
-  proved require are_tidy(pieces) and are_leeways_of(leeways, pieces)
+  proved require are_tidy(pieces) and are_comparisons_of(comparisons, pieces)
   proved require may_read(left, position - 1, pieces) and may_read(right, position, pieces)
 
   claim result == pieces[left].joins(pieces[right], position, pieces)
@@ -98,7 +98,7 @@ fn are_joined<L: Equal>(
   (before, after) = (pieces[left], pieces[right])
   may_be_one(before, after)
     and (run_together(before, after, position)
-      or (leeways[right].starts_at_seam
+      or (comparisons[right].starts_at_seam
         and (before.end, after.start) == (position, position)
         and before.label == after.label))
 }
@@ -106,26 +106,26 @@ fn are_joined<L: Equal>(
 // How many breaks it costs to read the item before `position` from the left piece, and the item at
 // it from the right one. `is_seen_across` says that the right one's window starts here, and that
 // another window saw both items and gave this one the same label.
-fn breaks_between<L: Equal + Copy>(
+fn count_breaks_of_change<L: Equal + Copy>(
   pieces: [Piece<L>],
-  leeways: [Leeway],
+  comparisons: [Comparison],
   left_index: Size?,
   right_index: Size?,
   position: Size,
   crossing: Crossing,
   is_seen_across: Bool,
 ) -> Int {
-  proved require are_tidy(pieces) and are_leeways_of(leeways, pieces)
-  proved require crossing.is_at(position, pieces, leeways)
+  proved require are_tidy(pieces) and are_comparisons_of(comparisons, pieces)
+  proved require crossing.is_at(position, pieces, comparisons)
   proved require left_index is none or may_read(left_index, position - 1, pieces)
   proved require may_read(right_index, position, pieces)
   proved require is_seen_across == is_a_guess_to_join(position, right_index, pieces)
 
-  claim result == breaks_of_change(position, left_index, right_index, pieces, leeways)
+  claim result == breaks_of_change(position, left_index, right_index, pieces, comparisons)
 
   if left_index is some(left)
       and right_index is some(right)
-      and are_joined(pieces, leeways, left, right, position) {
+      and are_joined(pieces, comparisons, left, right, position) {
     // Two windows that only touch can't tell one stretch from two, so they defer to one that can.
     return Int(is_seen_across and pieces[left].window.end == pieces[right].window.start)
   }
@@ -141,55 +141,55 @@ fn breaks_between<L: Equal + Copy>(
 
   Int(
     (right_index is some(right)
-        and starts_badly(pieces, leeways, left_index, right, position, crossing))
+        and starts_badly(pieces, comparisons, left_index, right, position, crossing))
       or (left_index is some(left)
-        and stops_badly(pieces, leeways, left, right_index, position, crossing))
+        and stops_badly(pieces, comparisons, left, right_index, position, crossing))
       or (left_index is some(left)
         and right_index is some(right)
-        and meet_badly(pieces, proof_only(leeways), left, right, position, crossing))
+        and meet_badly(pieces, proof_only(comparisons), left, right, position, crossing))
   )
 }
 
 // How many breaks it costs at least, to start a finding here with the piece at `index`.
 fn least_breaks_to_start<L: Equal + Copy>(
   pieces: [Piece<L>],
-  leeways: [Leeway],
+  comparisons: [Comparison],
   index: Size,
   position: Size,
   crossing: Crossing,
 ) -> Int {
-  proved require are_tidy(pieces) and are_leeways_of(leeways, pieces)
-  proved require crossing.is_at(position, pieces, leeways)
+  proved require are_tidy(pieces) and are_comparisons_of(comparisons, pieces)
+  proved require crossing.is_at(position, pieces, comparisons)
   proved require may_read(index, position, pieces)
 
   claim every left: Size {
     if left < pieces.size and not pieces[left].may_join(pieces[index]) {
-      result <= breaks_of_change(position, left, index, pieces, leeways)
+      result <= breaks_of_change(position, left, index, pieces, comparisons)
     }
   }
 
   piece = pieces[index]
   if crossing.from_anchor.has(piece.label, pieces) { return forbidden }
-  Int(piece.is_under_way(position, leeways[index]))
+  Int(piece.is_under_way(position, comparisons[index]))
 }
 
 // The position is past the stretch's start and its fringe, so a finding that starts with it here
 // would break it.
-fn Piece.is_under_way(self, position: Size, leeway: Leeway) -> Bool {
-  @label is not none and not @is_cut_at_start and position - @start > leeway.first_fringe
+fn Piece.is_under_way(self, position: Size, comparison: Comparison) -> Bool {
+  @label is not none and not @is_cut_at_start and position - @start > comparison.first_fringe
 }
 
 // Whether it splits a stretch in two, if findings from these pieces meet. It does if they're
 // versions of each other, or if they meet inside a third and neither's window saw two stretches.
 fn meet_badly<L: Equal + Copy>(
   pieces: [Piece<L>],
-  leeways: ProofOnly<[Leeway]>,
+  comparisons: ProofOnly<[Comparison]>,
   left: Size,
   right: Size,
   position: Size,
   crossing: Crossing,
 ) -> Bool {
-  proved require are_tidy(pieces) and crossing.is_at(position, pieces, leeways)
+  proved require are_tidy(pieces) and crossing.is_at(position, pieces, comparisons)
   proved require may_read(left, position - 1, pieces) and may_read(right, position, pieces)
 
   claim result == breaks_by_meeting(position, left, right, pieces)
@@ -205,50 +205,50 @@ fn meet_badly<L: Equal + Copy>(
 // How many items of their fringes two stretches lose, if they meet here.
 fn trimmed_between<L: Equal>(
   pieces: [Piece<L>],
-  leeways: [Leeway],
+  comparisons: [Comparison],
   left_index: Size?,
   right_index: Size?,
   position: Size,
 ) -> Int {
-  proved require are_tidy(pieces) and are_leeways_of(leeways, pieces)
+  proved require are_tidy(pieces) and are_comparisons_of(comparisons, pieces)
   proved require left_index is none or may_read(left_index, position - 1, pieces)
   proved require may_read(right_index, position, pieces)
 
   left = left_index else return 0
   right = right_index else return 0
-  if are_joined(pieces, leeways, left, right, position) { return 0 }
+  if are_joined(pieces, comparisons, left, right, position) { return 0 }
 
   (after, before) = (pieces[left].end - position, position - pieces[right].start)
-  (if after <= leeways[left].last_fringe { after } else { 0 })
-    + (if before <= leeways[right].first_fringe { before } else { 0 })
+  (if after <= comparisons[left].last_fringe { after } else { 0 })
+    + (if before <= comparisons[right].first_fringe { before } else { 0 })
 }
 
 // Whether it spoils a stretch to stop reading the piece at `index` just before `position`.
 fn stops_badly<L: Equal + Copy>(
   pieces: [Piece<L>],
-  leeways: [Leeway],
+  comparisons: [Comparison],
   index: Size,
   next: Size?,
   position: Size,
   crossing: Crossing,
 ) -> Bool {
-  proved require are_tidy(pieces) and are_leeways_of(leeways, pieces)
-  proved require crossing.is_at(position, pieces, leeways)
+  proved require are_tidy(pieces) and are_comparisons_of(comparisons, pieces)
+  proved require crossing.is_at(position, pieces, comparisons)
   proved require may_read(index, position - 1, pieces) and may_read(next, position, pieces)
 
-  claim result == breaks_by_stopping(position, index, next, pieces, leeways)
+  claim result == breaks_by_stopping(position, index, next, pieces, comparisons)
 
   piece = pieces[index]
   if piece.label is none { return false }
 
   // A fragment can't stand in for a stretch that another window followed to its real end.
   if piece.is_cut_at_end and crossing.to_seen_end.has(piece.label, pieces) { return true }
-  if position == piece.end { return next is none and leeways[index].could_end_later }
+  if position == piece.end { return next is none and comparisons[index].could_end_later }
 
   // It may lose some of its fringe to the next stretch, since windows differ on where the two meet.
   // If that has the same label, its own window has to have seen two stretches as well.
   right = next else return true
-  if piece.end - position <= leeways[index].last_fringe
+  if piece.end - position <= comparisons[index].last_fringe
       and pieces[right].label is not none
       and (pieces[right].label != piece.label or is_followed_by_same_label(pieces, index)) {
     return false
@@ -260,7 +260,7 @@ fn stops_badly<L: Equal + Copy>(
   // should at a seam.
   window = pieces[right].window
   not piece.is_cut_at_end
-    or leeways[index].ends_at_seam
+    or comparisons[index].ends_at_seam
     or window.start <= piece.start
     or window.finds_before(piece.end, piece.label, pieces[right..])
 }
@@ -268,28 +268,28 @@ fn stops_badly<L: Equal + Copy>(
 // The mirror image of stops_badly.
 fn starts_badly<L: Equal + Copy>(
   pieces: [Piece<L>],
-  leeways: [Leeway],
+  comparisons: [Comparison],
   previous: Size?,
   index: Size,
   position: Size,
   crossing: Crossing,
 ) -> Bool {
-  proved require are_tidy(pieces) and are_leeways_of(leeways, pieces)
-  proved require crossing.is_at(position, pieces, leeways)
+  proved require are_tidy(pieces) and are_comparisons_of(comparisons, pieces)
+  proved require crossing.is_at(position, pieces, comparisons)
   proved require previous is none or may_read(previous, position - 1, pieces)
   proved require may_read(index, position, pieces)
 
-  claim result == breaks_by_starting(position, previous, index, pieces, leeways)
+  claim result == breaks_by_starting(position, previous, index, pieces, comparisons)
 
   piece = pieces[index]
   if piece.label is none { return false }
   if piece.is_cut_at_start and crossing.from_seen_start.has(piece.label, pieces) { return true }
   if position == piece.start {
-    return previous is none and leeways[index].could_start_sooner
+    return previous is none and comparisons[index].could_start_sooner
   }
 
   left = previous else return true
-  if position - piece.start <= leeways[index].first_fringe
+  if position - piece.start <= comparisons[index].first_fringe
       and pieces[left].label is not none
       and (pieces[left].label != piece.label or piece.follows_same_label) {
     return false
@@ -297,7 +297,7 @@ fn starts_badly<L: Equal + Copy>(
 
   window = pieces[left].window
   not piece.is_cut_at_start
-    or leeways[index].starts_at_seam
+    or comparisons[index].starts_at_seam
     or piece.end <= window.end
     or window.finds_from(piece.start, piece.label, pieces[..left + 1])
 }

@@ -37,14 +37,16 @@ fn cheapest_route<L: Equal + Copy + Owned>(
   size: Size,
   pieces: [Piece<L>],
   edit sweep: Sweep,
-  leeways: [Leeway],
+  comparisons: [Comparison],
   take preferred: List<Size?>,
   whole_of: fn(Place) -> Place,
 ) -> List<Size?> {
-  proved require are_tidy(pieces) and is_over(pieces, sweep) and are_leeways_of(leeways, pieces)
+  proved require are_tidy(pieces)
+    and is_over(pieces, sweep)
+    and are_comparisons_of(comparisons, pieces)
 
   claim result.size == size and is_route(result, pieces)
-  claim has_fewest_breaks(result, pieces, leeways) and sweep.spans == old sweep.spans
+  claim has_fewest_breaks(result, pieces, comparisons) and sweep.spans == old sweep.spans
 
   // The first step stands before the list, so that every other has one before it.
   var steps: List<Step> = [
@@ -53,18 +55,18 @@ fn cheapest_route<L: Equal + Copy + Owned>(
   var candidates: List<Candidate> = [Candidate { step: 0, cost: Cost {} }]
   sweep.rewind()
   var next = List<Candidate>(), ways = List<(Size, Cost)>()
-  var crossing = Crossing {}, dispute = Dispute {}
+  var crossing = Crossing {}, clash = Clash {}
   for position in 0..size {
-    invariant are_ends_at(position - 1, candidates, steps, pieces, leeways)
+    invariant are_ends_at(position - 1, candidates, steps, pieces, comparisons)
       and are_by_cost(candidates)
-    invariant are_unbeaten(position, size, candidates, steps, pieces, leeways)
+    invariant are_unbeaten(position, size, candidates, steps, pieces, comparisons)
 
     sweep.move_to(position)
     if sweep.covering.is_empty() {
       prove every candidate in candidates {
-        break_at(position, steps[candidate.step].piece, none, pieces, leeways) == 0
+        breaks_of_step(position, steps[candidate.step].piece, none, pieces, comparisons) == 0
       } by {
-        nothing_is_broken_by_a_gap(position, steps[candidate.step].piece, pieces, leeways)
+        nothing_is_broken_by_a_gap(position, steps[candidate.step].piece, pieces, comparisons)
       }
 
       steps.push(Step {
@@ -80,13 +82,14 @@ fn cheapest_route<L: Equal + Copy + Owned>(
     }
 
     covering = sweep.covering[..]
-    crossing.move_to(position, pieces, leeways, covering)
-    dispute.move_to(position, pieces, leeways, covering)
-    find_ways_in(edit ways, candidates, steps, pieces, leeways, covering, position, crossing)
+    crossing.move_to(position, pieces, comparisons, covering)
+    clash.move_to(position, pieces, comparisons, covering)
+    find_ways_in(edit ways, candidates, steps, pieces, comparisons, covering, position, crossing)
     next.clear()
     for at, index in covering {
-      invariant next.size == at and (at == 0 or are_ends_at(position, next, steps, pieces, leeways))
-      invariant are_ends_at(position - 1, candidates, steps, pieces, leeways)
+      invariant next.size == at
+        and (at == 0 or are_ends_at(position, next, steps, pieces, comparisons))
+      invariant are_ends_at(position - 1, candidates, steps, pieces, comparisons)
 
       invariant every done in 0..at {
         steps[next[done].step].piece == some(covering[done])
@@ -97,12 +100,12 @@ fn cheapest_route<L: Equal + Copy + Owned>(
             candidates,
             steps,
             pieces,
-            leeways,
+            comparisons,
           )
       }
 
       var (previous, cost) = ways[at]
-      cost.add(dispute.mistake_of(index, position, preferred[position], pieces, leeways))
+      cost.add(clash.mistake_of(index, position, preferred[position], pieces, comparisons))
       cost.minus_margins -= whole_of(pieces[index].window).margin(position)
       next.push(Candidate { step: steps.size, cost })
       steps.push(Step {
@@ -113,11 +116,11 @@ fn cheapest_route<L: Equal + Copy + Owned>(
       })
     }
 
-    if dispute.is_between_labels {
+    if clash.is_between_labels {
       var (previous, cost) =
-        cheapest_way_in(candidates, steps, pieces, leeways, none, position, crossing, false)
-      cost.breaks += Int(not dispute.is_over_boundary)
-      cost.add(dispute.mistake_of(none, position, preferred[position], pieces, leeways))
+        cheapest_way_in(candidates, steps, pieces, comparisons, none, position, crossing, false)
+      cost.breaks += Int(not clash.is_over_boundary)
+      cost.add(clash.mistake_of(none, position, preferred[position], pieces, comparisons))
       cost.left_out += 1
       next.push(Candidate { step: steps.size, cost })
       steps.push(Step {
@@ -127,14 +130,14 @@ fn cheapest_route<L: Equal + Copy + Owned>(
         breaks: proof_only(cost.breaks),
       })
 
-      prove is_reached(none, position, next, candidates, steps, pieces, leeways)
+      prove is_reached(none, position, next, candidates, steps, pieces, comparisons)
     }
 
     prove every index in covering {
-      is_reached(index, position, next, candidates, steps, pieces, leeways)
+      is_reached(index, position, next, candidates, steps, pieces, comparisons)
     }
 
-    proof next_are_unbeaten(position, size, candidates, next, steps, pieces, leeways)
+    proof next_are_unbeaten(position, size, candidates, next, steps, pieces, comparisons)
 
     next.sort_with((a, b) => {
       if a.cost != b.cost { return a.cost < b.cost }
@@ -146,7 +149,7 @@ fn cheapest_route<L: Equal + Copy + Owned>(
   }
 
   drop(preferred)
-  route_ending_at<L>(steps, candidates[0].step, size, proof_only(pieces), proof_only(leeways))
+  route_ending_at<L>(steps, candidates[0].step, size, proof_only(pieces), proof_only(comparisons))
 }
 
 fn Cost.add(edit self, mistake: Mistake?) {
@@ -171,32 +174,41 @@ fn find_ways_in<L: Equal + Copy>(
   candidates: [Candidate],
   steps: [Step],
   pieces: [Piece<L>],
-  leeways: [Leeway],
+  comparisons: [Comparison],
   covering: [Size],
   position: Size,
   crossing: Crossing,
 ) {
   proved require are_tidy(pieces)
-    and are_leeways_of(leeways, pieces)
+    and are_comparisons_of(comparisons, pieces)
     and are_covering(covering, position, pieces)
-  proved require are_ends_at(position - 1, candidates, steps, pieces, leeways)
+  proved require are_ends_at(position - 1, candidates, steps, pieces, comparisons)
     and are_by_cost(candidates)
-  proved require crossing.is_at(position, pieces, leeways)
+  proved require crossing.is_at(position, pieces, comparisons)
 
   claim ways.size == covering.size
   claim every at, way in ways {
-    is_way_in(way.0, way.1.breaks, covering[at], position, candidates, steps, pieces, leeways)
+    is_way_in(way.0, way.1.breaks, covering[at], position, candidates, steps, pieces, comparisons)
   }
 
   ways.clear()
   for at, index in covering {
     invariant ways.size == at and every done, way in ways {
-      is_way_in(way.0, way.1.breaks, covering[done], position, candidates, steps, pieces, leeways)
+      is_way_in(
+        way.0,
+        way.1.breaks,
+        covering[done],
+        position,
+        candidates,
+        steps,
+        pieces,
+        comparisons,
+      )
     }
 
     // Where windows overlap deeply, hundreds may have the very same stretch.
-    if find_twin(index, covering[..at], position, pieces, leeways) is some(twin) {
-      proof twins_cost_the_same(position, index, covering[twin], pieces, leeways)
+    if find_twin(index, covering[..at], position, pieces, comparisons) is some(twin) {
+      proof twins_cost_the_same(position, index, covering[twin], pieces, comparisons)
       ways.push(ways[twin])
       continue
     }
@@ -208,7 +220,9 @@ fn find_ways_in<L: Equal + Copy>(
       )
 
     ways.push(
-      cheapest_way_in(candidates, steps, pieces, leeways, index, position, crossing, is_seen_across)
+      cheapest_way_in(
+        candidates, steps, pieces, comparisons, index, position, crossing, is_seen_across,
+      )
     )
   }
 }
@@ -219,17 +233,17 @@ fn find_twin<L: Equal>(
   earlier: [Size],
   position: Size,
   pieces: [Piece<L>],
-  leeways: [Leeway],
+  comparisons: [Comparison],
 ) -> Size? {
   claim if result is some(at) {
-    at < earlier.size and are_twins(position, index, earlier[at], pieces, leeways)
+    at < earlier.size and are_twins(position, index, earlier[at], pieces, comparisons)
   }
 
   piece = pieces[index]
-  if not piece.is_under_way(position, leeways[index]) { return none }
+  if not piece.is_under_way(position, comparisons[index]) { return none }
   for at, other in reverse earlier {
     if pieces[other].start != piece.start { break }
-    if pieces[other].is_like(piece) and pieces[other].is_under_way(position, leeways[other]) {
+    if pieces[other].is_like(piece) and pieces[other].is_under_way(position, comparisons[other]) {
       return at
     }
   }
@@ -243,21 +257,21 @@ fn cheapest_way_in<L: Equal + Copy>(
   candidates: [Candidate],
   steps: [Step],
   pieces: [Piece<L>],
-  leeways: [Leeway],
+  comparisons: [Comparison],
   index: Size?,
   position: Size,
   crossing: Crossing,
   is_seen_across: Bool,
 ) -> (Size, Cost) {
   proved require are_tidy(pieces)
-    and are_leeways_of(leeways, pieces)
+    and are_comparisons_of(comparisons, pieces)
     and may_read(index, position, pieces)
-  proved require are_ends_at(position - 1, candidates, steps, pieces, leeways)
+  proved require are_ends_at(position - 1, candidates, steps, pieces, comparisons)
     and are_by_cost(candidates)
-  proved require crossing.is_at(position, pieces, leeways)
+  proved require crossing.is_at(position, pieces, comparisons)
   proved require is_seen_across == is_a_guess_to_join(position, index, pieces)
 
-  spec for_item = breaks_of_item(position, index, pieces, leeways)
+  spec for_item = breaks_of_leaving_out(position, index, pieces, comparisons)
 
   claim is_way_in(
     result.0,
@@ -267,12 +281,12 @@ fn cheapest_way_in<L: Equal + Copy>(
     candidates,
     steps,
     pieces,
-    leeways,
+    comparisons,
   )
 
   // Where windows overlap deeply, this lets most candidates be passed over at a glance.
   least_unjoined = if index is some(right) {
-    least_breaks_to_start(pieces, leeways, right, position, crossing)
+    least_breaks_to_start(pieces, comparisons, right, position, crossing)
   } else {
     0
   }
@@ -282,12 +296,12 @@ fn cheapest_way_in<L: Equal + Copy>(
     invariant at == 0 or any done in 0..at {
       candidates[done].step == best.step
         and best.cost.breaks + for_item
-          == candidates[done].breaks_on_to(index, position, steps, pieces, leeways)
+          == candidates[done].breaks_if_followed_by(index, position, steps, pieces, comparisons)
     }
 
     invariant every done in 0..at {
       best.cost.breaks + for_item
-        <= candidates[done].breaks_on_to(index, position, steps, pieces, leeways)
+        <= candidates[done].breaks_if_followed_by(index, position, steps, pieces, comparisons)
     }
 
     if at > 0 and candidate.cost >= best.cost { break }
@@ -301,8 +315,14 @@ fn cheapest_way_in<L: Equal + Copy>(
       continue
     }
 
-    breaks = breaks_between(pieces, leeways, left, index, position, crossing, is_seen_across)
-    trimmed = if breaks == 0 { trimmed_between(pieces, leeways, left, index, position) } else { 0 }
+    breaks =
+      count_breaks_of_change(pieces, comparisons, left, index, position, crossing, is_seen_across)
+    trimmed = if breaks == 0 {
+      trimmed_between(pieces, comparisons, left, index, position)
+    } else {
+      0
+    }
+
     var cost = candidate.cost
     cost.breaks += breaks
     cost.misplaced += trimmed
@@ -318,15 +338,15 @@ fn route_ending_at<L: Equal + Copy>(
   last: Size,
   size: Size,
   pieces: ProofOnly<[Piece<L>]>,
-  leeways: ProofOnly<[Leeway]>,
+  comparisons: ProofOnly<[Comparison]>,
 ) -> List<Size?> {
   proved require are_linked(steps, pieces)
-    and are_counted(steps, pieces, leeways)
+    and are_counted(steps, pieces, comparisons)
     and last < steps.size
     and steps[last].position == size - 1
 
   claim result.size == size and is_route(result, pieces)
-  claim breaks_before(size, result, pieces, leeways) == steps[last].breaks
+  claim route_breaks_before(size, result, pieces, comparisons) == steps[last].breaks
 
   var route = List<Size?>.filled(size, none), step = last
   for position in reverse 0..size {
@@ -340,6 +360,6 @@ fn route_ending_at<L: Equal + Copy>(
     step = steps[step].previous
   }
 
-  proof breaks_are_as_counted(size, route, last, steps, pieces, leeways)
+  proof breaks_are_as_counted(size, route, last, steps, pieces, comparisons)
   route
 }

@@ -4,7 +4,7 @@
 
 pub module
 
-part places, values, rules, stretches, pieces, wishes, versions, breaks, route, marks, terms
+part places, values, rules, stretches, pieces, preferences, versions, breaks, route, marks, terms
 part distrust, layout, judged_values, judged_stretches, remains, judged_terms
 part widening, widening_terms
 part proofs/pieces, proofs/marks, proofs/route, proofs/stretches, proofs/once, proofs/whole

@@ -110,7 +110,7 @@ pub fn stretches<L: Equal + Copy + Owned, E>(
   // However windows differ on its ends, a stretch that one saw whole is reported at most once, if
   // that window also saw all of the others' versions, and none has two.
   claim if succeeds and is_unwidened {
-    report_settled_stretches_once(result.findings, windows, size, edge_slack)
+    report_unambiguous_stretches_once(result.findings, windows, size, edge_slack)
   }
 
   // A fragment isn't reported beside a stretch with its label whose window missed it.
@@ -164,12 +164,12 @@ fn stitch_parts<L: Equal + Copy + Owned, E>(
   pieces = pieces_in_order(size, windows, edge_slack)
   var sweep = sweep_over(pieces)
   preferred = preferred_pieces(size, pieces, edit sweep, rule, whole_of)
-  leeways = leeways_of(pieces, edit sweep, preferred)
-  route = cheapest_route(size, pieces, edit sweep, leeways, preferred, whole_of)
-  var findings = findings_along(pieces, leeways, route)
+  comparisons = comparisons_of(pieces, edit sweep, preferred)
+  route = cheapest_route(size, pieces, edit sweep, comparisons, preferred, whole_of)
+  var findings = findings_along(pieces, comparisons, route)
   mark_findings(edit findings, pieces, edit sweep)
-  proof findings_are_reported(findings, route, pieces, leeways, windows, size, edge_slack)
-  proof nothing_is_counted_twice(findings, route, pieces, leeways, windows, size, edge_slack)
+  proof findings_are_reported(findings, route, pieces, comparisons, windows, size, edge_slack)
+  proof nothing_is_counted_twice(findings, route, pieces, comparisons, windows, size, edge_slack)
   prove every finding in findings { finding.is_marked_right(windows, size, edge_slack) } by {
     findings_are_marked_alike(finding, pieces, windows, size, edge_slack)
   }
@@ -188,10 +188,12 @@ fn stitch_parts<L: Equal + Copy + Owned, E>(
 // left out.
 fn findings_along<L: Equal + Copy + Owned>(
   pieces: [Piece<L>],
-  leeways: [Leeway],
+  comparisons: [Comparison],
   route: [Size?],
 ) -> List<Finding<L>> {
-  proved require are_tidy(pieces) and are_leeways_of(leeways, pieces) and is_route(route, pieces)
+  proved require are_tidy(pieces)
+    and are_comparisons_of(comparisons, pieces)
+    and is_route(route, pieces)
 
   claim are_along(result, route, pieces)
   claim every finding in result { not finding.is_disputed }
@@ -214,7 +216,7 @@ fn findings_along<L: Equal + Copy + Owned>(
     label = pieces[index].label else continue
     is_joined = position > 0
       and route[position - 1] is some(left)
-      and are_joined(pieces, leeways, left, index, position)
+      and are_joined(pieces, comparisons, left, index, position)
 
     if is_joined {
       findings[findings.size - 1].end = position + 1

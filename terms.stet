@@ -283,7 +283,7 @@ spec fn StretchWindow.has_as_version<L: Equal>(
 
 // The window saw this stretch of its own whole, and saw every item of its versions. No window has
 // two.
-spec fn StretchWindow.settles<L: Equal>(
+spec fn StretchWindow.has_unambiguous<L: Equal>(
   self,
   own: Stretch<L>,
   windows: [StretchWindow<L>],
@@ -306,7 +306,7 @@ spec fn StretchWindow.settles<L: Equal>(
     }
 }
 
-spec fn report_settled_stretches_once<L: Equal>(
+spec fn report_unambiguous_stretches_once<L: Equal>(
   findings: [Finding<L>],
   windows: [StretchWindow<L>],
   size: Int,
@@ -314,7 +314,7 @@ spec fn report_settled_stretches_once<L: Equal>(
 ) -> Bool {
   every window in windows {
     every own in window.stretches {
-      if window.settles(own, windows, size, edge_slack) {
+      if window.has_unambiguous(own, windows, size, edge_slack) {
         is_reported_at_most_once(
           window.start + own.start,
           window.start + own.end,
@@ -423,7 +423,7 @@ spec fn Stitched.is_right_for<L: Equal + Copy>(
         }
       }
     })
-    and report_settled_stretches_once(@findings, windows, size, edge_slack)
+    and report_unambiguous_stretches_once(@findings, windows, size, edge_slack)
     and never_meet_at_a_seam(@findings, windows, size, edge_slack)
     and break_the_fewest(@findings, windows, size, edge_slack)
     and are_runs(@uncovered, size)

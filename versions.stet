@@ -1,12 +1,16 @@
 // Compares each stretch with its versions, which are the stretches that overlap it and have its
 // label. Here a stretch counts as one of its own versions.
+//
+// A stretch is unambiguous if its window saw it whole, and saw all of its versions, and no window
+// has two of those. It then has to be reported at most once.
 
 part of stitch
 
-// What a piece's versions say about where findings with its label may start and stop.
-type Leeway {
-  // If the stretch may only be reported once, an item that any finding of it has to have. No item
-  // is in two findings, so there's then just one.
+// What comes of comparing a piece with its versions. The fringes give a finding with its label more
+// places to start and stop, and the other fields give it fewer.
+type Comparison {
+  // If the stretch is unambiguous and its versions differ, an item that any finding of it has to
+  // have. No item is in two findings, so there's then just one.
   anchor: Size? = none,
   // How many of its first items, and of its last, are its fringe. They lie beyond an end of another
   // version, where that version's window has no more of the stretch, and are at most half of it. An
@@ -23,38 +27,38 @@ type Leeway {
 }
 
 // What's true of the versions of the piece at index `of`, and so of any with its ends and label.
-// `reach` goes from the first item of any of them to the last. The leeway's anchor only applies if
-// a window saw the stretch whole, and saw all of that.
-type Versions { of: Size, reach: Span, leeway: Leeway }
+// `reach` goes from the first item of any of them to the last. The comparison's anchor only applies
+// if a window saw the stretch whole, and saw all of that.
+type Versions { of: Size, reach: Span, comparison: Comparison }
 
-// Returns each piece's leeway. `preferred` is from preferred_pieces.
-fn leeways_of<L: Equal + Copy>(
+// Returns each piece's comparison. `preferred` is from preferred_pieces.
+fn comparisons_of<L: Equal + Copy>(
   pieces: [Piece<L>],
   edit sweep: Sweep,
   preferred: [Size?],
-) -> List<Leeway> {
+) -> List<Comparison> {
   proved require are_tidy(pieces) and is_over(pieces, sweep)
 
-  claim are_leeways_of(result, pieces) and sweep.spans == old sweep.spans
+  claim are_comparisons_of(result, pieces) and sweep.spans == old sweep.spans
 
   sweep.rewind()
-  var leeways = List.filled(pieces.size, Leeway {})
+  var comparisons = List.filled(pieces.size, Comparison {})
   var near = List<Size>(), known = List<Versions>()
-  favors = pieces.map(piece => favor_of(piece, pieces, preferred))
+  net_preferences = pieces.map(piece => net_preference_for(piece, pieces, preferred))
   order = copy sweep.by_start
   for at, index in order {
-    invariant is_over(pieces, sweep) and leeways.size == pieces.size
+    invariant is_over(pieces, sweep) and comparisons.size == pieces.size
     invariant every each in known {
       each.of < pieces.size and each.are_of(pieces[each.of], pieces)
     }
 
     invariant every other, piece in pieces {
-      if piece.label is none { leeways[other] == Leeway {} }
+      if piece.label is none { comparisons[other] == Comparison {} }
     }
 
     invariant every done in 0..at {
       if pieces[order[done]].label is not none {
-        leeways[order[done]].is_of(pieces[order[done]], pieces)
+        comparisons[order[done]].is_of(pieces[order[done]], pieces)
       }
     }
 
@@ -65,45 +69,49 @@ fn leeways_of<L: Equal + Copy>(
     known.retain(each => pieces[each.of].start == piece.start)
     if not known.any(each => pieces[each.of].is_like(piece)) {
       sweep.gather(max(piece.start - 1, 0), piece.end + 1, edit near)
-      known.push(versions_of(index, near, pieces, preferred, favors))
+      known.push(versions_of(index, near, pieces, preferred, net_preferences))
     }
 
     // A NaN isn't even like itself.
     versions = known.first_where(each => pieces[each.of].is_like(piece)) else continue
     proof versions_are_shared(versions, pieces[versions.of], piece, pieces)
-    leeways[index] = versions.leeway_for(piece, proof_only(pieces))
+    comparisons[index] = versions.comparison_for(piece, proof_only(pieces))
   }
 
-  leeways
+  comparisons
 }
 
 // Takes account of where the piece's own window ends.
-fn Versions.leeway_for<L: Equal>(self, piece: Piece<L>, pieces: ProofOnly<[Piece<L>]>) -> Leeway {
+fn Versions.comparison_for<L: Equal>(
+  self,
+  piece: Piece<L>,
+  pieces: ProofOnly<[Piece<L>]>,
+) -> Comparison {
   proved require @are_of(piece, pieces) and piece.label is not none
 
   claim result.is_of(piece, pieces)
 
-  var leeway = @leeway
+  var comparison = @comparison
   is_whole = not piece.is_cut_at_start and not piece.is_cut_at_end
   saw_all = piece.window.start <= @reach.start and @reach.end <= piece.window.end
-  if not (is_whole and saw_all) { leeway.anchor = none }
+  if not (is_whole and saw_all) { comparison.anchor = none }
 
   // A finding that has a fragment may begin anywhere in it, and so inside any of its versions.
   if piece.is_cut_at_start {
-    leeway.first_fringe = 0
-    leeway.could_end_later = piece.end < @reach.end
+    comparison.first_fringe = 0
+    comparison.could_end_later = piece.end < @reach.end
   }
 
   if piece.is_cut_at_end {
-    leeway.last_fringe = 0
-    leeway.could_start_sooner = @reach.start < piece.start
+    comparison.last_fringe = 0
+    comparison.could_start_sooner = @reach.start < piece.start
   }
 
-  leeway
+  comparison
 }
 
-fn Piece.has_in_fringe(self, position: Size, leeway: Leeway) -> Bool {
-  position < @start + leeway.first_fringe or @end - leeway.last_fringe <= position
+fn Piece.has_in_fringe(self, position: Size, comparison: Comparison) -> Bool {
+  position < @start + comparison.first_fringe or @end - comparison.last_fringe <= position
 }
 
 fn Piece.is_like<L: Equal>(self, other: Piece<L>) -> Bool {
@@ -111,11 +119,11 @@ fn Piece.is_like<L: Equal>(self, other: Piece<L>) -> Bool {
 }
 
 // How many more of a stretch's items the rule prefers its label for than not.
-fn favor_of<L: Equal>(piece: Piece<L>, pieces: [Piece<L>], preferred: [Size?]) -> Int {
+fn net_preference_for<L: Equal>(piece: Piece<L>, pieces: [Piece<L>], preferred: [Size?]) -> Int {
   if piece.label is none { return 0 }
-  wanted =
+  preferred_items =
     preferred[piece.start..piece.end].count(choice => is_preferred(piece.label, choice, pieces))
-  2 * wanted - (piece.end - piece.start)
+  2 * preferred_items - (piece.end - piece.start)
 }
 
 // `near` has the indexes of the pieces that overlap or meet the stretch, in the order of their
@@ -125,7 +133,7 @@ fn versions_of<L: Equal + Copy>(
   near: [Size],
   pieces: [Piece<L>],
   preferred: [Size?],
-  favors: [Int],
+  net_preferences: [Int],
 ) -> Versions {
   proved require are_tidy(pieces) and index < pieces.size and pieces[index].label is not none
   proved require are_near(near, pieces[index].start, pieces[index].end, pieces)
@@ -140,16 +148,16 @@ fn versions_of<L: Equal + Copy>(
   })
 
   prove are_versions_of(versions, stretch, pieces)
-  var leeway = Leeway {
+  var comparison = Comparison {
     starts_at_seam: is_seam(stretch.start, stretch.label, near, pieces),
     ends_at_seam: is_seam(stretch.end, stretch.label, near, pieces),
   }
 
   var reach = Span { start: stretch.start, end: stretch.end }, common = reach
   for count, at in versions {
-    invariant leeway.is_borne_out(stretch, pieces)
-      and leeway.has_seams_of(stretch, pieces)
-      and leeway.anchor is none
+    invariant comparison.is_borne_out(stretch, pieces)
+      and comparison.has_seams_of(stretch, pieces)
+      and comparison.anchor is none
     invariant reach.start <= stretch.start <= common.start
       and common.end <= stretch.end <= reach.end
     invariant every done in 0..count {
@@ -165,26 +173,26 @@ fn versions_of<L: Equal + Copy>(
     version = pieces[at]
     reach = Span { start: min(reach.start, version.start), end: max(reach.end, version.end) }
     common = Span { start: max(common.start, version.start), end: min(common.end, version.end) }
-    leeway.allow_for(at, stretch, pieces)
+    comparison.add_version(at, stretch, pieces)
   }
 
   // Versions that all have the same ends need no anchor, since reading on through a gap between two
   // findings would always break fewer stretches.
   if reach == common or has_two_in_a_window(stretch, versions, pieces) {
-    return Versions { of: index, reach, leeway }
+    return Versions { of: index, reach, comparison }
   }
 
   // An item that every window gave the label has to be in a finding anyway, and one that's in every
   // version rules none of them out. Only if there's neither does the anchor have to take sides.
-  leeway.anchor = if first_unanimous(stretch, near, pieces) is some(item) {
+  comparison.anchor = if first_unanimous(stretch, near, pieces) is some(item) {
     item
   } else if common.start < common.end {
     (common.start + common.end) / 2
   } else {
-    favored_item(stretch, versions, pieces, preferred, favors)
+    most_preferred_item(stretch, versions, pieces, preferred, net_preferences)
   }
 
-  Versions { of: index, reach, leeway }
+  Versions { of: index, reach, comparison }
 }
 
 fn has_two_in_a_window<L: Equal>(stretch: Piece<L>, versions: [Size], pieces: [Piece<L>]) -> Bool {
@@ -280,7 +288,7 @@ fn precedes_and_missed<L: Equal>(index: Size, fragment: Piece<L>, pieces: [Piece
 }
 
 // Takes account of the stretch's version at `index`.
-fn Leeway.allow_for<L: Equal>(edit self, index: Size, stretch: Piece<L>, pieces: [Piece<L>]) {
+fn Comparison.add_version<L: Equal>(edit self, index: Size, stretch: Piece<L>, pieces: [Piece<L>]) {
   proved require index < pieces.size
     and pieces[index].is_version_of(stretch)
     and @is_borne_out(stretch, pieces)
@@ -293,8 +301,10 @@ fn Leeway.allow_for<L: Equal>(edit self, index: Size, stretch: Piece<L>, pieces:
   (before, after) = (version.start - stretch.start, stretch.end - version.end)
   half = (stretch.end - stretch.start) / 2
 
-  // A neighbor with the same label that only reaches a little way into the stretch isn't more of
-  // it.
+  // If the version's window doesn't give the label to the items beyond the version, they may be as
+  // much as half of the stretch. If it does, in a neighbor that reaches in, that neighbor is a
+  // version too, and they have to be fewer. Otherwise a window that splits the stretch down the
+  // middle would make a fringe of each half, and so of all of it.
   if @first_fringe < before <= half
       and not version.is_cut_at_start
       and (not version.window.finds_from(stretch.start, stretch.label, pieces[..index])
@@ -314,22 +324,22 @@ fn Leeway.allow_for<L: Equal>(edit self, index: Size, stretch: Piece<L>, pieces:
   if after < 0 and (before <= 0 or -after > version_half) { @could_end_later = true }
 }
 
-// Returns an item of the stretch that's in the version that the rule favors most. If it can be,
+// Returns an item of the stretch that's in the version that the rule prefers most. If it can be,
 // it's one for which the rule prefers the label. It's near the middle, since ends may be trimmed.
-fn favored_item<L: Equal + Copy>(
+fn most_preferred_item<L: Equal + Copy>(
   stretch: Piece<L>,
   versions: [Size],
   pieces: [Piece<L>],
   preferred: [Size?],
-  favors: [Int],
+  net_preferences: [Int],
 ) -> Size {
   claim stretch.has(result)
 
   best = versions.max_by(at => {
     version = pieces[at]
     shared = preferred[max(stretch.start, version.start)..min(stretch.end, version.end)]
-    is_wanted = shared.any(choice => is_preferred(stretch.label, choice, pieces))
-    (is_wanted, favors[at], -version.start, -version.end)
+    has_preferred_item = shared.any(choice => is_preferred(stretch.label, choice, pieces))
+    (has_preferred_item, net_preferences[at], -version.start, -version.end)
   }) else panic("a stretch is one of its own versions")
 
   start = max(stretch.start, pieces[best].start)

@@ -35,30 +35,34 @@ proof fn has_fewer_breaks<L: Equal + Copy>(
   route: [Size?],
   avoided: Int,
   pieces: [Piece<L>],
-  leeways: [Leeway],
+  comparisons: [Comparison],
 ) {
   require better.size == route.size, 0 <= end <= route.size, 0 <= avoided
   require every position in 0..route.size {
-    breaks_on(position, better, pieces, leeways) + Int(position == avoided)
-      <= breaks_on(position, route, pieces, leeways)
+    route_breaks_at(position, better, pieces, comparisons) + Int(position == avoided)
+      <= route_breaks_at(position, route, pieces, comparisons)
   }
 
-  claim breaks_before(end, better, pieces, leeways) + Int(avoided < end)
-    <= breaks_before(end, route, pieces, leeways)
+  claim route_breaks_before(end, better, pieces, comparisons) + Int(avoided < end)
+    <= route_breaks_before(end, route, pieces, comparisons)
 
   decreases end
 
   if end > 0 {
-    has_fewer_breaks(end - 1, better, route, avoided, pieces, leeways)
+    has_fewer_breaks(end - 1, better, route, avoided, pieces, comparisons)
   }
 }
 
 // The route is the best there is, for these pieces.
-spec fn is_best<L: Equal + Copy>(route: [Size?], pieces: [Piece<L>], leeways: [Leeway]) -> Bool {
+spec fn is_best<L: Equal + Copy>(
+  route: [Size?],
+  pieces: [Piece<L>],
+  comparisons: [Comparison],
+) -> Bool {
   are_tidy(pieces)
-    and are_leeways_of(leeways, pieces)
+    and are_comparisons_of(comparisons, pieces)
     and is_route(route, pieces)
-    and has_fewest_breaks(route, pieces, leeways)
+    and has_fewest_breaks(route, pieces, comparisons)
 }
 
 // If it costs no more to get into a stretch at `start` and out of it at `end`, the best route has
@@ -70,26 +74,28 @@ proof fn has_no_break_within<L: Equal + Copy>(
   index: Size,
   route: [Size?],
   pieces: [Piece<L>],
-  leeways: [Leeway],
+  comparisons: [Comparison],
 ) {
-  require is_best(route, pieces, leeways), index < pieces.size, pieces[index].label is not none
+  require is_best(route, pieces, comparisons), index < pieces.size, pieces[index].label is not none
   require 0 <= start <= position <= end <= route.size, start < end, position < route.size
   require pieces[index].start <= start, end <= pieces[index].end
 
-  spec way_in = break_at(start, route.get(start - 1) else none, some(index), pieces, leeways)
-  spec way_out = break_at(end, some(index), route.get(end) else none, pieces, leeways)
+  spec way_in =
+    breaks_of_step(start, route.get(start - 1) else none, some(index), pieces, comparisons)
+  spec way_out = breaks_of_step(end, some(index), route.get(end) else none, pieces, comparisons)
 
-  require way_in <= breaks_on(start, route, pieces, leeways)
-  require end == route.size or way_out <= breaks_on(end, route, pieces, leeways)
+  require way_in <= route_breaks_at(start, route, pieces, comparisons)
+  require end == route.size or way_out <= route_breaks_at(end, route, pieces, comparisons)
 
-  claim breaks_on(position, route, pieces, leeways)
+  claim route_breaks_at(position, route, pieces, comparisons)
     == if position == start { way_in } else if position == end { way_out } else { 0 }
 
   better = rerouted(route, start, end, some(index))
 
   prove is_route(better, pieces)
-  if breaks_on(position, better, pieces, leeways) < breaks_on(position, route, pieces, leeways) {
-    has_fewer_breaks(route.size, better, route, position, pieces, leeways)
+  if route_breaks_at(position, better, pieces, comparisons)
+      < route_breaks_at(position, route, pieces, comparisons) {
+    has_fewer_breaks(route.size, better, route, position, pieces, comparisons)
   }
 }
 
@@ -99,14 +105,14 @@ proof fn is_joined_for_free<L: Equal + Copy>(
   left: Size,
   right: Size,
   pieces: [Piece<L>],
-  leeways: [Leeway],
+  comparisons: [Comparison],
 ) {
   require are_tidy(pieces), left < pieces.size, right < pieces.size
   require pieces[left].runs_into(pieces[right], position), pieces[left].may_join(pieces[right])
   require pieces[left].has(position - 1),
     pieces[right].has(position),
     pieces[left].has(position) or pieces[right].has(position - 1)
-  claim break_at(position, some(left), some(right), pieces, leeways) == 0
+  claim breaks_of_step(position, some(left), some(right), pieces, comparisons) == 0
 }
 
 proof fn is_joined_inside<L: Equal + Copy>(
@@ -114,9 +120,9 @@ proof fn is_joined_inside<L: Equal + Copy>(
   stretch: Stretch<L>,
   route: [Size?],
   pieces: [Piece<L>],
-  leeways: [Leeway],
+  comparisons: [Comparison],
 ) {
-  require is_best(route, pieces, leeways), are_cut_at_edges(pieces, route.size)
+  require is_best(route, pieces, comparisons), are_cut_at_edges(pieces, route.size)
   require not is_disputed_before(stretch.end, stretch.start, stretch.end, stretch.label, pieces)
   require 0 <= stretch.start < position < stretch.end <= route.size
   require every at in stretch.start..stretch.end { is_in_a_piece(at, pieces) }
@@ -130,17 +136,25 @@ proof fn is_joined_inside<L: Equal + Copy>(
       and route[position] is some(right)
       and route[stretch.start] is some(first)
       and route[stretch.end - 1] is some(last) {
-    prove breaks_on(position, route, pieces, leeways) > 0
+    prove route_breaks_at(position, route, pieces, comparisons) > 0
     prove pieces[right].start == stretch.start and stretch.start + 1 < stretch.end
     if pieces[first].may_join(pieces[right]) {
       // The route could have passed to the right piece after the stretch's first item.
-      is_joined_for_free(stretch.start + 1, first, right, pieces, leeways)
-      has_no_break_within(position, stretch.start + 1, position, right, route, pieces, leeways)
+      is_joined_for_free(stretch.start + 1, first, right, pieces, comparisons)
+      has_no_break_within(position, stretch.start + 1, position, right, route, pieces, comparisons)
     } else {
       // The first piece has all of the stretch, so the route could have kept to it until the last
       // item.
-      is_joined_for_free(stretch.end - 1, first, last, pieces, leeways)
-      has_no_break_within(position, stretch.start, stretch.end - 1, first, route, pieces, leeways)
+      is_joined_for_free(stretch.end - 1, first, last, pieces, comparisons)
+      has_no_break_within(
+        position,
+        stretch.start,
+        stretch.end - 1,
+        first,
+        route,
+        pieces,
+        comparisons,
+      )
     }
   }
 }
@@ -171,7 +185,7 @@ proof fn is_reported_once<L: Equal + Copy>(
   findings: [Finding<L>],
   route: [Size?],
   pieces: [Piece<L>],
-  leeways: [Leeway],
+  comparisons: [Comparison],
   windows: [StretchWindow<L>],
   size: Size,
   edge_slack: Size,
@@ -179,8 +193,8 @@ proof fn is_reported_once<L: Equal + Copy>(
   require are_valid_stretch_windows(size, windows), are_pieces_of(pieces, windows, size, edge_slack)
   require route.size == size,
     is_route(route, pieces),
-    has_fewest_breaks(route, pieces, leeways),
-    are_leeways_of(leeways, pieces)
+    has_fewest_breaks(route, pieces, comparisons),
+    are_comparisons_of(comparisons, pieces)
   require are_along(findings, route, pieces), all_confirm(stretch, windows)
   claim any finding in findings { finding.reports(stretch, windows, size, edge_slack) }
 
@@ -200,7 +214,7 @@ proof fn is_reported_once<L: Equal + Copy>(
   prove every position in stretch.start + 1..stretch.end {
     is_joined_at(position, route, pieces)
   } by {
-    is_joined_inside(position, stretch, route, pieces, leeways)
+    is_joined_inside(position, stretch, route, pieces, comparisons)
   }
 
   runs_on_only_if_cut(stretch.start, stretch, route, pieces, windows, size, edge_slack)

@@ -22,15 +22,15 @@ spec fn Piece.may_lose_end<L: Equal>(
   self,
   position: Int,
   to: Piece<L>,
-  leeway: Leeway,
+  comparison: Comparison,
   has_neighbor: Bool,
   pieces: [Piece<L>],
 ) -> Bool {
-  (@end - position <= leeway.last_fringe
+  (@end - position <= comparison.last_fringe
       and to.label is not none
       and (to.label != @label or has_neighbor))
     or (@is_cut_at_end
-      and not leeway.ends_at_seam
+      and not comparison.ends_at_seam
       and @start < to.window.start
       and not to.window.finds(@label, position, @end, pieces))
 }
@@ -39,14 +39,14 @@ spec fn Piece.may_lose_start<L: Equal>(
   self,
   position: Int,
   to: Piece<L>,
-  leeway: Leeway,
+  comparison: Comparison,
   pieces: [Piece<L>],
 ) -> Bool {
-  (position - @start <= leeway.first_fringe
+  (position - @start <= comparison.first_fringe
       and to.label is not none
       and (to.label != @label or @follows_same_label))
     or (@is_cut_at_start
-      and not leeway.starts_at_seam
+      and not comparison.starts_at_seam
       and to.window.end < @end
       and not to.window.finds(@label, @start, position, pieces))
 }
@@ -96,23 +96,31 @@ spec fn Piece.crosses_from_anchor<L: Equal>(
   self,
   position: Int,
   label: L?,
-  leeway: Leeway,
+  comparison: Comparison,
 ) -> Bool {
-  @crosses(position) and @label == label and leeway.anchor is some(anchor) and anchor < position
+  @crosses(position) and @label == label and comparison.anchor is some(anchor) and anchor < position
 }
 
-spec fn Piece.crosses_to_anchor<L: Equal>(self, position: Int, label: L?, leeway: Leeway) -> Bool {
-  @crosses(position) and @label == label and leeway.anchor is some(anchor) and position <= anchor
+spec fn Piece.crosses_to_anchor<L: Equal>(
+  self,
+  position: Int,
+  label: L?,
+  comparison: Comparison,
+) -> Bool {
+  @crosses(position)
+    and @label == label
+    and comparison.anchor is some(anchor)
+    and position <= anchor
 }
 
 spec fn is_past_an_anchor<L: Equal>(
   position: Int,
   label: L?,
   pieces: [Piece<L>],
-  leeways: [Leeway],
+  comparisons: [Comparison],
 ) -> Bool {
   any index, piece in pieces {
-    index < leeways.size and piece.crosses_from_anchor(position, label, leeways[index])
+    index < comparisons.size and piece.crosses_from_anchor(position, label, comparisons[index])
   }
 }
 
@@ -120,10 +128,10 @@ spec fn is_short_of_an_anchor<L: Equal>(
   position: Int,
   label: L?,
   pieces: [Piece<L>],
-  leeways: [Leeway],
+  comparisons: [Comparison],
 ) -> Bool {
   any index, piece in pieces {
-    index < leeways.size and piece.crosses_to_anchor(position, label, leeways[index])
+    index < comparisons.size and piece.crosses_to_anchor(position, label, comparisons[index])
   }
 }
 
@@ -135,13 +143,15 @@ spec fn Crossing.is_at<L: Equal>(
   self,
   position: Int,
   pieces: [Piece<L>],
-  leeways: [Leeway],
+  comparisons: [Comparison],
 ) -> Bool {
   every label: L? {
     @from_seen_start.holds(label, pieces) == is_crossed_from_seen_start(position, label, pieces)
       and @to_seen_end.holds(label, pieces) == is_crossed_to_seen_end(position, label, pieces)
-      and @from_anchor.holds(label, pieces) == is_past_an_anchor(position, label, pieces, leeways)
-      and @to_anchor.holds(label, pieces) == is_short_of_an_anchor(position, label, pieces, leeways)
+      and @from_anchor.holds(label, pieces)
+        == is_past_an_anchor(position, label, pieces, comparisons)
+      and @to_anchor.holds(label, pieces)
+        == is_short_of_an_anchor(position, label, pieces, comparisons)
       and @seams.holds(label, pieces) == is_seam_at(position, label, pieces)
   }
 }
@@ -157,11 +167,11 @@ spec fn is_forbidden<L: Equal + Copy>(
   left: Size?,
   right: Size?,
   pieces: [Piece<L>],
-  leeways: [Leeway],
+  comparisons: [Comparison],
 ) -> Bool {
   (before, after) = (label_of(left, pieces), label_of(right, pieces))
-  is_short_of_an_anchor(position, before, pieces, leeways)
-    or is_past_an_anchor(position, after, pieces, leeways)
+  is_short_of_an_anchor(position, before, pieces, comparisons)
+    or is_past_an_anchor(position, after, pieces, comparisons)
     or (before == after and is_seam_at(position, before, pieces))
 }
 
@@ -171,16 +181,16 @@ spec fn breaks_by_stopping<L: Equal + Copy>(
   left: Size?,
   right: Size?,
   pieces: [Piece<L>],
-  leeways: [Leeway],
+  comparisons: [Comparison],
 ) -> Bool {
   index = left else return false
   piece = pieces.get(index) else return false
-  leeway = leeways.get(index) else return false
+  comparison = comparisons.get(index) else return false
   if piece.label is none { return false }
   if piece.is_cut_at_end and is_crossed_to_seen_end(position, piece.label, pieces) { return true }
-  if position == piece.end { return right is none and leeway.could_end_later }
+  if position == piece.end { return right is none and comparison.could_end_later }
   next = piece_of(right, pieces) else return true
-  not piece.may_lose_end(position, next, leeway, is_followed(index, pieces), pieces)
+  not piece.may_lose_end(position, next, comparison, is_followed(index, pieces), pieces)
 }
 
 spec fn breaks_by_starting<L: Equal + Copy>(
@@ -188,19 +198,19 @@ spec fn breaks_by_starting<L: Equal + Copy>(
   left: Size?,
   right: Size?,
   pieces: [Piece<L>],
-  leeways: [Leeway],
+  comparisons: [Comparison],
 ) -> Bool {
   index = right else return false
   piece = pieces.get(index) else return false
-  leeway = leeways.get(index) else return false
+  comparison = comparisons.get(index) else return false
   if piece.label is none { return false }
   if piece.is_cut_at_start and is_crossed_from_seen_start(position, piece.label, pieces) {
     return true
   }
 
-  if position == piece.start { return left is none and leeway.could_start_sooner }
+  if position == piece.start { return left is none and comparison.could_start_sooner }
   previous = piece_of(left, pieces) else return true
-  not piece.may_lose_start(position, previous, leeway, pieces)
+  not piece.may_lose_start(position, previous, comparison, pieces)
 }
 
 // Findings from the two pieces would be halves of one stretch.
@@ -228,7 +238,7 @@ spec fn breaks_of_change<L: Equal + Copy>(
   left: Size?,
   right: Size?,
   pieces: [Piece<L>],
-  leeways: [Leeway],
+  comparisons: [Comparison],
 ) -> Int {
   claim result == 0 or result == 1 or result == forbidden
 
@@ -242,10 +252,10 @@ spec fn breaks_of_change<L: Equal + Copy>(
     )
   }
 
-  if is_forbidden(position, left, right, pieces, leeways) { return forbidden }
+  if is_forbidden(position, left, right, pieces, comparisons) { return forbidden }
   Int(
-    breaks_by_stopping(position, left, right, pieces, leeways)
-      or breaks_by_starting(position, left, right, pieces, leeways)
+    breaks_by_stopping(position, left, right, pieces, comparisons)
+      or breaks_by_starting(position, left, right, pieces, comparisons)
       or breaks_by_meeting(position, left, right, pieces)
   )
 }
@@ -257,35 +267,45 @@ spec fn is_between_labels<L: Equal>(position: Int, pieces: [Piece<L>]) -> Bool {
   }
 }
 
-spec fn is_in_fringe<L>(position: Int, index: Int, pieces: [Piece<L>], leeways: [Leeway]) -> Bool {
+spec fn is_in_fringe<L>(
+  position: Int,
+  index: Int,
+  pieces: [Piece<L>],
+  comparisons: [Comparison],
+) -> Bool {
   piece = pieces.get(index) else return false
-  leeway = leeways.get(index) else return false
+  comparison = comparisons.get(index) else return false
   piece.has(position)
-    and (position < piece.start + leeway.first_fringe or piece.end - leeway.last_fringe <= position)
+    and (position < piece.start + comparison.first_fringe
+      or piece.end - comparison.last_fringe <= position)
 }
 
 // The item is the outermost of some fringe, or is in the fringes of stretches with different
 // labels.
-spec fn is_over_boundary<L: Equal>(position: Int, pieces: [Piece<L>], leeways: [Leeway]) -> Bool {
+spec fn is_over_boundary<L: Equal>(
+  position: Int,
+  pieces: [Piece<L>],
+  comparisons: [Comparison],
+) -> Bool {
   any index, piece in pieces {
-    is_in_fringe(position, index, pieces, leeways)
+    is_in_fringe(position, index, pieces, comparisons)
       and (position == piece.start or position == piece.end - 1 or any at, other in pieces {
-        is_in_fringe(position, at, pieces, leeways) and other.label != piece.label
+        is_in_fringe(position, at, pieces, comparisons) and other.label != piece.label
       })
   }
 }
 
 // It's a break to leave out any other item.
-spec fn breaks_of_item<L: Equal>(
+spec fn breaks_of_leaving_out<L: Equal>(
   position: Int,
   step: Size?,
   pieces: [Piece<L>],
-  leeways: [Leeway],
+  comparisons: [Comparison],
 ) -> Int {
   Int(
     step is none
       and is_between_labels(position, pieces)
-      and not is_over_boundary(position, pieces, leeways)
+      and not is_over_boundary(position, pieces, comparisons)
   )
 }
 
@@ -297,53 +317,54 @@ spec fn are_tidy<L>(pieces: [Piece<L>]) -> Bool {
 }
 
 // The breaks that a route adds at the position, if these are its steps there and just before.
-spec fn break_at<L: Equal + Copy>(
+spec fn breaks_of_step<L: Equal + Copy>(
   position: Int,
   left: Size?,
   right: Size?,
   pieces: [Piece<L>],
-  leeways: [Leeway],
+  comparisons: [Comparison],
 ) -> Int {
-  breaks_of_change(position, left, right, pieces, leeways)
-    + breaks_of_item(position, right, pieces, leeways)
+  breaks_of_change(position, left, right, pieces, comparisons)
+    + breaks_of_leaving_out(position, right, pieces, comparisons)
 }
 
-spec fn breaks_on<L: Equal + Copy>(
+spec fn route_breaks_at<L: Equal + Copy>(
   position: Int,
   route: [Size?],
   pieces: [Piece<L>],
-  leeways: [Leeway],
+  comparisons: [Comparison],
 ) -> Int {
-  break_at(
+  breaks_of_step(
     position,
     route.get(position - 1) else none,
     route.get(position) else none,
     pieces,
-    leeways,
+    comparisons,
   )
 }
 
 // How many breaks the route has among the items before `end`.
-spec fn breaks_before<L: Equal + Copy>(
+spec fn route_breaks_before<L: Equal + Copy>(
   end: Int,
   route: [Size?],
   pieces: [Piece<L>],
-  leeways: [Leeway],
+  comparisons: [Comparison],
 ) -> Int {
   if end <= 0 or end > route.size { return 0 }
-  breaks_before(end - 1, route, pieces, leeways) + breaks_on(end - 1, route, pieces, leeways)
+  route_breaks_before(end - 1, route, pieces, comparisons)
+    + route_breaks_at(end - 1, route, pieces, comparisons)
 }
 
 // No other route breaks fewer stretches.
 spec fn has_fewest_breaks<L: Equal + Copy>(
   route: [Size?],
   pieces: [Piece<L>],
-  leeways: [Leeway],
+  comparisons: [Comparison],
 ) -> Bool {
   every other: List<Size?> {
     if other.size == route.size and is_route(other, pieces) {
-      breaks_before(route.size, route, pieces, leeways)
-        <= breaks_before(route.size, other, pieces, leeways)
+      route_breaks_before(route.size, route, pieces, comparisons)
+        <= route_breaks_before(route.size, other, pieces, comparisons)
     }
   }
 }
@@ -352,23 +373,34 @@ proof fn nothing_is_broken_by_a_gap<L: Equal + Copy>(
   position: Int,
   left: Size?,
   pieces: [Piece<L>],
-  leeways: [Leeway],
+  comparisons: [Comparison],
 ) {
-  require are_tidy(pieces), are_leeways_of(leeways, pieces), not is_in_a_piece(position, pieces)
+  require are_tidy(pieces),
+    are_comparisons_of(comparisons, pieces),
+    not is_in_a_piece(position, pieces)
   require left is none or may_read(left, position - 1, pieces)
-  claim break_at(position, left, none, pieces, leeways) == 0
+  claim breaks_of_step(position, left, none, pieces, comparisons) == 0
 }
 
 // Each step has the breaks of the one before it, and any that it adds.
-spec fn are_counted<L: Equal + Copy>(steps: [Step], pieces: [Piece<L>], leeways: [Leeway]) -> Bool {
+spec fn are_counted<L: Equal + Copy>(
+  steps: [Step],
+  pieces: [Piece<L>],
+  comparisons: [Comparison],
+) -> Bool {
   every step in steps {
     if step.position < 0 {
       step.breaks == 0 and step.piece is none
     } else {
       step.previous < steps.size
         and step.breaks
-          == steps[step.previous].breaks
-            + break_at(step.position, steps[step.previous].piece, step.piece, pieces, leeways)
+          == steps[step.previous].breaks + breaks_of_step(
+            step.position,
+            steps[step.previous].piece,
+            step.piece,
+            pieces,
+            comparisons,
+          )
     }
   }
 }
@@ -379,10 +411,10 @@ spec fn are_ends_at<L: Equal + Copy>(
   candidates: [Candidate],
   steps: [Step],
   pieces: [Piece<L>],
-  leeways: [Leeway],
+  comparisons: [Comparison],
 ) -> Bool {
   are_linked(steps, pieces)
-    and are_counted(steps, pieces, leeways)
+    and are_counted(steps, pieces, comparisons)
     and are_at(position, candidates, steps)
     and every candidate in candidates { candidate.cost.breaks == steps[candidate.step].breaks }
 }
@@ -394,16 +426,16 @@ spec fn are_by_cost(candidates: [Candidate]) -> Bool {
 }
 
 // The breaks that the candidate would have, if it went on to the piece at `index`.
-spec fn Candidate.breaks_on_to<L: Equal + Copy>(
+spec fn Candidate.breaks_if_followed_by<L: Equal + Copy>(
   self,
   index: Size?,
   position: Int,
   steps: [Step],
   pieces: [Piece<L>],
-  leeways: [Leeway],
+  comparisons: [Comparison],
 ) -> Int {
   step = steps.get(@step) else return 0
-  @cost.breaks + break_at(position, step.piece, index, pieces, leeways)
+  @cost.breaks + breaks_of_step(position, step.piece, index, pieces, comparisons)
 }
 
 spec fn is_least_way_in<L: Equal + Copy>(
@@ -413,10 +445,10 @@ spec fn is_least_way_in<L: Equal + Copy>(
   candidates: [Candidate],
   steps: [Step],
   pieces: [Piece<L>],
-  leeways: [Leeway],
+  comparisons: [Comparison],
 ) -> Bool {
   every candidate in candidates {
-    breaks <= candidate.breaks_on_to(index, position, steps, pieces, leeways)
+    breaks <= candidate.breaks_if_followed_by(index, position, steps, pieces, comparisons)
   }
 }
 
@@ -429,12 +461,12 @@ spec fn is_way_in<L: Equal + Copy>(
   candidates: [Candidate],
   steps: [Step],
   pieces: [Piece<L>],
-  leeways: [Leeway],
+  comparisons: [Comparison],
 ) -> Bool {
-  is_least_way_in(breaks, index, position, candidates, steps, pieces, leeways)
+  is_least_way_in(breaks, index, position, candidates, steps, pieces, comparisons)
     and any candidate in candidates {
       candidate.step == previous
-        and breaks == candidate.breaks_on_to(index, position, steps, pieces, leeways)
+        and breaks == candidate.breaks_if_followed_by(index, position, steps, pieces, comparisons)
     }
 }
 
@@ -444,15 +476,15 @@ spec fn are_twins<L: Equal>(
   one: Size,
   other: Size,
   pieces: [Piece<L>],
-  leeways: [Leeway],
+  comparisons: [Comparison],
 ) -> Bool {
   one < pieces.size
     and other < pieces.size
-    and one < leeways.size
-    and other < leeways.size
+    and one < comparisons.size
+    and other < comparisons.size
     and pieces[one].is_like(pieces[other])
-    and pieces[one].is_under_way(position, leeways[one])
-    and pieces[other].is_under_way(position, leeways[other])
+    and pieces[one].is_under_way(position, comparisons[one])
+    and pieces[other].is_under_way(position, comparisons[other])
 }
 
 proof fn twins_cost_the_same<L: Equal + Copy>(
@@ -460,13 +492,13 @@ proof fn twins_cost_the_same<L: Equal + Copy>(
   one: Size,
   other: Size,
   pieces: [Piece<L>],
-  leeways: [Leeway],
+  comparisons: [Comparison],
 ) {
-  require are_tidy(pieces), are_twins(position, one, other, pieces, leeways)
+  require are_tidy(pieces), are_twins(position, one, other, pieces, comparisons)
   claim every left: Size? {
     if left is none or may_read(left, position - 1, pieces) {
-      break_at(position, left, some(one), pieces, leeways)
-        == break_at(position, left, some(other), pieces, leeways)
+      breaks_of_step(position, left, some(one), pieces, comparisons)
+        == breaks_of_step(position, left, some(other), pieces, comparisons)
     }
   }
 }
@@ -478,14 +510,14 @@ spec fn are_unbeaten<L: Equal + Copy>(
   candidates: [Candidate],
   steps: [Step],
   pieces: [Piece<L>],
-  leeways: [Leeway],
+  comparisons: [Comparison],
 ) -> Bool {
   every route: List<Size?> {
     if route.size == size and is_route(route, pieces) {
       any candidate in candidates {
         candidate.step < steps.size
           and steps[candidate.step].piece == (route.get(end - 1) else none)
-          and candidate.cost.breaks <= breaks_before(end, route, pieces, leeways)
+          and candidate.cost.breaks <= route_breaks_before(end, route, pieces, comparisons)
       }
     }
   }
@@ -499,12 +531,12 @@ spec fn is_reached<L: Equal + Copy>(
   candidates: [Candidate],
   steps: [Step],
   pieces: [Piece<L>],
-  leeways: [Leeway],
+  comparisons: [Comparison],
 ) -> Bool {
   any each in next {
     each.step < steps.size
       and steps[each.step].piece == step
-      and is_least_way_in(each.cost.breaks, step, position, candidates, steps, pieces, leeways)
+      and is_least_way_in(each.cost.breaks, step, position, candidates, steps, pieces, comparisons)
   }
 }
 
@@ -516,16 +548,16 @@ proof fn next_are_unbeaten<L: Equal + Copy>(
   next: [Candidate],
   steps: [Step],
   pieces: [Piece<L>],
-  leeways: [Leeway],
+  comparisons: [Comparison],
 ) {
-  require 0 <= position < size, are_unbeaten(position, size, candidates, steps, pieces, leeways)
+  require 0 <= position < size, are_unbeaten(position, size, candidates, steps, pieces, comparisons)
   require every step: Size? {
     if may_read(step, position, pieces) {
-      is_reached(step, position, next, candidates, steps, pieces, leeways)
+      is_reached(step, position, next, candidates, steps, pieces, comparisons)
     }
   }
 
-  claim are_unbeaten(position + 1, size, next, steps, pieces, leeways)
+  claim are_unbeaten(position + 1, size, next, steps, pieces, comparisons)
 }
 
 // The step that's this many before the last one.
@@ -544,18 +576,18 @@ proof fn breaks_are_as_counted<L: Equal + Copy>(
   last: Int,
   steps: [Step],
   pieces: [Piece<L>],
-  leeways: [Leeway],
+  comparisons: [Comparison],
 ) {
-  require are_counted(steps, pieces, leeways),
+  require are_counted(steps, pieces, comparisons),
     0 <= end <= route.size,
     is_read_from(0, route, last, steps)
   claim steps.get(step_back(route.size - end, last, steps)) is some(step)
-    and breaks_before(end, route, pieces, leeways) == step.breaks
+    and route_breaks_before(end, route, pieces, comparisons) == step.breaks
 
   decreases end
 
   if end > 0 {
-    breaks_are_as_counted(end - 1, route, last, steps, pieces, leeways)
+    breaks_are_as_counted(end - 1, route, last, steps, pieces, comparisons)
   }
 }
 
@@ -577,11 +609,11 @@ spec fn break_the_fewest<L: Equal + Copy>(
   edge_slack: Int,
 ) -> Bool {
   any pieces: List<Piece<L>> {
-    are_pieces_of(pieces, windows, size, edge_slack) and any leeways: List<Leeway> {
-      are_leeways_of(leeways, pieces) and any route: List<Size?> {
+    are_pieces_of(pieces, windows, size, edge_slack) and any comparisons: List<Comparison> {
+      are_comparisons_of(comparisons, pieces) and any route: List<Size?> {
         route.size == size
           and is_route(route, pieces)
-          and has_fewest_breaks(route, pieces, leeways)
+          and has_fewest_breaks(route, pieces, comparisons)
           and are_along(findings, route, pieces)
       }
     }

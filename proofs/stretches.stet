@@ -182,14 +182,14 @@ proof fn findings_are_reported<L: Equal + Copy>(
   findings: [Finding<L>],
   route: [Size?],
   pieces: [Piece<L>],
-  leeways: [Leeway],
+  comparisons: [Comparison],
   windows: [StretchWindow<L>],
   size: Size,
   edge_slack: Size,
 ) {
   require are_valid_stretch_windows(size, windows), are_pieces_of(pieces, windows, size, edge_slack)
   require route.size == size, is_route(route, pieces), are_along(findings, route, pieces)
-  require are_leeways_of(leeways, pieces), has_fewest_breaks(route, pieces, leeways)
+  require are_comparisons_of(comparisons, pieces), has_fewest_breaks(route, pieces, comparisons)
   claim every finding in findings {
     every position in finding.start..finding.end {
       any window in windows { window.gives(finding.label, position) }
@@ -217,7 +217,7 @@ proof fn findings_are_reported<L: Equal + Copy>(
       any finding in findings { finding.reports(stretch, windows, size, edge_slack) }
     }
   } by {
-    is_reported_once(stretch, findings, route, pieces, leeways, windows, size, edge_slack)
+    is_reported_once(stretch, findings, route, pieces, comparisons, windows, size, edge_slack)
   }
 
   claim every stretch: Stretch<L> {
@@ -227,6 +227,8 @@ proof fn findings_are_reported<L: Equal + Copy>(
       }
     }
   } by {
-    reaches_seen_ends(finding, stretch, findings, route, pieces, leeways, windows, size, edge_slack)
+    reaches_seen_ends(
+      finding, stretch, findings, route, pieces, comparisons, windows, size, edge_slack,
+    )
   }
 }

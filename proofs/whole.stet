@@ -24,23 +24,23 @@ spec fn Piece.is_all_of<L: Equal>(self, stretch: Stretch<L>) -> Bool {
 
 // Each version of the stretch that isn't cut off at an end has that end in common with the others.
 // So none has a fringe, and none could be longer.
-proof fn has_no_leeway<L: Equal + Copy>(
+proof fn has_no_fringe<L: Equal + Copy>(
   index: Size,
   stretch: Stretch<L>,
   size: Int,
   pieces: [Piece<L>],
-  leeways: [Leeway],
+  comparisons: [Comparison],
 ) {
   require are_tidy(pieces),
-    are_leeways_of(leeways, pieces),
+    are_comparisons_of(comparisons, pieces),
     are_cut_at_edges(pieces, size),
     keep_to_ends_of(stretch, pieces)
   require 0 <= stretch.start, stretch.end <= size, index < pieces.size
   require pieces[index].label == some(stretch.label),
     pieces[index].overlaps(stretch.start, stretch.end)
-  claim leeways[index].first_fringe == 0 and leeways[index].last_fringe == 0
-  claim if pieces[index].start == stretch.start { not leeways[index].could_start_sooner }
-  claim if pieces[index].end == stretch.end { not leeways[index].could_end_later }
+  claim comparisons[index].first_fringe == 0 and comparisons[index].last_fringe == 0
+  claim if pieces[index].start == stretch.start { not comparisons[index].could_start_sooner }
+  claim if pieces[index].end == stretch.end { not comparisons[index].could_end_later }
 }
 
 // No stretch lies across an end of this one, so a change there only breaks one by leaving out an
@@ -50,10 +50,10 @@ proof fn is_free_to_change<L: Equal + Copy>(
   left: Size?,
   right: Size?,
   pieces: [Piece<L>],
-  leeways: [Leeway],
+  comparisons: [Comparison],
 ) {
   require are_tidy(pieces),
-    are_leeways_of(leeways, pieces),
+    are_comparisons_of(comparisons, pieces),
     every piece in pieces { not piece.crosses(position) }
   require left is none or may_read(left, position - 1, pieces), may_read(right, position, pieces)
   require not (label_of(left, pieces) == label_of(right, pieces)
@@ -61,7 +61,7 @@ proof fn is_free_to_change<L: Equal + Copy>(
   require not (left is some(one)
     and right is some(other)
     and pieces[one].window.end == pieces[other].window.start)
-  claim breaks_of_change(position, left, right, pieces, leeways) == 0
+  claim breaks_of_change(position, left, right, pieces, comparisons) == 0
 }
 
 // The best route goes on with the stretch, once it has read one of its items.
@@ -72,9 +72,9 @@ proof fn is_joined_to_the_next<L: Equal + Copy>(
   stretch: Stretch<L>,
   route: [Size?],
   pieces: [Piece<L>],
-  leeways: [Leeway],
+  comparisons: [Comparison],
 ) {
-  require is_best(route, pieces, leeways),
+  require is_best(route, pieces, comparisons),
     are_cut_at_edges(pieces, route.size),
     keep_to_ends_of(stretch, pieces)
   require 0 <= stretch.start < position < stretch.end <= route.size
@@ -87,17 +87,17 @@ proof fn is_joined_to_the_next<L: Equal + Copy>(
   rest = if pieces[left].is_cut_at_end { whole } else { left }
   if not is_joined_at(position, route, pieces) {
     // Stopping here is a break, since the whole piece goes on to an end that was seen.
-    has_no_leeway(left, stretch, route.size, pieces, leeways)
-    prove breaks_by_stopping(position, some(left), route[position], pieces, leeways)
+    has_no_fringe(left, stretch, route.size, pieces, comparisons)
+    prove breaks_by_stopping(position, some(left), route[position], pieces, comparisons)
 
     // Going on to that end breaks nothing, so that route would have been better.
     prove pieces[rest].end == stretch.end and not pieces[rest].is_cut_at_end
-    is_joined_for_free(position, left, rest, pieces, leeways)
+    is_joined_for_free(position, left, rest, pieces, comparisons)
     if stretch.end < route.size {
-      is_free_to_change(stretch.end, some(rest), route[stretch.end], pieces, leeways)
+      is_free_to_change(stretch.end, some(rest), route[stretch.end], pieces, comparisons)
     }
 
-    has_no_break_within(position, position, stretch.end, rest, route, pieces, leeways)
+    has_no_break_within(position, position, stretch.end, rest, route, pieces, comparisons)
   }
 }
 
@@ -109,9 +109,9 @@ proof fn is_joined_to_the_last<L: Equal + Copy>(
   stretch: Stretch<L>,
   route: [Size?],
   pieces: [Piece<L>],
-  leeways: [Leeway],
+  comparisons: [Comparison],
 ) {
-  require is_best(route, pieces, leeways),
+  require is_best(route, pieces, comparisons),
     are_cut_at_edges(pieces, route.size),
     keep_to_ends_of(stretch, pieces)
   require 0 <= stretch.start < position < stretch.end <= route.size
@@ -123,16 +123,16 @@ proof fn is_joined_to_the_last<L: Equal + Copy>(
 
   rest = if pieces[right].is_cut_at_start { whole } else { right }
   if not is_joined_at(position, route, pieces) {
-    prove breaks_by_starting(position, route[position - 1], some(right), pieces, leeways)
-    is_joined_for_free(position, rest, right, pieces, leeways)
+    prove breaks_by_starting(position, route[position - 1], some(right), pieces, comparisons)
+    is_joined_for_free(position, rest, right, pieces, comparisons)
     is_free_to_change(
       stretch.start,
       route.get(stretch.start - 1) else none,
       some(rest),
       pieces,
-      leeways,
+      comparisons,
     )
-    has_no_break_within(position, stretch.start, position, rest, route, pieces, leeways)
+    has_no_break_within(position, stretch.start, position, rest, route, pieces, comparisons)
   }
 }
 
@@ -143,12 +143,12 @@ proof fn reaches_the_ends_of_a_piece<L: Equal + Copy>(
   findings: [Finding<L>],
   route: [Size?],
   pieces: [Piece<L>],
-  leeways: [Leeway],
+  comparisons: [Comparison],
 ) {
   require are_tidy(pieces), are_cut_at_edges(pieces, route.size), keep_to_ends_of(stretch, pieces)
   require is_route(route, pieces),
-    has_fewest_breaks(route, pieces, leeways),
-    are_leeways_of(leeways, pieces)
+    has_fewest_breaks(route, pieces, comparisons),
+    are_comparisons_of(comparisons, pieces)
   require are_along(findings, route, pieces), findings.has(finding)
   require whole < pieces.size, pieces[whole].is_all_of(stretch), stretch.end <= route.size
   require finding.label == stretch.label, finding.start < stretch.end, stretch.start < finding.end
@@ -163,14 +163,14 @@ proof fn reaches_the_ends_of_a_piece<L: Equal + Copy>(
       and not pieces[whole].is_cut_at_start
       and not is_seam_at(stretch.start, some(stretch.label), pieces)
       and route[finding.start] is some(right) {
-    is_joined_to_the_last(finding.start, whole, right, stretch, route, pieces, leeways)
+    is_joined_to_the_last(finding.start, whole, right, stretch, route, pieces, comparisons)
   }
 
   if finding.end < stretch.end
       and not pieces[whole].is_cut_at_end
       and not is_seam_at(stretch.end, some(stretch.label), pieces)
       and route[finding.end - 1] is some(left) {
-    is_joined_to_the_next(finding.end, whole, left, stretch, route, pieces, leeways)
+    is_joined_to_the_next(finding.end, whole, left, stretch, route, pieces, comparisons)
   }
 }
 
@@ -180,7 +180,7 @@ proof fn reaches_seen_ends<L: Equal + Copy>(
   findings: [Finding<L>],
   route: [Size?],
   pieces: [Piece<L>],
-  leeways: [Leeway],
+  comparisons: [Comparison],
   windows: [StretchWindow<L>],
   size: Size,
   edge_slack: Size,
@@ -188,8 +188,8 @@ proof fn reaches_seen_ends<L: Equal + Copy>(
   require are_valid_stretch_windows(size, windows), are_pieces_of(pieces, windows, size, edge_slack)
   require route.size == size,
     is_route(route, pieces),
-    has_fewest_breaks(route, pieces, leeways),
-    are_leeways_of(leeways, pieces)
+    has_fewest_breaks(route, pieces, comparisons),
+    are_comparisons_of(comparisons, pieces)
   require are_along(findings, route, pieces), findings.has(finding)
   require every window in windows { window.keeps_to_ends_of(stretch) }
   claim finding.reaches_seen_ends_of(stretch, windows, size, edge_slack)
@@ -217,7 +217,7 @@ proof fn reaches_seen_ends<L: Equal + Copy>(
       stretch_has_a_piece(own, window, pieces, windows, size, edge_slack)
       if pieces.find_where(piece => piece.stands_for(own, window, size, edge_slack))
           is some(whole) {
-        reaches_the_ends_of_a_piece(finding, whole, stretch, findings, route, pieces, leeways)
+        reaches_the_ends_of_a_piece(finding, whole, stretch, findings, route, pieces, comparisons)
       }
     }
   }

@@ -49,7 +49,7 @@ fn Choices.is_seam(self, position: Int, label: Char) -> Bool {
 }
 
 fn Choices.prefers(self, label: Char?, position: Int) -> Bool {
-  @preferred[position].value() is some(wish) and wish == label
+  @preferred[position].value() is some(preferred) and preferred == label
 }
 
 // The item that any finding of the stretch has to have, if it's to be reported at most once.
@@ -72,9 +72,14 @@ fn Choices.anchor(self, window: StretchWindow<Char>, stretch: Stretch<Char>) -> 
   if not common.is_empty() { return common[common.size / 2] }
 
   best = try versions.max_by(each => {
-    wanted = items_of(each).filter(at => @prefers(stretch.label, at))
-    unwanted = items_of(each).size - wanted.size
-    (wanted.any(at => items.has(at)), wanted.size - unwanted, -each.start, -each.end)
+    preferred_items = items_of(each).filter(at => @prefers(stretch.label, at))
+    other_items = items_of(each).size - preferred_items.size
+    (
+      preferred_items.any(at => items.has(at)),
+      preferred_items.size - other_items,
+      -each.start,
+      -each.end,
+    )
   })
 
   shared = items.filter(at => best.start <= at < best.end)

@@ -247,7 +247,7 @@ fn random_outcome(edit rng: random.Rng) -> Outcome {
 }
 
 // The window saw the stretch whole, and saw all of its versions, and no window has two of those.
-fn Outcome.settles(self, window: StretchWindow<Char>, stretch: Stretch<Char>) -> Bool {
+fn Outcome.has_unambiguous(self, window: StretchWindow<Char>, stretch: Stretch<Char>) -> Bool {
   not is_cut_at_start(window, stretch, @slack)
     and not is_cut_at_end(size, window, stretch, @slack)
     and @windows.all(other => {
@@ -264,7 +264,7 @@ test "a stretch that a window saw whole is reported at most once" (seed: u64) {
     outcome = random_outcome(edit rng)
     for window in outcome.windows {
       for stretch in stretches_of(window) {
-        if outcome.settles(window, stretch) {
+        if outcome.has_unambiguous(window, stretch) {
           expect reports_of(stretch, outcome.findings).size <= 1
         }
       }

@@ -6,8 +6,9 @@ part of stitch
 // wrong side of a boundary that windows differ on.
 type Mistake = mislabeled | misplaced
 
-// How the windows differ on some item.
-type Dispute {
+// How the windows' labels clash on some item. This only guides the route. The disputed mark is
+// wider, and marks.stet works it out.
+type Clash {
   // They each gave it a label, but not all the same one. Only then may it be left out.
   is_between_labels: Bool = false,
   // If so, these are the labels of the stretches that have it in their fringe.
@@ -59,18 +60,18 @@ fn is_preferred<L: Equal>(label: L?, preferred: Size?, pieces: [Piece<L>]) -> Bo
   preferred is some(index) and pieces[index].label == label
 }
 
-fn Dispute.move_to<L: Equal>(
+fn Clash.move_to<L: Equal>(
   edit self,
   position: Size,
   pieces: [Piece<L>],
-  leeways: [Leeway],
+  comparisons: [Comparison],
   covering: [Size],
 ) {
-  proved require are_covering(covering, position, pieces) and leeways.size == pieces.size
+  proved require are_covering(covering, position, pieces) and comparisons.size == pieces.size
 
   claim @is_between_labels == is_between_labels(position, pieces)
   claim if @is_between_labels {
-    @is_over_boundary == is_over_boundary(position, pieces, leeways)
+    @is_over_boundary == is_over_boundary(position, pieces, comparisons)
   }
 
   @fringes.clear()
@@ -80,20 +81,20 @@ fn Dispute.move_to<L: Equal>(
   if not @is_between_labels { return }
 
   for at, index in covering {
-    invariant every each in @fringes.examples { is_in_fringe(position, each, pieces, leeways) }
+    invariant every each in @fringes.examples { is_in_fringe(position, each, pieces, comparisons) }
     invariant @fringes.examples.size <= 1
       or (@is_over_boundary
         and pieces[@fringes.examples[0]].label != pieces[@fringes.examples[1]].label)
-    invariant if @is_over_boundary { is_over_boundary(position, pieces, leeways) }
+    invariant if @is_over_boundary { is_over_boundary(position, pieces, comparisons) }
     invariant @is_over_boundary or every done in 0..at {
-      if is_in_fringe(position, covering[done], pieces, leeways) {
+      if is_in_fringe(position, covering[done], pieces, comparisons) {
         @fringes.holds(pieces[covering[done]].label, pieces)
           and pieces[covering[done]].start < position < pieces[covering[done]].end - 1
       }
     }
 
     piece = pieces[index]
-    if not piece.has_in_fringe(position, leeways[index]) { continue }
+    if not piece.has_in_fringe(position, comparisons[index]) { continue }
     @fringes.add(index, pieces)
     if @fringes.examples.size > 1 or position == piece.start or position == piece.end - 1 {
       @is_over_boundary = true
@@ -102,20 +103,22 @@ fn Dispute.move_to<L: Equal>(
 }
 
 // Judges reading the item from the piece at `index`, or leaving it out.
-fn Dispute.mistake_of<L: Equal>(
+fn Clash.mistake_of<L: Equal>(
   self,
   index: Size?,
   position: Size,
   preferred: Size?,
   pieces: [Piece<L>],
-  leeways: [Leeway],
+  comparisons: [Comparison],
 ) -> Mistake? {
   at = preferred else return :mislabeled
-  wish = pieces[at]
-  own = index else return if @fringes.has(wish.label, pieces) { :misplaced } else { :mislabeled }
+  preferred_piece = pieces[at]
+  own = index
+    else return if @fringes.has(preferred_piece.label, pieces) { :misplaced } else { :mislabeled }
   piece = pieces[own]
-  if piece.label != wish.label {
-    is_at_boundary = @fringes.has(wish.label, pieces) and @fringes.has(piece.label, pieces)
+  if piece.label != preferred_piece.label {
+    is_at_boundary =
+      @fringes.has(preferred_piece.label, pieces) and @fringes.has(piece.label, pieces)
     return if is_at_boundary { :misplaced } else { :mislabeled }
   }
 
@@ -124,7 +127,7 @@ fn Dispute.mistake_of<L: Equal>(
   is_split_off = piece.start == position
     and piece.follows_same_label
     and (piece.is_cut_at_end or pieces[own - 1].is_cut_at_start)
-  is_wished_whole = wish.start + leeways[at].first_fringe < position
-    and position < wish.end - leeways[at].last_fringe
-  if is_split_off and is_wished_whole { :mislabeled } else { none }
+  is_preferred_whole = preferred_piece.start + comparisons[at].first_fringe < position
+    and position < preferred_piece.end - comparisons[at].last_fringe
+  if is_split_off and is_preferred_whole { :mislabeled } else { none }
 }
