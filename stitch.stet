@@ -4,11 +4,14 @@
 
 pub module
 
-part places, values, rules, stretches, pieces, preferences, versions, breaks, route, marks, terms
-part distrust, layout, judged_values, judged_stretches, remains, judged_terms
-part widening, widening_terms
-part proofs/pieces, proofs/marks, proofs/route, proofs/stretches, proofs/once, proofs/whole
-part proofs/versions, proofs/anchors, proofs/remains, proofs/set_aside, proofs/widening
+part places, rules, values, distrust, layout, judged_values
+part stretches, pieces, preferences, versions, breaks, route, marks
+part judged_stretches, remains, widening
+part terms, judged_terms, widening_terms
+part proofs/pieces, proofs/versions, proofs/breaks, proofs/route, proofs/findings, proofs/marks
+part proofs/rerouting, proofs/forbidden
+part proofs/once_if_seen_alike, proofs/once_if_missed, proofs/once_if_unambiguous
+part proofs/remains, proofs/set_aside, proofs/widening
 
 import ./sweep { Sweep }
 

@@ -35,6 +35,10 @@ pub spec fn have_same_items<T: Equal>(a: [T], b: [T]) -> Bool {
 
 spec fn StretchWindow.covers(self, position: Int) -> Bool { @start <= position < @start + @size }
 
+spec fn StretchWindow.is_at(self, place: Place) -> Bool {
+  place.start == @start and place.end == @start + @size and place.run == @run
+}
+
 // Whether a position of the list is in one of this window's stretches.
 spec fn StretchWindow.has_in(self, stretch: Stretch<L>, position: Int) -> Bool {
   @start + stretch.start <= position < @start + stretch.end
@@ -77,6 +81,14 @@ spec fn disagree_at<L: Equal>(position: Int, windows: [StretchWindow<L>]) -> Boo
       and any other in windows { other.goes_on_at(position) })
 }
 
+// The findings are in order and inside the list, none is empty, and no item is in two.
+spec fn are_apart<L>(findings: [Finding<L>], size: Int) -> Bool {
+  (every finding in findings { finding.start < finding.end <= size })
+    and every later in 0..findings.size {
+      every earlier in 0..later { findings[earlier].end <= findings[later].start }
+    }
+}
+
 pub spec fn is_marked(position: Int, spans: [Span]) -> Bool {
   any span in spans { span.start <= position < span.end }
 }
@@ -99,6 +111,21 @@ spec fn StretchWindow.cuts_end_of(self, stretch: Stretch<L>, size: Int, edge_sla
   @start + @size < size
     and @size - stretch.end <= edge_slack
     and every other in @stretches { other.end <= stretch.end }
+}
+
+// The stretch has the finding's label, and either has all of its items or has some and was cut off.
+spec fn StretchWindow.accounts_for<L: Equal>(
+  self,
+  stretch: Stretch<L>,
+  finding: Finding<L>,
+  size: Int,
+  edge_slack: Int,
+) -> Bool {
+  has_all = @has_in(stretch, finding.start) and @has_in(stretch, finding.end - 1)
+  has_some = @start + stretch.start < finding.end and finding.start < @start + stretch.end
+  is_cut = (stretch.start <= edge_slack and @start > 0)
+    or (@size - stretch.end <= edge_slack and @start + @size < size)
+  stretch.label == finding.label and (has_all or (has_some and is_cut))
 }
 
 // If the window saw any of the items from `start` up to `end`, it reported just those as one

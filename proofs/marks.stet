@@ -141,6 +141,10 @@ spec fn is_end_seen_before<L: Equal>(
   any piece in pieces { piece.overlaps(start, limit) and piece.sees_end(end, label) }
 }
 
+spec fn Finding.differs_only_in_marks<L: Equal>(self, other: Finding<L>) -> Bool {
+  @start == other.start and @end == other.end and identical(@label, other.label)
+}
+
 spec fn Finding.is_marked_by<L: Equal>(self, pieces: [Piece<L>]) -> Bool {
   @is_disputed == is_disputed_before(@end, @start, @end, @label, pieces)
     and @is_partial

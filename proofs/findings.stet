@@ -1,97 +1,7 @@
-// The terms and lemmas that the claims about stretches use. None of this is compiled.
+// Says which findings come of a route, and proves that they have only what the windows gave them.
+// None of this is compiled.
 
 part of stitch
-
-// The findings are in order and inside the list, none is empty, and no item is in two.
-spec fn are_apart<L>(findings: [Finding<L>], size: Int) -> Bool {
-  (every finding in findings { finding.start < finding.end <= size })
-    and every later in 0..findings.size {
-      every earlier in 0..later { findings[earlier].end <= findings[later].start }
-    }
-}
-
-// The stretch has the finding's label, and either has all of its items or has some and was cut off.
-spec fn StretchWindow.accounts_for<L: Equal>(
-  self,
-  stretch: Stretch<L>,
-  finding: Finding<L>,
-  size: Int,
-  edge_slack: Int,
-) -> Bool {
-  has_all = @has_in(stretch, finding.start) and @has_in(stretch, finding.end - 1)
-  has_some = @start + stretch.start < finding.end and finding.start < @start + stretch.end
-  is_cut = (stretch.start <= edge_slack and @start > 0)
-    or (@size - stretch.end <= edge_slack and @start + @size < size)
-  stretch.label == finding.label and (has_all or (has_some and is_cut))
-}
-
-spec fn Piece.is_cut(self) -> Bool { @is_cut_at_start or @is_cut_at_end }
-
-spec fn Finding.differs_only_in_marks<L: Equal>(self, other: Finding<L>) -> Bool {
-  @start == other.start and @end == other.end and identical(@label, other.label)
-}
-
-spec fn may_read<L: Equal>(piece: Size?, position: Int, pieces: [Piece<L>]) -> Bool {
-  index =
-    piece else return not is_in_a_piece(position, pieces) or is_between_labels(position, pieces)
-  index < pieces.size and pieces[index].start <= position < pieces[index].end
-}
-
-// Each position is read from a piece that has it, if there is one, unless it's between labels.
-spec fn is_route<L: Equal>(route: [Size?], pieces: [Piece<L>]) -> Bool {
-  every position, piece in route { may_read(piece, position, pieces) }
-}
-
-// Each step is in a piece that has its position, and leads back to the position before.
-spec fn are_linked<L: Equal>(steps: [Step], pieces: [Piece<L>]) -> Bool {
-  every step in steps {
-    step.position < 0
-      or (may_read(step.piece, step.position, pieces)
-        and step.previous < steps.size
-        and steps[step.previous].position == step.position - 1)
-  }
-}
-
-// There's at least one candidate, and they all end at this position.
-spec fn are_at(position: Int, candidates: [Candidate], steps: [Step]) -> Bool {
-  candidates.size > 0 and every candidate in candidates {
-    candidate.step < steps.size and steps[candidate.step].position == position
-  }
-}
-
-spec fn piece_at<L: Copy>(position: Int, route: [Size?], pieces: [Piece<L>]) -> Piece<L>? {
-  try pieces.get(try try route.get(position))
-}
-
-// The two have one label, and neither's window saw its stretch stop just before the position. They
-// share an item, or else their windows touch.
-spec fn Piece.runs_into<L: Equal>(self, right: Piece<L>, position: Int) -> Bool {
-  is_shared_before = right.has(position - 1) and (@has(position) or @is_cut_at_end)
-  is_shared_after = @has(position) and right.is_cut_at_start
-  is_touch = @window.end == position and right.window.start == position
-  @label is not none and @label == right.label and (is_shared_before or is_shared_after or is_touch)
-}
-
-// They're the same stretch, or one of them was cut off on the side that faces the other.
-spec fn Piece.may_join(self, right: Piece<L>) -> Bool {
-  (@start, @end) == (right.start, right.end) or @is_cut_at_end or right.is_cut_at_start
-}
-
-// One runs into the other or they meet at a seam, and they may be joined.
-spec fn Piece.joins<L: Equal>(self, right: Piece<L>, position: Int, pieces: [Piece<L>]) -> Bool {
-  meet_at_seam = @end == position
-    and right.start == position
-    and @label == right.label
-    and is_seam_at(position, @label, pieces)
-  @may_join(right) and (@runs_into(right, position) or meet_at_seam)
-}
-
-// Whether the item at this position belongs in one finding with the item before it.
-spec fn is_joined_at<L: Equal + Copy>(position: Int, route: [Size?], pieces: [Piece<L>]) -> Bool {
-  left = piece_at(position - 1, route, pieces) else return false
-  right = piece_at(position, route, pieces) else return false
-  left.joins(right, position, pieces)
-}
 
 // Each item of the finding is read from a stretch with its label, and all but the first are joined
 // to the one before.
@@ -118,6 +28,36 @@ spec fn are_along<L: Equal + Copy>(
 
 spec fn is_found<L>(position: Int, findings: [Finding<L>]) -> Bool {
   any finding in findings { finding.start <= position < finding.end }
+}
+
+// The findings come of reading each item from one window over it, or leaving it out, and no other
+// choice would break fewer stretches.
+spec fn break_the_fewest<L: Equal + Copy>(
+  findings: [Finding<L>],
+  windows: [StretchWindow<L>],
+  size: Int,
+  edge_slack: Int,
+) -> Bool {
+  any pieces: List<Piece<L>> {
+    are_pieces_of(pieces, windows, size, edge_slack) and any comparisons: List<Comparison> {
+      are_comparisons_of(comparisons, pieces) and any route: List<Size?> {
+        route.size == size
+          and is_route(route, pieces)
+          and has_fewest_breaks(route, pieces, comparisons)
+          and are_along(findings, route, pieces)
+      }
+    }
+  }
+}
+
+proof fn stops_at_its_end<L: Equal + Copy>(
+  finding: Finding<L>,
+  findings: [Finding<L>],
+  route: [Size?],
+  pieces: [Piece<L>],
+) {
+  require are_along(findings, route, pieces), findings.has(finding)
+  claim not is_joined_at(finding.end, route, pieces)
 }
 
 proof fn one_stretch_or_a_cut<L: Equal + Copy>(
@@ -217,7 +157,9 @@ proof fn findings_are_reported<L: Equal + Copy>(
       any finding in findings { finding.reports(stretch, windows, size, edge_slack) }
     }
   } by {
-    is_reported_once(stretch, findings, route, pieces, comparisons, windows, size, edge_slack)
+    stretch_seen_alike_is_reported_once(
+      stretch, findings, route, pieces, comparisons, windows, size, edge_slack,
+    )
   }
 
   claim every stretch: Stretch<L> {

@@ -1,0 +1,391 @@
+// Says what a route is, and what it is to break a stretch. None of this is compiled.
+
+part of stitch
+
+spec fn may_read<L: Equal>(piece: Size?, position: Int, pieces: [Piece<L>]) -> Bool {
+  index =
+    piece else return not is_in_a_piece(position, pieces) or is_between_labels(position, pieces)
+  index < pieces.size and pieces[index].start <= position < pieces[index].end
+}
+
+// Each position is read from a piece that has it, if there is one, unless it's between labels.
+spec fn is_route<L: Equal>(route: [Size?], pieces: [Piece<L>]) -> Bool {
+  every position, piece in route { may_read(piece, position, pieces) }
+}
+
+spec fn piece_at<L: Copy>(position: Int, route: [Size?], pieces: [Piece<L>]) -> Piece<L>? {
+  try pieces.get(try try route.get(position))
+}
+
+// The two have one label, and neither's window saw its stretch stop just before the position. They
+// share an item, or else their windows touch.
+spec fn Piece.runs_into<L: Equal>(self, right: Piece<L>, position: Int) -> Bool {
+  is_shared_before = right.has(position - 1) and (@has(position) or @is_cut_at_end)
+  is_shared_after = @has(position) and right.is_cut_at_start
+  is_touch = @window.end == position and right.window.start == position
+  @label is not none and @label == right.label and (is_shared_before or is_shared_after or is_touch)
+}
+
+// They're the same stretch, or one of them was cut off on the side that faces the other.
+spec fn Piece.may_join(self, right: Piece<L>) -> Bool {
+  (@start, @end) == (right.start, right.end) or @is_cut_at_end or right.is_cut_at_start
+}
+
+// One runs into the other or they meet at a seam, and they may be joined.
+spec fn Piece.joins<L: Equal>(self, right: Piece<L>, position: Int, pieces: [Piece<L>]) -> Bool {
+  meet_at_seam = @end == position
+    and right.start == position
+    and @label == right.label
+    and is_seam_at(position, @label, pieces)
+  @may_join(right) and (@runs_into(right, position) or meet_at_seam)
+}
+
+// Whether the item at this position belongs in one finding with the item before it.
+spec fn is_joined_at<L: Equal + Copy>(position: Int, route: [Size?], pieces: [Piece<L>]) -> Bool {
+  left = piece_at(position - 1, route, pieces) else return false
+  right = piece_at(position, route, pieces) else return false
+  left.joins(right, position, pieces)
+}
+
+// A stretch may lose some of its fringe to the next one. Otherwise only an end that was cut off may
+// be trimmed, and not at a seam. That's only for a window that couldn't see the fragment's other
+// end, and doesn't find its label in what's lost.
+spec fn Piece.may_lose_end<L: Equal>(
+  self,
+  position: Int,
+  to: Piece<L>,
+  comparison: Comparison,
+  has_neighbor: Bool,
+  pieces: [Piece<L>],
+) -> Bool {
+  (@end - position <= comparison.last_fringe
+      and to.label is not none
+      and (to.label != @label or has_neighbor))
+    or (@is_cut_at_end
+      and not comparison.ends_at_seam
+      and @start < to.window.start
+      and not to.window.finds(@label, position, @end, pieces))
+}
+
+spec fn Piece.may_lose_start<L: Equal>(
+  self,
+  position: Int,
+  to: Piece<L>,
+  comparison: Comparison,
+  pieces: [Piece<L>],
+) -> Bool {
+  (position - @start <= comparison.first_fringe
+      and to.label is not none
+      and (to.label != @label or @follows_same_label))
+    or (@is_cut_at_start
+      and not comparison.starts_at_seam
+      and to.window.end < @end
+      and not to.window.finds(@label, @start, position, pieces))
+}
+
+// Some window saw both this item and the one before it, and gave this one the label.
+spec fn is_seen_across_at<L: Equal>(position: Int, label: L?, pieces: [Piece<L>]) -> Bool {
+  any piece in pieces {
+    piece.has(position) and piece.window.start < position and piece.label == label
+  }
+}
+
+// The step's window starts here, and another saw across that place and has the step's label after
+// it.
+spec fn is_a_guess_to_join<L: Equal + Copy>(
+  position: Int,
+  step: Size?,
+  pieces: [Piece<L>],
+) -> Bool {
+  step is some(index)
+    and pieces.get(index) is some(piece)
+    and piece.window.start == position
+    and is_seen_across_at(position, piece.label, pieces)
+}
+
+// The piece is a stretch that has both this item and the one before it.
+spec fn Piece.crosses(self, position: Int) -> Bool {
+  @label is not none and @start < position < @end
+}
+
+spec fn Piece.crosses_from_seen_start<L: Equal>(self, position: Int, label: L?) -> Bool {
+  @crosses(position) and @label == label and not @is_cut_at_start
+}
+
+spec fn Piece.crosses_to_seen_end<L: Equal>(self, position: Int, label: L?) -> Bool {
+  @crosses(position) and @label == label and not @is_cut_at_end
+}
+
+spec fn is_crossed_from_seen_start<L: Equal>(position: Int, label: L?, pieces: [Piece<L>]) -> Bool {
+  any piece in pieces { piece.crosses_from_seen_start(position, label) }
+}
+
+spec fn is_crossed_to_seen_end<L: Equal>(position: Int, label: L?, pieces: [Piece<L>]) -> Bool {
+  any piece in pieces { piece.crosses_to_seen_end(position, label) }
+}
+
+spec fn Piece.crosses_from_anchor<L: Equal>(
+  self,
+  position: Int,
+  label: L?,
+  comparison: Comparison,
+) -> Bool {
+  @crosses(position) and @label == label and comparison.anchor is some(anchor) and anchor < position
+}
+
+spec fn Piece.crosses_to_anchor<L: Equal>(
+  self,
+  position: Int,
+  label: L?,
+  comparison: Comparison,
+) -> Bool {
+  @crosses(position)
+    and @label == label
+    and comparison.anchor is some(anchor)
+    and position <= anchor
+}
+
+spec fn is_past_an_anchor<L: Equal>(
+  position: Int,
+  label: L?,
+  pieces: [Piece<L>],
+  comparisons: [Comparison],
+) -> Bool {
+  any index, piece in pieces {
+    index < comparisons.size and piece.crosses_from_anchor(position, label, comparisons[index])
+  }
+}
+
+spec fn is_short_of_an_anchor<L: Equal>(
+  position: Int,
+  label: L?,
+  pieces: [Piece<L>],
+  comparisons: [Comparison],
+) -> Bool {
+  any index, piece in pieces {
+    index < comparisons.size and piece.crosses_to_anchor(position, label, comparisons[index])
+  }
+}
+
+spec fn Crossing.is_at<L: Equal>(
+  self,
+  position: Int,
+  pieces: [Piece<L>],
+  comparisons: [Comparison],
+) -> Bool {
+  every label: L? {
+    @from_seen_start.holds(label, pieces) == is_crossed_from_seen_start(position, label, pieces)
+      and @to_seen_end.holds(label, pieces) == is_crossed_to_seen_end(position, label, pieces)
+      and @from_anchor.holds(label, pieces)
+        == is_past_an_anchor(position, label, pieces, comparisons)
+      and @to_anchor.holds(label, pieces)
+        == is_short_of_an_anchor(position, label, pieces, comparisons)
+      and @seams.holds(label, pieces) == is_seam_at(position, label, pieces)
+  }
+}
+
+spec fn piece_of<L: Copy>(step: Size?, pieces: [Piece<L>]) -> Piece<L>? { pieces.get(try step) }
+
+// The label that a step of a route gives its item.
+spec fn label_of<L: Copy>(step: Size?, pieces: [Piece<L>]) -> L? { piece_of(step, pieces)?.label }
+
+// Findings from these two steps would miss an anchor, or meet at a seam.
+spec fn is_forbidden<L: Equal + Copy>(
+  position: Int,
+  left: Size?,
+  right: Size?,
+  pieces: [Piece<L>],
+  comparisons: [Comparison],
+) -> Bool {
+  (before, after) = (label_of(left, pieces), label_of(right, pieces))
+  is_short_of_an_anchor(position, before, pieces, comparisons)
+    or is_past_an_anchor(position, after, pieces, comparisons)
+    or (before == after and is_seam_at(position, before, pieces))
+}
+
+// It breaks a stretch for a finding that's read from the left piece to stop here.
+spec fn breaks_by_stopping<L: Equal + Copy>(
+  position: Int,
+  left: Size?,
+  right: Size?,
+  pieces: [Piece<L>],
+  comparisons: [Comparison],
+) -> Bool {
+  index = left else return false
+  piece = pieces.get(index) else return false
+  comparison = comparisons.get(index) else return false
+  if piece.label is none { return false }
+  if piece.is_cut_at_end and is_crossed_to_seen_end(position, piece.label, pieces) { return true }
+  if position == piece.end { return right is none and comparison.could_end_later }
+  next = piece_of(right, pieces) else return true
+  not piece.may_lose_end(position, next, comparison, is_followed(index, pieces), pieces)
+}
+
+spec fn breaks_by_starting<L: Equal + Copy>(
+  position: Int,
+  left: Size?,
+  right: Size?,
+  pieces: [Piece<L>],
+  comparisons: [Comparison],
+) -> Bool {
+  index = right else return false
+  piece = pieces.get(index) else return false
+  comparison = comparisons.get(index) else return false
+  if piece.label is none { return false }
+  if piece.is_cut_at_start and is_crossed_from_seen_start(position, piece.label, pieces) {
+    return true
+  }
+
+  if position == piece.start { return left is none and comparison.could_start_sooner }
+  previous = piece_of(left, pieces) else return true
+  not piece.may_lose_start(position, previous, comparison, pieces)
+}
+
+// Findings from the two pieces would be halves of one stretch.
+spec fn breaks_by_meeting<L: Equal + Copy>(
+  position: Int,
+  left: Size?,
+  right: Size?,
+  pieces: [Piece<L>],
+) -> Bool {
+  index = left else return false
+  before = pieces.get(index) else return false
+  after = piece_of(right, pieces) else return false
+  before.runs_into(after, position)
+    or (before.label == after.label
+      and (is_crossed_from_seen_start(position, before.label, pieces)
+        or is_crossed_to_seen_end(position, before.label, pieces))
+      and not after.follows_same_label
+      and not is_followed(index, pieces))
+}
+
+// How many breaks it costs to read the item before the position from the left step, and the item at
+// it from the right one.
+spec fn breaks_of_change<L: Equal + Copy>(
+  position: Int,
+  left: Size?,
+  right: Size?,
+  pieces: [Piece<L>],
+  comparisons: [Comparison],
+) -> Int {
+  claim result == 0 or result == 1 or result == forbidden
+
+  if left is some(one)
+      and pieces.get(one) is some(before)
+      and right is some(other)
+      and pieces.get(other) is some(after)
+      and before.joins(after, position, pieces) {
+    return Int(
+      before.window.end == after.window.start and is_seen_across_at(position, after.label, pieces)
+    )
+  }
+
+  if is_forbidden(position, left, right, pieces, comparisons) { return forbidden }
+  Int(
+    breaks_by_stopping(position, left, right, pieces, comparisons)
+      or breaks_by_starting(position, left, right, pieces, comparisons)
+      or breaks_by_meeting(position, left, right, pieces)
+  )
+}
+
+// Each window over the item gave it a label, but not all the same one.
+spec fn is_between_labels<L: Equal>(position: Int, pieces: [Piece<L>]) -> Bool {
+  pieces_differ_on_label(position, pieces) and every piece in pieces {
+    if piece.has(position) { piece.label is not none }
+  }
+}
+
+spec fn is_in_fringe<L>(
+  position: Int,
+  index: Int,
+  pieces: [Piece<L>],
+  comparisons: [Comparison],
+) -> Bool {
+  piece = pieces.get(index) else return false
+  comparison = comparisons.get(index) else return false
+  piece.has(position)
+    and (position < piece.start + comparison.first_fringe
+      or piece.end - comparison.last_fringe <= position)
+}
+
+// The item is the outermost of some fringe, or is in the fringes of stretches with different
+// labels.
+spec fn is_over_boundary<L: Equal>(
+  position: Int,
+  pieces: [Piece<L>],
+  comparisons: [Comparison],
+) -> Bool {
+  any index, piece in pieces {
+    is_in_fringe(position, index, pieces, comparisons)
+      and (position == piece.start or position == piece.end - 1 or any at, other in pieces {
+        is_in_fringe(position, at, pieces, comparisons) and other.label != piece.label
+      })
+  }
+}
+
+// It's a break to leave out any other item.
+spec fn breaks_of_leaving_out<L: Equal>(
+  position: Int,
+  step: Size?,
+  pieces: [Piece<L>],
+  comparisons: [Comparison],
+) -> Int {
+  Int(
+    step is none
+      and is_between_labels(position, pieces)
+      and not is_over_boundary(position, pieces, comparisons)
+  )
+}
+
+// The breaks that a route adds at the position, if these are its steps there and just before.
+spec fn breaks_of_step<L: Equal + Copy>(
+  position: Int,
+  left: Size?,
+  right: Size?,
+  pieces: [Piece<L>],
+  comparisons: [Comparison],
+) -> Int {
+  breaks_of_change(position, left, right, pieces, comparisons)
+    + breaks_of_leaving_out(position, right, pieces, comparisons)
+}
+
+spec fn route_breaks_at<L: Equal + Copy>(
+  position: Int,
+  route: [Size?],
+  pieces: [Piece<L>],
+  comparisons: [Comparison],
+) -> Int {
+  breaks_of_step(
+    position,
+    route.get(position - 1) else none,
+    route.get(position) else none,
+    pieces,
+    comparisons,
+  )
+}
+
+// How many breaks the route has among the items before `end`.
+spec fn route_breaks_before<L: Equal + Copy>(
+  end: Int,
+  route: [Size?],
+  pieces: [Piece<L>],
+  comparisons: [Comparison],
+) -> Int {
+  if end <= 0 or end > route.size { return 0 }
+  route_breaks_before(end - 1, route, pieces, comparisons)
+    + route_breaks_at(end - 1, route, pieces, comparisons)
+}
+
+// No other route breaks fewer stretches.
+spec fn has_fewest_breaks<L: Equal + Copy>(
+  route: [Size?],
+  pieces: [Piece<L>],
+  comparisons: [Comparison],
+) -> Bool {
+  every other: List<Size?> {
+    if other.size == route.size and is_route(other, pieces) {
+      route_breaks_before(route.size, route, pieces, comparisons)
+        <= route_breaks_before(route.size, other, pieces, comparisons)
+    }
+  }
+}
