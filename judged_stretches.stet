@@ -34,56 +34,12 @@ pub fn stretches_with_distrust<L: Equal + Copy + Owned, E>(
   edge_slack: Size = 0,
   widening: Widening = Widening {},
 ) -> JudgedStretches<L> fails Problem | E {
-  // proved.stet says how a widened answer differs from one that isn't.
-  spec is_unwidened = widening == Widening {}
-
   claim (fails Problem) == not are_valid_stretch_windows(size, windows)
 
-  // No item is in two findings, however far they're widened.
-  claim if succeeds { are_spans_apart(result.spans()) }
-
-  // All that `stretches` claims is true of what remains of the windows.
-  claim if succeeds and is_unwidened {
-    any remains: Remains<L> {
-      remains.is_of(windows, distrust, size) and any stitched: Stitched<L> {
-        stitched.is_right_for(remains.parts, size, edge_slack) and result.adds_marks_to(stitched)
-      }
-    }
-  }
-
-  claim if succeeds {
-    are_runs(result.uncovered, size)
-      and are_runs(result.doubtful, size)
-      and are_runs(result.overruled, size)
-  }
-
-  claim if succeeds {
-    every position in 0..size {
-      is_marked(position, result.uncovered)
-        == every window in windows { not window.covers(position) }
-    }
-  }
-
-  claim if succeeds {
-    every position in 0..size {
-      is_marked(position, result.doubtful) == is_label_doubtful(position, windows, distrust, size)
-    }
-  }
-
-  claim if succeeds and is_unwidened {
-    every finding in result.findings {
-      finding.is_doubtful == any position in finding.start..finding.end {
-        is_label_doubtful(position, windows, distrust, size)
-      }
-    }
-  }
-
-  // No disagreement is hidden: one that isn't marked disputed is marked overruled.
-  claim if succeeds {
-    every position in 0..size {
-      is_marked(position, result.overruled)
-        == (disagree_at(position, windows) and not is_marked(position, result.disputed))
-    }
+  // claims.stet lists these, and proved.stet says how a widened answer differs from one that isn't.
+  claim if succeeds { result.is_right_however_widened(windows, distrust, size) }
+  claim if succeeds and widening == Widening {} {
+    result.is_right_for(windows, distrust, size, edge_slack)
   }
 
   var judged = judge_stretches(size, windows, distrust, rule, edge_slack)
@@ -142,13 +98,8 @@ fn marked_without_distrust<L: Equal + Copy + Owned>(
   windows: [StretchWindow<L>],
 ) -> (List<Span>, List<Span>) {
   claim succeeds == are_valid_stretch_windows(size, windows)
-  claim if succeeds { are_runs(result.1, size) }
-  claim if succeeds {
-    every position in 0..size {
-      is_marked(position, result.0) == disagree_at(position, windows)
-        and is_marked(position, result.1) == every window in windows { not window.covers(position) }
-    }
-  }
+  claim if succeeds { mark_the_disputed(result.0, windows, size) }
+  claim if succeeds { mark_the_uncovered(result.1, windows, size) }
 
   pieces = pieces_in_order(size, windows, 0)
   prove every position in 0..size {

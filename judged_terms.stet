@@ -1,4 +1,5 @@
-// The terms in which `stretches_with_distrust` makes its claims. They're never compiled.
+// The terms in which claims.stet says what `stretches_with_distrust` returns. They're never
+// compiled.
 
 part of stitch
 
@@ -140,39 +141,6 @@ spec fn JudgedStretches.adds_marks_to<L: Equal>(self, stitched: Stitched<L>) -> 
       (judged.start, judged.end, judged.is_disputed, judged.is_partial)
           == (plain.start, plain.end, plain.is_disputed, plain.is_partial)
         and judged.label == plain.label
-    }
-}
-
-// All that `stretches_with_distrust` claims of a result that isn't widened, in the same order.
-spec fn JudgedStretches.is_right_for<L: Equal + Copy>(
-  self,
-  windows: [StretchWindow<L>],
-  distrust: Distrust,
-  size: Int,
-  edge_slack: Int,
-) -> Bool {
-  (any remains: Remains<L> {
-    remains.is_of(windows, distrust, size) and any stitched: Stitched<L> {
-      stitched.is_right_for(remains.parts, size, edge_slack) and @adds_marks_to(stitched)
-    }
-  })
-    and are_runs(@uncovered, size)
-    and are_runs(@doubtful, size)
-    and are_runs(@overruled, size)
-    and (every position in 0..size {
-      is_marked(position, @uncovered) == every window in windows { not window.covers(position) }
-    })
-    and (every position in 0..size {
-      is_marked(position, @doubtful) == is_label_doubtful(position, windows, distrust, size)
-    })
-    and (every finding in @findings {
-      finding.is_doubtful == any position in finding.start..finding.end {
-        is_label_doubtful(position, windows, distrust, size)
-      }
-    })
-    and every position in 0..size {
-      is_marked(position, @overruled)
-        == (disagree_at(position, windows) and not is_marked(position, @disputed))
     }
 }
 

@@ -51,99 +51,11 @@ pub fn stretches<L: Equal + Copy + Owned, E>(
   edge_slack: Size = 0,
   widening: Widening = Widening {},
 ) -> Stitched<L> fails Problem | E {
-  // proved.stet says how a widened answer differs from one that isn't.
-  spec is_unwidened = widening == Widening {}
-
   claim (fails Problem) == not are_valid_stretch_windows(size, windows)
-  claim if succeeds { are_apart(result.findings, size) }
 
-  // Each item of a finding was given that label by some window.
-  claim if succeeds and is_unwidened {
-    every finding in result.findings {
-      every position in finding.start..finding.end {
-        any window in windows { window.gives(finding.label, position) }
-      }
-    }
-  }
-
-  // An item keeps a label that every window over it gave it.
-  claim if succeeds {
-    every position in 0..size {
-      every label: L {
-        if all_give(label, position, windows) { is_reported(label, position, result.findings) }
-      }
-    }
-  }
-
-  // A finding is no more than one stretch that a window reported, unless it has a fragment in it
-  // that was cut off.
-  claim if succeeds and is_unwidened {
-    every finding in result.findings {
-      any window in windows {
-        any stretch in window.stretches { window.accounts_for(stretch, finding, size, edge_slack) }
-      }
-    }
-  }
-
-  // A stretch that every window over it saw alike is reported whole, however their edges cut it. No
-  // item is in two findings, so it's reported only once.
-  claim if succeeds and is_unwidened {
-    every stretch: Stretch<L> {
-      if all_confirm(stretch, windows) {
-        any finding in result.findings { finding.reports(stretch, windows, size, edge_slack) }
-      }
-    }
-  }
-
-  // Nor is a stretch reported twice or in part because some windows missed it, or gave it another
-  // label. If a window reported all of it and saw an end, any finding of it reaches that end.
-  claim if succeeds and is_unwidened {
-    every stretch: Stretch<L> {
-      if every window in windows { window.keeps_to_ends_of(stretch) } {
-        every finding in result.findings {
-          finding.reaches_seen_ends_of(stretch, windows, size, edge_slack)
-        }
-      }
-    }
-  }
-
-  // However windows differ on its ends, a stretch that one saw whole is reported at most once, if
-  // that window also saw all of the others' versions, and none has two.
-  claim if succeeds and is_unwidened {
-    report_unambiguous_stretches_once(result.findings, windows, size, edge_slack)
-  }
-
-  // A fragment isn't reported beside a stretch with its label whose window missed it.
-  claim if succeeds and is_unwidened {
-    never_meet_at_a_seam(result.findings, windows, size, edge_slack)
-  }
-
-  // No other choice of windows breaks fewer stretches.
-  claim if succeeds and is_unwidened {
-    break_the_fewest(result.findings, windows, size, edge_slack)
-  }
-
-  // A position is marked uncovered just if no window saw it, and disputed just if two disagree.
-  claim if succeeds {
-    are_runs(result.uncovered, size) and are_runs(result.disputed, size)
-  }
-
-  claim if succeeds {
-    every position in 0..size {
-      is_marked(position, result.uncovered)
-        == every window in windows { not window.covers(position) }
-    }
-  }
-
-  claim if succeeds {
-    every position in 0..size {
-      is_marked(position, result.disputed) == disagree_at(position, windows)
-    }
-  }
-
-  claim if succeeds and is_unwidened {
-    every finding in result.findings { finding.is_marked_right(windows, size, edge_slack) }
-  }
+  // claims.stet lists these, and proved.stet says how a widened answer differs from one that isn't.
+  claim if succeeds { result.is_right_however_widened(windows, size) }
+  claim if succeeds and widening == Widening {} { result.is_right_for(windows, size, edge_slack) }
 
   var stitched = stitch_parts(size, windows, rule, edge_slack, window => window)
   stitched.widen(widening, size)
@@ -168,8 +80,7 @@ fn stitch_parts<L: Equal + Copy + Owned, E>(
   route = cheapest_route(size, pieces, edit sweep, comparisons, preferred, whole_of)
   var findings = findings_along(pieces, comparisons, route)
   mark_findings(edit findings, pieces, edit sweep)
-  proof findings_are_reported(findings, route, pieces, comparisons, windows, size, edge_slack)
-  proof nothing_is_counted_twice(findings, route, pieces, comparisons, windows, size, edge_slack)
+  proof findings_are_right(findings, route, pieces, comparisons, windows, size, edge_slack)
   prove every finding in findings { finding.is_marked_right(windows, size, edge_slack) } by {
     findings_are_marked_alike(finding, pieces, windows, size, edge_slack)
   }

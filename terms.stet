@@ -1,5 +1,5 @@
-// The terms in which `stretches` makes its claims. They only speak of what a caller passes and gets
-// back, and are never compiled.
+// The terms in which claims.stet says what `stretches` returns. They only speak of what a caller
+// passes and gets back, and are never compiled.
 
 part of stitch
 
@@ -333,41 +333,6 @@ spec fn StretchWindow.has_unambiguous<L: Equal>(
     }
 }
 
-spec fn report_unambiguous_stretches_once<L: Equal>(
-  findings: [Finding<L>],
-  windows: [StretchWindow<L>],
-  size: Int,
-  edge_slack: Int,
-) -> Bool {
-  every window in windows {
-    every own in window.stretches {
-      if window.has_unambiguous(own, windows, size, edge_slack) {
-        is_reported_at_most_once(
-          window.start + own.start,
-          window.start + own.end,
-          own.label,
-          findings,
-        )
-      }
-    }
-  }
-}
-
-spec fn never_meet_at_a_seam<L: Equal>(
-  findings: [Finding<L>],
-  windows: [StretchWindow<L>],
-  size: Int,
-  edge_slack: Int,
-) -> Bool {
-  every one in findings {
-    every other in findings {
-      if one.end == other.start and one.label == other.label {
-        not has_seam(one.end, one.label, windows, size, edge_slack)
-      }
-    }
-  }
-}
-
 // The first is one of the window's own stretches, and the second is a stretch of the whole list.
 spec fn StretchWindow.places<L: Equal>(self, own: Stretch<L>, stretch: Stretch<L>) -> Bool {
   (@start + own.start, @start + own.end) == (stretch.start, stretch.end)
@@ -413,53 +378,4 @@ spec fn Finding.reaches_seen_ends_of<L: Equal>(
       }
     }
   }
-}
-
-// All that `stretches` claims of its result, in the same order.
-spec fn Stitched.is_right_for<L: Equal + Copy>(
-  self,
-  windows: [StretchWindow<L>],
-  size: Int,
-  edge_slack: Int,
-) -> Bool {
-  are_apart(@findings, size)
-    and (every finding in @findings {
-      every position in finding.start..finding.end {
-        any window in windows { window.gives(finding.label, position) }
-      }
-    })
-    and (every position in 0..size {
-      every label: L {
-        if all_give(label, position, windows) { is_reported(label, position, @findings) }
-      }
-    })
-    and (every finding in @findings {
-      any window in windows {
-        any stretch in window.stretches { window.accounts_for(stretch, finding, size, edge_slack) }
-      }
-    })
-    and (every stretch: Stretch<L> {
-      if all_confirm(stretch, windows) {
-        any finding in @findings { finding.reports(stretch, windows, size, edge_slack) }
-      }
-    })
-    and (every stretch: Stretch<L> {
-      if every window in windows { window.keeps_to_ends_of(stretch) } {
-        every finding in @findings {
-          finding.reaches_seen_ends_of(stretch, windows, size, edge_slack)
-        }
-      }
-    })
-    and report_unambiguous_stretches_once(@findings, windows, size, edge_slack)
-    and never_meet_at_a_seam(@findings, windows, size, edge_slack)
-    and break_the_fewest(@findings, windows, size, edge_slack)
-    and are_runs(@uncovered, size)
-    and are_runs(@disputed, size)
-    and (every position in 0..size {
-      is_marked(position, @uncovered) == every window in windows { not window.covers(position) }
-    })
-    and (every position in 0..size {
-      is_marked(position, @disputed) == disagree_at(position, windows)
-    })
-    and every finding in @findings { finding.is_marked_right(windows, size, edge_slack) }
 }

@@ -118,7 +118,7 @@ proof fn finding_is_not_made_up<L: Equal + Copy>(
 }
 
 // Puts what's known of the findings in the caller's terms.
-proof fn findings_are_reported<L: Equal + Copy>(
+proof fn findings_are_right<L: Equal + Copy>(
   findings: [Finding<L>],
   route: [Size?],
   pieces: [Piece<L>],
@@ -128,23 +128,18 @@ proof fn findings_are_reported<L: Equal + Copy>(
   edge_slack: Size,
 ) {
   require are_valid_stretch_windows(size, windows), are_pieces_of(pieces, windows, size, edge_slack)
-  require route.size == size, is_route(route, pieces), are_along(findings, route, pieces)
-  require are_comparisons_of(comparisons, pieces), has_fewest_breaks(route, pieces, comparisons)
-  claim every finding in findings {
-    every position in finding.start..finding.end {
-      any window in windows { window.gives(finding.label, position) }
-    }
-  }
+  require route.size == size,
+    is_best(route, pieces, comparisons),
+    are_along(findings, route, pieces)
+  claim keep_agreed_labels(findings, windows, size)
+  claim have_given_labels(findings, windows)
+  claim join_only_fragments(findings, windows, size, edge_slack)
+  claim report_stretches_seen_alike_once(findings, windows, size, edge_slack)
+  claim reach_seen_ends_of_missed_stretches(findings, windows, size, edge_slack)
+  claim report_unambiguous_stretches_once(findings, windows, size, edge_slack)
+  claim never_meet_at_a_seam(findings, windows, size, edge_slack)
 
-  claim every finding in findings {
-    any window in windows {
-      any stretch in window.stretches { window.accounts_for(stretch, finding, size, edge_slack) }
-    }
-  } by {
-    finding_is_not_made_up(finding, route, pieces, windows, size, edge_slack)
-  }
-
-  claim every position in 0..size {
+  prove every position in 0..size {
     every label: L {
       if all_give(label, position, windows) { is_reported(label, position, findings) }
     }
@@ -152,7 +147,15 @@ proof fn findings_are_reported<L: Equal + Copy>(
     label_is_kept(label, position, findings, route, pieces, windows, size, edge_slack)
   }
 
-  claim every stretch: Stretch<L> {
+  prove every finding in findings {
+    any window in windows {
+      any stretch in window.stretches { window.accounts_for(stretch, finding, size, edge_slack) }
+    }
+  } by {
+    finding_is_not_made_up(finding, route, pieces, windows, size, edge_slack)
+  }
+
+  prove every stretch: Stretch<L> {
     if all_confirm(stretch, windows) {
       any finding in findings { finding.reports(stretch, windows, size, edge_slack) }
     }
@@ -162,7 +165,7 @@ proof fn findings_are_reported<L: Equal + Copy>(
     )
   }
 
-  claim every stretch: Stretch<L> {
+  prove every stretch: Stretch<L> {
     every finding in findings {
       if every window in windows { window.keeps_to_ends_of(stretch) } {
         finding.reaches_seen_ends_of(stretch, windows, size, edge_slack)
@@ -173,4 +176,6 @@ proof fn findings_are_reported<L: Equal + Copy>(
       finding, stretch, findings, route, pieces, comparisons, windows, size, edge_slack,
     )
   }
+
+  nothing_is_counted_twice(findings, route, pieces, comparisons, windows, size, edge_slack)
 }
