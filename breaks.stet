@@ -19,18 +19,12 @@ type Crossing {
   seams: Labels = Labels {},
 }
 
-fn Crossing.move_to<L: Equal>(
-  edit self,
-  position: Size,
-  pieces: [Piece<L>],
-  comparisons: [Comparison],
-  covering: [Size],
-) {
-  proved require are_tidy(pieces) and are_comparisons_of(comparisons, pieces)
-  proved require are_covering(covering, position, pieces)
+fn Crossing.move_to<L: Equal>(edit self, position: Size, terrain: Terrain<L>, covering: [Size]) {
+  proved require are_covering(covering, position, terrain.pieces)
 
-  claim @is_at(position, pieces, comparisons)
+  claim @is_at(position, terrain)
 
+  Terrain { pieces, comparisons } = terrain
   @from_seen_start.clear()
   @to_seen_end.clear()
   @from_anchor.clear()
@@ -83,22 +77,15 @@ fn Crossing.move_to<L: Equal>(
 
 // Whether the item before `position`, read from the left piece, and the item at it, read from the
 // right one, are in one finding.
-fn are_joined<L: Equal>(
-  pieces: [Piece<L>],
-  comparisons: [Comparison],
-  left: Size,
-  right: Size,
-  position: Size,
-) -> Bool {
-  proved require are_tidy(pieces) and are_comparisons_of(comparisons, pieces)
-  proved require may_read(left, position - 1, pieces) and may_read(right, position, pieces)
+fn Terrain.are_joined<L: Equal>(self, left: Size, right: Size, position: Size) -> Bool {
+  proved require may_read(left, position - 1, @pieces) and may_read(right, position, @pieces)
 
-  claim result == pieces[left].joins(pieces[right], position, pieces)
+  claim result == @pieces[left].joins(@pieces[right], position, @pieces)
 
-  (before, after) = (pieces[left], pieces[right])
+  (before, after) = (@pieces[left], @pieces[right])
   may_be_one(before, after)
     and (run_together(before, after, position)
-      or (comparisons[right].starts_at_seam
+      or (@comparisons[right].starts_at_seam
         and (before.end, after.start) == (position, position)
         and before.label == after.label))
 }
@@ -106,71 +93,65 @@ fn are_joined<L: Equal>(
 // How many breaks it costs to read the item before `position` from the left piece, and the item at
 // it from the right one. `is_seen_across` says that the right one's window starts here, and that
 // another window saw both items and gave this one the same label.
-fn count_breaks_of_change<L: Equal + Copy>(
-  pieces: [Piece<L>],
-  comparisons: [Comparison],
+fn Terrain.count_breaks_of_change<L: Equal + Copy>(
+  self,
   left_index: Size?,
   right_index: Size?,
   position: Size,
   crossing: Crossing,
   is_seen_across: Bool,
 ) -> Int {
-  proved require are_tidy(pieces) and are_comparisons_of(comparisons, pieces)
-  proved require crossing.is_at(position, pieces, comparisons)
-  proved require left_index is none or may_read(left_index, position - 1, pieces)
-  proved require may_read(right_index, position, pieces)
-  proved require is_seen_across == is_a_guess_to_join(position, right_index, pieces)
+  proved require crossing.is_at(position, self)
+  proved require left_index is none or may_read(left_index, position - 1, @pieces)
+  proved require may_read(right_index, position, @pieces)
+  proved require is_seen_across == is_a_guess_to_join(position, right_index, @pieces)
 
-  claim result == breaks_of_change(position, left_index, right_index, pieces, comparisons)
+  claim result == breaks_of_change(position, left_index, right_index, self)
 
   if left_index is some(left)
       and right_index is some(right)
-      and are_joined(pieces, comparisons, left, right, position) {
+      and @are_joined(left, right, position) {
     // Two windows that only touch can't tell one stretch from two, so they defer to one that can.
-    return Int(is_seen_across and pieces[left].window.end == pieces[right].window.start)
+    return Int(is_seen_across and @pieces[left].window.end == @pieces[right].window.start)
   }
 
-  if (right_index is some(right) and crossing.from_anchor.has(pieces[right].label, pieces))
-      or (left_index is some(left) and crossing.to_anchor.has(pieces[left].label, pieces))
+  if (right_index is some(right) and crossing.from_anchor.has(@pieces[right].label, @pieces))
+      or (left_index is some(left) and crossing.to_anchor.has(@pieces[left].label, @pieces))
       or (left_index is some(left)
         and right_index is some(right)
-        and crossing.seams.has(pieces[left].label, pieces)
-        and pieces[left].label == pieces[right].label) {
+        and crossing.seams.has(@pieces[left].label, @pieces)
+        and @pieces[left].label == @pieces[right].label) {
     return forbidden
   }
 
   Int(
-    (right_index is some(right)
-        and starts_badly(pieces, comparisons, left_index, right, position, crossing))
-      or (left_index is some(left)
-        and stops_badly(pieces, comparisons, left, right_index, position, crossing))
+    (right_index is some(right) and @starts_badly(left_index, right, position, crossing))
+      or (left_index is some(left) and @stops_badly(left, right_index, position, crossing))
       or (left_index is some(left)
         and right_index is some(right)
-        and meet_badly(pieces, proof_only(comparisons), left, right, position, crossing))
+        and @meet_badly(left, right, position, crossing))
   )
 }
 
 // How many breaks it costs at least, to start a finding here with the piece at `index`.
-fn least_breaks_to_start<L: Equal + Copy>(
-  pieces: [Piece<L>],
-  comparisons: [Comparison],
+fn Terrain.least_breaks_to_start<L: Equal + Copy>(
+  self,
   index: Size,
   position: Size,
   crossing: Crossing,
 ) -> Int {
-  proved require are_tidy(pieces) and are_comparisons_of(comparisons, pieces)
-  proved require crossing.is_at(position, pieces, comparisons)
-  proved require may_read(index, position, pieces)
+  proved require crossing.is_at(position, self)
+  proved require may_read(index, position, @pieces)
 
   claim every left: Size {
-    if left < pieces.size and not pieces[left].may_join(pieces[index]) {
-      result <= breaks_of_change(position, left, index, pieces, comparisons)
+    if left < @pieces.size and not @pieces[left].may_join(@pieces[index]) {
+      result <= breaks_of_change(position, left, index, self)
     }
   }
 
-  piece = pieces[index]
-  if crossing.from_anchor.has(piece.label, pieces) { return forbidden }
-  Int(piece.is_under_way(position, comparisons[index]))
+  piece = @pieces[index]
+  if crossing.from_anchor.has(piece.label, @pieces) { return forbidden }
+  Int(piece.is_under_way(position, @comparisons[index]))
 }
 
 // The position is past the stretch's start and its fringe, so a finding that starts with it here
@@ -181,76 +162,71 @@ fn Piece.is_under_way(self, position: Size, comparison: Comparison) -> Bool {
 
 // Whether it splits a stretch in two, if findings from these pieces meet. It does if they're
 // versions of each other, or if they meet inside a third and neither's window saw two stretches.
-fn meet_badly<L: Equal + Copy>(
-  pieces: [Piece<L>],
-  comparisons: ProofOnly<[Comparison]>,
+fn Terrain.meet_badly<L: Equal + Copy>(
+  self,
   left: Size,
   right: Size,
   position: Size,
   crossing: Crossing,
 ) -> Bool {
-  proved require are_tidy(pieces) and crossing.is_at(position, pieces, comparisons)
-  proved require may_read(left, position - 1, pieces) and may_read(right, position, pieces)
+  proved require crossing.is_at(position, self)
+  proved require may_read(left, position - 1, @pieces) and may_read(right, position, @pieces)
 
-  claim result == breaks_by_meeting(position, left, right, pieces)
+  claim result == breaks_by_meeting(position, left, right, @pieces)
 
-  label = pieces[left].label
-  run_together(pieces[left], pieces[right], position)
-    or (label == pieces[right].label
-      and (crossing.from_seen_start.has(label, pieces) or crossing.to_seen_end.has(label, pieces))
-      and not pieces[right].follows_same_label
-      and not is_followed_by_same_label(pieces, left))
+  label = @pieces[left].label
+  run_together(@pieces[left], @pieces[right], position)
+    or (label == @pieces[right].label
+      and (crossing.from_seen_start.has(label, @pieces) or crossing.to_seen_end.has(label, @pieces))
+      and not @pieces[right].follows_same_label
+      and not is_followed_by_same_label(@pieces, left))
 }
 
 // How many items of their fringes two stretches lose, if they meet here.
-fn trimmed_between<L: Equal>(
-  pieces: [Piece<L>],
-  comparisons: [Comparison],
+fn Terrain.trimmed_between<L: Equal>(
+  self,
   left_index: Size?,
   right_index: Size?,
   position: Size,
 ) -> Int {
-  proved require are_tidy(pieces) and are_comparisons_of(comparisons, pieces)
-  proved require left_index is none or may_read(left_index, position - 1, pieces)
-  proved require may_read(right_index, position, pieces)
+  proved require left_index is none or may_read(left_index, position - 1, @pieces)
+  proved require may_read(right_index, position, @pieces)
 
   left = left_index else return 0
   right = right_index else return 0
-  if are_joined(pieces, comparisons, left, right, position) { return 0 }
+  if @are_joined(left, right, position) { return 0 }
 
-  (after, before) = (pieces[left].end - position, position - pieces[right].start)
-  (if after <= comparisons[left].last_fringe { after } else { 0 })
-    + (if before <= comparisons[right].first_fringe { before } else { 0 })
+  (after, before) = (@pieces[left].end - position, position - @pieces[right].start)
+  (if after <= @comparisons[left].last_fringe { after } else { 0 })
+    + (if before <= @comparisons[right].first_fringe { before } else { 0 })
 }
 
 // Whether it spoils a stretch to stop reading the piece at `index` just before `position`.
-fn stops_badly<L: Equal + Copy>(
-  pieces: [Piece<L>],
-  comparisons: [Comparison],
+fn Terrain.stops_badly<L: Equal + Copy>(
+  self,
   index: Size,
   next: Size?,
   position: Size,
   crossing: Crossing,
 ) -> Bool {
-  proved require are_tidy(pieces) and are_comparisons_of(comparisons, pieces)
-  proved require crossing.is_at(position, pieces, comparisons)
-  proved require may_read(index, position - 1, pieces) and may_read(next, position, pieces)
+  proved require crossing.is_at(position, self)
+  proved require may_read(index, position - 1, @pieces) and may_read(next, position, @pieces)
 
-  claim result == breaks_by_stopping(position, index, next, pieces, comparisons)
+  claim result == breaks_by_stopping(position, index, next, self)
 
-  piece = pieces[index]
+  piece = @pieces[index]
   if piece.label is none { return false }
 
   // A fragment can't stand in for a stretch that another window followed to its real end.
-  if piece.is_cut_at_end and crossing.to_seen_end.has(piece.label, pieces) { return true }
-  if position == piece.end { return next is none and comparisons[index].could_end_later }
+  if piece.is_cut_at_end and crossing.to_seen_end.has(piece.label, @pieces) { return true }
+  if position == piece.end { return next is none and @comparisons[index].could_end_later }
 
   // It may lose some of its fringe to the next stretch, since windows differ on where the two meet.
   // If that has the same label, its own window has to have seen two stretches as well.
   right = next else return true
-  if piece.end - position <= comparisons[index].last_fringe
-      and pieces[right].label is not none
-      and (pieces[right].label != piece.label or is_followed_by_same_label(pieces, index)) {
+  if piece.end - position <= @comparisons[index].last_fringe
+      and @pieces[right].label is not none
+      and (@pieces[right].label != piece.label or is_followed_by_same_label(@pieces, index)) {
     return false
   }
 
@@ -258,46 +234,44 @@ fn stops_badly<L: Equal + Copy>(
   // But if that window saw all of the fragment's items, the fragment is kept or dropped as a whole.
   // And if it finds the same label in what would be trimmed, the two should be joined, as they
   // should at a seam.
-  window = pieces[right].window
+  window = @pieces[right].window
   not piece.is_cut_at_end
-    or comparisons[index].ends_at_seam
+    or @comparisons[index].ends_at_seam
     or window.start <= piece.start
-    or window.finds_before(piece.end, piece.label, pieces[right..])
+    or window.finds_before(piece.end, piece.label, @pieces[right..])
 }
 
 // The mirror image of stops_badly.
-fn starts_badly<L: Equal + Copy>(
-  pieces: [Piece<L>],
-  comparisons: [Comparison],
+fn Terrain.starts_badly<L: Equal + Copy>(
+  self,
   previous: Size?,
   index: Size,
   position: Size,
   crossing: Crossing,
 ) -> Bool {
-  proved require are_tidy(pieces) and are_comparisons_of(comparisons, pieces)
-  proved require crossing.is_at(position, pieces, comparisons)
-  proved require previous is none or may_read(previous, position - 1, pieces)
-  proved require may_read(index, position, pieces)
+  proved require crossing.is_at(position, self)
+  proved require previous is none or may_read(previous, position - 1, @pieces)
+  proved require may_read(index, position, @pieces)
 
-  claim result == breaks_by_starting(position, previous, index, pieces, comparisons)
+  claim result == breaks_by_starting(position, previous, index, self)
 
-  piece = pieces[index]
+  piece = @pieces[index]
   if piece.label is none { return false }
-  if piece.is_cut_at_start and crossing.from_seen_start.has(piece.label, pieces) { return true }
+  if piece.is_cut_at_start and crossing.from_seen_start.has(piece.label, @pieces) { return true }
   if position == piece.start {
-    return previous is none and comparisons[index].could_start_sooner
+    return previous is none and @comparisons[index].could_start_sooner
   }
 
   left = previous else return true
-  if position - piece.start <= comparisons[index].first_fringe
-      and pieces[left].label is not none
-      and (pieces[left].label != piece.label or piece.follows_same_label) {
+  if position - piece.start <= @comparisons[index].first_fringe
+      and @pieces[left].label is not none
+      and (@pieces[left].label != piece.label or piece.follows_same_label) {
     return false
   }
 
-  window = pieces[left].window
+  window = @pieces[left].window
   not piece.is_cut_at_start
-    or comparisons[index].starts_at_seam
+    or @comparisons[index].starts_at_seam
     or piece.end <= window.end
-    or window.finds_from(piece.start, piece.label, pieces[..left + 1])
+    or window.finds_from(piece.start, piece.label, @pieces[..left + 1])
 }

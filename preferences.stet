@@ -60,20 +60,13 @@ fn is_preferred<L: Equal>(label: L?, preferred: Size?, pieces: [Piece<L>]) -> Bo
   preferred is some(index) and pieces[index].label == label
 }
 
-fn Clash.move_to<L: Equal>(
-  edit self,
-  position: Size,
-  pieces: [Piece<L>],
-  comparisons: [Comparison],
-  covering: [Size],
-) {
-  proved require are_covering(covering, position, pieces) and comparisons.size == pieces.size
+fn Clash.move_to<L: Equal>(edit self, position: Size, terrain: Terrain<L>, covering: [Size]) {
+  proved require are_covering(covering, position, terrain.pieces)
 
-  claim @is_between_labels == is_between_labels(position, pieces)
-  claim if @is_between_labels {
-    @is_over_boundary == is_over_boundary(position, pieces, comparisons)
-  }
+  claim @is_between_labels == is_between_labels(position, terrain.pieces)
+  claim if @is_between_labels { @is_over_boundary == is_over_boundary(position, terrain) }
 
+  Terrain { pieces, comparisons } = terrain
   @fringes.clear()
   @is_over_boundary = false
   @is_between_labels = covering.all(index => pieces[index].label is not none)
@@ -81,13 +74,13 @@ fn Clash.move_to<L: Equal>(
   if not @is_between_labels { return }
 
   for at, index in covering {
-    invariant every each in @fringes.examples { is_in_fringe(position, each, pieces, comparisons) }
+    invariant every each in @fringes.examples { is_in_fringe(position, each, terrain) }
     invariant @fringes.examples.size <= 1
       or (@is_over_boundary
         and pieces[@fringes.examples[0]].label != pieces[@fringes.examples[1]].label)
-    invariant if @is_over_boundary { is_over_boundary(position, pieces, comparisons) }
+    invariant if @is_over_boundary { is_over_boundary(position, terrain) }
     invariant @is_over_boundary or every done in 0..at {
-      if is_in_fringe(position, covering[done], pieces, comparisons) {
+      if is_in_fringe(position, covering[done], terrain) {
         @fringes.holds(pieces[covering[done]].label, pieces)
           and pieces[covering[done]].start < position < pieces[covering[done]].end - 1
       }
@@ -108,13 +101,15 @@ fn Clash.mistake_of<L: Equal>(
   index: Size?,
   position: Size,
   preferred: Size?,
-  pieces: [Piece<L>],
-  comparisons: [Comparison],
+  terrain: Terrain<L>,
 ) -> Mistake? {
+  Terrain { pieces, comparisons } = terrain
   at = preferred else return :mislabeled
   preferred_piece = pieces[at]
-  own = index
-    else return if @fringes.has(preferred_piece.label, pieces) { :misplaced } else { :mislabeled }
+  own = index else {
+    return if @fringes.has(preferred_piece.label, pieces) { :misplaced } else { :mislabeled }
+  }
+
   piece = pieces[own]
   if piece.label != preferred_piece.label {
     is_at_boundary =

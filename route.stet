@@ -35,18 +35,15 @@ type Candidate { step: Size, cost: Cost }
 // out.
 fn cheapest_route<L: Equal + Copy + Owned>(
   size: Size,
-  pieces: [Piece<L>],
+  terrain: Terrain<L>,
   edit sweep: Sweep,
-  comparisons: [Comparison],
   take preferred: List<Size?>,
   whole_of: fn(Place) -> Place,
 ) -> List<Size?> {
-  proved require are_tidy(pieces)
-    and is_over(pieces, sweep)
-    and are_comparisons_of(comparisons, pieces)
+  proved require is_over(terrain.pieces, sweep)
 
-  claim result.size == size and is_route(result, pieces)
-  claim has_fewest_breaks(result, pieces, comparisons) and sweep.spans == old sweep.spans
+  claim result.size == size and is_route(result, terrain.pieces)
+  claim has_fewest_breaks(result, terrain) and sweep.spans == old sweep.spans
 
   // The first step stands before the list, so that every other has one before it.
   var steps: List<Step> = [
@@ -57,16 +54,15 @@ fn cheapest_route<L: Equal + Copy + Owned>(
   var next = List<Candidate>(), ways = List<(Size, Cost)>()
   var crossing = Crossing {}, clash = Clash {}
   for position in 0..size {
-    invariant are_ends_at(position - 1, candidates, steps, pieces, comparisons)
-      and are_by_cost(candidates)
-    invariant are_unbeaten(position, size, candidates, steps, pieces, comparisons)
+    invariant are_ends_at(position - 1, candidates, steps, terrain) and are_by_cost(candidates)
+    invariant are_unbeaten(position, size, candidates, steps, terrain)
 
     sweep.move_to(position)
     if sweep.covering.is_empty() {
       prove every candidate in candidates {
-        breaks_of_step(position, steps[candidate.step].piece, none, pieces, comparisons) == 0
+        breaks_of_step(position, steps[candidate.step].piece, none, terrain) == 0
       } by {
-        nothing_is_broken_by_a_gap(position, steps[candidate.step].piece, pieces, comparisons)
+        nothing_is_broken_by_a_gap(position, steps[candidate.step].piece, terrain)
       }
 
       steps.push(Step {
@@ -82,14 +78,13 @@ fn cheapest_route<L: Equal + Copy + Owned>(
     }
 
     covering = sweep.covering[..]
-    crossing.move_to(position, pieces, comparisons, covering)
-    clash.move_to(position, pieces, comparisons, covering)
-    find_ways_in(edit ways, candidates, steps, pieces, comparisons, covering, position, crossing)
+    crossing.move_to(position, terrain, covering)
+    clash.move_to(position, terrain, covering)
+    find_ways_in(edit ways, candidates, steps, terrain, covering, position, crossing)
     next.clear()
     for at, index in covering {
-      invariant next.size == at
-        and (at == 0 or are_ends_at(position, next, steps, pieces, comparisons))
-      invariant are_ends_at(position - 1, candidates, steps, pieces, comparisons)
+      invariant next.size == at and (at == 0 or are_ends_at(position, next, steps, terrain))
+      invariant are_ends_at(position - 1, candidates, steps, terrain)
 
       invariant every done in 0..at {
         steps[next[done].step].piece == some(covering[done])
@@ -99,14 +94,13 @@ fn cheapest_route<L: Equal + Copy + Owned>(
             position,
             candidates,
             steps,
-            pieces,
-            comparisons,
+            terrain,
           )
       }
 
       var (previous, cost) = ways[at]
-      cost.add(clash.mistake_of(index, position, preferred[position], pieces, comparisons))
-      cost.minus_margins -= whole_of(pieces[index].window).margin(position)
+      cost.add(clash.mistake_of(index, position, preferred[position], terrain))
+      cost.minus_margins -= whole_of(terrain.pieces[index].window).margin(position)
       next.push(Candidate { step: steps.size, cost })
       steps.push(Step {
         piece: index,
@@ -118,9 +112,9 @@ fn cheapest_route<L: Equal + Copy + Owned>(
 
     if clash.is_between_labels {
       var (previous, cost) =
-        cheapest_way_in(candidates, steps, pieces, comparisons, none, position, crossing, false)
+        cheapest_way_in(candidates, steps, terrain, none, position, crossing, false)
       cost.breaks += Int(not clash.is_over_boundary)
-      cost.add(clash.mistake_of(none, position, preferred[position], pieces, comparisons))
+      cost.add(clash.mistake_of(none, position, preferred[position], terrain))
       cost.left_out += 1
       next.push(Candidate { step: steps.size, cost })
       steps.push(Step {
@@ -130,26 +124,26 @@ fn cheapest_route<L: Equal + Copy + Owned>(
         breaks: proof_only(cost.breaks),
       })
 
-      prove is_reached(none, position, next, candidates, steps, pieces, comparisons)
+      prove is_reached(none, position, next, candidates, steps, terrain)
     }
 
     prove every index in covering {
-      is_reached(index, position, next, candidates, steps, pieces, comparisons)
+      is_reached(index, position, next, candidates, steps, terrain)
     }
 
-    proof next_are_unbeaten(position, size, candidates, next, steps, pieces, comparisons)
+    proof next_are_unbeaten(position, size, candidates, next, steps, terrain)
 
     next.sort_with((a, b) => {
       if a.cost != b.cost { return a.cost < b.cost }
-      steps[a.step].rank(position, pieces, whole_of)
-        < steps[b.step].rank(position, pieces, whole_of)
+      steps[a.step].rank(position, terrain.pieces, whole_of)
+        < steps[b.step].rank(position, terrain.pieces, whole_of)
     })
 
     swap(edit candidates, edit next)
   }
 
   drop(preferred)
-  route_ending_at<L>(steps, candidates[0].step, size, proof_only(pieces), proof_only(comparisons))
+  route_ending_at<L>(steps, candidates[0].step, size, proof_only(terrain))
 }
 
 fn Cost.add(edit self, mistake: Mistake?) {
@@ -173,72 +167,53 @@ fn find_ways_in<L: Equal + Copy>(
   edit ways: List<(Size, Cost)>,
   candidates: [Candidate],
   steps: [Step],
-  pieces: [Piece<L>],
-  comparisons: [Comparison],
+  terrain: Terrain<L>,
   covering: [Size],
   position: Size,
   crossing: Crossing,
 ) {
-  proved require are_tidy(pieces)
-    and are_comparisons_of(comparisons, pieces)
-    and are_covering(covering, position, pieces)
-  proved require are_ends_at(position - 1, candidates, steps, pieces, comparisons)
-    and are_by_cost(candidates)
-  proved require crossing.is_at(position, pieces, comparisons)
+  proved require are_covering(covering, position, terrain.pieces)
+  proved require are_ends_at(position - 1, candidates, steps, terrain) and are_by_cost(candidates)
+  proved require crossing.is_at(position, terrain)
 
   claim ways.size == covering.size
   claim every at, way in ways {
-    is_way_in(way.0, way.1.breaks, covering[at], position, candidates, steps, pieces, comparisons)
+    is_way_in(way.0, way.1.breaks, covering[at], position, candidates, steps, terrain)
   }
 
   ways.clear()
   for at, index in covering {
     invariant ways.size == at and every done, way in ways {
-      is_way_in(
-        way.0,
-        way.1.breaks,
-        covering[done],
-        position,
-        candidates,
-        steps,
-        pieces,
-        comparisons,
-      )
+      is_way_in(way.0, way.1.breaks, covering[done], position, candidates, steps, terrain)
     }
 
     // Where windows overlap deeply, hundreds may have the very same stretch.
-    if find_twin(index, covering[..at], position, pieces, comparisons) is some(twin) {
-      proof twins_cost_the_same(position, index, covering[twin], pieces, comparisons)
+    if find_twin(index, covering[..at], position, terrain) is some(twin) {
+      proof twins_cost_the_same(position, index, covering[twin], terrain)
       ways.push(ways[twin])
       continue
     }
 
-    piece = pieces[index]
+    piece = terrain.pieces[index]
     is_seen_across = piece.window.start == position
       and covering.any(
-        other => pieces[other].window.start < position and pieces[other].label == piece.label
+        other => terrain.pieces[other].window.start < position
+          and terrain.pieces[other].label == piece.label
       )
 
     ways.push(
-      cheapest_way_in(
-        candidates, steps, pieces, comparisons, index, position, crossing, is_seen_across,
-      )
+      cheapest_way_in(candidates, steps, terrain, index, position, crossing, is_seen_across)
     )
   }
 }
 
 // Finds a piece among `earlier` that costs the same to get into as the one at `index`.
-fn find_twin<L: Equal>(
-  index: Size,
-  earlier: [Size],
-  position: Size,
-  pieces: [Piece<L>],
-  comparisons: [Comparison],
-) -> Size? {
+fn find_twin<L: Equal>(index: Size, earlier: [Size], position: Size, terrain: Terrain<L>) -> Size? {
   claim if result is some(at) {
-    at < earlier.size and are_twins(position, index, earlier[at], pieces, comparisons)
+    at < earlier.size and are_twins(position, index, earlier[at], terrain)
   }
 
+  Terrain { pieces, comparisons } = terrain
   piece = pieces[index]
   if not piece.is_under_way(position, comparisons[index]) { return none }
   for at, other in reverse earlier {
@@ -256,37 +231,24 @@ fn find_twin<L: Equal>(
 fn cheapest_way_in<L: Equal + Copy>(
   candidates: [Candidate],
   steps: [Step],
-  pieces: [Piece<L>],
-  comparisons: [Comparison],
+  terrain: Terrain<L>,
   index: Size?,
   position: Size,
   crossing: Crossing,
   is_seen_across: Bool,
 ) -> (Size, Cost) {
-  proved require are_tidy(pieces)
-    and are_comparisons_of(comparisons, pieces)
-    and may_read(index, position, pieces)
-  proved require are_ends_at(position - 1, candidates, steps, pieces, comparisons)
-    and are_by_cost(candidates)
-  proved require crossing.is_at(position, pieces, comparisons)
-  proved require is_seen_across == is_a_guess_to_join(position, index, pieces)
+  proved require may_read(index, position, terrain.pieces)
+  proved require are_ends_at(position - 1, candidates, steps, terrain) and are_by_cost(candidates)
+  proved require crossing.is_at(position, terrain)
+  proved require is_seen_across == is_a_guess_to_join(position, index, terrain.pieces)
 
-  spec for_item = breaks_of_leaving_out(position, index, pieces, comparisons)
+  spec for_item = breaks_of_leaving_out(position, index, terrain)
 
-  claim is_way_in(
-    result.0,
-    result.1.breaks + for_item,
-    index,
-    position,
-    candidates,
-    steps,
-    pieces,
-    comparisons,
-  )
+  claim is_way_in(result.0, result.1.breaks + for_item, index, position, candidates, steps, terrain)
 
   // Where windows overlap deeply, this lets most candidates be passed over at a glance.
   least_unjoined = if index is some(right) {
-    least_breaks_to_start(pieces, comparisons, right, position, crossing)
+    terrain.least_breaks_to_start(right, position, crossing)
   } else {
     0
   }
@@ -296,12 +258,12 @@ fn cheapest_way_in<L: Equal + Copy>(
     invariant at == 0 or any done in 0..at {
       candidates[done].step == best.step
         and best.cost.breaks + for_item
-          == candidates[done].breaks_if_followed_by(index, position, steps, pieces, comparisons)
+          == candidates[done].breaks_if_followed_by(index, position, steps, terrain)
     }
 
     invariant every done in 0..at {
       best.cost.breaks + for_item
-        <= candidates[done].breaks_if_followed_by(index, position, steps, pieces, comparisons)
+        <= candidates[done].breaks_if_followed_by(index, position, steps, terrain)
     }
 
     if at > 0 and candidate.cost >= best.cost { break }
@@ -311,17 +273,12 @@ fn cheapest_way_in<L: Equal + Copy>(
         and candidate.cost.breaks + least_unjoined >= best.cost.breaks
         and left is some(before)
         and index is some(right)
-        and not may_be_one(pieces[before], pieces[right]) {
+        and not may_be_one(terrain.pieces[before], terrain.pieces[right]) {
       continue
     }
 
-    breaks =
-      count_breaks_of_change(pieces, comparisons, left, index, position, crossing, is_seen_across)
-    trimmed = if breaks == 0 {
-      trimmed_between(pieces, comparisons, left, index, position)
-    } else {
-      0
-    }
+    breaks = terrain.count_breaks_of_change(left, index, position, crossing, is_seen_across)
+    trimmed = if breaks == 0 { terrain.trimmed_between(left, index, position) } else { 0 }
 
     var cost = candidate.cost
     cost.breaks += breaks
@@ -337,16 +294,15 @@ fn route_ending_at<L: Equal + Copy>(
   steps: [Step],
   last: Size,
   size: Size,
-  pieces: ProofOnly<[Piece<L>]>,
-  comparisons: ProofOnly<[Comparison]>,
+  terrain: ProofOnly<Terrain<L>>,
 ) -> List<Size?> {
-  proved require are_linked(steps, pieces)
-    and are_counted(steps, pieces, comparisons)
+  proved require are_linked(steps, terrain.pieces)
+    and are_counted(steps, terrain)
     and last < steps.size
     and steps[last].position == size - 1
 
-  claim result.size == size and is_route(result, pieces)
-  claim route_breaks_before(size, result, pieces, comparisons) == steps[last].breaks
+  claim result.size == size and is_route(result, terrain.pieces)
+  claim route_breaks_before(size, result, terrain) == steps[last].breaks
 
   var route = List<Size?>.filled(size, none), step = last
   for position in reverse 0..size {
@@ -360,6 +316,6 @@ fn route_ending_at<L: Equal + Copy>(
     step = steps[step].previous
   }
 
-  proof breaks_are_as_counted(size, route, last, steps, pieces, comparisons)
+  proof breaks_are_as_counted(size, route, last, steps, terrain)
   route
 }

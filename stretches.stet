@@ -76,11 +76,11 @@ fn stitch_parts<L: Equal + Copy + Owned, E>(
   pieces = pieces_in_order(size, windows, edge_slack)
   var sweep = sweep_over(pieces)
   preferred = preferred_pieces(size, pieces, edit sweep, rule, whole_of)
-  comparisons = comparisons_of(pieces, edit sweep, preferred)
-  route = cheapest_route(size, pieces, edit sweep, comparisons, preferred, whole_of)
-  var findings = findings_along(pieces, comparisons, route)
+  terrain = compare_versions(pieces, edit sweep, preferred)
+  route = cheapest_route(size, terrain, edit sweep, preferred, whole_of)
+  var findings = findings_along(terrain, route)
   mark_findings(edit findings, pieces, edit sweep)
-  proof findings_are_right(findings, route, pieces, comparisons, windows, size, edge_slack)
+  proof findings_are_right(findings, route, terrain, windows, size, edge_slack)
   prove every finding in findings { finding.is_marked_right(windows, size, edge_slack) } by {
     findings_are_marked_alike(finding, pieces, windows, size, edge_slack)
   }
@@ -98,36 +98,33 @@ fn stitch_parts<L: Equal + Copy + Owned, E>(
 // A route has the index of the piece that each position is read from, or none if it's uncovered or
 // left out.
 fn findings_along<L: Equal + Copy + Owned>(
-  pieces: [Piece<L>],
-  comparisons: [Comparison],
+  terrain: Terrain<L>,
   route: [Size?],
 ) -> List<Finding<L>> {
-  proved require are_tidy(pieces)
-    and are_comparisons_of(comparisons, pieces)
-    and is_route(route, pieces)
+  proved require is_route(route, terrain.pieces)
 
-  claim are_along(result, route, pieces)
+  claim are_along(result, route, terrain.pieces)
   claim every finding in result { not finding.is_disputed }
 
   var findings = List<Finding<L>>()
   for position, step in route {
     invariant are_apart(findings, position)
-    invariant every finding in findings { follows(finding, route, pieces) }
+    invariant every finding in findings { follows(finding, route, terrain.pieces) }
     invariant every done in 0..position {
-      if piece_at(done, route, pieces)?.label is not none { is_found(done, findings) }
+      if piece_at(done, route, terrain.pieces)?.label is not none { is_found(done, findings) }
     }
 
     invariant if position > 0
         and route[position - 1] is some(last)
-        and pieces[last].label is not none {
+        and terrain.pieces[last].label is not none {
       findings.size > 0 and findings[findings.size - 1].end == position
     }
 
     index = step else continue
-    label = pieces[index].label else continue
+    label = terrain.pieces[index].label else continue
     is_joined = position > 0
       and route[position - 1] is some(left)
-      and are_joined(pieces, comparisons, left, index, position)
+      and terrain.are_joined(left, index, position)
 
     if is_joined {
       findings[findings.size - 1].end = position + 1

@@ -6,6 +6,11 @@
 
 part of stitch
 
+// What a route goes over: all the windows' pieces, and how each compares with its versions. Other
+// code names a piece by its index in both lists.
+type Terrain<L: Equal> { pieces: [Piece<L>], comparisons: List<Comparison> }
+  claim are_tidy(@pieces) and are_comparisons_of(@comparisons, @pieces)
+
 // What comes of comparing a piece with its versions. The fringes give a finding with its label more
 // places to start and stop, and the other fields give it fewer.
 type Comparison {
@@ -31,15 +36,16 @@ type Comparison {
 // if a window saw the stretch whole, and saw all of that.
 type Versions { of: Size, reach: Span, comparison: Comparison }
 
-// Returns each piece's comparison. `preferred` is from preferred_pieces.
-fn comparisons_of<L: Equal + Copy>(
+// `preferred` is from preferred_pieces.
+fn compare_versions<L: Equal + Copy>(
   pieces: [Piece<L>],
   edit sweep: Sweep,
   preferred: [Size?],
-) -> List<Comparison> {
+) -> Terrain<L> {
+  from pieces
   proved require are_tidy(pieces) and is_over(pieces, sweep)
 
-  claim are_comparisons_of(result, pieces) and sweep.spans == old sweep.spans
+  claim identical(result.pieces, pieces) and sweep.spans == old sweep.spans
 
   sweep.rewind()
   var comparisons = List.filled(pieces.size, Comparison {})
@@ -78,7 +84,7 @@ fn comparisons_of<L: Equal + Copy>(
     comparisons[index] = versions.comparison_for(piece, proof_only(pieces))
   }
 
-  comparisons
+  Terrain { pieces, comparisons }
 }
 
 // Takes account of where the piece's own window ends.

@@ -145,42 +145,29 @@ spec fn Piece.crosses_to_anchor<L: Equal>(
     and position <= anchor
 }
 
-spec fn is_past_an_anchor<L: Equal>(
-  position: Int,
-  label: L?,
-  pieces: [Piece<L>],
-  comparisons: [Comparison],
-) -> Bool {
-  any index, piece in pieces {
-    index < comparisons.size and piece.crosses_from_anchor(position, label, comparisons[index])
+spec fn is_past_an_anchor<L: Equal>(position: Int, label: L?, terrain: Terrain<L>) -> Bool {
+  any index, piece in terrain.pieces {
+    index < terrain.comparisons.size
+      and piece.crosses_from_anchor(position, label, terrain.comparisons[index])
   }
 }
 
-spec fn is_short_of_an_anchor<L: Equal>(
-  position: Int,
-  label: L?,
-  pieces: [Piece<L>],
-  comparisons: [Comparison],
-) -> Bool {
-  any index, piece in pieces {
-    index < comparisons.size and piece.crosses_to_anchor(position, label, comparisons[index])
+spec fn is_short_of_an_anchor<L: Equal>(position: Int, label: L?, terrain: Terrain<L>) -> Bool {
+  any index, piece in terrain.pieces {
+    index < terrain.comparisons.size
+      and piece.crosses_to_anchor(position, label, terrain.comparisons[index])
   }
 }
 
-spec fn Crossing.is_at<L: Equal>(
-  self,
-  position: Int,
-  pieces: [Piece<L>],
-  comparisons: [Comparison],
-) -> Bool {
+spec fn Crossing.is_at<L: Equal>(self, position: Int, terrain: Terrain<L>) -> Bool {
   every label: L? {
-    @from_seen_start.holds(label, pieces) == is_crossed_from_seen_start(position, label, pieces)
-      and @to_seen_end.holds(label, pieces) == is_crossed_to_seen_end(position, label, pieces)
-      and @from_anchor.holds(label, pieces)
-        == is_past_an_anchor(position, label, pieces, comparisons)
-      and @to_anchor.holds(label, pieces)
-        == is_short_of_an_anchor(position, label, pieces, comparisons)
-      and @seams.holds(label, pieces) == is_seam_at(position, label, pieces)
+    @from_seen_start.holds(label, terrain.pieces)
+        == is_crossed_from_seen_start(position, label, terrain.pieces)
+      and @to_seen_end.holds(label, terrain.pieces)
+        == is_crossed_to_seen_end(position, label, terrain.pieces)
+      and @from_anchor.holds(label, terrain.pieces) == is_past_an_anchor(position, label, terrain)
+      and @to_anchor.holds(label, terrain.pieces) == is_short_of_an_anchor(position, label, terrain)
+      and @seams.holds(label, terrain.pieces) == is_seam_at(position, label, terrain.pieces)
   }
 }
 
@@ -194,13 +181,12 @@ spec fn is_forbidden<L: Equal + Copy>(
   position: Int,
   left: Size?,
   right: Size?,
-  pieces: [Piece<L>],
-  comparisons: [Comparison],
+  terrain: Terrain<L>,
 ) -> Bool {
-  (before, after) = (label_of(left, pieces), label_of(right, pieces))
-  is_short_of_an_anchor(position, before, pieces, comparisons)
-    or is_past_an_anchor(position, after, pieces, comparisons)
-    or (before == after and is_seam_at(position, before, pieces))
+  (before, after) = (label_of(left, terrain.pieces), label_of(right, terrain.pieces))
+  is_short_of_an_anchor(position, before, terrain)
+    or is_past_an_anchor(position, after, terrain)
+    or (before == after and is_seam_at(position, before, terrain.pieces))
 }
 
 // It breaks a stretch for a finding that's read from the left piece to stop here.
@@ -208,37 +194,44 @@ spec fn breaks_by_stopping<L: Equal + Copy>(
   position: Int,
   left: Size?,
   right: Size?,
-  pieces: [Piece<L>],
-  comparisons: [Comparison],
+  terrain: Terrain<L>,
 ) -> Bool {
   index = left else return false
-  piece = pieces.get(index) else return false
-  comparison = comparisons.get(index) else return false
+  piece = terrain.pieces.get(index) else return false
+  comparison = terrain.comparisons.get(index) else return false
   if piece.label is none { return false }
-  if piece.is_cut_at_end and is_crossed_to_seen_end(position, piece.label, pieces) { return true }
+  if piece.is_cut_at_end and is_crossed_to_seen_end(position, piece.label, terrain.pieces) {
+    return true
+  }
+
   if position == piece.end { return right is none and comparison.could_end_later }
-  next = piece_of(right, pieces) else return true
-  not piece.may_lose_end(position, next, comparison, is_followed(index, pieces), pieces)
+  next = piece_of(right, terrain.pieces) else return true
+  not piece.may_lose_end(
+    position,
+    next,
+    comparison,
+    is_followed(index, terrain.pieces),
+    terrain.pieces,
+  )
 }
 
 spec fn breaks_by_starting<L: Equal + Copy>(
   position: Int,
   left: Size?,
   right: Size?,
-  pieces: [Piece<L>],
-  comparisons: [Comparison],
+  terrain: Terrain<L>,
 ) -> Bool {
   index = right else return false
-  piece = pieces.get(index) else return false
-  comparison = comparisons.get(index) else return false
+  piece = terrain.pieces.get(index) else return false
+  comparison = terrain.comparisons.get(index) else return false
   if piece.label is none { return false }
-  if piece.is_cut_at_start and is_crossed_from_seen_start(position, piece.label, pieces) {
+  if piece.is_cut_at_start and is_crossed_from_seen_start(position, piece.label, terrain.pieces) {
     return true
   }
 
   if position == piece.start { return left is none and comparison.could_start_sooner }
-  previous = piece_of(left, pieces) else return true
-  not piece.may_lose_start(position, previous, comparison, pieces)
+  previous = piece_of(left, terrain.pieces) else return true
+  not piece.may_lose_start(position, previous, comparison, terrain.pieces)
 }
 
 // Findings from the two pieces would be halves of one stretch.
@@ -265,26 +258,26 @@ spec fn breaks_of_change<L: Equal + Copy>(
   position: Int,
   left: Size?,
   right: Size?,
-  pieces: [Piece<L>],
-  comparisons: [Comparison],
+  terrain: Terrain<L>,
 ) -> Int {
   claim result == 0 or result == 1 or result == forbidden
 
   if left is some(one)
-      and pieces.get(one) is some(before)
+      and terrain.pieces.get(one) is some(before)
       and right is some(other)
-      and pieces.get(other) is some(after)
-      and before.joins(after, position, pieces) {
+      and terrain.pieces.get(other) is some(after)
+      and before.joins(after, position, terrain.pieces) {
     return Int(
-      before.window.end == after.window.start and is_seen_across_at(position, after.label, pieces)
+      before.window.end == after.window.start
+        and is_seen_across_at(position, after.label, terrain.pieces)
     )
   }
 
-  if is_forbidden(position, left, right, pieces, comparisons) { return forbidden }
+  if is_forbidden(position, left, right, terrain) { return forbidden }
   Int(
-    breaks_by_stopping(position, left, right, pieces, comparisons)
-      or breaks_by_starting(position, left, right, pieces, comparisons)
-      or breaks_by_meeting(position, left, right, pieces)
+    breaks_by_stopping(position, left, right, terrain)
+      or breaks_by_starting(position, left, right, terrain)
+      or breaks_by_meeting(position, left, right, terrain.pieces)
   )
 }
 
@@ -295,14 +288,9 @@ spec fn is_between_labels<L: Equal>(position: Int, pieces: [Piece<L>]) -> Bool {
   }
 }
 
-spec fn is_in_fringe<L>(
-  position: Int,
-  index: Int,
-  pieces: [Piece<L>],
-  comparisons: [Comparison],
-) -> Bool {
-  piece = pieces.get(index) else return false
-  comparison = comparisons.get(index) else return false
+spec fn is_in_fringe<L: Equal>(position: Int, index: Int, terrain: Terrain<L>) -> Bool {
+  piece = terrain.pieces.get(index) else return false
+  comparison = terrain.comparisons.get(index) else return false
   piece.has(position)
     and (position < piece.start + comparison.first_fringe
       or piece.end - comparison.last_fringe <= position)
@@ -310,30 +298,21 @@ spec fn is_in_fringe<L>(
 
 // The item is the outermost of some fringe, or is in the fringes of stretches with different
 // labels.
-spec fn is_over_boundary<L: Equal>(
-  position: Int,
-  pieces: [Piece<L>],
-  comparisons: [Comparison],
-) -> Bool {
-  any index, piece in pieces {
-    is_in_fringe(position, index, pieces, comparisons)
-      and (position == piece.start or position == piece.end - 1 or any at, other in pieces {
-        is_in_fringe(position, at, pieces, comparisons) and other.label != piece.label
+spec fn is_over_boundary<L: Equal>(position: Int, terrain: Terrain<L>) -> Bool {
+  any index, piece in terrain.pieces {
+    is_in_fringe(position, index, terrain)
+      and (position == piece.start or position == piece.end - 1 or any at, other in terrain.pieces {
+        is_in_fringe(position, at, terrain) and other.label != piece.label
       })
   }
 }
 
 // It's a break to leave out any other item.
-spec fn breaks_of_leaving_out<L: Equal>(
-  position: Int,
-  step: Size?,
-  pieces: [Piece<L>],
-  comparisons: [Comparison],
-) -> Int {
+spec fn breaks_of_leaving_out<L: Equal>(position: Int, step: Size?, terrain: Terrain<L>) -> Int {
   Int(
     step is none
-      and is_between_labels(position, pieces)
-      and not is_over_boundary(position, pieces, comparisons)
+      and is_between_labels(position, terrain.pieces)
+      and not is_over_boundary(position, terrain)
   )
 }
 
@@ -342,50 +321,36 @@ spec fn breaks_of_step<L: Equal + Copy>(
   position: Int,
   left: Size?,
   right: Size?,
-  pieces: [Piece<L>],
-  comparisons: [Comparison],
+  terrain: Terrain<L>,
 ) -> Int {
-  breaks_of_change(position, left, right, pieces, comparisons)
-    + breaks_of_leaving_out(position, right, pieces, comparisons)
+  breaks_of_change(position, left, right, terrain) + breaks_of_leaving_out(position, right, terrain)
 }
 
 spec fn route_breaks_at<L: Equal + Copy>(
   position: Int,
   route: [Size?],
-  pieces: [Piece<L>],
-  comparisons: [Comparison],
+  terrain: Terrain<L>,
 ) -> Int {
   breaks_of_step(
     position,
     route.get(position - 1) else none,
     route.get(position) else none,
-    pieces,
-    comparisons,
+    terrain,
   )
 }
 
 // How many breaks the route has among the items before `end`.
-spec fn route_breaks_before<L: Equal + Copy>(
-  end: Int,
-  route: [Size?],
-  pieces: [Piece<L>],
-  comparisons: [Comparison],
-) -> Int {
+spec fn route_breaks_before<L: Equal + Copy>(end: Int, route: [Size?], terrain: Terrain<L>) -> Int {
   if end <= 0 or end > route.size { return 0 }
-  route_breaks_before(end - 1, route, pieces, comparisons)
-    + route_breaks_at(end - 1, route, pieces, comparisons)
+  route_breaks_before(end - 1, route, terrain) + route_breaks_at(end - 1, route, terrain)
 }
 
 // No other route breaks fewer stretches.
-spec fn has_fewest_breaks<L: Equal + Copy>(
-  route: [Size?],
-  pieces: [Piece<L>],
-  comparisons: [Comparison],
-) -> Bool {
+spec fn has_fewest_breaks<L: Equal + Copy>(route: [Size?], terrain: Terrain<L>) -> Bool {
   every other: List<Size?> {
-    if other.size == route.size and is_route(other, pieces) {
-      route_breaks_before(route.size, route, pieces, comparisons)
-        <= route_breaks_before(route.size, other, pieces, comparisons)
+    if other.size == route.size and is_route(other, terrain.pieces) {
+      route_breaks_before(route.size, route, terrain)
+        <= route_breaks_before(route.size, other, terrain)
     }
   }
 }

@@ -38,15 +38,14 @@ spec fn break_the_fewest<L: Equal + Copy>(
   size: Int,
   edge_slack: Int,
 ) -> Bool {
-  any pieces: List<Piece<L>> {
-    are_pieces_of(pieces, windows, size, edge_slack) and any comparisons: List<Comparison> {
-      are_comparisons_of(comparisons, pieces) and any route: List<Size?> {
+  any terrain: Terrain<L> {
+    are_pieces_of(terrain.pieces, windows, size, edge_slack)
+      and are_comparisons_of(terrain.comparisons, terrain.pieces)
+      and any route: List<Size?> {
         route.size == size
-          and is_route(route, pieces)
-          and has_fewest_breaks(route, pieces, comparisons)
-          and are_along(findings, route, pieces)
+          and is_best(route, terrain)
+          and are_along(findings, route, terrain.pieces)
       }
-    }
   }
 }
 
@@ -121,16 +120,14 @@ proof fn finding_is_not_made_up<L: Equal + Copy>(
 proof fn findings_are_right<L: Equal + Copy>(
   findings: [Finding<L>],
   route: [Size?],
-  pieces: [Piece<L>],
-  comparisons: [Comparison],
+  terrain: Terrain<L>,
   windows: [StretchWindow<L>],
   size: Size,
   edge_slack: Size,
 ) {
-  require are_valid_stretch_windows(size, windows), are_pieces_of(pieces, windows, size, edge_slack)
-  require route.size == size,
-    is_best(route, pieces, comparisons),
-    are_along(findings, route, pieces)
+  require are_valid_stretch_windows(size, windows),
+    are_pieces_of(terrain.pieces, windows, size, edge_slack)
+  require route.size == size, is_best(route, terrain), are_along(findings, route, terrain.pieces)
   claim keep_agreed_labels(findings, windows, size)
   claim have_given_labels(findings, windows)
   claim join_only_fragments(findings, windows, size, edge_slack)
@@ -144,7 +141,7 @@ proof fn findings_are_right<L: Equal + Copy>(
       if all_give(label, position, windows) { is_reported(label, position, findings) }
     }
   } by {
-    label_is_kept(label, position, findings, route, pieces, windows, size, edge_slack)
+    label_is_kept(label, position, findings, route, terrain.pieces, windows, size, edge_slack)
   }
 
   prove every finding in findings {
@@ -152,7 +149,7 @@ proof fn findings_are_right<L: Equal + Copy>(
       any stretch in window.stretches { window.accounts_for(stretch, finding, size, edge_slack) }
     }
   } by {
-    finding_is_not_made_up(finding, route, pieces, windows, size, edge_slack)
+    finding_is_not_made_up(finding, route, terrain.pieces, windows, size, edge_slack)
   }
 
   prove every stretch: Stretch<L> {
@@ -161,7 +158,7 @@ proof fn findings_are_right<L: Equal + Copy>(
     }
   } by {
     stretch_seen_alike_is_reported_once(
-      stretch, findings, route, pieces, comparisons, windows, size, edge_slack,
+      stretch, findings, route, terrain, windows, size, edge_slack,
     )
   }
 
@@ -172,10 +169,8 @@ proof fn findings_are_right<L: Equal + Copy>(
       }
     }
   } by {
-    reaches_seen_ends(
-      finding, stretch, findings, route, pieces, comparisons, windows, size, edge_slack,
-    )
+    reaches_seen_ends(finding, stretch, findings, route, terrain, windows, size, edge_slack)
   }
 
-  nothing_is_counted_twice(findings, route, pieces, comparisons, windows, size, edge_slack)
+  nothing_is_counted_twice(findings, route, terrain, windows, size, edge_slack)
 }

@@ -75,13 +75,15 @@ proof fn needed_items_are_joined<L: Equal + Copy>(
   stretch: Piece<L>,
   left: Size?,
   right: Size?,
-  pieces: [Piece<L>],
-  comparisons: [Comparison],
+  terrain: Terrain<L>,
 ) {
-  require are_tidy(pieces), fill_their_windows(pieces), pieces.has(stretch)
+  spec pieces = terrain.pieces
+
+  require fill_their_windows(pieces), pieces.has(stretch)
   require first < position <= last, stretch.spans(first, last, pieces)
   require is_cautious(left, position - 1, pieces), is_cautious(right, position, pieces)
-  claim breaks_of_change(position, left, right, pieces, comparisons) == 0
+
+  claim breaks_of_change(position, left, right, terrain) == 0
 
   prove every other in pieces {
     if other.needs(position - 1, pieces) or other.needs(position, pieces) {
@@ -126,16 +128,18 @@ proof fn is_forbidden_only_if_bridged<L: Equal + Copy>(
   position: Int,
   left: Size?,
   right: Size?,
-  pieces: [Piece<L>],
-  comparisons: [Comparison],
+  terrain: Terrain<L>,
 ) {
-  require are_tidy(pieces), fill_their_windows(pieces), are_comparisons_of(comparisons, pieces)
+  spec pieces = terrain.pieces
+
+  require fill_their_windows(pieces)
   require is_cautious(left, position - 1, pieces), is_cautious(right, position, pieces)
-  claim if is_forbidden(position, left, right, pieces, comparisons) { is_bridged(position, pieces) }
+
+  claim if is_forbidden(position, left, right, terrain) { is_bridged(position, pieces) }
 
   (before, after) = (label_of(left, pieces), label_of(right, pieces))
   prove every index, stretch in pieces {
-    if stretch.crosses_to_anchor(position, before, comparisons[index]) {
+    if stretch.crosses_to_anchor(position, before, terrain.comparisons[index]) {
       is_bridged(position, pieces)
     }
   } by {
@@ -143,11 +147,11 @@ proof fn is_forbidden_only_if_bridged<L: Equal + Copy>(
   }
 
   prove every index, stretch in pieces {
-    if stretch.crosses_from_anchor(position, after, comparisons[index]) {
+    if stretch.crosses_from_anchor(position, after, terrain.comparisons[index]) {
       is_bridged(position, pieces)
     }
   } by {
-    prove comparisons[index].has_anchor_of(stretch, pieces)
+    prove terrain.comparisons[index].has_anchor_of(stretch, pieces)
   }
 
   // A window missed the fragment at a seam, so only a stretch that goes on past it can need its
@@ -181,58 +185,52 @@ proof fn cautious_steps_are_allowed<L: Equal + Copy>(
   position: Int,
   left: Size?,
   right: Size?,
-  pieces: [Piece<L>],
-  comparisons: [Comparison],
+  terrain: Terrain<L>,
 ) {
-  require are_tidy(pieces), fill_their_windows(pieces), are_comparisons_of(comparisons, pieces)
-  require is_cautious(left, position - 1, pieces), is_cautious(right, position, pieces)
-  claim breaks_of_step(position, left, right, pieces, comparisons) <= 2
+  spec pieces = terrain.pieces
 
-  is_forbidden_only_if_bridged(position, left, right, pieces, comparisons)
+  require fill_their_windows(pieces)
+  require is_cautious(left, position - 1, pieces), is_cautious(right, position, pieces)
+
+  claim breaks_of_step(position, left, right, terrain) <= 2
+
+  is_forbidden_only_if_bridged(position, left, right, terrain)
   prove every stretch in pieces {
     every first in stretch.start..position {
       every last in position..stretch.end {
         if stretch.spans(first, last, pieces) {
-          breaks_of_change(position, left, right, pieces, comparisons) == 0
+          breaks_of_change(position, left, right, terrain) == 0
         }
       }
     }
   } by {
-    needed_items_are_joined(position, first, last, stretch, left, right, pieces, comparisons)
+    needed_items_are_joined(position, first, last, stretch, left, right, terrain)
   }
 }
 
-proof fn breaks_are_few<L: Equal + Copy>(
-  end: Int,
-  route: [Size?],
-  pieces: [Piece<L>],
-  comparisons: [Comparison],
-) {
+proof fn breaks_are_few<L: Equal + Copy>(end: Int, route: [Size?], terrain: Terrain<L>) {
   require 0 <= end <= route.size,
-    every position in 0..end { route_breaks_at(position, route, pieces, comparisons) <= 2 }
-  claim route_breaks_before(end, route, pieces, comparisons) <= 2 * end
+    every position in 0..end { route_breaks_at(position, route, terrain) <= 2 }
+  claim route_breaks_before(end, route, terrain) <= 2 * end
 
   decreases end
 
-  if end > 0 { breaks_are_few(end - 1, route, pieces, comparisons) }
+  if end > 0 { breaks_are_few(end - 1, route, terrain) }
 }
 
 proof fn each_break_counts<L: Equal + Copy>(
   position: Int,
   end: Int,
   route: [Size?],
-  pieces: [Piece<L>],
-  comparisons: [Comparison],
+  terrain: Terrain<L>,
 ) {
   require 0 <= position, 0 <= end <= route.size
-  claim (if position < end { route_breaks_at(position, route, pieces, comparisons) } else { 0 })
-    <= route_breaks_before(end, route, pieces, comparisons)
+  claim (if position < end { route_breaks_at(position, route, terrain) } else { 0 })
+    <= route_breaks_before(end, route, terrain)
 
   decreases end
 
-  if end > 0 {
-    each_break_counts(position, end - 1, route, pieces, comparisons)
-  }
+  if end > 0 { each_break_counts(position, end - 1, route, terrain) }
 }
 
 // The best route has no more breaks than the cautious one, which has too few for anything
@@ -241,32 +239,25 @@ proof fn nothing_is_forbidden<L: Equal + Copy>(
   position: Int,
   size: Size,
   route: [Size?],
-  pieces: [Piece<L>],
-  comparisons: [Comparison],
+  terrain: Terrain<L>,
 ) {
-  require is_best(route, pieces, comparisons),
-    fill_their_windows(pieces),
+  require is_best(route, terrain),
+    fill_their_windows(terrain.pieces),
     route.size == size,
     0 < position < size
-  claim is_joined_at(position, route, pieces)
-    or not is_forbidden(position, route[position - 1], route[position], pieces, comparisons)
+  claim is_joined_at(position, route, terrain.pieces)
+    or not is_forbidden(position, route[position - 1], route[position], terrain)
 
-  cautious = cautious_route(size, pieces)
+  cautious = cautious_route(size, terrain.pieces)
 
-  prove every at in 0..size { route_breaks_at(at, cautious, pieces, comparisons) <= 2 } by {
-    cautious_steps_are_allowed(
-      at,
-      cautious.get(at - 1) else none,
-      cautious[at],
-      pieces,
-      comparisons,
-    )
+  prove every at in 0..size { route_breaks_at(at, cautious, terrain) <= 2 } by {
+    cautious_steps_are_allowed(at, cautious.get(at - 1) else none, cautious[at], terrain)
   }
 
-  prove is_route(cautious, pieces)
-  breaks_are_few(size, cautious, pieces, comparisons)
-  each_break_counts(position, size, route, pieces, comparisons)
+  prove is_route(cautious, terrain.pieces)
+  breaks_are_few(size, cautious, terrain)
+  each_break_counts(position, size, route, terrain)
 
   // Two breaks for each item of the longest list still cost less than one forbidden step.
-  prove route_breaks_at(position, route, pieces, comparisons) < forbidden
+  prove route_breaks_at(position, route, terrain) < forbidden
 }

@@ -28,19 +28,21 @@ proof fn has_no_fringe<L: Equal + Copy>(
   index: Size,
   stretch: Stretch<L>,
   size: Int,
-  pieces: [Piece<L>],
-  comparisons: [Comparison],
+  terrain: Terrain<L>,
 ) {
-  require are_tidy(pieces),
-    are_comparisons_of(comparisons, pieces),
-    are_cut_at_edges(pieces, size),
-    keep_to_ends_of(stretch, pieces)
+  spec pieces = terrain.pieces
+
+  require are_cut_at_edges(pieces, size), keep_to_ends_of(stretch, pieces)
   require 0 <= stretch.start, stretch.end <= size, index < pieces.size
   require pieces[index].label == some(stretch.label),
     pieces[index].overlaps(stretch.start, stretch.end)
-  claim comparisons[index].first_fringe == 0 and comparisons[index].last_fringe == 0
-  claim if pieces[index].start == stretch.start { not comparisons[index].could_start_sooner }
-  claim if pieces[index].end == stretch.end { not comparisons[index].could_end_later }
+
+  claim terrain.comparisons[index].first_fringe == 0 and terrain.comparisons[index].last_fringe == 0
+  claim if pieces[index].start == stretch.start {
+    not terrain.comparisons[index].could_start_sooner
+  }
+
+  claim if pieces[index].end == stretch.end { not terrain.comparisons[index].could_end_later }
 }
 
 // No stretch lies across an end of this one, so a change there only breaks one by leaving out an
@@ -49,19 +51,19 @@ proof fn is_free_to_change<L: Equal + Copy>(
   position: Int,
   left: Size?,
   right: Size?,
-  pieces: [Piece<L>],
-  comparisons: [Comparison],
+  terrain: Terrain<L>,
 ) {
-  require are_tidy(pieces),
-    are_comparisons_of(comparisons, pieces),
-    every piece in pieces { not piece.crosses(position) }
+  spec pieces = terrain.pieces
+
+  require every piece in pieces { not piece.crosses(position) }
   require left is none or may_read(left, position - 1, pieces), may_read(right, position, pieces)
   require not (label_of(left, pieces) == label_of(right, pieces)
     and is_seam_at(position, label_of(left, pieces), pieces))
   require not (left is some(one)
     and right is some(other)
     and pieces[one].window.end == pieces[other].window.start)
-  claim breaks_of_change(position, left, right, pieces, comparisons) == 0
+
+  claim breaks_of_change(position, left, right, terrain) == 0
 }
 
 // The best route goes on with the stretch, once it has read one of its items.
@@ -71,10 +73,11 @@ proof fn is_joined_to_the_next<L: Equal + Copy>(
   left: Size,
   stretch: Stretch<L>,
   route: [Size?],
-  pieces: [Piece<L>],
-  comparisons: [Comparison],
+  terrain: Terrain<L>,
 ) {
-  require is_best(route, pieces, comparisons),
+  spec pieces = terrain.pieces
+
+  require is_best(route, terrain),
     are_cut_at_edges(pieces, route.size),
     keep_to_ends_of(stretch, pieces)
   require 0 <= stretch.start < position < stretch.end <= route.size
@@ -82,22 +85,23 @@ proof fn is_joined_to_the_next<L: Equal + Copy>(
   require route[position - 1] == some(left), left < pieces.size
   require pieces[left].label == some(stretch.label),
     not is_seam_at(stretch.end, some(stretch.label), pieces)
+
   claim is_joined_at(position, route, pieces)
 
   rest = if pieces[left].is_cut_at_end { whole } else { left }
   if not is_joined_at(position, route, pieces) {
     // Stopping here is a break, since the whole piece goes on to an end that was seen.
-    has_no_fringe(left, stretch, route.size, pieces, comparisons)
-    prove breaks_by_stopping(position, some(left), route[position], pieces, comparisons)
+    has_no_fringe(left, stretch, route.size, terrain)
+    prove breaks_by_stopping(position, some(left), route[position], terrain)
 
     // Going on to that end breaks nothing, so that route would have been better.
     prove pieces[rest].end == stretch.end and not pieces[rest].is_cut_at_end
-    is_joined_for_free(position, left, rest, pieces, comparisons)
+    is_joined_for_free(position, left, rest, terrain)
     if stretch.end < route.size {
-      is_free_to_change(stretch.end, some(rest), route[stretch.end], pieces, comparisons)
+      is_free_to_change(stretch.end, some(rest), route[stretch.end], terrain)
     }
 
-    has_no_break_within(position, position, stretch.end, rest, route, pieces, comparisons)
+    has_no_break_within(position, position, stretch.end, rest, route, terrain)
   }
 }
 
@@ -108,10 +112,11 @@ proof fn is_joined_to_the_last<L: Equal + Copy>(
   right: Size,
   stretch: Stretch<L>,
   route: [Size?],
-  pieces: [Piece<L>],
-  comparisons: [Comparison],
+  terrain: Terrain<L>,
 ) {
-  require is_best(route, pieces, comparisons),
+  spec pieces = terrain.pieces
+
+  require is_best(route, terrain),
     are_cut_at_edges(pieces, route.size),
     keep_to_ends_of(stretch, pieces)
   require 0 <= stretch.start < position < stretch.end <= route.size
@@ -119,20 +124,15 @@ proof fn is_joined_to_the_last<L: Equal + Copy>(
   require route[position] == some(right), right < pieces.size
   require pieces[right].label == some(stretch.label),
     not is_seam_at(stretch.start, some(stretch.label), pieces)
+
   claim is_joined_at(position, route, pieces)
 
   rest = if pieces[right].is_cut_at_start { whole } else { right }
   if not is_joined_at(position, route, pieces) {
-    prove breaks_by_starting(position, route[position - 1], some(right), pieces, comparisons)
-    is_joined_for_free(position, rest, right, pieces, comparisons)
-    is_free_to_change(
-      stretch.start,
-      route.get(stretch.start - 1) else none,
-      some(rest),
-      pieces,
-      comparisons,
-    )
-    has_no_break_within(position, stretch.start, position, rest, route, pieces, comparisons)
+    prove breaks_by_starting(position, route[position - 1], some(right), terrain)
+    is_joined_for_free(position, rest, right, terrain)
+    is_free_to_change(stretch.start, route.get(stretch.start - 1) else none, some(rest), terrain)
+    has_no_break_within(position, stretch.start, position, rest, route, terrain)
   }
 }
 
@@ -142,16 +142,16 @@ proof fn reaches_the_ends_of_a_piece<L: Equal + Copy>(
   stretch: Stretch<L>,
   findings: [Finding<L>],
   route: [Size?],
-  pieces: [Piece<L>],
-  comparisons: [Comparison],
+  terrain: Terrain<L>,
 ) {
-  require are_tidy(pieces), are_cut_at_edges(pieces, route.size), keep_to_ends_of(stretch, pieces)
-  require is_route(route, pieces),
-    has_fewest_breaks(route, pieces, comparisons),
-    are_comparisons_of(comparisons, pieces)
+  spec pieces = terrain.pieces
+
+  require are_cut_at_edges(pieces, route.size), keep_to_ends_of(stretch, pieces)
+  require is_route(route, pieces), has_fewest_breaks(route, terrain)
   require are_along(findings, route, pieces), findings.has(finding)
   require whole < pieces.size, pieces[whole].is_all_of(stretch), stretch.end <= route.size
   require finding.label == stretch.label, finding.start < stretch.end, stretch.start < finding.end
+
   claim finding.start <= stretch.start
     or pieces[whole].is_cut_at_start
     or is_seam_at(stretch.start, some(stretch.label), pieces)
@@ -163,14 +163,14 @@ proof fn reaches_the_ends_of_a_piece<L: Equal + Copy>(
       and not pieces[whole].is_cut_at_start
       and not is_seam_at(stretch.start, some(stretch.label), pieces)
       and route[finding.start] is some(right) {
-    is_joined_to_the_last(finding.start, whole, right, stretch, route, pieces, comparisons)
+    is_joined_to_the_last(finding.start, whole, right, stretch, route, terrain)
   }
 
   if finding.end < stretch.end
       and not pieces[whole].is_cut_at_end
       and not is_seam_at(stretch.end, some(stretch.label), pieces)
       and route[finding.end - 1] is some(left) {
-    is_joined_to_the_next(finding.end, whole, left, stretch, route, pieces, comparisons)
+    is_joined_to_the_next(finding.end, whole, left, stretch, route, terrain)
   }
 }
 
@@ -179,19 +179,18 @@ proof fn reaches_seen_ends<L: Equal + Copy>(
   stretch: Stretch<L>,
   findings: [Finding<L>],
   route: [Size?],
-  pieces: [Piece<L>],
-  comparisons: [Comparison],
+  terrain: Terrain<L>,
   windows: [StretchWindow<L>],
   size: Size,
   edge_slack: Size,
 ) {
+  spec pieces = terrain.pieces
+
   require are_valid_stretch_windows(size, windows), are_pieces_of(pieces, windows, size, edge_slack)
-  require route.size == size,
-    is_route(route, pieces),
-    has_fewest_breaks(route, pieces, comparisons),
-    are_comparisons_of(comparisons, pieces)
+  require route.size == size, is_route(route, pieces), has_fewest_breaks(route, terrain)
   require are_along(findings, route, pieces), findings.has(finding)
   require every window in windows { window.keeps_to_ends_of(stretch) }
+
   claim finding.reaches_seen_ends_of(stretch, windows, size, edge_slack)
 
   prove keep_to_ends_of(stretch, pieces)
@@ -217,7 +216,7 @@ proof fn reaches_seen_ends<L: Equal + Copy>(
       stretch_has_a_piece(own, window, pieces, windows, size, edge_slack)
       if pieces.find_where(piece => piece.stands_for(own, window, size, edge_slack))
           is some(whole) {
-        reaches_the_ends_of_a_piece(finding, whole, stretch, findings, route, pieces, comparisons)
+        reaches_the_ends_of_a_piece(finding, whole, stretch, findings, route, terrain)
       }
     }
   }

@@ -8,13 +8,15 @@ proof fn is_joined_inside<L: Equal + Copy>(
   position: Int,
   stretch: Stretch<L>,
   route: [Size?],
-  pieces: [Piece<L>],
-  comparisons: [Comparison],
+  terrain: Terrain<L>,
 ) {
-  require is_best(route, pieces, comparisons), are_cut_at_edges(pieces, route.size)
+  spec pieces = terrain.pieces
+
+  require is_best(route, terrain), are_cut_at_edges(pieces, route.size)
   require not is_disputed_before(stretch.end, stretch.start, stretch.end, stretch.label, pieces)
   require 0 <= stretch.start < position < stretch.end <= route.size
   require every at in stretch.start..stretch.end { is_in_a_piece(at, pieces) }
+
   claim is_joined_at(position, route, pieces)
 
   prove every at in stretch.start..stretch.end {
@@ -25,25 +27,17 @@ proof fn is_joined_inside<L: Equal + Copy>(
       and route[position] is some(right)
       and route[stretch.start] is some(first)
       and route[stretch.end - 1] is some(last) {
-    prove route_breaks_at(position, route, pieces, comparisons) > 0
+    prove route_breaks_at(position, route, terrain) > 0
     prove pieces[right].start == stretch.start and stretch.start + 1 < stretch.end
     if pieces[first].may_join(pieces[right]) {
       // The route could have passed to the right piece after the stretch's first item.
-      is_joined_for_free(stretch.start + 1, first, right, pieces, comparisons)
-      has_no_break_within(position, stretch.start + 1, position, right, route, pieces, comparisons)
+      is_joined_for_free(stretch.start + 1, first, right, terrain)
+      has_no_break_within(position, stretch.start + 1, position, right, route, terrain)
     } else {
       // The first piece has all of the stretch, so the route could have kept to it until the last
       // item.
-      is_joined_for_free(stretch.end - 1, first, last, pieces, comparisons)
-      has_no_break_within(
-        position,
-        stretch.start,
-        stretch.end - 1,
-        first,
-        route,
-        pieces,
-        comparisons,
-      )
+      is_joined_for_free(stretch.end - 1, first, last, terrain)
+      has_no_break_within(position, stretch.start, stretch.end - 1, first, route, terrain)
     }
   }
 }
@@ -73,18 +67,17 @@ proof fn stretch_seen_alike_is_reported_once<L: Equal + Copy>(
   stretch: Stretch<L>,
   findings: [Finding<L>],
   route: [Size?],
-  pieces: [Piece<L>],
-  comparisons: [Comparison],
+  terrain: Terrain<L>,
   windows: [StretchWindow<L>],
   size: Size,
   edge_slack: Size,
 ) {
+  spec pieces = terrain.pieces
+
   require are_valid_stretch_windows(size, windows), are_pieces_of(pieces, windows, size, edge_slack)
-  require route.size == size,
-    is_route(route, pieces),
-    has_fewest_breaks(route, pieces, comparisons),
-    are_comparisons_of(comparisons, pieces)
+  require route.size == size, is_route(route, pieces), has_fewest_breaks(route, terrain)
   require are_along(findings, route, pieces), all_confirm(stretch, windows)
+
   claim any finding in findings { finding.reports(stretch, windows, size, edge_slack) }
 
   // All that's needed of the windows is how their pieces lie, and that each one over the stretch is
@@ -103,7 +96,7 @@ proof fn stretch_seen_alike_is_reported_once<L: Equal + Copy>(
   prove every position in stretch.start + 1..stretch.end {
     is_joined_at(position, route, pieces)
   } by {
-    is_joined_inside(position, stretch, route, pieces, comparisons)
+    is_joined_inside(position, stretch, route, terrain)
   }
 
   runs_on_only_if_cut(stretch.start, stretch, route, pieces, windows, size, edge_slack)

@@ -8,14 +8,13 @@ spec fn are_best<L: Equal + Copy>(
   findings: [Finding<L>],
   size: Int,
   route: [Size?],
-  pieces: [Piece<L>],
-  comparisons: [Comparison],
+  terrain: Terrain<L>,
 ) -> Bool {
   route.size == size
-    and is_best(route, pieces, comparisons)
-    and fill_their_windows(pieces)
-    and are_along(findings, route, pieces)
-    and every piece in pieces { piece.end <= size }
+    and is_best(route, terrain)
+    and fill_their_windows(terrain.pieces)
+    and are_along(findings, route, terrain.pieces)
+    and every piece in terrain.pieces { piece.end <= size }
 }
 
 spec fn Finding.is_of_piece<L: Equal>(self, stretch: Piece<L>) -> Bool {
@@ -29,26 +28,27 @@ proof fn has_the_anchor<L: Equal + Copy>(
   findings: [Finding<L>],
   size: Size,
   route: [Size?],
-  pieces: [Piece<L>],
-  comparisons: [Comparison],
+  terrain: Terrain<L>,
 ) {
-  require are_best(findings, size, route, pieces, comparisons),
-    findings.has(finding),
-    index < pieces.size
-  require comparisons[index].anchor == some(anchor), finding.is_of_piece(pieces[index])
+  spec pieces = terrain.pieces
+
+  require are_best(findings, size, route, terrain), findings.has(finding), index < pieces.size
+  require terrain.comparisons[index].anchor == some(anchor), finding.is_of_piece(pieces[index])
+
   claim finding.start <= anchor < finding.end
 
-  prove comparisons[index].has_anchor_of(pieces[index], pieces) and follows(finding, route, pieces)
+  prove terrain.comparisons[index].has_anchor_of(pieces[index], pieces)
+    and follows(finding, route, pieces)
 
   if anchor < finding.start {
-    nothing_is_forbidden(finding.start, size, route, pieces, comparisons)
+    nothing_is_forbidden(finding.start, size, route, terrain)
   } else if finding.end <= anchor {
-    nothing_is_forbidden(finding.end, size, route, pieces, comparisons)
+    nothing_is_forbidden(finding.end, size, route, terrain)
     stops_at_its_end(finding, findings, route, pieces)
     prove pieces[index].crosses_to_anchor(
       finding.end,
       label_of(route[finding.end - 1], pieces),
-      comparisons[index],
+      terrain.comparisons[index],
     )
   }
 }
@@ -61,21 +61,23 @@ proof fn has_no_gap<L: Equal + Copy>(
   right: Size,
   whole: Piece<L>,
   route: [Size?],
-  pieces: [Piece<L>],
-  comparisons: [Comparison],
+  terrain: Terrain<L>,
 ) {
-  require is_best(route, pieces, comparisons), pieces.has(whole), whole.label is not none
+  spec pieces = terrain.pieces
+
+  require is_best(route, terrain), pieces.has(whole), whole.label is not none
   require not whole.is_cut(), whole.has_like_versions(pieces)
   require 0 <= whole.start < end <= start < whole.end <= route.size
   require route[end - 1] == some(left), left < pieces.size, pieces[left].label == whole.label
   require route[start] == some(right), right < pieces.size, pieces[right].label == whole.label
+
   claim is_joined_at(end, route, pieces)
 
   prove pieces[left].is_version_of(whole) and pieces[right].is_version_of(whole)
 
   if end < start and not is_joined_at(end, route, pieces) {
-    prove breaks_by_stopping(end, some(left), route[end], pieces, comparisons)
-    has_no_break_within(end, end, start, left, route, pieces, comparisons)
+    prove breaks_by_stopping(end, some(left), route[end], terrain)
+    has_no_break_within(end, end, start, left, route, terrain)
   }
 }
 
@@ -86,23 +88,23 @@ proof fn unambiguous_piece_is_reported_once<L: Equal + Copy>(
   findings: [Finding<L>],
   size: Size,
   route: [Size?],
-  pieces: [Piece<L>],
-  comparisons: [Comparison],
+  terrain: Terrain<L>,
 ) {
-  require are_best(findings, size, route, pieces, comparisons),
-    findings.has(one),
-    findings.has(other)
+  spec pieces = terrain.pieces
+
+  require are_best(findings, size, route, terrain), findings.has(one), findings.has(other)
   require index < pieces.size, pieces[index].is_unambiguous(pieces)
   require one.is_of_piece(pieces[index]), other.is_of_piece(pieces[index])
+
   claim other.start < one.end
 
-  if comparisons[index].anchor is some(anchor) {
-    has_the_anchor(one, index, anchor, findings, size, route, pieces, comparisons)
-    has_the_anchor(other, index, anchor, findings, size, route, pieces, comparisons)
+  if terrain.comparisons[index].anchor is some(anchor) {
+    has_the_anchor(one, index, anchor, findings, size, route, terrain)
+    has_the_anchor(other, index, anchor, findings, size, route, terrain)
   } else if one.end <= other.start
       and route[one.end - 1] is some(left)
       and route[other.start] is some(right) {
-    has_no_gap(one.end, other.start, left, right, pieces[index], route, pieces, comparisons)
+    has_no_gap(one.end, other.start, left, right, pieces[index], route, terrain)
     stops_at_its_end(one, findings, route, pieces)
   }
 }
@@ -128,16 +130,16 @@ proof fn are_unambiguous_alike<L: Equal>(
 proof fn nothing_is_counted_twice<L: Equal + Copy>(
   findings: [Finding<L>],
   route: [Size?],
-  pieces: [Piece<L>],
-  comparisons: [Comparison],
+  terrain: Terrain<L>,
   windows: [StretchWindow<L>],
   size: Size,
   edge_slack: Size,
 ) {
+  spec pieces = terrain.pieces
+
   require are_valid_stretch_windows(size, windows), are_pieces_of(pieces, windows, size, edge_slack)
-  require route.size == size,
-    is_best(route, pieces, comparisons),
-    are_along(findings, route, pieces)
+  require route.size == size, is_best(route, terrain), are_along(findings, route, pieces)
+
   claim report_unambiguous_stretches_once(findings, windows, size, edge_slack)
   claim never_meet_at_a_seam(findings, windows, size, edge_slack)
 
@@ -164,9 +166,7 @@ proof fn nothing_is_counted_twice<L: Equal + Copy>(
           }
         }
       } by {
-        unambiguous_piece_is_reported_once(
-          one, other, index, findings, size, route, pieces, comparisons,
-        )
+        unambiguous_piece_is_reported_once(one, other, index, findings, size, route, terrain)
       }
     }
   }
@@ -178,7 +178,7 @@ proof fn nothing_is_counted_twice<L: Equal + Copy>(
       }
     }
   } by {
-    nothing_is_forbidden(one.end, size, route, pieces, comparisons)
+    nothing_is_forbidden(one.end, size, route, terrain)
     seams_are_alike(one.end, one.label, pieces, windows, size, edge_slack)
   }
 }

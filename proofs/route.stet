@@ -22,35 +22,23 @@ spec fn are_at(position: Int, candidates: [Candidate], steps: [Step]) -> Bool {
 proof fn nothing_is_broken_by_a_gap<L: Equal + Copy>(
   position: Int,
   left: Size?,
-  pieces: [Piece<L>],
-  comparisons: [Comparison],
+  terrain: Terrain<L>,
 ) {
-  require are_tidy(pieces),
-    are_comparisons_of(comparisons, pieces),
-    not is_in_a_piece(position, pieces)
-  require left is none or may_read(left, position - 1, pieces)
-  claim breaks_of_step(position, left, none, pieces, comparisons) == 0
+  require not is_in_a_piece(position, terrain.pieces)
+  require left is none or may_read(left, position - 1, terrain.pieces)
+  claim breaks_of_step(position, left, none, terrain) == 0
 }
 
 // Each step has the breaks of the one before it, and any that it adds.
-spec fn are_counted<L: Equal + Copy>(
-  steps: [Step],
-  pieces: [Piece<L>],
-  comparisons: [Comparison],
-) -> Bool {
+spec fn are_counted<L: Equal + Copy>(steps: [Step], terrain: Terrain<L>) -> Bool {
   every step in steps {
     if step.position < 0 {
       step.breaks == 0 and step.piece is none
     } else {
       step.previous < steps.size
         and step.breaks
-          == steps[step.previous].breaks + breaks_of_step(
-            step.position,
-            steps[step.previous].piece,
-            step.piece,
-            pieces,
-            comparisons,
-          )
+          == steps[step.previous].breaks
+            + breaks_of_step(step.position, steps[step.previous].piece, step.piece, terrain)
     }
   }
 }
@@ -60,11 +48,10 @@ spec fn are_ends_at<L: Equal + Copy>(
   position: Int,
   candidates: [Candidate],
   steps: [Step],
-  pieces: [Piece<L>],
-  comparisons: [Comparison],
+  terrain: Terrain<L>,
 ) -> Bool {
-  are_linked(steps, pieces)
-    and are_counted(steps, pieces, comparisons)
+  are_linked(steps, terrain.pieces)
+    and are_counted(steps, terrain)
     and are_at(position, candidates, steps)
     and every candidate in candidates { candidate.cost.breaks == steps[candidate.step].breaks }
 }
@@ -81,11 +68,10 @@ spec fn Candidate.breaks_if_followed_by<L: Equal + Copy>(
   index: Size?,
   position: Int,
   steps: [Step],
-  pieces: [Piece<L>],
-  comparisons: [Comparison],
+  terrain: Terrain<L>,
 ) -> Int {
   step = steps.get(@step) else return 0
-  @cost.breaks + breaks_of_step(position, step.piece, index, pieces, comparisons)
+  @cost.breaks + breaks_of_step(position, step.piece, index, terrain)
 }
 
 spec fn is_least_way_in<L: Equal + Copy>(
@@ -94,11 +80,10 @@ spec fn is_least_way_in<L: Equal + Copy>(
   position: Int,
   candidates: [Candidate],
   steps: [Step],
-  pieces: [Piece<L>],
-  comparisons: [Comparison],
+  terrain: Terrain<L>,
 ) -> Bool {
   every candidate in candidates {
-    breaks <= candidate.breaks_if_followed_by(index, position, steps, pieces, comparisons)
+    breaks <= candidate.breaks_if_followed_by(index, position, steps, terrain)
   }
 }
 
@@ -110,45 +95,37 @@ spec fn is_way_in<L: Equal + Copy>(
   position: Int,
   candidates: [Candidate],
   steps: [Step],
-  pieces: [Piece<L>],
-  comparisons: [Comparison],
+  terrain: Terrain<L>,
 ) -> Bool {
-  is_least_way_in(breaks, index, position, candidates, steps, pieces, comparisons)
+  is_least_way_in(breaks, index, position, candidates, steps, terrain)
     and any candidate in candidates {
       candidate.step == previous
-        and breaks == candidate.breaks_if_followed_by(index, position, steps, pieces, comparisons)
+        and breaks == candidate.breaks_if_followed_by(index, position, steps, terrain)
     }
 }
 
 // Two windows have the same stretch, and it's under way in both.
-spec fn are_twins<L: Equal>(
-  position: Size,
-  one: Size,
-  other: Size,
-  pieces: [Piece<L>],
-  comparisons: [Comparison],
-) -> Bool {
-  one < pieces.size
-    and other < pieces.size
-    and one < comparisons.size
-    and other < comparisons.size
-    and pieces[one].is_like(pieces[other])
-    and pieces[one].is_under_way(position, comparisons[one])
-    and pieces[other].is_under_way(position, comparisons[other])
+spec fn are_twins<L: Equal>(position: Size, one: Size, other: Size, terrain: Terrain<L>) -> Bool {
+  one < terrain.pieces.size
+    and other < terrain.pieces.size
+    and one < terrain.comparisons.size
+    and other < terrain.comparisons.size
+    and terrain.pieces[one].is_like(terrain.pieces[other])
+    and terrain.pieces[one].is_under_way(position, terrain.comparisons[one])
+    and terrain.pieces[other].is_under_way(position, terrain.comparisons[other])
 }
 
 proof fn twins_cost_the_same<L: Equal + Copy>(
   position: Size,
   one: Size,
   other: Size,
-  pieces: [Piece<L>],
-  comparisons: [Comparison],
+  terrain: Terrain<L>,
 ) {
-  require are_tidy(pieces), are_twins(position, one, other, pieces, comparisons)
+  require are_twins(position, one, other, terrain)
   claim every left: Size? {
-    if left is none or may_read(left, position - 1, pieces) {
-      breaks_of_step(position, left, some(one), pieces, comparisons)
-        == breaks_of_step(position, left, some(other), pieces, comparisons)
+    if left is none or may_read(left, position - 1, terrain.pieces) {
+      breaks_of_step(position, left, some(one), terrain)
+        == breaks_of_step(position, left, some(other), terrain)
     }
   }
 }
@@ -159,15 +136,14 @@ spec fn are_unbeaten<L: Equal + Copy>(
   size: Int,
   candidates: [Candidate],
   steps: [Step],
-  pieces: [Piece<L>],
-  comparisons: [Comparison],
+  terrain: Terrain<L>,
 ) -> Bool {
   every route: List<Size?> {
-    if route.size == size and is_route(route, pieces) {
+    if route.size == size and is_route(route, terrain.pieces) {
       any candidate in candidates {
         candidate.step < steps.size
           and steps[candidate.step].piece == (route.get(end - 1) else none)
-          and candidate.cost.breaks <= route_breaks_before(end, route, pieces, comparisons)
+          and candidate.cost.breaks <= route_breaks_before(end, route, terrain)
       }
     }
   }
@@ -180,13 +156,12 @@ spec fn is_reached<L: Equal + Copy>(
   next: [Candidate],
   candidates: [Candidate],
   steps: [Step],
-  pieces: [Piece<L>],
-  comparisons: [Comparison],
+  terrain: Terrain<L>,
 ) -> Bool {
   any each in next {
     each.step < steps.size
       and steps[each.step].piece == step
-      and is_least_way_in(each.cost.breaks, step, position, candidates, steps, pieces, comparisons)
+      and is_least_way_in(each.cost.breaks, step, position, candidates, steps, terrain)
   }
 }
 
@@ -197,17 +172,16 @@ proof fn next_are_unbeaten<L: Equal + Copy>(
   candidates: [Candidate],
   next: [Candidate],
   steps: [Step],
-  pieces: [Piece<L>],
-  comparisons: [Comparison],
+  terrain: Terrain<L>,
 ) {
-  require 0 <= position < size, are_unbeaten(position, size, candidates, steps, pieces, comparisons)
+  require 0 <= position < size, are_unbeaten(position, size, candidates, steps, terrain)
   require every step: Size? {
-    if may_read(step, position, pieces) {
-      is_reached(step, position, next, candidates, steps, pieces, comparisons)
+    if may_read(step, position, terrain.pieces) {
+      is_reached(step, position, next, candidates, steps, terrain)
     }
   }
 
-  claim are_unbeaten(position + 1, size, next, steps, pieces, comparisons)
+  claim are_unbeaten(position + 1, size, next, steps, terrain)
 }
 
 // The step that's this many before the last one.
@@ -225,20 +199,15 @@ proof fn breaks_are_as_counted<L: Equal + Copy>(
   route: [Size?],
   last: Int,
   steps: [Step],
-  pieces: [Piece<L>],
-  comparisons: [Comparison],
+  terrain: Terrain<L>,
 ) {
-  require are_counted(steps, pieces, comparisons),
-    0 <= end <= route.size,
-    is_read_from(0, route, last, steps)
+  require are_counted(steps, terrain), 0 <= end <= route.size, is_read_from(0, route, last, steps)
   claim steps.get(step_back(route.size - end, last, steps)) is some(step)
-    and route_breaks_before(end, route, pieces, comparisons) == step.breaks
+    and route_breaks_before(end, route, terrain) == step.breaks
 
   decreases end
 
-  if end > 0 {
-    breaks_are_as_counted(end - 1, route, last, steps, pieces, comparisons)
-  }
+  if end > 0 { breaks_are_as_counted(end - 1, route, last, steps, terrain) }
 }
 
 // From `start` on, the route has the pieces of the steps that lead to `last`.
