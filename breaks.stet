@@ -6,75 +6,6 @@ part of stitch
 // have. Some route always avoids it: the one that reports no more than it has to.
 const forbidden = 1 << 60
 
-// What lies across some position.
-type Crossing {
-  // The labels of the stretches that have both the item there and the one before it, and whose
-  // windows saw them start, or saw them end.
-  from_seen_start: Labels = Labels {},
-  to_seen_end: Labels = Labels {},
-  // The labels of those with an anchor before the position, and with one at it or after it.
-  from_anchor: Labels = Labels {},
-  to_anchor: Labels = Labels {},
-  // The labels that have a seam there.
-  seams: Labels = Labels {},
-}
-
-fn Crossing.move_to<L: Equal>(edit self, position: Size, terrain: Terrain<L>, covering: [Size]) {
-  proved require are_covering(covering, position, terrain.pieces)
-
-  claim @is_at(position, terrain)
-
-  Terrain { pieces, comparisons } = terrain
-  @from_seen_start.clear()
-  @to_seen_end.clear()
-  @from_anchor.clear()
-  @to_anchor.clear()
-  @seams.clear()
-  for at, index in covering {
-    invariant every label: L? {
-      @from_seen_start.holds(label, pieces) == any done in 0..at {
-        pieces[covering[done]].crosses_from_seen_start(position, label)
-      }
-    }
-
-    invariant every label: L? {
-      @to_seen_end.holds(label, pieces)
-        == any done in 0..at { pieces[covering[done]].crosses_to_seen_end(position, label) }
-    }
-
-    invariant every label: L? {
-      @from_anchor.holds(label, pieces) == any done in 0..at {
-        pieces[covering[done]].crosses_from_anchor(position, label, comparisons[covering[done]])
-      }
-    }
-
-    invariant every label: L? {
-      @to_anchor.holds(label, pieces) == any done in 0..at {
-        pieces[covering[done]].crosses_to_anchor(position, label, comparisons[covering[done]])
-      }
-    }
-
-    invariant every label: L? {
-      @seams.holds(label, pieces)
-        == (is_seam_at(position, label, pieces) and any done in 0..at {
-          pieces[covering[done]].start == position and pieces[covering[done]].label == label
-        })
-    }
-
-    piece = pieces[index]
-    if piece.label is none { continue }
-    if piece.start == position {
-      if comparisons[index].starts_at_seam { @seams.add(index, pieces) }
-      continue
-    }
-
-    if not piece.is_cut_at_start { @from_seen_start.add(index, pieces) }
-    if not piece.is_cut_at_end { @to_seen_end.add(index, pieces) }
-    anchor = comparisons[index].anchor else continue
-    if anchor < position { @from_anchor.add(index, pieces) } else { @to_anchor.add(index, pieces) }
-  }
-}
-
 // Whether the item before `position`, read from the left piece, and the item at it, read from the
 // right one, are in one finding.
 fn Terrain.are_joined<L: Equal>(self, left: Size, right: Size, position: Size) -> Bool {
@@ -90,29 +21,28 @@ fn Terrain.are_joined<L: Equal>(self, left: Size, right: Size, position: Size) -
         and before.label == after.label))
 }
 
-// How many breaks it costs to read the item before `position` from the left piece, and the item at
-// it from the right one. `is_seen_across` says that the right one's window starts here, and that
-// another window saw both items and gave this one the same label.
+// How many breaks it costs to read the item before the crossing from the left piece, and the item
+// after it from the right one.
 fn Terrain.count_breaks_of_change<L: Equal + Copy>(
   self,
   left_index: Size?,
   right_index: Size?,
-  position: Size,
   crossing: Crossing,
-  is_seen_across: Bool,
 ) -> Int {
-  proved require crossing.is_at(position, self)
-  proved require left_index is none or may_read(left_index, position - 1, @pieces)
-  proved require may_read(right_index, position, @pieces)
-  proved require is_seen_across == is_a_guess_to_join(position, right_index, @pieces)
+  proved require crossing.is_over(self)
+  proved require left_index is none or may_read(left_index, crossing.position - 1, @pieces)
+  proved require may_read(right_index, crossing.position, @pieces)
 
-  claim result == breaks_of_change(position, left_index, right_index, self)
+  claim result == breaks_of_change(crossing.position, left_index, right_index, self)
 
   if left_index is some(left)
       and right_index is some(right)
-      and @are_joined(left, right, position) {
+      and @are_joined(left, right, crossing.position) {
     // Two windows that only touch can't tell one stretch from two, so they defer to one that can.
-    return Int(is_seen_across and @pieces[left].window.end == @pieces[right].window.start)
+    return Int(
+      @pieces[left].window.end == @pieces[right].window.start
+        and crossing.seen_across.has(@pieces[right].label, @pieces)
+    )
   }
 
   if (right_index is some(right) and crossing.from_anchor.has(@pieces[right].label, @pieces))
@@ -125,33 +55,28 @@ fn Terrain.count_breaks_of_change<L: Equal + Copy>(
   }
 
   Int(
-    (right_index is some(right) and @starts_badly(left_index, right, position, crossing))
-      or (left_index is some(left) and @stops_badly(left, right_index, position, crossing))
+    (right_index is some(right) and @starts_badly(left_index, right, crossing))
+      or (left_index is some(left) and @stops_badly(left, right_index, crossing))
       or (left_index is some(left)
         and right_index is some(right)
-        and @meet_badly(left, right, position, crossing))
+        and @meet_badly(left, right, crossing))
   )
 }
 
 // How many breaks it costs at least, to start a finding here with the piece at `index`.
-fn Terrain.least_breaks_to_start<L: Equal + Copy>(
-  self,
-  index: Size,
-  position: Size,
-  crossing: Crossing,
-) -> Int {
-  proved require crossing.is_at(position, self)
-  proved require may_read(index, position, @pieces)
+fn Terrain.least_breaks_to_start<L: Equal + Copy>(self, index: Size, crossing: Crossing) -> Int {
+  proved require crossing.is_over(self)
+  proved require may_read(index, crossing.position, @pieces)
 
   claim every left: Size {
     if left < @pieces.size and not @pieces[left].may_join(@pieces[index]) {
-      result <= breaks_of_change(position, left, index, self)
+      result <= breaks_of_change(crossing.position, left, index, self)
     }
   }
 
   piece = @pieces[index]
   if crossing.from_anchor.has(piece.label, @pieces) { return forbidden }
-  Int(piece.is_under_way(position, @comparisons[index]))
+  Int(piece.is_under_way(crossing.position, @comparisons[index]))
 }
 
 // The position is past the stretch's start and its fringe, so a finding that starts with it here
@@ -162,20 +87,15 @@ fn Piece.is_under_way(self, position: Size, comparison: Comparison) -> Bool {
 
 // Whether it splits a stretch in two, if findings from these pieces meet. It does if they're
 // versions of each other, or if they meet inside a third and neither's window saw two stretches.
-fn Terrain.meet_badly<L: Equal + Copy>(
-  self,
-  left: Size,
-  right: Size,
-  position: Size,
-  crossing: Crossing,
-) -> Bool {
-  proved require crossing.is_at(position, self)
-  proved require may_read(left, position - 1, @pieces) and may_read(right, position, @pieces)
+fn Terrain.meet_badly<L: Equal + Copy>(self, left: Size, right: Size, crossing: Crossing) -> Bool {
+  proved require crossing.is_over(self)
+  proved require may_read(left, crossing.position - 1, @pieces)
+    and may_read(right, crossing.position, @pieces)
 
-  claim result == breaks_by_meeting(position, left, right, @pieces)
+  claim result == breaks_by_meeting(crossing.position, left, right, @pieces)
 
   label = @pieces[left].label
-  run_together(@pieces[left], @pieces[right], position)
+  run_together(@pieces[left], @pieces[right], crossing.position)
     or (label == @pieces[right].label
       and (crossing.from_seen_start.has(label, @pieces) or crossing.to_seen_end.has(label, @pieces))
       and not @pieces[right].follows_same_label
@@ -201,30 +121,30 @@ fn Terrain.trimmed_between<L: Equal>(
     + (if before <= @comparisons[right].first_fringe { before } else { 0 })
 }
 
-// Whether it spoils a stretch to stop reading the piece at `index` just before `position`.
+// Whether it spoils a stretch to stop reading the piece at `index` at the crossing.
 fn Terrain.stops_badly<L: Equal + Copy>(
   self,
   index: Size,
   next: Size?,
-  position: Size,
   crossing: Crossing,
 ) -> Bool {
-  proved require crossing.is_at(position, self)
-  proved require may_read(index, position - 1, @pieces) and may_read(next, position, @pieces)
+  proved require crossing.is_over(self)
+  proved require may_read(index, crossing.position - 1, @pieces)
+    and may_read(next, crossing.position, @pieces)
 
-  claim result == breaks_by_stopping(position, index, next, self)
+  claim result == breaks_by_stopping(crossing.position, index, next, self)
 
   piece = @pieces[index]
   if piece.label is none { return false }
 
   // A fragment can't stand in for a stretch that another window followed to its real end.
   if piece.is_cut_at_end and crossing.to_seen_end.has(piece.label, @pieces) { return true }
-  if position == piece.end { return next is none and @comparisons[index].could_end_later }
+  if crossing.position == piece.end { return next is none and @comparisons[index].could_end_later }
 
   // It may lose some of its fringe to the next stretch, since windows differ on where the two meet.
   // If that has the same label, its own window has to have seen two stretches as well.
   right = next else return true
-  if piece.end - position <= @comparisons[index].last_fringe
+  if piece.end - crossing.position <= @comparisons[index].last_fringe
       and @pieces[right].label is not none
       and (@pieces[right].label != piece.label or is_followed_by_same_label(@pieces, index)) {
     return false
@@ -246,24 +166,23 @@ fn Terrain.starts_badly<L: Equal + Copy>(
   self,
   previous: Size?,
   index: Size,
-  position: Size,
   crossing: Crossing,
 ) -> Bool {
-  proved require crossing.is_at(position, self)
-  proved require previous is none or may_read(previous, position - 1, @pieces)
-  proved require may_read(index, position, @pieces)
+  proved require crossing.is_over(self)
+  proved require previous is none or may_read(previous, crossing.position - 1, @pieces)
+  proved require may_read(index, crossing.position, @pieces)
 
-  claim result == breaks_by_starting(position, previous, index, self)
+  claim result == breaks_by_starting(crossing.position, previous, index, self)
 
   piece = @pieces[index]
   if piece.label is none { return false }
   if piece.is_cut_at_start and crossing.from_seen_start.has(piece.label, @pieces) { return true }
-  if position == piece.start {
+  if crossing.position == piece.start {
     return previous is none and @comparisons[index].could_start_sooner
   }
 
   left = previous else return true
-  if position - piece.start <= @comparisons[index].first_fringe
+  if crossing.position - piece.start <= @comparisons[index].first_fringe
       and @pieces[left].label is not none
       and (@pieces[left].label != piece.label or piece.follows_same_label) {
     return false

@@ -80,7 +80,7 @@ fn cheapest_route<L: Equal + Copy + Owned>(
     covering = sweep.covering[..]
     crossing.move_to(position, terrain, covering)
     clash.move_to(position, terrain, covering)
-    find_ways_in(edit ways, candidates, steps, terrain, covering, position, crossing)
+    find_ways_in(edit ways, candidates, steps, terrain, covering, crossing)
     next.clear()
     for at, index in covering {
       invariant next.size == at and (at == 0 or are_ends_at(position, next, steps, terrain))
@@ -111,8 +111,7 @@ fn cheapest_route<L: Equal + Copy + Owned>(
     }
 
     if clash.is_between_labels {
-      var (previous, cost) =
-        cheapest_way_in(candidates, steps, terrain, none, position, crossing, false)
+      var (previous, cost) = cheapest_way_in(candidates, steps, terrain, none, crossing)
       cost.breaks += Int(not clash.is_over_boundary)
       cost.add(clash.mistake_of(none, position, preferred[position], terrain))
       cost.left_out += 1
@@ -169,41 +168,32 @@ fn find_ways_in<L: Equal + Copy>(
   steps: [Step],
   terrain: Terrain<L>,
   covering: [Size],
-  position: Size,
   crossing: Crossing,
 ) {
-  proved require are_covering(covering, position, terrain.pieces)
-  proved require are_ends_at(position - 1, candidates, steps, terrain) and are_by_cost(candidates)
-  proved require crossing.is_at(position, terrain)
+  proved require are_covering(covering, crossing.position, terrain.pieces)
+  proved require are_ends_at(crossing.position - 1, candidates, steps, terrain)
+    and are_by_cost(candidates)
+  proved require crossing.is_over(terrain)
 
   claim ways.size == covering.size
   claim every at, way in ways {
-    is_way_in(way.0, way.1.breaks, covering[at], position, candidates, steps, terrain)
+    is_way_in(way.0, way.1.breaks, covering[at], crossing.position, candidates, steps, terrain)
   }
 
   ways.clear()
   for at, index in covering {
     invariant ways.size == at and every done, way in ways {
-      is_way_in(way.0, way.1.breaks, covering[done], position, candidates, steps, terrain)
+      is_way_in(way.0, way.1.breaks, covering[done], crossing.position, candidates, steps, terrain)
     }
 
     // Where windows overlap deeply, hundreds may have the very same stretch.
-    if find_twin(index, covering[..at], position, terrain) is some(twin) {
-      proof twins_cost_the_same(position, index, covering[twin], terrain)
+    if find_twin(index, covering[..at], crossing.position, terrain) is some(twin) {
+      proof twins_cost_the_same(crossing.position, index, covering[twin], terrain)
       ways.push(ways[twin])
       continue
     }
 
-    piece = terrain.pieces[index]
-    is_seen_across = piece.window.start == position
-      and covering.any(
-        other => terrain.pieces[other].window.start < position
-          and terrain.pieces[other].label == piece.label
-      )
-
-    ways.push(
-      cheapest_way_in(candidates, steps, terrain, index, position, crossing, is_seen_across)
-    )
+    ways.push(cheapest_way_in(candidates, steps, terrain, index, crossing))
   }
 }
 
@@ -233,22 +223,28 @@ fn cheapest_way_in<L: Equal + Copy>(
   steps: [Step],
   terrain: Terrain<L>,
   index: Size?,
-  position: Size,
   crossing: Crossing,
-  is_seen_across: Bool,
 ) -> (Size, Cost) {
-  proved require may_read(index, position, terrain.pieces)
-  proved require are_ends_at(position - 1, candidates, steps, terrain) and are_by_cost(candidates)
-  proved require crossing.is_at(position, terrain)
-  proved require is_seen_across == is_a_guess_to_join(position, index, terrain.pieces)
+  proved require may_read(index, crossing.position, terrain.pieces)
+  proved require are_ends_at(crossing.position - 1, candidates, steps, terrain)
+    and are_by_cost(candidates)
+  proved require crossing.is_over(terrain)
 
-  spec for_item = breaks_of_leaving_out(position, index, terrain)
+  spec for_item = breaks_of_leaving_out(crossing.position, index, terrain)
 
-  claim is_way_in(result.0, result.1.breaks + for_item, index, position, candidates, steps, terrain)
+  claim is_way_in(
+    result.0,
+    result.1.breaks + for_item,
+    index,
+    crossing.position,
+    candidates,
+    steps,
+    terrain,
+  )
 
   // Where windows overlap deeply, this lets most candidates be passed over at a glance.
   least_unjoined = if index is some(right) {
-    terrain.least_breaks_to_start(right, position, crossing)
+    terrain.least_breaks_to_start(right, crossing)
   } else {
     0
   }
@@ -258,12 +254,12 @@ fn cheapest_way_in<L: Equal + Copy>(
     invariant at == 0 or any done in 0..at {
       candidates[done].step == best.step
         and best.cost.breaks + for_item
-          == candidates[done].breaks_if_followed_by(index, position, steps, terrain)
+          == candidates[done].breaks_if_followed_by(index, crossing.position, steps, terrain)
     }
 
     invariant every done in 0..at {
       best.cost.breaks + for_item
-        <= candidates[done].breaks_if_followed_by(index, position, steps, terrain)
+        <= candidates[done].breaks_if_followed_by(index, crossing.position, steps, terrain)
     }
 
     if at > 0 and candidate.cost >= best.cost { break }
@@ -277,8 +273,8 @@ fn cheapest_way_in<L: Equal + Copy>(
       continue
     }
 
-    breaks = terrain.count_breaks_of_change(left, index, position, crossing, is_seen_across)
-    trimmed = if breaks == 0 { terrain.trimmed_between(left, index, position) } else { 0 }
+    breaks = terrain.count_breaks_of_change(left, index, crossing)
+    trimmed = if breaks == 0 { terrain.trimmed_between(left, index, crossing.position) } else { 0 }
 
     var cost = candidate.cost
     cost.breaks += breaks

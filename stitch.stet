@@ -5,7 +5,7 @@
 pub module
 
 part places, rules, values, distrust, layout, judged_values
-part stretches, pieces, preferences, versions, breaks, route, marks
+part stretches, pieces, preferences, versions, crossing, breaks, route, marks
 part judged_stretches, remains, widening
 part claims, terms, judged_terms, widening_terms
 part proofs/pieces, proofs/versions, proofs/breaks, proofs/route, proofs/findings, proofs/marks

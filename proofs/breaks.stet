@@ -90,17 +90,9 @@ spec fn is_seen_across_at<L: Equal>(position: Int, label: L?, pieces: [Piece<L>]
   }
 }
 
-// The step's window starts here, and another saw across that place and has the step's label after
-// it.
-spec fn is_a_guess_to_join<L: Equal + Copy>(
-  position: Int,
-  step: Size?,
-  pieces: [Piece<L>],
-) -> Bool {
-  step is some(index)
-    and pieces.get(index) is some(piece)
-    and piece.window.start == position
-    and is_seen_across_at(position, piece.label, pieces)
+// The piece is a stretch with this label, and both it and its window start at the position.
+spec fn Piece.opens_window_at<L: Equal>(self, position: Int, label: L?) -> Bool {
+  @label is not none and @label == label and @start == position and @window.start == position
 }
 
 // The piece is a stretch that has both this item and the one before it.
@@ -159,15 +151,18 @@ spec fn is_short_of_an_anchor<L: Equal>(position: Int, label: L?, terrain: Terra
   }
 }
 
-spec fn Crossing.is_at<L: Equal>(self, position: Int, terrain: Terrain<L>) -> Bool {
+// Each of its sets has just the labels that it should, for its position.
+spec fn Crossing.is_over<L: Equal>(self, terrain: Terrain<L>) -> Bool {
+  pieces = terrain.pieces
   every label: L? {
-    @from_seen_start.holds(label, terrain.pieces)
-        == is_crossed_from_seen_start(position, label, terrain.pieces)
-      and @to_seen_end.holds(label, terrain.pieces)
-        == is_crossed_to_seen_end(position, label, terrain.pieces)
-      and @from_anchor.holds(label, terrain.pieces) == is_past_an_anchor(position, label, terrain)
-      and @to_anchor.holds(label, terrain.pieces) == is_short_of_an_anchor(position, label, terrain)
-      and @seams.holds(label, terrain.pieces) == is_seam_at(position, label, terrain.pieces)
+    @from_seen_start.holds(label, pieces) == is_crossed_from_seen_start(@position, label, pieces)
+      and @to_seen_end.holds(label, pieces) == is_crossed_to_seen_end(@position, label, pieces)
+      and @from_anchor.holds(label, pieces) == is_past_an_anchor(@position, label, terrain)
+      and @to_anchor.holds(label, pieces) == is_short_of_an_anchor(@position, label, terrain)
+      and @seams.holds(label, pieces) == is_seam_at(@position, label, pieces)
+      and @seen_across.holds(label, pieces)
+        == (is_seen_across_at(@position, label, pieces)
+          and any piece in pieces { piece.opens_window_at(@position, label) })
   }
 }
 
