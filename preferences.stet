@@ -9,6 +9,9 @@ type Mistake = mislabeled | misplaced
 // How the windows' labels clash on some item. This only guides the route. The disputed mark is
 // wider, and marks.stet works it out.
 type Clash {
+  position: Size = 0,
+  // What preferred_pieces returned for it.
+  preferred: Size? = none,
   // They each gave it a label, but not all the same one. Only then may it be left out.
   is_between_labels: Bool = false,
   // If so, these are the labels of the stretches that have it in their fringe.
@@ -60,13 +63,20 @@ fn is_preferred<L: Equal>(label: L?, preferred: Size?, pieces: [Piece<L>]) -> Bo
   preferred is some(index) and pieces[index].label == label
 }
 
-fn Clash.move_to<L: Equal>(edit self, position: Size, terrain: Terrain<L>, covering: [Size]) {
+fn Clash.move_to<L: Equal>(
+  edit self,
+  position: Size,
+  preferred: Size?,
+  terrain: Terrain<L>,
+  covering: [Size],
+) {
   proved require are_covering(covering, position, terrain.pieces)
 
-  claim @is_between_labels == is_between_labels(position, terrain.pieces)
-  claim if @is_between_labels { @is_over_boundary == is_over_boundary(position, terrain) }
+  claim @position == position and @is_over(terrain)
 
   Terrain { pieces, comparisons } = terrain
+  @position = position
+  @preferred = preferred
   @fringes.clear()
   @is_over_boundary = false
   @is_between_labels = covering.all(index => pieces[index].label is not none)
@@ -95,16 +105,36 @@ fn Clash.move_to<L: Equal>(edit self, position: Size, terrain: Terrain<L>, cover
   }
 }
 
-// Judges reading the item from the piece at `index`, or leaving it out.
-fn Clash.mistake_of<L: Equal>(
+// Fills `choices` with the pieces that the item may be read from, and then none if it may be left
+// out.
+fn Clash.list_choices<L: Equal>(
   self,
-  index: Size?,
-  position: Size,
-  preferred: Size?,
-  terrain: Terrain<L>,
-) -> Mistake? {
+  edit choices: List<Size?>,
+  covering: [Size],
+  terrain: ProofOnly<Terrain<L>>,
+) {
+  proved require @is_over(terrain) and are_covering(covering, @position, terrain.pieces)
+  proved require not covering.is_empty()
+
+  claim choices.size > 0
+  claim every choice: Size? {
+    choices.has(choice) == may_read(choice, @position, terrain.pieces)
+  }
+
+  choices.clear()
+  for at, index in covering {
+    invariant choices.size == at and every done in 0..at { choices[done] == some(covering[done]) }
+
+    choices.push(index)
+  }
+
+  if @is_between_labels { choices.push(none) }
+}
+
+// Judges reading the item from the piece at `index`, or leaving it out.
+fn Clash.mistake_of<L: Equal>(self, index: Size?, terrain: Terrain<L>) -> Mistake? {
   Terrain { pieces, comparisons } = terrain
-  at = preferred else return :mislabeled
+  at = @preferred else return :mislabeled
   preferred_piece = pieces[at]
   own = index else {
     return if @fringes.has(preferred_piece.label, pieces) { :misplaced } else { :mislabeled }
@@ -119,10 +149,10 @@ fn Clash.mistake_of<L: Equal>(
 
   // It's as wrong to split a fragment off a stretch that a more central window goes on with, unless
   // that window has much the same boundary.
-  is_split_off = piece.start == position
+  is_split_off = piece.start == @position
     and piece.follows_same_label
     and (piece.is_cut_at_end or pieces[own - 1].is_cut_at_start)
-  is_preferred_whole = preferred_piece.start + comparisons[at].first_fringe < position
-    and position < preferred_piece.end - comparisons[at].last_fringe
-  if is_split_off and is_preferred_whole { :mislabeled } else { none }
+    and preferred_piece.start + comparisons[at].first_fringe < @position
+    and @position < preferred_piece.end - comparisons[at].last_fringe
+  if is_split_off { :mislabeled } else { none }
 }

@@ -5,10 +5,10 @@
 pub module
 
 part places, rules, values, distrust, layout, judged_values
-part stretches, pieces, preferences, versions, crossing, breaks, route, marks
+part stretches, pieces, preferences, versions, crossing, breaks, search, route, marks
 part judged_stretches, remains, widening
 part claims, terms, judged_terms, widening_terms
-part proofs/pieces, proofs/versions, proofs/breaks, proofs/route, proofs/findings, proofs/marks
+part proofs/pieces, proofs/versions, proofs/breaks, proofs/search, proofs/findings, proofs/marks
 part proofs/rerouting, proofs/forbidden
 part proofs/once_if_seen_alike, proofs/once_if_missed, proofs/once_if_unambiguous
 part proofs/remains, proofs/set_aside, proofs/widening

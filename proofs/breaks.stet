@@ -166,10 +166,12 @@ spec fn Crossing.is_over<L: Equal>(self, terrain: Terrain<L>) -> Bool {
   }
 }
 
-spec fn piece_of<L: Copy>(step: Size?, pieces: [Piece<L>]) -> Piece<L>? { pieces.get(try step) }
+spec fn piece_of<L: Copy>(choice: Size?, pieces: [Piece<L>]) -> Piece<L>? { pieces.get(try choice) }
 
-// The label that a step of a route gives its item.
-spec fn label_of<L: Copy>(step: Size?, pieces: [Piece<L>]) -> L? { piece_of(step, pieces)?.label }
+// The label that a choice of a route gives its item.
+spec fn label_of<L: Copy>(choice: Size?, pieces: [Piece<L>]) -> L? {
+  piece_of(choice, pieces)?.label
+}
 
 // Findings from these two steps would miss an anchor, or meet at a seam.
 spec fn is_forbidden<L: Equal + Copy>(
@@ -247,8 +249,8 @@ spec fn breaks_by_meeting<L: Equal + Copy>(
       and not is_followed(index, pieces))
 }
 
-// How many breaks it costs to read the item before the position from the left step, and the item at
-// it from the right one.
+// How many breaks it costs to read the item before the position from the left choice, and the item
+// at it from the right one.
 spec fn breaks_of_change<L: Equal + Copy>(
   position: Int,
   left: Size?,
@@ -302,10 +304,16 @@ spec fn is_over_boundary<L: Equal>(position: Int, terrain: Terrain<L>) -> Bool {
   }
 }
 
-// It's a break to leave out any other item.
-spec fn breaks_of_leaving_out<L: Equal>(position: Int, step: Size?, terrain: Terrain<L>) -> Int {
+// Its flags are right for its position.
+spec fn Clash.is_over<L: Equal>(self, terrain: Terrain<L>) -> Bool {
+  @is_between_labels == is_between_labels(@position, terrain.pieces)
+    and if @is_between_labels { @is_over_boundary == is_over_boundary(@position, terrain) }
+}
+
+// It's a break to leave out an item that isn't over a boundary.
+spec fn breaks_of_leaving_out<L: Equal>(position: Int, choice: Size?, terrain: Terrain<L>) -> Int {
   Int(
-    step is none
+    choice is none
       and is_between_labels(position, terrain.pieces)
       and not is_over_boundary(position, terrain)
   )
@@ -348,4 +356,9 @@ spec fn has_fewest_breaks<L: Equal + Copy>(route: [Size?], terrain: Terrain<L>) 
         <= route_breaks_before(route.size, other, terrain)
     }
   }
+}
+
+// The route is the best there is, for these pieces.
+spec fn is_best<L: Equal + Copy>(route: [Size?], terrain: Terrain<L>) -> Bool {
+  is_route(route, terrain.pieces) and has_fewest_breaks(route, terrain)
 }
