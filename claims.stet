@@ -29,6 +29,7 @@ spec fn Stitched.is_right_for<L: Equal + Copy>(
     and have_given_labels(@findings, windows)
     and join_only_fragments(@findings, windows, size, edge_slack)
     and report_stretches_seen_alike_once(@findings, windows, size, edge_slack)
+    and never_split_missed_stretches(@findings, windows, size, edge_slack)
     and reach_seen_ends_of_missed_stretches(@findings, windows, size, edge_slack)
     and report_unambiguous_stretches_once(@findings, windows, size, edge_slack)
     and never_meet_at_a_seam(@findings, windows, size, edge_slack)
@@ -123,9 +124,23 @@ spec fn report_stretches_seen_alike_once<L: Equal>(
   }
 }
 
-// A stretch isn't reported in part because some windows missed it, or gave it another label. If a
-// window reported all of it and saw an end, any finding of it reaches that end, but for a seam
-// there.
+// A stretch isn't reported twice because some windows missed it, or gave it another label, if a
+// window reported all of it and saw an end. That end may be at a seam.
+spec fn never_split_missed_stretches<L: Equal>(
+  findings: [Finding<L>],
+  windows: [StretchWindow<L>],
+  size: Int,
+  edge_slack: Int,
+) -> Bool {
+  every stretch: Stretch<L> {
+    if (every window in windows { window.keeps_to_ends_of(stretch) })
+        and any window in windows { window.saw_an_end_of(stretch, size, edge_slack) } {
+      is_reported_at_most_once(stretch.start, stretch.end, stretch.label, findings)
+    }
+  }
+}
+
+// Any finding of such a stretch reaches the end that was seen, unless there's a seam at that end.
 spec fn reach_seen_ends_of_missed_stretches<L: Equal>(
   findings: [Finding<L>],
   windows: [StretchWindow<L>],

@@ -339,6 +339,19 @@ spec fn StretchWindow.places<L: Equal>(self, own: Stretch<L>, stretch: Stretch<L
     and own.label == stretch.label
 }
 
+// The window reported all of the stretch, and didn't have it cut off at both ends.
+spec fn StretchWindow.saw_an_end_of<L: Equal>(
+  self,
+  stretch: Stretch<L>,
+  size: Int,
+  edge_slack: Int,
+) -> Bool {
+  any own in @stretches {
+    @places(own, stretch)
+      and not (@cuts_start_of(own, edge_slack) and @cuts_end_of(own, size, edge_slack))
+  }
+}
+
 // Whatever the window found among the stretch's items is either just its part of the stretch, or
 // has another label and lies inside it.
 spec fn StretchWindow.keeps_to_ends_of<L: Equal>(self, stretch: Stretch<L>) -> Bool {

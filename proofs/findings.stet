@@ -132,6 +132,7 @@ proof fn findings_are_right<L: Equal + Copy>(
   claim have_given_labels(findings, windows)
   claim join_only_fragments(findings, windows, size, edge_slack)
   claim report_stretches_seen_alike_once(findings, windows, size, edge_slack)
+  claim never_split_missed_stretches(findings, windows, size, edge_slack)
   claim reach_seen_ends_of_missed_stretches(findings, windows, size, edge_slack)
   claim report_unambiguous_stretches_once(findings, windows, size, edge_slack)
   claim never_meet_at_a_seam(findings, windows, size, edge_slack)
@@ -172,5 +173,6 @@ proof fn findings_are_right<L: Equal + Copy>(
     reaches_seen_ends(finding, stretch, findings, route, terrain, windows, size, edge_slack)
   }
 
+  missed_stretches_are_not_split(findings, route, terrain, windows, size, edge_slack)
   nothing_is_counted_twice(findings, route, terrain, windows, size, edge_slack)
 }

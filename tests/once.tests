@@ -3,7 +3,9 @@
 import random
 import stitch { Distrust, Finding, Span, Stretch, StretchWindow }
 import ./helpers/options { random_distrust, random_options }
-import ./helpers/pictures { drawn, findings_of, judged, stitched, text_of, without_doubts }
+import ./helpers/pictures {
+  drawn, findings_of, judged, picture_of, stitched, text_of, windows_of, without_doubts,
+}
 import ./helpers/plain_distrust { remaining_parts }
 import ./helpers/plain_findings { reports_of }
 import ./helpers/plain_windows {
@@ -27,6 +29,18 @@ test "a stretch that two windows saw isn't reported twice, when windows between 
     "   .....",
     "    Aaa..",
   ]) == "....Aaa.."
+}
+
+test "a stretch that ends at a seam isn't split by windows that missed its middle and outvote it" {
+  windows = windows_of([
+    "..Aaaaaaaaa.....",  // 0..16
+    "     ...",          // 5..8
+    "     ...",          // 5..8
+    "           Aaa..",  // 11..16
+  ])
+
+  expect is_seam(16, windows, 0, 11, 'A')
+  expect picture_of(16, stitch.stretches(16, windows, stitch.most_common)) == "..Aaaaaaaaa....."
 }
 
 test "a stretch that two windows saw doesn't lose an end, though one of them had it at an edge" {
