@@ -42,64 +42,91 @@ pub fn stretches_with_distrust<L: Equal + Copy + Owned, E>(
     result.is_right_for(windows, distrust, size, edge_slack)
   }
 
-  var judged = judge_stretches(size, windows, distrust, rule, edge_slack)
-  judged.widen(widening, size)
-  judged
+  var (stitched, judgment) = stitch_remains(size, windows, distrust, rule, edge_slack)
+  stitched.widen(widening, size)
+  judgment.added_to(stitched)
 }
 
-// Returns the answer before any widening.
-fn judge_stretches<L: Equal + Copy + Owned, E>(
-  size: Size,
-  windows: [StretchWindow<L>],
-  distrust: Distrust,
-  rule: fn([Reading<L?>]) -> L? fails E,
-  edge_slack: Size,
-) -> JudgedStretches<L> fails Problem | E {
-  claim (fails Problem) == not are_valid_stretch_windows(size, windows)
-  claim if succeeds { result.is_right_for(windows, distrust, size, edge_slack) }
-  claim if succeeds { can_be_widened(result.spans(), result.uncovered, size) }
+// The marks that only distrust gives. They're kept apart from the findings until those have been
+// widened, since widening mustn't change them.
+type Judgment { is_finding_doubtful: List<Bool>, doubtful: List<Span>, overruled: List<Span> }
 
-  (once_disputed, uncovered) = marked_without_distrust(size, windows)
-  remains = remains_of(size, windows, distrust)
-  proof parts_are_valid(remains.parts, remains.wholes, windows, distrust, size)
-  wholes = remains.wholes
-  stitched = stitch_parts(size, remains.parts, rule, edge_slack, place => wholes[place.run])
+fn Judgment.added_to<L: Copy + Owned>(take self, take stitched: Stitched<L>) -> JudgedStretches<L> {
+  proved require @is_finding_doubtful.size == stitched.findings.size
 
-  // A finding's items were seen by a part, and so by its whole window.
-  prove every own in remains.parts {
-    every position in own.start..own.start + own.size { not is_marked(position, uncovered) }
-  }
+  claim result.is_made_of(old stitched, old self)
 
-  prove every finding in stitched.findings {
-    every position in finding.start..finding.end { not is_marked(position, uncovered) }
-  }
-
-  findings = stitched.findings.map(finding => JudgedFinding {
-    start: finding.start,
-    end: finding.end,
-    label: finding.label,
-    is_disputed: finding.is_disputed,
-    is_partial: finding.is_partial,
-    is_doubtful: remains.is_doubtful[finding.start..finding.end].has(true),
+  findings = List.filled_by(stitched.findings.size, index => {
+    Finding { start, end, label, is_disputed, is_partial } = stitched.findings[index]
+    JudgedFinding {
+      start,
+      end,
+      label,
+      is_disputed,
+      is_partial,
+      is_doubtful: @is_finding_doubtful[index],
+    }
   })
 
   JudgedStretches {
     findings,
     disputed: stitched.disputed,
-    uncovered,
-    doubtful: spans_where(0, size, position => remains.is_doubtful[position]),
-    overruled: spans_without(size, once_disputed, stitched.disputed),
+    uncovered: stitched.uncovered,
+    doubtful: @doubtful,
+    overruled: @overruled,
   }
 }
 
-// Returns the disputed positions and the uncovered ones, and refuses just what `stretches` does.
-fn marked_without_distrust<L: Equal + Copy + Owned>(
+// Stitches what remains of the windows, once their distrusted readings are set aside.
+fn stitch_remains<L: Equal + Copy + Owned, E>(
   size: Size,
   windows: [StretchWindow<L>],
-) -> (List<Span>, List<Span>) {
+  distrust: Distrust,
+  rule: fn([Reading<L?>]) -> L? fails E,
+  edge_slack: Size,
+) -> (Stitched<L>, Judgment) fails Problem | E {
+  claim (fails Problem) == not are_valid_stretch_windows(size, windows)
+  claim if succeeds {
+    any remains: Remains<L> {
+      remains.is_of(windows, distrust, size)
+        and result.0.is_right_for(remains.parts, size, edge_slack)
+    }
+  }
+
+  claim if succeeds { result.1.is_of(result.0, windows, distrust, size) }
+  claim if succeeds { mark_the_uncovered(result.0.uncovered, windows, size) }
+  claim if succeeds { can_be_widened(result.0.spans(), result.0.uncovered, size) }
+
+  once_disputed = disputed_without_distrust(size, windows)
+  remains = remains_of(size, windows, distrust)
+  proof parts_are_valid(remains.parts, remains.wholes, windows, distrust, size)
+  wholes = remains.wholes
+  stitched = stitch_parts(size, remains.parts, rule, edge_slack, place => wholes[place.run])
+
+  // Some reading remains of each item that a window saw.
+  prove every position in 0..size {
+    (any own in remains.parts { own.covers(position) })
+      == any window in windows { window.covers(position) }
+  }
+
+  judgment = Judgment {
+    is_finding_doubtful: stitched.findings.map(
+      finding => remains.is_doubtful[finding.start..finding.end].has(true)
+    ),
+    doubtful: spans_where(0, size, position => remains.is_doubtful[position]),
+    overruled: spans_without(size, once_disputed, stitched.disputed),
+  }
+
+  (stitched, judgment)
+}
+
+// Returns the positions that `stretches` would mark disputed, and refuses just what it does.
+fn disputed_without_distrust<L: Equal + Copy + Owned>(
+  size: Size,
+  windows: [StretchWindow<L>],
+) -> List<Span> {
   claim succeeds == are_valid_stretch_windows(size, windows)
-  claim if succeeds { mark_the_disputed(result.0, windows, size) }
-  claim if succeeds { mark_the_uncovered(result.1, windows, size) }
+  claim if succeeds { mark_the_disputed(result, windows, size) }
 
   pieces = pieces_in_order(size, windows, 0)
   prove every position in 0..size {
@@ -109,5 +136,5 @@ fn marked_without_distrust<L: Equal + Copy + Owned>(
   }
 
   var sweep = sweep_over(pieces)
-  marked_positions(size, pieces, edit sweep)
+  marked_positions(size, pieces, edit sweep).0
 }

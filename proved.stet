@@ -387,6 +387,8 @@ pub fn set_aside_stretches_are_ignored(
 
   from_a = stitch.stretches_with_distrust(size, a, distrust, rule, edge_slack, widening)
   from_b = stitch.stretches_with_distrust(size, b, distrust, rule, edge_slack, widening)
+  proof stitch.judging_keeps_widening(from_a, narrow_a, widening, size)
+  proof stitch.judging_keeps_widening(from_b, narrow_b, widening, size)
   proof stitch.are_widened_alike(from_a, narrow_a, from_b, narrow_b, widening, size)
   (from_a, from_b)
 }
@@ -443,5 +445,7 @@ pub fn widening_only_moves_ends_with_distrust(
   claim if succeeds and (widening.before, widening.after) == (0, 0) { result.0 == result.1 }
 
   narrow = stitch.stretches_with_distrust(size, windows, distrust, rule, edge_slack)
-  (narrow, stitch.stretches_with_distrust(size, windows, distrust, rule, edge_slack, widening))
+  wide = stitch.stretches_with_distrust(size, windows, distrust, rule, edge_slack, widening)
+  proof stitch.judging_keeps_widening(wide, narrow, widening, size)
+  (narrow, wide)
 }

@@ -23,22 +23,6 @@ fn Stitched.widen(edit self, widening: Widening, size: Size) {
   prove @spans() == wide and (old self).spans() == narrow
 }
 
-fn JudgedStretches.widen(edit self, widening: Widening, size: Size) {
-  proved require can_be_widened(@spans(), @uncovered, size)
-
-  claim @is_widened_from(old self, widening, size)
-  claim if widening == Widening {} { identical(self, old self) }
-
-  if widening == Widening {} { return }
-
-  narrow = @findings.map(finding => Span { start: finding.start, end: finding.end })
-  wide = widening.apply_to(narrow, @uncovered, size)
-  for index, edit finding in @findings {
-    finding.start = wide[index].start
-    finding.end = wide[index].end
-  }
-}
-
 // Returns where findings that lie at `narrow` lie once they're widened.
 fn Widening.apply_to(self, narrow: [Span], uncovered: [Span], size: Size) -> List<Span> {
   proved require can_be_widened(narrow, uncovered, size)

@@ -110,6 +110,26 @@ proof fn shares_are_right(
   }
 }
 
+// If one judgment is added to a result before widening and after, only the findings' ends differ.
+internal proof fn judging_keeps_widening<L: Equal>(
+  wide: JudgedStretches<L>,
+  narrow: JudgedStretches<L>,
+  widening: Widening,
+  size: Int,
+) {
+  claim every judgment: Judgment {
+    every before: Stitched<L> {
+      every after: Stitched<L> {
+        if narrow.is_made_of(before, judgment)
+            and wide.is_made_of(after, judgment)
+            and after.is_widened_from(before, widening, size) {
+          wide.is_widened_from(narrow, widening, size)
+        }
+      }
+    }
+  }
+}
+
 // What's claimed of widening leaves only one answer.
 internal proof fn are_widened_alike<L: Equal>(
   a: JudgedStretches<L>,
