@@ -56,21 +56,18 @@ pub fn values_with_distrust<T: Equal + Copy + Owned, R: Owned, E>(
     }
   }
 
-  distinct = distinct_windows(size, windows)
-  var sweep = Sweep(distinct.map(index => windows[index].span()))
+  var reader = Reader(size, windows)
   var cells = List<Cell<R>>(), doubtful = List<Span>(), overruled = List<Span>()
+  var readings = List<Reading<T>>()
   cells.reserve(size)
   for position in 0..size {
-    invariant sweep.spans == distinct.map(index => windows[index].span())
+    invariant identical(reader.windows, windows)
     invariant are_runs(doubtful, position) and are_runs(overruled, position)
     invariant every done in 0..position {
       is_marked(done, doubtful) == is_value_doubtful(done, windows, distrust, size)
     }
 
-    sweep.move_to(position)
-    var readings = sweep.covering.map(index => windows[distinct[index]].reading_at(position))
-    readings.sort_by(reading => reading.window.rank(position))
-    prove are_readings_at(position, readings, windows)
+    reader.gather(position, edit readings)
     spec before = readings
     var was_disputed = false
     if readings.any(reading => not distrust.trusts(reading.window, position, size)) {

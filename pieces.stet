@@ -57,7 +57,7 @@ fn pieces_in_order<L: Equal + Copy + Owned>(
     }
 
     if not is_in_list(size, window.start, window.size) { fail Problem.window_outside_list(index) }
-    place = Place { start: window.start, end: window.start + window.size, run: window.run }
+    place = window.place()
     places.push(place)
     stretches = checked_stretches(index, window)
     divided = divide(size, place, stretches, edge_slack)

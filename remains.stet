@@ -21,11 +21,8 @@ fn remains_of<L: Equal + Copy + Owned>(
 
   claim succeeds and result.is_of(windows, distrust, size)
 
-  places = windows.map(window => {
-    Place { start: window.start, end: window.start + window.size, run: window.run }
-  })
-
   // Windows that conflict have been refused by now.
+  places = windows.map(window => window.place())
   order = distinct_in_order(places, (_, _) => true)
   wholes = order.map(index => places[index])
   is_doubtful = doubts(size, wholes, distrust)

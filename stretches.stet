@@ -9,6 +9,8 @@ pub data Stretch<L> { start: Int, end: Int, label: L }
 // mustn't overlap. `run` is as in Window.
 pub data StretchWindow<L> { start: Int, size: Int, stretches: List<Stretch<L>>, run: Int = 0 }
 
+fn StretchWindow.place(self) -> Place { Place { start: @start, end: @start + @size, run: @run } }
+
 // A stretch of the whole list. Its positions count from the start of the list.
 pub data Finding<L> {
   start: Size,

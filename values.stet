@@ -41,43 +41,57 @@ pub fn values<T: Equal + Copy + Owned, R: Owned, E>(
     }
   }
 
-  distinct = distinct_windows(size, windows)
-  var sweep = Sweep(distinct.map(index => windows[index].span()))
+  var reader = Reader(size, windows)
   var cells = List<Cell<R>>(), readings = List<Reading<T>>()
   cells.reserve(size)
   for position in 0..size {
-    invariant sweep.spans == distinct.map(index => windows[index].span())
+    invariant identical(reader.windows, windows)
 
-    sweep.move_to(position)
-    readings = sweep.covering.map(index => windows[distinct[index]].reading_at(position))
-    readings.sort_by(reading => reading.window.rank(position))
-    prove are_readings_at(position, readings, windows)
+    reader.gather(position, edit readings)
     cells.push(settle(readings, rule, agree))
   }
 
   cells
 }
 
+// Goes along the list, and gathers each position's readings. The sweep has a span for each of the
+// windows that `distinct` names.
+type Reader<T> { windows: [Window<T>], distinct: List<Int>, sweep: Sweep }
+  claim are_one_for_each_place(@distinct, @windows)
+  claim @sweep.spans == @distinct.map(index => @windows[index].span())
+
+fn Reader.new<T: Equal>(size: Size, windows: [Window<T>]) -> Reader<T> {
+  claim succeeds == are_valid(size, windows)
+  claim if succeeds {
+    identical(result.windows, windows) and result.sweep.position == 0
+  }
+
+  distinct = distinct_windows(size, windows)
+  sweep = Sweep(distinct.map(index => windows[index].span()))
+  Reader { windows, distinct, sweep }
+}
+
+// Fills `readings` with the position's, most central first. Positions have to come in order.
+inline fn Reader.gather<T: Copy + Owned>(
+  edit self,
+  position: Size,
+  edit readings: List<Reading<T>>,
+) {
+  claim identical(@windows, old @windows) and are_readings_at(position, readings, @windows)
+
+  @sweep.move_to(position)
+  readings.clear()
+  for index in @sweep.covering {
+    readings.push(@windows[@distinct[index]].reading_at(position))
+  }
+
+  readings.sort_by(reading => reading.window.rank(position))
+}
+
 // Returns the indexes of the windows, without those that repeat another.
 fn distinct_windows<T: Equal>(size: Size, windows: [Window<T>]) -> List<Int> {
   claim succeeds == are_valid(size, windows)
-  claim if succeeds {
-    every index in result { 0 <= index < windows.size }
-  }
-
-  claim if succeeds {
-    every window in windows {
-      any index in result { windows[index].place() == window.place() }
-    }
-  }
-
-  claim if succeeds {
-    every later in 0..result.size {
-      every earlier in 0..later {
-        windows[result[earlier]].place() != windows[result[later]].place()
-      }
-    }
-  }
+  claim if succeeds { are_one_for_each_place(result, windows) }
 
   for index, window in windows {
     if not is_in_list(size, window.start, window.values.size) {
@@ -124,6 +138,21 @@ spec fn Window.covers(self, position: Int) -> Bool { @start <= position < @start
 
 spec fn Window.is_at(self, place: Place) -> Bool {
   place.start == @start and place.end == @start + @values.size and place.run == @run
+}
+
+// These are indexes of windows. Each of the windows' places is that of just one of them.
+spec fn are_one_for_each_place<T>(indexes: [Int], windows: [Window<T>]) -> Bool {
+  (every index in indexes { 0 <= index < windows.size })
+    and (every window in windows { Size.of(window.start) is not none })
+    and (every window in windows { Size.of(window.start + window.values.size) is not none })
+    and (every window in windows {
+      any index in indexes { windows[index].place() == window.place() }
+    })
+    and every later in 0..indexes.size {
+      every earlier in 0..later {
+        windows[indexes[earlier]].place() != windows[indexes[later]].place()
+      }
+    }
 }
 
 // There's one reading for each place at which a window covers the position, in order of rank.
