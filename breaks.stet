@@ -1,4 +1,5 @@
-// Says what it costs to read one item from one piece, and the next item from another.
+// Says what it costs to read one item from one piece, and the next item from another. The head of
+// route.stet lists the breaks, and proofs/breaks.stet defines them for the claims.
 
 part of stitch
 

@@ -1,4 +1,4 @@
-// Works out what the rule prefers for each item, and how far a reading is from that.
+// Works out what the rule prefers for each item, and how far each choice for the item is from that.
 
 part of stitch
 

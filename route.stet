@@ -3,7 +3,36 @@
 // Taking each item from its most central window would change windows in the middle of stretches. If
 // one window saw "New York" as a place and the next as a team, "New" could come out as a place and
 // "York" as a team. So the choice is made for the list as a whole, as the cheapest route through
-// the windows' pieces (the Viterbi algorithm).
+// the windows' pieces (the Viterbi algorithm, in search.stet).
+//
+// A route reads each item from one piece. Where it passes from a piece to another, the two are
+// either joined in one finding, or one finding stops and the next starts. Its main cost is its
+// breaks, which breaks.stet counts. These are breaks:
+// - Stopping or starting inside a stretch. But a fragment may lose its cut end to a window that
+//   couldn't see its other end, and doesn't find its label in what's lost.
+// - Stopping a fragment inside a stretch with its label whose end was seen, or starting one inside
+//   a stretch whose start was seen.
+// - Passing between overlapping versions of a stretch that may not be joined. So is having two
+//   findings meet inside a stretch with their label and a seen end, unless one's window saw two.
+// - Joining fragments where two windows only touch, if a third saw across that place and has their
+//   label just after it.
+//
+// Windows seldom agree on just where a stretch ends. With breaks alone, one such difference could
+// get a stretch reported twice, or tie the route to one window for a whole overlap. Four things
+// prevent that. versions.stet works out the first three:
+// - A fringe is the few items at an end of a stretch that another version doesn't have. They may be
+//   lost to the neighboring stretch without a break, so the route can change windows there.
+// - An anchor is an item that every finding of an unambiguous stretch has to have, so that there
+//   can't be two. It's forbidden to stop short of it, or to start past it.
+// - A seam is where a fragment is cut off just as it meets a stretch with its label, whose window
+//   missed it. The two may be joined, and it's forbidden for them to meet as two findings. A
+//   fragment can't lose its cut end there without a break.
+// - Leaving an item out gives it no label, though every window gave it one. It's only a choice
+//   where those labels clash. It lets the route pass from a version that ends early to a neighbor
+//   that starts late, and it's a break anywhere else, or if a version could have taken the item.
+//
+// Among the routes with the fewest breaks, the rest of Cost decides, starting with what the rule
+// prefers (preferences.stet).
 
 part of stitch
 

@@ -1,6 +1,11 @@
 // Combines the results of running a function over overlapping windows of a long list.
 //
 // Positions count from 0, and a range includes its start but not its end.
+//
+// values.stet and stretches.stet have the two plain calls, and the judged_ files have those with
+// distrust. To learn how stretches are stitched, read `stitch_parts` and then the head of
+// route.stet. What's proved is in claims.stet, in proved.stet, and on the calls for values and the
+// layout. The files in proofs/ only show why.
 
 pub module
 

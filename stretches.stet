@@ -64,7 +64,21 @@ pub fn stretches<L: Equal + Copy + Owned, E>(
   stitched
 }
 
-// Each window may be just part of one of the caller's, which `whole_of` returns.
+// Stitches in five passes. Each needs all of the one before, since a choice at one item can depend
+// on items far ahead of it.
+// 1. pieces.stet checks the windows, and divides each into stretches and blanks, in a fixed order.
+// 2. preferences.stet asks the rule which label it prefers for each item. Nothing else calls the
+//    rule.
+// 3. versions.stet compares each stretch with other windows' versions of it, to find its fringes,
+//    anchor and seams. It needs the preferences to place an anchor where versions share no item.
+// 4. route.stet chooses a piece for each item, so as to break the fewest stretches and then follow
+//    the preferences.
+// 5. The findings are read off that route, and marks.stet marks them and the positions. It only
+//    goes by the pieces, so the route can't hide a disagreement.
+//
+// The last four each rewind one sweep, which says what pieces lie over a position.
+//
+// With distrust, each window may be just part of one of the caller's, which `whole_of` returns.
 fn stitch_parts<L: Equal + Copy + Owned, E>(
   size: Size,
   windows: [StretchWindow<L>],

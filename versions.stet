@@ -36,7 +36,7 @@ type Comparison {
 // if a window saw the stretch whole, and saw all of that.
 type Versions { of: Size, reach: Span, comparison: Comparison }
 
-// `preferred` is from preferred_pieces.
+// Compares every piece with its versions. `preferred` is from preferred_pieces.
 fn compare_versions<L: Equal + Copy>(
   pieces: [Piece<L>],
   edit sweep: Sweep,
