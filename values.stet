@@ -58,7 +58,10 @@ pub fn values<T: Equal + Copy + Owned, R: Owned, E>(
 // windows that `distinct` names.
 type Reader<T> { windows: [Window<T>], distinct: List<Int>, sweep: Sweep }
   claim are_one_for_each_place(@distinct, @windows)
-  claim @sweep.spans == @distinct.map(index => @windows[index].span())
+  claim @sweep.spans.size == @distinct.size and every at, span in @sweep.spans {
+    window = @windows[@distinct[at]]
+    (span.start, span.end) == (window.start, window.start + window.values.size)
+  }
 
 fn Reader.new<T: Equal>(size: Size, windows: [Window<T>]) -> Reader<T> {
   claim succeeds == are_valid(size, windows)
@@ -140,17 +143,19 @@ spec fn Window.is_at(self, place: Place) -> Bool {
   place.start == @start and place.end == @start + @values.size and place.run == @run
 }
 
+spec fn Window.shares_place_with(self, other: Window<T>) -> Bool {
+  (@start, @values.size, @run) == (other.start, other.values.size, other.run)
+}
+
 // These are indexes of windows. Each of the windows' places is that of just one of them.
 spec fn are_one_for_each_place<T>(indexes: [Int], windows: [Window<T>]) -> Bool {
   (every index in indexes { 0 <= index < windows.size })
-    and (every window in windows { Size.of(window.start) is not none })
-    and (every window in windows { Size.of(window.start + window.values.size) is not none })
     and (every window in windows {
-      any index in indexes { windows[index].place() == window.place() }
+      any index in indexes { windows[index].shares_place_with(window) }
     })
     and every later in 0..indexes.size {
       every earlier in 0..later {
-        windows[indexes[earlier]].place() != windows[indexes[later]].place()
+        not windows[indexes[earlier]].shares_place_with(windows[indexes[later]])
       }
     }
 }
