@@ -47,6 +47,12 @@ the stitching, which comes before any widening.
   saw, or start inside one whose start another window saw. It's joined to that stretch, or dropped.
 
 ### Choosing among stretches
+- Of the answers that break the fewest stretches (route.stet), the one that follows the rule for the
+  most items wins. Items that are only on the wrong side of a boundary, or are trimmed there, count
+  after all others. Then it leaves out the fewest, trims the fewest, and keeps most central.
+- Besides meeting a neighbor, a version is only trimmed if there's no other way to report its stretch
+  once. Besides lying between two findings, an item may be left out if only a dropped stretch could
+  have taken it, such as an edge's mistake.
 - A rule for stretches chooses labels, and not where stretches with one label divide. That follows
   the most central window. So a fragment that its window splits off from a stretch with the same
   label counts against the rule, if a more central window goes on with that stretch.
@@ -61,10 +67,14 @@ the stitching, which comes before any widening.
 - A long fragment may be trimmed where another window becomes more central, if that window couldn't
   see all of it and doesn't find its label in the part that's trimmed.
 
-### Distrust
-- A count may be larger than a window. Like `edge_slack`, a negative one doesn't compile, or panics.
-- Items that are set aside may lie between two parts of a window that remain. Each part then counts as
-  a window of its own, for slack, joins and trimming.
+### Distrust, layout and widening
+- The counts for distrust and widening are 0 unless they're given, and may be larger than a window or
+  the list. Larger widening takes no more time or memory. A negative count or slack doesn't compile,
+  or panics.
+- Each unbroken run of a window's items that aren't set aside counts as a window of its own, for slack,
+  joins and trimming. But a rule gets the windows, margins and order of the real edges.
+- The layout gives one window to a list that's no longer than the width, and none to an empty one.
+- Findings that meet once they're widened stay two, even if they have one label.
 
 ### Values and odd input
 - `agree` compares the most central reading with each of the others, and not every pair. Unlike a
