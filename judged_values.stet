@@ -61,7 +61,6 @@ pub fn values_with_distrust<T: Equal + Copy + Owned, R: Owned, E>(
   var readings = List<Reading<T>>()
   cells.reserve(size)
   for position in 0..size {
-    invariant identical(reader.windows, windows)
     invariant are_runs(doubtful, position) and are_runs(overruled, position)
     invariant every done in 0..position {
       is_marked(done, doubtful) == is_value_doubtful(done, windows, distrust, size)

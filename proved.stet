@@ -382,7 +382,6 @@ pub fn set_aside_stretches_are_ignored(
   narrow_b = stitch.stretches_with_distrust(size, b, distrust, rule, edge_slack)
   proof stitch.remains_are_alike(size, a, b, distrust, edge_slack)
   proof stitch.runs_are_equal(narrow_a.uncovered, narrow_b.uncovered, size)
-  proof stitch.runs_are_equal(narrow_a.doubtful, narrow_b.doubtful, size)
   prove narrow_a.findings == narrow_b.findings
 
   from_a = stitch.stretches_with_distrust(size, a, distrust, rule, edge_slack, widening)

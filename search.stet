@@ -161,7 +161,6 @@ fn Search.advance<L: Equal + Copy>(
   proof best_ways_are_unbeaten(self, ways, position, terrain)
   @candidates.clear()
   for at, way in ways {
-    invariant are_linked(@steps, terrain.pieces) and are_counted(@steps, terrain)
     invariant every each in ways { each.leads_on_from(@steps, position, terrain) }
     invariant @candidates.size == at and every done, candidate in @candidates {
       candidate.ends_at(position, @steps)
@@ -186,12 +185,9 @@ fn Search.skip_uncovered<L: Equal + Copy>(
 
   prove every candidate in @candidates {
     breaks_of_step(position, @steps[candidate.step].piece, none, terrain) == 0
-  } by {
-    nothing_is_broken_by_a_gap(position, @steps[candidate.step].piece, terrain)
   }
 
   way = Way { piece: none, previous: @candidates[0].step, cost: @candidates[0].cost }
-  proof best_ways_are_unbeaten(self, [way], position, terrain)
   @candidates.truncate(1)
   @candidates[0].step = @steps.size
   @steps.push(way.step_at(position))

@@ -45,8 +45,6 @@ pub fn values<T: Equal + Copy + Owned, R: Owned, E>(
   var cells = List<Cell<R>>(), readings = List<Reading<T>>()
   cells.reserve(size)
   for position in 0..size {
-    invariant identical(reader.windows, windows)
-
     reader.gather(position, edit readings)
     cells.push(settle(readings, rule, agree))
   }

@@ -307,14 +307,12 @@ proof fn whole_can_be_entered<L: Equal + Copy>(
   if pieces[left].start == stretch.start or pieces[left].is_cut_at_end {
     is_joined_for_free(position, left, whole, terrain)
   } else {
+    // The left piece is a fragment, and its window starts inside the stretch.
     prove pieces[left].is_cut_at_start and stretch.start < position - 1
     if route[position - 2] is some(earlier) and pieces[earlier].label == some(stretch.label) {
       whole_can_be_entered(position - 1, earlier, seen, whole, stretch, route, terrain)
-      prove if pieces[earlier].start == stretch.start or pieces[earlier].is_cut_at_end {
-        may_enter_at(position - 1, whole, route, terrain)
-      }
     } else {
-      prove pieces[seen].crosses_from_seen_start(position - 1, some(stretch.label))
+      // It's a break to start with a fragment here, and no worse to start with the whole piece.
       prove breaks_by_starting(position - 1, route[position - 2], some(left), terrain)
       prove may_enter_at(position - 1, whole, route, terrain)
     }
@@ -354,12 +352,7 @@ proof fn whole_can_be_left<L: Equal + Copy>(
     prove pieces[right].is_cut_at_end and position + 1 < stretch.end
     if route[position + 1] is some(later) and pieces[later].label == some(stretch.label) {
       whole_can_be_left(position + 1, later, seen, whole, stretch, route, terrain)
-      prove if pieces[later].end == stretch.end or pieces[later].is_cut_at_start {
-        may_leave_at(position + 1, whole, route, terrain)
-      }
     } else {
-      prove pieces[seen].crosses_to_seen_end(position + 1, some(stretch.label))
-      prove breaks_by_stopping(position + 1, some(right), route[position + 1], terrain)
       prove may_leave_at(position + 1, whole, route, terrain)
     }
   }
@@ -429,10 +422,9 @@ proof fn has_no_break_between<L: Equal + Copy>(
       whole
     }
 
-    is_joined_for_free(first + 1, left, between, terrain)
-    is_joined_for_free(last, between, right, terrain)
     has_no_break_within(position, first + 1, last, between, route, terrain)
   } else {
+    // The two items are neighbors, so the route has joined them already.
     prove pieces[left].runs_into(pieces[right], position)
   }
 }
@@ -462,10 +454,7 @@ proof fn piece_is_not_split<L: Equal + Copy>(
   if one.end <= other.start
       and route[one.end - 1] is some(left)
       and route[other.start] is some(right) {
-    prove reads_as(stretch, one.end - 1, left, route, pieces)
-    prove reads_as(stretch, other.start, right, route, pieces)
     if pieces[whole].is_cut_at_end {
-      has_no_fringe(right, stretch, route.size, terrain)
       prove breaks_by_starting(other.start, route[other.start - 1], some(right), terrain)
       has_no_break_between(
         other.start,
@@ -479,8 +468,6 @@ proof fn piece_is_not_split<L: Equal + Copy>(
         terrain,
       )
     } else {
-      stops_at_its_end(one, findings, route, pieces)
-      has_no_fringe(left, stretch, route.size, terrain)
       prove breaks_by_stopping(one.end, some(left), route[one.end], terrain)
       has_no_break_between(
         one.end,
@@ -526,11 +513,8 @@ proof fn missed_stretches_are_not_split<L: Equal + Copy>(
       }
     }
   } by {
-    prove keep_to_ends_of(stretch, pieces)
     stretch_has_a_piece(own, window, pieces, windows, size, edge_slack)
     if pieces.find_where(piece => piece.stands_for(own, window, size, edge_slack)) is some(whole) {
-      prove is_best_over(stretch, whole, route, terrain)
-      prove not (pieces[whole].is_cut_at_start and pieces[whole].is_cut_at_end)
       prove every one in findings {
         every other in findings {
           if one.is_of(stretch.start, stretch.end, stretch.label)

@@ -137,16 +137,6 @@ proof fn best_ways_are_unbeaten<L: Equal + Copy>(
   }
 }
 
-proof fn nothing_is_broken_by_a_gap<L: Equal + Copy>(
-  position: Int,
-  left: Size?,
-  terrain: Terrain<L>,
-) {
-  require not is_in_a_piece(position, terrain.pieces)
-  require left is none or may_read(left, position - 1, terrain.pieces)
-  claim breaks_of_step(position, left, none, terrain) == 0
-}
-
 // Two windows have the same stretch, and it's under way in both.
 spec fn are_twins<L: Equal>(position: Size, one: Size, choice: Size?, terrain: Terrain<L>) -> Bool {
   other = choice else return false
